@@ -1,0 +1,29 @@
+// Small helpers for text that people have typed, or will read.
+import unicode
+
+// Puts text on one line, with single spaces and no control characters. Text that would print as
+// nothing, such as a zero-width space, becomes empty.
+pub fn clean(text: Str) -> Text {
+  words = unicode.split_where(text, c => c.is_space() or c.is_unsafe_to_print())
+  unicode.nfc(words.filter(is_visible).join(" "))
+}
+
+fn is_visible(word: Str) -> Bool {
+  for c in word.chars {
+    if not unicode.is_default_ignorable(c) { return true }
+  }
+
+  false
+}
+
+// Joins the parts that aren't empty with spaces.
+pub fn spaced(parts: [Text]) -> Text { parts.filter(part => not part.is_empty()).join(" ") }
+
+test clean {
+  "  Ann \t Lee\n" => "Ann Lee"
+  "a\u{c}b\u{1b}c" => "a b c"
+  "\u{a0}\u{200b}" => ""
+  "Rene\u{301}e"   => "Ren\u{e9}e"
+}
+
+expect spaced(["", "Ann", "", "Lee"]) == "Ann Lee"

@@ -1,0 +1,90 @@
+// Reads the membership list: a CSV file with a heading for each column.
+import csv
+import unicode
+import ./prose
+
+// The columns that mean something to the program. `unit` and `separate` are required even where
+// they're empty, since a misspelled heading would otherwise combine people without a word.
+pub table Field  | is_required: Bool | other_headings: Str {
+  title          | false             | ""
+  first_name     | true              | "first firstname given_name"
+  last_name      | true              | "last lastname surname family_name"
+  suffix         | false             | ""
+  nickname       | false             | "preferred_name"
+  greeting_style | false             | "greeting"
+  separate       | true              | "separate_mail"
+  street         | true              | "address street_address street_1 street1 address_1 address1 address_line_1"
+  street_2       | false             | "street2 address_2 address2 address_line_2"
+  unit           | true              | "apartment apt flat"
+  city           | true              | "town"
+  state          | false             | "province"
+  postcode       | true              | "zip zip_code postal_code post_code"
+  country        | false             | ""
+}
+
+// `row` is the number that a spreadsheet shows beside the record.
+pub data Record { row: Int, cells: List<Text> }
+
+pub type Roster {
+  pub readonly columns: List<Text>,
+  pub readonly records: List<Record>,
+  positions: Map<Field, Int>,
+}
+
+// A mistake in one of the input files, which stops the whole run.
+pub data Mistake { line: Int, message: Text }
+
+// Gives every spelling of a heading one name, so that "Last Name" and "surname" are both last_name.
+pub fn column_name(heading: Str) -> Text {
+  name = unicode.name_key(prose.clean(heading.replace("-", " "))).replace(" ", "_")
+  field = Field.all.first_where(field => field.other_headings.words().has(name)) else return name
+  field.name
+}
+
+// Returns the rows of a CSV file that have anything in them, with their cells cleaned.
+pub fn read_rows(text: Str) -> List<Record> {
+  var reader = csv.reader(text, csv.guess_separator(text)), rows = List<Record>()
+  loop {
+    has_row = reader.next() catch e { fail Mistake { line: e.line, message: "{e.kind.message()}" } }
+    if not has_row { return rows }
+    cells = reader.row.map(cell => prose.clean(cell))
+    if cells.any(cell => not cell.is_empty()) {
+      rows.push(Record { row: reader.row_number, cells })
+    }
+  }
+}
+
+pub fn read(text: Str) -> Roster {
+  var records = read_rows(text)
+  if records.is_empty() {
+    fail Mistake { line: 1, message: "there are no column headings" }
+  }
+
+  headings = records.remove(0)
+  columns = headings.cells.map(heading => column_name(heading))
+
+  var seen = Set<Text>()
+  for name in columns {
+    if not name.is_empty() and not seen.add(name) {
+      fail Mistake { line: headings.row, message: "two columns both mean {name}" }
+    }
+  }
+
+  var positions = Map<Field, Int>()
+  for field in Field.all {
+    if columns.find_where(name => name == field.name) is some(position) {
+      positions[field] = position
+    } else if field.is_required {
+      message = "there is no {field.name} column. Add one, even if it stays empty"
+      fail Mistake { line: headings.row, message }
+    }
+  }
+
+  Roster { columns, records, positions }
+}
+
+// A field is empty if the list has no such column, or the record stops short of it.
+pub fn Roster.get(self, record: Record, field: Field) -> Str {
+  position = @positions.get(field) else return ""
+  record.cells.get(position) else ""
+}
