@@ -1,0 +1,138 @@
+// Tidies addresses, and says which of them are the same door.
+import ./abbreviations { Abbreviations, has_digit, postal_words }
+import ./prose
+
+// An address as it stands in the membership list.
+pub data Typed {
+  street: Text,
+  street_2: Text = "",
+  unit: Text = "",
+  city: Text,
+  state: Text = "",
+  postcode: Text,
+  country: Text = "",
+}
+
+// An address as it's printed.
+pub data Address {
+  street: Text,
+  unit: Text,
+  city: Text,
+  state: Text,
+  postcode: Text,
+  country: Text,
+}
+
+// Two people share an address if they have the same door.
+pub data Door {
+  street: Text,
+  apartment: Text,
+  city: Text,
+  state: Text,
+  postcode: Text,
+  country: Text,
+}
+
+pub fn tidy(typed: Typed, table: Abbreviations) -> Address {
+  words = postal_words(typed.street)
+  unit_start = find_unit(words, table)
+  Address {
+    street: tidy_street(words[..unit_start], table),
+    unit: joined_unit(
+      tidy_unit(words[unit_start..], table),
+      tidy_unit(postal_words(typed.street_2), table),
+      tidy_unit(postal_words(typed.unit), table),
+    ),
+    city: postal_words(typed.city).map(word => table.shorten(:name, word)).join(" "),
+    state: table.shorten(:state, postal_words(typed.state).join(" ")),
+    postcode: postal_words(typed.postcode).join(" "),
+    country: table.shorten(:country, postal_words(typed.country).join(" ")),
+  }
+}
+
+// Returns where the unit begins in a street line such as 1 ELM ST APT 4, or else the line's end.
+// A unit's word only counts before a number, or else 9 OLD FLAT ROCK ROAD would have a flat.
+fn find_unit(words: [Text], table: Abbreviations) -> Int {
+  for at in 1..words.size - 1 {
+    next = words[at + 1]
+    if is_unit_word(words[at], table) and (next == "#" or is_number(next)) { return at }
+  }
+
+  words.size
+}
+
+fn is_unit_word(word: Str, table: Abbreviations) -> Bool { word == "#" or table.has(:unit, word) }
+
+// Apartments have "numbers" such as 4, 12B and C.
+fn is_number(word: Str) -> Bool { has_digit(word) or (word != "#" and word.char_count() == 1) }
+
+// Works inward from both ends, and always leaves a word for the street's name. That keeps NORTH ST
+// apart from N ST, and AVENUE EAST from AVENUE E.
+fn tidy_street(typed: [Text], table: Abbreviations) -> Text {
+  var words = typed.map(word => table.shorten(:name, word)), end = words.size
+  start = if words.first() is some(first) and has_digit(first) { 1 } else { 0 }
+
+  is_named_by_letter = end - start == 2 and table.has(:street, words[start])
+  if end - start >= 2 and table.has(:direction, words[end - 1]) and not is_named_by_letter {
+    end -= 1
+    words[end] = table.shorten(:direction, words[end])
+  }
+
+  if end - start >= 2 and table.has(:street, words[end - 1]) {
+    end -= 1
+    words[end] = table.shorten(:street, words[end])
+  }
+
+  if end - start >= 2 { words[start] = table.shorten(:direction, words[start]) }
+  words.join(" ")
+}
+
+fn tidy_unit(typed: [Text], table: Abbreviations) -> Text {
+  if typed is [only] and is_number(only) { return "# {only}" }
+  var words = List<Text>()
+  for word in typed {
+    is_redundant = word == "#" and words.last() is some(last) and is_unit_word(last, table)
+    if not is_redundant { words.push(table.shorten(:unit, word)) }
+  }
+
+  prose.spaced(if words == ["#"] { [] } else { words })
+}
+
+// Lists often give the same apartment both in a street line and in its own column.
+fn joined_unit(in_street: Str, in_street_2: Str, in_column: Str) -> Text {
+  in_lines = prose.spaced([in_street, in_street_2])
+  if apartment(in_lines) == apartment(in_column) {
+    in_lines
+  } else {
+    prose.spaced([in_lines, in_column])
+  }
+}
+
+// APT 4 and # 4 are one apartment. STE 4 and FL 4 may be other places, so they keep their words.
+fn apartment(unit: Str) -> Str { unit.strip_prefix("APT ") else unit.trim_prefix("# ") }
+
+// Leaves out spaces, and the last four digits of a ZIP+4 code.
+fn postal_area(postcode: Str) -> Text {
+  (zip, plus_four) = postcode.cut('-')
+  if zip.size == 5 and plus_four?.size == 4 { zip } else { postcode.replace(" ", "") }
+}
+
+pub fn Address.door(self) -> Door {
+  Door {
+    street: @street,
+    apartment: apartment(@unit),
+    city: @city,
+    state: @state,
+    postcode: postal_area(@postcode),
+    country: @country,
+  }
+}
+
+pub fn Address.lines(self) -> List<Text> {
+  lines: List<Text> = [
+    prose.spaced([@street, @unit]),
+    prose.spaced([@city, @state, @postcode]),
+    @country,
+  ]
+  lines.filter(line => not line.is_empty())
+}

@@ -1,0 +1,77 @@
+fn in_troy(street: Str, unit: Str) -> Address {
+  tidy(Typed { street, unit, city: "Troy", postcode: "12180" }, Abbreviations.built_in())
+}
+
+fn first_line(street: Str, unit: Str) -> Text { in_troy(street, unit).lines()[0] }
+
+test first_line {
+  "12 north main street", ""        => "12 N MAIN ST"
+  "12 N. Main St.", "apartment #4"  => "12 N MAIN ST APT 4"
+  "12 Main Street, Suite 200", ""   => "12 MAIN ST STE 200"
+  "12 Main Street Northwest #4", "" => "12 MAIN ST NW # 4"
+  "12 Main Street Building 2", "4b" => "12 MAIN ST BLDG 2 # 4B"
+  "12 Main Street Apt 4", "4"       => "12 MAIN ST APT 4"
+  "12 Main Street", "rear"          => "12 MAIN ST REAR"
+  "12 North Street", ""             => "12 NORTH ST"
+  "12 Court Street", ""             => "12 COURT ST"
+  "9 Old Flat Rock Road", ""        => "9 OLD FLAT ROCK RD"
+  "3 Saint Mark's Place", ""        => "3 ST MARK'S PL"
+  "P.O. Box #7", ""                 => "PO BOX # 7"
+  "Rue de l'Église 5", ""           => "RUE DE L'ÉGLISE 5"
+}
+
+test "tidies the rest of an address" {
+  typed = Typed {
+    street: "1 Elm St",
+    street_2: "Floor 2",
+    city: "Saint Paul",
+    state: "minnesota",
+    postcode: "55101-1234",
+    country: "U.S.",
+  }
+
+  expect tidy(typed, Abbreviations.built_in()).lines()
+    == ["1 ELM ST FL 2", "ST PAUL MN 55101-1234", "USA"]
+}
+
+test postal_area {
+  "12180-1234" => "12180"
+  "K1A 0B1"    => "K1A0B1"
+  "01310-100"  => "01310-100"
+}
+
+test "one apartment is one door, however it's written" {
+  unit = each("4", "#4", "Apt 4", "apt. #4", "Apartment 4")
+  door = in_troy("12 Main St", "4").door()
+  expect in_troy("12 Main Street", unit).door() == door
+  if unit != "4" { expect in_troy("12 main st., {unit}", "").door() == door }
+}
+
+test "different apartments are different doors, wherever they're written" {
+  units = "|#4|Apt 4B|Apt 5|Apt 12|Apt 1.2|Apt 1-2|Apt 1,2|Apt E|Apt East|Floor 4|Suite 4|Rear"
+    + "|Bldg 1 Apt 4|Bldg 2 Apt 4|Bldg 4 Apt 1|Unit 4"
+  table = Abbreviations.built_in()
+  var unit_at = Map<Door, Text>()
+  for unit in units.split('|') {
+    plain = Typed { street: "12 Main St", city: "Troy", postcode: "12180" }
+    for typed in [
+      Typed { ..plain, unit },
+      Typed { ..plain, street_2: unit },
+      Typed { ..plain, street: "12 Main St {unit}" },
+    ] {
+      expect unit_at.get_or_insert(tidy(typed, table).door(), unit) == unit
+    }
+  }
+}
+
+test "a street named for a direction isn't the one named for its letter" {
+  expect in_troy("5 East Street", "").door() != in_troy("5 E Street", "").door()
+  expect in_troy("5 Avenue East", "").door() != in_troy("5 Avenue E", "").door()
+}
+
+fn digits(text: Str) -> List<u8> { text.bytes.filter(byte => byte.is_digit()) }
+
+test "tidying keeps every digit of a street line or a unit, in order" (text: Text) {
+  expect digits(in_troy(text, "").lines().join(" ")) == digits("{text}12180")
+  expect digits(in_troy("Elm", text).door().apartment) == digits(text)
+}
