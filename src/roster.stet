@@ -31,6 +31,10 @@ pub type Roster {
   positions: Map<Field, Int>,
 }
 
+pub spec fn Roster.times_listed(self, row: Int) -> Int {
+  @records.count(record => record.row == row)
+}
+
 // A mistake in one of the input files, which stops the whole run.
 pub data Mistake { line: Int, message: Text }
 

@@ -1,0 +1,171 @@
+// Sorts the list's records into members who can be written to, and records to hold back.
+import unicode
+import ./abbreviations { Abbreviations }
+import ./address { Address, Door }
+import ./held { Held, Reason, times_held }
+import ./prose
+import ./roster { Field, Record, Roster }
+
+pub data Name {
+  title: Text = "",
+  first: Text = "",
+  last: Text = "",
+  suffix: Text = "",
+  nickname: Text = "",
+}
+
+pub data Member {
+  row: Int,
+  name: Name,
+  address: Address,
+  door: Door,
+  wants_separate: Bool,
+  is_informal: Bool,
+  cells: List<Text>,
+}
+
+pub data Screened { members: List<Member>, held: List<Held> }
+
+pub fn Name.full(self) -> Text { prose.spaced([@title, @first, @last, @suffix]) }
+
+pub fn Member.held(self, take reason: Reason) -> Held {
+  Held { row: @row, name: @name.full(), reason }
+}
+
+pub spec fn times_in(members: [Member], row: Int) -> Int {
+  members.count(member => member.row == row)
+}
+
+pub fn screen(list: Roster, table: Abbreviations) -> Screened {
+  // Every record becomes one member, or is held back once.
+  claim every row: Int {
+    times_in(result.members, row) + times_held(result.held, row) == list.times_listed(row)
+  }
+
+  var members = List<Member>(), held = List<Held>()
+  for at, record in list.records {
+    invariant every row: Int {
+      times_in(members, row) + times_held(held, row)
+        == list.records[..at].count(each => each.row == row)
+    }
+
+    member = read_member(list, record, table) catch reason {
+      held.push(Held { row: record.row, name: read_name(list, record).full(), reason })
+      continue
+    }
+
+    members.push(member)
+  }
+
+  screened = hold_duplicates(members)
+  Screened { members: screened.members, held: held + screened.held }
+}
+
+fn read_name(list: Roster, record: Record) -> Name {
+  Name {
+    title: list.get(record, :title),
+    first: list.get(record, :first_name),
+    last: list.get(record, :last_name),
+    suffix: list.get(record, :suffix),
+    nickname: list.get(record, :nickname),
+  }
+}
+
+fn read_member(list: Roster, record: Record, table: Abbreviations) -> Member {
+  claim if succeeds { result.row == record.row }
+
+  // After a stray or a missing comma, there's no telling which cell belongs to which column.
+  if record.cells.size != list.columns.size {
+    fail Reason.wrong_cell_count(record.cells.size, list.columns.size)
+  }
+
+  name = read_name(list, record)
+  if name.first == "" and (name.title == "" or name.last == "") { fail Reason.no_name }
+  home = read_address(list, record, table)
+  Member {
+    row: record.row,
+    name,
+    door: home.door(),
+    address: home,
+    wants_separate: read_wants_separate(list.get(record, :separate)),
+    is_informal: read_is_informal(list.get(record, :greeting_style)),
+    cells: record.cells,
+  }
+}
+
+fn read_address(list: Roster, record: Record, table: Abbreviations) -> Address {
+  typed = address.Typed {
+    street: list.get(record, :street),
+    street_2: list.get(record, :street_2),
+    unit: list.get(record, :unit),
+    city: list.get(record, :city),
+    state: list.get(record, :state),
+    postcode: list.get(record, :postcode),
+    country: list.get(record, :country),
+  }
+
+  tidied = address.tidy(typed, table)
+  if tidied.street == "" { fail Reason.missing("street") }
+  if tidied.city == "" { fail Reason.missing("city") }
+  if tidied.postcode == "" { fail Reason.missing("postcode") }
+  tidied
+}
+
+fn read_wants_separate(cell: Str) -> Bool {
+  match cell.lower_ascii() {
+    "yes" | "y" | "true" | "1" | "x" => true
+    "no" | "n" | "false" | "0" | "" => false
+    else => fail Reason.not_understood(Field.separate.name, cell, "yes, no or empty")
+  }
+}
+
+fn read_is_informal(cell: Str) -> Bool {
+  match cell.lower_ascii() {
+    "informal" => true
+    "formal" | "" => false
+    else => fail Reason.not_understood(Field.greeting_style.name, cell, "formal, informal or empty")
+  }
+}
+
+// Records with the same identity are taken for one person. A title doesn't tell people apart, but
+// a suffix such as Jr. does.
+data Identity { name: Text, door: Door }
+
+fn identity(member: Member) -> Identity {
+  name = prose.spaced([member.name.first, member.name.last, member.name.suffix.replace(".", "")])
+
+  // With no first name, the title is all that's left to tell Mr. Lee from Mrs. Lee.
+  Identity {
+    name: unicode.name_key(if member.name.first == "" { member.name.full() } else { name }),
+    door: member.door,
+  }
+}
+
+// Keeps one record of each person. It's the first that asks for separate mail, if any does, so that
+// the wish isn't held back along with a duplicate.
+fn hold_duplicates(members: [Member]) -> Screened {
+  claim every row: Int {
+    times_in(result.members, row) + times_held(result.held, row) == times_in(members, row)
+  }
+
+  var kept_rows = Map<Identity, Int>()
+  for member in members {
+    if member.wants_separate { _ = kept_rows.get_or_insert(identity(member), member.row) }
+  }
+
+  var kept = List<Member>(), held = List<Held>()
+  for at, member in members {
+    invariant every row: Int {
+      times_in(kept, row) + times_held(held, row) == times_in(members[..at], row)
+    }
+
+    kept_row = kept_rows.get_or_insert(identity(member), member.row)
+    if kept_row == member.row {
+      kept.push(member)
+    } else {
+      held.push(member.held(:duplicate(kept_row)))
+    }
+  }
+
+  Screened { members: kept, held }
+}

@@ -1,0 +1,51 @@
+import ./samples
+
+fn why_held(row: Str) -> Text {
+  samples.screened([row]).held.map(record => record.reason.explanation()).join("")
+}
+
+test why_held {
+  ",Ann,Lee,1 Elm St,,Troy,12180,,,"          => ""
+  ",Cher,,1 Elm St,,Troy,12180,No,Formal,"    => ""
+  "Dr.,,Lee,1 Elm St,,Troy,12180,Y,informal," => ""
+  ",,Lee,1 Elm St,,Troy,12180,,,"             => "a greeting needs a first name, or a title and a last name"
+  ",Ann,Lee,.,4,Troy,12180,,,"                => "the address has no street"
+  ",Ann,Lee,1 Elm St,,,12180,,,"              => "the address has no city"
+  ",Ann,Lee,1 Elm St,,Troy, ,,,"              => "the address has no postcode"
+  ",Ann,Lee,1 Elm St,,Troy,12180,pls,,"       => `separate is "pls", but has to be yes, no or empty`
+  ",Ann,Lee,1 Elm St,,Troy,12180,,hi,"        => `greeting_style is "hi", but has to be formal, informal or empty`
+  ",Ann,Lee,1 Elm St, Apt 4,,Troy,12180,,,"   => "the row has 11 cells, but there are 10 columns"
+  "Ann"                                       => "the row has 1 cell, but there are 10 columns"
+}
+
+test "each way of asking for separate mail is heard" {
+  answer = each("yes", "YES", "y", "True", "1", "x")
+  expect samples.screened([",Ann,Lee,1 Elm St,,Troy,12180,{answer},,"]).members[0].wants_separate
+}
+
+test "someone who's listed twice is written to once" {
+  screened = samples.screened([
+    ",Ann,Lee,1 Elm St,,Troy,12180,,,",
+    "Dr.,ANN,LEE,1 Elm Street,,Troy,12180,,,",
+    ",Ann,Lee,2 Elm St,,Troy,12180,,,",
+    "Mr.,,Ray,2 Elm St,,Troy,12180,,,",
+    "Mrs.,,Ray,2 Elm St,,Troy,12180,,,",
+  ])
+  expect screened.members.map(member => member.row) == [2, 4, 5, 6]
+  expect screened.held == [Held { row: 3, name: "Dr. ANN LEE", reason: :duplicate(2) }]
+}
+
+test "the duplicate that asks for separate mail is the one that's kept" {
+  screened =
+    samples.screened([",Ann,Lee,1 Elm St,,Troy,12180,,,", ",Ann,Lee,1 Elm St,,Troy,12180,yes,,"])
+  expect screened.members.map(member => member.row) == [3]
+  expect screened.held == [Held { row: 2, name: "Ann Lee", reason: :duplicate(3) }]
+}
+
+test "a suffix tells a father from his son" {
+  list = roster.read(
+    "first,last,suffix,street,unit,city,zip,separate\n"
+      + "Al,Ray,,1 Elm St,,Troy,12180,\nAl,Ray,Jr.,1 Elm St,,Troy,12180,"
+  )
+  expect screen(list, Abbreviations.built_in()).members.size == 2
+}
