@@ -1,0 +1,65 @@
+// Groups members into households, each of which gets one letter.
+import ./address { Address, Door }
+import ./members { Member, times_in }
+
+// Only this module can put people together, and it has to prove these rules whenever it does.
+pub type Household { pub readonly members: List<Member> }
+  claim @members.size > 0
+  // People at different addresses, or in different apartments, are never combined.
+  claim every a in @members {
+    every b in @members { a.door == b.door }
+  }
+  // Someone who asked for separate mail is never combined with anyone.
+  claim every member in @members {
+    if member.wants_separate { @members.size == 1 }
+  }
+
+pub fn Household.address(self) -> read Address { @members[0].address }
+
+pub spec fn times_housed(households: [Household], row: Int) -> Int {
+  households.sum(household => times_in(household.members, row))
+}
+
+spec fn is_shared_at(household: Household, door: Door) -> Bool {
+  household.members[0].door == door and not household.members[0].wants_separate
+}
+
+// Households come in the order in which the list first names them.
+pub fn group(members: [Member]) -> List<Household> {
+  // Every member is in one household.
+  claim every row: Int { times_housed(result, row) == times_in(members, row) }
+
+  // Two letters only go to one door if someone there asked for separate mail.
+  claim every i, a in result {
+    every j, b in result {
+      if is_shared_at(a, a.members[0].door) and is_shared_at(b, a.members[0].door) { i == j }
+    }
+  }
+
+  var households = List<Household>(), position_by_door = Map<Door, Int>()
+  for at, member in members {
+    invariant every row: Int {
+      times_housed(households, row) == times_in(members[..at], row)
+    }
+
+    invariant every door, position in position_by_door {
+      0 <= position < households.size and is_shared_at(households[position], door)
+    }
+
+    invariant every position, household in households {
+      household.members[0].wants_separate
+        or position_by_door.get(household.members[0].door) == position
+    }
+
+    if member.wants_separate {
+      households.push(Household { members: [member] })
+    } else if position_by_door.get(member.door) is some(position) {
+      households[position].members.push(member)
+    } else {
+      position_by_door[member.door] = households.size
+      households.push(Household { members: [member] })
+    }
+  }
+
+  households
+}

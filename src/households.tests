@@ -1,0 +1,35 @@
+import ./samples
+
+fn rows_by_household(rows: [Text]) -> List<List<Int>> {
+  group(samples.screened(rows).members)
+    .map(household => household.members.map(member => member.row))
+}
+
+test "people who share an address are one household, whatever their names" {
+  expect rows_by_household([
+    ",Ann,Lee,12 North Main Street,,Troy,12180,,,",
+    ",Bob,Lee,14 North Main Street,,Troy,12180,,,",
+    ",Cy,Ray,12 n. main st.,,TROY,12180-1234,,,",
+    ",Di,Lee,12 North Main Street,,Albany,12201,,,",
+  ]) == [[2, 4], [3], [5]]
+}
+
+test "a family in different apartments isn't combined" {
+  expect rows_by_household([
+    ",Ann,Lee,1 Elm St,4,Troy,12180,,,",
+    ",Bob,Lee,1 Elm St,5,Troy,12180,,,",
+    ",Cy,Lee,1 Elm St,,Troy,12180,,,",
+    ",Di,Lee,1 Elm St Apt 4,,Troy,12180,,,",
+  ]) == [[2, 5], [3], [4]]
+}
+
+test "those who ask for separate mail each get their own, and the rest still share" {
+  expect rows_by_household([
+    ",Ann,Lee,1 Elm St,,Troy,12180,yes,,",
+    ",Bob,Lee,1 Elm St,,Troy,12180,,,",
+    ",Cy,Lee,1 Elm St,,Troy,12180,yes,,",
+    ",Di,Lee,1 Elm St,,Troy,12180,no,,",
+  ]) == [[2], [3, 5], [4]]
+}
+
+expect rows_by_household([]).is_empty()
