@@ -19,6 +19,12 @@ fn is_visible(word: Str) -> Bool {
 // Joins the parts that aren't empty with spaces.
 pub fn spaced(parts: [Text]) -> Text { parts.filter(part => not part.is_empty()).join(" ") }
 
+// Returns "a", "a and b", or "a, b and c".
+pub fn listed(items: [Text]) -> Text {
+  last = items.last() else return ""
+  if items.size == 1 { last } else { "{items[..items.size - 1].join(", ")} and {last}" }
+}
+
 test clean {
   "  Ann \t Lee\n" => "Ann Lee"
   "a\u{c}b\u{1b}c" => "a b c"
@@ -27,3 +33,9 @@ test clean {
 }
 
 expect spaced(["", "Ann", "", "Lee"]) == "Ann Lee"
+
+test listed {
+  ["a"]           => "a"
+  ["a", "b"]      => "a and b"
+  ["a", "b", "c"] => "a, b and c"
+}
