@@ -1,5 +1,6 @@
 // Reads the letter. Everything special is in braces, and a brace can't be printed, so a mistyped
 // blank is always noticed.
+import unicode
 import ./prose
 import ./roster { Mistake }
 
@@ -15,7 +16,152 @@ pub type Piece =
   | all_values(Column)                      // {all dues}
   | agreeing(singular: Text, plural: Text)  // {is|are}
 
-// Reads one line of the letter's text. `columns` are the membership list's.
+pub type Test =
+  | several                      // {if several}
+  | is_set(Column)               // {if dues}
+  | equals(Column, value: Text)  // {if level = gold}
+
+pub data Condition { test: Test, is_negated: Bool }
+
+pub data Enclosure { name: Text, sheets: u16, is_flat: Bool }
+
+pub type Part =
+  | line(List<Piece>)
+  | optional(Condition, chosen: List<Part>, otherwise: List<Part>)
+  | each_person(List<Part>)
+  | enclosure(Enclosure)
+  | new_page
+
+// A line that has one of these in braces, and nothing else, is an instruction and isn't printed.
+type Instruction = start_if(Text) | start_else | start_each | end | enclose(Text) | new_page
+
+// Why a run of parts came to a stop.
+type Stop = at_else | at_end | out_of_lines
+
+// `line` counts the lines that have been read, so it's the number of the latest.
+type Reader { lines: [Str], columns: [Text], line: Size = 0 }
+
+// `columns` are the membership list's. Every blank is checked against them, even in a paragraph
+// that nobody will get.
+pub fn read(text: Str, columns: [Text]) -> List<Part> {
+  lines = text.lines()
+  var reader = Reader { lines, columns }
+  (parts, stop) = reader.read_parts()
+  if stop is not :out_of_lines {
+    fail reader.mistake("there is no \{if} or \{each} to close here")
+  }
+
+  parts
+}
+
+fn Reader.mistake(self, message: Str) -> Mistake { Mistake { line: @line, message } }
+
+fn Reader.read_parts(edit self) -> (List<Part>, Stop) {
+  var parts = List<Part>()
+  while @line < @lines.size {
+    text = @lines[@line].replace("\t", "    ")
+    @line += 1
+    if text.char_list().any(c => c.is_unsafe_to_print()) {
+      fail @mistake("there is a control character in this line")
+    }
+
+    instruction = instruction_on(text) else {
+      parts.push(:line(read_pieces(text, @columns, @line)))
+      continue
+    }
+
+    parts.push(match instruction {
+      :start_if(condition) => @read_optional(condition)
+      :start_each => :each_person(@read_to_end(@line))
+      :enclose(description) => :enclosure(read_enclosure(description, @line))
+      :new_page => :new_page
+      :start_else => return (parts, :at_else)
+      :end => return (parts, :at_end)
+    })
+  }
+
+  (parts, :out_of_lines)
+}
+
+fn Reader.read_optional(edit self, text: Str) -> Part {
+  start = @line
+  condition = read_condition(text, @columns, start)
+  (chosen, stop) = @read_parts()
+  match stop {
+    :at_end => :optional(condition, chosen, [])
+    :at_else => :optional(condition, chosen, @read_to_end(start))
+    :out_of_lines => fail unclosed(start)
+  }
+}
+
+fn Reader.read_to_end(edit self, start: Int) -> List<Part> {
+  (parts, stop) = @read_parts()
+  match stop {
+    :at_end => parts
+    :at_else => fail @mistake("this \{else} has no \{if} of its own")
+    :out_of_lines => fail unclosed(start)
+  }
+}
+
+fn unclosed(line: Int) -> Mistake { Mistake { line, message: "this has no \{end}" } }
+
+fn instruction_on(line: Str) -> Instruction? {
+  inside = try (try unicode.trim(line).strip_prefix("\{")).strip_suffix("}")
+  if inside.has('{') or inside.has('}') or inside.has('|') { return none }
+  read_instruction(inside)
+}
+
+fn read_instruction(inside: Str) -> Instruction? {
+  words = prose.clean(inside)
+  (first, rest) = words.cut(' ')
+  match (first.lower_ascii(), rest) {
+    ("if", some(condition)) => :start_if(condition)
+    ("else", none) => :start_else
+    ("each", none) => :start_each
+    ("end", none) => :end
+    ("enclose", some(description)) => :enclose(description)
+    ("new", some(what)) if what.lower_ascii() == "page" => :new_page
+    else => none
+  }
+}
+
+fn read_condition(text: Str, columns: [Text], line: Int) -> Condition {
+  is_negated = text.lower_ascii().starts_with("not ")
+  (subject, value) = text[if is_negated { 4 } else { 0 }..].cut('=')
+  if value is some(wanted) {
+    return Condition {
+      test: :equals(find_column(subject, columns, line), wanted.trim()),
+      is_negated,
+    }
+  }
+
+  if subject.lower_ascii() == "several" {
+    check_no_column("several", columns, line)
+    return Condition { test: :several, is_negated }
+  }
+
+  Condition { test: :is_set(find_column(subject, columns, line)), is_negated }
+}
+
+// Reads "Ballot, 1 sheet" or "Calendar, 6 sheets, flat".
+fn read_enclosure(text: Str, line: Int) -> Enclosure {
+  var fields = text.split(',').map(field => field.trim())
+  is_flat = fields.last()?.lower_ascii() == "flat"
+  if is_flat { _ = fields.pop() }
+
+  sheets = read_sheets(fields.pop() else "")
+  name = fields.join(", ")
+  if sheets is some(count) and name != "" { return Enclosure { name, sheets: count, is_flat } }
+  fail Mistake { line, message: "expected a name and its sheets, as in \{enclose Ballot, 1 sheet}" }
+}
+
+fn read_sheets(text: Str) -> u16? {
+  (number, some(noun)) = text.cut(' ') else return none
+  if noun.lower_ascii() is not "sheet" | "sheets" { return none }
+  u16.of(try number.parse_digits(10))
+}
+
+// Reads one line of the letter's text.
 fn read_pieces(text: Str, columns: [Text], line: Int) -> List<Piece> {
   var pieces = List<Piece>(), rest = text
   loop {
@@ -41,18 +187,27 @@ fn read_blank(inside: Str, columns: [Text], line: Int) -> Piece {
 
   name = prose.clean(inside.lower_ascii())
   if BuiltIn.from_name(name) is some(built_in) {
-    if columns.has(name) {
-      fail Mistake { line, message: "\{{name}} is built in, so rename the list's {name} column" }
-    }
-
+    check_no_column(name, columns, line)
     return :built_in(built_in)
   }
 
-  if name.strip_prefix("all ") is some(rest) and not columns.has(roster.column_name(name)) {
-    return :all_values(find_column(rest, columns, line))
+  if not columns.has(roster.column_name(name)) {
+    if name.strip_prefix("all ") is some(rest) {
+      return :all_values(find_column(rest, columns, line))
+    }
+
+    if read_instruction(inside) is not none {
+      fail Mistake { line, message: "\{{inside}} has to be on a line of its own" }
+    }
   }
 
   :shared_value(find_column(inside, columns, line))
+}
+
+fn check_no_column(name: Str, columns: [Text], line: Int) {
+  if columns.has("{name}") {
+    fail Mistake { line, message: "\{{name}} is built in, so rename the list's {name} column" }
+  }
 }
 
 fn find_column(heading: Str, columns: [Text], line: Int) -> Column {

@@ -14,17 +14,49 @@ test "reads the blanks in a line" {
   ]
 }
 
+// A slash stands for the end of a line.
 fn mistake_in(text: Str) -> Text {
-  _ = read_pieces(text, columns, 1) catch mistake { return "{mistake.line}: {mistake.message}" }
+  _ = read(text.replace("/", "\n"), columns) catch mistake {
+    return "{mistake.line}: {mistake.message}"
+  }
+
   ""
 }
 
 test mistake_in {
-  `Dear {nmes}`    => `1: the list has no column called "nmes"`
-  `Dear {}`        => `1: the list has no column called ""`
-  `Dear {names`    => `1: a { isn't closed`
-  `Dear names}`    => `1: a } has no { before it`
-  `Dear {{names}}` => `1: a { is inside another`
-  `{a|b|c}`        => `1: {a|b|c} needs just two forms, as in {is|are}`
-  `{count}`        => `1: {count} is built in, so rename the list's count column`
+  `Dear {nmes}`                      => `1: the list has no column called "nmes"`
+  `Dear {}`                          => `1: the list has no column called ""`
+  `Dear {names`                      => `1: a { isn't closed`
+  `Dear names}`                      => `1: a } has no { before it`
+  `Dear {{names}}`                   => `1: a { is inside another`
+  `{a|b|c}`                          => `1: {a|b|c} needs just two forms, as in {is|are}`
+  `{count}`                          => `1: {count} is built in, so rename the list's count column`
+  `a/{if dues owed}/{nmes}/{end}`    => `3: the list has no column called "nmes"`
+  `{if gift}/{end}`                  => `1: the list has no column called "gift"`
+  `a/{if several}/{each}/{end}`      => `2: this has no {end}`
+  `a/{end}`                          => `2: there is no {if} or {each} to close here`
+  `{if several}/{else}/{else}/{end}` => `3: this {else} has no {if} of its own`
+  `{if several}Both{end}`            => `1: {if several} has to be on a line of its own`
+  "a\u{c}b"                          => `1: there is a control character in this line`
 }
+
+test "an enclosure needs a name and a count of sheets" {
+  text = each("Ballot", "1 sheet", "Ballot, -1 sheets", "Ballot, 2 pages", "Ballot, 99999 sheets")
+  expect read_enclosure(text, 7) fails Mistake { line: 7, .. }
+}
+
+test "reads optional paragraphs and enclosures, one inside another" {
+  text = `{If not dues owed = 0}/  {each}/{enclose Map, large, 2 sheets, flat}/  {end}`
+    + `/{else}/{new page}/{end}/Bye`
+  map = Enclosure { name: "Map, large", sheets: 2, is_flat: true }
+  expect read("\u{feff}" + text.replace("/", "\r\n"), columns) == [
+    :optional(
+      Condition { test: :equals(dues, "0"), is_negated: true },
+      [:each_person([:enclosure(map)])],
+      [:new_page],
+    ),
+    :line([:literal("Bye")]),
+  ]
+}
+
+test "any text is read or refused" (text: Text) { _ = mistake_in(text) }
