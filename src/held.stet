@@ -6,6 +6,9 @@ pub type Reason =
   | missing(column: Text)
   | not_understood(column: Text, value: Text, expected: Text)
   | duplicate(of_row: Int)
+  | empty_blank(column: Text, row: Int)
+  | leftover_blank(value: Text)
+  | values_differ(column: Text)
 
 pub data Held { row: Int, name: Text, reason: Reason }
 
@@ -19,5 +22,9 @@ pub fn Reason.explanation(self) -> Text {
     :missing(column) => "the address has no {column}"
     :not_understood(column, value, expected) => "{column} is \"{value}\", but has to be {expected}"
     :duplicate(row) => "row {row} has the same name and address"
+    :empty_blank(column, row) => "the letter needs {column}, which is empty in row {row}"
+    :leftover_blank(value) => "\"{value}\" has a brace, so it looks like an unfilled blank"
+    :values_differ(column) =>
+      "the letter has one blank for {column}, but its people's values differ"
   }
 }

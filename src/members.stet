@@ -79,6 +79,11 @@ fn read_member(list: Roster, record: Record, table: Abbreviations) -> Member {
     fail Reason.wrong_cell_count(record.cells.size, list.columns.size)
   }
 
+  for field in Field.all {
+    cell = list.get(record, field)
+    if prose.has_brace(cell) { fail Reason.leftover_blank(cell) }
+  }
+
   name = read_name(list, record)
   if name.first == "" and (name.title == "" or name.last == "") { fail Reason.no_name }
   home = read_address(list, record, table)

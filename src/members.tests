@@ -15,6 +15,7 @@ test why_held {
   ",Ann,Lee,1 Elm St,,Troy,12180,pls,,"       => `separate is "pls", but has to be yes, no or empty`
   ",Ann,Lee,1 Elm St,,Troy,12180,,hi,"        => `greeting_style is "hi", but has to be formal, informal or empty`
   ",Ann,Lee,1 Elm St, Apt 4,,Troy,12180,,,"   => "the row has 11 cells, but there are 10 columns"
+  `,{first},Lee,1 Elm St,,Troy,12180,,,`      => `"{first}" has a brace, so it looks like an unfilled blank`
   "Ann"                                       => "the row has 1 cell, but there are 10 columns"
 }
 

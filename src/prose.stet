@@ -16,6 +16,8 @@ fn is_visible(word: Str) -> Bool {
   false
 }
 
+pub fn has_brace(text: Str) -> Bool { text.has('{') or text.has('}') }
+
 // Joins the parts that aren't empty with spaces.
 pub fn spaced(parts: [Text]) -> Text { parts.filter(part => not part.is_empty()).join(" ") }
 

@@ -22,6 +22,10 @@ pub table Field  | is_required: Bool | other_headings: Str {
   country        | false             | ""
 }
 
+pub fn Field.is_in_address(self) -> Bool {
+  self is :street | :street_2 | :unit | :city | :state | :postcode | :country
+}
+
 // `row` is the number that a spreadsheet shows beside the record.
 pub data Record { row: Int, cells: List<Text> }
 

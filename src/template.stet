@@ -13,6 +13,7 @@ pub type Piece =
   | literal(Text)
   | built_in(BuiltIn)
   | shared_value(Column)                    // {dues}
+  | address_value(Column)                   // {city}
   | all_values(Column)                      // {all dues}
   | agreeing(singular: Text, plural: Text)  // {is|are}
 
@@ -107,7 +108,7 @@ fn unclosed(line: Int) -> Mistake { Mistake { line, message: "this has no \{end}
 
 fn instruction_on(line: Str) -> Instruction? {
   inside = try (try unicode.trim(line).strip_prefix("\{")).strip_suffix("}")
-  if inside.has('{') or inside.has('}') or inside.has('|') { return none }
+  if prose.has_brace(inside) or inside.has('|') { return none }
   read_instruction(inside)
 }
 
@@ -201,7 +202,9 @@ fn read_blank(inside: Str, columns: [Text], line: Int) -> Piece {
     }
   }
 
-  :shared_value(find_column(inside, columns, line))
+  column = find_column(inside, columns, line)
+  is_in_address = roster.Field.from_name(column.name) is some(field) and field.is_in_address()
+  if is_in_address { :address_value(column) } else { :shared_value(column) }
 }
 
 fn check_no_column(name: Str, columns: [Text], line: Int) {

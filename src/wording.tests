@@ -1,0 +1,79 @@
+import ./samples
+
+// The last cell is the person's dues.
+table Person | row: Str {
+  ann        | "Dr.,Ann,Lee,1 Elm Street,,Troy,12180,,,$20"
+  bob        | "Mr.,Bob,Lee,1 elm st.,,TROY,12180,,,$0.00"
+  cy         | ",Cy,Ray,1 Elm St,,Troy,12180,,,"
+  di         | ",Di,Ray,1 Elm St,,Troy,12180,,,$20"
+  ed         | `,Ed,Ray,1 Elm St,,Troy,12180,,,{dues}`
+}
+
+// A slash stands for the end of a line.
+fn draft_for(text: Str, people: [Person]) -> Draft {
+  rows = people.map(person => "{person.row}")
+  parts = template.read(text.replace("/", "\n"), samples.list_of(rows).columns)
+  fill(parts, households.group(samples.screened(rows).members)[0])
+}
+
+fn filled(text: Str, people: [Person]) -> Text {
+  draft = draft_for(text, people) catch Reason(reason) { return "held: {reason.explanation()}" }
+  draft.lines.map(line => if line is :text(words) { words } else { "<break>" }).join("/")
+}
+
+test "the wording agrees with how many are addressed" {
+  text = `{greeting},/Your {count} card{|s} {is|are} here./{if several}/Share them./{end}`
+  expect filled(text, [:ann]) == "Dear Dr. Lee,/Your one card is here."
+  expect filled(text, [:ann, :bob]) == "Dear Dr. and Mr. Lee,/Your two cards are here./Share them."
+}
+
+test "an optional paragraph addresses those whom it fits" {
+  text = `{if dues}/{names} {owes|owe} {dues}./{else}/{names} {is|are} paid up./{end}`
+  expect filled(text, [:ann, :bob]) == "Dr. Lee owes $20."
+  expect filled(text, [:ann, :bob, :di]) == "Dr. Lee and Di Ray owe $20."
+  expect filled(text, [:bob, :cy]) == "Mr. Lee and Cy Ray are paid up."
+  expect filled(`{if not last_name = LEE}/{names}/{end}`, [:ann, :cy, :di]) == "Cy and Di Ray"
+}
+
+test "each person's value can be given in turn, or all in one phrase" {
+  expect filled(`{each}/{first_name} {has|have} {dues}/{end}`, [:ann, :bob])
+    == "Ann has $20/Bob has $0.00"
+  expect filled(`{all dues}`, [:ann, :bob, :di]) == "$20, $0.00 and $20"
+}
+
+test "the address is given once, and keeps its indent" {
+  expect filled(`  {address}/{street}`, [:ann, :bob])
+    == "  Dr. Ann Lee and Mr. Bob Lee/  1 ELM ST/  TROY 12180/1 Elm Street"
+}
+
+test "a household is held if a blank has no value, or no single value" {
+  expect filled(each(`{dues}`, `{all dues}`, `{each}/{dues}/{end}`), [:ann, :cy])
+    == "held: the letter needs dues, which is empty in row 3"
+  expect filled(`{unit}`, [:ann]) == "held: the letter needs unit, which is empty in row 2"
+  expect filled(`{dues}`, [:ann, :bob])
+    == "held: the letter has one blank for dues, but its people's values differ"
+  expect filled(`{dues}`, [:ed]) == `held: "{dues}" has a brace, so it looks like an unfilled blank`
+}
+
+test "a paragraph that's left out leaves no double gap, but room for a signature stays" {
+  expect filled(`a//{if dues}/b/{end}//c///d/{new page}/e`, [:cy]) == "a//c///d/<break>/e"
+  expect filled(`a//{if dues}/b/{end}//c`, [:ann]) == "a//b//c"
+}
+
+test "an enclosure goes in once, or once for each person" {
+  text = `{enclose Map, 2 sheets}/{each}/{enclose Ballot, 1 sheet}/{end}`
+    + `/{if dues}/{enclose Bill, 1 sheet}/{end}`
+  expect draft_for(text, [:bob, :cy]).enclosures.map(enclosure => enclosure.name)
+    == ["Map", "Ballot", "Ballot"]
+}
+
+test is_set {
+  "yes"    => true
+  "$10.00" => true
+  "A0"     => true
+  ""       => false
+  "No"     => false
+  "$0.00"  => false
+}
+
+expect count_in_words(9) == "nine" and count_in_words(10) == "10"
