@@ -9,6 +9,8 @@ pub type Reason =
   | empty_blank(column: Text, row: Int)
   | leftover_blank(value: Text)
   | values_differ(column: Text)
+  | empty_letter
+  | label_too_long
 
 pub data Held { row: Int, name: Text, reason: Reason }
 
@@ -26,5 +28,7 @@ pub fn Reason.explanation(self) -> Text {
     :leftover_blank(value) => "\"{value}\" has a brace, so it looks like an unfilled blank"
     :values_differ(column) =>
       "the letter has one blank for {column}, but its people's values differ"
+    :empty_letter => "none of the letter's paragraphs applies"
+    :label_too_long => "the name and address don't fit on a label"
   }
 }
