@@ -1,0 +1,78 @@
+// Plans the whole mailing: a batch of letters for each envelope, and the records held back.
+import ./abbreviations { Abbreviations }
+import ./envelopes { Envelope }
+import ./held { Held, times_held }
+import ./households { Household, times_housed }
+import ./letters { Letter, Stationery }
+import ./members { times_in }
+import ./roster { Roster }
+import ./template { Part }
+
+pub data Batch { envelope: Envelope, letters: List<Letter> }
+
+pub data Mailing { batches: List<Batch>, held: List<Held> }
+
+data Composed { letters: List<Letter>, held: List<Held> }
+
+pub spec fn times_mailed(letters: [Letter], row: Int) -> Int {
+  letters.sum(letter => times_in(letter.household.members, row))
+}
+
+pub spec fn times_batched(batches: [Batch], row: Int) -> Int {
+  batches.sum(batch => times_mailed(batch.letters, row))
+}
+
+pub fn plan(list: Roster, parts: [Part], table: Abbreviations, stationery: Stationery) -> Mailing {
+  // Every record is in exactly one letter, or is on the held list once.
+  claim every row: Int {
+    times_batched(result.batches, row) + times_held(result.held, row) == list.times_listed(row)
+  }
+
+  claim every batch in result.batches {
+    every letter in batch.letters { letter.envelope == batch.envelope }
+  }
+
+  screened = members.screen(list, table)
+  composed = compose_all(households.group(screened.members), parts, stationery)
+  Mailing {
+    batches: into_batches(composed.letters),
+    held: (screened.held + composed.held).sorted_by(record => record.row),
+  }
+}
+
+// A household is held as a whole, since a letter to the rest would leave someone out of its
+// greeting.
+fn compose_all(homes: [Household], parts: [Part], stationery: Stationery) -> Composed {
+  claim every row: Int {
+    times_mailed(result.letters, row) + times_held(result.held, row) == times_housed(homes, row)
+  }
+
+  var finished = List<Letter>(), held = List<Held>()
+  for at, household in homes {
+    invariant every row: Int {
+      times_mailed(finished, row) + times_held(held, row) == times_housed(homes[..at], row)
+    }
+
+    letter = letters.compose(parts, household, stationery) catch reason {
+      held.append(household.members.map(member => member.held(reason)))
+      continue
+    }
+
+    finished.push(letter)
+  }
+
+  Composed { letters: finished, held }
+}
+
+// There's a batch for each envelope, even if it's empty. Each keeps the list's order.
+fn into_batches(finished: [Letter]) -> List<Batch> {
+  claim every row: Int { times_batched(result, row) == times_mailed(finished, row) }
+  claim every batch in result {
+    every letter in batch.letters { letter.envelope == batch.envelope }
+  }
+
+  Envelope.all.map(envelope => Batch {
+    envelope,
+    letters: finished.filter(letter => letter.envelope == envelope),
+  })
+}
