@@ -57,3 +57,112 @@ test "the lists say what goes in each envelope, and who was held and why" {
   expect summary(samples.mailing_of(text, rows))
     == "medium (6 x 9 in, folded in half): 1 letter to 2 people, 3 sheets\nheld back: 1 record\n"
 }
+
+// Ways to write an address. Those with the same `door` are the same place.
+table Home    | street: Str           | unit: Str     | door: Int | label: Str {
+  house       | "1 Elm Street"        | ""            | 1         | "1 ELM ST"
+  house_again | "1 elm st."           | ""            | 1         | "1 ELM ST"
+  flat        | "1 Elm St"            | "Apartment 4" | 2         | "1 ELM ST APT 4"
+  flat_again  | "1 Elm Street Apt. 4" | ""            | 2         | "1 ELM ST APT 4"
+  next_flat   | "1 Elm St"            | "Apt 5"       | 3         | "1 ELM ST APT 5"
+  nowhere     | ""                    | ""            | 0         | ""
+}
+
+// The letter has a blank for the dues, and a flat enclosure for those who owe $9.
+table Dues  | cell: Str {
+  low       | "$1"
+  low_again | "$1"
+  high      | "$9"
+  unknown   | ""
+}
+
+data Person { home: Home, is_separate: Bool, dues: Dues }
+
+const model_letter = `{address}/{each}/To {first_name}: {dues}/{enclose Ballot, 1 sheet}/{end}`
+  + `/You {are one|are several}./{if dues = $9}/{enclose Calendar, 0 sheets, flat}/{end}`
+
+fn live_together(a: Person, b: Person) -> Bool {
+  a.home.door == b.home.door and not a.is_separate and not b.is_separate
+}
+
+// Reads the labels back from their sheets, in the order in which they'd be peeled off.
+fn peeled(sheets: Str) -> List<List<Text>> {
+  var labels = List<List<Text>>()
+  for row in sheets.replace("\u{c}", "").lines().chunks(8) {
+    for left in [0, 42] {
+      label =
+        row.map(line => "{line.pad_end(84)[left..left + 42].trim()}").filter(line => line != "")
+      if not label.is_empty() { labels.push(label) }
+    }
+  }
+
+  labels
+}
+
+// Works out each household in the slow and obvious way, and finds it in the printed files.
+fn check_against_model(people: [Person]) {
+  rows = List.filled_by(people.size, at => {
+    person = people[at]
+    separate = if person.is_separate { "yes" } else { "" }
+    ",P{at},Lee,{person.home.street},{person.home.unit},Troy,12180,{separate},,{person.dues.cell}"
+  })
+
+  output = printed(model_letter, rows)
+  var held_rows = List<Text>(), counts = Map<Text, Int>()
+  for at, person in people {
+    together = List
+      .filled_by(people.size, other => other)
+      .filter(other => other == at or live_together(person, people[other]))
+    if person.home is :nowhere or together.any(other => people[other].dues is :unknown) {
+      held_rows.push("{at + 2}")
+      continue
+    }
+
+    if together[0] != at { continue }
+
+    // The letter is found by its first person, and has to be the next in its batch.
+    size = ["small", "medium", "large"].first_where(size => {
+      output.get("{size}-letters.txt")?.contains("To P{at}:") == true
+    }) else panic("P{at} has no letter")
+
+    position = counts.get(size) else 0
+    counts.increment(size)
+    letter_code = "{size[..1].upper_ascii()}{position + 1}"
+    pages =
+      output["{size}-letters.txt"].split('\u{c}').filter(page => page.contains(" {letter_code}, "))
+    lines = pages.flat_map(page => page.lines())
+    expect lines.filter(line => line.starts_with("To ")).join(";")
+      == together.map(other => "To P{other}: {people[other].dues.cell}").join(";")
+    expect lines.has(if together.size == 1 { "You are one." } else { "You are several." })
+
+    sheets = pages.size + together.size
+    is_flat = together.any(other => people[other].dues is :high)
+    expect size
+      == if is_flat or sheets > 4 { "large" } else if sheets > 2 { "medium" } else { "small" }
+
+    label = peeled(output["{size}-labels.txt"])[position]
+    expect label[0] == letter_code and label[1].words().first()?.trim_suffix(",") == "P{at}"
+    expect label.last_items(2).join(";") == "{person.home.label};TROY 12180"
+  }
+
+  // There are no other letters, labels or held records.
+  for size in ["small", "medium", "large"] {
+    count = counts.get(size) else 0
+    expect (output.get("{size}-letters.txt") else "").count("page 1 of") == count
+    expect peeled(output.get("{size}-labels.txt") else "").size == count
+  }
+
+  expect csv.rows(output["held.csv"], ',')[1..].map(row => row[0]) == held_rows
+}
+
+test "the printed files agree with a simple model" (people: List<Person>) {
+  check_against_model(people)
+}
+
+test "they also agree for a crowd in one home, and for several sheets of labels" {
+  check_against_model(List.filled_by(120, at => Person {
+    home: Home.all[at % 6],
+    is_separate: at % 5 < 3,
+    dues: if at % 7 == 0 { :high } else { :low },
+  }))
+}
