@@ -47,7 +47,10 @@ type Reader { lines: [Str], columns: [Text], line: Size = 0 }
 pub fn read(text: Str, columns: [Text]) -> List<Part> {
   lines = text.lines()
   var reader = Reader { lines, columns }
-  (parts, stop) = reader.read_parts()
+  (parts, stop) = reader.read_parts() catch TooDeep(_) {
+    fail reader.mistake("too many \{if} and \{each} lines are open at once")
+  }
+
   if stop is not :out_of_lines {
     fail reader.mistake("there is no \{if} or \{each} to close here")
   }
@@ -58,6 +61,8 @@ pub fn read(text: Str, columns: [Text]) -> List<Part> {
 fn Reader.mistake(self, message: Str) -> Mistake { Mistake { line: @line, message } }
 
 fn Reader.read_parts(edit self) -> (List<Part>, Stop) {
+  max_depth 1000  // Filling in a letter goes as deep as this does, and mustn't run out of stack.
+
   var parts = List<Part>()
   while @line < @lines.size {
     text = @lines[@line].replace("\t", "    ")

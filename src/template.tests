@@ -60,3 +60,8 @@ test "reads optional paragraphs and enclosures, one inside another" {
 }
 
 test "any text is read or refused" (text: Text) { _ = mistake_in(text) }
+
+test "nesting that would run out of stack is refused" {
+  text = `{if several}/`.repeat(100_000) + `{end}/`.repeat(100_000)
+  expect mistake_in(text) == `1000: too many {if} and {each} lines are open at once`
+}
