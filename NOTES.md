@@ -17,3 +17,29 @@
 5. No letter goes out with an unfilled blank.
 6. The labels follow the letters' order exactly.
 7. A letter loses no words on its way to the page, and goes in an envelope that holds all its sheets.
+
+## Other rules
+- Names play no part in grouping. People with different last names share a letter if they share an address.
+- Addresses are printed in capitals, without commas or periods. No word is reordered.
+- A street's own name isn't shortened: North Street is NORTH ST, and isn't N ST.
+- `4`, `#4` and `Apt 4` are one apartment, in the street line or the unit column, though a bare `4` only
+  counts in the column. `Unit 4`, `Suite 4` and no apartment at all are each another.
+- A ZIP+4 code is compared by its first five digits, and spaces in a postcode are ignored. Any other
+  difference, even a state or a country that only one record gives, makes another address.
+- A household's letter and label use its first member's spelling of the address, as do `{street}`, `{city}`
+  and the other address columns. Those are printed as they were typed.
+- A record is held if it has no street, city or postcode, has neither a first name nor a title and a last
+  name, has the wrong number of cells, has a brace in its name or address, or has a preference that isn't
+  understood. The others at its address still get their letter. Empty rows are skipped.
+- Records with the same first name, last name, suffix and address are one person, whatever their titles.
+  The first that asks for separate mail is kept, or else the first. The rest are held as duplicates.
+- A whole household is held if a blank can't be filled for one of its members, if no paragraph applies to
+  it, or if its address won't fit on a label.
+- A greeting is informal only if everyone in the household prefers that. Otherwise it uses title and last
+  name, or the full name of someone with no title. If two people would be called the same, it uses the
+  next more formal style.
+- A label has six lines of 38 characters. If all the names won't fit, it has the first and "and household".
+- A page break doesn't leave one line of a paragraph by itself. A word that's longer than a line is split.
+- A letter with enclosures ends with a line that names them.
+- A batch keeps the list's order, and the held list is in order of rows.
+- A blank that names no column stops the run, even in a paragraph that nobody would get.
