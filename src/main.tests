@@ -86,3 +86,72 @@ test "two runs into one folder don't mix their letters" with scenarios {
 test "whatever fails, the folder is whole or missing" with scenarios {
   with_tool(() => check_all_or_nothing("members.csv letter.txt -o out"))
 }
+
+const plain_letter = "\{address}\n\n\{greeting},\n\nYou are \{a member|members}.\n"
+
+fn merge_list(rows: [Text], letter_text: Str = plain_letter) -> CommandResult {
+  write_file("members.csv", "{rows.join("\n")}\n")
+  write_file("letter.txt", letter_text)
+  merge("--out out")
+}
+
+fn unknown_heading(heading: Str) -> CommandResult {
+  refusal(
+    1,
+    "members.csv, line 1: the heading \"{heading}\" isn't one that this program knows. "
+      + "If it's part of the address, rename it to unit, street or street_2. "
+      + "If it asks for separate mail, rename it to separate. "
+      + "If the list has that column already, merge the two. "
+      + "If it's only for the letter, give it another name",
+  )
+}
+
+test "apartments or wishes under an unknown heading stop the run" with scenarios {
+  with_tool(() => {
+    expect merge_list([
+      "First,Last,Street,Apt #,City,ZIP,Separate,Unit",
+      "Ann,Lee,1 Elm St,4,Salem,97301,,",
+      "Bob,Ray,1 Elm St,5,Salem,97301,,",
+    ]) == unknown_heading("Apt #")
+    expect merge_list([
+      "First,Last,Street,Unit,City,ZIP,Separate mail?",
+      "Ann,Lee,1 Elm St,,Salem,97301,yes",
+      "Bob,Ray,1 Elm St,,Salem,97301,",
+    ]) == unknown_heading("Separate mail?")
+    expect merge_list([
+      "First,Last,Address 1,Address 2,Address3,Unit,City,ZIP,Separate",
+      "Ann,Lee,Oak Court,1 Elm St,Apt 1,,Salem,97301,",
+      "Bob,Ray,Oak Court,1 Elm St,Apt 2,,Salem,97301,",
+    ]) == unknown_heading("Address3")
+    expect read_file("out/held.csv") is none
+  })
+}
+
+test "an unknown heading is fine if it's empty, or only looks like one of those" with scenarios {
+  with_tool(() => {
+    expect merge_list([
+      "First,Last,Street,Address 3,Building,Apt,City,ZIP,Separate,Email address,Community",
+      "Ann,Lee,1 Elm St,,,4,Salem,97301,,ann@example.org,North",
+      "Bob,Lee,1 Elm St,,,4,Salem,97301,,bob@example.org,North",
+      "Cy,Ray,1 Elm St,,,5,Salem,97301,,,South",
+    ])
+      == CommandResult {
+        stdout: "small (No. 10, folded in three): 2 letters to 3 people, 2 sheets\nheld back: 0 records\n",
+      }
+  })
+}
+
+test "the advice for a missing column is to rename the one that has its information"
+    with scenarios {
+  with_tool(() => {
+    expect merge_list([
+      "First,Last,Street,Door,City,ZIP,Separate",
+      "Ann,Lee,1 Elm St,4,Salem,97301,",
+    ])
+      == refusal(
+        1,
+        "members.csv, line 1: there is no unit column. If another column has that information, "
+          + "rename it to unit. Add an empty one only if none has",
+      )
+  })
+}
