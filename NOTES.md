@@ -10,7 +10,7 @@
 
 ## Rules that must always hold
 1. Everyone on the list is in exactly one letter, or on the held list with a reason.
-2. People in different apartments never share a letter.
+2. People whom the list puts in different apartments never share a letter.
 3. Someone who asked for separate mail never shares a letter.
 4. Everyone else at one address gets one letter between them, and its wording agrees with how many
    they are.
@@ -42,4 +42,6 @@
 - A page break doesn't leave one line of a paragraph by itself. A word that's longer than a line is split.
 - A letter with enclosures ends with a line that names them.
 - A batch keeps the list's order, and the held list is in order of rows.
+- Of a list's faults, two columns that mean the same are reported first, then the leftmost unknown heading
+  that could part people, and then a missing column.
 - A blank that names no column stops the run, even in a paragraph that nobody would get.

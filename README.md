@@ -37,11 +37,23 @@ It exits with 0 if the mailing was written, even if records were held, 1 for a m
 ## The list
 A CSV file in UTF-8, with headings, like [example/members.csv](example/members.csv).
 - It needs `first_name`, `last_name`, `street`, `unit`, `city`, `postcode` and `separate` (yes, no or
-  empty). `unit` and `separate` have to be there even if they're empty, so that a misspelled heading
-  can't combine people.
+  empty). `unit` and `separate` have to be there even if they're empty. If another column has that
+  information, rename it, and only add an empty one if none has.
 - It may have `title`, `suffix`, `nickname`, `greeting` (formal, informal or empty), `street_2`, `state`
   and `country`. Common headings such as Surname, Apt and ZIP work too.
 - Any other column is only for the letter. It's never part of the address.
+
+A heading that isn't one of the program's own stops the run if any record has something under it, and it
+has either:
+- the word apt, apartment, unit, suite, flat, building, bldg, floor, room, separate or separately; or
+- the word address, addr or street, and also a digit.
+
+A word is a whole run of letters, in any case, so `Apt #` and `Address3` stop the run, while `Community`
+and `Email address` are fine. Rename the column to `unit`, `street`, `street_2` or `separate`, or merge it
+into that column if you have one. If it's only for the letter, give it another name.
+
+**Other headings aren't noticed.** If the apartments are under `Door` or `AptNo`, and `unit` is empty,
+neighbors will share a letter. The same goes for a wish for separate mail under `Own copy`.
 
 ## The letter
 Plain text, like [example/letter.txt](example/letter.txt). Type a paragraph on one line, and it will be
@@ -68,7 +80,7 @@ wrapped. Braces are only for these:
 | Proved | Only tested |
 |-|-|
 | Every record that was read is in exactly one letter of one batch, or on the held list once with a reason. | Reading the CSV file, choosing whom to hold, and writing out the batches and the list |
-| Everyone in a letter has the same tidied address and apartment. Someone marked for separate mail is alone in theirs. Grouping puts all other members at one address together. | Tidying, including telling apartments apart, and reading the `separate` column |
+| Everyone in a letter has the same tidied address and apartment. Someone marked for separate mail is alone in theirs. Grouping puts all other members at one address together. | Noticing unknown headings, tidying, including telling apartments apart, and reading the `separate` column |
 | A line is only filled in if each of its blanks has a value, and no value is empty or has a brace. `{is\|are}` is singular for just one person. | Finding the blanks, choosing the paragraphs and whom they address, and putting the right values in the line |
 | The informal style is only chosen if everyone in the letter asked for it. | The words of the greeting |
 | Breaking lines into pages keeps each line of text, in order, and overfills no page. | Wrapping, `{new page}` and footers |

@@ -1,5 +1,6 @@
 // The table of abbreviations that addresses are tidied by.
 import unicode
+import ./prose
 import ./roster { Mistake }
 
 const built_in_rows: [u8] = embed "abbreviations.csv"
@@ -22,13 +23,11 @@ pub type Abbreviations { short_forms: Map<(Kind, Text), Text> }
 pub fn postal_words(text: Str) -> List<Text> {
   capitals = unicode.upper(text).replace(",", " ").replace("#", " # ")
   words = capitals.words().map(word => {
-    if has_digit(word) { "{word.trim_end_chars(".")}" } else { word.replace(".", "") }
+    if prose.has_digit(word) { "{word.trim_end_chars(".")}" } else { word.replace(".", "") }
   })
 
   words.filter(word => not word.is_empty())
 }
-
-pub fn has_digit(word: Str) -> Bool { word.char_list().any(c => unicode.is_digit(c)) }
 
 pub fn Abbreviations.built_in() -> Abbreviations {
   var abbreviations = Abbreviations { short_forms: Map() }

@@ -1,6 +1,6 @@
 // Tidies addresses, and says which of them are the same door.
-import ./abbreviations { Abbreviations, has_digit, postal_words }
-import ./prose
+import ./abbreviations { Abbreviations, postal_words }
+import ./prose { has_digit }
 
 // An address as it stands in the membership list.
 pub data Typed {

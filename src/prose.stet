@@ -16,6 +16,8 @@ fn is_visible(word: Str) -> Bool {
   false
 }
 
+pub fn has_digit(text: Str) -> Bool { text.char_list().any(c => unicode.is_digit(c)) }
+
 pub fn has_brace(text: Str) -> Bool { text.has('{') or text.has('}') }
 
 // Joins the parts that aren't empty with spaces.

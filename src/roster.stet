@@ -26,6 +26,12 @@ pub fn Field.is_in_address(self) -> Bool {
   self is :street | :street_2 | :unit | :city | :state | :postcode | :country
 }
 
+// Words that suggest an apartment or a wish for separate mail, in a heading that isn't a Field's.
+const parting_words = "apt apartment unit suite flat building bldg floor room separate separately"
+
+// These only do so with a digit, as in Address 3, since an Email address is harmless.
+const address_words = "address addr street"
+
 // `row` is the number that a spreadsheet shows beside the record.
 pub data Record { row: Int, cells: List<Text> }
 
@@ -78,17 +84,46 @@ pub fn read(text: Str) -> Roster {
     }
   }
 
+  // This comes first, or someone might add an empty unit column beside their real one.
+  check_unknown_headings(headings, records)
+
   var positions = Map<Field, Int>()
   for field in Field.all {
     if columns.find_where(name => name == field.name) is some(position) {
       positions[field] = position
     } else if field.is_required {
-      message = "there is no {field.name} column. Add one, even if it stays empty"
+      message = "there is no {field.name} column. If another column has that information, "
+        + "rename it to {field.name}. Add an empty one only if none has"
       fail Mistake { line: headings.row, message }
     }
   }
 
   Roster { columns, records, positions }
+}
+
+// An unknown column plays no part in grouping, so refuse one that looks as if it should.
+fn check_unknown_headings(headings: Record, records: [Record]) {
+  for position, heading in headings.cells {
+    is_unknown = Field.from_name(column_name(heading)) is none
+    if is_unknown and could_part_people(heading) and is_column_used(records, position) {
+      message = "the heading \"{heading}\" isn't one that this program knows. "
+        + "If it's part of the address, rename it to unit, street or street_2. "
+        + "If it asks for separate mail, rename it to separate. "
+        + "If the list has that column already, merge the two. "
+        + "If it's only for the letter, give it another name"
+      fail Mistake { line: headings.row, message }
+    }
+  }
+}
+
+fn could_part_people(heading: Str) -> Bool {
+  words = unicode.split_where(heading, c => not unicode.is_letter(c)).map(unicode.name_key)
+  words.any(word => parting_words.words().has(word))
+    or (prose.has_digit(heading) and words.any(word => address_words.words().has(word)))
+}
+
+fn is_column_used(records: [Record], position: Int) -> Bool {
+  records.any(record => record.cells.get(position) is some(cell) and cell != "")
 }
 
 // A field is empty if the list has no such column, or the record stops short of it.

@@ -25,7 +25,8 @@ test "keeps a record with too few or too many cells" {
 
 test "refuses a list whose apartments or wishes for separate mail could be overlooked" {
   name = each("unit", "separate")
-  message = "there is no {name} column. Add one, even if it stays empty"
+  message = "there is no {name} column. If another column has that information, "
+    + "rename it to {name}. Add an empty one only if none has"
   expect read(headings.replace(name, "misspelled")) fails Mistake { line: 1, message }
 }
 
