@@ -1,4 +1,5 @@
 // These tests run the real main on a simulated machine.
+import csv
 import server/scenarios {
   CommandResult, check_all_or_nothing, check_concurrent, read_file, run_command, write_file,
 }
@@ -95,6 +96,11 @@ fn merge_list(rows: [Text], letter_text: Str = plain_letter) -> CommandResult {
   merge("--out out")
 }
 
+fn packed_labels() -> List<Text> {
+  packing = read_file("out/small-packing.csv") else panic("there are no small letters")
+  csv.rows(packing, ',')[1..].map(row => row[1])
+}
+
 fn unknown_heading(heading: Str) -> CommandResult {
   refusal(
     1,
@@ -153,5 +159,27 @@ test "the advice for a missing column is to rename the one that has its informat
         "members.csv, line 1: there is no unit column. If another column has that information, "
           + "rename it to unit. Add an empty one only if none has",
       )
+  })
+}
+
+test "a period with no space after it doesn't spoil an address" with scenarios {
+  with_tool(() => {
+    expect merge_list([
+      "First,Last,Street,Unit,City,State,ZIP,Separate",
+      "Ann,Lee,12 N.Main St.,Apt.4,St.Paul,MN,55101,",
+      "Bob,Lee,12 N. Main St.,Apt. 4,St. Paul,MN,55101,",
+      "Cy,Ray,P.O.Box 12,,Salem,OR,97301,",
+      "Di,Ray,PO Box 12,,Salem,OR,97301,",
+      "Ed,Fox,5 Oak St.N.W.,Apt.1.2,Salem,OR,97301,",
+      "Flo,Fox,5 Oak Street Northwest,1.2,Salem,OR,97301,",
+      "Gil,Orr,5 Oak St NW,12,Salem,OR,97301,",
+    ]).stdout
+      == "small (No. 10, folded in three): 4 letters to 7 people, 4 sheets\nheld back: 0 records\n"
+    expect packed_labels() == [
+      "Ann and Bob Lee\n12 N MAIN ST APT 4\nST PAUL MN 55101",
+      "Cy and Di Ray\nPO BOX 12\nSALEM OR 97301",
+      "Ed and Flo Fox\n5 OAK ST NW APT 1.2\nSALEM OR 97301",
+      "Gil Orr\n5 OAK ST NW # 12\nSALEM OR 97301",
+    ]
   })
 }
