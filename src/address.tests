@@ -1,3 +1,5 @@
+import unicode
+
 fn in_troy(street: Str, unit: Str) -> Address {
   tidy(Typed { street, unit, city: "Troy", postcode: "12180" }, Abbreviations.built_in())
 }
@@ -74,4 +76,74 @@ fn digits(text: Str) -> List<u8> { text.bytes.filter(byte => byte.is_digit()) }
 test "tidying keeps every digit of a street line or a unit, in order" (text: Text) {
   expect digits(in_troy(text, "").lines().join(" ")) == digits("{text}12180")
   expect digits(in_troy("Elm", text).door().apartment) == digits(text)
+}
+
+// Words of an address, and what a period would touch at their start and their end.
+type Edge = digit | single_letter | other
+
+table Word | text: Str | start: Edge    | end: Edge {
+  n        | "N"       | :single_letter | :single_letter
+  w        | "w"       | :single_letter | :single_letter
+  accented | "É"       | :single_letter | :single_letter
+  main     | "Main"    | :other         | :other
+  st       | "St"      | :other         | :other
+  apt      | "Apt"     | :other         | :other
+  o_neil   | "O'Neil"  | :other         | :other
+  marks    | "Mark’s"  | :other         | :other
+  highway  | "I-5"     | :other         | :digit
+  number   | "12"      | :digit         | :digit
+  lettered | "4B"      | :digit         | :other
+  hash     | "#"       | :other         | :other
+}
+
+fn in_every_field(text: Str) -> Address {
+  typed = Typed {
+    street: text,
+    street_2: text,
+    unit: text,
+    city: text,
+    state: text,
+    postcode: text,
+    country: text,
+  }
+
+  tidy(typed, Abbreviations.built_in())
+}
+
+// Each word is typed with a period after it, and maybe a space.
+fn check_periods(words: [(Word, Bool)]) {
+  var typed = "", plain = ""
+  for at, (word, has_space) in words {
+    typed.add(if has_space { "{word.text}. " } else { "{word.text}." })
+    touches_its_like =
+      not has_space and words.get(at + 1) is some((next, _)) and next.start == word.end
+    plain.add(match word.end {
+      :digit if touches_its_like => "{word.text}."
+      :single_letter if touches_its_like => word.text
+      else => "{word.text} "
+    })
+  }
+
+  expect postal_words(typed).join(" ") == unicode.upper(plain.trim())
+  expect in_every_field(typed) == in_every_field(plain)
+}
+
+test "a period parts words as a space does, except between digits or single letters" (
+  words: List<(Word, Bool)>,
+) {
+  check_periods(words)
+}
+
+test "that holds for each pair of words" {
+  for first in Word.all {
+    for second in Word.all { check_periods([(first, false), (second, false)]) }
+  }
+}
+
+test "a space after Apt. never parts an apartment, and no period joins two" {
+  numbers = "1 2 12 1.2 1.12 11.2 1.1.2 1A 1.A A1 A.1 A B A.B A.1.2 A.12".words().list()
+  doors = numbers.map(number => in_troy("1 Elm St", "Apt. {number}").door())
+  expect Set.of(doors).size == numbers.size
+  expect numbers.map(number => in_troy("1 Elm St", "Apt.{number}").door()) == doors
+  expect numbers.map(number => in_troy("1 Elm St", number).door()) == doors
 }
