@@ -1,6 +1,9 @@
 # Notes
 
 ## Open questions
+- Single letters are joined only if there's just a period between them, so there a space still matters:
+  `P. O. Box` isn't `P.O. Box`, and `N. E St` isn't `N.E St`. Each spelling gets its own letter. Should
+  they share one? That would also take North E Street for NE Street.
 - Two people give the same street address and no apartment, in a building where others give one.
   They may be a couple in the main house, or strangers who both left out their number. Their
   addresses are the same, so they share a letter. Should they be held back instead?
@@ -17,10 +20,14 @@
 5. No letter goes out with an unfilled blank.
 6. The labels follow the letters' order exactly.
 7. A letter loses no words on its way to the page, and goes in an envelope that holds all its sheets.
+8. Leaving out a space like those in `N. Main` and `Apt. 4` never splits a household.
 
 ## Other rules
 - Names play no part in grouping. People with different last names share a letter if they share an address.
-- Addresses are printed in capitals, without commas or periods. No word is reordered.
+- Addresses are printed in capitals, without commas. No word is reordered.
+- A period in an address, or in a table of abbreviations, parts words as a space does. But it stays if it's
+  directly between two digits (`1.2`), and joins single letters that have nothing else between them (`P.O.`).
+  A letter that touches a digit, an apostrophe or a hyphen (`4B`, `O'Neil`, `I-5`) isn't a single one.
 - A street's own name isn't shortened: North Street is NORTH ST, and isn't N ST.
 - `4`, `#4` and `Apt 4` are one apartment, in the street line or the unit column, though a bare `4` only
   counts in the column. `Unit 4`, `Suite 4` and no apartment at all are each another.

@@ -1,6 +1,5 @@
 // The table of abbreviations that addresses are tidied by.
 import unicode
-import ./prose
 import ./roster { Mistake }
 
 const built_in_rows: [u8] = embed "abbreviations.csv"
@@ -18,15 +17,38 @@ pub table Kind | is_one_word: Bool {
 
 pub type Abbreviations { short_forms: Map<(Kind, Text), Text> }
 
-// Splits part of an address into words in capitals, without commas or periods. A period inside a
-// number stays, since apartment 1.2 isn't apartment 12.
+// Splits part of an address into words in capitals, at spaces, commas and most periods.
 pub fn postal_words(text: Str) -> List<Text> {
-  capitals = unicode.upper(text).replace(",", " ").replace("#", " # ")
-  words = capitals.words().map(word => {
-    if prose.has_digit(word) { "{word.trim_end_chars(".")}" } else { word.replace(".", "") }
-  })
+  chars = unicode.upper(text).replace(",", " ").replace("#", " # ").char_list()
+  var spaced = ""
+  for at, c in chars {
+    if c == '.' { spaced.add(period_at(chars, at)) } else { spaced.push_char(c) }
+  }
 
-  words.filter(word => not word.is_empty())
+  spaced.words().map(word => "{word}")
+}
+
+// Returns what a period becomes. It stays inside a number, since apartment 1.2 isn't apartment 12,
+// and joins single letters, as in P.O. Any other parts words, as in N.Main.
+fn period_at(chars: [Char], at: Int) -> Str {
+  if is_digit_at(chars, at - 1) and is_digit_at(chars, at + 1) { return "." }
+  if is_single_letter_at(chars, at - 1) and is_single_letter_at(chars, at + 1) { "" } else { " " }
+}
+
+fn is_digit_at(chars: [Char], at: Int) -> Bool { chars.get(at) is some(c) and unicode.is_digit(c) }
+
+fn is_single_letter_at(chars: [Char], at: Int) -> Bool {
+  chars.get(at) is some(c)
+    and unicode.is_letter(c)
+    and is_break_at(chars, at - 1)
+    and is_break_at(chars, at + 1)
+}
+
+// A word goes on past an apostrophe or a hyphen, so O'Neil and I-5 don't start with a single
+// letter.
+fn is_break_at(chars: [Char], at: Int) -> Bool {
+  c = chars.get(at) else return true
+  c.is_space() or (unicode.is_punctuation_or_symbol(c) and c is not '\'' | '’' | '-')
 }
 
 pub fn Abbreviations.built_in() -> Abbreviations {

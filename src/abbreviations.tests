@@ -2,6 +2,8 @@ test postal_words {
   "P.O. Box 7"        => ["PO", "BOX", "7"]
   "1 Elm St.,Apt.#4." => ["1", "ELM", "ST", "APT", "#", "4"]
   "apt 1.2"           => ["APT", "1.2"]
+  "(P.O.Box 7)"       => ["(PO", "BOX", "7)"]
+  "N..W 1..2"         => ["N", "W", "1", "2"]
   " . , "             => []
 }
 

@@ -64,6 +64,7 @@ table Home    | street: Str           | unit: Str     | door: Int | label: Str {
   house_again | "1 elm st."           | ""            | 1         | "1 ELM ST"
   flat        | "1 Elm St"            | "Apartment 4" | 2         | "1 ELM ST APT 4"
   flat_again  | "1 Elm Street Apt. 4" | ""            | 2         | "1 ELM ST APT 4"
+  flat_tight  | "1 Elm St.Apt.4"      | ""            | 2         | "1 ELM ST APT 4"
   next_flat   | "1 Elm St"            | "Apt 5"       | 3         | "1 ELM ST APT 5"
   nowhere     | ""                    | ""            | 0         | ""
 }
@@ -161,7 +162,7 @@ test "the printed files agree with a simple model" (people: List<Person>) {
 
 test "they also agree for a crowd in one home, and for several sheets of labels" {
   check_against_model(List.filled_by(120, at => Person {
-    home: Home.all[at % 6],
+    home: Home.all[at % Home.all.size],
     is_separate: at % 5 < 3,
     dues: if at % 7 == 0 { :high } else { :low },
   }))
