@@ -183,3 +183,23 @@ test "a period with no space after it doesn't spoil an address" with scenarios {
     ]
   })
 }
+
+test "a ZIP+4 code doesn't split a household" with scenarios {
+  with_tool(() => {
+    expect merge_list([
+      "First,Last,Street,Unit,City,State,ZIP,Separate",
+      "Ann,Lee,1 Elm St,,Salem,OR,97301,",
+      "Bob,Lee,1 Elm St,,Salem,OR,973011234,",
+      "Cy,Lee,1 Elm St,,Salem,OR,97301 1234,",
+      "Di,Lee,1 Elm St,,Salem,OR,97301 - 1234,",
+      "Ed,Ray,1 Elm St,,Salem,OR,973021234,",
+      "Flo,Orr,1 Elm St,4,Salem,OR,973011234,",
+    ]).stdout
+      == "small (No. 10, folded in three): 3 letters to 6 people, 3 sheets\nheld back: 0 records\n"
+    expect packed_labels() == [
+      "Ann, Bob, Cy and Di Lee\n1 ELM ST\nSALEM OR 97301",
+      "Ed Ray\n1 ELM ST\nSALEM OR 973021234",
+      "Flo Orr\n1 ELM ST # 4\nSALEM OR 973011234",
+    ]
+  })
+}
