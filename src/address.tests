@@ -147,3 +147,41 @@ test "a space after Apt. never parts an apartment, and no period joins two" {
   expect numbers.map(number => in_troy("1 Elm St", "Apt.{number}").door()) == doors
   expect numbers.map(number => in_troy("1 Elm St", number).door()) == doors
 }
+
+fn with_postcode(postcode: Str) -> Address {
+  tidy(Typed { street: "1 Elm St", city: "Troy", postcode }, Abbreviations.built_in())
+}
+
+type Digit = Int where 0 <= it <= 9
+
+// `spaces` says which characters have a space after them.
+data Zip { area: [Digit; 5], plus_four: [Digit; 4]?, has_hyphen: Bool, spaces: [Bool; 10] }
+
+fn Zip.typed(self) -> Text {
+  var code = @area.map(digit => "{digit}").join(""), typed = ""
+  if @plus_four is some(last_digits) {
+    if @has_hyphen { code.add("-") }
+    code.add(last_digits.map(digit => "{digit}").join(""))
+  }
+
+  for at, c in code.char_list() {
+    typed.add(if @spaces[at] { "{c} " } else { "{c}" })
+  }
+
+  typed.trim()
+}
+
+test "ZIP codes are one door just if their first five digits agree, however they're typed" (
+  a: Zip,
+  b: Zip,
+) {
+  door = with_postcode(a.typed()).door()
+  expect with_postcode(Zip { ..b, area: a.area }.typed()).door() == door
+  expect (with_postcode(b.typed()).door() == door) == (a.area == b.area)
+  expect with_postcode(a.typed()).lines()[1] == "TROY {a.typed()}"
+}
+
+test "other postcodes aren't taken for ZIP+4 codes" {
+  other = each("97301123", "9730112345", "97301-123", "9730-11234", "97301123A", "97301--1234")
+  expect with_postcode(other).door() != with_postcode("97301").door()
+}
