@@ -20,7 +20,8 @@
 5. No letter goes out with an unfilled blank.
 6. The labels follow the letters' order exactly.
 7. A letter loses no words on its way to the page, and goes in an envelope that holds all its sheets.
-8. Leaving out a space like those in `N. Main` and `Apt. 4` never splits a household.
+8. Leaving out a space like those in `N. Main` and `Apt. 4`, or the hyphen of a ZIP+4 code, never
+   splits a household.
 
 ## Other rules
 - Names play no part in grouping. People with different last names share a letter if they share an address.
@@ -31,8 +32,9 @@
 - A street's own name isn't shortened: North Street is NORTH ST, and isn't N ST.
 - `4`, `#4` and `Apt 4` are one apartment, in the street line or the unit column, though a bare `4` only
   counts in the column. `Unit 4`, `Suite 4` and no apartment at all are each another.
-- A ZIP+4 code is compared by its first five digits, and spaces in a postcode are ignored. Any other
-  difference, even a state or a country that only one record gives, makes another address.
+- Spaces in a postcode are ignored. A ZIP+4 code, with or without its hyphen, is compared by its first five
+  digits, and is printed whole. With the hyphen, other characters will do too, as in `97301-XXXX`. Any
+  other difference, even a state or a country that only one record gives, makes another address.
 - A household's letter and label use its first member's spelling of the address, as do `{street}`, `{city}`
   and the other address columns. Those are printed as they were typed.
 - A record is held if it has no street, city or postcode, has neither a first name nor a title and a last

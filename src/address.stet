@@ -111,10 +111,12 @@ fn joined_unit(in_street: Str, in_street_2: Str, in_column: Str) -> Text {
 // APT 4 and # 4 are one apartment. STE 4 and FL 4 may be other places, so they keep their words.
 fn apartment(unit: Str) -> Str { unit.strip_prefix("APT ") else unit.trim_prefix("# ") }
 
-// Leaves out spaces, and the last four digits of a ZIP+4 code.
+// Leaves out spaces, and the last four digits of a ZIP+4 code, with or without its hyphen.
 fn postal_area(postcode: Str) -> Text {
-  (zip, plus_four) = postcode.cut('-')
-  if zip.size == 5 and plus_four?.size == 4 { zip } else { postcode.replace(" ", "") }
+  code = postcode.replace(" ", "")
+  if code.size == 9 and code.bytes.all(byte => byte.is_digit()) { return code[..5] }
+  (zip, plus_four) = code.cut('-')
+  if zip.size == 5 and plus_four?.size == 4 { zip } else { code }
 }
 
 pub fn Address.door(self) -> Door {

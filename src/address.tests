@@ -38,6 +38,7 @@ test "tidies the rest of an address" {
 
 test postal_area {
   "12180-1234" => "12180"
+  "12180-XXXX" => "12180"
   "K1A 0B1"    => "K1A0B1"
   "01310-100"  => "01310-100"
 }

@@ -59,14 +59,14 @@ test "the lists say what goes in each envelope, and who was held and why" {
 }
 
 // Ways to write an address. Those with the same `door` are the same place.
-table Home    | street: Str           | unit: Str     | door: Int | label: Str {
-  house       | "1 Elm Street"        | ""            | 1         | "1 ELM ST"
-  house_again | "1 elm st."           | ""            | 1         | "1 ELM ST"
-  flat        | "1 Elm St"            | "Apartment 4" | 2         | "1 ELM ST APT 4"
-  flat_again  | "1 Elm Street Apt. 4" | ""            | 2         | "1 ELM ST APT 4"
-  flat_tight  | "1 Elm St.Apt.4"      | ""            | 2         | "1 ELM ST APT 4"
-  next_flat   | "1 Elm St"            | "Apt 5"       | 3         | "1 ELM ST APT 5"
-  nowhere     | ""                    | ""            | 0         | ""
+table Home    | street: Str           | unit: Str     | zip: Str       | door: Int | label: Str {
+  house       | "1 Elm Street"        | ""            | "12180"        | 1         | "1 ELM ST"
+  house_again | "1 elm st."           | ""            | "121801234"    | 1         | "1 ELM ST"
+  flat        | "1 Elm St"            | "Apartment 4" | "12180"        | 2         | "1 ELM ST APT 4"
+  flat_again  | "1 Elm Street Apt. 4" | ""            | "12180 - 1234" | 2         | "1 ELM ST APT 4"
+  flat_tight  | "1 Elm St.Apt.4"      | ""            | "12180 1234"   | 2         | "1 ELM ST APT 4"
+  next_flat   | "1 Elm St"            | "Apt 5"       | "12180-1234"   | 3         | "1 ELM ST APT 5"
+  nowhere     | ""                    | ""            | "12180"        | 0         | ""
 }
 
 // The letter has a blank for the dues, and a flat enclosure for those who owe $9.
@@ -105,7 +105,8 @@ fn check_against_model(people: [Person]) {
   rows = List.filled_by(people.size, at => {
     person = people[at]
     separate = if person.is_separate { "yes" } else { "" }
-    ",P{at},Lee,{person.home.street},{person.home.unit},Troy,12180,{separate},,{person.dues.cell}"
+    home = person.home
+    ",P{at},Lee,{home.street},{home.unit},Troy,{home.zip},{separate},,{person.dues.cell}"
   })
 
   output = printed(model_letter, rows)
@@ -143,7 +144,7 @@ fn check_against_model(people: [Person]) {
 
     label = peeled(output["{size}-labels.txt"])[position]
     expect label[0] == letter_code and label[1].words().first()?.trim_suffix(",") == "P{at}"
-    expect label.last_items(2).join(";") == "{person.home.label};TROY 12180"
+    expect label.last_items(2).join(";") == "{person.home.label};TROY {person.home.zip}"
   }
 
   // There are no other letters, labels or held records.
