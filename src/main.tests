@@ -203,3 +203,25 @@ test "a ZIP+4 code doesn't split a household" with scenarios {
     ]
   })
 }
+
+test "a member whose dues are saved as a hyphen isn't asked for them" with scenarios {
+  with_tool(() => {
+    rows: List<Text> = [
+      "First,Last,Street,Unit,City,ZIP,Separate,Dues",
+      "Ann,Lee,1 Elm St,,Salem,97301,, $ -   ",
+      "Bob,Lee,2 Elm St,,Salem,97301,,-",
+      "Cy,Lee,3 Elm St,,Salem,97301,,$-",
+      "Di,Lee,4 Elm St,,Salem,97301,,- €",
+      "Ed,Lee,5 Elm St,,Salem,97301,,$20",
+      "Flo,Lee,6 Elm St,,Salem,97301,,*",
+      "Gil,Lee,7 Elm St,,Salem,97301,,-5",
+    ]
+    text = "\{greeting},\n\{if dues}\nYou owe \{dues}.\n\{enclose Renewal form, 5 sheets}\n"
+      + "\{else}\nYou are paid up.\n\{end}\n"
+    expect merge_list(rows, text).stdout
+      == "small (No. 10, folded in three): 4 letters to 4 people, 4 sheets\n"
+        + "medium (6 x 9 in, folded in half): 3 letters to 3 people, 18 sheets\n"
+        + "held back: 0 records\n"
+    expect read_file("out/small-letters.txt")?.count("You are paid up.") == 4
+  })
+}
