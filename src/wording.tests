@@ -10,14 +10,21 @@ table Person | row: Str {
 }
 
 // A slash stands for the end of a line.
-fn draft_for(text: Str, people: [Person]) -> Draft {
-  rows = people.map(person => "{person.row}")
+fn draft_of(text: Str, rows: [Text]) -> Draft {
   parts = template.read(text.replace("/", "\n"), samples.list_of(rows).columns)
   fill(parts, households.group(samples.screened(rows).members)[0])
 }
 
+fn draft_for(text: Str, people: [Person]) -> Draft {
+  draft_of(text, people.map(person => "{person.row}"))
+}
+
 fn filled(text: Str, people: [Person]) -> Text {
   draft = draft_for(text, people) catch Reason(reason) { return "held: {reason.explanation()}" }
+  draft_text(draft)
+}
+
+fn draft_text(draft: Draft) -> Text {
   draft.lines.map(line => if line is :text(words) { words } else { "<break>" }).join("/")
 }
 
@@ -77,3 +84,54 @@ test is_set {
 }
 
 expect count_in_words(9) == "nine" and count_in_words(10) == "10"
+
+// What a spreadsheet may save in a column of amounts.
+table Amount | text: Str | is_nothing: Bool {
+  hyphen     | "-"       | true
+  zero       | "0"       | true
+  zero_cents | "0.00"    | true
+  owed       | "20"      | false
+  cents      | "0.50"    | false
+  credit     | "-5"      | false
+  cross      | "x"       | false
+  star       | "*"       | false
+}
+
+table Currency | sign: Str {
+  plain        | ""
+  dollar       | "$"
+  pound        | "£"
+  euro         | "€"
+}
+
+fn filled_with_dues(text: Str, cell: Str) -> Text {
+  rows = [",Ann,Lee,1 Elm St,,Troy,12180,,,{cell}"]
+  draft_text(draft_of(text, rows))
+}
+
+test "only someone who owes something is asked for it, however the amount is written" {
+  for amount in Amount.all {
+    for currency in Currency.all {
+      for gap in ["", " ", "   ", "\u{a0}", "\t"] {
+        for cell in ["{currency.sign}{gap}{amount.text}", "{amount.text}{gap}{currency.sign}"] {
+          text = `{if dues}/owes/{else}/paid/{end}/{if not dues}/thanks/{end}`
+          expect filled_with_dues(text, "{gap}{cell}{gap}")
+            == if amount.is_nothing { "paid/thanks" } else { "owes" }
+        }
+      }
+    }
+  }
+}
+
+test "a hyphen with anything else is still set" {
+  expect is_set(each("--", "$-$", "$$-", "¥-", "$", "A-", "-*"))
+}
+
+test "a hyphen is equal to zero, and to itself" {
+  expect filled_with_dues("\{if dues = {each("0", "$0.00", "$ -")}}/yes/\{end}", "$ -") == "yes"
+  expect filled_with_dues("\{if dues = {each("5", "no", "-")}}/yes/\{end}", "$ -") == ""
+}
+
+test "a blank prints a hyphen as it stands" {
+  expect filled_with_dues(`{dues}/{all dues}`, " $ -  ") == "$ -/$ -"
+}
