@@ -76,6 +76,10 @@ wrapped. Braces are only for these:
 | `{enclose Ballot, 1 sheet}` | Adds an enclosure. End it with `, flat` if it needs the large envelope |
 | `{new page}` | Starts a page |
 
+In a condition, a cell that's just a hyphen, alone or with one of $, £ or € on either side, counts as zero,
+since spreadsheets save zero as `$ -`. Marks such as `x` and `*`, and amounts such as `-5`, count as set.
+A blank still prints the cell.
+
 ## What's proved, and what's tested
 | Proved | Only tested |
 |-|-|

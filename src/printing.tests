@@ -69,11 +69,13 @@ table Home    | street: Str           | unit: Str     | zip: Str       | door: I
   nowhere     | ""                    | ""            | "12180"        | 0         | ""
 }
 
-// The letter has a blank for the dues, and a flat enclosure for those who owe $9.
+// The letter has a blank for the dues, a line for those who owe any, and a flat enclosure for those
+// who owe $9.
 table Dues  | cell: Str {
   low       | "$1"
   low_again | "$1"
   high      | "$9"
+  paid      | "$ -"
   unknown   | ""
 }
 
@@ -81,6 +83,7 @@ data Person { home: Home, is_separate: Bool, dues: Dues }
 
 const model_letter = `{address}/{each}/To {first_name}: {dues}/{enclose Ballot, 1 sheet}/{end}`
   + `/You {are one|are several}./{if dues = $9}/{enclose Calendar, 0 sheets, flat}/{end}`
+  + `/{if dues}/Please pay./{end}`
 
 fn live_together(a: Person, b: Person) -> Bool {
   a.home.door == b.home.door and not a.is_separate and not b.is_separate
@@ -136,6 +139,7 @@ fn check_against_model(people: [Person]) {
     expect lines.filter(line => line.starts_with("To ")).join(";")
       == together.map(other => "To P{other}: {people[other].dues.cell}").join(";")
     expect lines.has(if together.size == 1 { "You are one." } else { "You are several." })
+    expect lines.has("Please pay.") == together.any(other => people[other].dues is not :paid)
 
     sheets = pages.size + together.size
     is_flat = together.any(other => people[other].dues is :high)

@@ -75,17 +75,31 @@ fn fits(condition: Condition, person: Member, addressed: Int) -> Bool {
   passes = match condition.test {
     :several => addressed > 1
     :is_set(column) => is_set(person.cells[column.position])
-    :equals(column, value) => unicode.equals_no_case(person.cells[column.position], value)
+    :equals(column, value) => is_equal(person.cells[column.position], value)
   }
 
   passes != condition.is_negated
 }
 
-// An amount of nothing, such as 0 or $0.00, counts as a no.
+// An amount of nothing, such as 0, $0.00 or $ -, counts as a no.
 fn is_set(cell: Str) -> Bool {
-  is_zero = cell.has('0')
-    and cell.char_list().all(c => c == '0' or not (unicode.is_digit(c) or unicode.is_letter(c)))
-  not is_zero and cell.lower_ascii() is not "" | "no" | "n" | "false"
+  not is_zero_in_digits(cell)
+    and not is_zero_as_hyphen(cell)
+    and cell.lower_ascii() is not "" | "no" | "n" | "false"
+}
+
+fn is_equal(cell: Str, value: Str) -> Bool {
+  unicode.equals_no_case(cell, value) or (is_zero_in_digits(value) and is_zero_as_hyphen(cell))
+}
+
+fn is_zero_in_digits(text: Str) -> Bool {
+  text.has('0')
+    and text.char_list().all(c => c == '0' or not (unicode.is_digit(c) or unicode.is_letter(c)))
+}
+
+// This is how a spreadsheet's accounting format saves zero.
+fn is_zero_as_hyphen(cell: Str) -> Bool {
+  cell.replace(" ", "") is "-" | "$-" | "-$" | "£-" | "-£" | "€-" | "-€"
 }
 
 spec fn is_filled(value: Text) -> Bool {
