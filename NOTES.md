@@ -4,12 +4,6 @@
 - Single letters are joined only if there's just a period between them, so there a space still matters:
   `P. O. Box` isn't `P.O. Box`, and `N. E St` isn't `N.E St`. Each spelling gets its own letter. Should
   they share one? That would also take North E Street for NE Street.
-- Two people give the same street address and no apartment, in a building where others give one.
-  They may be a couple in the main house, or strangers who both left out their number. Their
-  addresses are the same, so they share a letter. Should they be held back instead?
-- The brief names no country. The built-in abbreviations, envelopes and labels are those of the US.
-- The brief gives no limits for the envelopes. They are 5 sheets for a small one and 10 for a medium
-  one unless the command says otherwise, and a large one takes anything.
 
 ## Rules that must always hold
 1. Everyone on the list is in exactly one letter, or on the held list with a reason.

@@ -2,7 +2,7 @@
 
 Give it a membership list and a letter. It tidies the addresses, writes one letter to each household
 with wording that fits one person or several, and sorts the letters by envelope size. Anyone it can't
-write to goes on a held list, with the reason.
+write to goes on a held list, with the reason. Its abbreviations, envelopes and labels are those of the US.
 
     stet build
     tmp/main example/members.csv example/letter.txt --out tmp/mailing
@@ -54,6 +54,9 @@ into that column if you have one. If it's only for the letter, give it another n
 
 **Other headings aren't noticed.** If the apartments are under `Door` or `AptNo`, and `unit` is empty,
 neighbors will share a letter. The same goes for a wish for separate mail under `Own copy`.
+
+**Two people who both give no apartment share a letter,** even where others in their building give one.
+Fill in the missing apartments before you print, or mark those people for separate mail.
 
 ## The letter
 Plain text, like [example/letter.txt](example/letter.txt). Type a paragraph on one line, and it will be
