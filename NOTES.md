@@ -25,7 +25,8 @@
   A letter that touches a digit, an apostrophe or a hyphen (`4B`, `O'Neil`, `I-5`) isn't a single one.
 - A street's own name isn't shortened: North Street is NORTH ST, and isn't N ST.
 - `4`, `#4` and `Apt 4` are one apartment, in the street line or the unit column, though a bare `4` only
-  counts in the column. `Unit 4`, `Suite 4` and no apartment at all are each another.
+  counts in that column or in `street_2`. If both give the same apartment, it's printed once. `Unit 4`,
+  `Suite 4` and no apartment at all are each another.
 - Spaces in a postcode are ignored. A ZIP+4 code, with or without its hyphen, is compared by its first five
   digits, and is printed whole. With the hyphen, other characters will do too, as in `97301-XXXX`. Any
   other difference, even a state or a country that only one record gives, makes another address.

@@ -50,7 +50,8 @@ has either:
 
 A word is a whole run of letters, in any case, so `Apt #` and `Address3` stop the run, while `Community`
 and `Email address` are fine. Rename the column to `unit`, `street`, `street_2` or `separate`, or merge it
-into that column if you have one. If it's only for the letter, give it another name.
+into that column if you have one. If it's only for the letter, give it another name. In `street_2`, write
+`Bldg 2` or `Floor 2`, since a bare `2` there is read as apartment 2.
 
 **Other headings aren't noticed.** If the apartments are under `Door` or `AptNo`, and `unit` is empty,
 neighbors will share a letter. The same goes for a wish for separate mail under `Own copy`.
