@@ -24,6 +24,9 @@
   directly between two digits (`1.2`), and joins single letters that have nothing else between them (`P.O.`).
   A letter that touches a digit, an apostrophe or a hyphen (`4B`, `O'Neil`, `I-5`) isn't a single one.
 - A street's own name isn't shortened: North Street is NORTH ST, and isn't N ST.
+- In the street line, an apartment begins at `#` or a word such as Apt or Suite, as in `Apt 4` or `Apt East`.
+  If no number or single letter follows that word, it's part of the street's name when it begins the name
+  (`9 N Flat Rock`) or comes before the street's type (`9 Old Flat Rock Road`).
 - `4`, `#4` and `Apt 4` are one apartment, in the street line or the unit column, though a bare `4` only
   counts in that column or in `street_2`. If both give the same apartment, it's printed once. `Unit 4`,
   `Suite 4` and no apartment at all are each another.

@@ -51,14 +51,23 @@ pub fn tidy(typed: Typed, table: Abbreviations) -> Address {
 }
 
 // Returns where the unit begins in a street line such as 1 ELM ST APT 4, or else the line's end.
-// A unit's word only counts before a number, or else 9 OLD FLAT ROCK ROAD would have a flat.
 fn find_unit(words: [Text], table: Abbreviations) -> Int {
   for at in 1..words.size - 1 {
+    if not is_unit_word(words[at], table) { continue }
     next = words[at + 1]
-    if is_unit_word(words[at], table) and (next == "#" or is_number(next)) { return at }
+    if next == "#" or is_number(next) or is_past_street_name(words, at, table) { return at }
   }
 
   words.size
+}
+
+// A unit's word can also be in a street's name, as in 9 N FLAT ROCK or 9 OLD FLAT ROCK ROAD.
+fn is_past_street_name(words: [Text], at: Int, table: Abbreviations) -> Bool {
+  if words[1..at].all(word => table.has(:direction, word)) { return false }
+
+  // The name's first word doesn't end it, since that ST is a saint.
+  words[2..at].any(word => table.has(:street, word))
+    or not words[at..].any(word => table.has(:street, word))
 }
 
 fn is_unit_word(word: Str, table: Abbreviations) -> Bool { word == "#" or table.has(:unit, word) }

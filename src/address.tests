@@ -17,6 +17,10 @@ test first_line {
   "12 North Street", ""             => "12 NORTH ST"
   "12 Court Street", ""             => "12 COURT ST"
   "9 Old Flat Rock Road", ""        => "9 OLD FLAT ROCK RD"
+  "9 North Flat Rock", ""           => "9 N FLAT ROCK"
+  "9 St Anne Flat Road", ""         => "9 ST ANNE FLAT RD"
+  "12 Main Street Apt East", ""     => "12 MAIN ST APT EAST"
+  "12 Main Street Apt AV", ""       => "12 MAIN ST APT AV"
   "3 Saint Mark's Place", ""        => "3 ST MARK'S PL"
   "P.O. Box #7", ""                 => "PO BOX # 7"
   "Rue de l'Église 5", ""           => "RUE DE L'ÉGLISE 5"
@@ -65,6 +69,110 @@ test "different apartments are different doors, wherever they're written" {
       expect unit_at.get_or_insert(tidy(typed, table).door(), unit) == unit
     }
   }
+}
+
+// An apartment is named by a few parts, as in Bldg East, Apt 4B.
+table Kind  | long: Str   | short: Str {
+  apartment | "Apartment" | "Apt."
+  building  | "Building"  | "Bldg"
+  floor     | "Floor"     | "Fl"
+  suite     | "Suite"     | "Ste"
+  unit      | "Unit"      | "Unit"
+}
+
+// Many of these differ in just a letter or a word, or would be shortened in a street's name.
+table Number | text: Str   | is_word: Bool {
+  four       | "4"         | false
+  four_a     | "4A"        | false
+  four_b     | "4B"        | false
+  four_rear  | "4 Rear"    | true
+  four_front | "4 Front"   | true
+  e          | "E"         | false
+  accented   | "É"         | false
+  east       | "East"      | true
+  rear       | "Rear"      | true
+  rear_e     | "Rear E"    | true
+  rear_east  | "Rear East" | true
+  penthouse  | "PH"        | true
+  fort       | "Fort"      | true
+  ft         | "FT"        | true
+}
+
+table Street | text: Str                  | printed: Str {
+  long       | "12 Main Street"           | "12 MAIN ST"
+  short      | "12 main st."              | "12 MAIN ST"
+  quarter    | "12 Main Street Northwest" | "12 MAIN ST NW"
+  no_type    | "12 North Broadway"        | "12 N BROADWAY"
+  flat_rock  | "12 Old Flat Rock Road"    | "12 OLD FLAT ROCK RD"
+}
+
+type Column = street | street_2 | unit
+type Spelling = long | short | with_hash | hash_only | bare
+
+data Part { kind: Kind, number: Number, column: Column, spelling: Spelling }
+
+// Only an apartment can do without its word, and a bare number needs a column to itself.
+fn Part.typed(self, is_alone: Bool) -> Text {
+  can_be_bare = is_alone and @column is not :street and not @number.is_word
+  match @spelling {
+    :long => "{@kind.long} {@number.text}"
+    :with_hash => "{@kind.short} #{@number.text}"
+    :hash_only if @kind is :apartment => "#{@number.text}"
+    :bare if @kind is :apartment and can_be_bare => @number.text.lower_ascii()
+    else => "{@kind.short} {@number.text}"
+  }
+}
+
+// The parts have to be in the order of their columns.
+fn spread_over_columns(street: Street, parts: [Part]) -> Address {
+  cells = Column.all.map(column => {
+    here = parts.filter(part => part.column == column)
+    here.map(part => part.typed(here.size == 1)).join(", ")
+  })
+
+  typed = Typed {
+    street: "{street.text} {cells[0]}",
+    street_2: cells[1],
+    unit: cells[2],
+    city: "Troy",
+    postcode: "12180",
+  }
+
+  tidy(typed, built_in)
+}
+
+const built_in = Abbreviations.built_in()
+
+// What a carrier would have to read on the envelope to find the place.
+fn place(street: Street, parts: [Part]) -> Text {
+  words = parts.map(part => " {part.kind.short.trim_suffix(".")} {part.number.text}")
+  unicode.upper(street.printed + words.join(""))
+}
+
+// Notes which place each door has stood for, and expects that to be just one.
+fn check_place(street: Street, parts: [Part], edit places: Map<Door, Text>) {
+  home = spread_over_columns(street, parts)
+  expect home.lines()[0].replace("#", "APT") == place(street, parts)
+  expect places.get_or_insert(home.door(), place(street, parts)) == place(street, parts)
+}
+
+test "apartments that differ in a letter or a word keep their own doors and labels" {
+  var places = Map<Door, Text>()
+  for street in Street.all {
+    check_place(street, [], edit places)
+    for kind in Kind.all {
+      for number in Number.all {
+        for column in Column.all {
+          for spelling in Spelling.all {
+            check_place(street, [Part { kind, number, column, spelling }], edit places)
+          }
+        }
+      }
+    }
+  }
+
+  // No place has two doors, either.
+  expect Set.of(places.values()).size == places.size
 }
 
 test "a street named for a direction isn't the one named for its letter" {
