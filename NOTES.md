@@ -27,9 +27,9 @@
 - In the street line, an apartment begins at `#` or a word such as Apt or Suite, as in `Apt 4` or `Apt East`.
   If no number or single letter follows that word, it's part of the street's name when it begins the name
   (`9 N Flat Rock`) or comes before the street's type (`9 Old Flat Rock Road`).
-- `4`, `#4` and `Apt 4` are one apartment, in the street line or the unit column, though a bare `4` only
-  counts in that column or in `street_2`. If both give the same apartment, it's printed once. `Unit 4`,
-  `Suite 4` and no apartment at all are each another.
+- `4`, `#4` and `Apt 4` are one apartment, also after `Bldg 2`, in the street line, `street_2` or the unit
+  column, though a bare `4` only counts alone in one of the last two. If a later column repeats the
+  apartment, it's printed once. `Unit 4`, `Suite 4` and no apartment at all are each another.
 - Spaces in a postcode are ignored. A ZIP+4 code, with or without its hyphen, is compared by its first five
   digits, and is printed whole. With the hyphen, other characters will do too, as in `97301-XXXX`. Any
   other difference, even a state or a country that only one record gives, makes another address.

@@ -36,13 +36,14 @@ pub data Door {
 pub fn tidy(typed: Typed, table: Abbreviations) -> Address {
   words = postal_words(typed.street)
   unit_start = find_unit(words, table)
+  in_lines = joined_unit(
+    tidy_unit(words[unit_start..], table),
+    tidy_unit(postal_words(typed.street_2), table),
+  )
+
   Address {
     street: tidy_street(words[..unit_start], table),
-    unit: joined_unit(
-      tidy_unit(words[unit_start..], table),
-      tidy_unit(postal_words(typed.street_2), table),
-      tidy_unit(postal_words(typed.unit), table),
-    ),
+    unit: joined_unit(in_lines, tidy_unit(postal_words(typed.unit), table)),
     city: postal_words(typed.city).map(word => table.shorten(:name, word)).join(" "),
     state: table.shorten(:state, postal_words(typed.state).join(" ")),
     postcode: postal_words(typed.postcode).join(" "),
@@ -108,17 +109,21 @@ fn tidy_unit(typed: [Text], table: Abbreviations) -> Text {
 }
 
 // Lists often give the same apartment both in a street line and in its own column.
-fn joined_unit(in_street: Str, in_street_2: Str, in_column: Str) -> Text {
-  in_lines = prose.spaced([in_street, in_street_2])
-  if apartment(in_lines) == apartment(in_column) {
-    in_lines
-  } else {
-    prose.spaced([in_lines, in_column])
-  }
+fn joined_unit(earlier: Str, later: Str) -> Text {
+  if later == "" or ends_with_apartment(earlier, apartment(later)) { return earlier }
+  prose.spaced([earlier, later])
 }
 
-// APT 4 and # 4 are one apartment. STE 4 and FL 4 may be other places, so they keep their words.
-fn apartment(unit: Str) -> Str { unit.strip_prefix("APT ") else unit.trim_prefix("# ") }
+// BLDG 2 # 4 ends with apartment 4, but TOWER # 4 may just be a tower.
+fn ends_with_apartment(unit: Str, number: Str) -> Bool {
+  if apartment(unit) == number or unit.ends_with(" APT {number}") { return true }
+  before = unit.strip_suffix(" # {number}") else return false
+  before.words().last() is some(word) and is_number(word)
+}
+
+// APT 4 and # 4 are one apartment, in BLDG 2 as well. STE 4 and FL 4 may be other places, so they
+// keep their words.
+fn apartment(unit: Str) -> Text { unit.replace("# ", "APT ").trim_prefix("APT ") }
 
 // Leaves out spaces, and the last four digits of a ZIP+4 code, with or without its hyphen.
 fn postal_area(postcode: Str) -> Text {

@@ -175,6 +175,76 @@ test "apartments that differ in a letter or a word keep their own doors and labe
   expect Set.of(places.values()).size == places.size
 }
 
+// A place has one part of each kind. A part that's given again is a repeat, which is tried below.
+fn in_column_order(parts: [Part]) -> List<Part> {
+  var kinds = Set<Kind>()
+  parts.sorted_by(part => Int(part.column)).filter(part => kinds.add(part.kind))
+}
+
+type Parts = List<Part> where it.size <= 4
+
+test "an apartment of several parts has its own door, however they're spread over the columns" (
+  street: Street,
+  drawn: Parts,
+  respelled: [(Column, Spelling); 4],
+) {
+  parts = in_column_order(drawn)
+  columns = respelled.map(((column, _)) => column).sorted_by(column => Int(column))
+  again = List.filled_by(parts.size, at => Part {
+    ..parts[at],
+    column: columns[at],
+    spelling: respelled[at].1,
+  })
+
+  expect spread_over_columns(street, again).door() == spread_over_columns(street, parts).door()
+
+  // Its neighbors lack one of its parts, or have another word or number there.
+  var places = Map<Door, Text>()
+  check_place(street, parts, edit places)
+  for at, part in again {
+    before = again[..at]
+    after = again[at + 1..]
+    check_place(street, in_column_order(before + after), edit places)
+    for kind in Kind.all {
+      check_place(street, in_column_order(before + [Part { ..part, kind }] + after), edit places)
+    }
+
+    for number in Number.all {
+      check_place(street, before + [Part { ..part, number }] + after, edit places)
+    }
+  }
+}
+
+test "an apartment in a building is one door, with or without its word" {
+  expect in_troy("1 Elm St Bldg 2", each("4", "#4")).door()
+    == in_troy("1 Elm St", "Bldg 2 Apt 4").door()
+}
+
+test "an apartment that a later column repeats is printed once" {
+  first = each("Apt 4", "#4", "Bldg 2 Apt 4", "Bldg B #4")
+  again = each("4", "#4", "Apt 4", first)
+  plain = Typed { street: "1 Elm St {first}", city: "Troy", postcode: "12180" }
+  for typed in [
+    Typed { ..plain, unit: again },
+    Typed { ..plain, street_2: again },
+    Typed { ..plain, street_2: again, unit: first },
+    Typed { ..plain, street: "1 Elm St", street_2: first, unit: again },
+  ] {
+    expect tidy(typed, built_in) == tidy(plain, built_in)
+  }
+}
+
+expect first_line("1 Elm St Apt 4B Fl 2", "Apt 4B, Floor 2") == "1 ELM ST APT 4B FL 2"
+
+test "a part that only ends in the same way isn't a repeat" {
+  expect first_line("1 Elm St Bldg East", "East") == "1 ELM ST BLDG EAST EAST"
+  expect first_line("1 Elm St Bldg 4", "4") == "1 ELM ST BLDG 4 # 4"
+  expect first_line("1 Elm St Apt 14", "4") == "1 ELM ST APT 14 # 4"
+  expect first_line("1 Elm St Apt 4 Rear", "4") == "1 ELM ST APT 4 REAR # 4"
+  tower = Typed { street: "1 Elm St", street_2: "Tower #4", unit: "4", city: "Troy", postcode: "1" }
+  expect tidy(tower, built_in).unit == "TOWER # 4 # 4"
+}
+
 test "a street named for a direction isn't the one named for its letter" {
   expect in_troy("5 East Street", "").door() != in_troy("5 E Street", "").door()
   expect in_troy("5 Avenue East", "").door() != in_troy("5 Avenue E", "").door()
