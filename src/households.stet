@@ -29,6 +29,10 @@ pub fn group(members: [Member]) -> List<Household> {
   // Every member is in one household.
   claim every row: Int { times_housed(result, row) == times_in(members, row) }
 
+  claim every household in result {
+    every member in household.members { members.has(member) }
+  }
+
   // Two letters only go to one door if someone there asked for separate mail.
   claim every i, a in result {
     every j, b in result {

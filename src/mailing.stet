@@ -32,6 +32,13 @@ pub fn plan(list: Roster, parts: [Part], table: Abbreviations, stationery: Stati
     every letter in batch.letters { letter.envelope == batch.envelope }
   }
 
+  // Each person's name, door, wishes and values are those of their own record.
+  claim every batch in result.batches {
+    every letter in batch.letters {
+      every member in letter.household.members { members.is_listed(member, list, table) }
+    }
+  }
+
   screened = members.screen(list, table)
   composed = compose_all(households.group(screened.members), parts, stationery)
   Mailing {
@@ -46,6 +53,8 @@ fn compose_all(homes: [Household], parts: [Part], stationery: Stationery) -> Com
   claim every row: Int {
     times_mailed(result.letters, row) + times_held(result.held, row) == times_housed(homes, row)
   }
+
+  claim every letter in result.letters { homes.has(letter.household) }
 
   var finished = List<Letter>(), held = List<Held>()
   for at, household in homes {
@@ -68,7 +77,7 @@ fn compose_all(homes: [Household], parts: [Part], stationery: Stationery) -> Com
 fn into_batches(finished: [Letter]) -> List<Batch> {
   claim every row: Int { times_batched(result, row) == times_mailed(finished, row) }
   claim every batch in result {
-    every letter in batch.letters { letter.envelope == batch.envelope }
+    every letter in batch.letters { letter.envelope == batch.envelope and finished.has(letter) }
   }
 
   Envelope.all.map(envelope => Batch {

@@ -36,14 +36,64 @@ pub spec fn times_in(members: [Member], row: Int) -> Int {
   members.count(member => member.row == row)
 }
 
+pub spec fn typed_name(list: Roster, record: Record) -> Name {
+  Name {
+    title: list.cell(record, :title),
+    first: list.cell(record, :first_name),
+    last: list.cell(record, :last_name),
+    suffix: list.cell(record, :suffix),
+    nickname: list.cell(record, :nickname),
+  }
+}
+
+pub spec fn typed_address(list: Roster, record: Record) -> address.Typed {
+  address.Typed {
+    street: list.cell(record, :street),
+    street_2: list.cell(record, :street_2),
+    unit: list.cell(record, :unit),
+    city: list.cell(record, :city),
+    state: list.cell(record, :state),
+    postcode: list.cell(record, :postcode),
+    country: list.cell(record, :country),
+  }
+}
+
+// Only a plain no, or an empty cell, lets someone share a letter.
+pub spec fn agrees_to_share(list: Roster, record: Record) -> Bool {
+  list.cell(record, :separate).lower_ascii() is "" | "no" | "n" | "false" | "0"
+}
+
+// Whether all that's known of a member comes from this record.
+pub spec fn is_read_from(
+  member: Member,
+  list: Roster,
+  record: Record,
+  table: Abbreviations,
+) -> Bool {
+  member.row == record.row
+    and member.cells == record.cells
+    and member.name == typed_name(list, record)
+    and member.address == address.tidy(typed_address(list, record), table)
+    and member.door == member.address.door()
+    and member.wants_separate == not agrees_to_share(list, record)
+    and member.is_informal == (list.cell(record, :greeting_style).lower_ascii() == "informal")
+}
+
+pub spec fn is_listed(member: Member, list: Roster, table: Abbreviations) -> Bool {
+  any record in list.records { is_read_from(member, list, record, table) }
+}
+
 pub fn screen(list: Roster, table: Abbreviations) -> Screened {
   // Every record becomes one member, or is held back once.
   claim every row: Int {
     times_in(result.members, row) + times_held(result.held, row) == list.times_listed(row)
   }
 
+  claim every member in result.members { is_listed(member, list, table) }
+
   var members = List<Member>(), held = List<Held>()
   for at, record in list.records {
+    invariant every member in members { is_listed(member, list, table) }
     invariant every row: Int {
       times_in(members, row) + times_held(held, row)
         == list.records[..at].count(each => each.row == row)
@@ -72,7 +122,7 @@ fn read_name(list: Roster, record: Record) -> Name {
 }
 
 fn read_member(list: Roster, record: Record, table: Abbreviations) -> Member {
-  claim if succeeds { result.row == record.row }
+  claim if succeeds { is_read_from(result, list, record, table) }
 
   // After a stray or a missing comma, there's no telling which cell belongs to which column.
   if record.cells.size != list.columns.size {
@@ -152,6 +202,8 @@ fn hold_duplicates(members: [Member]) -> Screened {
   claim every row: Int {
     times_in(result.members, row) + times_held(result.held, row) == times_in(members, row)
   }
+
+  claim every member in result.members { members.has(member) }
 
   var kept_rows = Map<Identity, Int>()
   for member in members {

@@ -40,6 +40,17 @@ pub type Roster {
   pub readonly records: List<Record>,
   positions: Map<Field, Int>,
 }
+  claim every field: Field {
+    @positions.get(field) == @columns.find_where(name => name == field.name)
+  }
+  // No list is read without its columns for apartments and for separate mail.
+  claim @positions.has(:unit) and @positions.has(:separate)
+
+// What a record has under a field's heading.
+pub spec fn Roster.cell(self, record: Record, field: Field) -> Str {
+  position = @columns.find_where(name => name == field.name) else return ""
+  record.cells.get(position) else ""
+}
 
 pub spec fn Roster.times_listed(self, row: Int) -> Int {
   @records.count(record => record.row == row)
@@ -88,7 +99,16 @@ pub fn read(text: Str) -> Roster {
   check_unknown_headings(headings, records)
 
   var positions = Map<Field, Int>()
-  for field in Field.all {
+  for at, field in Field.all {
+    invariant every other: Field {
+      positions.get(other)
+        == if Int(other) < at { columns.find_where(name => name == other.name) } else { none }
+    }
+
+    invariant every other: Field {
+      if Int(other) < at and other.is_required { positions.has(other) }
+    }
+
     if columns.find_where(name => name == field.name) is some(position) {
       positions[field] = position
     } else if field.is_required {
@@ -128,6 +148,8 @@ fn is_column_used(records: [Record], position: Int) -> Bool {
 
 // A field is empty if the list has no such column, or the record stops short of it.
 pub fn Roster.get(self, record: Record, field: Field) -> Str {
+  claim result == @cell(record, field)
+
   position = @positions.get(field) else return ""
   record.cells.get(position) else ""
 }
