@@ -4,6 +4,8 @@
 - Single letters are joined only if there's just a period between them, so there a space still matters:
   `P. O. Box` isn't `P.O. Box`, and `N. E St` isn't `N.E St`. Each spelling gets its own letter. Should
   they share one? That would also take North E Street for NE Street.
+- If someone is listed twice, and only a faulty record asks for separate mail, both records are held, so
+  that the person isn't put in a shared letter. Should the sound record get a letter of its own instead?
 
 ## Rules that must always hold
 1. Everyone on the list is in exactly one letter, or on the held list with a reason.
@@ -39,7 +41,10 @@
   name, has the wrong number of cells, has a brace in its name or address, or has a preference that isn't
   understood. The others at its address still get their letter. Empty rows are skipped.
 - Records with the same first name, last name, suffix and address are one person, whatever their titles.
-  The first that asks for separate mail is kept, or else the first. The rest are held as duplicates.
+  With no first name, the title counts too. Of their sound records, the first that asks for separate mail
+  is kept, or else the first. The rest are held as duplicates. But if only a record that's held for another
+  fault has that wish, or a `separate` cell that isn't understood, they're all held. A record with the
+  wrong number of cells is nobody's duplicate.
 - A whole household is held if a blank can't be filled for one of its members, if no paragraph applies to
   it, or if its address won't fit on a label.
 - A greeting is informal only if everyone in the household prefers that. Otherwise it uses title and last

@@ -91,7 +91,7 @@ pub fn screen(list: Roster, table: Abbreviations) -> Screened {
 
   claim every member in result.members { is_listed(member, list, table) }
 
-  var members = List<Member>(), held = List<Held>()
+  var members = List<Member>(), held = List<Held>(), held_wishes = Map<Identity, Int>()
   for at, record in list.records {
     invariant every member in members { is_listed(member, list, table) }
     invariant every row: Int {
@@ -101,13 +101,17 @@ pub fn screen(list: Roster, table: Abbreviations) -> Screened {
 
     member = read_member(list, record, table) catch reason {
       held.push(Held { row: record.row, name: read_name(list, record).full(), reason })
+      if who_may_want_separate(list, record, table) is some(person) {
+        _ = held_wishes.get_or_insert(person, record.row)
+      }
+
       continue
     }
 
     members.push(member)
   }
 
-  screened = hold_duplicates(members)
+  screened = hold_duplicates(members, held_wishes)
   Screened { members: screened.members, held: held + screened.held }
 }
 
@@ -186,19 +190,26 @@ fn read_is_informal(cell: Str) -> Bool {
 // a suffix such as Jr. does.
 data Identity { name: Text, door: Door }
 
-fn identity(member: Member) -> Identity {
-  name = prose.spaced([member.name.first, member.name.last, member.name.suffix.replace(".", "")])
+fn identity(name: Name, door: Door) -> Identity {
+  untitled = prose.spaced([name.first, name.last, name.suffix.replace(".", "")])
 
   // With no first name, the title is all that's left to tell Mr. Lee from Mrs. Lee.
-  Identity {
-    name: unicode.name_key(if member.name.first == "" { member.name.full() } else { name }),
-    door: member.door,
-  }
+  Identity { name: unicode.name_key(if name.first == "" { name.full() } else { untitled }), door }
+}
+
+// Returns whom a faulty record is about, if it doesn't agree to share a letter.
+fn who_may_want_separate(list: Roster, record: Record, table: Abbreviations) -> Identity? {
+  if record.cells.size != list.columns.size { return none }
+  may_want_separate = read_wants_separate(list.get(record, :separate)) catch _ { true }
+  if not may_want_separate { return none }
+  home = read_address(list, record, table) catch _ { return none }
+  identity(read_name(list, record), home.door())
 }
 
 // Keeps one record of each person. It's the first that asks for separate mail, if any does, so that
-// the wish isn't held back along with a duplicate.
-fn hold_duplicates(members: [Member]) -> Screened {
+// the wish isn't held back along with a duplicate. `held_wishes` has the rows of faulty records
+// that ask for it. If the wish is only in one of those, none of the person's records is kept.
+fn hold_duplicates(members: [Member], held_wishes: Map<Identity, Int>) -> Screened {
   claim every row: Int {
     times_in(result.members, row) + times_held(result.held, row) == times_in(members, row)
   }
@@ -207,7 +218,9 @@ fn hold_duplicates(members: [Member]) -> Screened {
 
   var kept_rows = Map<Identity, Int>()
   for member in members {
-    if member.wants_separate { _ = kept_rows.get_or_insert(identity(member), member.row) }
+    if member.wants_separate {
+      _ = kept_rows.get_or_insert(identity(member.name, member.door), member.row)
+    }
   }
 
   var kept = List<Member>(), held = List<Held>()
@@ -216,7 +229,8 @@ fn hold_duplicates(members: [Member]) -> Screened {
       times_in(kept, row) + times_held(held, row) == times_in(members[..at], row)
     }
 
-    kept_row = kept_rows.get_or_insert(identity(member), member.row)
+    person = identity(member.name, member.door)
+    kept_row = kept_rows.get_or_insert(person, held_wishes.get(person) else member.row)
     if kept_row == member.row {
       kept.push(member)
     } else {

@@ -43,6 +43,24 @@ test "the duplicate that asks for separate mail is the one that's kept" {
   expect screened.held == [Held { row: 2, name: "Ann Lee", reason: :duplicate(3) }]
 }
 
+test "a wish for separate mail still counts if its record is held for another fault" {
+  faulty = ",Ann,Lee,1 Elm St,,Troy,12180,{each("yes,casual", "please,")},"
+  plain = ",Ann,Lee,1 Elm St,,Troy,12180,,,"
+  bob = ",Bob,Lee,1 Elm St,,Troy,12180,,,"
+  screened = samples.screened([plain, faulty, bob])
+  expect screened.members.map(member => member.row) == [4]
+  expect screened.held.has(Held { row: 2, name: "Ann Lee", reason: :duplicate(3) })
+
+  // She gets her letter if a sound record has the wish too.
+  asking = ",Ann,Lee,1 Elm St,,Troy,12180,yes,,"
+  expect samples.screened([plain, faulty, asking]).members.map(member => member.row) == [4]
+}
+
+test "a faulty record with no such wish doesn't hold back a sound one" {
+  rows: List<Text> = [",Ann,Lee,1 Elm St,,Troy,12180,,casual,", ",Ann,Lee,1 Elm St,,Troy,12180,,,"]
+  expect samples.screened(rows).members.map(member => member.row) == [3]
+}
+
 test "a suffix tells a father from his son" {
   list = roster.read(
     "first,last,suffix,street,unit,city,zip,separate\n"
