@@ -83,6 +83,67 @@ pub spec fn is_listed(member: Member, list: Roster, table: Abbreviations) -> Boo
   any record in list.records { is_read_from(member, list, record, table) }
 }
 
+// Whether a record has this fault, whatever else is on the list.
+spec fn has_fault(list: Roster, record: Record, table: Abbreviations, reason: Reason) -> Bool {
+  name = typed_name(list, record)
+  home = address.tidy(typed_address(list, record), table)
+  match reason {
+    :wrong_cell_count(found, expected) =>
+      found == record.cells.size and expected == list.columns.size and found != expected
+    :leftover_blank(value) => (value.has('{') or value.has('}'))
+      and any field: Field { list.cell(record, field) == value }
+    :no_name => name.first == "" and (name.title == "" or name.last == "")
+    :missing("street") => home.street == ""
+    :missing("city") => home.city == ""
+    :missing("postcode") => home.postcode == ""
+    :not_understood("separate", value, _) => value == list.cell(record, :separate)
+      and not agrees_to_share(list, record)
+      and value.lower_ascii() is not "yes" | "y" | "true" | "1" | "x"
+    :not_understood("greeting_style", value, _) => value == list.cell(record, :greeting_style)
+      and value.lower_ascii() is not "" | "formal" | "informal"
+    else => false
+  }
+}
+
+spec fn person_in(list: Roster, record: Record, table: Abbreviations) -> Identity {
+  identity(typed_name(list, record), address.tidy(typed_address(list, record), table).door())
+}
+
+spec fn is_kept(person: Identity, row: Int, kept: [Member]) -> Bool {
+  any member in kept {
+    member.row == row and identity(member.name, member.door) == person
+  }
+}
+
+// Whether this row has a faulty record of the person, which doesn't agree to share a letter.
+spec fn is_held_wish(person: Identity, row: Int, list: Roster, table: Abbreviations) -> Bool {
+  any record in list.records {
+    record.row == row
+      and person_in(list, record, table) == person
+      and not agrees_to_share(list, record)
+      and any reason: Reason { has_fault(list, record, table, reason) }
+  }
+}
+
+// Whether a held record has the fault that's given, or else really repeats the row that's given.
+// That row is never a duplicate itself, so two records can't be held for each other.
+pub spec fn is_screened_out(
+  held: Held,
+  list: Roster,
+  table: Abbreviations,
+  kept: [Member],
+) -> Bool {
+  any record in list.records {
+    person = person_in(list, record, table)
+    record.row == held.row
+      and if held.reason is :duplicate(row) {
+        row != held.row and (is_kept(person, row, kept) or is_held_wish(person, row, list, table))
+      } else {
+        has_fault(list, record, table, held.reason)
+      }
+  }
+}
+
 pub fn screen(list: Roster, table: Abbreviations) -> Screened {
   // Every record becomes one member, or is held back once.
   claim every row: Int {
@@ -90,10 +151,18 @@ pub fn screen(list: Roster, table: Abbreviations) -> Screened {
   }
 
   claim every member in result.members { is_listed(member, list, table) }
+  claim every held in result.held { is_screened_out(held, list, table, result.members) }
 
   var members = List<Member>(), held = List<Held>(), held_wishes = Map<Identity, Int>()
   for at, record in list.records {
     invariant every member in members { is_listed(member, list, table) }
+    invariant every person, row in held_wishes { is_held_wish(person, row, list, table) }
+    invariant every faulty in held {
+      any source in list.records {
+        source.row == faulty.row and has_fault(list, source, table, faulty.reason)
+      }
+    }
+
     invariant every row: Int {
       times_in(members, row) + times_held(held, row)
         == list.records[..at].count(each => each.row == row)
@@ -127,6 +196,12 @@ fn read_name(list: Roster, record: Record) -> Name {
 
 fn read_member(list: Roster, record: Record, table: Abbreviations) -> Member {
   claim if succeeds { is_read_from(result, list, record, table) }
+
+  // A record is held just if it has a fault, and the reason is one that it has.
+  claim if fails reason { has_fault(list, record, table, reason) }
+  claim if succeeds {
+    every reason: Reason { not has_fault(list, record, table, reason) }
+  }
 
   // After a stray or a missing comma, there's no telling which cell belongs to which column.
   if record.cells.size != list.columns.size {
@@ -199,11 +274,27 @@ fn identity(name: Name, door: Door) -> Identity {
 
 // Returns whom a faulty record is about, if it doesn't agree to share a letter.
 fn who_may_want_separate(list: Roster, record: Record, table: Abbreviations) -> Identity? {
+  claim if result is some(person) {
+    person == person_in(list, record, table) and not agrees_to_share(list, record)
+  }
+
   if record.cells.size != list.columns.size { return none }
   may_want_separate = read_wants_separate(list.get(record, :separate)) catch _ { true }
   if not may_want_separate { return none }
   home = read_address(list, record, table) catch _ { return none }
   identity(read_name(list, record), home.door())
+}
+
+spec fn is_duplicate(
+  held: Held,
+  members: [Member],
+  kept: [Member],
+  held_wishes: Map<Identity, Int>,
+) -> Bool {
+  held.reason is :duplicate(row) and row != held.row and any member in members {
+    person = identity(member.name, member.door)
+    member.row == held.row and (is_kept(person, row, kept) or held_wishes.get(person) == row)
+  }
 }
 
 // Keeps one record of each person. It's the first that asks for separate mail, if any does, so that
@@ -215,9 +306,12 @@ fn hold_duplicates(members: [Member], held_wishes: Map<Identity, Int>) -> Screen
   }
 
   claim every member in result.members { members.has(member) }
+  claim every held in result.held { is_duplicate(held, members, result.members, held_wishes) }
 
   var kept_rows = Map<Identity, Int>()
   for member in members {
+    invariant every person, row in kept_rows { is_kept(person, row, members) }
+
     if member.wants_separate {
       _ = kept_rows.get_or_insert(identity(member.name, member.door), member.row)
     }
@@ -227,6 +321,21 @@ fn hold_duplicates(members: [Member], held_wishes: Map<Identity, Int>) -> Screen
   for at, member in members {
     invariant every row: Int {
       times_in(kept, row) + times_held(held, row) == times_in(members[..at], row)
+    }
+
+    invariant every person, row in kept_rows {
+      is_kept(person, row, members) or held_wishes.get(person) == row
+    }
+
+    invariant every earlier in members[..at] {
+      kept_rows.get(identity(earlier.name, earlier.door)) is some(row)
+        and if row == earlier.row { kept.has(earlier) }
+    }
+
+    invariant every duplicate in held {
+      duplicate.reason is :duplicate(row) and row != duplicate.row and any earlier in members {
+        earlier.row == duplicate.row and kept_rows.get(identity(earlier.name, earlier.door)) == row
+      }
     }
 
     person = identity(member.name, member.door)
