@@ -63,6 +63,11 @@ pub spec fn agrees_to_share(list: Roster, record: Record) -> Bool {
   list.cell(record, :separate).lower_ascii() is "" | "no" | "n" | "false" | "0"
 }
 
+// Nothing can be read from a record with the wrong number of cells.
+spec fn asks_for_separate(list: Roster, record: Record) -> Bool {
+  record.cells.size == list.columns.size and not agrees_to_share(list, record)
+}
+
 // Whether all that's known of a member comes from this record.
 pub spec fn is_read_from(
   member: Member,
@@ -120,7 +125,7 @@ spec fn is_held_wish(person: Identity, row: Int, list: Roster, table: Abbreviati
   any record in list.records {
     record.row == row
       and person_in(list, record, table) == person
-      and not agrees_to_share(list, record)
+      and asks_for_separate(list, record)
       and any reason: Reason { has_fault(list, record, table, reason) }
   }
 }
@@ -153,10 +158,36 @@ pub fn screen(list: Roster, table: Abbreviations) -> Screened {
   claim every member in result.members { is_listed(member, list, table) }
   claim every held in result.held { is_screened_out(held, list, table, result.members) }
 
+  // A wish for separate mail counts whichever of a person's records it's in, even one that's held.
+  claim if list.has_rising_rows() {
+    every member in result.members {
+      every record in list.records {
+        if asks_for_separate(list, record)
+            and person_in(list, record, table) == identity(member.name, member.door) {
+          member.wants_separate
+        }
+      }
+    }
+  }
+
   var members = List<Member>(), held = List<Held>(), held_wishes = Map<Identity, Int>()
   for at, record in list.records {
     invariant every member in members { is_listed(member, list, table) }
     invariant every person, row in held_wishes { is_held_wish(person, row, list, table) }
+    invariant every earlier in list.records[..at] {
+      if asks_for_separate(list, earlier) {
+        held_wishes.has(person_in(list, earlier, table))
+          or has_wish(person_in(list, earlier, table), members)
+      }
+    }
+
+    invariant if list.has_rising_rows() {
+      are_rows_apart(members, held_wishes) and every later in list.records[at..] {
+        (every member in members { member.row < later.row })
+          and every _, row in held_wishes { row < later.row }
+      }
+    }
+
     invariant every faulty in held {
       any source in list.records {
         source.row == faulty.row and has_fault(list, source, table, faulty.reason)
@@ -216,6 +247,9 @@ fn read_member(list: Roster, record: Record, table: Abbreviations) -> Member {
   name = read_name(list, record)
   if name.first == "" and (name.title == "" or name.last == "") { fail Reason.no_name }
   home = read_address(list, record, table)
+  if home.street == "" { fail Reason.missing("street") }
+  if home.city == "" { fail Reason.missing("city") }
+  if home.postcode == "" { fail Reason.missing("postcode") }
   Member {
     row: record.row,
     name,
@@ -238,11 +272,7 @@ fn read_address(list: Roster, record: Record, table: Abbreviations) -> Address {
     country: list.get(record, :country),
   }
 
-  tidied = address.tidy(typed, table)
-  if tidied.street == "" { fail Reason.missing("street") }
-  if tidied.city == "" { fail Reason.missing("city") }
-  if tidied.postcode == "" { fail Reason.missing("postcode") }
-  tidied
+  address.tidy(typed, table)
 }
 
 fn read_wants_separate(cell: Str) -> Bool {
@@ -274,15 +304,16 @@ fn identity(name: Name, door: Door) -> Identity {
 
 // Returns whom a faulty record is about, if it doesn't agree to share a letter.
 fn who_may_want_separate(list: Roster, record: Record, table: Abbreviations) -> Identity? {
-  claim if result is some(person) {
-    person == person_in(list, record, table) and not agrees_to_share(list, record)
+  claim if asks_for_separate(list, record) {
+    result == person_in(list, record, table)
+  } else {
+    result is none
   }
 
   if record.cells.size != list.columns.size { return none }
   may_want_separate = read_wants_separate(list.get(record, :separate)) catch _ { true }
   if not may_want_separate { return none }
-  home = read_address(list, record, table) catch _ { return none }
-  identity(read_name(list, record), home.door())
+  identity(read_name(list, record), read_address(list, record, table).door())
 }
 
 spec fn is_duplicate(
@@ -297,6 +328,20 @@ spec fn is_duplicate(
   }
 }
 
+spec fn has_wish(person: Identity, members: [Member]) -> Bool {
+  any member in members {
+    member.wants_separate and identity(member.name, member.door) == person
+  }
+}
+
+spec fn are_rows_apart(members: [Member], held_wishes: Map<Identity, Int>) -> Bool {
+  every a in members {
+    (every b in members {
+      if a.row == b.row { a == b }
+    }) and every _, row in held_wishes { row != a.row }
+  }
+}
+
 // Keeps one record of each person. It's the first that asks for separate mail, if any does, so that
 // the wish isn't held back along with a duplicate. `held_wishes` has the rows of faulty records
 // that ask for it. If the wish is only in one of those, none of the person's records is kept.
@@ -307,18 +352,42 @@ fn hold_duplicates(members: [Member], held_wishes: Map<Identity, Int>) -> Screen
 
   claim every member in result.members { members.has(member) }
   claim every held in result.held { is_duplicate(held, members, result.members, held_wishes) }
+  claim if are_rows_apart(members, held_wishes) {
+    every member in result.members {
+      person = identity(member.name, member.door)
+      if has_wish(person, members) or held_wishes.has(person) { member.wants_separate }
+    }
+  }
 
   var kept_rows = Map<Identity, Int>()
-  for member in members {
-    invariant every person, row in kept_rows { is_kept(person, row, members) }
+  for at, member in members {
+    invariant every person, row in kept_rows {
+      any asker in members {
+        asker.row == row and asker.wants_separate and identity(asker.name, asker.door) == person
+      }
+    }
+
+    invariant every earlier in members[..at] {
+      if earlier.wants_separate { kept_rows.has(identity(earlier.name, earlier.door)) }
+    }
 
     if member.wants_separate {
       _ = kept_rows.get_or_insert(identity(member.name, member.door), member.row)
     }
   }
 
+  spec wish_rows = kept_rows
   var kept = List<Member>(), held = List<Held>()
   for at, member in members {
+    invariant every person, row in wish_rows { kept_rows.get(person) == row }
+    invariant every person, row in kept_rows {
+      wish_rows.has(person) or not held_wishes.has(person) or held_wishes.get(person) == row
+    }
+
+    invariant every earlier in kept {
+      members.has(earlier) and kept_rows.get(identity(earlier.name, earlier.door)) == earlier.row
+    }
+
     invariant every row: Int {
       times_in(kept, row) + times_held(held, row) == times_in(members[..at], row)
     }

@@ -19,6 +19,29 @@ test "reads a spreadsheet's export, and numbers its rows as the spreadsheet does
   expect roster.get(roster.records[1], :title) == ""
 }
 
+table Cell | typed: Str            | cleaned: Str {
+  empty    | ""                    | ""
+  spaces   | "  "                  | ""
+  word     | " Ann "               | "Ann"
+  comma    | `"Lee, Jr."`          | "Lee, Jr."
+  quote    | `"6"" tall"`          | `6" tall`
+  lines    | "\"Elm\n\nRear\r\n\"" | "Elm Rear"
+}
+
+test "each row with anything in it is one record, with its own number and cells" (
+  rows: List<List<Cell>>,
+  is_windows: Bool,
+) {
+  lines = rows.map(row => row.map(cell => "{cell.typed}").join(","))
+  text = "{headings}\n{lines.join(if is_windows { "\r\n" } else { "\n" })}"
+  expected = List.filled_by(rows.size, at => Record {
+    row: at + 2,
+    cells: rows[at].map(cell => "{cell.cleaned}"),
+  })
+
+  expect read(text).records == expected.filter(record => record.cells.any(cell => cell != ""))
+}
+
 test "keeps a record with too few or too many cells" {
   expect read("{headings}\nAnn\na,b,c,d,e,f,g,h").records.map(record => record.cells.size) == [1, 8]
 }
