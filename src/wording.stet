@@ -14,7 +14,7 @@ pub type Line = text(Text) | page_break
 pub data Draft { lines: List<Line> = [], enclosures: List<Enclosure> = [] }
 
 // What stays the same all through a letter, whichever of its people a paragraph is for.
-data Heading { style: greetings.Style, greeting: Text, address: Text }
+data Heading { style: greetings.Style, greeting: Text, address: Text, first_member: Member }
 
 type Writer { heading: Heading, draft: Draft = Draft {}, is_after_instruction: Bool = false }
 
@@ -25,6 +25,7 @@ pub fn fill(parts: [Part], household: Household) -> Draft {
     style: greetings.style_for(people),
     greeting: greetings.greeting(people),
     address: "{greetings.names(:full, people)}\n{household.address().lines().join("\n")}",
+    first_member: people[0],
   }
 
   var writer = Writer { heading }
@@ -107,12 +108,12 @@ spec fn is_filled(value: Text) -> Bool {
 }
 
 // Whether the list has all that it takes to fill this piece in for these people.
-spec fn can_fill(piece: Piece, people: [Member]) -> Bool {
+spec fn can_fill(piece: Piece, people: [Member], heading: Heading) -> Bool {
   match piece {
     :shared_value(column) | :all_values(column) => every person in people {
       has_value(person, column)
     }
-    :address_value(column) => any person in people { has_value(person, column) }
+    :address_value(column) => has_value(heading.first_member, column)
     :literal(_) | :built_in(_) | :agreeing(_, _) => true
   }
 }
@@ -126,7 +127,7 @@ fn fill_line(pieces: [Piece], people: [Member], heading: Heading) -> Text {
 
   // A line is never written unless all of its blanks have values.
   claim if succeeds {
-    every piece in pieces { can_fill(piece, people) }
+    every piece in pieces { can_fill(piece, people, heading) }
   }
 
   var line = ""
@@ -136,7 +137,7 @@ fn fill_line(pieces: [Piece], people: [Member], heading: Heading) -> Text {
 
 fn fill_piece(piece: Piece, people: [Member], heading: Heading) -> Text {
   require people.size > 0
-  claim if succeeds { can_fill(piece, people) }
+  claim if succeeds { can_fill(piece, people, heading) }
 
   // A blank never comes out empty, or with a brace in it.
   claim if succeeds and piece is not :literal(_) | :agreeing(_, _) { is_filled(result) }
@@ -163,7 +164,7 @@ fn fill_piece(piece: Piece, people: [Member], heading: Heading) -> Text {
       found[0]
     }
     // A household has one address, though its members may have spelled it differently.
-    :address_value(column) => value_of(people[0], column)
+    :address_value(column) => value_of(heading.first_member, column)
   }
 }
 

@@ -53,6 +53,16 @@ test "the address is given once, and keeps its indent" {
     == "  Dr. Ann Lee and Mr. Bob Lee/  1 ELM ST/  TROY 12180/1 Elm Street"
 }
 
+test "an address column has the first member's spelling, whomever the paragraph addresses" {
+  rows: List<Text> = [
+    ",Ann,Lee,1 Elm Street,4,Troy,12180,,,",
+    ",Bob,Lee,1 Elm St #4,,Troy,12180,,,$5",
+  ]
+  expect draft_text(draft_of(`{if dues}/{first_name}: {street}, {unit}/{end}`, rows))
+    == "Bob: 1 Elm Street, 4"
+  expect draft_text(draft_of(`{each}/{street}/{end}`, rows)) == "1 Elm Street/1 Elm Street"
+}
+
 test "a household is held if a blank has no value, or no single value" {
   expect filled(each(`{dues}`, `{all dues}`, `{each}/{dues}/{end}`), [:ann, :cy])
     == "held: the letter needs dues, which is empty in row 3"
