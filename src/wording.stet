@@ -103,23 +103,79 @@ fn is_zero_as_hyphen(cell: Str) -> Bool {
   cell.replace(" ", "") is "-" | "$-" | "-$" | "£-" | "-£" | "€-" | "-€"
 }
 
-spec fn is_filled(value: Text) -> Bool {
+spec fn is_filled(value: [u8]) -> Bool {
   value.size > 0 and not value.has('{') and not value.has('}')
 }
 
 // Whether the list has all that it takes to fill this piece in for these people.
 spec fn can_fill(piece: Piece, people: [Member], heading: Heading) -> Bool {
   match piece {
-    :shared_value(column) | :all_values(column) => every person in people {
-      has_value(person, column)
+    :shared_value(column) => every person in people {
+      has_value(person, column) and has_same_value(person, people[0], column)
     }
+    :all_values(column) => every person in people { has_value(person, column) }
     :address_value(column) => has_value(heading.first_member, column)
-    :literal(_) | :built_in(_) | :agreeing(_, _) => true
+    :built_in(_) => is_filled(text_of(piece, people, heading))
+    :literal(_) | :agreeing(_, _) => true
   }
 }
 
-spec fn has_value(person: Member, column: Column) -> Bool {
-  0 <= column.position < person.cells.size and is_filled(person.cells[column.position])
+spec fn cell_of(person: Member, column: Column) -> Str { person.cells.get(column.position) else "" }
+
+spec fn has_value(person: Member, column: Column) -> Bool { is_filled(cell_of(person, column)) }
+
+spec fn has_same_value(a: Member, b: Member, column: Column) -> Bool {
+  unicode.equals_no_case(cell_of(a, column), cell_of(b, column))
+}
+
+// What a piece has to say to these people.
+spec fn text_of(piece: Piece, people: [Member], heading: Heading) -> [u8] {
+  if people.is_empty() { return "" }
+  match piece {
+    :literal(text) => text
+    :agreeing(singular, plural) => if people.size == 1 { singular } else { plural }
+    :built_in(:greeting) => heading.greeting
+    :built_in(:address) => heading.address
+    :built_in(:names) => greetings.names(heading.style, people)
+    :built_in(:count) => count_in_words(people.size)
+    :shared_value(column) => cell_of(people[0], column)
+    :address_value(column) => cell_of(heading.first_member, column)
+    :all_values(column) => all_cells(people, column)
+  }
+}
+
+spec fn all_cells(people: [Member], column: Column) -> [u8] {
+  last = people.last() else return ""
+  if people.size == 1 { return cell_of(last, column) }
+  people[..people.size - 1].map(person => cell_of(person, column).bytes).join(", ")
+    + " and "
+    + cell_of(last, column)
+}
+
+// Whether this is a true reason why the piece can't be filled in for these people.
+spec fn is_at_fault(piece: Piece, people: [Member], heading: Heading, reason: Reason) -> Bool {
+  match piece {
+    :shared_value(column) if reason is :values_differ(name) => name == column.name
+      and any person in people { not has_same_value(person, people[0], column) }
+    :shared_value(column) | :all_values(column) => any person in people {
+      is_cell_at_fault(person, column, reason)
+    }
+    :address_value(column) => is_cell_at_fault(heading.first_member, column, reason)
+    :built_in(_) => is_leftover(text_of(piece, people, heading), reason)
+    :literal(_) | :agreeing(_, _) => false
+  }
+}
+
+spec fn is_cell_at_fault(person: Member, column: Column, reason: Reason) -> Bool {
+  if reason is :empty_blank(name, row) {
+    name == column.name and row == person.row and cell_of(person, column) == ""
+  } else {
+    is_leftover(cell_of(person, column), reason)
+  }
+}
+
+spec fn is_leftover(text: [u8], reason: Reason) -> Bool {
+  reason is :leftover_blank(value) and value == text and (text.has('{') or text.has('}'))
 }
 
 fn fill_line(pieces: [Piece], people: [Member], heading: Heading) -> Text {
@@ -130,6 +186,15 @@ fn fill_line(pieces: [Piece], people: [Member], heading: Heading) -> Text {
     every piece in pieces { can_fill(piece, people, heading) }
   }
 
+  // It has those values in their places, and nothing else is changed.
+  claim if succeeds {
+    result == pieces.flat_map(piece => text_of(piece, people, heading))
+  }
+
+  claim if fails reason {
+    any piece in pieces { is_at_fault(piece, people, heading, reason) }
+  }
+
   var line = ""
   for piece in pieces { line.add(fill_piece(piece, people, heading)) }
   line
@@ -137,7 +202,11 @@ fn fill_line(pieces: [Piece], people: [Member], heading: Heading) -> Text {
 
 fn fill_piece(piece: Piece, people: [Member], heading: Heading) -> Text {
   require people.size > 0
-  claim if succeeds { can_fill(piece, people, heading) }
+  claim if succeeds {
+    can_fill(piece, people, heading) and result == text_of(piece, people, heading)
+  }
+
+  claim if fails reason { is_at_fault(piece, people, heading, reason) }
 
   // A blank never comes out empty, or with a brace in it.
   claim if succeeds and piece is not :literal(_) | :agreeing(_, _) { is_filled(result) }
@@ -173,6 +242,16 @@ fn count_in_words(count: Int) -> Text {
 }
 
 fn values(people: [Member], column: Column) -> List<Text> {
+  claim if succeeds {
+    result.size == people.size and every at, person in people {
+      has_value(person, column) and result[at] == cell_of(person, column)
+    }
+  }
+
+  claim if fails reason {
+    any person in people { is_cell_at_fault(person, column, reason) }
+  }
+
   var found = List<Text>()
   for person in people { found.push(value_of(person, column)) }
   found
