@@ -3,6 +3,7 @@ import unicode
 import ./greetings
 import ./held { Reason }
 import ./households { Household }
+import ./ink { ink, ink_is_within, ink_joins, lines_keep_ink, spaces_have_no_ink }
 import ./members { Member }
 import ./prose
 import ./template { Column, Condition, Enclosure, Part, Piece }
@@ -18,63 +19,308 @@ data Heading { style: greetings.Style, greeting: Text, address: Text, first_memb
 
 type Writer { heading: Heading, draft: Draft = Draft {}, is_after_instruction: Bool = false }
 
+// A line or an enclosure that's in a household's letter, and the people whom it's for.
+spec data Addressed { part: Part, people: List<Member> }
+
+// The letter's lines and enclosures in order, once its {if} and {each} lines have been followed.
+spec fn addressed(parts: [Part], people: [Member]) -> [Addressed] {
+  decreases (part_count(parts), 1)
+
+  part = parts.last() else return []
+  addressed(parts[..parts.size - 1], people) + addressed_by(part, people)
+}
+
+spec fn addressed_by(part: Part, people: [Member]) -> [Addressed] {
+  decreases (part_count([part]), 0)
+
+  match part {
+    :optional(condition, chosen, otherwise) => {
+      fitting = people.filter(person => applies(condition, person, people.size))
+      if fitting.is_empty() { addressed(otherwise, people) } else { addressed(chosen, fitting) }
+    }
+    :each_person(inner) => addressed_in_turn(inner, people)
+    :line(_) | :enclosure(_) | :new_page => [Addressed { part, people }]
+  }
+}
+
+spec fn addressed_in_turn(parts: [Part], people: [Member]) -> [Addressed] {
+  decreases (part_count(parts), people.size + 1)
+
+  person = people.last() else return []
+  addressed_in_turn(parts, people[..people.size - 1]) + addressed(parts, [person])
+}
+
+spec fn part_count(parts: [Part]) -> Int {
+  claim result >= 0
+
+  parts.sum(part => match part {
+    :optional(_, chosen, otherwise) => 1 + part_count(chosen) + part_count(otherwise)
+    :each_person(inner) => 1 + part_count(inner)
+    else => 1
+  })
+}
+
+spec fn applies(condition: Condition, person: Member, count: Int) -> Bool {
+  condition.is_negated != match condition.test {
+    :several => count > 1
+    :is_set(column) => is_set(cell_of(person, column))
+    :equals(column, value) => is_equal(cell_of(person, column), value)
+  }
+}
+
+spec fn Addressed.pieces(self) -> [Piece] {
+  if @part is :line(pieces) { pieces } else { [] }
+}
+
+spec fn ink_due(items: [Addressed], heading: Heading) -> [Int] {
+  items.flat_map(item => ink(item.pieces().flat_map(piece => text_of(piece, item.people, heading))))
+}
+
+spec fn enclosures_in(items: [Addressed]) -> [Enclosure] {
+  items.flat_map(item => if item.part is :enclosure(enclosure) { [enclosure] } else { [] })
+}
+
+spec fn can_fill_all(items: [Addressed], heading: Heading) -> Bool {
+  every item in items {
+    every piece in item.pieces() { can_fill(piece, item.people, heading) }
+  }
+}
+
+spec fn is_any_at_fault(items: [Addressed], heading: Heading, reason: Reason) -> Bool {
+  opaque
+
+  any item in items {
+    any piece in item.pieces() { is_at_fault(piece, item.people, heading, reason) }
+  }
+}
+
+pub spec fn ink_of(lines: [Line]) -> [Int] {
+  lines.flat_map(line => if line is :text(text) { ink(text) } else { [] })
+}
+
+// Whether a draft is an earlier one and then these items, with all of their blanks filled.
+spec fn adds(draft: Draft, earlier: Draft, items: [Addressed], heading: Heading) -> Bool {
+  opaque
+
+  can_fill_all(items, heading)
+    and ink_of(draft.lines) == ink_of(earlier.lines) + ink_due(items, heading)
+    and draft.enclosures == earlier.enclosures + enclosures_in(items)
+}
+
+proof fn adds_in_turn(
+  first: Draft,
+  second: Draft,
+  third: Draft,
+  a: [Addressed],
+  b: [Addressed],
+  heading: Heading,
+) {
+  require adds(second, first, a, heading), adds(third, second, b, heading)
+  claim adds(third, first, a + b, heading)
+}
+
+proof fn fault_joins(a: [Addressed], b: [Addressed], heading: Heading, reason: Reason) {
+  claim is_any_at_fault(a + b, heading, reason)
+    == (is_any_at_fault(a, heading, reason) or is_any_at_fault(b, heading, reason))
+}
+
+proof fn fault_in_part(parts: [Part], at: Int, people: [Member], heading: Heading, reason: Reason) {
+  require 0 <= at < parts.size
+  require is_any_at_fault(addressed_by(parts[at], people), heading, reason)
+  claim is_any_at_fault(addressed(parts, people), heading, reason)
+  decreases parts.size
+
+  last = parts.size - 1
+  fault_joins(addressed(parts[..last], people), addressed_by(parts[last], people), heading, reason)
+  if at < last { fault_in_part(parts[..last], at, people, heading, reason) }
+}
+
+proof fn fault_in_turn(parts: [Part], people: [Member], at: Int, heading: Heading, reason: Reason) {
+  require 0 <= at < people.size
+  require is_any_at_fault(addressed(parts, [people[at]]), heading, reason)
+  claim is_any_at_fault(addressed_in_turn(parts, people), heading, reason)
+  decreases people.size
+
+  last = people.size - 1
+  fault_joins(
+    addressed_in_turn(parts, people[..last]),
+    addressed(parts, [people[last]]),
+    heading,
+    reason,
+  )
+  if at < last { fault_in_turn(parts, people[..last], at, heading, reason) }
+}
+
+// All that a household's letter has to say, but for its spacing.
+pub spec fn letter_ink(parts: [Part], household: Household) -> [Int] {
+  ink_due(addressed(parts, household.members), heading_for(household))
+}
+
+pub spec fn letter_enclosures(parts: [Part], household: Household) -> [Enclosure] {
+  enclosures_in(addressed(parts, household.members))
+}
+
+pub spec fn can_fill_letter(parts: [Part], household: Household) -> Bool {
+  can_fill_all(addressed(parts, household.members), heading_for(household))
+}
+
+// Whether this is a true reason why a blank in one of the household's own lines can't be filled.
+pub spec fn has_faulty_blank(parts: [Part], household: Household, reason: Reason) -> Bool {
+  is_any_at_fault(addressed(parts, household.members), heading_for(household), reason)
+}
+
 // Fails with the reason to hold the household back, if a blank can't be filled.
 pub fn fill(parts: [Part], household: Household) -> Draft {
+  // Each paragraph is there just for those whom it fits, with their own values in all its blanks.
+  claim if succeeds {
+    can_fill_letter(parts, household)
+      and ink_of(result.lines) == letter_ink(parts, household)
+      and result.enclosures == letter_enclosures(parts, household)
+  }
+
+  claim if fails reason { has_faulty_blank(parts, household, reason) }
+
+  var writer = Writer { heading: heading_for(household) }
+  writer.write(parts, household.members)
+  writer.draft
+}
+
+fn heading_for(household: Household) -> Heading {
   people = household.members
-  heading = Heading {
+  Heading {
     style: greetings.style_for(people),
     greeting: greetings.greeting(people),
     address: "{greetings.names(:full, people)}\n{household.address().lines().join("\n")}",
     first_member: people[0],
   }
-
-  var writer = Writer { heading }
-  writer.write(parts, people)
-  writer.draft
 }
 
 // `people` are those whom these parts address. Inside an {if}, that's only those whom it fits.
 fn Writer.write(edit self, parts: [Part], people: [Member]) {
   require people.size > 0
+  claim @heading == old @heading
+  claim if succeeds { adds(@draft, old @draft, addressed(parts, people), @heading) }
+  claim if fails reason { is_any_at_fault(addressed(parts, people), @heading, reason) }
 
-  for part in parts {
+  for done, part in parts {
+    invariant @heading == old @heading
+    invariant adds(@draft, old @draft, addressed(parts[..done], people), @heading)
+
+    spec before = @draft
+    prove every reason: Reason {
+      if is_any_at_fault(addressed_by(part, people), @heading, reason) {
+        is_any_at_fault(addressed(parts, people), @heading, reason)
+      }
+    } by {
+      fault_in_part(parts, done, people, @heading, reason)
+    }
+
     match part {
-      :line(pieces) => @add_line(fill_line(pieces, people, @heading))
+      :line(pieces) => @write_line(pieces, people)
       :optional(condition, chosen, otherwise) => {
         fitting = people.filter(person => fits(condition, person, people.size))
+        prove fitting == people.filter(person => applies(condition, person, people.size))
+        prove addressed_by(part, people)
+          == if fitting.is_empty() {
+            addressed(otherwise, people)
+          } else {
+            addressed(chosen, fitting)
+          }
+
         if fitting.is_empty() {
           @write_block(otherwise, people)
         } else {
           @write_block(chosen, fitting)
         }
       }
-      :each_person(inner) => for at in 0..people.size { @write_block(inner, people[at..at + 1]) }
+      :each_person(inner) => for at in 0..people.size {
+        invariant @heading == old @heading
+        invariant adds(@draft, before, addressed_in_turn(inner, people[..at]), @heading)
+
+        prove every reason: Reason {
+          if is_any_at_fault(addressed(inner, [people[at]]), @heading, reason) {
+            is_any_at_fault(addressed_by(part, people), @heading, reason)
+          }
+        } by {
+          fault_in_turn(inner, people, at, @heading, reason)
+        }
+
+        spec so_far = @draft
+        prove people[at..at + 1] == [people[at]]
+        @write_block(inner, people[at..at + 1])
+        proof adds_in_turn(
+          before,
+          so_far,
+          @draft,
+          addressed_in_turn(inner, people[..at]),
+          addressed(inner, [people[at]]),
+          @heading,
+        )
+      }
       :enclosure(enclosure) => @draft.enclosures.push(enclosure)
       :new_page => @draft.lines.push(:page_break)
     }
 
+    prove adds(@draft, before, addressed_by(part, people), @heading) by { cases part }
+    proof adds_in_turn(
+      old @draft,
+      before,
+      @draft,
+      addressed(parts[..done], people),
+      addressed_by(part, people),
+      @heading,
+    )
     @is_after_instruction = part is not :line(_)
   }
 }
 
 fn Writer.write_block(edit self, parts: [Part], people: [Member]) {
+  claim @heading == old @heading
+  claim if succeeds { adds(@draft, old @draft, addressed(parts, people), @heading) }
+  claim if fails reason { is_any_at_fault(addressed(parts, people), @heading, reason) }
+
   @is_after_instruction = true
   @write(parts, people)
 }
 
+fn Writer.write_line(edit self, pieces: [Piece], people: [Member]) {
+  require people.size > 0
+  spec line = Addressed { part: :line(pieces), people }
+  claim @heading == old @heading
+  claim if succeeds { adds(@draft, old @draft, [line], @heading) }
+  claim if fails reason { is_any_at_fault([line], @heading, reason) }
+
+  @add_line(fill_line(pieces, people, @heading))
+}
+
 fn Writer.add_line(edit self, text: Str) {
+  claim ink_of(@draft.lines) == ink_of(old @draft.lines) + ink(text)
+
   // A paragraph that's left out would otherwise leave a double gap.
   if text.is_blank() and @is_after_instruction and @draft.lines.last() == :text("") { return }
 
   // An address has several lines, which all line up with its first.
   body = text.trim_start()
   indent = text.trim_suffix(body)
-  for line in body.split('\n') { @draft.lines.push(:text("{indent}{line}".trim_end())) }
+  proof ink_is_within(text, text.size - body.size, text.size)
+  proof spaces_have_no_ink(indent)
+  proof lines_keep_ink(body)
+  for line in body.split('\n') {
+    invariant ink_of(@draft.lines) + _rest.remaining().flat_map(later => ink(later))
+      == ink_of(old @draft.lines) + ink(text)
+
+    indented = "{indent}{line}"
+    proof ink_joins(indent, line)
+    proof ink_is_within(indented, 0, indented.trim_end().size)
+    @draft.lines.push(:text(indented.trim_end()))
+  }
 }
 
-fn fits(condition: Condition, person: Member, addressed: Int) -> Bool {
+fn fits(condition: Condition, person: Member, count: Int) -> Bool {
+  claim result == applies(condition, person, count)
+
   passes = match condition.test {
-    :several => addressed > 1
+    :several => count > 1
     :is_set(column) => is_set(person.cells[column.position])
     :equals(column, value) => is_equal(person.cells[column.position], value)
   }
@@ -130,7 +376,7 @@ spec fn has_same_value(a: Member, b: Member, column: Column) -> Bool {
 
 // What a piece has to say to these people.
 spec fn text_of(piece: Piece, people: [Member], heading: Heading) -> [u8] {
-  if people.is_empty() { return "" }
+  if people.is_empty() or people.size > Size.max_items() { return "" }
   match piece {
     :literal(text) => text
     :agreeing(singular, plural) => if people.size == 1 { singular } else { plural }
