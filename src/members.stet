@@ -1,4 +1,6 @@
 // Sorts the list's records into members who can be written to, and records to hold back.
+part members_rules
+
 import unicode
 import ./abbreviations { Abbreviations }
 import ./address { Address, Door }
@@ -34,119 +36,6 @@ pub fn Member.held(self, take reason: Reason) -> Held {
 
 pub spec fn times_in(members: [Member], row: Int) -> Int {
   members.count(member => member.row == row)
-}
-
-pub spec fn typed_name(list: Roster, record: Record) -> Name {
-  Name {
-    title: list.cell(record, :title),
-    first: list.cell(record, :first_name),
-    last: list.cell(record, :last_name),
-    suffix: list.cell(record, :suffix),
-    nickname: list.cell(record, :nickname),
-  }
-}
-
-pub spec fn typed_address(list: Roster, record: Record) -> address.Typed {
-  address.Typed {
-    street: list.cell(record, :street),
-    street_2: list.cell(record, :street_2),
-    unit: list.cell(record, :unit),
-    city: list.cell(record, :city),
-    state: list.cell(record, :state),
-    postcode: list.cell(record, :postcode),
-    country: list.cell(record, :country),
-  }
-}
-
-// Only a plain no, or an empty cell, lets someone share a letter.
-pub spec fn agrees_to_share(list: Roster, record: Record) -> Bool {
-  list.cell(record, :separate).lower_ascii() is "" | "no" | "n" | "false" | "0"
-}
-
-// Nothing can be read from a record with the wrong number of cells.
-spec fn asks_for_separate(list: Roster, record: Record) -> Bool {
-  record.cells.size == list.columns.size and not agrees_to_share(list, record)
-}
-
-// Whether all that's known of a member comes from this record.
-pub spec fn is_read_from(
-  member: Member,
-  list: Roster,
-  record: Record,
-  table: Abbreviations,
-) -> Bool {
-  member.row == record.row
-    and member.cells == record.cells
-    and member.name == typed_name(list, record)
-    and member.address == address.tidy(typed_address(list, record), table)
-    and member.door == member.address.door()
-    and member.wants_separate == not agrees_to_share(list, record)
-    and member.is_informal == (list.cell(record, :greeting_style).lower_ascii() == "informal")
-}
-
-pub spec fn is_listed(member: Member, list: Roster, table: Abbreviations) -> Bool {
-  any record in list.records { is_read_from(member, list, record, table) }
-}
-
-// Whether a record has this fault, whatever else is on the list.
-spec fn has_fault(list: Roster, record: Record, table: Abbreviations, reason: Reason) -> Bool {
-  name = typed_name(list, record)
-  home = address.tidy(typed_address(list, record), table)
-  match reason {
-    :wrong_cell_count(found, expected) =>
-      found == record.cells.size and expected == list.columns.size and found != expected
-    :leftover_blank(value) => (value.has('{') or value.has('}'))
-      and any field: Field { list.cell(record, field) == value }
-    :no_name => name.first == "" and (name.title == "" or name.last == "")
-    :missing("street") => home.street == ""
-    :missing("city") => home.city == ""
-    :missing("postcode") => home.postcode == ""
-    :not_understood("separate", value, _) => value == list.cell(record, :separate)
-      and not agrees_to_share(list, record)
-      and value.lower_ascii() is not "yes" | "y" | "true" | "1" | "x"
-    :not_understood("greeting_style", value, _) => value == list.cell(record, :greeting_style)
-      and value.lower_ascii() is not "" | "formal" | "informal"
-    else => false
-  }
-}
-
-spec fn person_in(list: Roster, record: Record, table: Abbreviations) -> Identity {
-  identity(typed_name(list, record), address.tidy(typed_address(list, record), table).door())
-}
-
-spec fn is_kept(person: Identity, row: Int, kept: [Member]) -> Bool {
-  any member in kept {
-    member.row == row and identity(member.name, member.door) == person
-  }
-}
-
-// Whether this row has a faulty record of the person, which doesn't agree to share a letter.
-spec fn is_held_wish(person: Identity, row: Int, list: Roster, table: Abbreviations) -> Bool {
-  any record in list.records {
-    record.row == row
-      and person_in(list, record, table) == person
-      and asks_for_separate(list, record)
-      and any reason: Reason { has_fault(list, record, table, reason) }
-  }
-}
-
-// Whether a held record has the fault that's given, or else really repeats the row that's given.
-// That row is never a duplicate itself, so two records can't be held for each other.
-pub spec fn is_screened_out(
-  held: Held,
-  list: Roster,
-  table: Abbreviations,
-  kept: [Member],
-) -> Bool {
-  any record in list.records {
-    person = person_in(list, record, table)
-    record.row == held.row
-      and if held.reason is :duplicate(row) {
-        row != held.row and (is_kept(person, row, kept) or is_held_wish(person, row, list, table))
-      } else {
-        has_fault(list, record, table, held.reason)
-      }
-  }
 }
 
 pub fn screen(list: Roster, table: Abbreviations) -> Screened {
@@ -314,32 +203,6 @@ fn who_may_want_separate(list: Roster, record: Record, table: Abbreviations) -> 
   may_want_separate = read_wants_separate(list.get(record, :separate)) catch _ { true }
   if not may_want_separate { return none }
   identity(read_name(list, record), read_address(list, record, table).door())
-}
-
-spec fn is_duplicate(
-  held: Held,
-  members: [Member],
-  kept: [Member],
-  held_wishes: Map<Identity, Int>,
-) -> Bool {
-  held.reason is :duplicate(row) and row != held.row and any member in members {
-    person = identity(member.name, member.door)
-    member.row == held.row and (is_kept(person, row, kept) or held_wishes.get(person) == row)
-  }
-}
-
-spec fn has_wish(person: Identity, members: [Member]) -> Bool {
-  any member in members {
-    member.wants_separate and identity(member.name, member.door) == person
-  }
-}
-
-spec fn are_rows_apart(members: [Member], held_wishes: Map<Identity, Int>) -> Bool {
-  every a in members {
-    (every b in members {
-      if a.row == b.row { a == b }
-    }) and every _, row in held_wishes { row != a.row }
-  }
 }
 
 // Keeps one record of each person. It's the first that asks for separate mail, if any does, so that
