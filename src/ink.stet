@@ -54,3 +54,25 @@ pub proof fn lines_keep_ink(text: [u8]) {
     lines_keep_ink(text[end + 1..])
   }
 }
+
+pub proof fn words_keep_ink(text: [u8]) {
+  require is_utf8(text)
+  claim text.word_list().flat_map(word => ink(word)) == ink(text)
+  decreases text.size
+
+  start = text.word_start(0)
+  if start == text.size {
+    spaces_have_no_ink(text)
+  } else if start > 0 {
+    ink_is_within(text, start, text.size)
+    words_keep_ink(text[start..])
+  } else {
+    end = text.word_end(1)
+    if end < text.size {
+      ink_splits(text, end)
+      ink_joins(text[..end], text[end..])
+      utf8_chars_cut(text, end)
+      words_keep_ink(text[end..])
+    }
+  }
+}

@@ -1,6 +1,7 @@
 // Wraps a letter's lines, and breaks them into pages.
 import unicode
-import ./wording { Line }
+import ./ink { ink, ink_joins, spaces_have_no_ink, words_keep_ink }
+import ./wording { Line, ink_of }
 
 // The lower limits leave room for a page's footer, and the upper ones are far beyond any paper.
 pub type Width = Int where 30 <= it <= 1000
@@ -13,52 +14,116 @@ pub data Paper { width: Width, height: Height, is_two_sided: Bool }
 
 pub data Page { lines: List<Text> }
 
+pub spec fn ink_in(rows: [Text]) -> [Int] { rows.flat_map(row => ink(row)) }
+
+pub spec fn ink_on(pages: [Page]) -> [Int] { pages.flat_map(page => ink_in(page.lines)) }
+
 pub fn lay_out(lines: [Line], paper: Paper) -> List<Page> {
+  // Wrapping and paging lose, add and reorder nothing but spaces.
+  claim ink_on(result) == ink_of(lines)
+  claim every page in result { 1 <= page.lines.size <= paper.height - footer_lines }
+
   var pages = List<Page>()
-  for section in lines.split_where(line => line is :page_break) {
-    wrapped =
-      section.flat_map(line => if line is :text(text) { wrap(text, paper.width) } else { [] })
-    pages.append(paginate(wrapped, paper.height - footer_lines))
+  sections = lines.split_where(line => line is :page_break)
+  proof breaks_have_no_ink(lines)
+  for at, section in sections {
+    invariant ink_on(pages) == sections[..at].flat_map(done => ink_of(done))
+
+    pages.append(paginate(wrap_all(section, paper.width), paper.height - footer_lines))
   }
 
   pages
 }
 
+proof fn breaks_have_no_ink(lines: [Line]) {
+  claim lines.split_where(line => line is :page_break).flat_map(section => ink_of(section))
+    == ink_of(lines)
+  decreases lines.size
+
+  if lines.find_where(line => line is :page_break) is some(at) {
+    prove lines == lines[..at] + [lines[at]] + lines[at + 1..]
+    breaks_have_no_ink(lines[at + 1..])
+  }
+}
+
+fn wrap_all(lines: [Line], width: Width) -> List<Text> {
+  claim ink_in(result) == ink_of(lines)
+
+  var rows = List<Text>()
+  for at, line in lines {
+    invariant ink_in(rows) == ink_of(lines[..at])
+
+    if line is :text(text) { rows.append(wrap(text, width)) }
+  }
+
+  rows
+}
+
 // A line that fits is left as it is. The rows of a longer one all keep its indent, unless that
 // would take most of their room.
 pub fn wrap(line: Str, width: Width) -> List<Text> {
+  claim ink_in(result) == ink(line)
+
   if unicode.display_width(line) <= width { return [line] }
   indent = " ".repeat(min(line.size - line.trim_start().size, width / 2))
   room = width - indent.size
 
   var rows = List<Text>(), row = ""
+  proof words_keep_ink(line)
   for word in line.words() {
+    invariant ink_in(rows) + ink(row) + _rest.remaining().flat_map(later => ink(later)) == ink(line)
+
     longer = if row == "" { "{word}" } else { "{row} {word}" }
+    prove ink(longer) == ink(row) + ink(word) by {
+      spaces_have_no_ink(" ")
+      ink_joins(row, " " + word)
+      ink_joins(" ", word)
+    }
+
     if unicode.display_width(longer) <= room {
       row = longer
       continue
     }
 
+    spec so_far = ink_in(rows) + ink(row)
     if row != "" { rows.push(row) }
+    prove ink_in(rows) == so_far
     rows.append(split_word(word, room))
+    prove ink_in(rows) == so_far + ink(word)
+    spec with_last = rows
     row = rows.pop() else panic("a word has at least one piece")
+    prove with_last == rows + [row]
+    prove ink_in(rows) + ink(row) == so_far + ink(word)
   }
 
+  prove ink_in(rows) + ink(row) == ink(line)
   rows.push(row)
-  rows.map(text => indent + text)
+  prove ink_in(rows) == ink(line)
+  proof spaces_have_no_ink(indent)
+  prove every text in rows { ink(indent + text) == ink(text) } by { ink_joins(indent, text) }
+  indented = rows.map(text => indent + text)
+  proof flat_map_same(indented, text => ink(text), rows, text => ink(text))
+  indented
 }
 
 fn split_word(word: Str, room: Int) -> List<Text> {
-  var pieces = List<Text>(), piece = ""
+  claim result.size > 0 and ink_in(result) == ink(word)
+
+  var pieces = List<Text>(), rest = word, taken = 0
   for character in unicode.graphemes(word) {
-    if piece != "" and unicode.display_width(piece + character) > room {
-      pieces.push(replace(edit piece, ""))
+    invariant ink_in(pieces) + ink(rest) == ink(word)
+
+    if taken > 0 and unicode.display_width(rest[..taken + character.size]) > room {
+      pieces.push(rest[..taken])
+      proof ink_joins(rest[..taken], rest[taken..])
+      rest = rest[taken..]
+      taken = 0
     }
 
-    piece.add(character)
+    taken += character.size
   }
 
-  pieces.push(piece)
+  pieces.push(rest)
   pieces
 }
 
@@ -71,6 +136,7 @@ fn paginate(lines: [Text], room: Int) -> List<Page> {
 
   // Every line with words in it is on a page, once and in order.
   claim result.flat_map(page => printed(page.lines)) == printed(lines)
+  claim ink_on(result) == ink_in(lines)
   claim every page in result { 1 <= page.lines.size <= room }
 
   var pages = List<Page>(), start = 0
@@ -78,6 +144,7 @@ fn paginate(lines: [Text], room: Int) -> List<Page> {
   while start < lines.size {
     invariant 0 <= start <= lines.size
     invariant pages.flat_map(page => printed(page.lines)) == printed(lines[..start])
+    invariant ink_on(pages) == ink_in(lines[..start])
 
     if start > 0 and lines[start] == "" {
       start += 1

@@ -30,6 +30,23 @@ test "wrapped rows fit, and lose nothing but spaces" (words: List<Word>, extra: 
   expect rows.join("").replace(" ", "") == line.replace(" ", "")
 }
 
+test "a word that fits on a row is never split or joined to the next" (
+  lengths: List<WordLength>,
+  indent: u8,
+) {
+  words = lengths.map(length => "é".repeat(length))
+  rows = wrap(" ".repeat(Int(indent) % 40) + words.join("  "), 30)
+  expect rows.flat_map(row => row.words().map(word => "{word}")) == words
+}
+
+// An indent never takes more than half of a row.
+type WordLength = Int where 1 <= it <= 15
+
+test "a long word is only split between the characters that a reader sees" {
+  flag = "\u{1f1e8}\u{1f1e6}"
+  expect wrap("a" + flag.repeat(20), 30) == ["a" + flag.repeat(14), flag.repeat(6)]
+}
+
 // Each character is a line, with _ for an empty one and ! for a page break. A page has room for 8.
 fn pages_of(sketch: Str) -> Text {
   lines = sketch.char_list().map(c => match c {
