@@ -1,5 +1,6 @@
 // Tidies addresses, and says which of them are the same door.
 import ./abbreviations { Abbreviations, postal_words }
+import ./ink { ink, ink_in }
 import ./prose { has_digit }
 
 // An address as it stands in the membership list.
@@ -144,11 +145,19 @@ pub fn Address.door(self) -> Door {
   }
 }
 
+// All of an address, in the order in which it's printed.
+pub spec fn Address.ink(self) -> [Int] {
+  ink(@street) + ink(@unit) + ink(@city) + ink(@state) + ink(@postcode) + ink(@country)
+}
+
 pub fn Address.lines(self) -> List<Text> {
+  claim ink_in(result) == @ink()
+
   lines: List<Text> = [
     prose.spaced([@street, @unit]),
     prose.spaced([@city, @state, @postcode]),
     @country,
   ]
+  proof filter_flat_map(lines, line => not line.is_empty(), line => ink(line))
   lines.filter(line => not line.is_empty())
 }

@@ -3,6 +3,8 @@
 // A text's characters, without the blank ones. Spacing is all that layout may change.
 pub spec fn ink(text: [u8]) -> [Int] { utf8_chars(text).filter(c => not is_blank_char(c)) }
 
+pub spec fn ink_in(rows: [Text]) -> [Int] { rows.flat_map(row => ink(row)) }
+
 pub proof fn ink_joins(a: [u8], b: [u8]) {
   require is_utf8(a)
   claim ink(a + b) == ink(a) + ink(b)
@@ -74,5 +76,18 @@ pub proof fn words_keep_ink(text: [u8]) {
       utf8_chars_cut(text, end)
       words_keep_ink(text[end..])
     }
+  }
+}
+
+pub proof fn spacing_keeps_ink(parts: [Text]) {
+  claim is_utf8(parts.join(" ")) and ink(parts.join(" ")) == ink_in(parts)
+  decreases parts.size
+
+  if parts.size > 1 {
+    earlier = parts[..parts.size - 1]
+    spacing_keeps_ink(earlier)
+    spaces_have_no_ink(" ")
+    ink_joins(earlier.join(" "), " ")
+    ink_joins(earlier.join(" ") + " ", parts[parts.size - 1])
   }
 }

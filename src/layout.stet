@@ -1,6 +1,6 @@
 // Wraps a letter's lines, and breaks them into pages.
 import unicode
-import ./ink { ink, ink_joins, spaces_have_no_ink, words_keep_ink }
+import ./ink { ink, ink_in, ink_joins, spaces_have_no_ink, words_keep_ink }
 import ./wording { Line, ink_of }
 
 // The lower limits leave room for a page's footer, and the upper ones are far beyond any paper.
@@ -13,8 +13,6 @@ pub const footer_lines = 2
 pub data Paper { width: Width, height: Height, is_two_sided: Bool }
 
 pub data Page { lines: List<Text> }
-
-pub spec fn ink_in(rows: [Text]) -> [Int] { rows.flat_map(row => ink(row)) }
 
 pub spec fn ink_on(pages: [Page]) -> [Int] { pages.flat_map(page => ink_in(page.lines)) }
 

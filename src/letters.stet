@@ -3,6 +3,7 @@ import ./envelopes { Capacity, Envelope }
 import ./greetings
 import ./held { Reason }
 import ./households { Household }
+import ./ink { ink, ink_in }
 import ./layout { Page, Paper }
 import ./template { Enclosure, Part }
 import ./wording { Line }
@@ -26,6 +27,7 @@ pub data Letter {
 // Fails with the reason to hold the household back.
 pub fn compose(parts: [Part], household: Household, stationery: Stationery) -> Letter {
   claim if succeeds { identical(result.household, household) }
+  claim if succeeds { is_label_of(result.label, household) }
 
   // The envelope holds all the pages and enclosures, and nothing that has to stay flat is folded.
   claim if succeeds {
@@ -73,16 +75,49 @@ pub fn describe(enclosures: [Enclosure]) -> Text {
     .join("; ")
 }
 
+// Whether a label has this household's names, and then the whole of its first member's address.
+spec fn is_label_of(label: [Text], household: Household) -> Bool {
+  people = household.members
+  address = people[0].address.ink()
+  label.size <= label_lines
+    and (ink_in(label) == ink(greetings.names(:full, people)) + address
+      or ink_in(label) == ink(short_names(household)) + address)
+}
+
+spec fn is_too_long_for_label(household: Household) -> Bool {
+  rows = address_rows(household).size
+  layout.wrap(greetings.names(:full, household.members), label_width).size + rows > label_lines
+    and layout.wrap(short_names(household), label_width).size + rows > label_lines
+}
+
 // An address is never cut short. If everyone's names won't fit above it, only the first is given.
 fn label_for(household: Household) -> List<Text> {
-  claim if succeeds { result.size <= label_lines }
+  claim if succeeds { is_label_of(result, household) }
+  claim if fails reason {
+    reason is :label_too_long and is_too_long_for_label(household)
+  }
 
-  people = household.members
-  address = household.address().lines().flat_map(line => layout.wrap(line, label_width))
-  label = layout.wrap(greetings.names(:full, people), label_width) + address
+  address = address_rows(household)
+  label = layout.wrap(greetings.names(:full, household.members), label_width) + address
   if label.size <= label_lines { return label }
 
-  shorter = layout.wrap("{people[0].name.full()} and household", label_width) + address
+  shorter = layout.wrap(short_names(household), label_width) + address
   if shorter.size > label_lines { fail Reason.label_too_long }
   shorter
+}
+
+fn short_names(household: Household) -> Text { "{household.members[0].name.full()} and household" }
+
+fn address_rows(household: Household) -> List<Text> {
+  claim ink_in(result) == household.members[0].address.ink()
+
+  lines = household.address().lines()
+  var rows = List<Text>()
+  for at, line in lines {
+    invariant ink_in(rows) == ink_in(lines[..at])
+
+    rows.append(layout.wrap(line, label_width))
+  }
+
+  rows
 }

@@ -1,5 +1,6 @@
 // Small helpers for text that people have typed, or will read.
 import unicode
+import ./ink { ink, ink_in, spacing_keeps_ink }
 
 // Puts text on one line, with single spaces and no control characters. Text that would print as
 // nothing, such as a zero-width space, becomes empty.
@@ -21,7 +22,13 @@ pub fn has_digit(text: Str) -> Bool { text.char_list().any(c => unicode.is_digit
 pub fn has_brace(text: Str) -> Bool { text.has('{') or text.has('}') }
 
 // Joins the parts that aren't empty with spaces.
-pub fn spaced(parts: [Text]) -> Text { parts.filter(part => not part.is_empty()).join(" ") }
+pub fn spaced(parts: [Text]) -> Text {
+  claim ink(result) == ink_in(parts)
+
+  proof spacing_keeps_ink(parts.filter(part => not part.is_empty()))
+  proof filter_flat_map(parts, part => not part.is_empty(), part => ink(part))
+  parts.filter(part => not part.is_empty()).join(" ")
+}
 
 // Returns "a", "a and b", or "a, b and c".
 pub fn listed(items: [Text]) -> Text {
