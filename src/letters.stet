@@ -56,7 +56,7 @@ pub fn compose(parts: [Part], household: Household, stationery: Stationery) -> L
   Letter { household, pages, enclosures, sheets, envelope, label: label_for(household) }
 }
 
-fn has_words(line: Line) -> Bool { line is :text(text) and text != "" }
+fn has_words(line: Line) -> Bool { line is :text(text) and not text.is_blank() }
 
 fn with_enclosure_note(draft: wording.Draft) -> List<Line> {
   if draft.enclosures.is_empty() { return draft.lines }

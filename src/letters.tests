@@ -41,6 +41,12 @@ test "a letter with nothing in it is held" {
   expect letter_for(`/{if dues}/Pay/{end}/{enclose Map, 1 sheet}`, [ann]) fails Reason.empty_letter
 }
 
+test "a letter with nothing but invisible characters is held too" {
+  expect letter_for("{each("\u{a0}", "\u{200b}")}/\{if dues}/Pay/\{end}", [
+    ann,
+  ]) fails Reason.empty_letter
+}
+
 test "a label names everyone if it can, and always has the whole address" {
   expect letter_for("Hi", [ann, ann.replace("Ann", "Bob")]).label
     == ["Dr. Ann Lee and Dr. Bob Lee", "1 ELM ST # 4", "TROY 12180"]
