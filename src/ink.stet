@@ -91,3 +91,5 @@ pub proof fn spacing_keeps_ink(parts: [Text]) {
     ink_joins(earlier.join(" ") + " ", parts[parts.size - 1])
   }
 }
+
+pub proof fn blank_has_no_ink(text: Str) { claim text.is_blank() == ink(text).is_empty() }

@@ -3,10 +3,10 @@ import ./envelopes { Capacity, Envelope }
 import ./greetings
 import ./held { Reason }
 import ./households { Household }
-import ./ink { ink, ink_in }
+import ./ink { blank_has_no_ink, ink, ink_in }
 import ./layout { Page, Paper }
 import ./template { Enclosure, Part }
-import ./wording { Line }
+import ./wording { Line, ink_of }
 
 // The room for a name and an address on a label of 4 by 1 1/3 inches.
 pub const label_width = 38
@@ -24,28 +24,49 @@ pub data Letter {
   label: List<Text>,
 }
 
+// Whether a letter says all that it should to its own household, and has that household's label.
+pub spec fn is_complete(letter: Letter, parts: [Part]) -> Bool {
+  opaque
+
+  wording.can_fill_letter(parts, letter.household)
+    and not wording.letter_ink(parts, letter.household).is_empty()
+    and layout.ink_on(letter.pages)
+      == wording.letter_ink(parts, letter.household) + ink(enclosure_note(letter.enclosures))
+    and letter.enclosures == wording.letter_enclosures(parts, letter.household)
+    and is_label_of(letter.label, letter.household)
+}
+
+// Whether a letter has the smallest envelope that holds all its pages and enclosures.
+pub spec fn is_packed(letter: Letter, stationery: Stationery) -> Bool {
+  is_flat = letter.enclosures.any(enclosure => enclosure.is_flat)
+  letter.sheets
+      == stationery.paper.sheets_for(letter.pages.size)
+        + letter.enclosures.sum(enclosure => Int(enclosure.sheets))
+    and envelopes.holds(letter.envelope, letter.sheets, is_flat, stationery.capacity)
+    and every other: Envelope {
+      if envelopes.holds(other, letter.sheets, is_flat, stationery.capacity) {
+        Int(letter.envelope) <= Int(other)
+      }
+    }
+}
+
+// Whether this is a true reason why the household can't be written to.
+pub spec fn has_fault(household: Household, parts: [Part], reason: Reason) -> Bool {
+  match reason {
+    :empty_letter => wording.letter_ink(parts, household).is_empty()
+    :label_too_long => is_too_long_for_label(household)
+    else => wording.has_faulty_blank(parts, household, reason)
+  }
+}
+
 // Fails with the reason to hold the household back.
 pub fn compose(parts: [Part], household: Household, stationery: Stationery) -> Letter {
   claim if succeeds { identical(result.household, household) }
-  claim if succeeds { is_label_of(result.label, household) }
-
-  // The envelope holds all the pages and enclosures, and nothing that has to stay flat is folded.
-  claim if succeeds {
-    result.sheets
-      == stationery.paper.sheets_for(result.pages.size)
-        + result.enclosures.sum(enclosure => Int(enclosure.sheets))
-  }
-
-  claim if succeeds {
-    envelopes.holds(
-      result.envelope,
-      result.sheets,
-      result.enclosures.any(enclosure => enclosure.is_flat),
-      stationery.capacity,
-    )
-  }
+  claim if succeeds { is_complete(result, parts) and is_packed(result, stationery) }
+  claim if fails reason { has_fault(household, parts, reason) }
 
   draft = wording.fill(parts, household)
+  proof words_are_ink(draft.lines)
   if not draft.lines.any(has_words) { fail Reason.empty_letter }
   pages = layout.lay_out(with_enclosure_note(draft), stationery.paper)
   enclosures = draft.enclosures
@@ -56,15 +77,35 @@ pub fn compose(parts: [Part], household: Household, stationery: Stationery) -> L
   Letter { household, pages, enclosures, sheets, envelope, label: label_for(household) }
 }
 
-fn has_words(line: Line) -> Bool { line is :text(text) and not text.is_blank() }
+fn has_words(line: Line) -> Bool {
+  claim result == not ink_of([line]).is_empty()
+
+  :text(text) = line else return false
+  proof blank_has_no_ink(text)
+  not text.is_blank()
+}
+
+proof fn words_are_ink(lines: [Line]) {
+  claim (any line in lines { has_words(line) }) == not ink_of(lines).is_empty()
+}
 
 fn with_enclosure_note(draft: wording.Draft) -> List<Line> {
-  if draft.enclosures.is_empty() { return draft.lines }
+  claim ink_of(result) == ink_of(draft.lines) + ink(enclosure_note(draft.enclosures))
+
+  note = enclosure_note(draft.enclosures)
+  if note == "" { return draft.lines }
   last = draft.lines.find_last_where(has_words) else panic("an empty letter is held back")
-  noun = if draft.enclosures.size == 1 { "Enclosure" } else { "Enclosures" }
+  proof words_are_ink(draft.lines[last + 1..])
+  prove ink_of(draft.lines) == ink_of(draft.lines[..last + 1]) + ink_of(draft.lines[last + 1..])
   var lines = copy draft.lines[..last + 1]
-  lines.append([:text(""), :text("{noun}: {describe(draft.enclosures)}")])
+  lines.append([:text(""), :text(note)])
   lines
+}
+
+fn enclosure_note(enclosures: [Enclosure]) -> Text {
+  if enclosures.is_empty() { return "" }
+  noun = if enclosures.size == 1 { "Enclosure" } else { "Enclosures" }
+  "{noun}: {describe(enclosures)}"
 }
 
 // Returns a list such as "Map; Ballot (2)".

@@ -22,6 +22,13 @@ pub spec fn times_batched(batches: [Batch], row: Int) -> Int {
   batches.sum(batch => times_mailed(batch.letters, row))
 }
 
+spec fn is_held_with_household(held: Held, homes: [Household], parts: [Part]) -> Bool {
+  any household in homes {
+    letters.has_fault(household, parts, held.reason)
+      and any member in household.members { member.row == held.row }
+  }
+}
+
 pub fn plan(list: Roster, parts: [Part], table: Abbreviations, stationery: Stationery) -> Mailing {
   // Every record is in exactly one letter, or is on the held list once.
   claim every row: Int {
@@ -39,8 +46,23 @@ pub fn plan(list: Roster, parts: [Part], table: Abbreviations, stationery: Stati
     }
   }
 
+  // Each letter has its own household's words, enclosures and label, in the right envelope.
+  claim every batch in result.batches {
+    every letter in batch.letters {
+      letters.is_complete(letter, parts) and letters.is_packed(letter, stationery)
+    }
+  }
+
+  // Nobody is held but for a reason that's true of their record, or of their household's letter.
+  spec kept = members.screen(list, table).members
+  claim every held in result.held {
+    members.is_screened_out(held, list, table, kept)
+      or is_held_with_household(held, households.group(kept), parts)
+  }
+
   screened = members.screen(list, table)
   composed = compose_all(households.group(screened.members), parts, stationery)
+  prove every letter in composed.letters { letters.is_complete(letter, parts) }
   Mailing {
     batches: into_batches(composed.letters),
     held: (screened.held + composed.held).sorted_by(record => record.row),
@@ -54,7 +76,13 @@ fn compose_all(homes: [Household], parts: [Part], stationery: Stationery) -> Com
     times_mailed(result.letters, row) + times_held(result.held, row) == times_housed(homes, row)
   }
 
-  claim every letter in result.letters { homes.has(letter.household) }
+  claim every letter in result.letters {
+    homes.has(letter.household)
+      and letters.is_complete(letter, parts)
+      and letters.is_packed(letter, stationery)
+  }
+
+  claim every held in result.held { is_held_with_household(held, homes, parts) }
 
   var finished = List<Letter>(), held = List<Held>()
   for at, household in homes {
