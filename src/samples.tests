@@ -16,14 +16,17 @@ pub fn screened(rows: [Text]) -> Screened {
   members.screen(list_of(rows), Abbreviations.built_in())
 }
 
-// In `letter`, a slash stands for the end of a line. A page has room for 8 lines of text.
-pub fn mailing_of(letter: Str, rows: [Text], is_two_sided: Bool = false) -> mailing.Mailing {
-  list = list_of(rows)
-  stationery = letters.Stationery {
+// A page has room for 8 lines of text.
+pub fn stationery(is_two_sided: Bool = false) -> letters.Stationery {
+  letters.Stationery {
     paper: layout.Paper { width: 30, height: 10, is_two_sided },
     capacity: envelopes.Capacity { small: 2, medium: 4 },
   }
+}
 
+// In `letter`, a slash stands for the end of a line.
+pub fn mailing_of(letter: Str, rows: [Text], is_two_sided: Bool = false) -> mailing.Mailing {
+  list = list_of(rows)
   parts = template.read(letter.replace("/", "\n"), list.columns)
-  mailing.plan(list, parts, Abbreviations.built_in(), stationery)
+  mailing.plan(list, parts, Abbreviations.built_in(), stationery(is_two_sided))
 }

@@ -1,0 +1,321 @@
+// A slow and obvious mail merge, written from README.md and NOTES.md. It uses none of the real
+// code. mailing.tests runs both on drawn lists and letters.
+
+// Those with the same `person` are taken for one person if they live at one door.
+pub table First | text: Str | person: Int {
+  ann           | "Ann"     | 1
+  ann_again     | "ANN"     | 1
+  bob           | "Bob"     | 2
+  zoe           | "Zoé"     | 3
+  cy            | "Cy"      | 4
+}
+
+pub table Home | street: Str         | street_2: Str | unit: Str | door: Int | label: Str {
+  house        | "1 Elm Street"      | ""            | ""        | 1         | "1 ELM ST"
+  house_again  | "1 elm st."         | ""            | ""        | 1         | "1 ELM ST"
+  flat         | "1 Elm St Bldg 2"   | ""            | "4"       | 2         | "1 ELM ST BLDG 2 # 4"
+  flat_again   | "1 Elm St"          | "Building 2"  | "Apt. 4"  | 2         | "1 ELM ST BLDG 2 APT 4"
+  east         | "1 Elm St Apt East" | ""            | ""        | 3         | "1 ELM ST APT EAST"
+  e            | "1 Elm St"          | "Apt E"       | "E"       | 4         | "1 ELM ST APT E"
+}
+
+pub table Dues | cell: Str | is_owed: Bool {
+  low          | "$1"      | true
+  low_again    | "$1"      | true
+  high         | "$9"      | true
+  paid         | "$ -"     | false
+  unknown      | ""        | false
+  leftover     | `{dues}`  | true
+}
+
+pub type Fault = no_street | unclear_wish | unclear_greeting | extra_cell | long_street
+
+pub data Person {
+  first: First,
+  home: Home,
+  dues: Dues,
+  is_separate: Bool,
+  is_informal: Bool,
+  fault: Fault?,
+  is_after_empty_row: Bool,
+}
+
+pub table Sentence | text: Str {
+  gap              | ""
+  greeting         | `{greeting},`
+  address          | `  {address}`
+  agreeing         | `{names} {is|are} on our books with {count} card{|s}, as we are glad to say.`
+  rows             | `Rows: {all id}.`
+  street           | `At {street}`
+  dues             | `Pay {dues}.`
+  all_dues         | `Dues: {all dues}.`
+}
+
+pub table Condition | text: Str {
+  owes              | "dues"
+  owes_nothing      | "not dues"
+  owes_most         | "dues = $9"
+  several           | "several"
+  alone             | "not several"
+}
+
+pub table Insert | text: Str                | title: Str | sheets: Int {
+  ballot         | "Ballot, 1 sheet"        | "Ballot"   | 1
+  report         | "Report, 3 sheets"       | "Report"   | 3
+  poster         | "Poster, 0 sheets, flat" | "Poster"   | 0
+}
+
+pub type Block =
+  | say(Sentence)
+  | enclose(Insert)
+  | new_page
+  | optional(Condition, List<Block>, List<Block>)
+  | each_person(List<Block>)
+
+// `sections` are the words between the page breaks.
+pub data Letter {
+  rows: List<Int>,
+  label: Text,
+  sections: List<List<Text>> = [[]],
+  inserts: List<Insert> = [],
+}
+
+// Each held record is its row, its name and its reason.
+pub data Mailing { letters: List<Letter> = [], held: List<(Int, Text, Text)> = [] }
+
+data Listed { row: Int, person: Person }
+data HeldBack { reason: Text }
+
+fn Person.street(self) -> Text {
+  match @fault {
+    some(:no_street) => ""
+    some(:long_street) => "Long ".repeat(40) + "Way"
+    else => @home.street
+  }
+}
+
+fn numbered(people: [Person]) -> List<Listed> {
+  List.filled_by(people.size, at => Listed {
+    row: at + 2 + people[..at + 1].count(person => person.is_after_empty_row),
+    person: people[at],
+  })
+}
+
+pub fn list_text(people: [Person]) -> Text {
+  var text = "id,first,last,street,street_2,unit,city,zip,separate,greeting,dues\n"
+  for listed in numbered(people) {
+    person = listed.person
+    unit = if person.fault == :long_street {
+      ","
+    } else {
+      "{person.home.street_2},{person.home.unit}"
+    }
+
+    wish = if person.fault == :unclear_wish { "pls" } else if person.is_separate { "Y" } else { "" }
+    style = if person.fault == :unclear_greeting {
+      "hi"
+    } else if person.is_informal {
+      "informal"
+    } else {
+      ""
+    }
+
+    if person.is_after_empty_row { text.add(",,\n") }
+    text.add("R{listed.row},{person.first.text},Lee,{person.street()},{unit},Troy,12180,")
+    text.add("{wish},{style},{person.dues.cell}")
+    text.add(if person.fault == :extra_cell { ",extra\n" } else { "\n" })
+  }
+
+  text
+}
+
+pub fn letter_text(blocks: [Block]) -> Text {
+  blocks
+    .map(block => match block {
+      :say(sentence) => "{sentence.text}\n"
+      :enclose(insert) => "\{enclose {insert.text}}\n"
+      :new_page => "\{new page}\n"
+      :optional(condition, chosen, otherwise) =>
+        "\{if {condition.text}}\n{letter_text(chosen)}\{else}\n{letter_text(otherwise)}\{end}\n"
+      :each_person(inner) => "\{each}\n{letter_text(inner)}\{end}\n"
+    })
+    .join("")
+}
+
+fn Person.door(self) -> Int {
+  if @fault == :long_street { 0 } else { @home.door }
+}
+
+fn Person.why_faulty(self) -> Text? {
+  match try @fault {
+    :no_street => "the address has no street"
+    :unclear_wish => `separate is "pls", but has to be yes, no or empty`
+    :unclear_greeting => `greeting_style is "hi", but has to be formal, informal or empty`
+    :extra_cell => "the row has 12 cells, but there are 11 columns"
+    :long_street => none
+  }
+}
+
+fn why_screened_out(listed: Listed, everyone: [Listed]) -> Text? {
+  if listed.person.why_faulty() is some(reason) { return reason }
+  same = everyone.filter(other => {
+    other.person.first.person == listed.person.first.person
+      and other.person.door() == listed.person.door()
+      and other.person.fault is not some(:no_street | :extra_cell)
+  })
+
+  sound = same.filter(other => other.person.why_faulty() is none)
+  wishes = sound.filter(other => other.person.is_separate)
+    + same.filter(other => other.person.is_separate or other.person.fault == :unclear_wish)
+  kept = (wishes + sound)[0].row
+  if kept == listed.row { none } else { "row {kept} has the same name and address" }
+}
+
+pub fn merge(people: [Person], blocks: [Block]) -> Mailing {
+  everyone = numbered(people)
+  members = everyone.filter(listed => why_screened_out(listed, everyone) is none)
+  var mailing = Mailing {}
+  for listed in everyone {
+    name = "{listed.person.first.text} Lee"
+    if why_screened_out(listed, everyone) is some(reason) {
+      mailing.held.push((listed.row, name, reason))
+      continue
+    }
+
+    household =
+      members.filter(other => other.row == listed.row or live_together(listed.person, other.person))
+    letter = letter_to(household, blocks) catch HeldBack(why) {
+      mailing.held.push((listed.row, name, why.reason))
+      continue
+    }
+
+    if household[0].row == listed.row { mailing.letters.push(letter) }
+  }
+
+  mailing
+}
+
+fn live_together(a: Person, b: Person) -> Bool {
+  a.door() == b.door() and not a.is_separate and not b.is_separate
+}
+
+fn letter_to(household: [Listed], blocks: [Block]) -> Letter {
+  first = household[0].person
+  street = if first.fault == :long_street {
+    first.street().upper_ascii()
+  } else {
+    "{first.home.label}"
+  }
+
+  var letter = Letter {
+    rows: household.map(listed => listed.row),
+    label: "{names(household, false)} {street} TROY 12180",
+  }
+
+  letter.write(blocks, household, household)
+  letter.sections.retain(words => not words.is_empty())
+  if letter.sections.is_empty() {
+    fail HeldBack { reason: "none of the letter's paragraphs applies" }
+  }
+
+  if first.fault == :long_street {
+    fail HeldBack { reason: "the name and address don't fit on a label" }
+  }
+
+  if letter.inserts.size > 0 {
+    noun = if letter.inserts.size == 1 { "Enclosure" } else { "Enclosures" }
+    letter.say("{noun}: {letter.insert_names()}")
+  }
+
+  letter
+}
+
+pub fn Letter.insert_names(self) -> Text {
+  var named = List<Text>()
+  for insert in @inserts {
+    copies = @inserts.count(other => other == insert)
+    _ = named.push_unique(if copies == 1 { "{insert.title}" } else { "{insert.title} ({copies})" })
+  }
+
+  named.join("; ")
+}
+
+fn Letter.say(edit self, text: Str) {
+  last = @sections.size - 1
+  for word in text.words() { @sections[last].push(word) }
+}
+
+fn Letter.write(edit self, blocks: [Block], people: [Listed], household: [Listed]) {
+  for block in blocks {
+    match block {
+      :say(sentence) => @say(filled(sentence, people, household, @label))
+      :enclose(insert) => @inserts.push(insert)
+      :new_page => @sections.push([])
+      :each_person(inner) => for listed in people { @write(inner, [listed], household) }
+      :optional(condition, chosen, otherwise) => {
+        fitting = people.filter(listed => match condition {
+          :owes => listed.person.dues.is_owed
+          :owes_nothing => not listed.person.dues.is_owed
+          :owes_most => listed.person.dues is :high
+          :several => people.size > 1
+          :alone => people.size == 1
+        })
+
+        if fitting.size > 0 { @write(chosen, fitting, household) }
+        if fitting.size == 0 { @write(otherwise, people, household) }
+      }
+    }
+  }
+}
+
+fn filled(sentence: Sentence, people: [Listed], household: [Listed], label: Str) -> Text {
+  is_informal = household.all(listed => listed.person.is_informal)
+  match sentence {
+    :gap => ""
+    :greeting => "Dear {names(household, is_informal)},"
+    :address => label
+    :agreeing => {
+      count = ["one card", "two cards", "three cards", "four cards"][people.size - 1]
+      verb = if people.size == 1 { "is" } else { "are" }
+      "{names(people, is_informal)} {verb} on our books with {count}, as we are glad to say."
+    }
+    :rows => "Rows: {in_a_phrase(people.map(listed => "R{listed.row}"))}."
+    :street => "At {household[0].person.street()}"
+    :all_dues => "Dues: {in_a_phrase(dues_of(people))}."
+    :dues => {
+      dues = dues_of(people)
+      if dues.all(cell => cell == dues[0]) { return "Pay {dues[0]}." }
+      fail HeldBack { reason: "the letter has one blank for dues, but its people's values differ" }
+    }
+  }
+}
+
+fn dues_of(people: [Listed]) -> List<Text> {
+  people.map(listed => match listed.person.dues {
+    :unknown => fail HeldBack {
+      reason: "the letter needs dues, which is empty in row {listed.row}",
+    }
+    :leftover => fail HeldBack {
+      reason: `"{dues}" has a brace, so it looks like an unfilled blank`,
+    }
+    else => "{listed.person.dues.cell}"
+  })
+}
+
+fn names(people: [Listed], is_informal: Bool) -> Text {
+  firsts = in_a_phrase(people.map(listed => "{listed.person.first.text}"))
+  if is_informal { firsts } else { "{firsts} Lee" }
+}
+
+pub fn in_a_phrase(items: [Text]) -> Text {
+  var phrase = ""
+  for at, item in items {
+    if at > 0 {
+      phrase.add(if at == items.size - 1 { " and " } else { ", " })
+    }
+
+    phrase.add(item)
+  }
+
+  phrase
+}
