@@ -135,6 +135,11 @@ fn postal_area(postcode: Str) -> Text {
 }
 
 pub fn Address.door(self) -> Door {
+  // No part of an address is left out when it's compared.
+  claim result.street == @street and result.city == @city
+  claim result.state == @state and result.country == @country
+  claim result.apartment == apartment(@unit) and result.postcode == postal_area(@postcode)
+
   Door {
     street: @street,
     apartment: apartment(@unit),

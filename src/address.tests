@@ -250,6 +250,24 @@ test "a street named for a direction isn't the one named for its letter" {
   expect in_troy("5 Avenue East", "").door() != in_troy("5 Avenue E", "").door()
 }
 
+test "a difference in any one part of an address makes another door" {
+  home = Typed { street: "1 Elm St", city: "Troy", state: "NY", postcode: "12180", country: "USA" }
+  addresses = [
+    home,
+    Typed { ..home, street: "1 Elm Ave" },
+    Typed { ..home, street: "1 N Elm St" },
+    Typed { ..home, street: "1A Elm St" },
+    Typed { ..home, city: "Brunswick" },
+    Typed { ..home, state: "MI" },
+    Typed { ..home, state: "" },
+    Typed { ..home, postcode: "12181" },
+    Typed { ..home, country: "Canada" },
+    Typed { ..home, country: "" },
+  ]
+
+  expect Set.of(addresses.map(typed => tidy(typed, built_in).door())).size == addresses.size
+}
+
 fn digits(text: Str) -> List<u8> { text.bytes.filter(byte => byte.is_digit()) }
 
 test "tidying keeps every digit of a street line or a unit, in order" (text: Text) {

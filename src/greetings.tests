@@ -47,6 +47,7 @@ test greet {
   "Dr./Ann/Lee Mr./Cy/Ray"       => "Dear Dr. Lee and Mr. Ray"
   "Dr./Ann/Lee /Bob/Lee"         => "Dear Dr. Lee and Bob Lee"
   "/Ann/Lee /Bob/Lee /Cy/Lee"    => "Dear Ann, Bob and Cy Lee"
+  "/Ann/Lee /Bob/Ray /Cy/Lee"    => "Dear Ann Lee, Bob Ray and Cy Lee"
   "~/Ann/Lee ~/Bob/Lee ~/Cy/Ray" => "Dear Ann, Bob and Cy"
   "~Ms./Ann/Lee Mr./Cy/Ray"      => "Dear Ms. Lee and Mr. Ray"
   "Mr./Bob/Lee Mr/Cy/Lee"        => "Dear Mr. Bob Lee and Mr Cy Lee"

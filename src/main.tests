@@ -339,7 +339,7 @@ test "they agree for a long letter to a list with every kind of record" with sce
     first: model.First.all[at % 5],
     home: model.Home.all[at / 5 % 6],
     dues: if at % 23 == 22 { :unknown } else { model.Dues.all[at % 4] },
-    is_separate: at % 7 < 2,
+    is_separate: at % 19 == 2,
     is_informal: at % 3 > 0,
     fault: model.Fault.all.get(at % 16 - 11),
     is_after_empty_row: at % 10 == 3,
@@ -353,6 +353,9 @@ test "they agree for a long letter to a list with every kind of record" with sce
     :optional(:several, [:new_page, :say(:rows), :enclose(:ballot)], [:say(:street)]),
     :optional(:owes_most, [:say(:agreeing), :optional(:several, [:enclose(:poster)], [])], []),
   ]
+
+  letters = model.merge(people, blocks).letters
+  expect letters.any(due => due.rows.size == 1) and letters.any(due => due.rows.size > 2)
 
   setup = Setup { width: 30, lines: 10, is_two_sided: each(false, true), small: 2, medium: 3 }
   with_tool(() => check_printed(people, blocks, setup))

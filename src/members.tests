@@ -68,3 +68,12 @@ test "a suffix tells a father from his son" {
   )
   expect screen(list, Abbreviations.built_in()).members.size == 2
 }
+
+test "a last name tells people apart, but the period after a suffix doesn't" {
+  list = roster.read(
+    "first,last,suffix,street,unit,city,zip,separate\nAl,Ray,Jr.,1 Elm St,,Troy,12180,\n"
+      + "Al,Lee,Jr.,1 Elm St,,Troy,12180,\nAl,Ray,JR,1 Elm St,,Troy,12180,"
+  )
+  expect screen(list, Abbreviations.built_in()).held
+    == [Held { row: 4, name: "Al Ray JR", reason: :duplicate(2) }]
+}

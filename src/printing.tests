@@ -41,6 +41,14 @@ test "labels run across and then down, 14 to a sheet" {
   expect sheets[1].lines()[2] == "15 ELM ST"
 }
 
+test "all six lines of a label are printed, and wide letters don't shift the one beside it" {
+  street = "{"X".repeat(38)} ".repeat(4)
+  rows: List<Text> = [",山田,Lé,{street},,Troy,12180,,,", ",Al,Ray,{street},,Ayr,12180,,,"]
+  lines = printed("Hi", rows)["small-labels.txt"].lines()
+  expect lines[1] == "山田 Lé{" ".repeat(35)}Al Ray"
+  expect lines[6] == "TROY 12180{" ".repeat(32)}AYR 12180"
+}
+
 test "the lists say what goes in each envelope, and who was held and why" {
   rows = neighbors(1) + [",Al,Lee,1 Elm St,,Troy,12180,,,", ",=1+1,,1 Elm St,,,12180,,,"]
   text = `Hi/{enclose Map, 2 sheets}`

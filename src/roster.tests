@@ -4,6 +4,8 @@ test column_name {
   " Last  Name " => "last_name"
   "SURNAME"      => "last_name"
   "Address 2"    => "street_2"
+  "Flat"         => "unit"
+  "Apartment"    => "unit"
   "Dues-owed"    => "dues_owed"
   ""             => ""
 }

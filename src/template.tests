@@ -34,6 +34,8 @@ test mistake_in {
   `a/{if dues owed}/{nmes}/{end}`    => `3: the list has no column called "nmes"`
   `{if gift}/{end}`                  => `1: the list has no column called "gift"`
   `a/{if several}/{each}/{end}`      => `2: this has no {end}`
+  `a/{each}/b`                       => `2: this has no {end}`
+  `a/{if several}/{else}`            => `2: this has no {end}`
   `a/{end}`                          => `2: there is no {if} or {each} to close here`
   `{if several}/{else}/{else}/{end}` => `3: this {else} has no {if} of its own`
   `{if several}Both{end}`            => `1: {if several} has to be on a line of its own`

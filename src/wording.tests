@@ -1,3 +1,5 @@
+import ./abbreviations { Abbreviations }
+import ./roster
 import ./samples
 
 // The last cell is the person's dues.
@@ -90,10 +92,28 @@ test is_set {
   "A0"     => true
   ""       => false
   "No"     => false
+  "n"      => false
+  "FALSE"  => false
   "$0.00"  => false
 }
 
 expect count_in_words(9) == "nine" and count_in_words(10) == "10"
+
+expect List.filled_by(8, at => count_in_words(at + 1)).join(" ")
+  == "one two three four five six seven eight"
+
+test "no address column holds a household whose members spell it differently" {
+  list = roster.read(
+    "first,last,street,street_2,unit,city,state,zip,country,separate\n"
+      + "Ann,Lee,1 Elm Street,Floor 2,4,Saint Paul,Minnesota,55101,USA,\n"
+      + "Bob,Lee,1 Elm St,Fl 2,#4,St Paul,MN,55101-1234,US,"
+  )
+  parts = template.read(`{street}|{street_2}|{unit}|{city}|{state}|{zip}|{country}`, list.columns)
+  [household] = households.group(members.screen(list, Abbreviations.built_in()).members)
+    else panic("they share a door")
+  expect draft_text(fill(parts, household))
+    == "1 Elm Street|Floor 2|4|Saint Paul|Minnesota|55101|USA"
+}
 
 // What a spreadsheet may save in a column of amounts.
 table Amount | text: Str | is_nothing: Bool {
