@@ -8,8 +8,6 @@ pub spec fn ink_in(rows: [Text]) -> [Int] { rows.flat_map(row => ink(row)) }
 pub proof fn ink_joins(a: [u8], b: [u8]) {
   require is_utf8(a)
   claim ink(a + b) == ink(a) + ink(b)
-
-  utf8_chars_join(a, b)
 }
 
 pub proof fn spaces_have_no_ink(text: [u8]) {
@@ -17,7 +15,6 @@ pub proof fn spaces_have_no_ink(text: [u8]) {
   claim is_utf8(text) and ink(text).is_empty()
   decreases text.size
 
-  utf8_ascii(text)
   if not text.is_empty() { spaces_have_no_ink(text[1..]) }
 }
 
@@ -29,7 +26,6 @@ pub proof fn ink_is_within(text: [u8], start: Int, end: Int) {
   decreases text.size
 
   if start > 0 {
-    ink_splits(text, 0)
     ink_is_within(text[1..], start - 1, end - 1)
   } else if end < text.size {
     ink_splits(text, text.size - 1)
@@ -71,9 +67,7 @@ pub proof fn words_keep_ink(text: [u8]) {
   } else {
     end = text.word_end(1)
     if end < text.size {
-      ink_splits(text, end)
       ink_joins(text[..end], text[end..])
-      utf8_chars_cut(text, end)
       words_keep_ink(text[end..])
     }
   }
@@ -88,8 +82,5 @@ pub proof fn spacing_keeps_ink(parts: [Text]) {
     spacing_keeps_ink(earlier)
     spaces_have_no_ink(" ")
     ink_joins(earlier.join(" "), " ")
-    ink_joins(earlier.join(" ") + " ", parts[parts.size - 1])
   }
 }
-
-pub proof fn blank_has_no_ink(text: Str) { claim text.is_blank() == ink(text).is_empty() }

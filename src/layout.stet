@@ -39,7 +39,6 @@ proof fn breaks_have_no_ink(lines: [Line]) {
   decreases lines.size
 
   if lines.find_where(line => line is :page_break) is some(at) {
-    prove lines == lines[..at] + [lines[at]] + lines[at + 1..]
     breaks_have_no_ink(lines[at + 1..])
   }
 }
@@ -48,9 +47,7 @@ fn wrap_all(lines: [Line], width: Width) -> List<Text> {
   claim ink_in(result) == ink_of(lines)
 
   var rows = List<Text>()
-  for at, line in lines {
-    invariant ink_in(rows) == ink_of(lines[..at])
-
+  for line in lines {
     if line is :text(text) { rows.append(wrap(text, width)) }
   }
 

@@ -3,7 +3,7 @@ import ./envelopes { Capacity, Envelope }
 import ./greetings
 import ./held { Reason }
 import ./households { Household }
-import ./ink { blank_has_no_ink, ink, ink_in }
+import ./ink { ink, ink_in }
 import ./layout { Page, Paper }
 import ./template { Enclosure, Part }
 import ./wording { Line, ink_of }
@@ -81,7 +81,6 @@ fn has_words(line: Line) -> Bool {
   claim result == not ink_of([line]).is_empty()
 
   :text(text) = line else return false
-  proof blank_has_no_ink(text)
   not text.is_blank()
 }
 

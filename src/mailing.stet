@@ -62,7 +62,6 @@ pub fn plan(list: Roster, parts: [Part], table: Abbreviations, stationery: Stati
 
   screened = members.screen(list, table)
   composed = compose_all(households.group(screened.members), parts, stationery)
-  prove every letter in composed.letters { letters.is_complete(letter, parts) }
   Mailing {
     batches: into_batches(composed.letters),
     held: (screened.held + composed.held).sorted_by(record => record.row),

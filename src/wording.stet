@@ -154,7 +154,6 @@ fn Writer.add_line(edit self, text: Str) {
   // An address has several lines, which all line up with its first.
   body = text.trim_start()
   indent = text.trim_suffix(body)
-  proof ink_is_within(text, text.size - body.size, text.size)
   proof spaces_have_no_ink(indent)
   proof lines_keep_ink(body)
   for line in body.split('\n') {

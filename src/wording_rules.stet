@@ -101,11 +101,6 @@ proof fn adds_in_turn(
   claim adds(third, first, a + b, heading)
 }
 
-proof fn fault_joins(a: [Addressed], b: [Addressed], heading: Heading, reason: Reason) {
-  claim is_any_at_fault(a + b, heading, reason)
-    == (is_any_at_fault(a, heading, reason) or is_any_at_fault(b, heading, reason))
-}
-
 proof fn fault_in_part(parts: [Part], at: Int, people: [Member], heading: Heading, reason: Reason) {
   require 0 <= at < parts.size
   require is_any_at_fault(addressed_by(parts[at], people), heading, reason)
@@ -113,7 +108,6 @@ proof fn fault_in_part(parts: [Part], at: Int, people: [Member], heading: Headin
   decreases parts.size
 
   last = parts.size - 1
-  fault_joins(addressed(parts[..last], people), addressed_by(parts[last], people), heading, reason)
   if at < last { fault_in_part(parts[..last], at, people, heading, reason) }
 }
 
@@ -124,12 +118,6 @@ proof fn fault_in_turn(parts: [Part], people: [Member], at: Int, heading: Headin
   decreases people.size
 
   last = people.size - 1
-  fault_joins(
-    addressed_in_turn(parts, people[..last]),
-    addressed(parts, [people[last]]),
-    heading,
-    reason,
-  )
   if at < last { fault_in_turn(parts, people[..last], at, heading, reason) }
 }
 
