@@ -53,8 +53,13 @@ pub fn plan(list: Roster, parts: [Part], table: Abbreviations, stationery: Stati
     }
   }
 
-  // Nobody is held but for a reason that's true of their record, or of their household's letter.
+  // Each letter goes to the whole of a household.
   spec kept = members.screen(list, table).members
+  claim every batch in result.batches {
+    every letter in batch.letters { households.group(kept).has(letter.household) }
+  }
+
+  // Nobody is held but for a reason that's true of their record, or of their household's letter.
   claim every held in result.held {
     members.is_screened_out(held, list, table, kept)
       or is_held_with_household(held, households.group(kept), parts)

@@ -38,6 +38,13 @@ pub fn fill(parts: [Part], household: Household) -> Draft {
 }
 
 fn heading_for(household: Household) -> Heading {
+  // The claims on a letter take its heading as given, so this says whose it is.
+  claim result.first_member == household.members[0]
+  claim result.greeting == greetings.greeting(household.members)
+  claim if result.style is :informal {
+    every person in household.members { person.is_informal }
+  }
+
   people = household.members
   Heading {
     style: greetings.style_for(people),
