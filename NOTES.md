@@ -4,6 +4,9 @@
 - Single letters are joined only if there's just a period between them, so there a space still matters:
   `P. O. Box` isn't `P.O. Box`, and `N. E St` isn't `N.E St`. Each spelling gets its own letter. Should
   they share one? That would also take North E Street for NE Street.
+- `1 Elm St Tower #2` with a unit of `2` is read as one apartment that was given twice. Its label has one
+  `# 2`, and it shares a letter with a record that gives the same street line and no unit. Should Tower
+  and Wing be built-in words like Bldg? An office can add them to its own table, as `unit,Tower,TOWER`.
 - If someone is listed twice, and only a faulty record asks for separate mail, both records are held, so
   that the person isn't put in a shared letter. Should the sound record get a letter of its own instead?
 
@@ -46,7 +49,7 @@
   fault has that wish, or a `separate` cell that isn't understood, they're all held. A record with the
   wrong number of cells is nobody's duplicate.
 - A whole household is held if a blank can't be filled for one of its members, if no paragraph applies to
-  it, or if its address won't fit on a label.
+  it, or if its name and address won't fit on a label. A line of invisible characters isn't a paragraph.
 - A greeting is informal only if everyone in the household prefers that. Otherwise it uses title and last
   name, or the full name of someone with no title. If two people would be called the same, it uses the
   next more formal style.

@@ -85,16 +85,25 @@ since spreadsheets save zero as `$ -`. Marks such as `x` and `*`, and amounts su
 A blank still prints the cell.
 
 ## What's proved, and what's tested
+The proofs begin with the list's cells and the letter's paragraphs once they've been read, and end with
+each letter's pages and label. They're about runs that finish, and don't rule out a crash. Reading the
+input files and writing the output files are only tested.
+
 | Proved | Only tested |
 |-|-|
-| Every record that was read is in exactly one letter of one batch, or on the held list once with a reason. | Reading the CSV file, choosing whom to hold, and writing out the batches and the list |
-| Everyone in a letter has the same tidied address and apartment. Someone marked for separate mail is alone in theirs. Grouping puts all other members at one address together. | Noticing unknown headings, tidying, including telling apartments apart, and reading the `separate` column |
-| A line is only filled in if each of its blanks has a value, and no value is empty or has a brace. `{is\|are}` is singular for just one person. | Finding the blanks, choosing the paragraphs and whom they address, and putting the right values in the line |
-| The informal style is only chosen if everyone in the letter asked for it. | The words of the greeting |
-| Breaking lines into pages keeps each line of text, in order, and overfills no page. | Wrapping, `{new page}` and footers |
-| A letter's sheets are those of its pages and enclosures. The envelope that's chosen is the smallest that holds them, and the letter is in that envelope's batch. | Choosing the enclosures, and the blank sides in two-sided printing |
-| A batch's labels are listed in its letters' order, one for each, with the same codes. | What a label says, and placing the labels on their sheets |
+| Every record that was read is in exactly one letter of one batch, or on the held list once with a reason. | That each row of the file becomes one record, with its own number |
+| A held record's reason is true of it. It has that fault, or repeats the row that's named, or its household's letter has that blank that can't be filled, or no words, or a label that won't fit. A record with a fault is never mailed. | Which reason is given if several are true, its wording, and which names count as one person's, so that duplicates are found and the first is kept |
+| Each person's name, address, wishes and values come from their own record, under the right headings. | Recognizing the headings, and noticing unknown ones |
+| Everyone in a letter has the same tidied address and apartment. All who are mailed at one such address share a letter, unless they asked not to. | Tidying itself, and which apartments and postcodes count as the same. Tests draw apartments that differ in a letter or a word, over all three columns |
+| Only someone whose `separate` cell is empty or a plain no shares a letter. If they're listed twice, that goes for the other record too, unless it has the wrong number of cells. | Matching the two records' names, and that the rows' numbers rise |
+| Apart from spacing, a letter's pages have just the lines that its `{if}` and `{each}` choose, in order, and then the note of its enclosures. Each blank has the values of those whom its line addresses, or the first member's for an address column, and none is empty or has a brace. `{is\|are}` is singular for just one person. | Finding the blanks, whether a cell counts as set or equal, and the words of `{greeting}`, `{names}`, `{count}`, `{address}` and the note |
+| The informal style is only chosen if everyone in the letter asked for it. | How people are named in each style |
+| Wrapping and paging together lose, add and reorder nothing but spacing, and no page has too many lines. | That rows fit the width, and words aren't joined or needlessly split. Where pages break, `{new page}` and footers |
+| A letter has just the enclosures that were chosen for it, and its sheets are those of its pages and enclosures. It's in the batch of the smallest envelope that holds them. | The blank sides in two-sided printing |
+| Apart from spacing, a letter's label has its own household's names, and then its first member's whole tidied address, in at most six lines. A batch's labels are listed in its letters' order, one for each, with the same codes. | The words for the names, and placing the labels on their sheets |
 
-The tests also read the printed files back and compare them with a simple model, and check that the
-folder is whole or missing after a crash or a disk failure. A list of 100,000 people takes about a second
-and 400 MB. Nothing has been tried on a real printer, so try one sheet of labels on plain paper first.
+The tests run the command on drawn lists, letters and paper, with duplicates, faulty records and two-sided
+printing, and compare every word of its letters, labels and lists with [a simple model](src/model.tests).
+They also check that the folder is whole or missing after a crash or a disk failure. A list of 100,000
+people takes about a second and 400 MB. Nothing has been tried on a real printer, so try one sheet of
+labels on plain paper first.
