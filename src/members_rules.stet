@@ -49,8 +49,12 @@ pub spec fn is_read_from(
     and member.is_informal == (list.cell(record, :greeting_style).lower_ascii() == "informal")
 }
 
+// Whether a member comes from one of the list's records, which has no fault.
 pub spec fn is_listed(member: Member, list: Roster, table: Abbreviations) -> Bool {
-  any record in list.records { is_read_from(member, list, record, table) }
+  any record in list.records {
+    is_read_from(member, list, record, table)
+      and every reason: Reason { not has_fault(list, record, table, reason) }
+  }
 }
 
 // Whether a record has this fault, whatever else is on the list.
