@@ -33,3 +33,20 @@ test "those who ask for separate mail each get their own, and the rest still sha
 }
 
 expect rows_by_household([]).is_empty()
+
+test "a tower's number isn't taken for the apartment's" {
+  expect rows_by_household([
+    ",Ann,Lee,1 Elm St Tower #2,2,Troy,12180,,,",
+    ",Bob,Ray,1 Elm St Tower #2,,Troy,12180,,,",
+  ]) == [[2], [3]]
+}
+
+test "words after the street's type don't make two places one" {
+  (first, second) = each(
+    ("12 North Street Rear", "12 N Street Rear"),
+    ("12 East St 4", "12 E St 4"),
+    ("1 Elm St Rear East", "1 Elm St Rear E"),
+  )
+  expect rows_by_household([",Ann,Lee,{first},,Troy,12180,,,", ",Bob,Ray,{second},,Troy,12180,,,"])
+    == [[2], [3]]
+}
