@@ -250,6 +250,23 @@ test "a street named for a direction isn't the one named for its letter" {
   expect in_troy("5 Avenue East", "").door() != in_troy("5 Avenue E", "").door()
 }
 
+test "whatever follows the street's type, each place keeps its own door and its words" {
+  var places = Map<Door, Text>()
+  for name in ["Elm", "North", "N", "East", "E", "N Elm"] {
+    for kind in ["St", "Rd"] {
+      for tail in "|Rear|Rear E|Rear East|Extension|Tower #2|Tower #3|Old Wing #2".split('|') {
+        for unit in ["", "#2", "Apt 3"] {
+          typed = "12 {name} {kind} {tail} {unit}".replace("#", "# ")
+          written = typed.upper_ascii().words().list().join(" ")
+          home = in_troy("12 {name} {kind} {tail}", unit)
+          expect home.lines()[0] == written
+          expect places.get_or_insert(home.door(), written) == written
+        }
+      }
+    }
+  }
+}
+
 test "a difference in any one part of an address makes another door" {
   home = Typed { street: "1 Elm St", city: "Troy", state: "NY", postcode: "12180", country: "USA" }
   addresses = [
