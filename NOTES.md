@@ -4,9 +4,6 @@
 - Single letters are joined only if there's just a period between them, so there a space still matters:
   `P. O. Box` isn't `P.O. Box`, and `N. E St` isn't `N.E St`. Each spelling gets its own letter. Should
   they share one? That would also take North E Street for NE Street.
-- `1 Elm St Tower #2` with a unit of `2` is read as one apartment that was given twice. Its label has one
-  `# 2`, and it shares a letter with a record that gives the same street line and no unit. Should Tower
-  and Wing be built-in words like Bldg? An office can add them to its own table, as `unit,Tower,TOWER`.
 - If someone is listed twice, and only a faulty record asks for separate mail, both records are held, so
   that the person isn't put in a shared letter. Should the sound record get a letter of its own instead?
 
@@ -28,13 +25,16 @@
 - A period in an address, or in a table of abbreviations, parts words as a space does. But it stays if it's
   directly between two digits (`1.2`), and joins single letters that have nothing else between them (`P.O.`).
   A letter that touches a digit, an apostrophe or a hyphen (`4B`, `O'Neil`, `I-5`) isn't a single one.
-- A street's own name isn't shortened: North Street is NORTH ST, and isn't N ST.
+- A street's own name isn't shortened: North Street is NORTH ST, and isn't N ST, even in `North St Rear`.
+  But a number or a letter after another type is taken for the name, so `North Avenue B` is N AVENUE B.
 - In the street line, an apartment begins at `#` or a word such as Apt or Suite, as in `Apt 4` or `Apt East`.
   If no number or single letter follows that word, it's part of the street's name when it begins the name
   (`9 N Flat Rock`) or comes before the street's type (`9 Old Flat Rock Road`).
 - `4`, `#4` and `Apt 4` are one apartment, also after `Bldg 2`, in the street line, `street_2` or the unit
   column, though a bare `4` only counts alone in one of the last two. If a later column repeats the
   apartment, it's printed once. `Unit 4`, `Suite 4` and no apartment at all are each another.
+- A `#2` after a word that follows the street's type, as in `1 Elm St Tower #2`, may be that word's number.
+  So a later `2` isn't a repeat, and both are printed.
 - Spaces in a postcode are ignored. A ZIP+4 code, with or without its hyphen, is compared by its first five
   digits, and is printed whole. With the hyphen, other characters will do too, as in `97301-XXXX`. Any
   other difference, even a state or a country that only one record gives, makes another address.

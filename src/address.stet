@@ -37,14 +37,20 @@ pub data Door {
 pub fn tidy(typed: Typed, table: Abbreviations) -> Address {
   words = postal_words(typed.street)
   unit_start = find_unit(words, table)
+  street = words[..unit_start]
+
+  // In 1 ELM ST TOWER # 2, the number may be the tower's.
+  is_numbered = words.get(unit_start) == "#" and ends_past_type(street, table)
+  numbered: Str = if is_numbered { words[unit_start - 1] } else { "" }
   in_lines = joined_unit(
+    numbered,
     tidy_unit(words[unit_start..], table),
     tidy_unit(postal_words(typed.street_2), table),
   )
 
   Address {
-    street: tidy_street(words[..unit_start], table),
-    unit: joined_unit(in_lines, tidy_unit(postal_words(typed.unit), table)),
+    street: tidy_street(street, table),
+    unit: joined_unit(numbered, in_lines, tidy_unit(postal_words(typed.unit), table)),
     city: postal_words(typed.city).map(word => table.shorten(:name, word)).join(" "),
     state: table.shorten(:state, postal_words(typed.state).join(" ")),
     postcode: postal_words(typed.postcode).join(" "),
@@ -77,14 +83,43 @@ fn is_unit_word(word: Str, table: Abbreviations) -> Bool { word == "#" or table.
 // Apartments have "numbers" such as 4, 12B and C.
 fn is_number(word: Str) -> Bool { has_digit(word) or (word != "#" and word.char_count() == 1) }
 
+// Returns where the house's number ends.
+fn name_start(street: [Text]) -> Int {
+  if street.first() is some(first) and has_digit(first) { 1 } else { 0 }
+}
+
+// Returns the position of the street's type. The name's first word isn't it, as in 9 COURT YARD.
+fn find_type(street: [Text], table: Abbreviations) -> Int? {
+  at = try street.find_last_where(word => table.has(:street, word))
+  if at > name_start(street) { at } else { none }
+}
+
+// Whether a street such as 1 ELM ST REAR ends in a word that may name a part of the building.
+fn ends_past_type(street: [Text], table: Abbreviations) -> Bool {
+  at = find_type(street, table) else return false
+  last = street[at + 1..].last() else return false
+  not is_number(last) and not table.has(:direction, last)
+}
+
+// Whether the street's type comes straight after its first word, and that word is its name. It is
+// in NORTH ST REAR and NORTH ST 4, but other types begin names such as N AVENUE B and N HWY 12.
+fn has_one_word_name(street: [Text], table: Abbreviations) -> Bool {
+  at = find_type(street, table) else return false
+  is_numbered = street.get(at + 1) is some(next) and is_number(next)
+  at == name_start(street) + 1 and (not is_numbered or table.shorten(:street, street[at]) == "ST")
+}
+
 // Works inward from both ends, and always leaves a word for the street's name. That keeps NORTH ST
 // apart from N ST, and AVENUE EAST from AVENUE E.
 fn tidy_street(typed: [Text], table: Abbreviations) -> Text {
   var words = typed.map(word => table.shorten(:name, word)), end = words.size
-  start = if words.first() is some(first) and has_digit(first) { 1 } else { 0 }
+  start = name_start(typed)
 
   is_named_by_letter = end - start == 2 and table.has(:street, words[start])
-  if end - start >= 2 and table.has(:direction, words[end - 1]) and not is_named_by_letter {
+  if end - start >= 2
+      and table.has(:direction, words[end - 1])
+      and not is_named_by_letter
+      and not ends_past_type(typed[..end - 1], table) {
     end -= 1
     words[end] = table.shorten(:direction, words[end])
   }
@@ -94,7 +129,10 @@ fn tidy_street(typed: [Text], table: Abbreviations) -> Text {
     words[end] = table.shorten(:street, words[end])
   }
 
-  if end - start >= 2 { words[start] = table.shorten(:direction, words[start]) }
+  if end - start >= 2 and not has_one_word_name(typed, table) {
+    words[start] = table.shorten(:direction, words[start])
+  }
+
   words.join(" ")
 }
 
@@ -109,9 +147,13 @@ fn tidy_unit(typed: [Text], table: Abbreviations) -> Text {
   prose.spaced(if words == ["#"] { [] } else { words })
 }
 
-// Lists often give the same apartment both in a street line and in its own column.
-fn joined_unit(earlier: Str, later: Str) -> Text {
-  if later == "" or ends_with_apartment(earlier, apartment(later)) { return earlier }
+// Lists often give the same apartment both in a street line and in its own column. `numbered` is
+// the word before `earlier`, if that may be what its number belongs to.
+fn joined_unit(numbered: Str, earlier: Str, later: Str) -> Text {
+  if later == "" or ends_with_apartment(prose.spaced([numbered, earlier]), apartment(later)) {
+    return earlier
+  }
+
   prose.spaced([earlier, later])
 }
 

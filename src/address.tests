@@ -21,6 +21,14 @@ test first_line {
   "9 St Anne Flat Road", ""         => "9 ST ANNE FLAT RD"
   "12 Main Street Apt East", ""     => "12 MAIN ST APT EAST"
   "12 Main Street Apt AV", ""       => "12 MAIN ST APT AV"
+  "12 North Avenue B", ""           => "12 N AVENUE B"
+  "12 North Highway 9 West", ""     => "12 N HWY 9 W"
+  "12 North Saint Clair", ""        => "12 N ST CLAIR"
+  "12 North Court Street", ""       => "12 N COURT ST"
+  "12 St Clair #4", "4"             => "12 ST CLAIR # 4"
+  "12 Main St NW #4", "4"           => "12 MAIN ST NW # 4"
+  "12 Main St Tower B #4", "4"      => "12 MAIN ST TOWER B # 4"
+  "12 Main St Tower #4", "Tower #4" => "12 MAIN ST TOWER # 4"
   "3 Saint Mark's Place", ""        => "3 ST MARK'S PL"
   "P.O. Box #7", ""                 => "PO BOX # 7"
   "Rue de l'Église 5", ""           => "RUE DE L'ÉGLISE 5"
