@@ -50,3 +50,20 @@ test "words after the street's type don't make two places one" {
   expect rows_by_household([",Ann,Lee,{first},,Troy,12180,,,", ",Bob,Ray,{second},,Troy,12180,,,"])
     == [[2], [3]]
 }
+
+// Each address is its street line, unit, city and postcode.
+fn share_a_letter(first: Str, second: Str) -> Bool {
+  rows_by_household([",Ann,Lee,{first},,,", ",Bob,Lee,{second},,,"]) == [[2, 3]]
+}
+
+test "a couple shares a letter though one of them spells the street line out" {
+  (first, second) = each(
+    ("100 County Road 12,", "100 County Rd 12,"),
+    ("5 Avenue B,", "5 Ave B,"),
+    ("1 Elm Street Rear,", "1 Elm St,Rear"),
+    ("12 1/2 North Main St,", "12 1/2 N Main St,"),
+    ("P. O. Box 7,", "P.O. Box 7,"),
+    ("PO Box #7,", "PO Box 7,"),
+  )
+  expect share_a_letter("{first},Troy,12180", "{second},Troy,12180")
+}
