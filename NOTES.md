@@ -1,9 +1,6 @@
 # Notes
 
 ## Open questions
-- Single letters are joined only if there's just a period between them, so there a space still matters:
-  `P. O. Box` isn't `P.O. Box`, and `N. E St` isn't `N.E St`. Each spelling gets its own letter. Should
-  they share one? That would also take North E Street for NE Street.
 - If someone is listed twice, and only a faulty record asks for separate mail, both records are held, so
   that the person isn't put in a shared letter. Should the sound record get a letter of its own instead?
 
@@ -27,6 +24,9 @@
   A letter that touches a digit, an apostrophe or a hyphen (`4B`, `O'Neil`, `I-5`) isn't a single one.
 - A street's own name isn't shortened: North Street is NORTH ST, and isn't N ST, even in `North St Rear`.
   But a number or a letter after another type is taken for the name, so `North Avenue B` is N AVENUE B.
+- Addresses are compared more loosely than they're printed. `County Road 12` is `County Rd 12`, `Box #7` is
+  `Box 7`, and a word such as `Rear` may end the street line or be in a later column. Outside the
+  apartment, spaces between single letters don't count, so `P. O. Box` is `PO Box`, and `N. E St` is `NE St`.
 - In the street line, an apartment begins at `#` or a word such as Apt or Suite, as in `Apt 4` or `Apt East`.
   If no number or single letter follows that word, it's part of the street's name when it begins the name
   (`9 N Flat Rock`) or comes before the street's type (`9 Old Flat Rock Road`).

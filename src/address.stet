@@ -1,4 +1,5 @@
 // Tidies addresses, and says which of them are the same door.
+import unicode
 import ./abbreviations { Abbreviations, postal_words }
 import ./ink { ink, ink_in }
 import ./prose { has_digit }
@@ -24,15 +25,9 @@ pub data Address {
   country: Text,
 }
 
-// Two people share an address if they have the same door.
-pub data Door {
-  street: Text,
-  apartment: Text,
-  city: Text,
-  state: Text,
-  postcode: Text,
-  country: Text,
-}
+// Two people share an address if they have the same door. It's only compared, so it's shortened
+// further than a label should be. `line` is the street and then the apartment.
+pub data Door { line: Text, city: Text, state: Text, postcode: Text, country: Text }
 
 pub fn tidy(typed: Typed, table: Abbreviations) -> Address {
   words = postal_words(typed.street)
@@ -83,9 +78,10 @@ fn is_unit_word(word: Str, table: Abbreviations) -> Bool { word == "#" or table.
 // Apartments have "numbers" such as 4, 12B and C.
 fn is_number(word: Str) -> Bool { has_digit(word) or (word != "#" and word.char_count() == 1) }
 
-// Returns where the house's number ends.
+// Returns where the house's number ends, such as 12 or 12 1/2.
 fn name_start(street: [Text]) -> Int {
-  if street.first() is some(first) and has_digit(first) { 1 } else { 0 }
+  if not (street.first() is some(first) and has_digit(first)) { return 0 }
+  if street.get(1) is some("1/2" | "½") { 2 } else { 1 }
 }
 
 // Returns the position of the street's type. The name's first word isn't it, as in 9 COURT YARD.
@@ -105,7 +101,8 @@ fn ends_past_type(street: [Text], table: Abbreviations) -> Bool {
 // in NORTH ST REAR and NORTH ST 4, but other types begin names such as N AVENUE B and N HWY 12.
 fn has_one_word_name(street: [Text], table: Abbreviations) -> Bool {
   at = find_type(street, table) else return false
-  is_numbered = street.get(at + 1) is some(next) and is_number(next)
+  is_numbered =
+    street.get(at + 1) is some(next) and is_number(next) and not table.has(:direction, next)
   at == name_start(street) + 1 and (not is_numbered or table.shorten(:street, street[at]) == "ST")
 }
 
@@ -176,19 +173,53 @@ fn postal_area(postcode: Str) -> Text {
   if zip.size == 5 and plus_four?.size == 4 { zip } else { code }
 }
 
-pub fn Address.door(self) -> Door {
+// P O BOX is PO BOX, and N Y is NY.
+fn join_initials(text: Str) -> Text {
+  text.words()
+    .list()
+    .chunks_by(word => is_initial(word))
+    .map(run => run.join(if is_initial(run[0]) { "" } else { " " }))
+    .join(" ")
+}
+
+fn is_initial(word: Str) -> Bool { word.char_list() is [only] and unicode.is_letter(only) }
+
+// It's one line, since 1 ELM ST REAR is the same place whichever column has the REAR.
+fn door_line(street: Str, unit: Str, table: Abbreviations) -> Text {
+  var words = join_initials(street).words().map(word => "{word}")
+  inside = apartment(unit).words().map(word => "{word}")
+
+  // Apartment 12 isn't COUNTY RD 12, and apartment E isn't ELM ST E. A box only has its number.
+  if inside.first() is some(first) and could_end_street(first, table) and words.last() != "BOX" {
+    words.push("APT")
+  }
+
+  words.append(inside)
+  shortened = List.filled_by(words.size, at => {
+    is_unit_name = at > 0 and table.has(:unit, words[at - 1])
+    if is_unit_name { words[at] } else { table.shorten(:unit, table.shorten(:street, words[at])) }
+  })
+
+  shortened.join(" ")
+}
+
+fn could_end_street(word: Str, table: Abbreviations) -> Bool {
+  is_number(word) or table.has(:direction, word) or table.has(:street, word)
+}
+
+pub fn Address.door(self, table: Abbreviations) -> Door {
   // No part of an address is left out when it's compared.
-  claim result.street == @street and result.city == @city
-  claim result.state == @state and result.country == @country
-  claim result.apartment == apartment(@unit) and result.postcode == postal_area(@postcode)
+  claim result.line == door_line(@street, @unit, table) and result.city == join_initials(@city)
+  claim result.state == table.shorten(:state, join_initials(@state))
+  claim result.country == table.shorten(:country, join_initials(@country))
+  claim result.postcode == postal_area(@postcode)
 
   Door {
-    street: @street,
-    apartment: apartment(@unit),
-    city: @city,
-    state: @state,
+    line: door_line(@street, @unit, table),
+    city: join_initials(@city),
+    state: table.shorten(:state, join_initials(@state)),
     postcode: postal_area(@postcode),
-    country: @country,
+    country: table.shorten(:country, join_initials(@country)),
   }
 }
 

@@ -57,9 +57,11 @@ test postal_area {
 
 test "one apartment is one door, however it's written" {
   unit = each("4", "#4", "Apt 4", "apt. #4", "Apartment 4")
-  door = in_troy("12 Main St", "4").door()
-  expect in_troy("12 Main Street", unit).door() == door
-  if unit != "4" { expect in_troy("12 main st., {unit}", "").door() == door }
+  door = in_troy("12 Main St", "4").door(built_in)
+  expect in_troy("12 Main Street", unit).door(built_in) == door
+  if unit != "4" {
+    expect in_troy("12 main st., {unit}", "").door(built_in) == door
+  }
 }
 
 test "different apartments are different doors, wherever they're written" {
@@ -74,7 +76,7 @@ test "different apartments are different doors, wherever they're written" {
       Typed { ..plain, street_2: unit },
       Typed { ..plain, street: "12 Main St {unit}" },
     ] {
-      expect unit_at.get_or_insert(tidy(typed, table).door(), unit) == unit
+      expect unit_at.get_or_insert(tidy(typed, table).door(built_in), unit) == unit
     }
   }
 }
@@ -161,7 +163,7 @@ fn place(street: Street, parts: [Part]) -> Text {
 fn check_place(street: Street, parts: [Part], edit places: Map<Door, Text>) {
   home = spread_over_columns(street, parts)
   expect home.lines()[0].replace("#", "APT") == place(street, parts)
-  expect places.get_or_insert(home.door(), place(street, parts)) == place(street, parts)
+  expect places.get_or_insert(home.door(built_in), place(street, parts)) == place(street, parts)
 }
 
 test "apartments that differ in a letter or a word keep their own doors and labels" {
@@ -204,7 +206,8 @@ test "an apartment of several parts has its own door, however they're spread ove
     spelling: respelled[at].1,
   })
 
-  expect spread_over_columns(street, again).door() == spread_over_columns(street, parts).door()
+  expect spread_over_columns(street, again).door(built_in)
+    == spread_over_columns(street, parts).door(built_in)
 
   // Its neighbors lack one of its parts, or have another word or number there.
   var places = Map<Door, Text>()
@@ -224,8 +227,8 @@ test "an apartment of several parts has its own door, however they're spread ove
 }
 
 test "an apartment in a building is one door, with or without its word" {
-  expect in_troy("1 Elm St Bldg 2", each("4", "#4")).door()
-    == in_troy("1 Elm St", "Bldg 2 Apt 4").door()
+  expect in_troy("1 Elm St Bldg 2", each("4", "#4")).door(built_in)
+    == in_troy("1 Elm St", "Bldg 2 Apt 4").door(built_in)
 }
 
 test "an apartment that a later column repeats is printed once" {
@@ -254,8 +257,8 @@ test "a part that only ends in the same way isn't a repeat" {
 }
 
 test "a street named for a direction isn't the one named for its letter" {
-  expect in_troy("5 East Street", "").door() != in_troy("5 E Street", "").door()
-  expect in_troy("5 Avenue East", "").door() != in_troy("5 Avenue E", "").door()
+  expect in_troy("5 East Street", "").door(built_in) != in_troy("5 E Street", "").door(built_in)
+  expect in_troy("5 Avenue East", "").door(built_in) != in_troy("5 Avenue E", "").door(built_in)
 }
 
 test "whatever follows the street's type, each place keeps its own door and its words" {
@@ -268,7 +271,7 @@ test "whatever follows the street's type, each place keeps its own door and its 
           written = typed.upper_ascii().words().list().join(" ")
           home = in_troy("12 {name} {kind} {tail}", unit)
           expect home.lines()[0] == written
-          expect places.get_or_insert(home.door(), written) == written
+          expect places.get_or_insert(home.door(built_in), written) == written
         }
       }
     }
@@ -290,14 +293,14 @@ test "a difference in any one part of an address makes another door" {
     Typed { ..home, country: "" },
   ]
 
-  expect Set.of(addresses.map(typed => tidy(typed, built_in).door())).size == addresses.size
+  expect Set.of(addresses.map(typed => tidy(typed, built_in).door(built_in))).size == addresses.size
 }
 
 fn digits(text: Str) -> List<u8> { text.bytes.filter(byte => byte.is_digit()) }
 
 test "tidying keeps every digit of a street line or a unit, in order" (text: Text) {
   expect digits(in_troy(text, "").lines().join(" ")) == digits("{text}12180")
-  expect digits(in_troy("Elm", text).door().apartment) == digits(text)
+  expect digits(in_troy("Elm", text).door(built_in).line) == digits(text)
 }
 
 // Words of an address, and what a period would touch at their start and their end.
@@ -364,10 +367,10 @@ test "that holds for each pair of words" {
 
 test "a space after Apt. never parts an apartment, and no period joins two" {
   numbers = "1 2 12 1.2 1.12 11.2 1.1.2 1A 1.A A1 A.1 A B A.B A.1.2 A.12".words().list()
-  doors = numbers.map(number => in_troy("1 Elm St", "Apt. {number}").door())
+  doors = numbers.map(number => in_troy("1 Elm St", "Apt. {number}").door(built_in))
   expect Set.of(doors).size == numbers.size
-  expect numbers.map(number => in_troy("1 Elm St", "Apt.{number}").door()) == doors
-  expect numbers.map(number => in_troy("1 Elm St", number).door()) == doors
+  expect numbers.map(number => in_troy("1 Elm St", "Apt.{number}").door(built_in)) == doors
+  expect numbers.map(number => in_troy("1 Elm St", number).door(built_in)) == doors
 }
 
 fn with_postcode(postcode: Str) -> Address {
@@ -397,13 +400,13 @@ test "ZIP codes are one door just if their first five digits agree, however they
   a: Zip,
   b: Zip,
 ) {
-  door = with_postcode(a.typed()).door()
-  expect with_postcode(Zip { ..b, area: a.area }.typed()).door() == door
-  expect (with_postcode(b.typed()).door() == door) == (a.area == b.area)
+  door = with_postcode(a.typed()).door(built_in)
+  expect with_postcode(Zip { ..b, area: a.area }.typed()).door(built_in) == door
+  expect (with_postcode(b.typed()).door(built_in) == door) == (a.area == b.area)
   expect with_postcode(a.typed()).lines()[1] == "TROY {a.typed()}"
 }
 
 test "other postcodes aren't taken for ZIP+4 codes" {
   other = each("97301123", "9730112345", "97301-123", "9730-11234", "97301123A", "97301--1234")
-  expect with_postcode(other).door() != with_postcode("97301").door()
+  expect with_postcode(other).door(built_in) != with_postcode("97301").door(built_in)
 }

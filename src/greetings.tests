@@ -1,3 +1,4 @@
+import ./abbreviations
 import ./address { Address }
 
 // Each person is written as title/first/last/suffix/nickname, with a ~ in front if they're
@@ -24,7 +25,7 @@ fn greet(written: Str) -> Text {
         nickname: parts[4],
       },
       address: home,
-      door: home.door(),
+      door: home.door(abbreviations.Abbreviations.built_in()),
       wants_separate: false,
       is_informal: person.starts_with("~"),
       cells: [],

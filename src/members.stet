@@ -142,7 +142,7 @@ fn read_member(list: Roster, record: Record, table: Abbreviations) -> Member {
   Member {
     row: record.row,
     name,
-    door: home.door(),
+    door: home.door(table),
     address: home,
     wants_separate: read_wants_separate(list.get(record, :separate)),
     is_informal: read_is_informal(list.get(record, :greeting_style)),
@@ -202,7 +202,7 @@ fn who_may_want_separate(list: Roster, record: Record, table: Abbreviations) -> 
   if record.cells.size != list.columns.size { return none }
   may_want_separate = read_wants_separate(list.get(record, :separate)) catch _ { true }
   if not may_want_separate { return none }
-  identity(read_name(list, record), read_address(list, record, table).door())
+  identity(read_name(list, record), read_address(list, record, table).door(table))
 }
 
 // Keeps one record of each person. It's the first that asks for separate mail, if any does, so that

@@ -44,7 +44,7 @@ pub spec fn is_read_from(
     and member.cells == record.cells
     and member.name == typed_name(list, record)
     and member.address == address.tidy(typed_address(list, record), table)
-    and member.door == member.address.door()
+    and member.door == member.address.door(table)
     and member.wants_separate == not agrees_to_share(list, record)
     and member.is_informal == (list.cell(record, :greeting_style).lower_ascii() == "informal")
 }
@@ -80,7 +80,7 @@ spec fn has_fault(list: Roster, record: Record, table: Abbreviations, reason: Re
 }
 
 spec fn person_in(list: Roster, record: Record, table: Abbreviations) -> Identity {
-  identity(typed_name(list, record), address.tidy(typed_address(list, record), table).door())
+  identity(typed_name(list, record), address.tidy(typed_address(list, record), table).door(table))
 }
 
 spec fn is_kept(person: Identity, row: Int, kept: [Member]) -> Bool {
