@@ -125,3 +125,13 @@ test "every spelling of an address is one household, and no two addresses are" {
   homes = group(members.screen(roster.read(text), Abbreviations.built_in()).members)
   for at, rows in expected { expect homes[at].members.map(member => member.row) == rows }
 }
+
+test "a curly apostrophe, a dash or an invisible character doesn't split a couple" {
+  plain = "3 Mark's Pl,4-B,Troy,12180"
+  pasted = each(
+    "3 Mark’s Pl,4-B,Troy,12180",
+    "3 Mark's Pl,4–B,Troy,12180–1234",
+    "3 Mark's Pl\u{200b},4-B,Troy,12180",
+  )
+  expect share_a_letter(plain, pasted)
+}

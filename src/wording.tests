@@ -165,3 +165,8 @@ test "a hyphen is equal to zero, and to itself" {
 test "a blank prints a hyphen as it stands" {
   expect filled_with_dues(`{dues}/{all dues}`, " $ -  ") == "$ -/$ -"
 }
+
+test "a word processor's apostrophe in a condition matches the list's" {
+  expect filled_with_dues(`{if dues = President’s Circle}/Thanks/{end}`, "President's Circle")
+    == "Thanks"
+}
