@@ -51,3 +51,49 @@ test "any list and letter are mailed or held as a simple model says" (
 ) {
   check_plan(people, blocks)
 }
+
+table Lookalike | plain: Str | pasted: Str {
+  right_quote   | "'"        | "’"
+  left_quote    | "'"        | "‘"
+  hyphen        | "-"        | "\u{2010}"
+  fixed_hyphen  | "-"        | "\u{2011}"
+  en_dash       | "-"        | "–"
+  em_dash       | "-"        | "—"
+  minus         | "-"        | "−"
+  zero_width    | "o"        | "o\u{200b}"
+  soft_hyphen   | "e"        | "e\u{ad}"
+  word_joiner   | "1"        | "\u{2060}1"
+}
+
+// Returns who is mailed together, with how many enclosures, and who is held.
+fn outcome(letter: Str, rows: [Text]) -> (List<(List<Int>, Int)>, List<Int>) {
+  mailing = samples.mailing_of(letter, rows)
+  sent = mailing.batches.flat_map(batch => batch.letters).map(sent => {
+    (sent.household.members.map(member => member.row), sent.enclosures.size)
+  })
+
+  (sent, mailing.held.map(held => held.row))
+}
+
+test "no decision depends on which of two lookalike characters is in a cell or a condition" {
+  lookalike = each(Lookalike.all)
+  letter =
+    `Hi/{if dues}/{dues}/{end}/{each}/{if dues = O'Dell-Roe}/{enclose Map, 1 sheet}/{end}/{end}`
+  rows: List<Text> = [
+    ",Jo-Ann,O'Dell,1 O'Hare Street,1-B,Coeur d'Alene,83814-1234,no,formal,O'Dell-Roe",
+    ",Bo,O'Dell,1 O'Hare Street,1-B,Coeur d'Alene,83814,no,formal,O'Dell-Roe",
+    ",Jo-Ann,O'Dell,1 O'Hare Street,1-B,Coeur d'Alene,83814,no,formal,O'Dell-Roe",
+    ",Cy,O'Dell,1 O'Hare Street,1-B,Coeur d'Alene,83814,no,formal,$ -",
+    ",Di,O'Dell,1 O'Hare Street,1-B,Coeur d'Alene,83814,no,formal,no",
+  ]
+
+  expected = outcome(letter, rows)
+  expect expected == ([([2, 3, 5, 6], 2)], [4])
+  condition = "O'Dell-Roe".replace(lookalike.plain, lookalike.pasted)
+  expect outcome(letter.replace("O'Dell-Roe", condition), rows) == expected
+  for at, row in rows {
+    var pasted = copy rows
+    pasted[at] = row.replace(lookalike.plain, lookalike.pasted)
+    expect outcome(letter, pasted) == expected
+  }
+}
