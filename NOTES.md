@@ -18,6 +18,8 @@
 
 ## Other rules
 - Names play no part in grouping. People with different last names share a letter if they share an address.
+- Wherever texts are compared, a curly apostrophe counts as a straight one, and a dash as a hyphen. A tidied
+  address is printed with the plain ones. Invisible characters, such as a zero-width space, are left out of cells.
 - Addresses are printed in capitals, without commas. No word is reordered.
 - A period in an address, or in a table of abbreviations, parts words as a space does. But it stays if it's
   directly between two digits (`1.2`), and joins single letters that have nothing else between them (`P.O.`).

@@ -1,5 +1,6 @@
 // The table of abbreviations that addresses are tidied by.
 import unicode
+import ./prose
 import ./roster { Mistake }
 
 const built_in_rows: [u8] = embed "abbreviations.csv"
@@ -19,7 +20,7 @@ pub type Abbreviations { short_forms: Map<(Kind, Text), Text> }
 
 // Splits part of an address into words in capitals, at spaces, commas and most periods.
 pub fn postal_words(text: Str) -> List<Text> {
-  chars = unicode.upper(text).replace(",", " ").replace("#", " # ").char_list()
+  chars = unicode.upper(prose.straighten(text)).replace(",", " ").replace("#", " # ").char_list()
   var spaced = ""
   for at, c in chars {
     if c == '.' { spaced.add(period_at(chars, at)) } else { spaced.push_char(c) }
@@ -48,7 +49,7 @@ fn is_single_letter_at(chars: [Char], at: Int) -> Bool {
 // letter.
 fn is_break_at(chars: [Char], at: Int) -> Bool {
   c = chars.get(at) else return true
-  c.is_space() or (unicode.is_punctuation_or_symbol(c) and c is not '\'' | '’' | '-')
+  c.is_space() or (unicode.is_punctuation_or_symbol(c) and c is not '\'' | '-')
 }
 
 pub fn Abbreviations.built_in() -> Abbreviations {

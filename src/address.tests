@@ -349,7 +349,7 @@ fn check_periods(words: [(Word, Bool)]) {
     })
   }
 
-  expect postal_words(typed).join(" ") == unicode.upper(plain.trim())
+  expect postal_words(typed).join(" ") == unicode.upper(plain.trim()).replace("’", "'")
   expect in_every_field(typed) == in_every_field(plain)
 }
 

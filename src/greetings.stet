@@ -21,7 +21,9 @@ pub fn style_for(people: [Member]) -> Style {
 }
 
 fn tells_apart(style: Style, people: [Member]) -> Bool {
-  keys = people.map(person => unicode.name_key(name_in(style, person.name).replace(".", "")))
+  keys = people.map(
+    person => unicode.name_key(prose.straighten(name_in(style, person.name)).replace(".", ""))
+  )
   Set.of(keys).size == people.size
 }
 

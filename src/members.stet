@@ -188,7 +188,8 @@ fn identity(name: Name, door: Door) -> Identity {
   untitled = prose.spaced([name.first, name.last, name.suffix.replace(".", "")])
 
   // With no first name, the title is all that's left to tell Mr. Lee from Mrs. Lee.
-  Identity { name: unicode.name_key(if name.first == "" { name.full() } else { untitled }), door }
+  known_as = if name.first == "" { name.full() } else { untitled }
+  Identity { name: unicode.name_key(prose.straighten(known_as)), door }
 }
 
 // Returns whom a faulty record is about, if it doesn't agree to share a letter.

@@ -68,7 +68,8 @@ pub data Mistake { line: Int, message: Text }
 
 // Gives every spelling of a heading one name, so that "Last Name" and "surname" are both last_name.
 pub fn column_name(heading: Str) -> Text {
-  name = unicode.name_key(prose.clean(heading.replace("-", " "))).replace(" ", "_")
+  name =
+    unicode.name_key(prose.clean(prose.straighten(heading).replace("-", " "))).replace(" ", "_")
   field = Field.all.first_where(field => field.other_headings.words().has(name)) else return name
   field.name
 }

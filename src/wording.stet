@@ -194,7 +194,7 @@ fn is_set(cell: Str) -> Bool {
 }
 
 fn is_equal(cell: Str, value: Str) -> Bool {
-  unicode.equals_no_case(cell, value) or (is_zero_in_digits(value) and is_zero_as_hyphen(cell))
+  prose.is_same_text(cell, value) or (is_zero_in_digits(value) and is_zero_as_hyphen(cell))
 }
 
 fn is_zero_in_digits(text: Str) -> Bool {
@@ -204,7 +204,7 @@ fn is_zero_in_digits(text: Str) -> Bool {
 
 // This is how a spreadsheet's accounting format saves zero.
 fn is_zero_as_hyphen(cell: Str) -> Bool {
-  cell.replace(" ", "") is "-" | "$-" | "-$" | "£-" | "-£" | "€-" | "-€"
+  prose.straighten(cell).replace(" ", "") is "-" | "$-" | "-$" | "£-" | "-£" | "€-" | "-€"
 }
 
 fn fill_line(pieces: [Piece], people: [Member], heading: Heading) -> Text {
@@ -255,7 +255,7 @@ fn fill_piece(piece: Piece, people: [Member], heading: Heading) -> Text {
     :all_values(column) => checked(prose.listed(values(people, column)))
     :shared_value(column) => {
       found = values(people, column)
-      if not found.all(value => unicode.equals_no_case(value, found[0])) {
+      if not found.all(value => prose.is_same_text(value, found[0])) {
         fail Reason.values_differ(column.name)
       }
 

@@ -161,7 +161,7 @@ spec fn cell_of(person: Member, column: Column) -> Str { person.cells.get(column
 spec fn has_value(person: Member, column: Column) -> Bool { is_filled(cell_of(person, column)) }
 
 spec fn has_same_value(a: Member, b: Member, column: Column) -> Bool {
-  unicode.equals_no_case(cell_of(a, column), cell_of(b, column))
+  prose.is_same_text(cell_of(a, column), cell_of(b, column))
 }
 
 // What a piece has to say to these people.
