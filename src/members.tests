@@ -77,3 +77,12 @@ test "a last name tells people apart, but the period after a suffix doesn't" {
   expect screen(list, Abbreviations.built_in()).held
     == [Held { row: 4, name: "Al Ray JR", reason: :duplicate(2) }]
 }
+
+test "a period in a name doesn't get round a wish for separate mail" {
+  (asking, again) = each(("Mrs.,", "Mrs,"), (",J. R.", ",J.R."))
+  screened = samples.screened([
+    "{asking},Lee,1 Elm St,,Troy,12180,yes,,",
+    "{again},Lee,1 Elm St,,Troy,12180,,,",
+  ])
+  expect screened.members.map(member => member.row) == [2]
+}
