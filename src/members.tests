@@ -86,3 +86,23 @@ test "a period in a name doesn't get round a wish for separate mail" {
   ])
   expect screened.members.map(member => member.row) == [2]
 }
+
+test "periods never make two people of one, and never one of two" {
+  names = [
+    "Mr,,St Clair,", "Mrs,,St Clair,", ",E D,St Clair,", ",Ed,St Clair,", ",Ann A,Lee,",
+    ",Anna,Lee,", ",Anna,Lee,Jr", ",Anna,Lee,M D", ",Anna,Lee,Ph D",
+  ]
+
+  var text = "title,first,last,suffix,street,unit,city,zip,separate\n"
+  for gap in [" ", ".", ". "] {
+    for ending in ["", "."] {
+      for name in names {
+        cells = name.split(',').map(cell => if cell == "" { "" } else { "{cell}{ending}" })
+        text.add("{cells.join(",").replace(" ", gap)},1 Elm St,,Troy,12180,\n")
+      }
+    }
+  }
+
+  expect screen(roster.read(text), Abbreviations.built_in()).members.map(member => member.row)
+    == List.filled_by(names.size, at => at + 2)
+}
