@@ -46,7 +46,8 @@
   name, has the wrong number of cells, has a brace in its name or address, or has a preference that isn't
   understood. The others at its address still get their letter. Empty rows are skipped.
 - Records with the same first name, last name, suffix and address are one person, whatever their titles.
-  With no first name, the title counts too. Of their sound records, the first that asks for separate mail
+  With no first name, the title counts too. A period counts as a space, and in a suffix neither counts.
+  Of their sound records, the first that asks for separate mail
   is kept, or else the first. The rest are held as duplicates. But if only a record that's held for another
   fault has that wish, or a `separate` cell that isn't understood, they're all held. A record with the
   wrong number of cells is nobody's duplicate.

@@ -1,5 +1,4 @@
 // Names the people whom a letter is for.
-import unicode
 import ./members { Member, Name }
 import ./prose
 
@@ -21,9 +20,7 @@ pub fn style_for(people: [Member]) -> Style {
 }
 
 fn tells_apart(style: Style, people: [Member]) -> Bool {
-  keys = people.map(
-    person => unicode.name_key(prose.straighten(name_in(style, person.name)).replace(".", ""))
-  )
+  keys = people.map(person => prose.name_key(name_in(style, person.name)).replace(" ", ""))
   Set.of(keys).size == people.size
 }
 

@@ -1,7 +1,6 @@
 // Sorts the list's records into members who can be written to, and records to hold back.
 part members_rules
 
-import unicode
 import ./abbreviations { Abbreviations }
 import ./address { Address, Door }
 import ./held { Held, Reason, times_held }
@@ -185,11 +184,10 @@ fn read_is_informal(cell: Str) -> Bool {
 data Identity { name: Text, door: Door }
 
 fn identity(name: Name, door: Door) -> Identity {
-  untitled = prose.spaced([name.first, name.last, name.suffix.replace(".", "")])
-
   // With no first name, the title is all that's left to tell Mr. Lee from Mrs. Lee.
-  known_as = if name.first == "" { name.full() } else { untitled }
-  Identity { name: unicode.name_key(prose.straighten(known_as)), door }
+  called = if name.first == "" { name.title } else { name.first }
+  suffix = name.suffix.replace(".", "").replace(" ", "")
+  Identity { name: prose.name_key("{called} {name.last} {suffix}"), door }
 }
 
 // Returns whom a faulty record is about, if it doesn't agree to share a letter.

@@ -46,6 +46,11 @@ pub fn straighten(text: Str) -> Text {
 
 pub fn is_same_text(a: Str, b: Str) -> Bool { unicode.equals_no_case(straighten(a), straighten(b)) }
 
+// Names with one key are the same name. A period parts words as a space does, so J.R. is J. R.
+pub fn name_key(name: Str) -> Text {
+  unicode.name_key(straighten(name).replace(".", " ").words().list().join(" "))
+}
+
 pub fn has_digit(text: Str) -> Bool { text.char_list().any(c => unicode.is_digit(c)) }
 
 pub fn has_brace(text: Str) -> Bool { text.has('{') or text.has('}') }
