@@ -106,3 +106,12 @@ test "periods never make two people of one, and never one of two" {
   expect screen(roster.read(text), Abbreviations.built_in()).members.map(member => member.row)
     == List.filled_by(names.size, at => at + 2)
 }
+
+test "a wish for separate mail still counts if its record has no postcode" {
+  screened = samples.screened([
+    ",Ann,Lee,1 Elm St,,Troy,,yes,,",
+    ",Ann,Lee,1 Elm St,,Troy,12180,,,",
+    ",Bob,Lee,1 Elm St,,Troy,12180,,,",
+  ])
+  expect screened.members.map(member => member.row) == [4]
+}
