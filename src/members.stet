@@ -46,14 +46,12 @@ pub fn screen(list: Roster, table: Abbreviations) -> Screened {
   claim every member in result.members { is_listed(member, list, table) }
   claim every held in result.held { is_screened_out(held, list, table, result.members) }
 
-  // A wish for separate mail counts whichever of a person's records it's in, even one that's held.
-  claim if list.has_rising_rows() {
-    every member in result.members {
-      every record in list.records {
-        if asks_for_separate(list, record)
-            and person_in(list, record, table) == identity(member.name, member.door) {
-          member.wants_separate
-        }
+  // A wish for separate mail counts in any record that may be a person's, even one that's held.
+  claim every member in result.members {
+    every record in list.records {
+      if asks_for_separate(list, record)
+          and may_be_about(list, record, table, identity(member.name, member.door)) {
+        member.wants_separate
       }
     }
   }

@@ -83,6 +83,21 @@ spec fn person_in(list: Roster, record: Record, table: Abbreviations) -> Identit
   identity(typed_name(list, record), address.tidy(typed_address(list, record), table).door(table))
 }
 
+// Whether a record has this person's name, and nothing that puts it at another address. A street,
+// city, state, postcode or country that's left out doesn't.
+spec fn may_be_about(list: Roster, record: Record, table: Abbreviations, person: Identity) -> Bool {
+  theirs = person_in(list, record, table)
+  has_street = address.tidy(typed_address(list, record), table).street != ""
+  theirs.name == person.name
+    and (not has_street or theirs.door.line == person.door.line)
+    and not conflict(theirs.door.city, person.door.city)
+    and not conflict(theirs.door.state, person.door.state)
+    and not conflict(theirs.door.postcode, person.door.postcode)
+    and not conflict(theirs.door.country, person.door.country)
+}
+
+spec fn conflict(a: Str, b: Str) -> Bool { a != "" and b != "" and a != b }
+
 spec fn is_kept(person: Identity, row: Int, kept: [Member]) -> Bool {
   any member in kept {
     member.row == row and identity(member.name, member.door) == person
