@@ -47,10 +47,11 @@
   understood. The others at its address still get their letter. Empty rows are skipped.
 - Records with the same first name, last name, suffix and address are one person, whatever their titles.
   With no first name, the title counts too. A period counts as a space, and in a suffix neither counts.
-  Of their sound records, the first that asks for separate mail
-  is kept, or else the first. The rest are held as duplicates. But if only a record that's held for another
-  fault has that wish, or a `separate` cell that isn't understood, they're all held. A record with the
-  wrong number of cells is nobody's duplicate.
+  Of their sound records, the first that asks for separate mail is kept, or else the first. The rest are
+  held as duplicates.
+- Someone who agrees to share a letter is held if another record with their name asks for separate mail, or
+  has a `separate` cell that isn't understood, unless it gives another address. Leaving out the street,
+  city, state, postcode or country doesn't make it another. A record with the wrong number of cells is ignored.
 - A whole household is held if a blank can't be filled for one of its members, if no paragraph applies to
   it, or if its name and address won't fit on a label. A line of invisible characters isn't a paragraph.
 - A greeting is informal only if everyone in the household prefers that. Otherwise it uses title and last

@@ -223,6 +223,16 @@ pub fn Address.door(self, table: Abbreviations) -> Door {
   }
 }
 
+// Whether two doors agree, apart from their lines, in each part that they both give.
+pub fn Door.may_share_town(self, other: Door) -> Bool {
+  may_agree(@city, other.city)
+    and may_agree(@state, other.state)
+    and may_agree(@postcode, other.postcode)
+    and may_agree(@country, other.country)
+}
+
+fn may_agree(a: Str, b: Str) -> Bool { a == "" or b == "" or a == b }
+
 // All of an address, in the order in which it's printed.
 pub spec fn Address.ink(self) -> [Int] {
   ink(@street) + ink(@unit) + ink(@city) + ink(@state) + ink(@postcode) + ink(@country)

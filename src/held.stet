@@ -6,6 +6,7 @@ pub type Reason =
   | missing(column: Text)
   | not_understood(column: Text, value: Text, expected: Text)
   | duplicate(of_row: Int)
+  | may_want_separate(in_row: Int)
   | empty_blank(column: Text, row: Int)
   | leftover_blank(value: Text)
   | values_differ(column: Text)
@@ -24,6 +25,8 @@ pub fn Reason.explanation(self) -> Text {
     :missing(column) => "the address has no {column}"
     :not_understood(column, value, expected) => "{column} is \"{value}\", but has to be {expected}"
     :duplicate(row) => "row {row} has the same name and address"
+    :may_want_separate(row) =>
+      "row {row} may be the same person, and doesn't agree to share a letter"
     :empty_blank(column, row) => "the letter needs {column}, which is empty in row {row}"
     :leftover_blank(value) => "\"{value}\" has a brace, so it looks like an unfilled blank"
     :values_differ(column) =>

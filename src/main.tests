@@ -341,7 +341,7 @@ test "they agree for a long letter to a list with every kind of record" with sce
     dues: if at % 23 == 22 { :unknown } else { model.Dues.all[at % 4] },
     is_separate: at % 19 == 2,
     is_informal: at % 3 > 0,
-    fault: model.Fault.all.get(at % 16 - 11),
+    fault: model.Fault.all.get(at % 17 - 11),
     is_after_empty_row: at % 10 == 3,
   })
 

@@ -56,24 +56,9 @@ pub fn screen(list: Roster, table: Abbreviations) -> Screened {
     }
   }
 
-  var members = List<Member>(), held = List<Held>(), held_wishes = Map<Identity, Int>()
+  var members = List<Member>(), held = List<Held>()
   for at, record in list.records {
     invariant every member in members { is_listed(member, list, table) }
-    invariant every person, row in held_wishes { is_held_wish(person, row, list, table) }
-    invariant every earlier in list.records[..at] {
-      if asks_for_separate(list, earlier) {
-        held_wishes.has(person_in(list, earlier, table))
-          or has_wish(person_in(list, earlier, table), members)
-      }
-    }
-
-    invariant if list.has_rising_rows() {
-      are_rows_apart(members, held_wishes) and every later in list.records[at..] {
-        (every member in members { member.row < later.row })
-          and every _, row in held_wishes { row < later.row }
-      }
-    }
-
     invariant every faulty in held {
       any source in list.records {
         source.row == faulty.row and has_fault(list, source, table, faulty.reason)
@@ -87,18 +72,24 @@ pub fn screen(list: Roster, table: Abbreviations) -> Screened {
 
     member = read_member(list, record, table) catch reason {
       held.push(Held { row: record.row, name: read_name(list, record).full(), reason })
-      if who_may_want_separate(list, record, table) is some(person) {
-        _ = held_wishes.get_or_insert(person, record.row)
-      }
-
       continue
     }
 
     members.push(member)
   }
 
-  screened = hold_duplicates(members, held_wishes)
-  Screened { members: screened.members, held: held + screened.held }
+  distinct = hold_duplicates(members)
+  wishes = read_wishes(list, table)
+  sure = hold_for_wishes(distinct.members, wishes)
+  prove every member in distinct.members {
+    person = identity(member.name, member.door)
+    sure.members.has(member) or is_kept_back(person, member.row, list, table)
+  }
+
+  prove every record in held { is_screened_out(record, list, table, sure.members) }
+  prove every record in distinct.held { is_screened_out(record, list, table, sure.members) }
+  prove every record in sure.held { is_screened_out(record, list, table, sure.members) }
+  Screened { members: sure.members, held: held + distinct.held + sure.held }
 }
 
 fn read_name(list: Roster, record: Record) -> Name {
@@ -188,10 +179,31 @@ fn identity(name: Name, door: Door) -> Identity {
   Identity { name: prose.name_key("{called} {name.last} {suffix}"), door }
 }
 
-// Returns whom a faulty record is about, if it doesn't agree to share a letter.
-fn who_may_want_separate(list: Roster, record: Record, table: Abbreviations) -> Identity? {
+// A record that doesn't agree to share a letter, whether or not it's fit to be mailed.
+data Wish { row: Int, person: Identity, has_street: Bool }
+
+fn read_wishes(list: Roster, table: Abbreviations) -> List<Wish> {
+  claim every record in list.records {
+    if asks_for_separate(list, record) { result.has(wish_in(list, record, table)) }
+  }
+
+  claim every wish in result {
+    any record in list.records {
+      asks_for_separate(list, record) and wish == wish_in(list, record, table)
+    }
+  }
+
+  var wishes = List<Wish>()
+  for record in list.records {
+    if read_wish(list, record, table) is some(wish) { wishes.push(wish) }
+  }
+
+  wishes
+}
+
+fn read_wish(list: Roster, record: Record, table: Abbreviations) -> Wish? {
   claim if asks_for_separate(list, record) {
-    result == person_in(list, record, table)
+    result == wish_in(list, record, table)
   } else {
     result is none
   }
@@ -199,23 +211,89 @@ fn who_may_want_separate(list: Roster, record: Record, table: Abbreviations) -> 
   if record.cells.size != list.columns.size { return none }
   may_want_separate = read_wants_separate(list.get(record, :separate)) catch _ { true }
   if not may_want_separate { return none }
-  identity(read_name(list, record), read_address(list, record, table).door(table))
+  home = read_address(list, record, table)
+  person = identity(read_name(list, record), home.door(table))
+  Wish { row: record.row, person, has_street: home.street != "" }
+}
+
+// Wishes are looked up by street as well as name, since a list may have many a Current Resident.
+data WishKey { name: Text, line: Text? }
+
+fn Wish.key(self) -> WishKey {
+  WishKey { name: @person.name, line: if @has_street { some(@person.door.line) } else { none } }
+}
+
+// Holds whoever would share a letter, though a record that may be theirs doesn't agree to that.
+fn hold_for_wishes(members: [Member], wishes: [Wish]) -> Screened {
+  claim every row: Int {
+    times_in(result.members, row) + times_held(result.held, row) == times_in(members, row)
+  }
+
+  claim every member in result.members { members.has(member) and not is_overruled(member, wishes) }
+  claim every member in members { result.members.has(member) or is_overruled(member, wishes) }
+  claim every held in result.held { is_held_for_wish(held, members, wishes) }
+
+  by_key = wishes.group_by(wish => wish.key())
+  prove every key, alike in by_key {
+    every wish in alike { wishes.has(wish) and wish.key() == key }
+  }
+
+  var kept = List<Member>(), held = List<Held>()
+  for at, member in members {
+    invariant every row: Int {
+      times_in(kept, row) + times_held(held, row) == times_in(members[..at], row)
+    }
+
+    invariant every earlier in kept { members.has(earlier) and not is_overruled(earlier, wishes) }
+    invariant every earlier in members[..at] { kept.has(earlier) or is_overruled(earlier, wishes) }
+    invariant every earlier in held { is_held_for_wish(earlier, members, wishes) }
+
+    found = find_wish(member, by_key)
+    prove if found is some(row) {
+      any wish in wishes {
+        wish.row == row and wish.may_be_of(identity(member.name, member.door))
+      }
+    }
+
+    if not member.wants_separate and found is some(row) {
+      held.push(member.held(:may_want_separate(row)))
+    } else {
+      kept.push(member)
+    }
+  }
+
+  Screened { members: kept, held }
+}
+
+// Returns the row of a wish that may be this member's.
+fn find_wish(member: Member, by_key: Map<WishKey, List<Wish>>) -> Int? {
+  name = identity(member.name, member.door).name
+  find_in_town(by_key, WishKey { name, line: member.door.line }, member.door)
+    else find_in_town(by_key, WishKey { name, line: none }, member.door)
+}
+
+fn find_in_town(by_key: Map<WishKey, List<Wish>>, key: WishKey, door: Door) -> Int? {
+  claim if result is some(row) {
+    by_key.get(key) is some(alike)
+      and any wish in alike { wish.row == row and wish.person.door.may_share_town(door) }
+  }
+
+  wishes = try by_key.get(key)
+  wishes.first_where(wish => wish.person.door.may_share_town(door))?.row
 }
 
 // Keeps one record of each person. It's the first that asks for separate mail, if any does, so that
-// the wish isn't held back along with a duplicate. `held_wishes` has the rows of faulty records
-// that ask for it. If the wish is only in one of those, none of the person's records is kept.
-fn hold_duplicates(members: [Member], held_wishes: Map<Identity, Int>) -> Screened {
+// the wish isn't held back along with a duplicate.
+fn hold_duplicates(members: [Member]) -> Screened {
   claim every row: Int {
     times_in(result.members, row) + times_held(result.held, row) == times_in(members, row)
   }
 
   claim every member in result.members { members.has(member) }
-  claim every held in result.held { is_duplicate(held, members, result.members, held_wishes) }
-  claim if are_rows_apart(members, held_wishes) {
+  claim every held in result.held { is_duplicate(held, members, result.members) }
+  claim if are_rows_apart(members) {
     every member in result.members {
-      person = identity(member.name, member.door)
-      if has_wish(person, members) or held_wishes.has(person) { member.wants_separate }
+      if has_wish(identity(member.name, member.door), members) { member.wants_separate }
     }
   }
 
@@ -240,10 +318,6 @@ fn hold_duplicates(members: [Member], held_wishes: Map<Identity, Int>) -> Screen
   var kept = List<Member>(), held = List<Held>()
   for at, member in members {
     invariant every person, row in wish_rows { kept_rows.get(person) == row }
-    invariant every person, row in kept_rows {
-      wish_rows.has(person) or not held_wishes.has(person) or held_wishes.get(person) == row
-    }
-
     invariant every earlier in kept {
       members.has(earlier) and kept_rows.get(identity(earlier.name, earlier.door)) == earlier.row
     }
@@ -252,9 +326,7 @@ fn hold_duplicates(members: [Member], held_wishes: Map<Identity, Int>) -> Screen
       times_in(kept, row) + times_held(held, row) == times_in(members[..at], row)
     }
 
-    invariant every person, row in kept_rows {
-      is_kept(person, row, members) or held_wishes.get(person) == row
-    }
+    invariant every person, row in kept_rows { is_kept(person, row, members) }
 
     invariant every earlier in members[..at] {
       kept_rows.get(identity(earlier.name, earlier.door)) is some(row)
@@ -267,8 +339,7 @@ fn hold_duplicates(members: [Member], held_wishes: Map<Identity, Int>) -> Screen
       }
     }
 
-    person = identity(member.name, member.door)
-    kept_row = kept_rows.get_or_insert(person, held_wishes.get(person) else member.row)
+    kept_row = kept_rows.get_or_insert(identity(member.name, member.door), member.row)
     if kept_row == member.row {
       kept.push(member)
     } else {

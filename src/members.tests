@@ -49,7 +49,7 @@ test "a wish for separate mail still counts if its record is held for another fa
   bob = ",Bob,Lee,1 Elm St,,Troy,12180,,,"
   screened = samples.screened([plain, faulty, bob])
   expect screened.members.map(member => member.row) == [4]
-  expect screened.held.has(Held { row: 2, name: "Ann Lee", reason: :duplicate(3) })
+  expect screened.held.has(Held { row: 2, name: "Ann Lee", reason: :may_want_separate(3) })
 
   // She gets her letter if a sound record has the wish too.
   asking = ",Ann,Lee,1 Elm St,,Troy,12180,yes,,"
@@ -114,4 +114,21 @@ test "a wish for separate mail still counts if its record has no postcode" {
     ",Bob,Lee,1 Elm St,,Troy,12180,,,",
   ])
   expect screened.members.map(member => member.row) == [4]
+}
+
+test "a wish counts whatever its record leaves out, but not if it's for another address" {
+  given = ["1 Elm St", "Troy", "NY", "12180", "USA"]
+  other = ["2 Elm St", "Ayr", "MI", "12181", "Canada"]
+
+  // Each of the five parts is the same, empty or different.
+  for choice in 0..243 {
+    ways = List.filled_by(5, at => choice / Int(3).pow(at) % 3)
+    cells = List.filled_by(5, at => ["{given[at]}", "", "{other[at]}"][ways[at]])
+    list = roster.read(
+      "first,last,street,city,state,zip,country,unit,separate\n"
+        + "Ann,Lee,{cells.join(",")},,yes\nAnn,Lee,{given.join(",")},,"
+    )
+    expect screen(list, Abbreviations.built_in()).members.any(member => member.row == 3)
+      == ways.has(2)
+  }
 }

@@ -83,17 +83,27 @@ spec fn person_in(list: Roster, record: Record, table: Abbreviations) -> Identit
   identity(typed_name(list, record), address.tidy(typed_address(list, record), table).door(table))
 }
 
-// Whether a record has this person's name, and nothing that puts it at another address. A street,
-// city, state, postcode or country that's left out doesn't.
+spec fn wish_in(list: Roster, record: Record, table: Abbreviations) -> Wish {
+  Wish {
+    row: record.row,
+    person: person_in(list, record, table),
+    has_street: address.tidy(typed_address(list, record), table).street != "",
+  }
+}
+
 spec fn may_be_about(list: Roster, record: Record, table: Abbreviations, person: Identity) -> Bool {
-  theirs = person_in(list, record, table)
-  has_street = address.tidy(typed_address(list, record), table).street != ""
-  theirs.name == person.name
-    and (not has_street or theirs.door.line == person.door.line)
-    and not conflict(theirs.door.city, person.door.city)
-    and not conflict(theirs.door.state, person.door.state)
-    and not conflict(theirs.door.postcode, person.door.postcode)
-    and not conflict(theirs.door.country, person.door.country)
+  wish_in(list, record, table).may_be_of(person)
+}
+
+// Whether a wish has this person's name, and nothing that puts it at another address. A street,
+// city, state, postcode or country that's left out doesn't.
+spec fn Wish.may_be_of(self, person: Identity) -> Bool {
+  @person.name == person.name
+    and (not @has_street or @person.door.line == person.door.line)
+    and not conflict(@person.door.city, person.door.city)
+    and not conflict(@person.door.state, person.door.state)
+    and not conflict(@person.door.postcode, person.door.postcode)
+    and not conflict(@person.door.country, person.door.country)
 }
 
 spec fn conflict(a: Str, b: Str) -> Bool { a != "" and b != "" and a != b }
@@ -104,18 +114,26 @@ spec fn is_kept(person: Identity, row: Int, kept: [Member]) -> Bool {
   }
 }
 
-// Whether this row has a faulty record of the person, which doesn't agree to share a letter.
-spec fn is_held_wish(person: Identity, row: Int, list: Roster, table: Abbreviations) -> Bool {
+// Whether this row has a record that may be the person's, and doesn't agree to share a letter.
+spec fn is_wish_of(person: Identity, row: Int, list: Roster, table: Abbreviations) -> Bool {
   any record in list.records {
     record.row == row
-      and person_in(list, record, table) == person
       and asks_for_separate(list, record)
-      and any reason: Reason { has_fault(list, record, table, reason) }
+      and may_be_about(list, record, table, person)
   }
 }
 
-// Whether a held record has the fault that's given, or else really repeats the row that's given.
-// That row is never a duplicate itself, so two records can't be held for each other.
+// Whether this row has the person too, and a wish keeps them out of a shared letter.
+spec fn is_kept_back(person: Identity, row: Int, list: Roster, table: Abbreviations) -> Bool {
+  is_in_row =
+    list.records.any(record => record.row == row and person_in(list, record, table) == person)
+  is_in_row and any asker in list.records {
+    asks_for_separate(list, asker) and may_be_about(list, asker, table, person)
+  }
+}
+
+// Whether a held record has the fault that's given, or the row that's given is as its reason says.
+// Unless a wish holds them both, two records can't be held as duplicates of each other.
 pub spec fn is_screened_out(
   held: Held,
   list: Roster,
@@ -124,24 +142,32 @@ pub spec fn is_screened_out(
 ) -> Bool {
   any record in list.records {
     person = person_in(list, record, table)
-    record.row == held.row
-      and if held.reason is :duplicate(row) {
-        row != held.row and (is_kept(person, row, kept) or is_held_wish(person, row, list, table))
-      } else {
-        has_fault(list, record, table, held.reason)
-      }
+    record.row == held.row and match held.reason {
+      :duplicate(row) =>
+        row != held.row and (is_kept(person, row, kept) or is_kept_back(person, row, list, table))
+      :may_want_separate(row) =>
+        agrees_to_share(list, record) and is_wish_of(person, row, list, table)
+      else => has_fault(list, record, table, held.reason)
+    }
   }
 }
 
-spec fn is_duplicate(
-  held: Held,
-  members: [Member],
-  kept: [Member],
-  held_wishes: Map<Identity, Int>,
-) -> Bool {
+spec fn is_duplicate(held: Held, members: [Member], kept: [Member]) -> Bool {
   held.reason is :duplicate(row) and row != held.row and any member in members {
-    person = identity(member.name, member.door)
-    member.row == held.row and (is_kept(person, row, kept) or held_wishes.get(person) == row)
+    member.row == held.row and is_kept(identity(member.name, member.door), row, kept)
+  }
+}
+
+spec fn is_overruled(member: Member, wishes: [Wish]) -> Bool {
+  not member.wants_separate
+    and any wish in wishes { wish.may_be_of(identity(member.name, member.door)) }
+}
+
+spec fn is_held_for_wish(held: Held, members: [Member], wishes: [Wish]) -> Bool {
+  held.reason is :may_want_separate(row) and any member in members {
+    member.row == held.row and not member.wants_separate and any wish in wishes {
+      wish.row == row and wish.may_be_of(identity(member.name, member.door))
+    }
   }
 }
 
@@ -151,10 +177,10 @@ spec fn has_wish(person: Identity, members: [Member]) -> Bool {
   }
 }
 
-spec fn are_rows_apart(members: [Member], held_wishes: Map<Identity, Int>) -> Bool {
+spec fn are_rows_apart(members: [Member]) -> Bool {
   every a in members {
-    (every b in members {
+    every b in members {
       if a.row == b.row { a == b }
-    }) and every _, row in held_wishes { row != a.row }
+    }
   }
 }

@@ -28,7 +28,13 @@ pub table Dues | cell: Str | is_owed: Bool {
   leftover     | `{dues}`  | true
 }
 
-pub type Fault = no_street | unclear_wish | unclear_greeting | extra_cell | long_street
+pub type Fault =
+  | no_street
+  | no_postcode
+  | unclear_wish
+  | unclear_greeting
+  | extra_cell
+  | long_street
 
 pub data Person {
   first: First,
@@ -120,8 +126,9 @@ pub fn list_text(people: [Person]) -> Text {
       ""
     }
 
+    zip = if person.fault == :no_postcode { "" } else { "12180" }
     if person.is_after_empty_row { text.add(",,\n") }
-    text.add("R{listed.row},{person.first.text},Lee,{person.street()},{unit},Troy,12180,")
+    text.add("R{listed.row},{person.first.text},Lee,{person.street()},{unit},Troy,{zip},")
     text.add("{wish},{style},{person.dues.cell}")
     text.add(if person.fault == :extra_cell { ",extra\n" } else { "\n" })
   }
@@ -149,6 +156,7 @@ fn Person.door(self) -> Int {
 fn Person.why_faulty(self) -> Text? {
   match try @fault {
     :no_street => "the address has no street"
+    :no_postcode => "the address has no postcode"
     :unclear_wish => `separate is "pls", but has to be yes, no or empty`
     :unclear_greeting => `greeting_style is "hi", but has to be formal, informal or empty`
     :extra_cell => "the row has 12 cells, but there are 11 columns"
@@ -158,17 +166,23 @@ fn Person.why_faulty(self) -> Text? {
 
 fn why_screened_out(listed: Listed, everyone: [Listed]) -> Text? {
   if listed.person.why_faulty() is some(reason) { return reason }
-  same = everyone.filter(other => {
-    other.person.first.person == listed.person.first.person
-      and other.person.door() == listed.person.door()
-      and other.person.fault is not some(:no_street | :extra_cell)
+  namesakes = everyone.filter(other => other.person.first.person == listed.person.first.person)
+  here = namesakes.filter(other => {
+    other.person.door() == listed.person.door() and other.person.fault != :no_street
   })
 
-  sound = same.filter(other => other.person.why_faulty() is none)
-  wishes = sound.filter(other => other.person.is_separate)
-    + same.filter(other => other.person.is_separate or other.person.fault == :unclear_wish)
-  kept = (wishes + sound)[0].row
-  if kept == listed.row { none } else { "row {kept} has the same name and address" }
+  sound = here.filter(other => other.person.why_faulty() is none)
+  kept = (sound.filter(other => other.person.is_separate) + sound)[0].row
+  if kept != listed.row { return "row {kept} has the same name and address" }
+  if listed.person.is_separate { return none }
+
+  anywhere = namesakes.filter(other => other.person.fault == :no_street)
+  wish = try (here + anywhere).first_where(other => {
+    other.person.fault != :extra_cell
+      and (other.person.is_separate or other.person.fault == :unclear_wish)
+  })
+
+  "row {wish.row} may be the same person, and doesn't agree to share a letter"
 }
 
 pub fn merge(people: [Person], blocks: [Block]) -> Mailing {

@@ -56,13 +56,6 @@ pub spec fn Roster.times_listed(self, row: Int) -> Int {
   @records.count(record => record.row == row)
 }
 
-// Records are told apart by their rows, which come from the CSV reader.
-pub spec fn Roster.has_rising_rows(self) -> Bool {
-  every j in 0..@records.size {
-    every i in 0..j { @records[i].row < @records[j].row }
-  }
-}
-
 // A mistake in one of the input files, which stops the whole run.
 pub data Mistake { line: Int, message: Text }
 
