@@ -61,3 +61,8 @@ test "a label has room for just six lines of 38 characters" {
     == [7, 38, 38, 38, 38, 10]
   expect letter_for("Hi", [",Ann,Lee,X{street},,Troy,12180,,,"]) fails Reason.label_too_long
 }
+
+test "a no-break space at the end of a letter doesn't get a page of its own" {
+  letter = letter_for("{"Hello/".repeat(8)}\u{a0}/\u{a0}", [ann])
+  expect letter.pages.size == 1 and letter.sheets == 1
+}
