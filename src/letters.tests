@@ -66,3 +66,19 @@ test "a no-break space at the end of a letter doesn't get a page of its own" {
   letter = letter_for("{"Hello/".repeat(8)}\u{a0}/\u{a0}", [ann])
   expect letter.pages.size == 1 and letter.sheets == 1
 }
+
+table Row    | typed: Str          | plain: Str {
+  words      | "Hello"             | "Hello"
+  empty      | ""                  | ""
+  no_break   | "\u{a0}"            | ""
+  zero_width | " \u{200b} "        | ""
+  soft       | "\u{ad}"            | ""
+  wide       | "\u{3000}\t"        | ""
+  new_page   | `{new page}`        | `{new page}`
+  left_out   | `{if dues}/x/{end}` | `{if dues}/x/{end}`
+}
+
+test "a line that looks empty is laid out as an empty one is" (rows: List<Row>) {
+  expect letter_for("Hi/{rows.map(row => row.typed).join("/")}/", [ann]).pages
+    == letter_for("Hi/{rows.map(row => row.plain).join("/")}/", [ann]).pages
+}
