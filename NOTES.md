@@ -53,7 +53,7 @@
   has a `separate` cell that isn't understood, unless it gives another address. Leaving out the street,
   city, state, postcode or country doesn't make it another. A record with the wrong number of cells is ignored.
 - A whole household is held if a blank can't be filled for one of its members, if no paragraph applies to
-  it, or if its name and address won't fit on a label. A line of invisible characters isn't a paragraph.
+  it, or if its name and address won't fit on a label. A line of invisible characters is an empty line.
 - A greeting is informal only if everyone in the household prefers that. Otherwise it uses title and last
   name, or the full name of someone with no title. If two people would be called the same, it uses the
   next more formal style.

@@ -72,7 +72,9 @@ fn Reader.read_parts(edit self) -> (List<Part>, Stop) {
     }
 
     instruction = instruction_on(text) else {
-      parts.push(:line(read_pieces(text, @columns, @line)))
+      // Pasted text often has a no-break space on each of its empty lines.
+      visible: Str = if prose.clean(text) == "" { "" } else { text }
+      parts.push(:line(read_pieces(visible, @columns, @line)))
       continue
     }
 
