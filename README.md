@@ -54,7 +54,8 @@ into that column if you have one. If it's only for the letter, give it another n
 `Bldg 2` or `Floor 2`, since a bare `2` there is read as apartment 2.
 
 **Other headings aren't noticed.** If the apartments are under `Door` or `AptNo`, and `unit` is empty,
-neighbors will share a letter. The same goes for a wish for separate mail under `Own copy`.
+neighbors will share a letter. The same goes for house numbers under `Street number`, and for a wish for
+separate mail under `Own copy`.
 
 **Two people who both give no apartment share a letter,** even where others in their building give one.
 Fill in the missing apartments before you print, or mark those people for separate mail.
@@ -80,7 +81,7 @@ wrapped. Braces are only for these:
 | `{enclose Ballot, 1 sheet}` | Adds an enclosure. End it with `, flat` if it needs the large envelope |
 | `{new page}` | Starts a page |
 
-In a condition, a cell that's just a hyphen, alone or with one of $, £ or € on either side, counts as zero,
+In a condition, a cell that's just a hyphen or a dash, alone or with one of $, £ or € on either side, counts as zero,
 since spreadsheets save zero as `$ -`. Marks such as `x` and `*`, and amounts such as `-5`, count as set.
 A blank still prints the cell.
 
@@ -92,15 +93,15 @@ input files and writing the output files are only tested.
 | Proved | Only tested |
 |-|-|
 | Every record that was read is in exactly one letter of one batch, or on the held list once with a reason. | That each row of the file becomes one record, with its own number |
-| A held record's reason is true of it. It has that fault, or repeats the row that's named, or its household's letter has that blank that can't be filled, or no words, or a label that won't fit. A record with a fault is never mailed. | Which reason is given if several are true, its wording, and which names count as one person's, so that duplicates are found and the first is kept |
+| A held record's reason is true of it. It has that fault, or repeats the row that's named, or that row may be theirs and doesn't agree to share, or its household's letter has that blank that can't be filled, or no words, or a label that won't fit. A record with a fault is never mailed. | Which reason is given if several are true, its wording, and which names count as one person's, so that duplicates are found and the first is kept |
 | Each person's name, address, wishes and values come from their own record, under the right headings. | Recognizing the headings, and noticing unknown ones |
-| Everyone in a letter has the same tidied address and apartment. All who are mailed at one such address share a letter, unless they asked not to. | Tidying itself, and which apartments and postcodes count as the same. Tests draw apartments that differ in a letter or a word, over all three columns |
-| Only someone whose `separate` cell is empty or a plain no shares a letter. If they're listed twice, that goes for the other record too, unless it has the wrong number of cells. | Matching the two records' names, and that the rows' numbers rise |
+| Everyone in a letter has a tidied address and apartment that count as the same. All who are mailed at one such address share a letter, unless they asked not to. | Tidying itself, and which addresses count as the same. Tests draw spellings, and apartments that differ in a letter or a word, over all three columns |
+| Only someone whose `separate` cell is empty or a plain no shares a letter. That also goes for any other record with their name, unless it gives another address or has the wrong number of cells. | Which names and addresses count as the same |
 | Apart from spacing, a letter's pages have just the lines that its `{if}` and `{each}` choose, in order, and then the note of its enclosures. Each blank has the values of those whom its line addresses, or the first member's for an address column, and none is empty or has a brace. `{is\|are}` is singular for just one person. | Finding the blanks, whether a cell counts as set or equal, and the words of `{greeting}`, `{names}`, `{count}`, `{address}` and the note |
 | The informal style is only chosen if everyone in the letter asked for it. | How people are named in each style |
-| Wrapping and paging together lose, add and reorder nothing but spacing, and no page has too many lines. | That rows fit the width, and words aren't joined or needlessly split. Where pages break, `{new page}` and footers |
+| Wrapping and paging together lose, add and reorder nothing but spacing, and no page has too many lines. | That rows fit the width, and words aren't joined or needlessly split. Where pages break, so how many there are, `{new page}` and footers |
 | A letter has just the enclosures that were chosen for it, and its sheets are those of its pages and enclosures. It's in the batch of the smallest envelope that holds them. | The blank sides in two-sided printing |
-| Apart from spacing, a letter's label has its own household's names, and then its first member's whole tidied address, in at most six lines. A batch's labels are listed in its letters' order, one for each, with the same codes. | The words for the names, and placing the labels on their sheets |
+| Apart from spacing, a letter's label has its own household's names, or the first and "and household", and then its first member's whole tidied address, in at most six lines. A batch's labels are listed in its letters' order, one for each, with the same codes. | The words for the names, that all are given if they fit, and placing the labels on their sheets |
 
 The tests run the command on drawn lists, letters and paper, with duplicates, faulty records and two-sided
 printing, and compare every word of its letters, labels and lists with [a simple model](src/model.tests).
