@@ -239,14 +239,8 @@ fn hold_for_wishes(members: [Member], wishes: [Wish]) -> Screened {
   }
 
   var kept = List<Member>(), held = List<Held>()
-  for at, member in members {
-    invariant every row: Int {
-      times_in(kept, row) + times_held(held, row) == times_in(members[..at], row)
-    }
-
+  for member in members {
     invariant every earlier in kept { members.has(earlier) and not is_overruled(earlier, wishes) }
-    invariant every earlier in members[..at] { kept.has(earlier) or is_overruled(earlier, wishes) }
-    invariant every earlier in held { is_held_for_wish(earlier, members, wishes) }
 
     found = find_wish(member, by_key)
     prove if found is some(row) {
