@@ -47,6 +47,7 @@ These can hold someone back, or send a second letter:
   A letter that touches a digit, an apostrophe or a hyphen (`4B`, `O'Neil`, `I-5`) isn't a single one.
 - A street's own name isn't shortened: North Street is NORTH ST, and isn't N ST, even in `North St Rear`.
   But a number or a letter after another type is taken for the name, so `North Avenue B` is N AVENUE B.
+  A direction after a word that follows the type, as in `1 Elm St Rear East`, isn't shortened either.
 - Addresses are compared more loosely than they're printed. `County Road 12` is `County Rd 12`, `Box #7` is
   `Box 7`, and a word such as `Rear` may end the street line or be in a later column. Outside the
   apartment, spaces between single letters don't count, so `P. O. Box` is `PO Box`, and `N. E St` is `NE St`.
