@@ -3,31 +3,22 @@
 ## Open questions
 These can put strangers, or someone who asked for separate mail, in one letter:
 - House numbers in a column of their own, such as `Street number`, aren't noticed, so all of Elm St gets one
-  letter with no number. Nor are `Lot`, `Space` and `Ste`. Should those headings stop the run too?
+  letter with no number. Should those records be held?
 - A placeholder such as `-`, `unknown` or a ditto mark counts as an address, so those who have the same ones
   share a letter. Should they be held? As a unit, `-` or `N/A` is printed, and splits a household.
-- `100 County Road #4` with a unit of `4` is read as one apartment given twice, as `1 Mill Road #4` is. So is
-  `12 Broadway Tower #4`. Each shares a letter with a record that has no unit. Should they be held instead?
 - A row with the wrong number of cells is held, and its wish for separate mail isn't read. If that person is
   listed again, they can share a letter. Should a row that only has their name hold the other one?
 
 These can give a wrong letter without a warning:
 - A condition that fits nobody isn't reported, as with `{if level = patorn}`, `{if level == patron}` or a value
   in quotes. `{enclose Ballot|Ballots, 1 sheet}` is printed as wording, and encloses nothing. Should they stop the run?
-- `N/A`, `#N/A`, `None` and `0.00 USD` count as set, and fill a blank: "You owe #N/A". Should they be held?
+- `N/A`, `#N/A` and `None` count as set, and fill a blank: "You owe #N/A". Should they be held?
 - A ZIP code whose leading zero a spreadsheet dropped is printed as `2134`, and isn't `02134`. Should it be
   held, or padded?
 
-These can hold someone back, or send a second letter:
-- Mr. John Lee and Mrs. John Lee are taken for one person, so she's held. Should different titles part them?
-- If someone is listed twice, and only a faulty or incomplete record asks for separate mail, the other one is
-  held, even if they live alone. Should it get a letter of its own instead?
-- `4B` isn't `4-B`, `Suite 200` with a unit of `200` isn't `Suite 200`, and `2nd Floor` in the street line isn't
-  `2nd Floor` in the unit column. North isn't N in a city or in `street_2`. Should any of these be the same?
-
 ## Rules that must always hold
 1. Everyone on the list is in exactly one letter, or on the held list with a reason.
-2. People whom the list puts in different apartments never share a letter.
+2. People whom the list puts at different addresses, or in different apartments, never share a letter.
 3. Someone who asked for separate mail never shares a letter.
 4. Everyone else at one address gets one letter between them, and its wording agrees with how many
    they are.

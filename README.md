@@ -85,6 +85,17 @@ In a condition, a cell that's just a hyphen or a dash, alone or with one of $, Â
 since spreadsheets save zero as `$ -`. Marks such as `x` and `*`, and amounts such as `-5`, count as set.
 A blank still prints the cell.
 
+## Limits
+- Columns headed `Lot`, `Space` or `Ste` aren't noticed, so neighbors who only differ there share a letter.
+- `County Road #4` with a unit of `4` is one apartment given twice, so it shares a letter with the same line and
+  no unit. `N. E St` is `NE St`.
+- `0.00 USD` counts as set.
+- Mrs. John Lee is held as Mr. John Lee's duplicate.
+- If someone is listed twice, and only a faulty record asks for separate mail, the sound record is held too,
+  even if they live alone.
+- These spellings stay apart, so each gets a letter: `4B` and `4-B`; `Suite 200` with and without a unit of `200`;
+  `2nd Floor` in the street line and in the unit column; and North and N in a city or in `street_2`.
+
 ## What's proved, and what's tested
 The proofs begin with the list's cells and the letter's paragraphs once they've been read, and end with
 each letter's pages and label. They're about runs that finish, and don't rule out a crash. Reading the
