@@ -360,3 +360,25 @@ test "they agree for a long letter to a list with every kind of record" with sce
   setup = Setup { width: 30, lines: 10, is_two_sided: each(false, true), small: 2, medium: 3 }
   with_tool(() => check_printed(people, blocks, setup))
 }
+
+// Returns each held record's row and reason.
+fn held_reasons() -> List<Text> {
+  held = read_file("out/held.csv") else panic("the mailing wasn't written")
+  csv.rows(held, ',')[1..].map(row => "{row[0]}: {row[2]}")
+}
+
+test "a street whose house numbers are in another column doesn't get one letter" with scenarios {
+  with_tool(() => {
+    expect merge_list([
+      "First,Last,Street number,Street,Street 2,Unit,City,ZIP,Separate",
+      "Ann,Lee,1,Elm St,,,Salem,97301,",
+      "Bob,Ray,2,Elm St,,,Salem,97301,",
+      "Cy,Orr,,General Delivery,,,Salem,97301,yes",
+      "Di,Fox,,Oak Court,1 Ash St,,Salem,97301,",
+      "Ed,Fox,,Oak Court,1 Ash St,,Salem,97301,",
+      "Flo,Kim,3,Elm St,,4,Salem,97301,",
+    ]).stdout
+      == "small (No. 10, folded in three): 2 letters to 3 people, 2 sheets\nheld back: 3 records\n"
+    expect held_reasons() == [2, 3, 7].map(row => "{row}: the address has no house number")
+  })
+}
