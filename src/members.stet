@@ -46,6 +46,12 @@ pub fn screen(list: Roster, table: Abbreviations) -> Screened {
   claim every member in result.members { is_listed(member, list, table) }
   claim every held in result.held { is_screened_out(held, list, table, result.members) }
 
+  // A street's name alone never puts people in one letter.
+  claim every member in result.members {
+    member.wants_separate
+      or any record in list.records { record.row == member.row and has_house_number(list, record) }
+  }
+
   // A wish for separate mail counts in any record that may be a person's, even one that's held.
   claim every member in result.members {
     every record in list.records {

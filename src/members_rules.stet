@@ -23,6 +23,10 @@ pub spec fn typed_address(list: Roster, record: Record) -> address.Typed {
   }
 }
 
+spec fn has_house_number(list: Roster, record: Record) -> Bool {
+  prose.has_digit(list.cell(record, :street)) or prose.has_digit(list.cell(record, :street_2))
+}
+
 // Only a plain no, or an empty cell, lets someone share a letter.
 pub spec fn agrees_to_share(list: Roster, record: Record) -> Bool {
   list.cell(record, :separate).lower_ascii() is "" | "no" | "n" | "false" | "0"
