@@ -2,8 +2,6 @@
 
 ## Open questions
 These can put strangers, or someone who asked for separate mail, in one letter:
-- House numbers in a column of their own, such as `Street number`, aren't noticed, so all of Elm St gets one
-  letter with no number. Should those records be held?
 - A placeholder such as `-`, `unknown` or a ditto mark counts as an address, so those who have the same ones
   share a letter. Should they be held? As a unit, `-` or `N/A` is printed, and splits a household.
 - A row with the wrong number of cells is held, and its wish for separate mail isn't read. If that person is

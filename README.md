@@ -54,8 +54,11 @@ into that column if you have one. If it's only for the letter, give it another n
 `Bldg 2` or `Floor 2`, since a bare `2` there is read as apartment 2.
 
 **Other headings aren't noticed.** If the apartments are under `Door` or `AptNo`, and `unit` is empty,
-neighbors will share a letter. The same goes for house numbers under `Street number`, and for a wish for
-separate mail under `Own copy`.
+neighbors will share a letter. The same goes for a wish for separate mail under `Own copy`.
+
+**A record with no digit in `street` or `street_2` is held,** as having no house number, unless it asks for
+separate mail. That's how to mail `General Delivery`. Any digit will do, so `5th Ave` and `Elm St Apt 4` slip
+through. If house numbers have a column of their own, such as `Street number`, merge it into `street`.
 
 **Two people who both give no apartment share a letter,** even where others in their building give one.
 Fill in the missing apartments before you print, or mark those people for separate mail.

@@ -4,6 +4,7 @@ pub type Reason =
   | wrong_cell_count(found: Int, expected: Int)
   | no_name
   | missing(column: Text)
+  | no_house_number
   | not_understood(column: Text, value: Text, expected: Text)
   | duplicate(of_row: Int)
   | may_want_separate(in_row: Int)
@@ -23,6 +24,7 @@ pub fn Reason.explanation(self) -> Text {
       "the row has {found.with_noun("cell", "cells")}, but there are {expected} columns"
     :no_name => "a greeting needs a first name, or a title and a last name"
     :missing(column) => "the address has no {column}"
+    :no_house_number => "the address has no house number"
     :not_understood(column, value, expected) => "{column} is \"{value}\", but has to be {expected}"
     :duplicate(row) => "row {row} has the same name and address"
     :may_want_separate(row) =>

@@ -56,7 +56,7 @@ test "a label names everyone if it can, and always has the whole address" {
 }
 
 test "a label has room for just six lines of 38 characters" {
-  street = "{"X".repeat(38)} ".repeat(4)
+  street = "{"9".repeat(38)} ".repeat(4)
   expect letter_for("Hi", [",Ann,Lee,{street},,Troy,12180,,,"]).label.map(line => line.size)
     == [7, 38, 38, 38, 38, 10]
   expect letter_for("Hi", [",Ann,Lee,X{street},,Troy,12180,,,"]) fails Reason.label_too_long

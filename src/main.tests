@@ -341,7 +341,14 @@ test "they agree for a long letter to a list with every kind of record" with sce
     dues: if at % 23 == 22 { :unknown } else { model.Dues.all[at % 4] },
     is_separate: at % 19 == 2,
     is_informal: at % 3 > 0,
-    fault: model.Fault.all.get(at % 17 - 11),
+    // A faulty record can hold all who have its name, so one name has nearly all of the faults.
+    fault: if at % 5 == 1 {
+      model.Fault.all[at / 5 % model.Fault.all.size]
+    } else if at % 17 == 16 {
+      :long_street
+    } else {
+      none
+    },
     is_after_empty_row: at % 10 == 3,
   })
 

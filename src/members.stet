@@ -133,12 +133,18 @@ fn read_member(list: Roster, record: Record, table: Abbreviations) -> Member {
   if home.street == "" { fail Reason.missing("street") }
   if home.city == "" { fail Reason.missing("city") }
   if home.postcode == "" { fail Reason.missing("postcode") }
+
+  // A letter to one person, as at General Delivery, can't bring a whole street together.
+  wants_separate = read_wants_separate(list.get(record, :separate))
+  is_numbered =
+    prose.has_digit(list.get(record, :street)) or prose.has_digit(list.get(record, :street_2))
+  if not is_numbered and not wants_separate { fail Reason.no_house_number }
   Member {
     row: record.row,
     name,
     door: home.door(table),
     address: home,
-    wants_separate: read_wants_separate(list.get(record, :separate)),
+    wants_separate,
     is_informal: read_is_informal(list.get(record, :greeting_style)),
     cells: record.cells,
   }

@@ -74,6 +74,7 @@ spec fn has_fault(list: Roster, record: Record, table: Abbreviations, reason: Re
     :missing("street") => home.street == ""
     :missing("city") => home.city == ""
     :missing("postcode") => home.postcode == ""
+    :no_house_number => not has_house_number(list, record) and agrees_to_share(list, record)
     :not_understood("separate", value, _) => value == list.cell(record, :separate)
       and not agrees_to_share(list, record)
       and value.lower_ascii() is not "yes" | "y" | "true" | "1" | "x"

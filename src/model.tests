@@ -35,6 +35,7 @@ pub type Fault =
   | unclear_greeting
   | extra_cell
   | long_street
+  | no_number
 
 pub data Person {
   first: First,
@@ -95,10 +96,14 @@ data HeldBack { reason: Text }
 fn Person.street(self) -> Text {
   match @fault {
     some(:no_street) => ""
-    some(:long_street) => "Long ".repeat(40) + "Way"
+    some(:long_street) => "1 " + "Long ".repeat(40) + "Way"
+    some(:no_number) => "Elm St"
     else => @home.street
   }
 }
+
+// Whether a fault puts a street of its own in place of the person's home.
+fn Person.is_elsewhere(self) -> Bool { @fault is some(:long_street | :no_number) }
 
 fn numbered(people: [Person]) -> List<Listed> {
   List.filled_by(people.size, at => Listed {
@@ -111,11 +116,7 @@ pub fn list_text(people: [Person]) -> Text {
   var text = "id,first,last,street,street_2,unit,city,zip,separate,greeting,dues\n"
   for listed in numbered(people) {
     person = listed.person
-    unit = if person.fault == :long_street {
-      ","
-    } else {
-      "{person.home.street_2},{person.home.unit}"
-    }
+    unit = if person.is_elsewhere() { "," } else { "{person.home.street_2},{person.home.unit}" }
 
     wish = if person.fault == :unclear_wish { "pls" } else if person.is_separate { "Y" } else { "" }
     style = if person.fault == :unclear_greeting {
@@ -150,7 +151,11 @@ pub fn letter_text(blocks: [Block]) -> Text {
 }
 
 fn Person.door(self) -> Int {
-  if @fault == :long_street { 0 } else { @home.door }
+  match @fault {
+    some(:long_street) => 0
+    some(:no_number) => -1
+    else => @home.door
+  }
 }
 
 fn Person.why_faulty(self) -> Text? {
@@ -160,7 +165,8 @@ fn Person.why_faulty(self) -> Text? {
     :unclear_wish => `separate is "pls", but has to be yes, no or empty`
     :unclear_greeting => `greeting_style is "hi", but has to be formal, informal or empty`
     :extra_cell => "the row has 12 cells, but there are 11 columns"
-    :long_street => none
+    :no_number if not @is_separate => "the address has no house number"
+    :long_street | :no_number => none
   }
 }
 
@@ -215,11 +221,7 @@ fn live_together(a: Person, b: Person) -> Bool {
 
 fn letter_to(household: [Listed], blocks: [Block]) -> Letter {
   first = household[0].person
-  street = if first.fault == :long_street {
-    first.street().upper_ascii()
-  } else {
-    "{first.home.label}"
-  }
+  street = if first.is_elsewhere() { first.street().upper_ascii() } else { "{first.home.label}" }
 
   var letter = Letter {
     rows: household.map(listed => listed.row),

@@ -42,7 +42,7 @@ test "labels run across and then down, 14 to a sheet" {
 }
 
 test "all six lines of a label are printed, and wide letters don't shift the one beside it" {
-  street = "{"X".repeat(38)} ".repeat(4)
+  street = "{"9".repeat(38)} ".repeat(4)
   rows: List<Text> = [",山田,Lé,{street},,Troy,12180,,,", ",Al,Ray,{street},,Ayr,12180,,,"]
   lines = printed("Hi", rows)["small-labels.txt"].lines()
   expect lines[1] == "山田 Lé{" ".repeat(35)}Al Ray"
