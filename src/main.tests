@@ -389,3 +389,22 @@ test "a street whose house numbers are in another column doesn't get one letter"
     expect held_reasons() == [2, 3, 7].map(row => "{row}: the address has no house number")
   })
 }
+
+test "a stray comma doesn't lose a wish for separate mail" with scenarios {
+  with_tool(() => {
+    expect merge_list([
+      "First,Last,Street,Unit,City,ZIP,Separate",
+      "Ann,Lee,1 Elm St, Apt 4,,Salem,97301,yes",
+      "Ann,Lee,1 Elm St,4,Salem,97301,",
+      "Bob,Lee,1 Elm St,4,Salem,97301,",
+      "Cy,Lee,1 Elm St",
+      "Cy,Lee,1 Elm St,4,Salem,97301,yes",
+    ]).stdout
+      == "small (No. 10, folded in three): 2 letters to 2 people, 2 sheets\nheld back: 3 records\n"
+    expect held_reasons() == [
+      "2: the row has 8 cells, but there are 7 columns",
+      "3: row 2 may be the same person, and doesn't agree to share a letter",
+      "5: the row has 3 cells, but there are 7 columns",
+    ]
+  })
+}
