@@ -29,6 +29,9 @@ pub data Address {
 // further than a label should be. `line` is the street and then the apartment.
 pub data Door { line: Text, city: Text, state: Text, postcode: Text, country: Text }
 
+// The door of a record that gives no address.
+pub const no_door = Door { line: "", city: "", state: "", postcode: "", country: "" }
+
 pub fn tidy(typed: Typed, table: Abbreviations) -> Address {
   words = postal_words(typed.street)
   unit_start = find_unit(words, table)

@@ -194,38 +194,46 @@ fn identity(name: Name, door: Door) -> Identity {
 // A record that doesn't agree to share a letter, whether or not it's fit to be mailed.
 data Wish { row: Int, person: Identity, has_street: Bool }
 
+fn Wish.anywhere(row: Int, name: Name) -> Wish {
+  Wish { row, person: identity(name, address.no_door), has_street: false }
+}
+
+fn Name.untitled(self) -> Name { Name { ..self, title: "" } }
+
+fn Name.title_as_name(self) -> Name { Name { ..self, title: "", first: "{@title} {@first}" } }
+
 fn read_wishes(list: Roster, table: Abbreviations) -> List<Wish> {
   claim every record in list.records {
-    if asks_for_separate(list, record) { result.has(wish_in(list, record, table)) }
+    if asks_for_separate(list, record) {
+      every wish in wishes_in(list, record, table) { result.has(wish) }
+    }
   }
 
   claim every wish in result {
     any record in list.records {
-      asks_for_separate(list, record) and wish == wish_in(list, record, table)
+      asks_for_separate(list, record) and wishes_in(list, record, table).has(wish)
     }
   }
 
   var wishes = List<Wish>()
-  for record in list.records {
-    if read_wish(list, record, table) is some(wish) { wishes.push(wish) }
-  }
-
+  for record in list.records { wishes.append(read_wish(list, record, table)) }
   wishes
 }
 
-fn read_wish(list: Roster, record: Record, table: Abbreviations) -> Wish? {
+// Returns a wish for each way to read the record's name, or none if it agrees to share.
+fn read_wish(list: Roster, record: Record, table: Abbreviations) -> List<Wish> {
   claim if asks_for_separate(list, record) {
-    result == wish_in(list, record, table)
+    result == wishes_in(list, record, table)
   } else {
-    result is none
+    result.is_empty()
   }
 
-  if record.cells.size != list.columns.size { return none }
+  if record.cells.size != list.columns.size { return [] }
   may_want_separate = read_wants_separate(list.get(record, :separate)) catch _ { true }
-  if not may_want_separate { return none }
+  if not may_want_separate { return [] }
   home = read_address(list, record, table)
   person = identity(read_name(list, record), home.door(table))
-  Wish { row: record.row, person, has_street: home.street != "" }
+  [Wish { row: record.row, person, has_street: home.street != "" }]
 }
 
 // Wishes are looked up by street as well as name, since a list may have many a Current Resident.

@@ -135,3 +135,25 @@ test "a wish counts whatever its record leaves out, but not if it's for another 
       == ways.has(2)
   }
 }
+
+test "wherever a comma is added or lost, the row holds whomever the held list names" {
+  sound = "Ann,Lee,,,1 Elm St,,Troy,12180,no"
+  title = each("", "Ms.")
+  typed = "{title},Ann,Lee,,,2 Oak St,,Ayr,12181,no"
+  var rows = ["Ann Lee", "Ann,Lee"].map(row => "{row}")
+  for at in 0..typed.size {
+    if typed[at] != ',' { continue }
+    for commas in [" ", ",,"] { rows.push("{typed[..at]}{commas}{typed[at + 1..]}") }
+  }
+
+  for row in rows {
+    list = roster.read(
+      "title,first,last,suffix,nickname,street,unit,city,zip,separate\n{row}\nDr.,{sound}"
+    )
+    screened = screen(list, Abbreviations.built_in())
+
+    // A title is only known for one if it's alone in its column.
+    name = screened.held[0].name.trim_prefix(if row.starts_with("Ms.,") { "Ms. " } else { "" })
+    expect screened.members.is_empty() == (name == "Ann Lee")
+  }
+}

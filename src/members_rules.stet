@@ -32,9 +32,9 @@ pub spec fn agrees_to_share(list: Roster, record: Record) -> Bool {
   list.cell(record, :separate).lower_ascii() is "" | "no" | "n" | "false" | "0"
 }
 
-// Nothing can be read from a record with the wrong number of cells.
+// A record with the wrong number of cells may have its wish in any of them.
 spec fn asks_for_separate(list: Roster, record: Record) -> Bool {
-  record.cells.size == list.columns.size and not agrees_to_share(list, record)
+  record.cells.size != list.columns.size or not agrees_to_share(list, record)
 }
 
 // Whether all that's known of a member comes from this record.
@@ -88,16 +88,23 @@ spec fn person_in(list: Roster, record: Record, table: Abbreviations) -> Identit
   identity(typed_name(list, record), address.tidy(typed_address(list, record), table).door(table))
 }
 
-spec fn wish_in(list: Roster, record: Record, table: Abbreviations) -> Wish {
-  Wish {
-    row: record.row,
-    person: person_in(list, record, table),
-    has_street: address.tidy(typed_address(list, record), table).street != "",
+// Whom a record may be speaking for. With the wrong number of cells, it has no address, and its
+// name is the one on the held list, where what's under `title` may or may not be a title.
+spec fn wishes_in(list: Roster, record: Record, table: Abbreviations) -> [Wish] {
+  name = typed_name(list, record)
+  if record.cells.size != list.columns.size {
+    return [
+      Wish.anywhere(record.row, name.untitled()),
+      Wish.anywhere(record.row, name.title_as_name()),
+    ]
   }
+
+  has_street = address.tidy(typed_address(list, record), table).street != ""
+  [Wish { row: record.row, person: person_in(list, record, table), has_street }]
 }
 
 spec fn may_be_about(list: Roster, record: Record, table: Abbreviations, person: Identity) -> Bool {
-  wish_in(list, record, table).may_be_of(person)
+  any wish in wishes_in(list, record, table) { wish.may_be_of(person) }
 }
 
 // Whether a wish has this person's name, and nothing that puts it at another address. A street,

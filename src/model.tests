@@ -158,6 +158,8 @@ fn Person.door(self) -> Int {
   }
 }
 
+fn Person.may_live_anywhere(self) -> Bool { @fault is some(:no_street | :extra_cell) }
+
 fn Person.why_faulty(self) -> Text? {
   match try @fault {
     :no_street => "the address has no street"
@@ -174,7 +176,7 @@ fn why_screened_out(listed: Listed, everyone: [Listed]) -> Text? {
   if listed.person.why_faulty() is some(reason) { return reason }
   namesakes = everyone.filter(other => other.person.first.person == listed.person.first.person)
   here = namesakes.filter(other => {
-    other.person.door() == listed.person.door() and other.person.fault != :no_street
+    other.person.door() == listed.person.door() and not other.person.may_live_anywhere()
   })
 
   sound = here.filter(other => other.person.why_faulty() is none)
@@ -182,10 +184,9 @@ fn why_screened_out(listed: Listed, everyone: [Listed]) -> Text? {
   if kept != listed.row { return "row {kept} has the same name and address" }
   if listed.person.is_separate { return none }
 
-  anywhere = namesakes.filter(other => other.person.fault == :no_street)
+  anywhere = namesakes.filter(other => other.person.may_live_anywhere())
   wish = try (here + anywhere).first_where(other => {
-    other.person.fault != :extra_cell
-      and (other.person.is_separate or other.person.fault == :unclear_wish)
+    other.person.is_separate or other.person.fault is some(:unclear_wish | :extra_cell)
   })
 
   "row {wish.row} may be the same person, and doesn't agree to share a letter"
