@@ -4,8 +4,6 @@
 These can put strangers, or someone who asked for separate mail, in one letter:
 - A placeholder such as `-`, `unknown` or a ditto mark counts as an address, so those who have the same ones
   share a letter. Should they be held? As a unit, `-` or `N/A` is printed, and splits a household.
-- A row with the wrong number of cells is held, and its wish for separate mail isn't read. If that person is
-  listed again, they can share a letter. Should a row that only has their name hold the other one?
 
 These can give a wrong letter without a warning:
 - A condition that fits nobody isn't reported, as with `{if level = patorn}`, `{if level == patron}` or a value
@@ -62,7 +60,9 @@ These can give a wrong letter without a warning:
   held as duplicates.
 - Someone who agrees to share a letter is held if another record with their name asks for separate mail, or
   has a `separate` cell that isn't understood, unless it gives another address. Leaving out the street,
-  city, state, postcode or country doesn't make it another. A record with the wrong number of cells is ignored.
+  city, state, postcode or country doesn't make it another.
+- A row with the wrong number of cells counts as not agreeing to share, and as giving no address. Its name
+  is the one on the held list, with or without what's under `title`.
 - A whole household is held if a blank can't be filled for one of its members, if no paragraph applies to
   it, or if its name and address won't fit on a label. A line of invisible characters is an empty line.
 - A greeting is informal only if everyone in the household prefers that. Otherwise it uses title and last

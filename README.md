@@ -110,7 +110,7 @@ input files and writing the output files are only tested.
 | A held record's reason is true of it. It has that fault, or repeats the row that's named, or that row may be theirs and doesn't agree to share, or its household's letter has that blank that can't be filled, or no words, or a label that won't fit. A record with a fault is never mailed. | Which reason is given if several are true, its wording, and which names count as one person's, so that duplicates are found and the first is kept |
 | Each person's name, address, wishes and values come from their own record, under the right headings. | Recognizing the headings, and noticing unknown ones |
 | Everyone in a letter has a tidied address and apartment that count as the same. All who are mailed at one such address share a letter, unless they asked not to. | Tidying itself, and which addresses count as the same. Tests draw spellings, and apartments that differ in a letter or a word, over all three columns |
-| Only someone whose `separate` cell is empty or a plain no shares a letter. Any other record with their name has to agree too, unless it gives another address or has the wrong number of cells. | Which names and addresses count as the same |
+| Only someone whose `separate` cell is empty or a plain no shares a letter. Any other record with their name has to agree too, unless it gives another address. A row with the wrong number of cells never agrees, and gives no address. | Which names and addresses count as the same |
 | Apart from spacing, a letter's pages have just the lines that its `{if}` and `{each}` choose, in order, and then the note of its enclosures. Each blank has the values of those whom its line addresses, or the first member's for an address column, and none is empty or has a brace. `{is\|are}` is singular for just one person. | Finding the blanks, whether a cell counts as set or equal, and the words of `{greeting}`, `{names}`, `{count}`, `{address}` and the note |
 | The informal style is only chosen if everyone in the letter asked for it. | How people are named in each style |
 | Wrapping and paging together lose, add and reorder nothing but spacing, and no page has too many lines. | That rows fit the width, and words aren't joined or needlessly split. Where pages break, so how many there are, `{new page}` and footers |

@@ -339,7 +339,7 @@ test "they agree for a long letter to a list with every kind of record" with sce
     first: model.First.all[at % 5],
     home: model.Home.all[at / 5 % 6],
     dues: if at % 23 == 22 { :unknown } else { model.Dues.all[at % 4] },
-    is_separate: at % 19 == 2,
+    is_separate: at % 19 == 3,
     is_informal: at % 3 > 0,
     // A faulty record can hold all who have its name, so one name has nearly all of the faults.
     fault: if at % 5 == 1 {

@@ -228,7 +228,15 @@ fn read_wish(list: Roster, record: Record, table: Abbreviations) -> List<Wish> {
     result.is_empty()
   }
 
-  if record.cells.size != list.columns.size { return [] }
+  // A cell may be in the wrong column, even a first name that's under `title`.
+  if record.cells.size != list.columns.size {
+    name = read_name(list, record)
+    return [
+      Wish.anywhere(record.row, name.untitled()),
+      Wish.anywhere(record.row, name.title_as_name()),
+    ]
+  }
+
   may_want_separate = read_wants_separate(list.get(record, :separate)) catch _ { true }
   if not may_want_separate { return [] }
   home = read_address(list, record, table)
