@@ -408,3 +408,32 @@ test "a stray comma doesn't lose a wish for separate mail" with scenarios {
     ]
   })
 }
+
+test "ditto marks don't join strangers, and a unit of N/A doesn't split a couple" with scenarios {
+  with_tool(() => {
+    expect merge_list([
+      "First,Last,Street,Unit,City,ZIP,Separate",
+      "Ann,Lee,1 Elm St,N/A,Salem,97301,",
+      "Bob,Lee,1 Elm St,-,Salem,97301,",
+      "Cy,Lee,1 Elm St,,Salem,97301,",
+      `Di,Ray,2 Elm St,"""",Salem,97301,`,
+      "Ed,Orr,2 Elm St,Unknown,Salem,97301,",
+      "Flo,Kim,3 Elm St,,--,97301,",
+      "Gil,Poe,4 Elm St,,Salem,same,",
+      `Ivy,Fox,"""",,"""","""",yes`,
+      "Ivy,Fox,5 Elm St,,Salem,97301,",
+      "Jo,Fox,5 Elm St,,Salem,97301,",
+    ]).stdout
+      == "small (No. 10, folded in three): 2 letters to 4 people, 2 sheets\nheld back: 6 records\n"
+    expect packed_labels()
+      == ["Ann, Bob and Cy Lee\n1 ELM ST\nSALEM 97301", "Jo Fox\n5 ELM ST\nSALEM 97301"]
+    expect held_reasons() == [
+      `5: unit has " in place of its value`,
+      "6: unit has Unknown in place of its value",
+      "7: the address has no city",
+      "8: postcode has same in place of its value",
+      `9: street has " in place of its value`,
+      "10: row 9 may be the same person, and doesn't agree to share a letter",
+    ]
+  })
+}
