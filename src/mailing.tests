@@ -97,3 +97,52 @@ test "no decision depends on which of two lookalike characters is in a cell or a
     expect outcome(letter, pasted) == expected
   }
 }
+
+const address_columns = ["street", "street_2", "unit", "city", "state", "postcode", "country"]
+const whole_address = "1 Elm St,Bldg 2,4,Troy,NY,12180,USA"
+const spreadsheet_errors = "#N/A|#REF!|#VALUE!|#NAME?|#NUM!|#NULL!|#DIV/0!|#n/a|#Div/0!"
+
+fn with_cell(cells: Str, at: Int, cell: Str) -> Text {
+  var changed = cells.split(',').map(other => "{other}")
+  changed[at] = "\"{cell.replace(`"`, `""`)}\""
+  changed.join(",")
+}
+
+// Each row is a name, a wish and all the address columns.
+fn plan_for(letter: Str, rows: [Text]) -> Mailing {
+  list = roster.read("first,last,separate,{address_columns.join(",")}\n{rows.join("\n")}")
+  plan(list, template.read(letter, list.columns), Abbreviations.built_in(), samples.stationery())
+}
+
+test "in each address column, each way to write nothing does just what an empty cell does" {
+  at = each(0..address_columns.size)
+  column = address_columns[at]
+  emptied = with_cell(whole_address, at, "")
+  for letter in [`{address}`, "\{{column}}", "\{all {column}}", "Hi\n\{if {column}}\nSet\n\{end}"] {
+    expected = plan_for(letter, ["Ann,Lee,,{emptied}", "Bob,Lee,,{emptied}"])
+    for cell in "N/A|n/a|none| NONE |-|---|- -|–|—-|−|―".split('|') {
+      typed = with_cell(whole_address, at, cell)
+      expect plan_for(letter, ["Ann,Lee,,{typed}", "Bob,Lee,,{emptied}"]) == expected
+    }
+  }
+}
+
+test "in each address column, each placeholder holds its record, whose wish counts anywhere" {
+  at = each(0..address_columns.size)
+  elsewhere = "Ann,Lee,,2 Oak St,,,Ayr,MI,48001,Canada"
+  for cell in "unknown|UNKNOWN|Same|ditto|?|\"|“|”|„|{spreadsheet_errors}".split('|') {
+    typed = with_cell(whole_address, at, cell)
+    expect plan_for("Hi", ["Ann,Lee,,{typed}", elsewhere]).held
+        .map(held => held.reason.explanation())
+      == ["{address_columns[at]} has {cell} in place of its value"]
+    expect plan_for("Hi", ["Ann,Lee,yes,{typed}", elsewhere]).held.map(held => held.row) == [2, 3]
+  }
+}
+
+test "an address cell that only has such a word or mark in it is kept" {
+  at = each(0..address_columns.size)
+  for cell in ["1 NONE SUCH RD", "SAME 1", "4-", "-4", "4?", `"4"`, "NA"] {
+    sent = plan_for("Hi", ["Ann,Lee,,{with_cell(whole_address, at, cell)}"]).batches[0].letters
+    expect sent[0].label.join(" ").contains(cell)
+  }
+}
