@@ -1,10 +1,6 @@
 # Notes
 
 ## Open questions
-These can put strangers, or someone who asked for separate mail, in one letter:
-- A placeholder such as `-`, `unknown` or a ditto mark counts as an address, so those who have the same ones
-  share a letter. Should they be held? As a unit, `-` or `N/A` is printed, and splits a household.
-
 These can give a wrong letter without a warning:
 - A condition that fits nobody isn't reported, as with `{if level = patorn}`, `{if level == patron}` or a value
   in quotes. `{enclose Ballot|Ballots, 1 sheet}` is printed as wording, and encloses nothing. Should they stop the run?
@@ -50,7 +46,8 @@ These can give a wrong letter without a warning:
   digits, and is printed whole. With the hyphen, other characters will do too, as in `97301-XXXX`. Any
   other difference, even a state or a country that only one record gives, makes another address.
 - A household's letter and label use its first member's spelling of the address, as do `{street}`, `{city}`
-  and the other address columns. Those are printed as they were typed.
+  and the other address columns. Those are printed as they were typed. But a cell that counts as empty,
+  such as a unit of `N/A`, is empty in blanks and conditions too.
 - A record is held if it has no street, city or postcode, has neither a first name nor a title and a last
   name, has the wrong number of cells, has a brace in its name or address, or has a preference that isn't
   understood. The others at its address still get their letter. Empty rows are skipped.

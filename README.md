@@ -60,6 +60,13 @@ neighbors will share a letter. The same goes for a wish for separate mail under 
 separate mail. That's how to mail `General Delivery`. Any digit will do, so `5th Ave` and `Elm St Apt 4` slip
 through. If house numbers have a column of their own, such as `Street number`, merge it into `street`.
 
+**In every address column,** these aren't taken for part of an address. Each means the whole cell, in any case.
+- `N/A`, `none`, or only hyphens or dashes, counts as empty.
+- `unknown`, `same`, `ditto`, `?`, a double quote (straight or curly) or a spreadsheet error holds the record. Its
+  wish for separate mail counts as if it gave no address, so it holds anyone of that name who would share a letter.
+
+The spreadsheet errors are `#N/A`, `#REF!`, `#VALUE!`, `#NAME?`, `#NUM!`, `#NULL!` and `#DIV/0!`.
+
 **Two people who both give no apartment share a letter,** even where others in their building give one.
 Fill in the missing apartments before you print, or mark those people for separate mail.
 

@@ -1,7 +1,9 @@
 // The records that get no letter, and why.
+import ./roster { Field }
 
 pub type Reason =
   | wrong_cell_count(found: Int, expected: Int)
+  | placeholder(Field, value: Text)
   | no_name
   | missing(column: Text)
   | no_house_number
@@ -22,6 +24,7 @@ pub fn Reason.explanation(self) -> Text {
   match self {
     :wrong_cell_count(found, expected) =>
       "the row has {found.with_noun("cell", "cells")}, but there are {expected} columns"
+    :placeholder(field, value) => "{field.name} has {value} in place of its value"
     :no_name => "a greeting needs a first name, or a title and a last name"
     :missing(column) => "the address has no {column}"
     :no_house_number => "the address has no house number"

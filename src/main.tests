@@ -337,7 +337,7 @@ test "whatever the list, the letter and the paper, the files agree with a simple
 test "they agree for a long letter to a list with every kind of record" with scenarios {
   people = List.filled_by(90, at => model.Person {
     first: model.First.all[at % 5],
-    home: model.Home.all[at / 5 % 6],
+    home: model.Home.all[at / 5 % model.Home.all.size],
     dues: if at % 23 == 22 { :unknown } else { model.Dues.all[at % 4] },
     is_separate: at % 19 == 3,
     is_informal: at % 3 > 0,

@@ -4,6 +4,7 @@ part members_rules
 import ./abbreviations { Abbreviations }
 import ./address { Address, Door }
 import ./held { Held, Reason, times_held }
+import ./placeholders
 import ./prose
 import ./roster { Field, Record, Roster }
 
@@ -125,6 +126,9 @@ fn read_member(list: Roster, record: Record, table: Abbreviations) -> Member {
   for field in Field.all {
     cell = list.get(record, field)
     if prose.has_brace(cell) { fail Reason.leftover_blank(cell) }
+    if field.is_in_address() and placeholders.is_unknown(cell) {
+      fail Reason.placeholder(field, cell)
+    }
   }
 
   name = read_name(list, record)
@@ -228,9 +232,10 @@ fn read_wish(list: Roster, record: Record, table: Abbreviations) -> List<Wish> {
     result.is_empty()
   }
 
-  // A cell may be in the wrong column, even a first name that's under `title`.
+  name = read_name(list, record)
+
+  // Any cell may be in the wrong column, so what's under `title` may be a first name.
   if record.cells.size != list.columns.size {
-    name = read_name(list, record)
     return [
       Wish.anywhere(record.row, name.untitled()),
       Wish.anywhere(record.row, name.title_as_name()),
@@ -239,9 +244,16 @@ fn read_wish(list: Roster, record: Record, table: Abbreviations) -> List<Wish> {
 
   may_want_separate = read_wants_separate(list.get(record, :separate)) catch _ { true }
   if not may_want_separate { return [] }
+  if is_address_unknown(list, record) { return [Wish.anywhere(record.row, name)] }
   home = read_address(list, record, table)
-  person = identity(read_name(list, record), home.door(table))
+  person = identity(name, home.door(table))
   [Wish { row: record.row, person, has_street: home.street != "" }]
+}
+
+fn is_address_unknown(list: Roster, record: Record) -> Bool {
+  claim result == has_unknown_part(list, record)
+
+  Field.all.any(field => field.is_in_address() and placeholders.is_unknown(list.get(record, field)))
 }
 
 // Wishes are looked up by street as well as name, since a list may have many a Current Resident.

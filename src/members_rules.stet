@@ -27,6 +27,14 @@ spec fn has_house_number(list: Roster, record: Record) -> Bool {
   prose.has_digit(list.cell(record, :street)) or prose.has_digit(list.cell(record, :street_2))
 }
 
+spec fn has_unknown_part(list: Roster, record: Record) -> Bool {
+  any field in Field.all { is_unknown_part(list, record, field) }
+}
+
+spec fn is_unknown_part(list: Roster, record: Record, field: Field) -> Bool {
+  field.is_in_address() and placeholders.is_unknown(list.cell(record, field))
+}
+
 // Only a plain no, or an empty cell, lets someone share a letter.
 pub spec fn agrees_to_share(list: Roster, record: Record) -> Bool {
   list.cell(record, :separate).lower_ascii() is "" | "no" | "n" | "false" | "0"
@@ -70,6 +78,8 @@ spec fn has_fault(list: Roster, record: Record, table: Abbreviations, reason: Re
       found == record.cells.size and expected == list.columns.size and found != expected
     :leftover_blank(value) => (value.has('{') or value.has('}'))
       and any field: Field { list.cell(record, field) == value }
+    :placeholder(field, value) =>
+      value == list.cell(record, field) and is_unknown_part(list, record, field)
     :no_name => name.first == "" and (name.title == "" or name.last == "")
     :missing("street") => home.street == ""
     :missing("city") => home.city == ""
@@ -99,6 +109,7 @@ spec fn wishes_in(list: Roster, record: Record, table: Abbreviations) -> [Wish] 
     ]
   }
 
+  if has_unknown_part(list, record) { return [Wish.anywhere(record.row, name)] }
   has_street = address.tidy(typed_address(list, record), table).street != ""
   [Wish { row: record.row, person: person_in(list, record, table), has_street }]
 }

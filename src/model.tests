@@ -13,6 +13,7 @@ pub table First | text: Str | person: Int {
 pub table Home | street: Str         | street_2: Str | unit: Str | door: Int | label: Str {
   house        | "1 Elm Street"      | ""            | ""        | 1         | "1 ELM ST"
   house_again  | "1 elm st."         | ""            | ""        | 1         | "1 ELM ST"
+  house_na     | "1 Elm St"          | "--"          | "N/A"     | 1         | "1 ELM ST"
   flat         | "1 Elm St Bldg 2"   | ""            | "4"       | 2         | "1 ELM ST BLDG 2 # 4"
   flat_again   | "1 Elm St"          | "Building 2"  | "Apt. 4"  | 2         | "1 ELM ST BLDG 2 APT 4"
   east         | "1 Elm St Apt East" | ""            | ""        | 3         | "1 ELM ST APT EAST"
@@ -36,6 +37,7 @@ pub type Fault =
   | extra_cell
   | long_street
   | no_number
+  | ditto_postcode
 
 pub data Person {
   first: First,
@@ -127,7 +129,12 @@ pub fn list_text(people: [Person]) -> Text {
       ""
     }
 
-    zip = if person.fault == :no_postcode { "" } else { "12180" }
+    zip = match person.fault {
+      some(:no_postcode) => ""
+      some(:ditto_postcode) => "Ditto"
+      else => "12180"
+    }
+
     if person.is_after_empty_row { text.add(",,\n") }
     text.add("R{listed.row},{person.first.text},Lee,{person.street()},{unit},Troy,{zip},")
     text.add("{wish},{style},{person.dues.cell}")
@@ -158,12 +165,15 @@ fn Person.door(self) -> Int {
   }
 }
 
-fn Person.may_live_anywhere(self) -> Bool { @fault is some(:no_street | :extra_cell) }
+fn Person.may_live_anywhere(self) -> Bool {
+  @fault is some(:no_street | :extra_cell | :ditto_postcode)
+}
 
 fn Person.why_faulty(self) -> Text? {
   match try @fault {
     :no_street => "the address has no street"
     :no_postcode => "the address has no postcode"
+    :ditto_postcode => "postcode has Ditto in place of its value"
     :unclear_wish => `separate is "pls", but has to be yes, no or empty`
     :unclear_greeting => `greeting_style is "hi", but has to be formal, informal or empty`
     :extra_cell => "the row has 12 cells, but there are 11 columns"

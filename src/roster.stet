@@ -1,6 +1,7 @@
 // Reads the membership list: a CSV file with a heading for each column.
 import csv
 import unicode
+import ./placeholders
 import ./prose
 
 // The columns that mean something to the program. `unit` and `separate` are required even where
@@ -119,7 +120,20 @@ pub fn read(text: Str) -> Roster {
     }
   }
 
+  for field, position in positions {
+    if field.is_in_address() { clear_placeholders(edit records, position) }
+  }
+
   Roster { columns, records, positions }
+}
+
+// It's done as the list is read, so that labels, blanks and conditions all see an empty cell.
+fn clear_placeholders(edit records: [Record], position: Int) {
+  for edit record in records {
+    if edit record.cells.get(position) is some(cell) and placeholders.counts_as_empty(cell) {
+      cell.clear()
+    }
+  }
 }
 
 // An unknown column plays no part in grouping, so refuse one that looks as if it should.
