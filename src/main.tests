@@ -205,6 +205,10 @@ test "a ZIP+4 code doesn't split a household" with scenarios {
   })
 }
 
+const dues_letter =
+  "\{greeting},\n\{if dues}\nYou owe \{dues}.\n\{enclose Renewal form, 5 sheets}\n"
+    + "\{else}\nYou are paid up.\n\{end}\n"
+
 test "a member whose dues are saved as a hyphen isn't asked for them" with scenarios {
   with_tool(() => {
     rows: List<Text> = [
@@ -217,9 +221,7 @@ test "a member whose dues are saved as a hyphen isn't asked for them" with scena
       "Flo,Lee,6 Elm St,,Salem,97301,,*",
       "Gil,Lee,7 Elm St,,Salem,97301,,-5",
     ]
-    text = "\{greeting},\n\{if dues}\nYou owe \{dues}.\n\{enclose Renewal form, 5 sheets}\n"
-      + "\{else}\nYou are paid up.\n\{end}\n"
-    expect merge_list(rows, text).stdout
+    expect merge_list(rows, dues_letter).stdout
       == "small (No. 10, folded in three): 4 letters to 4 people, 4 sheets\n"
         + "medium (6 x 9 in, folded in half): 3 letters to 3 people, 18 sheets\n"
         + "held back: 0 records\n"
@@ -434,6 +436,29 @@ test "ditto marks don't join strangers, and a unit of N/A doesn't split a couple
       "8: postcode has same in place of its value",
       `9: street has " in place of its value`,
       "10: row 9 may be the same person, and doesn't agree to share a letter",
+    ]
+  })
+}
+
+test "no letter says that someone owes #N/A, or None" with scenarios {
+  with_tool(() => {
+    rows: List<Text> = [
+      "First,Last,Street,Unit,City,ZIP,Separate,Dues,Notes",
+      "Ann,Lee,1 Elm St,,Salem,97301,,#N/A,",
+      "Bob,Lee,1 Elm St,,Salem,97301,,,",
+      "Cy,Ray,2 Elm St,,Salem,97301,,None,#REF!",
+      "Di,Orr,3 Elm St,,Salem,97301,,n/a,",
+      "Ed,Fox,4 Elm St,,Salem,97301,,$20,",
+      "#REF!,Fox,4 Elm St,,Salem,97301,,$20,",
+    ]
+    expect merge_list(rows, dues_letter).stdout
+      == "small (No. 10, folded in three): 2 letters to 2 people, 2 sheets\n"
+        + "medium (6 x 9 in, folded in half): 1 letter to 1 person, 6 sheets\n"
+        + "held back: 3 records\n"
+    expect held_reasons() == [
+      "2: the letter needs dues, which has a spreadsheet error in row 2",
+      "3: the letter needs dues, which has a spreadsheet error in row 2",
+      "7: first_name has #REF! in place of its value",
     ]
   })
 }
