@@ -11,6 +11,7 @@ pub type Reason =
   | duplicate(of_row: Int)
   | may_want_separate(in_row: Int)
   | empty_blank(column: Text, row: Int)
+  | spreadsheet_error(column: Text, row: Int)
   | leftover_blank(value: Text)
   | values_differ(column: Text)
   | empty_letter
@@ -33,6 +34,8 @@ pub fn Reason.explanation(self) -> Text {
     :may_want_separate(row) =>
       "row {row} may be the same person, and doesn't agree to share a letter"
     :empty_blank(column, row) => "the letter needs {column}, which is empty in row {row}"
+    :spreadsheet_error(column, row) =>
+      "the letter needs {column}, which has a spreadsheet error in row {row}"
     :leftover_blank(value) => "\"{value}\" has a brace, so it looks like an unfilled blank"
     :values_differ(column) =>
       "the letter has one blank for {column}, but its people's values differ"

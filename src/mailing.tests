@@ -146,3 +146,55 @@ test "an address cell that only has such a word or mark in it is kept" {
     expect sent[0].label.join(" ").contains(cell)
   }
 }
+
+test "each spreadsheet error in each part of a name holds just its record" {
+  columns = ["title", "first_name", "last_name", "suffix", "nickname"]
+  at = each(0..columns.size)
+  for error in spreadsheet_errors.split('|') {
+    list = roster.read(
+      "{columns.join(",")},street,unit,city,zip,separate\n"
+        + "{with_cell("Dr.,Ann,Lee,Jr.,Annie", at, error)},1 Elm St,,Troy,12180,\n"
+        + ",None,Same,,,1 Elm St,,Troy,12180,"
+    )
+    held = members.screen(list, Abbreviations.built_in()).held
+    expect held.map(record => record.reason.explanation())
+      == ["{columns[at]} has {error} in place of its value"]
+  }
+}
+
+// Bob's dues are in `cell`.
+fn why_couple_is_held(letter: Str, cell: Str) -> List<held.Reason> {
+  rows: List<Text> = [
+    ",Ann,Lee,1 Elm St,,Troy,12180,,,$5",
+    ",Bob,Lee,1 Elm St,,Troy,12180,,,{cell}",
+  ]
+  samples.mailing_of("Hi/{letter}", rows).held.map(record => record.reason)
+}
+
+test "each spreadsheet error holds a household just if its letter would print or test that cell" {
+  use = each(
+    `{dues}`,
+    `{all dues}`,
+    `{if dues}/{end}`,
+    `{if not dues}/{end}`,
+    `{if dues = $5}/{end}`,
+  )
+  reason = held.Reason.spreadsheet_error("dues", 3)
+  for error in spreadsheet_errors.split('|') {
+    for letter in [
+      "_",
+      `{each}/_/{end}`,
+      `{if first = Bob}/_/{end}`,
+      `{if not several}/{else}/_/{end}`,
+    ] {
+      expect why_couple_is_held(letter.replace("_", use), error) == [reason, reason]
+    }
+
+    for letter in [`{if first = Ann}/_/{end}`, `{if several}/{else}/_/{end}`] {
+      expect why_couple_is_held(letter.replace("_", use), error).is_empty()
+    }
+  }
+}
+
+expect why_couple_is_held(`{if dues}/{all dues}/{end}`, each("#4", "#REF", "REF!", "#NUM! 4"))
+  .is_empty()

@@ -47,6 +47,13 @@ pub fn screen(list: Roster, table: Abbreviations) -> Screened {
   claim every member in result.members { is_listed(member, list, table) }
   claim every held in result.held { is_screened_out(held, list, table, result.members) }
 
+  // No name or address that's mailed has a spreadsheet error for one of its parts.
+  claim every member in result.members {
+    any record in list.records {
+      is_read_from(member, list, record, table) and has_no_errors(list, record)
+    }
+  }
+
   // A street's name alone never puts people in one letter.
   claim every member in result.members {
     member.wants_separate

@@ -27,6 +27,13 @@ spec fn has_house_number(list: Roster, record: Record) -> Bool {
   prose.has_digit(list.cell(record, :street)) or prose.has_digit(list.cell(record, :street_2))
 }
 
+spec fn has_no_errors(list: Roster, record: Record) -> Bool {
+  every field: Field {
+    field is :separate | :greeting_style
+      or not placeholders.is_spreadsheet_error(list.cell(record, field))
+  }
+}
+
 spec fn has_unknown_part(list: Roster, record: Record) -> Bool {
   any field in Field.all { is_unknown_part(list, record, field) }
 }

@@ -26,6 +26,8 @@ pub table Dues | cell: Str | is_owed: Bool {
   high         | "$9"      | true
   paid         | "$ -"     | false
   unknown      | ""        | false
+  exempt       | "None"    | false
+  broken       | "#N/A"    | true
   leftover     | `{dues}`  | true
 }
 
@@ -280,6 +282,12 @@ fn Letter.write(edit self, blocks: [Block], people: [Listed], household: [Listed
       :new_page => @sections.push([])
       :each_person(inner) => for listed in people { @write(inner, [listed], household) }
       :optional(condition, chosen, otherwise) => {
+        if condition is not :several | :alone {
+          for listed in people {
+            if listed.person.dues is :broken { fail broken_dues(listed) }
+          }
+        }
+
         fitting = people.filter(listed => match condition {
           :owes => listed.person.dues.is_owed
           :owes_nothing => not listed.person.dues.is_owed
@@ -322,11 +330,16 @@ fn dues_of(people: [Listed]) -> List<Text> {
     :unknown => fail HeldBack {
       reason: "the letter needs dues, which is empty in row {listed.row}",
     }
+    :broken => fail broken_dues(listed)
     :leftover => fail HeldBack {
       reason: `"{dues}" has a brace, so it looks like an unfilled blank`,
     }
     else => "{listed.person.dues.cell}"
   })
+}
+
+fn broken_dues(listed: Listed) -> HeldBack {
+  HeldBack { reason: "the letter needs dues, which has a spreadsheet error in row {listed.row}" }
 }
 
 fn names(people: [Listed], is_informal: Bool) -> Text {

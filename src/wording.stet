@@ -7,6 +7,7 @@ import ./held { Reason }
 import ./households { Household }
 import ./ink { ink, ink_is_within, ink_joins, lines_keep_ink, spaces_have_no_ink }
 import ./members { Member }
+import ./placeholders
 import ./prose
 import ./template { Column, Condition, Enclosure, Part, Piece }
 

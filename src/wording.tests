@@ -87,14 +87,19 @@ test "an enclosure goes in once, or once for each person" {
 }
 
 test is_set {
-  "yes"    => true
-  "$10.00" => true
-  "A0"     => true
-  ""       => false
-  "No"     => false
-  "n"      => false
-  "FALSE"  => false
-  "$0.00"  => false
+  "yes"      => true
+  "$10.00"   => true
+  "A0"       => true
+  ""         => false
+  "No"       => false
+  "n"        => false
+  "FALSE"    => false
+  "N/A"      => false
+  "NONE"     => false
+  "NA"       => true
+  "none yet" => true
+  "unknown"  => true
+  "$0.00"    => false
 }
 
 expect count_in_words(9) == "nine" and count_in_words(10) == "10"
@@ -169,4 +174,10 @@ test "a blank prints a hyphen as it stands" {
 test "a word processor's apostrophe in a condition matches the list's" {
   expect filled_with_dues(`{if dues = President’s Circle}/Thanks/{end}`, "President's Circle")
     == "Thanks"
+}
+
+test "a blank prints N/A and none, and a condition can ask for them" {
+  cell = each("N/A", "None")
+  expect filled_with_dues(`{dues}`, cell) == cell
+  expect filled_with_dues(`{if dues = none}/yes/{end}`, "None") == "yes"
 }

@@ -1,10 +1,10 @@
 // The terms that the claims in wording.stet use. They're kept apart from the code that they check.
 part of wording
 
-// A line or an enclosure that's in a household's letter, and the people whom it's for.
+// A line, an enclosure or a condition that's in a household's letter, and the people whom it's for.
 spec data Addressed { part: Part, people: List<Member> }
 
-// The letter's lines and enclosures in order, once its {if} and {each} lines have been followed.
+// The letter's parts in order, once its {if} and {each} lines have been followed.
 spec fn addressed(parts: [Part], people: [Member]) -> [Addressed] {
   decreases (part_count(parts), 1)
 
@@ -18,7 +18,8 @@ spec fn addressed_by(part: Part, people: [Member]) -> [Addressed] {
   match part {
     :optional(condition, chosen, otherwise) => {
       fitting = people.filter(person => applies(condition, person, people.size))
-      if fitting.is_empty() { addressed(otherwise, people) } else { addressed(chosen, fitting) }
+      [Addressed { part, people }]
+        + if fitting.is_empty() { addressed(otherwise, people) } else { addressed(chosen, fitting) }
     }
     :each_person(inner) => addressed_in_turn(inner, people)
     :line(_) | :enclosure(_) | :new_page => [Addressed { part, people }]
@@ -54,6 +55,24 @@ spec fn Addressed.pieces(self) -> [Piece] {
   if @part is :line(pieces) { pieces } else { [] }
 }
 
+spec fn Addressed.tested_column(self) -> Column? {
+  :optional(condition, _, _) = @part else return none
+  match condition.test {
+    :is_set(column) | :equals(column, _) => column
+    :several => none
+  }
+}
+
+spec fn Addressed.can_be_tested(self) -> Bool {
+  column = @tested_column() else return true
+  every person in @people { not has_error(person, column) }
+}
+
+spec fn Addressed.is_test_at_fault(self, reason: Reason) -> Bool {
+  column = @tested_column() else return false
+  any person in @people { is_error_in(person, column, reason) }
+}
+
 spec fn ink_due(items: [Addressed], heading: Heading) -> [Int] {
   items.flat_map(item => ink(item.pieces().flat_map(piece => text_of(piece, item.people, heading))))
 }
@@ -64,7 +83,7 @@ spec fn enclosures_in(items: [Addressed]) -> [Enclosure] {
 
 spec fn can_fill_all(items: [Addressed], heading: Heading) -> Bool {
   every item in items {
-    every piece in item.pieces() { can_fill(piece, item.people, heading) }
+    item.can_be_tested() and every piece in item.pieces() { can_fill(piece, item.people, heading) }
   }
 }
 
@@ -72,7 +91,8 @@ spec fn is_any_at_fault(items: [Addressed], heading: Heading, reason: Reason) ->
   opaque
 
   any item in items {
-    any piece in item.pieces() { is_at_fault(piece, item.people, heading, reason) }
+    item.is_test_at_fault(reason)
+      or any piece in item.pieces() { is_at_fault(piece, item.people, heading, reason) }
   }
 }
 
@@ -134,7 +154,8 @@ pub spec fn can_fill_letter(parts: [Part], household: Household) -> Bool {
   can_fill_all(addressed(parts, household.members), heading_for(household))
 }
 
-// Whether this is a true reason why a blank in one of the household's own lines can't be filled.
+// Whether this is a true reason why a blank in one of the household's own lines can't be filled,
+// or one of its conditions can't be tested.
 pub spec fn has_faulty_blank(parts: [Part], household: Household, reason: Reason) -> Bool {
   is_any_at_fault(addressed(parts, household.members), heading_for(household), reason)
 }
@@ -158,7 +179,13 @@ spec fn can_fill(piece: Piece, people: [Member], heading: Heading) -> Bool {
 
 spec fn cell_of(person: Member, column: Column) -> Str { person.cells.get(column.position) else "" }
 
-spec fn has_value(person: Member, column: Column) -> Bool { is_filled(cell_of(person, column)) }
+spec fn has_value(person: Member, column: Column) -> Bool {
+  is_filled(cell_of(person, column)) and not has_error(person, column)
+}
+
+spec fn has_error(person: Member, column: Column) -> Bool {
+  placeholders.is_spreadsheet_error(cell_of(person, column))
+}
 
 spec fn has_same_value(a: Member, b: Member, column: Column) -> Bool {
   prose.is_same_text(cell_of(a, column), cell_of(b, column))
@@ -206,8 +233,15 @@ spec fn is_cell_at_fault(person: Member, column: Column, reason: Reason) -> Bool
   if reason is :empty_blank(name, row) {
     name == column.name and row == person.row and cell_of(person, column) == ""
   } else {
-    is_leftover(cell_of(person, column), reason)
+    is_error_in(person, column, reason) or is_leftover(cell_of(person, column), reason)
   }
+}
+
+spec fn is_error_in(person: Member, column: Column, reason: Reason) -> Bool {
+  reason is :spreadsheet_error(name, row)
+    and name == column.name
+    and row == person.row
+    and has_error(person, column)
 }
 
 spec fn is_leftover(text: [u8], reason: Reason) -> Bool {
