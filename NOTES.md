@@ -4,12 +4,11 @@
 These can give a wrong letter without a warning:
 - A condition that fits nobody isn't reported, as with `{if level = patorn}`, `{if level == patron}` or a value
   in quotes. `{enclose Ballot|Ballots, 1 sheet}` is printed as wording, and encloses nothing. Should they stop the run?
-- `N/A`, `#N/A` and `None` count as set, and fill a blank: "You owe #N/A". Should they be held?
 - A ZIP code whose leading zero a spreadsheet dropped is printed as `2134`, and isn't `02134`. Should it be
   held, or padded?
 
 ## Rules that must always hold
-1. Everyone on the list is in exactly one letter, or on the held list with a reason.
+1. Everyone on the list is in exactly one letter, or on the held list with a true reason.
 2. People whom the list puts at different addresses, or in different apartments, never share a letter.
 3. Someone who asked for separate mail never shares a letter.
 4. Everyone else at one address gets one letter between them, and its wording agrees with how many
@@ -19,6 +18,7 @@ These can give a wrong letter without a warning:
 7. A letter loses no words on its way to the page, and goes in an envelope that holds all its sheets.
 8. Leaving out a space like those in `N. Main` and `Apt. 4`, or the hyphen of a ZIP+4 code, never
    splits a household.
+9. No letter or label has a spreadsheet error from the list.
 
 ## Other rules
 - Names play no part in grouping. People with different last names share a letter if they share an address.

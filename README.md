@@ -65,7 +65,8 @@ through. If house numbers have a column of their own, such as `Street number`, m
 - `unknown`, `same`, `ditto`, `?`, a double quote (straight or curly) or a spreadsheet error holds the record. Its
   wish for separate mail counts as if it gave no address, so it holds anyone of that name who would share a letter.
 
-The spreadsheet errors are `#N/A`, `#REF!`, `#VALUE!`, `#NAME?`, `#NUM!`, `#NULL!` and `#DIV/0!`.
+The spreadsheet errors are `#N/A`, `#REF!`, `#VALUE!`, `#NAME?`, `#NUM!`, `#NULL!` and `#DIV/0!`. One in any part
+of a name holds the record. One that a blank would print, or a condition would test, holds the household.
 
 **Two people who both give no apartment share a letter,** even where others in their building give one.
 Fill in the missing apartments before you print, or mark those people for separate mail.
@@ -85,7 +86,7 @@ wrapped. Braces are only for these:
 
 | On a line of its own | Does |
 |-|-|
-| `{if dues}` … `{else}` … `{end}` | Addresses just those whose cell isn't empty, no, n, false or zero. The `{else}` part is optional, and is used if there's nobody |
+| `{if dues}` … `{else}` … `{end}` | Addresses just those whose cell isn't empty, no, n, false, N/A, none or zero. The `{else}` part is optional, and is used if there's nobody |
 | `{if level = patron}`, `{if not dues}`, `{if several}` | Other conditions |
 | `{each}` … `{end}` | Addresses each person in turn |
 | `{enclose Ballot, 1 sheet}` | Adds an enclosure. End it with `, flat` if it needs the large envelope |
@@ -93,7 +94,7 @@ wrapped. Braces are only for these:
 
 In a condition, a cell that's just a hyphen or a dash, alone or with one of $, £ or € on either side, counts as zero,
 since spreadsheets save zero as `$ -`. Marks such as `x` and `*`, and amounts such as `-5`, count as set.
-A blank still prints the cell.
+A blank still prints such a cell, or `N/A` or `none`, outside the address columns.
 
 ## Limits
 - Columns headed `Lot`, `Space` or `Ste` aren't noticed, so neighbors who only differ there share a letter.

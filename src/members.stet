@@ -133,9 +133,7 @@ fn read_member(list: Roster, record: Record, table: Abbreviations) -> Member {
   for field in Field.all {
     cell = list.get(record, field)
     if prose.has_brace(cell) { fail Reason.leftover_blank(cell) }
-    if field.is_in_address() and placeholders.is_unknown(cell) {
-      fail Reason.placeholder(field, cell)
-    }
+    if is_placeholder(field, cell) { fail Reason.placeholder(field, cell) }
   }
 
   name = read_name(list, record)
@@ -159,6 +157,12 @@ fn read_member(list: Roster, record: Record, table: Abbreviations) -> Member {
     is_informal: read_is_informal(list.get(record, :greeting_style)),
     cells: record.cells,
   }
+}
+
+// Someone may really be called Same, so a name is only held for a spreadsheet's error.
+fn is_placeholder(field: Field, cell: Str) -> Bool {
+  if field.is_in_address() { return placeholders.is_unknown(cell) }
+  field.is_in_name() and placeholders.is_spreadsheet_error(cell)
 }
 
 fn read_address(list: Roster, record: Record, table: Abbreviations) -> Address {

@@ -85,8 +85,9 @@ spec fn has_fault(list: Roster, record: Record, table: Abbreviations, reason: Re
       found == record.cells.size and expected == list.columns.size and found != expected
     :leftover_blank(value) => (value.has('{') or value.has('}'))
       and any field: Field { list.cell(record, field) == value }
-    :placeholder(field, value) =>
-      value == list.cell(record, field) and is_unknown_part(list, record, field)
+    :placeholder(field, value) => value == list.cell(record, field)
+      and (is_unknown_part(list, record, field)
+        or (field.is_in_name() and placeholders.is_spreadsheet_error(value)))
     :no_name => name.first == "" and (name.title == "" or name.last == "")
     :missing("street") => home.street == ""
     :missing("city") => home.city == ""

@@ -23,6 +23,10 @@ pub table Field  | is_required: Bool | other_headings: Str {
   country        | false             | ""
 }
 
+pub fn Field.is_in_name(self) -> Bool {
+  self is :title | :first_name | :last_name | :suffix | :nickname
+}
+
 pub fn Field.is_in_address(self) -> Bool {
   self is :street | :street_2 | :unit | :city | :state | :postcode | :country
 }

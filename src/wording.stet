@@ -22,7 +22,8 @@ data Heading { style: greetings.Style, greeting: Text, address: Text, first_memb
 
 type Writer { heading: Heading, draft: Draft = Draft {}, is_after_instruction: Bool = false }
 
-// Fails with the reason to hold the household back, if a blank can't be filled.
+// Fails with the reason to hold the household back, if a blank can't be filled or a condition can't
+// be tested.
 pub fn fill(parts: [Part], household: Household) -> Draft {
   // Each paragraph is there just for those whom it fits, with their own values in all its blanks.
   claim if succeeds {
@@ -78,14 +79,16 @@ fn Writer.write(edit self, parts: [Part], people: [Member]) {
     match part {
       :line(pieces) => @write_line(pieces, people)
       :optional(condition, chosen, otherwise) => {
+        check_testable(condition, people)
         fitting = people.filter(person => fits(condition, person, people.size))
         prove fitting == people.filter(person => applies(condition, person, people.size))
         prove addressed_by(part, people)
-          == if fitting.is_empty() {
-            addressed(otherwise, people)
-          } else {
-            addressed(chosen, fitting)
-          }
+          == [Addressed { part, people }]
+            + if fitting.is_empty() {
+              addressed(otherwise, people)
+            } else {
+              addressed(chosen, fitting)
+            }
 
         if fitting.is_empty() {
           @write_block(otherwise, people)
@@ -175,6 +178,19 @@ fn Writer.add_line(edit self, text: Str) {
   }
 }
 
+fn check_testable(condition: Condition, people: [Member]) {
+  match condition.test {
+    :several => {}
+    :is_set(column) | :equals(column, _) => for person in people { check_no_error(person, column) }
+  }
+}
+
+fn check_no_error(person: Member, column: Column) {
+  if placeholders.is_spreadsheet_error(person.cells[column.position]) {
+    fail Reason.spreadsheet_error(column.name, person.row)
+  }
+}
+
 fn fits(condition: Condition, person: Member, count: Int) -> Bool {
   claim result == applies(condition, person, count)
 
@@ -191,6 +207,7 @@ fn fits(condition: Condition, person: Member, count: Int) -> Bool {
 fn is_set(cell: Str) -> Bool {
   not is_zero_in_digits(cell)
     and not is_zero_as_hyphen(cell)
+    and not placeholders.says_none(cell)
     and cell.lower_ascii() is not "" | "no" | "n" | "false"
 }
 
@@ -288,6 +305,7 @@ fn values(people: [Member], column: Column) -> List<Text> {
 }
 
 fn value_of(person: Member, column: Column) -> Text {
+  check_no_error(person, column)
   value = person.cells[column.position]
   if value == "" { fail Reason.empty_blank(column.name, person.row) }
   checked(value)
