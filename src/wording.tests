@@ -181,3 +181,7 @@ test "a blank prints N/A and none, and a condition can ask for them" {
   expect filled_with_dues(`{dues}`, cell) == cell
   expect filled_with_dues(`{if dues = none}/yes/{end}`, "None") == "yes"
 }
+
+test "dues of $0.00 are equal to 0" {
+  expect filled_with_dues(`{if dues = 0}/yes/{end}`, "$0.00") == "yes"
+}
