@@ -185,3 +185,15 @@ test "a blank prints N/A and none, and a condition can ask for them" {
 test "dues of $0.00 are equal to 0" {
   expect filled_with_dues(`{if dues = 0}/yes/{end}`, "$0.00") == "yes"
 }
+
+test "a zero in digits is equal to each way to owe nothing, and any other amount only to itself" {
+  written = Amount.all.flat_map(
+    amount => Currency.all.map(currency => (amount, "{currency.sign}{amount.text}"))
+  )
+  for (wanted, value) in written {
+    for (amount, cell) in written {
+      expect is_equal(cell, value)
+        == if wanted is :zero | :zero_cents { amount.is_nothing } else { cell == value }
+    }
+  }
+}
