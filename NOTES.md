@@ -65,8 +65,9 @@ These can give a wrong letter without a warning:
 - A greeting is informal only if everyone in the household prefers that. Otherwise it uses title and last
   name, or the full name of someone with no title. If two people would be called the same, it uses the
   next more formal style.
-- `{if column = value}` compares text, in any case, so a cell of `$0.00` isn't equal to `0`. But a hyphen
-  that counts as zero, such as `$ -`, is also equal to any zero in digits, such as `0` or `$0.00`.
+- `{if column = value}` compares text, in any case. But a value that's a zero in digits, such as `0` or `$0.00`,
+  is equal to any other, and to a hyphen that counts as zero, such as `$ -`. A blank that people share, such as
+  `{dues}`, still needs the same text from each.
 - A label has six lines of 38 characters. If all the names won't fit, it has the first and "and household".
 - A page break doesn't leave one line of a paragraph by itself. A word that's longer than a line is split.
 - A letter with enclosures ends with a line that names them.

@@ -205,15 +205,16 @@ fn fits(condition: Condition, person: Member, count: Int) -> Bool {
 
 // An amount of nothing, such as 0, $0.00 or $ -, counts as a no.
 fn is_set(cell: Str) -> Bool {
-  not is_zero_in_digits(cell)
-    and not is_zero_as_hyphen(cell)
+  not is_zero(cell)
     and not placeholders.says_none(cell)
     and cell.lower_ascii() is not "" | "no" | "n" | "false"
 }
 
 fn is_equal(cell: Str, value: Str) -> Bool {
-  prose.is_same_text(cell, value) or (is_zero_in_digits(value) and is_zero_as_hyphen(cell))
+  prose.is_same_text(cell, value) or (is_zero_in_digits(value) and is_zero(cell))
 }
+
+fn is_zero(cell: Str) -> Bool { is_zero_in_digits(cell) or is_zero_as_hyphen(cell) }
 
 fn is_zero_in_digits(text: Str) -> Bool {
   text.has('0')
