@@ -462,3 +462,24 @@ test "no letter says that someone owes #N/A, or None" with scenarios {
     ]
   })
 }
+
+test "a mistyped value in a condition gets a warning, and the mailing is written" with scenarios {
+  with_tool(() => {
+    rows: List<Text> = [
+      "First,Last,Street,Unit,City,ZIP,Separate,Dues,Level",
+      "Ann,Lee,1 Elm St,,Salem,97301,,$0.00,patron",
+      "Bob,Ray,2 Elm St,,Salem,97301,,0,basic",
+      "Cy,Orr,3 Elm St,,Salem,97301,,$ -,basic",
+      "Di,Fox,4 Elm St,,Salem,97301,,$20,basic",
+      "Ed,Kim,5 Elm St,,Salem,97301,,,basic",
+    ]
+    text = "\{greeting},\n\{if level = patorn}\nThank you for your gift.\n\{end}\n"
+      + "\{if dues = 0}\n\{enclose Handbook, 5 sheets}\n\{end}\n"
+    expect merge_list(rows, text) == CommandResult {
+      stdout: "small (No. 10, folded in three): 2 letters to 2 people, 2 sheets\n"
+        + "medium (6 x 9 in, folded in half): 3 letters to 3 people, 18 sheets\n"
+        + "held back: 0 records\n",
+      stderr: "mailmerge: letter.txt, line 2: warning: no record has \"patorn\" under level\n",
+    }
+  })
+}
