@@ -279,8 +279,13 @@ fn check_printed(people: [model.Person], blocks: [model.Block], setup: Setup) {
   write_file("letter.txt", model.letter_text(blocks))
   options =
     "--width {setup.width} --lines {setup.lines} --small {setup.small} --medium {setup.medium}"
-  expect merge("-o out {options}{if setup.is_two_sided { " --two-sided" } else { "" }}").exit_code
-    == 0
+  ran = merge("-o out {options}{if setup.is_two_sided { " --two-sided" } else { "" }}")
+  expect ran.exit_code == 0
+  warnings = model.warnings(people, blocks).map(((line, value)) => {
+    "mailmerge: letter.txt, line {line}: warning: no record has \"{value}\" under dues\n"
+  })
+
+  expect ran.stderr == warnings.join("")
 
   expected = model.merge(people, blocks)
   var trays = ["small", "medium", "large"].map(size => tray_for(size))
@@ -481,5 +486,16 @@ test "a mistyped value in a condition gets a warning, and the mailing is written
         + "held back: 0 records\n",
       stderr: "mailmerge: letter.txt, line 2: warning: no record has \"patorn\" under level\n",
     }
+  })
+}
+
+test "a value that only a held record has gets no warning, and a short row has none"
+    with scenarios {
+  with_tool(() => {
+    rows: List<Text> = [
+      "First,Last,Street,Unit,City,ZIP,Separate,Level", "Cy", "Ann,Lee,,,,,,PATRON",
+    ]
+    expect merge_list(rows, "\{if level = patron}\n\{end}\n\{if level = }\n\{end}").stderr
+      == "mailmerge: letter.txt, line 3: warning: no record has \"\" under level\n"
   })
 }

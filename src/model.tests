@@ -25,6 +25,7 @@ pub table Dues | cell: Str | is_owed: Bool {
   low_again    | "$1"      | true
   high         | "$9"      | true
   paid         | "$ -"     | false
+  zero         | "$0.00"   | false
   unknown      | ""        | false
   exempt       | "None"    | false
   broken       | "#N/A"    | true
@@ -66,6 +67,7 @@ pub table Condition | text: Str {
   owes              | "dues"
   owes_nothing      | "not dues"
   owes_most         | "dues = $9"
+  owes_not_zero     | "not dues = 0"
   several           | "several"
   alone             | "not several"
 }
@@ -157,6 +159,22 @@ pub fn letter_text(blocks: [Block]) -> Text {
       :each_person(inner) => "\{each}\n{letter_text(inner)}\{end}\n"
     })
     .join("")
+}
+
+// Returns the number and the value of each line whose condition has a value that nobody has.
+pub fn warnings(people: [Person], blocks: [Block]) -> List<(Int, Text)> {
+  var found = List<(Int, Text)>()
+  for at, line in letter_text(blocks).lines() {
+    if line.ends_with("= $9}") and not people.any(person => person.dues is :high) {
+      found.push((at + 1, "$9"))
+    }
+
+    if line.ends_with("= 0}") and not people.any(person => person.dues is :paid | :zero) {
+      found.push((at + 1, "0"))
+    }
+  }
+
+  found
 }
 
 fn Person.door(self) -> Int {
@@ -292,6 +310,7 @@ fn Letter.write(edit self, blocks: [Block], people: [Listed], household: [Listed
           :owes => listed.person.dues.is_owed
           :owes_nothing => not listed.person.dues.is_owed
           :owes_most => listed.person.dues is :high
+          :owes_not_zero => listed.person.dues is not :paid | :zero
           :several => people.size > 1
           :alone => people.size == 1
         })
