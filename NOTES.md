@@ -2,8 +2,7 @@
 
 ## Open questions
 These can give a wrong letter without a warning:
-- A condition that fits nobody isn't reported, as with `{if level = patorn}`, `{if level == patron}` or a value
-  in quotes. `{enclose Ballot|Ballots, 1 sheet}` is printed as wording, and encloses nothing. Should they stop the run?
+- `{enclose Ballot|Ballots, 1 sheet}` is printed as wording, and encloses nothing. Should it stop the run?
 - A ZIP code whose leading zero a spreadsheet dropped is printed as `2134`, and isn't `02134`. Should it be
   held, or padded?
 
@@ -68,6 +67,7 @@ These can give a wrong letter without a warning:
 - `{if column = value}` compares text, in any case. But a value that's a zero in digits, such as `0` or `$0.00`,
   is equal to any other, and to a hyphen that counts as zero, such as `$ -`. A blank that people share, such as
   `{dues}`, still needs the same text from each.
+- A condition's value gets no warning if any record has it in that column, even one that's held.
 - A label has six lines of 38 characters. If all the names won't fit, it has the first and "and household".
 - A page break doesn't leave one line of a paragraph by itself. A word that's longer than a line is split.
 - A letter with enclosures ends with a line that names them.

@@ -96,6 +96,9 @@ In a condition, a cell that's just a hyphen or a dash, alone or with one of $, Â
 since spreadsheets save zero as `$ -`. Marks such as `x` and `*`, and amounts such as `-5`, count as set.
 A blank still prints such a cell, or `N/A` or `none`, outside the address columns.
 
+If no record has a condition's value, as with `{if level = patorn}`, a warning on standard error gives the line
+and the value. The mailing is still written, and it still exits with 0.
+
 ## Limits
 - Columns headed `Lot`, `Space` or `Ste` aren't noticed, so neighbors who only differ there share a letter.
 - `County Road #4` with a unit of `4` is one apartment given twice, so it shares a letter with the same line and

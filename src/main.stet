@@ -11,6 +11,7 @@ import ./mailing
 import ./printing
 import ./roster { Mistake }
 import ./template
+import ./warnings
 
 // Writes one letter to each household on a membership list, in batches by envelope size.
 data Options {
@@ -84,6 +85,11 @@ fn run(options: Options) {
   capacity = Capacity { small: options.small, medium: options.medium }
   planned = mailing.plan(list, parts, table, Stationery { paper, capacity })
   save(options.out, printing.files(planned, paper))
+  for warning in warnings.find(parts, list.records) {
+    place = "{options.letter.text()}, line {warning.line}"
+    io.print_error("mailmerge: {place}: warning: {warning.message}")
+  }
+
   for line in printing.summary(planned).lines() { Console.print(line) }
 }
 

@@ -22,7 +22,7 @@ pub type Test =
   | is_set(Column)               // {if dues}
   | equals(Column, value: Text)  // {if level = gold}
 
-pub data Condition { test: Test, is_negated: Bool }
+pub data Condition { test: Test, is_negated: Bool, line: Int }
 
 pub data Enclosure { name: Text, sheets: u16, is_flat: Bool }
 
@@ -140,15 +140,16 @@ fn read_condition(text: Str, columns: [Text], line: Int) -> Condition {
     return Condition {
       test: :equals(find_column(subject, columns, line), wanted.trim()),
       is_negated,
+      line,
     }
   }
 
   if subject.lower_ascii() == "several" {
     check_no_column("several", columns, line)
-    return Condition { test: :several, is_negated }
+    return Condition { test: :several, is_negated, line }
   }
 
-  Condition { test: :is_set(find_column(subject, columns, line)), is_negated }
+  Condition { test: :is_set(find_column(subject, columns, line)), is_negated, line }
 }
 
 // Reads "Ballot, 1 sheet" or "Calendar, 6 sheets, flat".

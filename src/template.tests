@@ -53,7 +53,7 @@ test "reads optional paragraphs and enclosures, one inside another" {
   map = Enclosure { name: "Map, large", sheets: 2, is_flat: true }
   expect read("\u{feff}" + text.replace("/", "\r\n"), columns) == [
     :optional(
-      Condition { test: :equals(dues, "0"), is_negated: true },
+      Condition { test: :equals(dues, "0"), is_negated: true, line: 1 },
       [:each_person([:enclosure(map)])],
       [:new_page],
     ),

@@ -210,7 +210,7 @@ fn is_set(cell: Str) -> Bool {
     and cell.lower_ascii() is not "" | "no" | "n" | "false"
 }
 
-fn is_equal(cell: Str, value: Str) -> Bool {
+pub fn is_equal(cell: Str, value: Str) -> Bool {
   prose.is_same_text(cell, value) or (is_zero_in_digits(value) and is_zero(cell))
 }
 

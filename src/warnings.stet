@@ -1,0 +1,33 @@
+// Finds what's probably a mistake in the letter, but may be meant, so doesn't stop the run.
+import ./roster { Record }
+import ./template { Condition, Part }
+import ./wording
+
+pub data Warning { line: Int, message: Text }
+
+// Returns them in order of lines, even for a paragraph that nobody will get.
+pub fn find(parts: [Part], records: [Record]) -> List<Warning> {
+  var found = List<Warning>()
+  for part in parts {
+    match part {
+      :optional(condition, chosen, otherwise) => {
+        if unused_value(condition, records) is some(warning) { found.push(warning) }
+        found.append(find(chosen, records) + find(otherwise, records))
+      }
+      :each_person(inner) => found.append(find(inner, records))
+      :line(_) | :enclosure(_) | :new_page => {}
+    }
+  }
+
+  found
+}
+
+fn unused_value(condition: Condition, records: [Record]) -> Warning? {
+  :equals(column, value) = condition.test else return none
+  is_used = records.any(record => {
+    record.cells.get(column.position) is some(cell) and wording.is_equal(cell, value)
+  })
+
+  if is_used { return none }
+  Warning { line: condition.line, message: "no record has \"{value}\" under {column.name}" }
+}
