@@ -499,3 +499,15 @@ test "a value that only a held record has gets no warning, and a short row has n
       == "mailmerge: letter.txt, line 3: warning: no record has \"\" under level\n"
   })
 }
+
+test "an enclosure with a singular and a plural stops the run" with scenarios {
+  with_tool(() => {
+    rows: List<Text> = [
+      "First,Last,Street,Unit,City,ZIP,Separate",
+      "Ann,Lee,1 Elm St,,Salem,97301,",
+    ]
+    expect merge_list(rows, "\{greeting},\n\{enclose Ballot|Ballots, 1 sheet}\n")
+      == refusal(1, `letter.txt, line 2: an enclosure has just one name, so leave out the |`)
+    expect read_file("out/held.csv") is none
+  })
+}
