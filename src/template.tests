@@ -67,3 +67,25 @@ test "nesting that would run out of stack is refused" {
   text = `{if several}/`.repeat(100_000) + `{end}/`.repeat(100_000)
   expect mistake_in(text) == `1000: too many {if} and {each} lines are open at once`
 }
+
+test "a | anywhere in an enclosure is a mistake, however the line is typed" {
+  start = each(`{enclose `, `  {Enclose  `, `{ ENCLOSE `, "\{enclose\t", "\{enclose\u{a0}")
+  end = each("}", " }  ", "}\u{200b}")
+  text = "Map, 2 sheets, flat"
+  for at in 0..=text.size {
+    expect mistake_in("\{if several}/{start}{text[..at]}|{text[at..]}{end}/\{end}")
+      == "2: an enclosure has just one name, so leave out the |"
+  }
+}
+
+test "wording that only looks like an instruction is still printed" {
+  text = each(
+    `{enclose|encloses}`,
+    `{enclosed is|enclosed are}`,
+    `Please {enclose it|enclose them}`,
+    `{enclose it|enclose them}.`,
+    `{enclose it|enclose them} {now|soon}`,
+    `{if you come|if you all come}`,
+  )
+  expect read(text, columns) is [:line(_)]
+}
