@@ -2,7 +2,6 @@
 
 ## Open questions
 These can give a wrong letter without a warning:
-- `{enclose Ballot|Ballots, 1 sheet}` is printed as wording, and encloses nothing. Should it stop the run?
 - A ZIP code whose leading zero a spreadsheet dropped is printed as `2134`, and isn't `02134`. Should it be
   held, or padded?
 

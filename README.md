@@ -89,7 +89,7 @@ wrapped. Braces are only for these:
 | `{if dues}` … `{else}` … `{end}` | Addresses just those whose cell isn't empty, no, n, false, N/A, none or zero. The `{else}` part is optional, and is used if there's nobody |
 | `{if level = patron}`, `{if not dues}`, `{if several}` | Other conditions |
 | `{each}` … `{end}` | Addresses each person in turn |
-| `{enclose Ballot, 1 sheet}` | Adds an enclosure. End it with `, flat` if it needs the large envelope |
+| `{enclose Ballot, 1 sheet}` | Adds an enclosure. End it with `, flat` if it needs the large envelope. A `\|` in it is a mistake |
 | `{new page}` | Starts a page |
 
 In a condition, a cell that's just a hyphen or a dash, alone or with one of $, £ or € on either side, counts as zero,

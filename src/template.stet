@@ -71,6 +71,10 @@ fn Reader.read_parts(edit self) -> (List<Part>, Stop) {
       fail @mistake("there is a control character in this line")
     }
 
+    if is_enclosure_with_forms(text) {
+      fail @mistake("an enclosure has just one name, so leave out the |")
+    }
+
     instruction = instruction_on(text) else {
       // Pasted text often has a no-break space on each of its empty lines.
       visible: Str = if prose.clean(text) == "" { "" } else { text }
@@ -117,6 +121,11 @@ fn instruction_on(line: Str) -> Instruction? {
   inside = try (try unicode.trim(line).strip_prefix("\{")).strip_suffix("}")
   if prose.has_brace(inside) or inside.has('|') { return none }
   read_instruction(inside)
+}
+
+// Whether a line would be an enclosure, but for a | that makes it wording.
+fn is_enclosure_with_forms(line: Str) -> Bool {
+  line.has('|') and instruction_on(prose.clean(line).replace("|", "/")) is some(:enclose(_))
 }
 
 fn read_instruction(inside: Str) -> Instruction? {
