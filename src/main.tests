@@ -511,3 +511,19 @@ test "an enclosure with a singular and a plural stops the run" with scenarios {
     expect read_file("out/held.csv") is none
   })
 }
+
+test "a ZIP code that lost its leading zero doesn't split a household" with scenarios {
+  with_tool(() => {
+    expect merge_list([
+      "First,Last,Street,Unit,City,State,ZIP,Separate",
+      "Ann,Lee,1 Elm St,,Boston,MA,2134,",
+      "Bob,Lee,1 Elm St,,Boston,MA,02134,",
+      "Cy,Lee,1 Elm St,,Boston,Massachusetts,02134-1234,",
+      "Di,Ray,1 Elm St,,Boston,MA,21340,",
+    ]).stdout
+      == "small (No. 10, folded in three): 2 letters to 4 people, 2 sheets\nheld back: 0 records\n"
+    label = "Ann, Bob and Cy Lee\n1 ELM ST\nBOSTON MA 02134"
+    expect packed_labels() == [label, "Di Ray\n1 ELM ST\nBOSTON MA 21340"]
+    expect read_file("out/small-letters.txt")?.starts_with(label) == true
+  })
+}
