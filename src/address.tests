@@ -410,3 +410,30 @@ test "other postcodes aren't taken for ZIP+4 codes" {
   other = each("97301123", "9730112345", "97301-123", "9730-11234", "97301123A", "97301--1234")
   expect with_postcode(other).door(built_in) != with_postcode("97301").door(built_in)
 }
+
+test "four digits are the same door as just the ZIP code that has a 0 before them" (
+  last_four: [Digit; 4],
+  zip: Zip,
+) {
+  door = with_postcode(last_four.map(digit => "{digit}").join("")).door(built_in)
+  [a, b, c, d] = last_four
+  for first in 0..=9 {
+    whole = Zip { ..zip, area: [first, a, b, c, d] }
+    expect (with_postcode(whole.typed()).door(built_in) == door) == (first == 0)
+  }
+}
+
+fn printed_postcode(state: Str, postcode: Str) -> Text {
+  tidy(Typed { street: "1 Elm St", city: "Troy", state, postcode }, built_in).postcode
+}
+
+test "the 0 is only printed before four digits, in a state whose ZIP codes begin with it" {
+  for state in "CT|MA|ME|NH|NJ|RI|VT|maine|Rhode Island|N.H.|N. J.".split('|') {
+    expect printed_postcode(state, "2134") == "02134"
+    for other in ["", "213", "02134", "213A", "2134-1234", "21341234"] {
+      expect printed_postcode(state, other) == other
+    }
+  }
+
+  for state in "|NY|PR|WA|NSW|Mass".split('|') { expect printed_postcode(state, "2134") == "2134" }
+}
