@@ -1,9 +1,7 @@
 # Notes
 
 ## Open questions
-These can give a wrong letter without a warning:
-- A ZIP code whose leading zero a spreadsheet dropped is printed as `2134`, and isn't `02134`. Should it be
-  held, or padded?
+None.
 
 ## Rules that must always hold
 1. Everyone on the list is in exactly one letter, or on the held list with a true reason.
@@ -43,6 +41,8 @@ These can give a wrong letter without a warning:
 - Spaces in a postcode are ignored. A ZIP+4 code, with or without its hyphen, is compared by its first five
   digits, and is printed whole. With the hyphen, other characters will do too, as in `97301-XXXX`. Any
   other difference, even a state or a country that only one record gives, makes another address.
+- A four-digit postcode is compared as if it began with 0. Labels and `{address}` print that 0 only if the
+  tidied state is CT, MA, ME, NH, NJ, RI or VT. `{postcode}` and conditions have the cell as it was typed.
 - A household's letter and label use its first member's spelling of the address, as do `{street}`, `{city}`
   and the other address columns. Those are printed as they were typed. But a cell that counts as empty,
   such as a unit of `N/A`, is empty in blanks and conditions too.

@@ -46,12 +46,13 @@ pub fn tidy(typed: Typed, table: Abbreviations) -> Address {
     tidy_unit(postal_words(typed.street_2), table),
   )
 
+  state = table.shorten(:state, postal_words(typed.state).join(" "))
   Address {
     street: tidy_street(street, table),
     unit: joined_unit(numbered, in_lines, tidy_unit(postal_words(typed.unit), table)),
     city: postal_words(typed.city).map(word => table.shorten(:name, word)).join(" "),
-    state: table.shorten(:state, postal_words(typed.state).join(" ")),
-    postcode: postal_words(typed.postcode).join(" "),
+    state,
+    postcode: tidy_postcode(postal_words(typed.postcode).join(" "), state),
     country: table.shorten(:country, postal_words(typed.country).join(" ")),
   }
 }
@@ -168,10 +169,24 @@ fn ends_with_apartment(unit: Str, number: Str) -> Bool {
 // keep their words.
 fn apartment(unit: Str) -> Text { unit.replace("# ", "APT ").trim_prefix("APT ") }
 
-// Leaves out spaces, and the last four digits of a ZIP+4 code, with or without its hyphen.
+// A spreadsheet drops a ZIP code's leading 0. It's only printed again in these states, since other
+// countries have postcodes of four digits.
+fn tidy_postcode(postcode: Str, state: Str) -> Text {
+  has_lost_zero = is_digits(postcode.replace(" ", ""), 4)
+    and join_initials(state) is "CT" | "MA" | "ME" | "NH" | "NJ" | "RI" | "VT"
+  if has_lost_zero { "0{postcode}" } else { postcode }
+}
+
+fn is_digits(code: Str, count: Int) -> Bool {
+  code.size == count and code.bytes.all(byte => byte.is_digit())
+}
+
+// Leaves out spaces, and the last four digits of a ZIP+4 code, with or without its hyphen. Four
+// digits get a 0 before them.
 fn postal_area(postcode: Str) -> Text {
   code = postcode.replace(" ", "")
-  if code.size == 9 and code.bytes.all(byte => byte.is_digit()) { return code[..5] }
+  if is_digits(code, 4) { return "0{code}" }
+  if is_digits(code, 9) { return code[..5] }
   (zip, plus_four) = code.cut('-')
   if zip.size == 5 and plus_four?.size == 4 { zip } else { code }
 }
