@@ -103,6 +103,15 @@ pub fn screen(list: Roster, table: Abbreviations) -> Screened {
   prove every record in held { is_screened_out(record, list, table, sure.members) }
   prove every record in distinct.held { is_screened_out(record, list, table, sure.members) }
   prove every record in sure.held { is_screened_out(record, list, table, sure.members) }
+  prove every record in list.records {
+    if is_faultless(list, record, table) {
+      has_no_errors(list, record)
+        and (has_house_number(list, record) or not agrees_to_share(list, record))
+    }
+  } by {
+    faultless_is_sound(list, record, table)
+  }
+
   Screened { members: sure.members, held: held + distinct.held + sure.held }
 }
 
@@ -121,9 +130,7 @@ fn read_member(list: Roster, record: Record, table: Abbreviations) -> Member {
 
   // A record is held just if it has a fault, and the reason is one that it has.
   claim if fails reason { has_fault(list, record, table, reason) }
-  claim if succeeds {
-    every reason: Reason { not has_fault(list, record, table, reason) }
-  }
+  claim if succeeds { is_faultless(list, record, table) }
 
   // After a stray or a missing comma, there's no telling which cell belongs to which column.
   if record.cells.size != list.columns.size {
@@ -226,7 +233,9 @@ fn read_wishes(list: Roster, table: Abbreviations) -> List<Wish> {
 
   claim every wish in result {
     any record in list.records {
-      asks_for_separate(list, record) and wishes_in(list, record, table).has(wish)
+      record.row == wish.row
+        and asks_for_separate(list, record)
+        and wishes_in(list, record, table).has(wish)
     }
   }
 
@@ -242,6 +251,8 @@ fn read_wish(list: Roster, record: Record, table: Abbreviations) -> List<Wish> {
   } else {
     result.is_empty()
   }
+
+  claim every wish in result { wish.row == record.row }
 
   name = read_name(list, record)
 

@@ -71,9 +71,14 @@ pub spec fn is_read_from(
 // Whether a member comes from one of the list's records, which has no fault.
 pub spec fn is_listed(member: Member, list: Roster, table: Abbreviations) -> Bool {
   any record in list.records {
-    is_read_from(member, list, record, table)
-      and every reason: Reason { not has_fault(list, record, table, reason) }
+    is_read_from(member, list, record, table) and is_faultless(list, record, table)
   }
+}
+
+spec fn is_faultless(list: Roster, record: Record, table: Abbreviations) -> Bool {
+  opaque
+
+  every reason: Reason { not has_fault(list, record, table, reason) }
 }
 
 // Whether a record has this fault, whatever else is on the list.
@@ -102,6 +107,17 @@ spec fn has_fault(list: Roster, record: Record, table: Abbreviations, reason: Re
   }
 }
 
+proof fn faultless_is_sound(list: Roster, record: Record, table: Abbreviations) {
+  require is_faultless(list, record, table)
+  claim has_no_errors(list, record)
+  claim has_house_number(list, record) or not agrees_to_share(list, record)
+
+  prove not has_fault(list, record, table, :no_house_number)
+  prove every field: Field {
+    not has_fault(list, record, table, :placeholder(field, list.cell(record, field)))
+  }
+}
+
 spec fn person_in(list: Roster, record: Record, table: Abbreviations) -> Identity {
   identity(typed_name(list, record), address.tidy(typed_address(list, record), table).door(table))
 }
@@ -109,6 +125,8 @@ spec fn person_in(list: Roster, record: Record, table: Abbreviations) -> Identit
 // Whom a record may be speaking for. With the wrong number of cells, it has no address, and its
 // name is the one on the held list, where what's under `title` may or may not be a title.
 spec fn wishes_in(list: Roster, record: Record, table: Abbreviations) -> [Wish] {
+  opaque
+
   name = typed_name(list, record)
   if record.cells.size != list.columns.size {
     return [

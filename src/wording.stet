@@ -79,22 +79,27 @@ fn Writer.write(edit self, parts: [Part], people: [Member]) {
     match part {
       :line(pieces) => @write_line(pieces, people)
       :optional(condition, chosen, otherwise) => {
+        spec tested = Addressed { part, people }
+        spec due = people.filter(person => applies(condition, person, people.size))
+        spec branch = if due.is_empty() {
+          addressed(otherwise, people)
+        } else {
+          addressed(chosen, due)
+        }
+
+        prove addressed_by(part, people) == [tested] + branch
+        proof condition_comes_first(tested, branch, before, @heading)
+
         check_testable(condition, people)
         fitting = people.filter(person => fits(condition, person, people.size))
-        prove fitting == people.filter(person => applies(condition, person, people.size))
-        prove addressed_by(part, people)
-          == [Addressed { part, people }]
-            + if fitting.is_empty() {
-              addressed(otherwise, people)
-            } else {
-              addressed(chosen, fitting)
-            }
-
+        prove fitting == due
         if fitting.is_empty() {
           @write_block(otherwise, people)
         } else {
           @write_block(chosen, fitting)
         }
+
+        proof adds_in_turn(before, before, @draft, [tested], branch, @heading)
       }
       :each_person(inner) => for at in 0..people.size {
         invariant @heading == old @heading
@@ -179,6 +184,9 @@ fn Writer.add_line(edit self, text: Str) {
 }
 
 fn check_testable(condition: Condition, people: [Member]) {
+  claim if succeeds { can_test(condition, people) }
+  claim if fails reason { is_test_at_fault(condition, people, reason) }
+
   match condition.test {
     :several => {}
     :is_set(column) | :equals(column, _) => for person in people { check_no_error(person, column) }

@@ -55,22 +55,29 @@ spec fn Addressed.pieces(self) -> [Piece] {
   if @part is :line(pieces) { pieces } else { [] }
 }
 
-spec fn Addressed.tested_column(self) -> Column? {
-  :optional(condition, _, _) = @part else return none
+spec fn can_test(condition: Condition, people: [Member]) -> Bool {
   match condition.test {
-    :is_set(column) | :equals(column, _) => column
-    :several => none
+    :several => true
+    :is_set(column) | :equals(column, _) => every person in people { not has_error(person, column) }
+  }
+}
+
+spec fn is_test_at_fault(condition: Condition, people: [Member], reason: Reason) -> Bool {
+  match condition.test {
+    :several => false
+    :is_set(column) | :equals(column, _) => any person in people {
+      is_error_in(person, column, reason)
+    }
   }
 }
 
 spec fn Addressed.can_be_tested(self) -> Bool {
-  column = @tested_column() else return true
-  every person in @people { not has_error(person, column) }
+  :optional(condition, _, _) = @part else return true
+  can_test(condition, @people)
 }
 
-spec fn Addressed.is_test_at_fault(self, reason: Reason) -> Bool {
-  column = @tested_column() else return false
-  any person in @people { is_error_in(person, column, reason) }
+spec fn Addressed.has_faulty_test(self, reason: Reason) -> Bool {
+  @part is :optional(condition, _, _) and is_test_at_fault(condition, @people, reason)
 }
 
 spec fn ink_due(items: [Addressed], heading: Heading) -> [Int] {
@@ -91,7 +98,7 @@ spec fn is_any_at_fault(items: [Addressed], heading: Heading, reason: Reason) ->
   opaque
 
   any item in items {
-    item.is_test_at_fault(reason)
+    item.has_faulty_test(reason)
       or any piece in item.pieces() { is_at_fault(piece, item.people, heading, reason) }
   }
 }
@@ -119,6 +126,22 @@ proof fn adds_in_turn(
 ) {
   require adds(second, first, a, heading), adds(third, second, b, heading)
   claim adds(third, first, a + b, heading)
+}
+
+// A condition adds nothing to the draft, but it may be at fault, as may the branch that it chooses.
+proof fn condition_comes_first(
+  tested: Addressed,
+  branch: [Addressed],
+  draft: Draft,
+  heading: Heading,
+) {
+  require tested.part is :optional(_, _, _)
+  claim if tested.can_be_tested() { adds(draft, draft, [tested], heading) }
+  claim every reason: Reason {
+    if tested.has_faulty_test(reason) or is_any_at_fault(branch, heading, reason) {
+      is_any_at_fault([tested] + branch, heading, reason)
+    }
+  }
 }
 
 proof fn fault_in_part(parts: [Part], at: Int, people: [Member], heading: Heading, reason: Reason) {
