@@ -437,3 +437,29 @@ test "the 0 is only printed before four digits, in a state whose ZIP codes begin
 
   for state in "|NY|PR|WA|NSW|Mass".split('|') { expect printed_postcode(state, "2134") == "2134" }
 }
+
+test "wherever a number is, each mark or space within it makes another door" {
+  marks = ["", " ", "-", "/", "'", "&"]
+  var numbers = List<Text>()
+  for [a, b, c] in [["1", "2", "3"], ["A", "1", "2"], ["1", "A", "2"], ["1", "2", "A"]] {
+    for first in marks {
+      for second in marks { numbers.push("{a}{first}{b}{second}{c}") }
+    }
+  }
+
+  home = Typed { street: "1 Elm St", city: "Troy", postcode: "12180" }
+  var seen = Map<Door, Typed>()
+  for number in numbers {
+    for typed in [
+      Typed { ..home, street: "{number} Elm St" },
+      Typed { ..home, street: "1 Elm St {number}" },
+      Typed { ..home, street_2: "Bldg {number}" },
+      Typed { ..home, unit: number },
+      Typed { ..home, city: "Troy {number}" },
+      Typed { ..home, state: number },
+      Typed { ..home, country: number },
+    ] {
+      expect seen.get_or_insert(tidy(typed, built_in).door(built_in), typed) == typed
+    }
+  }
+}

@@ -527,3 +527,16 @@ test "a ZIP code that lost its leading zero doesn't split a household" with scen
     expect read_file("out/small-letters.txt")?.starts_with(label) == true
   })
 }
+
+test "a hyphen or a space between digits parts two addresses" with scenarios {
+  with_tool(() => {
+    expect merge_list([
+      "First,Last,Street,Unit,City,ZIP,Separate",
+      "Ann,Lee,1-23 Elm St,,Salem,97301,",
+      "Bob,Ray,12-3 Elm St,,Salem,97301,",
+      "Cy,Orr,1 Elm St 1 2,,Salem,97301,",
+      "Di,Fox,1 Elm St 12,,Salem,97301,",
+    ]).stdout
+      == "small (No. 10, folded in three): 4 letters to 4 people, 4 sheets\nheld back: 0 records\n"
+  })
+}
