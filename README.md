@@ -120,7 +120,8 @@ input files and writing the output files are only tested.
 | Every record that was read is in exactly one letter of one batch, or on the held list once with a reason. | That each row of the file becomes one record, with its own number |
 | A held record's reason is true of it. It has that fault, or repeats the row that's named, or that row may be theirs and doesn't agree to share, or its household's letter has that blank that can't be filled, or no words, or a label that won't fit. A record with a fault is never mailed. | Which reason is given if several are true, its wording, and which names count as one person's, so that duplicates are found and the first is kept |
 | Each person's name, address, wishes and values come from their own record, under the right headings. | Recognizing the headings, and noticing unknown ones |
-| Everyone in a letter has a tidied address and apartment that count as the same. All who are mailed at one such address share a letter, unless they asked not to. | Tidying itself, and which addresses count as the same. Tests draw spellings, and apartments that differ in a letter or a word, over all three columns |
+| Everyone in a letter has a tidied address and apartment that count as the same. All who are mailed at one such address share a letter, unless they asked not to. | Tidying itself, including where a postcode's 0 is printed. Tests draw spellings, and apartments that differ in a letter or a word, over all three columns |
+| Comparing tidied addresses keeps each word whole and in order, with its digits and marks, unless the table shortens it. It only joins single letters, and never in the apartment. There `#` counts as `APT`, and an `APT` may come or go where the apartment begins. A postcode only loses its spaces and the end of a ZIP+4 code, and only four digits gain a 0. | That spellings of one address do count as the same, which words are shortened, and when that `APT` is kept |
 | Only someone whose `separate` cell is empty or a plain no shares a letter. Any other record with their name has to agree too, unless it gives another address. A row with the wrong number of cells never agrees, and gives no address. | Which names and addresses count as the same |
 | Apart from spacing, a letter's pages have just the lines that its `{if}` and `{each}` choose, in order, and then the note of its enclosures. Each blank has the values of those whom its line addresses, or the first member's for an address column, and none is empty or has a brace. `{is\|are}` is singular for just one person. | Finding the blanks, whether a cell counts as set or equal, and the words of `{greeting}`, `{names}`, `{count}`, `{address}` and the note |
 | The informal style is only chosen if everyone in the letter asked for it. | How people are named in each style |

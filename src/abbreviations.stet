@@ -100,7 +100,16 @@ fn entry(kind: Kind, cell: Str, line: Int) -> Text {
 
 pub fn Abbreviations.has(self, kind: Kind, word: Str) -> Bool { @short_forms.has((kind, "{word}")) }
 
+// Whether `written` is the word itself, or what one of the table's rows gives for it.
+pub spec fn Abbreviations.allows(self, kind: Kind, word: [u8], written: [u8]) -> Bool {
+  written == word or any long: Text {
+    long == word and @short_forms.get((kind, long)) is some(short) and short == written
+  }
+}
+
 // Returns the word itself if the table doesn't have it.
 pub fn Abbreviations.shorten(self, kind: Kind, word: Str) -> Text {
+  claim @allows(kind, word, result)
+
   @short_forms.get((kind, "{word}")) else word
 }

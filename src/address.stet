@@ -1,4 +1,6 @@
 // Tidies addresses, and says which of them are the same door.
+part address_rules
+
 import unicode
 import ./abbreviations { Abbreviations, postal_words }
 import ./ink { ink, ink_in }
@@ -184,6 +186,8 @@ fn is_digits(code: Str, count: Int) -> Bool {
 // Leaves out spaces, and the last four digits of a ZIP+4 code, with or without its hyphen. Four
 // digits get a 0 before them.
 fn postal_area(postcode: Str) -> Text {
+  claim keeps_postcode(result, postcode)
+
   code = postcode.replace(" ", "")
   if is_digits(code, 4) { return "0{code}" }
   if is_digits(code, 9) { return code[..5] }
@@ -193,19 +197,34 @@ fn postal_area(postcode: Str) -> Text {
 
 // P O BOX is PO BOX, and N Y is NY.
 fn join_initials(text: Str) -> Text {
-  text.words()
-    .list()
-    .chunks_by(word => is_initial(word))
-    .map(run => run.join(if is_initial(run[0]) { "" } else { " " }))
-    .join(" ")
+  claim result == closed_up(text.word_list())
+
+  words = text.words().list()
+  var joined = ""
+  for at, word in words {
+    invariant joined == closed_up(text.word_list()[..at])
+
+    if at > 0 and not (is_initial(word) and is_initial(words[at - 1])) { joined.add(" ") }
+    joined.add(word)
+  }
+
+  joined
 }
 
-fn is_initial(word: Str) -> Bool { word.char_list() is [only] and unicode.is_letter(only) }
+fn is_initial(word: Str) -> Bool {
+  claim result == is_single_letter(word)
+
+  word.char_list() is [only] and unicode.is_letter(only)
+}
 
 // It's one line, since 1 ELM ST REAR is the same place whichever column has the REAR.
 fn door_line(street: Str, unit: Str, table: Abbreviations) -> Text {
+  claim keeps_line(result, street, unit, table)
+
   var words = join_initials(street).words().map(word => "{word}")
   inside = apartment(unit).words().map(word => "{word}")
+  prove words.map(word => word.bytes) == street_words(street)
+  prove inside.map(word => word.bytes) == unit_words(unit)
 
   // Apartment 12 isn't COUNTY RD 12, and apartment E isn't ELM ST E. A box only has its number.
   if inside.first() is some(first) and could_end_street(first, table) and words.last() != "BOX" {
@@ -213,6 +232,14 @@ fn door_line(street: Str, unit: Str, table: Abbreviations) -> Text {
   }
 
   words.append(inside)
+  prove words.map(word => word.bytes) == street_words(street) + unit_words(unit)
+    or words.map(word => word.bytes) == street_words(street) + ["APT".bytes] + unit_words(unit)
+  shortened_line(words, table)
+}
+
+fn shortened_line(words: [Text], table: Abbreviations) -> Text {
+  claim keeps_words(result, words.map(word => word.bytes), table)
+
   shortened = List.filled_by(words.size, at => {
     is_unit_name = at > 0 and table.has(:unit, words[at - 1])
     if is_unit_name { words[at] } else { table.shorten(:unit, table.shorten(:street, words[at])) }
@@ -226,11 +253,15 @@ fn could_end_street(word: Str, table: Abbreviations) -> Bool {
 }
 
 pub fn Address.door(self, table: Abbreviations) -> Door {
-  // No part of an address is left out when it's compared.
-  claim result.line == door_line(@street, @unit, table) and result.city == join_initials(@city)
-  claim result.state == table.shorten(:state, join_initials(@state))
-  claim result.country == table.shorten(:country, join_initials(@country))
-  claim result.postcode == postal_area(@postcode)
+  // A comparison keeps each word whole and in order, with its digits and marks, unless the table
+  // shortens it. The only words that it joins are single letters outside the apartment.
+  claim keeps_line(result.line, @street, @unit, table)
+  claim result.city == closed_up(@city.word_list())
+  claim table.allows(:state, closed_up(@state.word_list()), result.state)
+  claim table.allows(:country, closed_up(@country.word_list()), result.country)
+
+  // A postcode only loses its spaces and the end of a ZIP+4 code, and only four digits gain a 0.
+  claim keeps_postcode(result.postcode, @postcode)
 
   Door {
     line: door_line(@street, @unit, table),
