@@ -1,7 +1,17 @@
 # Notes
 
 ## Open questions
-None.
+These can let someone who asked for separate mail share a letter, if they're listed twice:
+- A wish is matched by name, so it's lost if its own row's name is spoiled. That happens with `#REF!` for a first
+  name, last name or suffix, and with a stray or lost comma that leaves `Ann Lee 1 Elm St`, or mixes a title
+  with the name. That row is held, but their other one isn't. Should part of a name be enough?
+- A wish at `Elm St`, with no house number, is for another address than `1 Elm St`. It gets a letter of its own,
+  and doesn't hold the other record. Should it count as giving no street?
+
+These can put a bad value on a letter or a label:
+- A spreadsheet error is only noticed as a whole cell, so `Apt #N/A` is mailed. Should part of a cell count?
+- A spreadsheet also turns the ZIP+4 code `021341234` into `21341234`, which isn't `02134`. Should eight
+  digits get a 0 too?
 
 ## Rules that must always hold
 1. Everyone on the list is in exactly one letter, or on the held list with a true reason.
@@ -14,7 +24,7 @@ None.
 7. A letter loses no words on its way to the page, and goes in an envelope that holds all its sheets.
 8. Leaving out a space like those in `N. Main` and `Apt. 4`, or the hyphen of a ZIP+4 code, never
    splits a household.
-9. No letter or label has a spreadsheet error from the list.
+9. No letter or label has a spreadsheet error from the list, meaning a cell that's just that error.
 
 ## Other rules
 - Names play no part in grouping. People with different last names share a letter if they share an address.
@@ -73,4 +83,5 @@ None.
 - A batch keeps the list's order, and the held list is in order of rows.
 - Of a list's faults, two columns that mean the same are reported first, then the leftmost unknown heading
   that could part people, and then a missing column.
+- `{enclose it|enclose them}` alone on a line, in any case, is a mistake. Beside other text, it's wording.
 - A blank that names no column stops the run, even in a paragraph that nobody would get.

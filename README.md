@@ -68,6 +68,9 @@ through. If house numbers have a column of their own, such as `Street number`, m
 The spreadsheet errors are `#N/A`, `#REF!`, `#VALUE!`, `#NAME?`, `#NUM!`, `#NULL!` and `#DIV/0!`. One in any part
 of a name holds the record. One that a blank would print, or a condition would test, holds the household.
 
+A four-digit postcode is compared as if it began with 0, since spreadsheets drop that. Labels and `{address}` print
+the 0 only in CT, MA, ME, NH, NJ, RI and VT.
+
 **Two people who both give no apartment share a letter,** even where others in their building give one.
 Fill in the missing apartments before you print, or mark those people for separate mail.
 
@@ -118,11 +121,12 @@ input files and writing the output files are only tested.
 | Proved | Only tested |
 |-|-|
 | Every record that was read is in exactly one letter of one batch, or on the held list once with a reason. | That each row of the file becomes one record, with its own number |
-| A held record's reason is true of it. It has that fault, or repeats the row that's named, or that row may be theirs and doesn't agree to share, or its household's letter has that blank that can't be filled, or no words, or a label that won't fit. A record with a fault is never mailed. | Which reason is given if several are true, its wording, and which names count as one person's, so that duplicates are found and the first is kept |
-| Each person's name, address, wishes and values come from their own record, under the right headings. | Recognizing the headings, and noticing unknown ones |
+| A held record's reason is true of it. It has that fault, or repeats the row that's named, or that row may be theirs and doesn't agree to share, or its household's letter has that blank that can't be filled, or needs that spreadsheet error, or has no words, or a label that won't fit. A record with a fault is never mailed. | Which reason is given if several are true, its wording, and which names count as one person's, so that duplicates are found and the first is kept |
+| Each person's name, address, wishes and values come from their own record, under the right headings. | Recognizing the headings, noticing unknown ones, and emptying an address cell such as `N/A` |
+| Everyone who shares a letter has a digit in `street` or `street_2`. Nobody is mailed with a ditto mark or the like in an address column. No cell that's a spreadsheet error is in a mailed name or address, fills a blank or is tested by a letter's condition. | Recognizing a digit, those marks and those errors |
 | Everyone in a letter has a tidied address and apartment that count as the same. All who are mailed at one such address share a letter, unless they asked not to. | Tidying itself, including where a postcode's 0 is printed. Tests draw spellings, and apartments that differ in a letter or a word, over all three columns |
 | Comparing tidied addresses keeps each word whole and in order, with its digits and marks, unless the table shortens it. It only joins single letters, and never in the apartment. There `#` counts as `APT`, and an `APT` may come or go where the apartment begins. A postcode only loses its spaces and the end of a ZIP+4 code, and only four digits gain a 0. | That spellings of one address do count as the same, which words are shortened, and when that `APT` is kept |
-| Only someone whose `separate` cell is empty or a plain no shares a letter. Any other record with their name has to agree too, unless it gives another address. A row with the wrong number of cells never agrees, and gives no address. | Which names and addresses count as the same |
+| Only someone whose `separate` cell is empty or a plain no shares a letter. Any other record with their name has to agree too, unless it gives another address. A row with the wrong number of cells never agrees. Neither it nor one with a ditto mark or the like gives an address. | Which names and addresses count as the same, and reading the name of a row with the wrong number of cells |
 | Apart from spacing, a letter's pages have just the lines that its `{if}` and `{each}` choose, in order, and then the note of its enclosures. Each blank has the values of those whom its line addresses, or the first member's for an address column, and none is empty or has a brace. `{is\|are}` is singular for just one person. | Finding the blanks, whether a cell counts as set or equal, and the words of `{greeting}`, `{names}`, `{count}`, `{address}` and the note |
 | The informal style is only chosen if everyone in the letter asked for it. | How people are named in each style |
 | Wrapping and paging together lose, add and reorder nothing but spacing, and no page has too many lines. | That rows fit the width, and words aren't joined or needlessly split. Where pages break, so how many there are, `{new page}` and footers |
@@ -130,7 +134,7 @@ input files and writing the output files are only tested.
 | Apart from spacing, a letter's label has its own household's names, or the first and "and household", and then its first member's whole tidied address, in at most six lines. A batch's labels are listed in its letters' order, one for each, with the same codes. | The words for the names, that all are given if they fit, and placing the labels on their sheets |
 
 The tests run the command on drawn lists, letters and paper, with duplicates, faulty records and two-sided
-printing, and compare every word of its letters, labels and lists with [a simple model](src/model.tests).
+printing, and compare every word of its letters, labels, lists and warnings with [a simple model](src/model.tests).
 They also check that the folder is whole or missing after a crash or a disk failure. A list of 100,000
-people takes about a second and 400 MB. Nothing has been tried on a real printer, so try one sheet of
+people takes one to four seconds, depending on the machine, and 400 MB. Nothing has been tried on a real printer, so try one sheet of
 labels on plain paper first.
