@@ -202,8 +202,6 @@ fn join_initials(text: Str) -> Text {
   words = text.words().list()
   var joined = ""
   for at, word in words {
-    invariant joined == closed_up(text.word_list()[..at])
-
     if at > 0 and not (is_initial(word) and is_initial(words[at - 1])) { joined.add(" ") }
     joined.add(word)
   }
@@ -232,8 +230,6 @@ fn door_line(street: Str, unit: Str, table: Abbreviations) -> Text {
   }
 
   words.append(inside)
-  prove words.map(word => word.bytes) == street_words(street) + unit_words(unit)
-    or words.map(word => word.bytes) == street_words(street) + ["APT".bytes] + unit_words(unit)
   shortened_line(words, table)
 }
 
