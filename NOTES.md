@@ -1,30 +1,30 @@
 # Notes
 
 ## Open questions
-These can let someone who asked for separate mail share a letter, if they're listed twice:
-- A wish is matched by name, so it's lost if its own row's name is spoiled. That happens with `#REF!` for a first
-  name, last name or suffix, and with a stray or lost comma that leaves `Ann Lee 1 Elm St`, or mixes a title
-  with the name. That row is held, but their other one isn't. Should part of a name be enough?
-- A wish at `Elm St`, with no house number, is for another address than `1 Elm St`. It gets a letter of its own,
-  and doesn't hold the other record. Should it count as giving no street?
-
-These can put a bad value on a letter or a label:
-- A spreadsheet error is only noticed as a whole cell, so `Apt #N/A` is mailed. Should part of a cell count?
-- A spreadsheet also turns the ZIP+4 code `021341234` into `21341234`, which isn't `02134`. Should eight
-  digits get a 0 too?
+- `Bldg 2 #4` and `Bldg 2 Apt 4` have always been one apartment, but their letters and digits don't match. People
+  whom the list puts at one address that way still share a letter. At two addresses they aren't a pair, and a
+  move that would bring them together is refused. Should they match?
+- `1-2`, `1.2` and `12` match in their letters and digits, so they make a pair, and an answer can join them. Should a
+  mark between two digits count?
+- A record with no city isn't at the rejected address, so it isn't moved. Its wish follows anyone of that name who
+  is moved, but doesn't reach one who was only ever listed at the picked address. Should it?
 
 ## Rules that must always hold
 1. Everyone on the list is in exactly one letter, or on the held list with a true reason.
-2. People whom the list puts at different addresses, or in different apartments, never share a letter.
-3. Someone who asked for separate mail never shares a letter.
-4. Everyone else at one address gets one letter between them, and its wording agrees with how many
-   they are.
+2. People whom the list puts at different addresses, or in different apartments, never share a letter, unless
+   an answer moves them to one. Whatever the answers, they never do if their apartments don't match.
+3. Someone who asked for separate mail never shares a letter, whatever the answers. A wish that applied to
+   someone before the moves still does.
+4. Everyone else at one address gets one letter between them, unless its crowd is answered `apart`. A letter's
+   wording agrees with how many it's for.
 5. No letter goes out with an unfilled blank.
 6. The labels follow the letters' order exactly.
 7. A letter loses no words on its way to the page, and goes in an envelope that holds all its sheets.
 8. Leaving out a space like those in `N. Main` and `Apt. 4`, or the hyphen of a ZIP+4 code, never
    splits a household.
 9. No letter or label has a spreadsheet error from the list, meaning a cell that's just that error.
+10. Nobody's address changes unless an answer names that address and their last name. A doubt without an
+    answer changes no letter.
 
 ## Other rules
 - Names play no part in grouping. People with different last names share a letter if they share an address.
@@ -65,7 +65,7 @@ These can put a bad value on a letter or a label:
   held as duplicates.
 - Someone who agrees to share a letter is held if another record with their name asks for separate mail, or
   has a `separate` cell that isn't understood, unless it gives another address. Leaving out the street,
-  city, state, postcode or country doesn't make it another.
+  city, state, postcode or country doesn't make it another. A wish with no house number gives no street.
 - A row with the wrong number of cells counts as not agreeing to share, and as giving no address. Its name
   is the one on the held list, with or without what's under `title`.
 - A whole household is held if a blank can't be filled for one of its members, if no paragraph applies to
@@ -76,7 +76,8 @@ These can put a bad value on a letter or a label:
 - `{if column = value}` compares text, in any case. But a value that's a zero in digits, such as `0` or `$0.00`,
   is equal to any other, and to a hyphen that counts as zero, such as `$ -`. A blank that people share, such as
   `{dues}`, still needs the same text from each.
-- A condition's value gets no warning if any record has it in that column, even one that's held.
+- A condition's value gets no warning if any record has it in that column, even one that's held, or that
+  had it before a move.
 - A label has six lines of 38 characters. If all the names won't fit, it has the first and "and household".
 - A page break doesn't leave one line of a paragraph by itself. A word that's longer than a line is split.
 - A letter with enclosures ends with a line that names them.
@@ -85,3 +86,23 @@ These can put a bad value on a letter or a label:
   that could part people, and then a missing column.
 - `{enclose it|enclose them}` alone on a line, in any case, is a mistake. Beside other text, it's wording.
 - A blank that names no column stops the run, even in a paragraph that nobody would get.
+
+### Doubts and answers
+- An apartment is all that's tidied as one: from the street line, `street_2` and the unit column. A leading APT,
+  UNIT, STE or NO is only ignored if no letter follows it directly, so `Apt4` is `4`, and `North` stays whole.
+- One address may be spelled with an apartment and without, as `1 Elm St Rear` can. A side of a pair, or a crowd,
+  has an apartment if any of its records does, and two sides match if any of their apartments do.
+- Addresses with no digit before the city are never a pair.
+- A crowd leaves out records that themselves ask for separate mail, but not those that another row holds. The
+  other address that makes two last names enough may be any sound record's, after the moves.
+- Doubts are in order of their first rows. Of those that begin at one row, pairs come before the crowd.
+- An answer's addresses are matched in any case, and in either order. If two addresses are printed alike, it's
+  for both, and between those two, `first` is the one that the list has first.
+- A crowd's answer is kept while any sound record has its address in the list as it was typed. `apart` covers
+  those who are moved there too.
+- Answered rows are repeated in their file's order, with their five cells as they were, so the rows under
+  `people` may be an older export's. Other columns are ignored, and aren't repeated.
+- A row with the wrong number of cells gives no address, so it's never moved.
+- These answers are mistakes too: one whose row has just one of `last_name` and `other_address`, and a move that
+  would put apartments that don't match at one address. So is a file that has one of the five columns twice.
+- An unknown answer, or one of the wrong kind, is a mistake even if its doubt has left the list.

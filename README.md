@@ -112,6 +112,10 @@ and the value. The mailing is still written, and it still exits with 0.
   even if they live alone.
 - These spellings stay apart, so each gets a letter: `4B` and `4-B`; `Suite 200` with and without a unit of `200`;
   `2nd Floor` in the street line and in the unit column; and North and N in a city or in `street_2`.
+- A wish for separate mail is matched by name, so it's lost if its own row's name is spoiled, by `#REF!` or by a
+  stray or lost comma. That row is held, but if the person is listed twice, their other one isn't.
+- A spreadsheet error is only noticed as a whole cell, so `Apt #N/A` is mailed.
+- A ZIP+4 code that lost its leading 0, such as `21341234`, doesn't get it back.
 
 ## What's proved, and what's tested
 The proofs begin with the list's cells and the letter's paragraphs once they've been read, and end with
