@@ -59,6 +59,8 @@ neighbors will share a letter. The same goes for a wish for separate mail under 
 **A record with no digit in `street` or `street_2` is held,** as having no house number, unless it asks for
 separate mail. That's how to mail `General Delivery`. Any digit will do, so `5th Ave` and `Elm St Apt 4` slip
 through. If house numbers have a column of their own, such as `Street number`, merge it into `street`.
+A wish with no house number counts as giving no street, so it holds anyone of that name in that town who would
+share a letter.
 
 **In every address column,** these aren't taken for part of an address. Each means the whole cell, in any case.
 - `N/A`, `none`, or only hyphens or dashes, counts as empty.

@@ -152,9 +152,7 @@ fn read_member(list: Roster, record: Record, table: Abbreviations) -> Member {
 
   // A letter to one person, as at General Delivery, can't bring a whole street together.
   wants_separate = read_wants_separate(list.get(record, :separate))
-  is_numbered =
-    prose.has_digit(list.get(record, :street)) or prose.has_digit(list.get(record, :street_2))
-  if not is_numbered and not wants_separate { fail Reason.no_house_number }
+  if not is_numbered(list, record) and not wants_separate { fail Reason.no_house_number }
   Member {
     row: record.row,
     name,
@@ -164,6 +162,10 @@ fn read_member(list: Roster, record: Record, table: Abbreviations) -> Member {
     is_informal: read_is_informal(list.get(record, :greeting_style)),
     cells: record.cells,
   }
+}
+
+fn is_numbered(list: Roster, record: Record) -> Bool {
+  prose.has_digit(list.get(record, :street)) or prose.has_digit(list.get(record, :street_2))
 }
 
 // Someone may really be called Same, so a name is only held for a spreadsheet's error.
@@ -269,7 +271,7 @@ fn read_wish(list: Roster, record: Record, table: Abbreviations) -> List<Wish> {
   if is_address_unknown(list, record) { return [Wish.anywhere(record.row, name)] }
   home = read_address(list, record, table)
   person = identity(name, home.door(table))
-  [Wish { row: record.row, person, has_street: home.street != "" }]
+  [Wish { row: record.row, person, has_street: home.street != "" and is_numbered(list, record) }]
 }
 
 fn is_address_unknown(list: Roster, record: Record) -> Bool {

@@ -119,6 +119,17 @@ test "a wish for separate mail still counts if its record has no postcode" {
   expect screened.members.map(member => member.row) == [4]
 }
 
+test "a wish with no house number counts on any street, but not in another town" {
+  screened = samples.screened([
+    ",Ann,Lee,{each("Elm St,", "Elm St,4", "General Delivery,")},Troy,12180,yes,,",
+    ",Ann,Lee,1 Elm St,,Troy,12180,,,",
+    ",Ann,Lee,2 Oak St,5,Troy,12180,,,",
+    ",Ann,Lee,1 Elm St,,Ayr,12181,,,",
+  ])
+  expect screened.members.map(member => member.row) == [2, 5]
+  expect screened.held.all(record => record.reason == :may_want_separate(2))
+}
+
 test "a wish counts whatever its record leaves out, but not if it's for another address" {
   given = ["1 Elm St", "Troy", "NY", "12180", "USA"]
   other = ["2 Elm St", "Ayr", "MI", "12181", "Canada"]

@@ -136,7 +136,8 @@ spec fn wishes_in(list: Roster, record: Record, table: Abbreviations) -> [Wish] 
   }
 
   if has_unknown_part(list, record) { return [Wish.anywhere(record.row, name)] }
-  has_street = address.tidy(typed_address(list, record), table).street != ""
+  has_street =
+    address.tidy(typed_address(list, record), table).street != "" and has_house_number(list, record)
   [Wish { row: record.row, person: person_in(list, record, table), has_street }]
 }
 

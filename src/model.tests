@@ -214,7 +214,9 @@ fn why_screened_out(listed: Listed, everyone: [Listed]) -> Text? {
   if kept != listed.row { return "row {kept} has the same name and address" }
   if listed.person.is_separate { return none }
 
-  anywhere = namesakes.filter(other => other.person.may_live_anywhere())
+  // A wish with no house number gives no street.
+  anywhere =
+    namesakes.filter(other => other.person.may_live_anywhere() or other.person.fault == :no_number)
   wish = try (here + anywhere).first_where(other => {
     other.person.is_separate or other.person.fault is some(:unclear_wish | :extra_cell)
   })
