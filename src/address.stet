@@ -278,6 +278,28 @@ pub fn Door.may_share_town(self, other: Door) -> Bool {
 
 fn may_agree(a: Str, b: Str) -> Bool { a == "" or b == "" or a == b }
 
+// Returns the first run of digits before the city.
+pub fn Address.first_number(self) -> Text? {
+  runs = unicode.split_where("{@street} {@unit}", c => not unicode.is_digit(c))
+  runs.first_where(run => run != "").map(run => "{run}")
+}
+
+// Apartments match if they have the same key, which is looser than having the same door. It's their
+// letters and digits, without one leading APT, UNIT, STE or NO. It's none if there's no apartment.
+pub fn Address.apartment_key(self) -> Text? {
+  if @unit == "" { return none }
+  pieces = unicode.split_where(@unit, c => c.is_space() or unicode.is_punctuation_or_symbol(c))
+  key = pieces.join("")
+
+  // The NO of NORTH isn't a word, but the APT of APT4 is.
+  word = unicode.split_where(@unit, c => not unicode.is_letter(c)).first_where(run => run != "")
+  if word is some(first) and first is "APT" | "UNIT" | "STE" | "NO" {
+    return key.trim_prefix(first)
+  }
+
+  key
+}
+
 // All of an address, in the order in which it's printed.
 pub spec fn Address.ink(self) -> [Int] {
   ink(@street) + ink(@unit) + ink(@city) + ink(@state) + ink(@postcode) + ink(@country)
@@ -294,3 +316,5 @@ pub fn Address.lines(self) -> List<Text> {
   proof filter_flat_map(lines, line => not line.is_empty(), line => ink(line))
   lines.filter(line => not line.is_empty())
 }
+
+pub fn Address.on_one_line(self) -> Text { @lines().join(", ") }

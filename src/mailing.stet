@@ -1,5 +1,6 @@
 // Plans the whole mailing: a batch of letters for each envelope, and the records held back.
 import ./abbreviations { Abbreviations }
+import ./doubts { Doubt }
 import ./envelopes { Envelope }
 import ./held { Held, times_held }
 import ./households { Household, times_housed }
@@ -10,7 +11,9 @@ import ./template { Part }
 
 pub data Batch { envelope: Envelope, letters: List<Letter> }
 
-pub data Mailing { batches: List<Batch>, held: List<Held> }
+pub data Mailing { batches: List<Batch>, held: List<Held>, checklist: Checklist? = none }
+
+pub data Checklist { open: List<Doubt> }
 
 data Composed { letters: List<Letter>, held: List<Held> }
 

@@ -4,6 +4,7 @@ import file_trees
 import io
 import system
 import ./abbreviations { Abbreviations }
+import ./checking
 import ./envelopes { Capacity }
 import ./layout { Paper }
 import ./letters { Stationery }
@@ -24,6 +25,7 @@ data Options {
   two_sided: Bool,            // print on both sides of each sheet
   small: Size = 5,            // the most sheets in a small envelope
   medium: Size = 10,          // the most sheets in a medium envelope
+  check: Bool,                // also list the doubtful households, in doubts.csv
 }
 
 Options is cli.Cli {
@@ -83,7 +85,13 @@ fn run(options: Options) {
 
   paper = Paper { width: options.width, height: options.lines, is_two_sided: options.two_sided }
   capacity = Capacity { small: options.small, medium: options.medium }
-  planned = mailing.plan(list, parts, table, Stationery { paper, capacity })
+  stationery = Stationery { paper, capacity }
+  planned = if options.check {
+    checking.plan(list, parts, table, stationery)
+  } else {
+    mailing.plan(list, parts, table, stationery)
+  }
+
   save(options.out, printing.files(planned, paper))
   for warning in warnings.find(parts, list.records) {
     place = "{options.letter.text()}, line {warning.line}"

@@ -540,3 +540,50 @@ test "a hyphen or a space between digits parts two addresses" with scenarios {
       == "small (No. 10, folded in three): 4 letters to 4 people, 4 sheets\nheld back: 0 records\n"
   })
 }
+
+const doubt_headings = "last_name,address,other_address,people,answer"
+
+fn write_list(rows: [Text]) {
+  write_file("members.csv", "First,Last,Street,Unit,City,State,ZIP,Separate\n{rows.join("\n")}\n")
+  write_file("letter.txt", plain_letter)
+}
+
+// Returns the lines of doubts.csv that follow its headings.
+fn listed_doubts() -> List<Text> {
+  text = read_file("out/doubts.csv") else panic("there's no list of doubts")
+  expect text.starts_with("\u{feff}{doubt_headings}\r\n")
+  text.lines()[1..].map(line => "{line}")
+}
+
+test "--check lists each last name that's at two similar addresses" with scenarios {
+  with_tool(() => {
+    write_list([
+      "Ann,Lee,1 Elm St,4B,Salem,OR,97301,",
+      "Bob,Lee,1 Elm St,4-B,Salem,OR,97301,",
+      "Cy,Lee,1 Elm St,4A,Salem,OR,97301,",
+      "Di,Ray,2 Main St,,Salem,OR,97301,",
+      "Ed,RAY,2 Mian St,,Salem,OR,97301-1234,",
+      "Flo,Orr,2 Main Ave,,Salem,OR,97301,",
+      "Gil,Ray,2 Main St,,Salem,OR,97302,",
+      "Hal,Fox,3 Oak St,No. 7,Salem,OR,97301,",
+      "Ivy,Fox,3 Oak St Unit 7,,Salem,OR,97301,yes",
+      "Jo,Fox,3 Oak St,,,OR,97301,",
+      "Kit,Fox,33 Oak St,,Salem,OR,97301,",
+    ])
+    summary =
+      "small (No. 10, folded in three): 10 letters to 10 people, 10 sheets\nheld back: 1 record\n"
+    expect merge("-o out --check") == CommandResult { stdout: "{summary}to check: 3 doubts\n" }
+    expect listed_doubts() == [
+      `Lee,"1 ELM ST # 4B, SALEM OR 97301","1 ELM ST # 4-B, SALEM OR 97301",`
+        + `"Ann Lee (row 2), Bob Lee (row 3)",`,
+      `Ray,"2 MAIN ST, SALEM OR 97301","2 MIAN ST, SALEM OR 97301-1234",`
+        + `"Di Ray (row 5), Ed RAY (row 6)",`,
+      `Fox,"3 OAK ST NO 7, SALEM OR 97301","3 OAK ST UNIT 7, SALEM OR 97301",`
+        + `"Hal Fox (row 9), Ivy Fox (row 10)",`,
+    ]
+
+    expect merge("-o plain") == CommandResult { stdout: summary }
+    expect read_file("plain/doubts.csv") is none
+    expect read_file("plain/small-letters.txt") == read_file("out/small-letters.txt")
+  })
+}

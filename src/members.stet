@@ -28,6 +28,11 @@ pub data Member {
 
 pub data Screened { members: List<Member>, held: List<Held> }
 
+// A last name at an address, each as it's compared.
+pub data Place { last_name: Text, door: Door }
+
+pub fn Member.place(self) -> Place { Place { last_name: prose.name_key(@name.last), door: @door } }
+
 pub fn Name.full(self) -> Text { prose.spaced([@title, @first, @last, @suffix]) }
 
 pub fn Member.held(self, take reason: Reason) -> Held {
@@ -113,6 +118,17 @@ pub fn screen(list: Roster, table: Abbreviations) -> Screened {
   }
 
   Screened { members: sure.members, held: held + distinct.held + sure.held }
+}
+
+// Reads each record that has no fault of its own, even one that `screen` holds for another row.
+pub fn read_sound(list: Roster, table: Abbreviations) -> List<Member> {
+  var sound = List<Member>()
+  for record in list.records {
+    member = read_member(list, record, table) catch _ { continue }
+    sound.push(member)
+  }
+
+  sound
 }
 
 fn read_name(list: Roster, record: Record) -> Name {

@@ -1,6 +1,7 @@
 // Turns a mailing into the text of its files.
 import csv
 import unicode
+import ./doubts { Doubt }
 import ./held { Held }
 import ./layout { Paper }
 import ./letters { Letter, label_lines, label_width }
@@ -33,6 +34,10 @@ pub fn files(mailing: Mailing, paper: Paper) -> List<File> {
   }
 
   files.push(File { name: "held.csv", text: held_list(mailing.held) })
+  if mailing.checklist is some(checklist) {
+    files.push(File { name: "doubts.csv", text: doubt_list(checklist.open) })
+  }
+
   files
 }
 
@@ -131,6 +136,22 @@ fn held_list(held: [Held]) -> Text {
   byte_order_mark + sheet.take_text()
 }
 
+fn doubt_list(listed: [Doubt]) -> Text {
+  var sheet = csv.Writer.for_people(',')
+  sheet.write_row(doubts.headings)
+  for doubt in listed {
+    sheet.write_row([
+      doubt.last_name,
+      doubt.address,
+      doubt.other_address,
+      doubt.people,
+      doubt.answer,
+    ])
+  }
+
+  byte_order_mark + sheet.take_text()
+}
+
 pub fn summary(mailing: Mailing) -> Text {
   var text = ""
   for batch in mailing.batches {
@@ -144,5 +165,10 @@ pub fn summary(mailing: Mailing) -> Text {
     )
   }
 
-  text + "held back: {mailing.held.size.with_noun("record", "records")}\n"
+  text.add("held back: {mailing.held.size.with_noun("record", "records")}\n")
+  if mailing.checklist is some(checklist) {
+    text.add("to check: {checklist.open.size.with_noun("doubt", "doubts")}\n")
+  }
+
+  text
 }

@@ -1,0 +1,72 @@
+import ./abbreviations { Abbreviations }
+import ./roster
+
+// Each row is a last name, a street, a unit, a city, a postcode and a wish.
+fn sound(rows: [Text]) -> List<Member> {
+  text = "first,last,street,unit,city,zip,separate\n" + rows.map(row => "Al,{row}\n").join("")
+  members.read_sound(roster.read(text), Abbreviations.built_in())
+}
+
+// Returns the first row on each side of each pair.
+fn paired_rows(rows: [Text]) -> List<(Int, Int)> {
+  families = find_families(sound(rows))
+  find_pairs(families)
+    .map(pair => (families[pair.first].members[0].row, families[pair.second].members[0].row))
+}
+
+fn is_pair(a: Str, b: Str) -> Bool {
+  expect paired_rows([a, b]) == paired_rows([b, a])
+  paired_rows([a, b]) == [(2, 3)]
+}
+
+test is_pair {
+  "Lee,1 Main St,,Troy,12180,", "LEE,1 Mian St,,Tory,12180-1234,"    => true
+  "St. Ay,1 Main St,,Troy,2134,", "st ay,1B Main St,,Troy,02134,yes" => true
+  "Lee,PO Box 7,,Troy,12180,", "Lee,7 Main St,2,Troy,12180,"         => true
+  "Lee,Main St,7,Troy,12180,yes", "Lee,7 Main St,,Troy,12180,"       => true
+  "Lee,1 Main St,,Troy,12180,", "Lee,1 Main Street,,Troy,12180,"     => false
+  "Lee,1 Main St,,Troy,12180,", "Lee,11 Main St,,Troy,12180,"        => false
+  "Lee,1 Main St,,Troy,12180,", "Lee,1 Main St,,Troy,12181,"         => false
+  "Lee,1 Main St,,Troy,12180,", "Ray,1 Mian St,,Troy,12180,"         => false
+  "Lee,1 Main St,,Troy,12180,", "Lee,1 Mian St,,Troy,12180,pls"      => false
+  ",1 Main St,,Troy,12180,", ",1 Mian St,,Troy,12180,"               => false
+  "Lee,Main St,,Troy,12180,yes", "Lee,Mian St,,Troy,12180,yes"       => false
+}
+
+test "two apartments make a pair just if they match, or one is left out" {
+  // Those in one text match each other, and no others.
+  groups = [
+    "4B|4-B|4 b|#4B|Apt 4B|Apt4B|Unit 4B|Suite 4-B|No. 4B",
+    "4",
+    "4A",
+    "4½",
+    "Floor 4|Fl 4",
+    "Apt No 4",
+    "North|Apt North",
+    "Rth",
+    "Bldg 2 Apt 4",
+    "Bldg 2 #4|Building 2-4",
+  ]
+
+  var rows: List<Text> = ["Lee,1 Elm St,,Troy,12180,"], expected = List<(Int, Int)>()
+  for group in groups {
+    first_row = rows.size + 2
+    for unit in group.split('|') {
+      row = rows.size + 2
+      rows.push("Lee,1 Route {row},{unit},Troy,12180,")
+      expected.push((2, row))
+      for earlier in first_row..row { expected.push((earlier, row)) }
+    }
+  }
+
+  expect paired_rows(rows) == expected.sorted()
+}
+
+test "an address has an apartment if any of its spellings does" {
+  expect paired_rows([
+    "Lee,1 Elm St Rear,,Troy,12180,",
+    "Lee,1 Elm St,Rear,Troy,12180,",
+    "Lee,1 Elm St,4,Troy,12180,",
+    "Lee,1 Elm Ave,Rear,Troy,12180,",
+  ]) == [(2, 5)]
+}
