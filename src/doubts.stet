@@ -1,4 +1,7 @@
 // Guesses which households are wrong, so that someone can check them.
+import ./abbreviations { Abbreviations }
+import ./address { Address, Door }
+import ./households { Household }
 import ./members { Member, Place }
 
 // A row of doubts.csv.
@@ -68,6 +71,28 @@ fn add_pairs(edit pairs: Set<Pair>, at: Int, others: [Int]) {
 }
 
 pub fn Pair.of(a: Int, b: Int) -> Pair { Pair { first: min(a, b), second: max(a, b) } }
+
+// Returns the households that may be strangers, in the list's order.
+pub fn find_crowds(people: [Member], table: Abbreviations) -> List<Household> {
+  var buildings = Set<Address>()
+  for member in people {
+    if member.address.unit != "" { _ = buildings.add(Address { ..member.address, unit: "" }) }
+  }
+
+  with_apartments = Set.of(buildings.map(building => building.door(table)))
+  households.group(people).filter(household => is_crowd(household.members, with_apartments))
+}
+
+fn is_crowd(people: [Member], with_apartments: Set<Door>) -> Bool {
+  last_names = Set.of(people.map(member => member.place().last_name)).count(name => name != "")
+  lacks_apartment =
+    people.all(member => member.address.unit == "" and with_apartments.has(member.door))
+  last_names >= 3 or (last_names == 2 and lacks_apartment)
+}
+
+pub fn of_crowd(crowd: Household) -> Doubt {
+  Doubt { address: crowd.address().on_one_line(), people: names_and_rows(crowd.members) }
+}
 
 pub fn of_pair(first: Family, second: Family) -> Doubt {
   Doubt {

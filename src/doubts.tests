@@ -70,3 +70,28 @@ test "an address has an apartment if any of its spellings does" {
     "Lee,1 Elm Ave,Rear,Troy,12180,",
   ]) == [(2, 5)]
 }
+
+// Each person is a last name, a street and a unit, and may have more after a bar.
+fn has_crowd(people: Str) -> Bool {
+  rows = people.split('/').map(person => {
+    (start, rest) = person.cut('|')
+    "{start},{rest else "Troy,12180,"}"
+  })
+
+  not find_crowds(sound(rows), Abbreviations.built_in()).is_empty()
+}
+
+test has_crowd {
+  "Lee,1 Elm St,4/Ray,1 Elm St,4/Orr,1 Elm Street Apt 4,"      => true
+  "Lee,1 Elm St,/Ray,1 Elm St,/RAY,1 Elm St,"                  => false
+  "Lee,1 Elm St,/Ray,1 Elm St,/,1 Elm St,"                     => false
+  "Lee,1 Elm St,/Ray,1 Elm St,/Orr,1 Elm St,|Troy,12180,yes"   => false
+  "Lee,1 Elm St,/Ray,1 Elm St,/#REF!,1 Elm St,"                => false
+  "Lee,1 Elm St,/Ray,1 Elm St,/,1 Elm Street #4,|Troy,12180,y" => true
+  "Lee,1 Elm St,/Lee,1 Elm St,/Orr,1 Elm St,4"                 => false
+  "Lee,1 Elm St,/Ray,1 Elm St,/Orr,1 Elm Ave,4"                => false
+  "Lee,1 Elm St,/Ray,1 Elm St,/Orr,1 Elm St,4|Ayr,12180,"      => false
+  "Lee,1 Elm St,/Ray,1 Elm St,/Orr,1 Elm St,4|Troy,12180,pls"  => false
+  "Lee,1 Elm St,3/Ray,1 Elm St,3/Orr,1 Elm St,4"               => false
+  "Lee,1 Elm St Rear,/Ray,1 Elm St,Rear/Orr,1 Elm St Rear,4"   => false
+}

@@ -587,3 +587,28 @@ test "--check lists each last name that's at two similar addresses" with scenari
     expect read_file("plain/small-letters.txt") == read_file("out/small-letters.txt")
   })
 }
+
+test "--check lists each household that may be strangers" with scenarios {
+  with_tool(() => {
+    write_list([
+      "Ann,Lee,1 Elm St,,Salem,OR,97301,",
+      "Bob,Ray,1 Elm St,,Salem,OR,97301,",
+      "Cy,Orr,1 Elm Street,,Salem,OR,97301,",
+      "Di,Fox,2 Elm St,,Salem,OR,97301,",
+      "Ed,Kim,2 Elm St,,Salem,OR,97301,",
+      "Flo,Poe,2 Elm St Apt 4,,Salem,OR,97301,",
+      "Gil,Day,3 Elm St,,Salem,OR,97301,",
+      "Hal,Roe,3 Elm St,,Salem,OR,97301,",
+      "Ivy,Ash,4 Elm St,,Salem,OR,97301,",
+      "Jo,Bell,4 Elm St,,Salem,OR,97301,",
+      "Kit,Cole,4 Elm St,,Salem,OR,97301,yes",
+    ])
+    expect merge("-o out --check").stdout
+      == "small (No. 10, folded in three): 6 letters to 11 people, 6 sheets\n"
+        + "held back: 0 records\nto check: 2 doubts\n"
+    expect listed_doubts() == [
+      `,"1 ELM ST, SALEM OR 97301",,"Ann Lee (row 2), Bob Ray (row 3), Cy Orr (row 4)",`,
+      `,"2 ELM ST, SALEM OR 97301",,"Di Fox (row 5), Ed Kim (row 6)",`,
+    ]
+  })
+}
