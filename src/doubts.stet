@@ -15,6 +15,8 @@ pub data Doubt {
 
 pub const headings: List<Text> = ["last_name", "address", "other_address", "people", "answer"]
 
+pub fn Doubt.is_crowd(self) -> Bool { @last_name == "" }
+
 // All who have one last name at one address, in the list's order.
 pub data Family { place: Place, members: List<Member> } where members.size > 0
 

@@ -24,8 +24,9 @@ spec fn is_shared_at(household: Household, door: Door) -> Bool {
   household.members[0].door == door and not household.members[0].wants_separate
 }
 
-// Households come in the order in which the list first names them.
-pub fn group(members: [Member]) -> List<Household> {
+// Households come in the order in which the list first names them. Everyone at one of the
+// `split_doors` is a household of their own.
+pub fn group(members: [Member], split_doors: Set<Door> = Set()) -> List<Household> {
   // Every member is in one household.
   claim every row: Int { times_housed(result, row) == times_in(members, row) }
 
@@ -55,7 +56,7 @@ pub fn group(members: [Member]) -> List<Household> {
         or position_by_door.get(household.members[0].door) == position
     }
 
-    if member.wants_separate {
+    if member.wants_separate or split_doors.has(member.door) {
       households.push(Household { members: [member] })
     } else if position_by_door.get(member.door) is some(position) {
       households[position].members.push(member)

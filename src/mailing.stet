@@ -1,5 +1,7 @@
 // Plans the whole mailing: a batch of letters for each envelope, and the records held back.
 import ./abbreviations { Abbreviations }
+import ./address { Door }
+import ./answers { Answer }
 import ./doubts { Doubt }
 import ./envelopes { Envelope }
 import ./held { Held, times_held }
@@ -13,7 +15,7 @@ pub data Batch { envelope: Envelope, letters: List<Letter> }
 
 pub data Mailing { batches: List<Batch>, held: List<Held>, checklist: Checklist? = none }
 
-pub data Checklist { open: List<Doubt> }
+pub data Checklist { open: List<Doubt>, answered: List<Doubt>, dropped: List<Answer> }
 
 data Composed { letters: List<Letter>, held: List<Held> }
 
@@ -32,7 +34,13 @@ spec fn is_held_with_household(held: Held, homes: [Household], parts: [Part]) ->
   }
 }
 
-pub fn plan(list: Roster, parts: [Part], table: Abbreviations, stationery: Stationery) -> Mailing {
+pub fn plan(
+  list: Roster,
+  parts: [Part],
+  table: Abbreviations,
+  stationery: Stationery,
+  split_doors: Set<Door> = Set(),
+) -> Mailing {
   // Every record is in exactly one letter, or is on the held list once.
   claim every row: Int {
     times_batched(result.batches, row) + times_held(result.held, row) == list.times_listed(row)
@@ -69,7 +77,7 @@ pub fn plan(list: Roster, parts: [Part], table: Abbreviations, stationery: Stati
   }
 
   screened = members.screen(list, table)
-  composed = compose_all(households.group(screened.members), parts, stationery)
+  composed = compose_all(households.group(screened.members, split_doors), parts, stationery)
   Mailing {
     batches: into_batches(composed.letters),
     held: (screened.held + composed.held).sorted_by(record => record.row),

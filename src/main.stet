@@ -4,6 +4,7 @@ import file_trees
 import io
 import system
 import ./abbreviations { Abbreviations }
+import ./answers
 import ./checking
 import ./envelopes { Capacity }
 import ./layout { Paper }
@@ -12,7 +13,7 @@ import ./mailing
 import ./printing
 import ./roster { Mistake }
 import ./template
-import ./warnings
+import ./warnings { Warning }
 
 // Writes one letter to each household on a membership list, in batches by envelope size.
 data Options {
@@ -26,6 +27,7 @@ data Options {
   small: Size = 5,            // the most sheets in a small envelope
   medium: Size = 10,          // the most sheets in a medium envelope
   check: Bool,                // also list the doubtful households, in doubts.csv
+  answers: cli.File?,         // a doubts.csv with your answers, which implies --check
 }
 
 Options is cli.Cli {
@@ -77,6 +79,12 @@ fn save(folder: cli.File, files: [printing.File]) {
   }
 }
 
+fn warn(file: cli.File, found: [Warning]) {
+  for warning in found {
+    io.print_error("mailmerge: {file.text()}, line {warning.line}: warning: {warning.message}")
+  }
+}
+
 fn run(options: Options) {
   list = load(options.members, text => roster.read(text))
   parts = load(options.letter, text => template.read(text, list.columns))
@@ -86,16 +94,18 @@ fn run(options: Options) {
   paper = Paper { width: options.width, height: options.lines, is_two_sided: options.two_sided }
   capacity = Capacity { small: options.small, medium: options.medium }
   stationery = Stationery { paper, capacity }
-  planned = if options.check {
-    checking.plan(list, parts, table, stationery)
+  planned = if options.answers is some(file) {
+    load(file, text => checking.plan(list, answers.read(text), parts, table, stationery))
+  } else if options.check {
+    checking.plan(list, [], parts, table, stationery) catch _ { panic("only answers are refused") }
   } else {
     mailing.plan(list, parts, table, stationery)
   }
 
   save(options.out, printing.files(planned, paper))
-  for warning in warnings.find(parts, list.records) {
-    place = "{options.letter.text()}, line {warning.line}"
-    io.print_error("mailmerge: {place}: warning: {warning.message}")
+  warn(options.letter, warnings.find(parts, list.records))
+  if options.answers is some(file) and planned.checklist is some(checklist) {
+    warn(file, checklist.dropped.map(warnings.of_dropped))
   }
 
   for line in printing.summary(planned).lines() { Console.print(line) }

@@ -612,3 +612,39 @@ test "--check lists each household that may be strangers" with scenarios {
     ]
   })
 }
+
+fn merge_with_answers(rows: [Text]) -> CommandResult {
+  write_file("answers.csv", "{doubt_headings}\r\n{rows.join("\r\n")}\r\n")
+  merge("-o out --answers answers.csv")
+}
+
+test "answers close doubts and split crowds, and are repeated unless they're stale" with scenarios {
+  with_tool(() => {
+    write_list([
+      "Di,Fox,2 Elm St,,Salem,OR,97301,",
+      "Ed,Fox,2 Elm St,,Salem,OR,97301-1234,",
+      "Flo,Orr,3 Elm St,,Salem,OR,97301,",
+      "Gil,Poe,3 Elm St,,Salem,OR,97301,",
+      "Hal,Roe,3 Elm St,,Salem,OR,97301,",
+      "Ivy,Roe,3 Ash St,,Salem,OR,97301,",
+      "Jo,Poe,3 Ash St,,Salem,OR,97301,",
+    ])
+    kept: List<Text> = [
+      `Roe,"3 Ash St, Salem OR 97301","3 ELM ST, SALEM OR 97301",Ivy and Hal,Apart`,
+      `,"2 ELM ST, SALEM OR 97301-1234",,,apart`,
+      `,"3 ELM ST, SALEM OR 97301",,,together`,
+    ]
+    expect merge_with_answers(kept + [`,"2 ELM ST, SALEM OR 97301",,,together`])
+      == refusal(1, "answers.csv, line 5: line 3 has another answer to this doubt")
+    expect read_file("out/held.csv") is none
+
+    expect merge_with_answers(kept + [`,"4 ELM ST, SALEM OR 97301",,,apart`]) == CommandResult {
+      stdout: "small (No. 10, folded in three): 4 letters to 7 people, 4 sheets\n"
+        + "held back: 0 records\nto check: 1 doubt\n",
+      stderr: "mailmerge: answers.csv, line 5: warning: "
+        + "the list no longer has this address, so its answer is dropped\n",
+    }
+
+    expect listed_doubts()[0].starts_with("Poe,") and listed_doubts()[1..] == kept
+  })
+}

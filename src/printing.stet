@@ -35,7 +35,7 @@ pub fn files(mailing: Mailing, paper: Paper) -> List<File> {
 
   files.push(File { name: "held.csv", text: held_list(mailing.held) })
   if mailing.checklist is some(checklist) {
-    files.push(File { name: "doubts.csv", text: doubt_list(checklist.open) })
+    files.push(File { name: "doubts.csv", text: doubt_list(checklist.open + checklist.answered) })
   }
 
   files

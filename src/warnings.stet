@@ -1,4 +1,5 @@
-// Finds what's probably a mistake in the letter, but may be meant, so doesn't stop the run.
+// Finds what's probably a mistake in an input, but may be meant, so doesn't stop the run.
+import ./answers { Answer }
 import ./roster { Record }
 import ./template { Condition, Part }
 import ./wording
@@ -30,4 +31,12 @@ fn unused_value(condition: Condition, records: [Record]) -> Warning? {
 
   if is_used { return none }
   Warning { line: condition.line, message: "no record has \"{value}\" under {column.name}" }
+}
+
+pub fn of_dropped(answer: Answer) -> Warning {
+  subject = if answer.doubt.is_crowd() { "address" } else { "pair" }
+  Warning {
+    line: answer.line,
+    message: "the list no longer has this {subject}, so its answer is dropped",
+  }
 }

@@ -1,0 +1,125 @@
+// Matches answers with the doubts of today's list, and refuses those that contradict each other.
+import unicode
+import ./address { Door }
+import ./answers { Answer, Choice }
+import ./doubts { Family, Pair }
+import ./members { Member }
+import ./prose
+import ./roster { Mistake }
+
+pub data Ruling { line: Int, choice: Choice }
+
+// An answer is `dropped` if what it's about has left the list.
+pub data Rulings {
+  pairs: Map<Pair, Ruling> = Map(),
+  crowds: Map<Door, Ruling> = Map(),
+  kept: List<Answer> = [],
+  dropped: List<Answer> = [],
+}
+
+// A last name and an address, as an answer may give them.
+data Mention { last_name: Text, address: Text }
+
+fn Mention.of(last_name: Str, address: Str) -> Mention {
+  Mention { last_name: prose.name_key(last_name), address: address_key(address) }
+}
+
+fn address_key(address: Str) -> Text { unicode.name_key(prose.straighten(address)) }
+
+// `sound`, `families` and `pairs` are those of the list as it was typed.
+pub fn decide(answers: [Answer], sound: [Member], families: [Family], pairs: [Pair]) -> Rulings {
+  var rulings = Rulings {}
+  if answers.is_empty() { return rulings }
+
+  doors = index_doors(sound)
+  mentioned = index_families(families)
+  known_pairs = Set.of(pairs)
+  for answer in answers {
+    is_found = if answer.doubt.is_crowd() {
+      rule_on_crowds(edit rulings.crowds, answer, doors)
+    } else {
+      rule_on_pairs(edit rulings.pairs, answer, mentioned, known_pairs)
+    }
+
+    if is_found { rulings.kept.push(answer) } else { rulings.dropped.push(answer) }
+  }
+
+  rulings
+}
+
+// A door has several spellings, and two doors can have one, as when a city's cell has the state.
+fn index_doors(sound: [Member]) -> Map<Text, List<Door>> {
+  var doors = Map<Text, List<Door>>()
+  for member in sound {
+    _ = doors.get_or_insert(address_key(member.address.on_one_line()), []).push_unique(member.door)
+  }
+
+  doors
+}
+
+fn index_families(families: [Family]) -> Map<Mention, List<Int>> {
+  var mentioned = Map<Mention, List<Int>>()
+  for at, family in families {
+    for member in family.members {
+      mention = Mention.of(member.name.last, member.address.on_one_line())
+      _ = mentioned.get_or_insert(mention, []).push_unique(at)
+    }
+  }
+
+  mentioned
+}
+
+// Returns whether the list still has the answer's address. It needn't still have a crowd.
+fn rule_on_crowds(
+  edit crowds: Map<Door, Ruling>,
+  answer: Answer,
+  doors: Map<Text, List<Door>>,
+) -> Bool {
+  named = doors.get(address_key(answer.doubt.address)) else return false
+  ruling = Ruling { line: answer.line, choice: answer.choice }
+  for door in named { check_agreement(crowds.get_or_insert(door, ruling), ruling) }
+  true
+}
+
+// Returns whether the list still has the answer's pair.
+fn rule_on_pairs(
+  edit pairs: Map<Pair, Ruling>,
+  answer: Answer,
+  mentioned: Map<Mention, List<Int>>,
+  known_pairs: Set<Pair>,
+) -> Bool {
+  doubt = answer.doubt
+  firsts = mentioned.get(Mention.of(doubt.last_name, doubt.address)) else return false
+  seconds = mentioned.get(Mention.of(doubt.last_name, doubt.other_address)) else return false
+  var is_found = false
+  for first in firsts {
+    for second in seconds {
+      pair = Pair.of(first, second)
+      if not known_pairs.has(pair) { continue }
+      ruling = Ruling { line: answer.line, choice: answer.choice }
+      check_agreement(pairs.get_or_insert(pair, ruling), ruling)
+      is_found = true
+    }
+  }
+
+  is_found
+}
+
+fn check_agreement(earlier: Ruling, later: Ruling) {
+  if earlier.choice != later.choice {
+    fail Mistake {
+      line: later.line,
+      message: "line {earlier.line} has another answer to this doubt",
+    }
+  }
+}
+
+// Returns the addresses where everyone gets their own letter.
+pub fn Rulings.split_doors(self) -> Set<Door> {
+  var doors = Set<Door>()
+  for door, ruling in @crowds {
+    if ruling.choice is :apart { _ = doors.add(door) }
+  }
+
+  doors
+}
