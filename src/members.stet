@@ -31,7 +31,11 @@ pub data Screened { members: List<Member>, held: List<Held> }
 // A last name at an address, each as it's compared.
 pub data Place { last_name: Text, door: Door }
 
-pub fn Member.place(self) -> Place { Place { last_name: prose.name_key(@name.last), door: @door } }
+pub fn Place.of(last_name: Str, take door: Door) -> Place {
+  Place { last_name: prose.name_key(last_name), door }
+}
+
+pub fn Member.place(self) -> Place { Place.of(@name.last, @door) }
 
 pub fn Name.full(self) -> Text { prose.spaced([@title, @first, @last, @suffix]) }
 
@@ -190,7 +194,7 @@ fn is_placeholder(field: Field, cell: Str) -> Bool {
   field.is_in_name() and placeholders.is_spreadsheet_error(cell)
 }
 
-fn read_address(list: Roster, record: Record, table: Abbreviations) -> Address {
+pub fn read_address(list: Roster, record: Record, table: Abbreviations) -> Address {
   typed = address.Typed {
     street: list.get(record, :street),
     street_2: list.get(record, :street_2),

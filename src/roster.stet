@@ -172,3 +172,22 @@ pub fn Roster.get(self, record: Record, field: Field) -> Str {
   position = @positions.get(field) else return ""
   record.cells.get(position) else ""
 }
+
+// Returns `record` with the address cells of `source`.
+pub fn Roster.with_address_of(self, record: Record, source: Record) -> Record {
+  require record.cells.size == @columns.size and source.cells.size == @columns.size
+
+  cells = List.filled_by(@columns.size, at => {
+    if is_address_column(@columns[at]) { source.cells[at] } else { record.cells[at] }
+  })
+
+  Record { row: record.row, cells }
+}
+
+fn is_address_column(name: Str) -> Bool {
+  Field.all.any(field => field.is_in_address() and field.name == name)
+}
+
+pub fn Roster.with_records(self, take records: List<Record>) -> Roster {
+  Roster { columns: @columns, records, positions: @positions }
+}
