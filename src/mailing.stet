@@ -7,7 +7,7 @@ import ./envelopes { Envelope }
 import ./held { Held, times_held }
 import ./households { Household, times_housed }
 import ./letters { Letter, Stationery }
-import ./members { times_in }
+import ./members { CarriedWishes, times_in }
 import ./roster { Roster }
 import ./template { Part }
 
@@ -40,6 +40,7 @@ pub fn plan(
   table: Abbreviations,
   stationery: Stationery,
   split_doors: Set<Door> = Set(),
+  carried: CarriedWishes = Map(),
 ) -> Mailing {
   // Every record is in exactly one letter, or is on the held list once.
   claim every row: Int {
@@ -76,7 +77,7 @@ pub fn plan(
       or is_held_with_household(held, households.group(kept), parts)
   }
 
-  screened = members.screen(list, table)
+  screened = members.screen(list, table, carried)
   composed = compose_all(households.group(screened.members, split_doors), parts, stationery)
   Mailing {
     batches: into_batches(composed.letters),

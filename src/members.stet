@@ -47,7 +47,7 @@ pub spec fn times_in(members: [Member], row: Int) -> Int {
   members.count(member => member.row == row)
 }
 
-pub fn screen(list: Roster, table: Abbreviations) -> Screened {
+pub fn screen(list: Roster, table: Abbreviations, carried: CarriedWishes = Map()) -> Screened {
   // Every record becomes one member, or is held back once.
   claim every row: Int {
     times_in(result.members, row) + times_held(result.held, row) == list.times_listed(row)
@@ -103,7 +103,7 @@ pub fn screen(list: Roster, table: Abbreviations) -> Screened {
 
   distinct = hold_duplicates(members)
   wishes = read_wishes(list, table)
-  sure = hold_for_wishes(distinct.members, wishes)
+  sure = hold_for_wishes(distinct.members, wishes, carried)
   prove every member in distinct.members {
     person = identity(member.name, member.door)
     sure.members.has(member) or is_kept_back(person, member.row, list, table)
@@ -226,7 +226,7 @@ fn read_is_informal(cell: Str) -> Bool {
 
 // Records with the same identity are taken for one person. A title doesn't tell people apart, but
 // a suffix such as Jr. does.
-data Identity { name: Text, door: Door }
+pub data Identity { name: Text, door: Door }
 
 fn identity(name: Name, door: Door) -> Identity {
   // With no first name, the title is all that's left to tell Mr. Lee from Mrs. Lee.
@@ -307,8 +307,30 @@ fn Wish.key(self) -> WishKey {
   WishKey { name: @person.name, line: if @has_street { some(@person.door.line) } else { none } }
 }
 
+// For people as they are after the moves, the row of a wish that applied to them before.
+pub type CarriedWishes = Map<Identity, Int>
+
+// A move can part a wish from its person, as when the wish has no city and so stays behind.
+pub fn carry_wishes(list: Roster, moved: Roster, table: Abbreviations) -> CarriedWishes {
+  require moved.records.size == list.records.size
+
+  by_key = read_wishes(list, table).group_by(wish => wish.key())
+  var carried = Map<Identity, Int>()
+  for at, record in list.records {
+    if find_wish(read_person(list, record, table), by_key) is some(row) {
+      _ = carried.get_or_insert(read_person(moved, moved.records[at], table), row)
+    }
+  }
+
+  carried
+}
+
+fn read_person(list: Roster, record: Record, table: Abbreviations) -> Identity {
+  identity(read_name(list, record), read_address(list, record, table).door(table))
+}
+
 // Holds whoever would share a letter, though a record that may be theirs doesn't agree to that.
-fn hold_for_wishes(members: [Member], wishes: [Wish]) -> Screened {
+fn hold_for_wishes(members: [Member], wishes: [Wish], carried: CarriedWishes) -> Screened {
   claim every row: Int {
     times_in(result.members, row) + times_held(result.held, row) == times_in(members, row)
   }
@@ -326,14 +348,15 @@ fn hold_for_wishes(members: [Member], wishes: [Wish]) -> Screened {
   for member in members {
     invariant every earlier in kept { members.has(earlier) and not is_overruled(earlier, wishes) }
 
-    found = find_wish(member, by_key)
+    person = identity(member.name, member.door)
+    found = find_wish(person, by_key)
     prove if found is some(row) {
       any wish in wishes {
         wish.row == row and wish.may_be_of(identity(member.name, member.door))
       }
     }
 
-    if not member.wants_separate and found is some(row) {
+    if not member.wants_separate and (found else carried.get(person)) is some(row) {
       held.push(member.held(:may_want_separate(row)))
     } else {
       kept.push(member)
@@ -343,11 +366,10 @@ fn hold_for_wishes(members: [Member], wishes: [Wish]) -> Screened {
   Screened { members: kept, held }
 }
 
-// Returns the row of a wish that may be this member's.
-fn find_wish(member: Member, by_key: Map<WishKey, List<Wish>>) -> Int? {
-  name = identity(member.name, member.door).name
-  find_in_town(by_key, WishKey { name, line: member.door.line }, member.door)
-    else find_in_town(by_key, WishKey { name, line: none }, member.door)
+// Returns the row of a wish that may be this person's.
+fn find_wish(person: Identity, by_key: Map<WishKey, List<Wish>>) -> Int? {
+  find_in_town(by_key, WishKey { name: person.name, line: person.door.line }, person.door)
+    else find_in_town(by_key, WishKey { name: person.name, line: none }, person.door)
 }
 
 fn find_in_town(by_key: Map<WishKey, List<Wish>>, key: WishKey, door: Door) -> Int? {

@@ -168,3 +168,26 @@ test "wherever a comma is added or lost, the row holds whomever the held list na
     expect screened.members.is_empty() == (name == "Ann Lee")
   }
 }
+
+fn held_after_moves(before: [Text], after: [Text]) -> List<(Int, Reason)> {
+  table = Abbreviations.built_in()
+  moved = samples.list_of(after)
+  carried = carry_wishes(samples.list_of(before), moved, table)
+  screen(moved, table, carried).held.map(held => (held.row, held.reason))
+}
+
+test "a wish that stays behind follows its person, even onto their other record" {
+  wish = ",Ann,Lee,1 Mian St,,,12180,yes,,"
+  picked = ",Ann,Lee,1 Main St,,Troy,12180,,,"
+  rejected = ",Ann,Lee,1 Mian St,,Troy,12180,,,"
+  expect held_after_moves([wish, picked, rejected], [wish, picked, picked])
+    == [(2, :missing("city")), (4, :duplicate(3)), (3, :may_want_separate(2))]
+}
+
+test "a wish that's moved away still holds whom it held" {
+  stays = ",Ann,Lee,9 Oak St,,Troy,12180,,,"
+  expect held_after_moves(
+    [",Ann,Lee,Elm St,4,Troy,12180,yes,,", stays],
+    [",Ann,Lee,4 Elm St,4,Troy,12180,yes,,", stays],
+  ) == [(3, :may_want_separate(2))]
+}
