@@ -4,6 +4,8 @@ import ./doubts { Doubt }
 import ./roster { Mistake, Record }
 
 pub table Choice | suits_pair: Bool | suits_crowd: Bool {
+  first          | true             | false
+  second         | true             | false
   apart          | true             | true
   together       | false            | true
 }

@@ -33,10 +33,14 @@ fn row_outcome(row: Str) -> Text { outcome("{headings}\n{row}") }
 
 test row_outcome {
   "Lee,a,b,,APART"    => "2 apart"
+  "Lee,a,b,,First"    => "2 first"
+  "Lee,a,b,,second"   => "2 second"
+  ",a,,,first"        => `2: the answer is "first", but a crowd's has to be apart or together`
+  ",a,,,second"       => `2: the answer is "second", but a crowd's has to be apart or together`
   ",a,,,apart"        => "2 apart"
   ",a,,,Together"     => "2 together"
   "Lee,a,,who?,"      => ""
-  "Lee,a,b,,together" => `2: the answer is "together", but a pair's has to be apart`
+  "Lee,a,b,,together" => `2: the answer is "together", but a pair's has to be first or second or apart`
   ",a,,,yes"          => `2: the answer is "yes", but a crowd's has to be apart or together`
   "Lee,a,,,apart"     => "2: a pair has both a last_name and an other_address, and a crowd has neither"
 }

@@ -5,9 +5,10 @@ import ./doubts { Doubt, Family, Pair }
 import ./households { Household }
 import ./letters { Stationery }
 import ./mailing { Checklist, Mailing }
-import ./members
-import ./roster { Roster }
-import ./rulings
+import ./members { Place }
+import ./moves { Move }
+import ./roster { Record, Roster }
+import ./rulings { Pick }
 import ./template { Part }
 
 // Fails with a mistake in the answers.
@@ -22,11 +23,22 @@ pub fn plan(
   families = doubts.find_families(sound)
   pairs = doubts.find_pairs(families)
   ruled = rulings.decide(answers, sound, families, pairs)
-  planned = mailing.plan(list, parts, table, stationery, ruled.split_doors())
+  (planned, crowds) = if ruled.picks.is_empty() {
+    (
+      mailing.plan(list, parts, table, stationery, ruled.split_doors()),
+      doubts.find_crowds(sound, table),
+    )
+  } else {
+    moved = moves.apply(list, moves_for(ruled.picks, families), table)
+    carried = members.carry_wishes(list, moved, table)
+    (
+      mailing.plan(moved, parts, table, stationery, ruled.split_doors(), carried),
+      doubts.find_crowds(members.read_sound(moved, table), table),
+    )
+  }
 
-  open_pairs = pairs.filter(pair => not ruled.pairs.has(pair))
-  open_crowds =
-    doubts.find_crowds(sound, table).filter(crowd => not ruled.crowds.has(crowd.members[0].door))
+  open_pairs = pairs.filter(pair => ruled.is_open(pair))
+  open_crowds = crowds.filter(crowd => not ruled.crowds.has(crowd.members[0].door))
   checklist = Checklist {
     open: in_list_order(families, open_pairs, open_crowds),
     answered: ruled.kept.map(answer => answer.doubt),
@@ -34,6 +46,17 @@ pub fn plan(
   }
 
   Mailing { ..planned, checklist }
+}
+
+fn moves_for(picks: Map<Int, Pick>, families: [Family]) -> Map<Place, Move> {
+  var by_place = Map<Place, Move>()
+  for rejected, pick in picks {
+    first = families[pick.family].members[0]
+    to = Record { row: first.row, cells: first.cells }
+    by_place[families[rejected].place] = Move { line: pick.line, to }
+  }
+
+  by_place
 }
 
 fn in_list_order(families: [Family], pairs: [Pair], crowds: [Household]) -> List<Doubt> {

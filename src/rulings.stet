@@ -7,12 +7,18 @@ import ./members { Member }
 import ./prose
 import ./roster { Mistake }
 
+// A pair's `first` and `second` are in the list's order, whichever order the answer had.
 pub data Ruling { line: Int, choice: Choice }
 
-// An answer is `dropped` if what it's about has left the list.
+// The family whose address an answer picked.
+pub data Pick { line: Int, family: Int }
+
+// An answer is `dropped` if what it's about has left the list. `picks` has one for each family
+// whose address is rejected.
 pub data Rulings {
   pairs: Map<Pair, Ruling> = Map(),
   crowds: Map<Door, Ruling> = Map(),
+  picks: Map<Int, Pick> = Map(),
   kept: List<Answer> = [],
   dropped: List<Answer> = [],
 }
@@ -44,6 +50,8 @@ pub fn decide(answers: [Answer], sound: [Member], families: [Family], pairs: [Pa
     if is_found { rulings.kept.push(answer) } else { rulings.dropped.push(answer) }
   }
 
+  rulings.picks = find_picks(rulings.pairs)
+  check_apart(rulings.pairs, rulings.picks)
   rulings
 }
 
@@ -95,14 +103,25 @@ fn rule_on_pairs(
   for first in firsts {
     for second in seconds {
       pair = Pair.of(first, second)
-      if not known_pairs.has(pair) { continue }
-      ruling = Ruling { line: answer.line, choice: answer.choice }
+
+      // If both addresses are printed alike, the answer has them in the list's order.
+      is_repeat = first > second and firsts.has(second) and seconds.has(first)
+      if is_repeat or not known_pairs.has(pair) { continue }
+      choice = if first < second { answer.choice } else { swapped(answer.choice) }
+      ruling = Ruling { line: answer.line, choice }
       check_agreement(pairs.get_or_insert(pair, ruling), ruling)
       is_found = true
     }
   }
 
   is_found
+}
+
+table swapped(choice: Choice) -> Choice {
+  :first    => :second
+  :second   => :first
+  :apart    => :apart
+  :together => :together
 }
 
 fn check_agreement(earlier: Ruling, later: Ruling) {
@@ -112,6 +131,49 @@ fn check_agreement(earlier: Ruling, later: Ruling) {
       message: "line {earlier.line} has another answer to this doubt",
     }
   }
+}
+
+fn find_picks(pairs: Map<Pair, Ruling>) -> Map<Int, Pick> {
+  var picks = Map<Int, Pick>()
+  for pair, ruling in pairs {
+    (family, rejected) = match ruling.choice {
+      :first => (pair.first, pair.second)
+      :second => (pair.second, pair.first)
+      :apart | :together => continue
+    }
+
+    if picks.get(rejected) is some(earlier) {
+      message = "line {earlier.line} moves the same people to another address"
+      fail Mistake { line: ruling.line, message }
+    }
+
+    picks[rejected] = Pick { line: ruling.line, family }
+  }
+
+  for _, pick in picks {
+    rejection = picks.get(pick.family) else continue
+    message =
+      "line {pick.line} picks an address that line {rejection.line} rejects for the same last name"
+    fail Mistake { line: max(pick.line, rejection.line), message }
+  }
+
+  picks
+}
+
+// A pair has one answer, so it can only be united by moving both of its families to a third.
+fn check_apart(pairs: Map<Pair, Ruling>, picks: Map<Int, Pick>) {
+  for pair, ruling in pairs {
+    first = picks.get(pair.first) else continue
+    second = picks.get(pair.second) else continue
+    if ruling.choice is :apart and first.family == second.family {
+      message = "this pair is to stay apart, but lines {first.line} and {second.line} unite it"
+      fail Mistake { line: ruling.line, message }
+    }
+  }
+}
+
+pub fn Rulings.is_open(self, pair: Pair) -> Bool {
+  not (@pairs.has(pair) or @picks.has(pair.first) or @picks.has(pair.second))
 }
 
 // Returns the addresses where everyone gets their own letter.
