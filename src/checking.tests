@@ -1,0 +1,102 @@
+import ./doubts_model as model
+import ./samples
+
+// Most people are sound and agree to share, or a drawn list would seldom have a doubt.
+data Drawn { person: model.Person, is_odd: Bool, is_lee: Bool }
+
+// An answer about one of the list's own pairs, or about someone's address.
+data Reply { subject: u8, choice: model.PairChoice, is_for_crowd: Bool }
+
+type Crowd = List<Drawn> where it.size <= 12
+type Replies = List<Reply> where it.size <= 5
+
+fn people_of(drawn: [Drawn]) -> List<model.Person> {
+  drawn.map(one => model.Person {
+    ..one.person,
+    last: if one.is_lee { :lee } else { one.person.last },
+    is_separate: one.is_odd and one.person.is_separate,
+    fault: if one.is_odd { one.person.fault } else { none },
+  })
+}
+
+fn answer_for(reply: Reply, people: [model.Person]) -> model.Answer? {
+  if people.is_empty() { return none }
+  pairs = people.flat_map(a => people.filter(b => model.is_pair(a, b)).map(b => (a, b)))
+  if reply.is_for_crowd or pairs.is_empty() {
+    return :crowd(people[Int(reply.subject) % people.size].home, reply.choice is :apart)
+  }
+
+  (a, b) = pairs[Int(reply.subject) % pairs.size]
+  :pair(b.last, a.home, b.home, reply.choice)
+}
+
+fn checked(people: [model.Person], given: [model.Answer]) -> Mailing? {
+  list = roster.read(model.list_text(people))
+  parts = template.read("Hello.", list.columns)
+  table = Abbreviations.built_in()
+  plan(list, answers.read(model.answers_text(given)), parts, table, samples.stationery()) catch _ {
+    return none
+  }
+}
+
+fn outcome_of(planned: Mailing) -> model.Outcome {
+  checklist = planned.checklist else panic("there's no checklist")
+  model.Outcome {
+    letters: planned.batches.flat_map(batch => batch.letters).map(letter => {
+      (letter.household.members.map(member => member.row), letter.household.address().on_one_line())
+    }),
+    held: planned.held.map(
+      record => (
+        record.row,
+        match record.reason {
+          :duplicate(row) => model.Why.duplicate(row)
+          :may_want_separate(_) => model.Why.wish
+          else => model.Why.own_fault
+        },
+      )
+    ),
+    open: checklist.open.map(doubt => {
+      "{doubt.last_name}|{doubt.address}|{doubt.other_address}|{doubt.people}"
+    }),
+    dropped: checklist.dropped.map(answer => answer.line),
+  }
+}
+
+test "doubts and answers match the model" (drawn: Crowd, replies: Replies, stray: model.Answer?) {
+  people = people_of(drawn)
+  var given = replies.filter_map(reply => answer_for(reply, people))
+  if stray is some(answer) { given.push(answer) }
+
+  // The answers have to survive a new export, in another order.
+  for export in [people, people.reversed()] {
+    planned = checked(export, given)
+    expect planned.map(outcome_of) == model.check(export, given)
+    for record in (planned else continue).held {
+      if record.reason is :may_want_separate(row) {
+        expect model.askers(record.row, export, given).has(row)
+      }
+    }
+  }
+}
+
+test "no answer joins two apartments, overrides a wish, or moves someone whom it doesn't name" (
+  drawn: Crowd,
+  replies: Replies,
+) {
+  people = people_of(drawn)
+  given = replies.filter_map(reply => answer_for(reply, people))
+  planned = checked(people, given) else return
+  for (rows, line) in outcome_of(planned).letters {
+    sharing = rows.map(row => people[row - 2])
+    expect Set.of(sharing.map(person => person.home.flat)).count(flat => flat != 0) <= 1
+    for person in sharing {
+      expect rows.size == 1 or not person.is_separate
+      is_at_home = model.Home.all.any(home => home.line == line and home.door == person.home.door)
+      expect is_at_home or given.any(answer => {
+        answer is :pair(last, a, b, :first | :second)
+          and last.family == person.last.family
+          and [a.door, b.door].has(person.home.door)
+      })
+    }
+  }
+}
