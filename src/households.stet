@@ -34,10 +34,15 @@ pub fn group(members: [Member], split_doors: Set<Door> = Set()) -> List<Househol
     every member in household.members { members.has(member) }
   }
 
-  // Two letters only go to one door if someone there asked for separate mail.
+  claim every household in result {
+    if split_doors.has(household.members[0].door) { household.members.size == 1 }
+  }
+
+  // Two letters only go to any other door if someone there asked for separate mail.
   claim every i, a in result {
     every j, b in result {
-      if is_shared_at(a, a.members[0].door) and is_shared_at(b, a.members[0].door) { i == j }
+      door = a.members[0].door
+      if is_shared_at(a, door) and is_shared_at(b, door) { i == j or split_doors.has(door) }
     }
   }
 
@@ -53,6 +58,7 @@ pub fn group(members: [Member], split_doors: Set<Door> = Set()) -> List<Househol
 
     invariant every position, household in households {
       household.members[0].wants_separate
+        or split_doors.has(household.members[0].door)
         or position_by_door.get(household.members[0].door) == position
     }
 

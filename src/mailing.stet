@@ -66,15 +66,15 @@ pub fn plan(
   }
 
   // Each letter goes to the whole of a household.
-  spec kept = members.screen(list, table).members
+  spec kept = members.screen(list, table, carried).members
   claim every batch in result.batches {
-    every letter in batch.letters { households.group(kept).has(letter.household) }
+    every letter in batch.letters { households.group(kept, split_doors).has(letter.household) }
   }
 
   // Nobody is held but for a reason that's true of their record, or of their household's letter.
   claim every held in result.held {
-    members.is_screened_out(held, list, table, kept)
-      or is_held_with_household(held, households.group(kept), parts)
+    members.is_screened_out(held, list, table, carried, kept)
+      or is_held_with_household(held, households.group(kept, split_doors), parts)
   }
 
   screened = members.screen(list, table, carried)

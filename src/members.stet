@@ -54,7 +54,7 @@ pub fn screen(list: Roster, table: Abbreviations, carried: CarriedWishes = Map()
   }
 
   claim every member in result.members { is_listed(member, list, table) }
-  claim every held in result.held { is_screened_out(held, list, table, result.members) }
+  claim every held in result.held { is_screened_out(held, list, table, carried, result.members) }
 
   // No name or address that's mailed has a spreadsheet error for one of its parts.
   claim every member in result.members {
@@ -77,6 +77,11 @@ pub fn screen(list: Roster, table: Abbreviations, carried: CarriedWishes = Map()
         member.wants_separate
       }
     }
+  }
+
+  // So does one that applied to them before the moves.
+  claim every member in result.members {
+    if carried.has(identity(member.name, member.door)) { member.wants_separate }
   }
 
   var members = List<Member>(), held = List<Held>()
@@ -106,12 +111,15 @@ pub fn screen(list: Roster, table: Abbreviations, carried: CarriedWishes = Map()
   sure = hold_for_wishes(distinct.members, wishes, carried)
   prove every member in distinct.members {
     person = identity(member.name, member.door)
-    sure.members.has(member) or is_kept_back(person, member.row, list, table)
+    sure.members.has(member) or is_kept_back(person, member.row, list, table, carried)
   }
 
-  prove every record in held { is_screened_out(record, list, table, sure.members) }
-  prove every record in distinct.held { is_screened_out(record, list, table, sure.members) }
-  prove every record in sure.held { is_screened_out(record, list, table, sure.members) }
+  prove every record in held { is_screened_out(record, list, table, carried, sure.members) }
+  prove every record in distinct.held {
+    is_screened_out(record, list, table, carried, sure.members)
+  }
+
+  prove every record in sure.held { is_screened_out(record, list, table, carried, sure.members) }
   prove every record in list.records {
     if is_faultless(list, record, table) {
       has_no_errors(list, record)
@@ -335,9 +343,15 @@ fn hold_for_wishes(members: [Member], wishes: [Wish], carried: CarriedWishes) ->
     times_in(result.members, row) + times_held(result.held, row) == times_in(members, row)
   }
 
-  claim every member in result.members { members.has(member) and not is_overruled(member, wishes) }
-  claim every member in members { result.members.has(member) or is_overruled(member, wishes) }
-  claim every held in result.held { is_held_for_wish(held, members, wishes) }
+  claim every member in result.members {
+    members.has(member) and not is_overruled(member, wishes, carried)
+  }
+
+  claim every member in members {
+    result.members.has(member) or is_overruled(member, wishes, carried)
+  }
+
+  claim every held in result.held { is_held_for_wish(held, members, wishes, carried) }
 
   by_key = wishes.group_by(wish => wish.key())
   prove every key, alike in by_key {
@@ -346,7 +360,9 @@ fn hold_for_wishes(members: [Member], wishes: [Wish], carried: CarriedWishes) ->
 
   var kept = List<Member>(), held = List<Held>()
   for member in members {
-    invariant every earlier in kept { members.has(earlier) and not is_overruled(earlier, wishes) }
+    invariant every earlier in kept {
+      members.has(earlier) and not is_overruled(earlier, wishes, carried)
+    }
 
     person = identity(member.name, member.door)
     found = find_wish(person, by_key)

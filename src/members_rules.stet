@@ -174,10 +174,20 @@ spec fn is_wish_of(person: Identity, row: Int, list: Roster, table: Abbreviation
 }
 
 // Whether this row has the person too, and a wish keeps them out of a shared letter.
-spec fn is_kept_back(person: Identity, row: Int, list: Roster, table: Abbreviations) -> Bool {
+spec fn is_kept_back(
+  person: Identity,
+  row: Int,
+  list: Roster,
+  table: Abbreviations,
+  carried: CarriedWishes,
+) -> Bool {
   is_in_row =
     list.records.any(record => record.row == row and person_in(list, record, table) == person)
-  is_in_row and any asker in list.records {
+  is_in_row and (carried.has(person) or is_wished_for(person, list, table))
+}
+
+spec fn is_wished_for(person: Identity, list: Roster, table: Abbreviations) -> Bool {
+  any asker in list.records {
     asks_for_separate(list, asker) and may_be_about(list, asker, table, person)
   }
 }
@@ -188,15 +198,16 @@ pub spec fn is_screened_out(
   held: Held,
   list: Roster,
   table: Abbreviations,
+  carried: CarriedWishes,
   kept: [Member],
 ) -> Bool {
   any record in list.records {
     person = person_in(list, record, table)
     record.row == held.row and match held.reason {
-      :duplicate(row) =>
-        row != held.row and (is_kept(person, row, kept) or is_kept_back(person, row, list, table))
-      :may_want_separate(row) =>
-        agrees_to_share(list, record) and is_wish_of(person, row, list, table)
+      :duplicate(row) => row != held.row
+        and (is_kept(person, row, kept) or is_kept_back(person, row, list, table, carried))
+      :may_want_separate(row) => agrees_to_share(list, record)
+        and (is_wish_of(person, row, list, table) or carried.get(person) == row)
       else => has_fault(list, record, table, held.reason)
     }
   }
@@ -208,16 +219,24 @@ spec fn is_duplicate(held: Held, members: [Member], kept: [Member]) -> Bool {
   }
 }
 
-spec fn is_overruled(member: Member, wishes: [Wish]) -> Bool {
+spec fn is_overruled(member: Member, wishes: [Wish], carried: CarriedWishes) -> Bool {
+  person = identity(member.name, member.door)
   not member.wants_separate
-    and any wish in wishes { wish.may_be_of(identity(member.name, member.door)) }
+    and (carried.has(person) or any wish in wishes { wish.may_be_of(person) })
 }
 
-spec fn is_held_for_wish(held: Held, members: [Member], wishes: [Wish]) -> Bool {
+spec fn is_held_for_wish(
+  held: Held,
+  members: [Member],
+  wishes: [Wish],
+  carried: CarriedWishes,
+) -> Bool {
   held.reason is :may_want_separate(row) and any member in members {
-    member.row == held.row and not member.wants_separate and any wish in wishes {
-      wish.row == row and wish.may_be_of(identity(member.name, member.door))
-    }
+    person = identity(member.name, member.door)
+    member.row == held.row
+      and not member.wants_separate
+      and (carried.get(person) == row
+        or any wish in wishes { wish.row == row and wish.may_be_of(person) })
   }
 }
 
