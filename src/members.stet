@@ -322,10 +322,53 @@ pub type CarriedWishes = Map<Identity, Int>
 pub fn carry_wishes(list: Roster, moved: Roster, table: Abbreviations) -> CarriedWishes {
   require moved.records.size == list.records.size
 
-  by_key = read_wishes(list, table).group_by(wish => wish.key())
+  // Each wish that applied to someone is carried, and nothing else is.
+  claim every at, record in list.records {
+    if is_wished_for(person_in(list, record, table), list, table) {
+      result.has(person_in(moved, moved.records[at], table))
+    }
+  }
+
+  claim every person, row in result { is_carried(person, row, list, moved, table) }
+
+  wishes = read_wishes(list, table)
+  by_key = wishes.group_by(wish => wish.key())
+  prove every key, alike in by_key {
+    every wish in alike { wishes.has(wish) and wish.key() == key }
+  }
+
+  prove every wish in wishes { is_filed(wish, by_key) }
+
   var carried = Map<Identity, Int>()
   for at, record in list.records {
-    if find_wish(read_person(list, record, table), by_key) is some(row) {
+    invariant every earlier in 0..at {
+      if is_wished_for(person_in(list, list.records[earlier], table), list, table) {
+        carried.has(person_in(moved, moved.records[earlier], table))
+      }
+    }
+
+    invariant every person, row in carried { is_carried(person, row, list, moved, table) }
+
+    before = read_person(list, record, table)
+    found = find_wish(before, by_key)
+    prove if found is some(row) {
+      any wish in wishes { wish.row == row and wish.may_be_of(before) }
+    }
+
+    prove if found is some(row) { is_wish_of(before, row, list, table) }
+    prove if found is none {
+      every wish in wishes { not wish.may_be_of(before) }
+    }
+
+    prove if found is none { not is_wished_for(before, list, table) } by {
+      prove every asker in list.records {
+        if asks_for_separate(list, asker) {
+          every wish in wishes_in(list, asker, table) { not wish.may_be_of(before) }
+        }
+      }
+    }
+
+    if found is some(row) {
       _ = carried.get_or_insert(read_person(moved, moved.records[at], table), row)
     }
   }
@@ -334,6 +377,8 @@ pub fn carry_wishes(list: Roster, moved: Roster, table: Abbreviations) -> Carrie
 }
 
 fn read_person(list: Roster, record: Record, table: Abbreviations) -> Identity {
+  claim result == person_in(list, record, table)
+
   identity(read_name(list, record), read_address(list, record, table).door(table))
 }
 
@@ -384,6 +429,10 @@ fn hold_for_wishes(members: [Member], wishes: [Wish], carried: CarriedWishes) ->
 
 // Returns the row of a wish that may be this person's.
 fn find_wish(person: Identity, by_key: Map<WishKey, List<Wish>>) -> Int? {
+  claim every wish: Wish {
+    if is_filed(wish, by_key) and wish.may_be_of(person) { result is not none }
+  }
+
   find_in_town(by_key, WishKey { name: person.name, line: person.door.line }, person.door)
     else find_in_town(by_key, WishKey { name: person.name, line: none }, person.door)
 }

@@ -156,6 +156,10 @@ spec fn Wish.may_be_of(self, person: Identity) -> Bool {
     and not conflict(@person.door.country, person.door.country)
 }
 
+spec fn is_filed(wish: Wish, by_key: Map<WishKey, List<Wish>>) -> Bool {
+  by_key.get(wish.key()) is some(alike) and alike.has(wish)
+}
+
 spec fn conflict(a: Str, b: Str) -> Bool { a != "" and b != "" and a != b }
 
 spec fn is_kept(person: Identity, row: Int, kept: [Member]) -> Bool {
@@ -189,6 +193,21 @@ spec fn is_kept_back(
 spec fn is_wished_for(person: Identity, list: Roster, table: Abbreviations) -> Bool {
   any asker in list.records {
     asks_for_separate(list, asker) and may_be_about(list, asker, table, person)
+  }
+}
+
+// Whether this row's wish applied to a record that has become the person's.
+spec fn is_carried(
+  person: Identity,
+  row: Int,
+  list: Roster,
+  moved: Roster,
+  table: Abbreviations,
+) -> Bool {
+  any at, record in list.records {
+    moved.records.get(at) is some(after)
+      and person == person_in(moved, after, table)
+      and is_wish_of(person_in(list, record, table), row, list, table)
   }
 }
 
