@@ -203,6 +203,8 @@ fn is_placeholder(field: Field, cell: Str) -> Bool {
 }
 
 pub fn read_address(list: Roster, record: Record, table: Abbreviations) -> Address {
+  claim result == home_in(list, record, table)
+
   typed = address.Typed {
     street: list.get(record, :street),
     street_2: list.get(record, :street_2),

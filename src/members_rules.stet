@@ -23,6 +23,14 @@ pub spec fn typed_address(list: Roster, record: Record) -> address.Typed {
   }
 }
 
+pub spec fn home_in(list: Roster, record: Record, table: Abbreviations) -> Address {
+  address.tidy(typed_address(list, record), table)
+}
+
+pub spec fn place_in(list: Roster, record: Record, table: Abbreviations) -> Place {
+  Place.of(list.cell(record, :last_name), home_in(list, record, table).door(table))
+}
+
 spec fn has_house_number(list: Roster, record: Record) -> Bool {
   prose.has_digit(list.cell(record, :street)) or prose.has_digit(list.cell(record, :street_2))
 }

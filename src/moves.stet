@@ -1,19 +1,103 @@
 // Gives records another record's address, unless that would mix up apartments.
 import ./abbreviations { Abbreviations }
 import ./address { Door }
-import ./members { Place }
+import ./members { Place, home_in, place_in, typed_address, typed_name }
 import ./roster { Mistake, Record, Roster }
 
 // `line` is that of the answer, and `to` is the record whose address cells are taken.
 pub data Move { line: Int, to: Record }
 
-// Someone with an apartment, as the list gave it, and the line that moved them, if one did.
-data Tenant { listed_at: Door, apartment: Text, line: Int? }
+// There's one for each last name and address that's rejected.
+pub type Moves = Map<Place, Move>
 
-// `moves` has one for each last name and address that's rejected.
-pub fn apply(list: Roster, moves: Map<Place, Move>, table: Abbreviations) -> Roster {
-  var records = List<Record>(), tenants = Map<Door, List<Tenant>>()
-  for record in list.records {
+// Someone with an apartment, as the list gave it, and the line that moved them, if one did.
+data Tenant { listed_at: Door, ends_at: Door, apartment: Text, line: Int? }
+
+// The record whose address this one ends up with. That's itself, unless its place is rejected.
+pub spec fn source_of(list: Roster, record: Record, moves: Moves, table: Abbreviations) -> Record {
+  if record.cells.size != list.columns.size { return record }
+  move = moves.get(place_in(list, record, table)) else return record
+  move.to
+}
+
+// Whether `after` is `record`, with the address of `source`.
+pub spec fn is_readdressed(list: Roster, after: Record, record: Record, source: Record) -> Bool {
+  after.row == record.row
+    and after.cells.size == record.cells.size
+    and typed_name(list, after) == typed_name(list, record)
+    and list.cell(after, :separate) == list.cell(record, :separate)
+    and typed_address(list, after) == typed_address(list, source)
+    and (source != record or after == record)
+}
+
+// Whether the list has two records at different addresses, in apartments that don't match.
+pub spec fn are_strangers(list: Roster, a: Record, b: Record, table: Abbreviations) -> Bool {
+  a.cells.size == list.columns.size
+    and b.cells.size == list.columns.size
+    and home_in(list, a, table).door(table) != home_in(list, b, table).door(table)
+    and home_in(list, a, table).apartment_key() is some(one)
+    and home_in(list, b, table).apartment_key() is some(other)
+    and one != other
+}
+
+pub spec fn door_after(list: Roster, record: Record, moves: Moves, table: Abbreviations) -> Door {
+  home_in(list, source_of(list, record, moves, table), table).door(table)
+}
+
+spec fn is_among(
+  tenants: [Tenant],
+  home: address.Address,
+  ends_at: Door,
+  table: Abbreviations,
+) -> Bool {
+  apartment = home.apartment_key() else return true
+  any tenant in tenants {
+    tenant.listed_at == home.door(table)
+      and tenant.ends_at == ends_at
+      and tenant.apartment == apartment
+  }
+}
+
+pub fn apply(list: Roster, moves: Moves, table: Abbreviations) -> Roster {
+  claim if succeeds {
+    result.columns == list.columns and result.records.size == list.records.size
+  }
+
+  claim if succeeds {
+    every at, record in list.records {
+      is_readdressed(list, result.records[at], record, source_of(list, record, moves, table))
+    }
+  }
+
+  // No moves bring two apartments that don't match to one address.
+  claim if succeeds {
+    every a in list.records {
+      every b in list.records {
+        if are_strangers(list, a, b, table) {
+          door_after(list, a, moves, table) != door_after(list, b, moves, table)
+        }
+      }
+    }
+  }
+
+  var records = List<Record>(), tenants = List<Tenant>()
+  for at, record in list.records {
+    invariant records.size == at
+    invariant every done, earlier in list.records[..at] {
+      is_readdressed(list, records[done], earlier, source_of(list, earlier, moves, table))
+    }
+
+    invariant every earlier in list.records[..at] {
+      if earlier.cells.size == list.columns.size {
+        is_among(
+          tenants,
+          home_in(list, earlier, table),
+          door_after(list, earlier, moves, table),
+          table,
+        )
+      }
+    }
+
     // After a stray or a missing comma, there's no telling which cells are the address.
     if record.cells.size != list.columns.size {
       records.push(record)
@@ -22,7 +106,7 @@ pub fn apply(list: Roster, moves: Map<Place, Move>, table: Abbreviations) -> Ros
 
     home = members.read_address(list, record, table)
     place = Place.of(list.get(record, :last_name), home.door(table))
-    var door = place.door, line: Int? = none
+    var ends_at = place.door, line: Int? = none
     if moves.get(place) is some(move) {
       new_home = members.read_address(list, move.to, table)
       if home.unit != "" and new_home.unit == "" {
@@ -30,7 +114,7 @@ pub fn apply(list: Roster, moves: Map<Place, Move>, table: Abbreviations) -> Ros
         fail Mistake { line: move.line, message }
       }
 
-      door = new_home.door(table)
+      ends_at = new_home.door(table)
       line = move.line
       records.push(list.with_address_of(record, move.to))
     } else {
@@ -38,22 +122,46 @@ pub fn apply(list: Roster, moves: Map<Place, Move>, table: Abbreviations) -> Ros
     }
 
     if home.apartment_key() is some(apartment) {
-      admit(edit tenants.get_or_insert(door, []), Tenant { listed_at: place.door, apartment, line })
+      tenants.push(Tenant { listed_at: place.door, ends_at, apartment, line })
     }
   }
 
+  check_apartments(tenants)
   list.with_records(records)
 }
 
 // A pair's apartments match, but others at the picked address may have spelled theirs another way.
-fn admit(edit tenants: List<Tenant>, take tenant: Tenant) {
-  for other in tenants {
-    if other.listed_at != tenant.listed_at and other.apartment != tenant.apartment {
-      line = tenant.line else other.line else panic("only a move brings two addresses together")
-      message = "this would put apartments {other.apartment} and {tenant.apartment} at one address"
-      fail Mistake { line, message }
+fn check_apartments(tenants: [Tenant]) {
+  claim if succeeds {
+    every a in tenants {
+      every b in tenants {
+        if a.ends_at == b.ends_at { a.listed_at == b.listed_at or a.apartment == b.apartment }
+      }
     }
   }
 
-  _ = tenants.push_unique(tenant)
+  var by_door = Map<Door, List<Tenant>>()
+  for at, tenant in tenants {
+    invariant every earlier in tenants[..at] {
+      by_door.get(earlier.ends_at) is some(group) and group.has(earlier)
+    }
+
+    invariant every a in tenants[..at] {
+      every b in tenants[..at] {
+        if a.ends_at == b.ends_at { a.listed_at == b.listed_at or a.apartment == b.apartment }
+      }
+    }
+
+    edit neighbors = by_door.get_or_insert(tenant.ends_at, [])
+    for other in neighbors {
+      if other.listed_at != tenant.listed_at and other.apartment != tenant.apartment {
+        line = tenant.line else other.line else panic("only a move brings two addresses together")
+        message =
+          "this would put apartments {other.apartment} and {tenant.apartment} at one address"
+        fail Mistake { line, message }
+      }
+    }
+
+    _ = neighbors.push_unique(tenant)
+  }
 }

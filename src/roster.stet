@@ -176,6 +176,15 @@ pub fn Roster.get(self, record: Record, field: Field) -> Str {
 // Returns `record` with the address cells of `source`.
 pub fn Roster.with_address_of(self, record: Record, source: Record) -> Record {
   require record.cells.size == @columns.size and source.cells.size == @columns.size
+  claim result.row == record.row and result.cells.size == record.cells.size
+  claim every field: Field {
+    @cell(result, field) == @cell(if field.is_in_address() { source } else { record }, field)
+  }
+
+  claim every at, name in @columns {
+    result.cells[at] == record.cells[at]
+      or any field in Field.all { field.is_in_address() and field.name == name }
+  }
 
   cells = List.filled_by(@columns.size, at => {
     if is_address_column(@columns[at]) { source.cells[at] } else { record.cells[at] }
