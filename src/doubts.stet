@@ -28,6 +28,10 @@ data Likeness { last_name: Text, postcode: Text, number: Text }
 
 // Families come in the order in which the list first names them.
 pub fn find_families(people: [Member]) -> List<Family> {
+  claim every family in result {
+    every member in family.members { people.has(member) and member.place() == family.place }
+  }
+
   people.group_by(member => member.place()).filter_map((place, members) => {
     if place.last_name == "" { none } else { some(Family { place, members }) }
   })

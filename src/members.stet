@@ -134,6 +134,8 @@ pub fn screen(list: Roster, table: Abbreviations, carried: CarriedWishes = Map()
 
 // Reads each record that has no fault of its own, even one that `screen` holds for another row.
 pub fn read_sound(list: Roster, table: Abbreviations) -> List<Member> {
+  claim every member in result { is_listed(member, list, table) }
+
   var sound = List<Member>()
   for record in list.records {
     member = read_member(list, record, table) catch _ { continue }

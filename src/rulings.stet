@@ -32,8 +32,58 @@ fn Mention.of(last_name: Str, address: Str) -> Mention {
 
 fn address_key(address: Str) -> Text { unicode.name_key(prose.straighten(address)) }
 
+spec fn is_mentioned(family: Family, last_name: Str, address: Str) -> Bool {
+  any member in family.members {
+    Mention.of(member.name.last, member.address.on_one_line()) == Mention.of(last_name, address)
+  }
+}
+
+// Whether an answer names both families, and picks the address of `picked`.
+pub spec fn prefers(answer: Answer, picked: Family, rejected: Family) -> Bool {
+  opaque
+
+  doubt = answer.doubt
+  match answer.choice {
+    :first => is_mentioned(picked, doubt.last_name, doubt.address)
+      and is_mentioned(rejected, doubt.last_name, doubt.other_address)
+    :second => is_mentioned(rejected, doubt.last_name, doubt.address)
+      and is_mentioned(picked, doubt.last_name, doubt.other_address)
+    :apart | :together => false
+  }
+}
+
+pub spec fn is_picked(picked: Int, rejected: Int, answers: [Answer], families: [Family]) -> Bool {
+  0 <= picked < families.size
+    and 0 <= rejected < families.size
+    and any answer in answers { prefers(answer, families[picked], families[rejected]) }
+}
+
+spec fn are_answered(pairs: Map<Pair, Ruling>, answers: [Answer], families: [Family]) -> Bool {
+  every pair, ruling in pairs {
+    match ruling.choice {
+      :first => is_picked(pair.first, pair.second, answers, families)
+      :second => is_picked(pair.second, pair.first, answers, families)
+      :apart | :together => true
+    }
+  }
+}
+
+spec fn is_index(mentioned: Map<Mention, List<Int>>, families: [Family]) -> Bool {
+  every mention, positions in mentioned {
+    every at in positions {
+      0 <= at < families.size and any member in families[at].members {
+        Mention.of(member.name.last, member.address.on_one_line()) == mention
+      }
+    }
+  }
+}
+
 // `sound`, `families` and `pairs` are those of the list as it was typed.
 pub fn decide(answers: [Answer], sound: [Member], families: [Family], pairs: [Pair]) -> Rulings {
+  claim if succeeds {
+    every rejected, pick in result.picks { is_picked(pick.family, rejected, answers, families) }
+  }
+
   var rulings = Rulings {}
   if answers.is_empty() { return rulings }
 
@@ -41,6 +91,8 @@ pub fn decide(answers: [Answer], sound: [Member], families: [Family], pairs: [Pa
   mentioned = index_families(families)
   known_pairs = Set.of(pairs)
   for answer in answers {
+    invariant are_answered(rulings.pairs, answers, families)
+
     is_found = if answer.doubt.is_crowd() {
       rule_on_crowds(edit rulings.crowds, answer, doors)
     } else {
@@ -66,9 +118,15 @@ fn index_doors(sound: [Member]) -> Map<Text, List<Door>> {
 }
 
 fn index_families(families: [Family]) -> Map<Mention, List<Int>> {
+  claim is_index(result, families)
+
   var mentioned = Map<Mention, List<Int>>()
   for at, family in families {
+    invariant is_index(mentioned, families)
+
     for member in family.members {
+      invariant is_index(mentioned, families)
+
       mention = Mention.of(member.name.last, member.address.on_one_line())
       _ = mentioned.get_or_insert(mention, []).push_unique(at)
     }
@@ -89,6 +147,19 @@ fn rule_on_crowds(
   true
 }
 
+spec fn is_ruled_by(
+  answer: Answer,
+  pair: Pair,
+  choice: Choice,
+  mentioned: Map<Mention, List<Int>>,
+) -> Bool {
+  doubt = answer.doubt
+  firsts = mentioned.get(Mention.of(doubt.last_name, doubt.address)) else return false
+  seconds = mentioned.get(Mention.of(doubt.last_name, doubt.other_address)) else return false
+  (firsts.has(pair.first) and seconds.has(pair.second) and choice == answer.choice)
+    or (firsts.has(pair.second) and seconds.has(pair.first) and choice == swapped(answer.choice))
+}
+
 // Returns whether the list still has the answer's pair.
 fn rule_on_pairs(
   edit pairs: Map<Pair, Ruling>,
@@ -96,12 +167,24 @@ fn rule_on_pairs(
   mentioned: Map<Mention, List<Int>>,
   known_pairs: Set<Pair>,
 ) -> Bool {
+  claim every pair, ruling in pairs {
+    (old pairs).get(pair) == ruling or is_ruled_by(answer, pair, ruling.choice, mentioned)
+  }
+
   doubt = answer.doubt
   firsts = mentioned.get(Mention.of(doubt.last_name, doubt.address)) else return false
   seconds = mentioned.get(Mention.of(doubt.last_name, doubt.other_address)) else return false
   var is_found = false
   for first in firsts {
+    invariant every pair, ruling in pairs {
+      (old pairs).get(pair) == ruling or is_ruled_by(answer, pair, ruling.choice, mentioned)
+    }
+
     for second in seconds {
+      invariant every pair, ruling in pairs {
+        (old pairs).get(pair) == ruling or is_ruled_by(answer, pair, ruling.choice, mentioned)
+      }
+
       pair = Pair.of(first, second)
 
       // If both addresses are printed alike, the answer has them in the list's order.
@@ -134,6 +217,13 @@ fn check_agreement(earlier: Ruling, later: Ruling) {
 }
 
 fn find_picks(pairs: Map<Pair, Ruling>) -> Map<Int, Pick> {
+  claim if succeeds {
+    every rejected, pick in result {
+      pairs.get(Pair { first: pick.family, second: rejected })?.choice == :first
+        or pairs.get(Pair { first: rejected, second: pick.family })?.choice == :second
+    }
+  }
+
   var picks = Map<Int, Pick>()
   for pair, ruling in pairs {
     (family, rejected) = match ruling.choice {
