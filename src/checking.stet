@@ -1,12 +1,16 @@
 // Plans a mailing that follows the answers so far, and comes with a list of its doubts.
+part checking_rules
+
 import ./abbreviations { Abbreviations }
+import ./address { Address, Door }
 import ./answers { Answer }
 import ./doubts { Doubt, Family, Pair }
+import ./held { times_held }
 import ./households { Household }
 import ./letters { Stationery }
-import ./mailing { Checklist, Mailing }
-import ./members { Place }
-import ./moves { Move }
+import ./mailing { Batch, Checklist, Mailing, times_batched }
+import ./members { CarriedWishes, Member, Place, home_in, person_in, place_in }
+import ./moves { Move, Moves }
 import ./roster { Record, Roster }
 import ./rulings { Pick }
 import ./template { Part }
@@ -19,22 +23,49 @@ pub fn plan(
   table: Abbreviations,
   stationery: Stationery,
 ) -> Mailing {
+  // Every record is in exactly one letter, or is on the held list once.
+  claim if succeeds {
+    every row: Int {
+      times_batched(result.batches, row) + times_held(result.held, row) == list.times_listed(row)
+    }
+  }
+
+  // Nobody's address changes unless an answer names that address and their last name.
+  claim if succeeds {
+    every batch in result.batches {
+      every letter in batch.letters {
+        every member in letter.household.members {
+          is_rightly_addressed(member, list, answers, table)
+        }
+      }
+    }
+  }
+
+  // Whatever the answers, no letter joins apartments that don't match, or goes against a wish.
+  claim if succeeds {
+    every batch in result.batches {
+      every letter in batch.letters { may_share(letter.household, list, table) }
+    }
+  }
+
+  // Doubts without answers change nothing.
+  claim if answers.is_empty() {
+    plain = mailing.plan(list, parts, table, stationery)
+    succeeds and identical(result.batches, plain.batches) and identical(result.held, plain.held)
+  }
+
   sound = members.read_sound(list, table)
   families = doubts.find_families(sound)
   pairs = doubts.find_pairs(families)
   ruled = rulings.decide(answers, sound, families, pairs)
-  (planned, crowds) = if ruled.picks.is_empty() {
-    (
-      mailing.plan(list, parts, table, stationery, ruled.split_doors()),
-      doubts.find_crowds(sound, table),
-    )
+  by_place = moves_for(ruled.picks, families)
+  proof picks_are_asked_for(by_place, ruled.picks, list, answers, table)
+  (planned, moved) = follow(list, by_place, ruled.split_doors(), parts, table, stationery)
+  proof keeps_the_rules(planned.batches, by_place, list, answers, table)
+  crowds = if moved is some(after) {
+    doubts.find_crowds(members.read_sound(after, table), table)
   } else {
-    moved = moves.apply(list, moves_for(ruled.picks, families), table)
-    carried = members.carry_wishes(list, moved, table)
-    (
-      mailing.plan(moved, parts, table, stationery, ruled.split_doors(), carried),
-      doubts.find_crowds(members.read_sound(moved, table), table),
-    )
+    doubts.find_crowds(sound, table)
   }
 
   open_pairs = pairs.filter(pair => ruled.is_open(pair))
@@ -48,7 +79,52 @@ pub fn plan(
   Mailing { ..planned, checklist }
 }
 
-fn moves_for(picks: Map<Int, Pick>, families: [Family]) -> Map<Place, Move> {
+// Also returns the list as the moves leave it, if there are any.
+fn follow(
+  list: Roster,
+  by_place: Moves,
+  split_doors: Set<Door>,
+  parts: [Part],
+  table: Abbreviations,
+  stationery: Stationery,
+) -> (Mailing, Roster?) {
+  claim if succeeds {
+    every row: Int {
+      times_batched(result.0.batches, row) + times_held(result.0.held, row)
+        == list.times_listed(row)
+    }
+  }
+
+  claim if succeeds { moves.keeps_strangers_apart(list, by_place, table) }
+  claim if succeeds { are_traced(result.0.batches, list, by_place, table) }
+  claim if by_place.is_empty() {
+    succeeds and identical(result.0, mailing.plan(list, parts, table, stationery, split_doors))
+  }
+
+  if by_place.is_empty() {
+    return (mailing.plan(list, parts, table, stationery, split_doors), none)
+  }
+
+  moved = moves.apply(list, by_place, table)
+  carried = members.carry_wishes(list, moved, table)
+  planned = mailing.plan(moved, parts, table, stationery, split_doors, carried)
+  proof moves_keep_rows(list, moved, by_place, table)
+  prove every batch in planned.batches {
+    every letter in batch.letters {
+      every member in letter.household.members {
+        is_traced(member, letter.household, list, by_place, table)
+      }
+    }
+  } by {
+    moved_member_is_traced(member, letter.household, list, moved, by_place, carried, table)
+  }
+
+  (planned, moved)
+}
+
+fn moves_for(picks: Map<Int, Pick>, families: [Family]) -> Moves {
+  claim are_moves_for(result, picks, families)
+
   var by_place = Map<Place, Move>()
   for rejected, pick in picks {
     first = families[pick.family].members[0]

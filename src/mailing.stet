@@ -58,6 +58,17 @@ pub fn plan(
     }
   }
 
+  // Nobody shares a letter if a wish for separate mail applies to them.
+  claim every batch in result.batches {
+    every letter in batch.letters {
+      every member in letter.household.members {
+        if members.must_be_alone(member, list, table, carried) {
+          letter.household.members.size == 1
+        }
+      }
+    }
+  }
+
   // Each letter has its own household's words, enclosures and label, in the right envelope.
   claim every batch in result.batches {
     every letter in batch.letters {

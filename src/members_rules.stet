@@ -126,7 +126,7 @@ proof fn faultless_is_sound(list: Roster, record: Record, table: Abbreviations) 
   }
 }
 
-spec fn person_in(list: Roster, record: Record, table: Abbreviations) -> Identity {
+pub spec fn person_in(list: Roster, record: Record, table: Abbreviations) -> Identity {
   identity(typed_name(list, record), address.tidy(typed_address(list, record), table).door(table))
 }
 
@@ -198,10 +198,21 @@ spec fn is_kept_back(
   is_in_row and (carried.has(person) or is_wished_for(person, list, table))
 }
 
-spec fn is_wished_for(person: Identity, list: Roster, table: Abbreviations) -> Bool {
+pub spec fn is_wished_for(person: Identity, list: Roster, table: Abbreviations) -> Bool {
   any asker in list.records {
     asks_for_separate(list, asker) and may_be_about(list, asker, table, person)
   }
+}
+
+// Whether a wish applies to a member, now or from before the moves.
+pub spec fn must_be_alone(
+  member: Member,
+  list: Roster,
+  table: Abbreviations,
+  carried: CarriedWishes,
+) -> Bool {
+  person = identity(member.name, member.door)
+  carried.has(person) or is_wished_for(person, list, table)
 }
 
 // Whether this row's wish applied to a record that has become the person's.

@@ -1,6 +1,6 @@
 // Gives records another record's address, unless that would mix up apartments.
 import ./abbreviations { Abbreviations }
-import ./address { Door }
+import ./address { Address, Door }
 import ./members { Place, home_in, place_in, typed_address, typed_name }
 import ./roster { Mistake, Record, Roster }
 
@@ -44,12 +44,25 @@ pub spec fn door_after(list: Roster, record: Record, moves: Moves, table: Abbrev
   home_in(list, source_of(list, record, moves, table), table).door(table)
 }
 
-spec fn is_among(
-  tenants: [Tenant],
-  home: address.Address,
-  ends_at: Door,
-  table: Abbreviations,
-) -> Bool {
+pub spec fn is_moved_list(moved: Roster, list: Roster, moves: Moves, table: Abbreviations) -> Bool {
+  moved.columns == list.columns
+    and moved.records.size == list.records.size
+    and every at, record in list.records {
+      is_readdressed(list, moved.records[at], record, source_of(list, record, moves, table))
+    }
+}
+
+pub spec fn keeps_strangers_apart(list: Roster, moves: Moves, table: Abbreviations) -> Bool {
+  every a in list.records {
+    every b in list.records {
+      if are_strangers(list, a, b, table) {
+        door_after(list, a, moves, table) != door_after(list, b, moves, table)
+      }
+    }
+  }
+}
+
+spec fn is_among(tenants: [Tenant], home: Address, ends_at: Door, table: Abbreviations) -> Bool {
   apartment = home.apartment_key() else return true
   any tenant in tenants {
     tenant.listed_at == home.door(table)
@@ -59,26 +72,8 @@ spec fn is_among(
 }
 
 pub fn apply(list: Roster, moves: Moves, table: Abbreviations) -> Roster {
-  claim if succeeds {
-    result.columns == list.columns and result.records.size == list.records.size
-  }
-
-  claim if succeeds {
-    every at, record in list.records {
-      is_readdressed(list, result.records[at], record, source_of(list, record, moves, table))
-    }
-  }
-
-  // No moves bring two apartments that don't match to one address.
-  claim if succeeds {
-    every a in list.records {
-      every b in list.records {
-        if are_strangers(list, a, b, table) {
-          door_after(list, a, moves, table) != door_after(list, b, moves, table)
-        }
-      }
-    }
-  }
+  claim if succeeds { is_moved_list(result, list, moves, table) }
+  claim if succeeds { keeps_strangers_apart(list, moves, table) }
 
   var records = List<Record>(), tenants = List<Tenant>()
   for at, record in list.records {

@@ -84,6 +84,10 @@ pub fn decide(answers: [Answer], sound: [Member], families: [Family], pairs: [Pa
     every rejected, pick in result.picks { is_picked(pick.family, rejected, answers, families) }
   }
 
+  claim if answers.is_empty() {
+    succeeds and result.picks.is_empty() and result.crowds.is_empty()
+  }
+
   var rulings = Rulings {}
   if answers.is_empty() { return rulings }
 
@@ -268,6 +272,8 @@ pub fn Rulings.is_open(self, pair: Pair) -> Bool {
 
 // Returns the addresses where everyone gets their own letter.
 pub fn Rulings.split_doors(self) -> Set<Door> {
+  claim if @crowds.is_empty() { identical(result, Set<Door>()) }
+
   var doors = Set<Door>()
   for door, ruling in @crowds {
     if ruling.choice is :apart { _ = doors.add(door) }
