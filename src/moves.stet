@@ -138,7 +138,9 @@ fn check_apartments(tenants: [Tenant]) {
   var by_door = Map<Door, List<Tenant>>()
   for at, tenant in tenants {
     invariant every earlier in tenants[..at] {
-      by_door.get(earlier.ends_at) is some(group) and group.has(earlier)
+      by_door.get(earlier.ends_at) is some(group) and any other in group {
+        other.listed_at == earlier.listed_at and other.apartment == earlier.apartment
+      }
     }
 
     invariant every a in tenants[..at] {
@@ -157,6 +159,10 @@ fn check_apartments(tenants: [Tenant]) {
       }
     }
 
-    _ = neighbors.push_unique(tenant)
+    // Each answer has its own line, and thousands of them may be about one address.
+    is_new = not neighbors.any(
+      other => other.listed_at == tenant.listed_at and other.apartment == tenant.apartment
+    )
+    if is_new { neighbors.push(tenant) }
   }
 }
