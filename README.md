@@ -23,6 +23,7 @@ that's needed. Print the `.txt` files in a fixed-width font, at 10 characters an
 | `small-labels.txt` | Their labels, in the same order and with the same codes, 2 across and 7 down (4 x 1 1/3 in) |
 | `small-packing.csv` | Each letter's label, rows in the list, pages, enclosures and sheets |
 | `held.csv` | The row, name and reason of each record that was held back |
+| `doubts.csv` | With `--check` or `--answers`, [the households that may be wrong](#doubts-and-answers) |
 
 | Option | Default | |
 |-|-|-|
@@ -30,6 +31,8 @@ that's needed. Print the `.txt` files in a fixed-width font, at 10 characters an
 | `--two-sided` | | Two pages to a sheet, with each letter starting on a new one |
 | `--small N`, `--medium N` | 5, 10 | The most sheets in each envelope, counting enclosures |
 | `--abbreviations FILE` | | Rows that add to or override [the built-in table](src/abbreviations.csv), in its format |
+| `--check` | | Also write `doubts.csv`, and count the open doubts in the summary |
+| `--answers FILE` | | Follow the answers in a `doubts.csv` that you've filled in. It implies `--check` |
 
 It exits with 0 if the mailing was written, even if records were held, 1 for a mistake in an input file,
 2 for a wrong option or a file that can't be read, and 3 if the folder can't be written.
@@ -74,7 +77,7 @@ A four-digit postcode is compared as if it began with 0, since spreadsheets drop
 the 0 only in CT, MA, ME, NH, NJ, RI and VT.
 
 **Two people who both give no apartment share a letter,** even where others in their building give one.
-Fill in the missing apartments before you print, or mark those people for separate mail.
+Fill in the missing apartments before you print, mark those people for separate mail, or answer their doubt.
 
 ## The letter
 Plain text, like [example/letter.txt](example/letter.txt). Type a paragraph on one line, and it will be
@@ -104,6 +107,47 @@ A blank still prints such a cell, or `N/A` or `none`, outside the address column
 If no record has a condition's value, as with `{if level = patorn}`, a warning on standard error gives the line
 and the value. The mailing is still written, and it still exits with 0.
 
+## Doubts and answers
+    tmp/main members.csv letter.txt --out first --check
+    tmp/main members.csv letter.txt --out second --answers first/doubts.csv
+
+Between the two, open `doubts.csv` in a spreadsheet, fill in its `answer` column and save it as CSV in UTF-8.
+
+```text
+last_name,address,other_address,people,answer
+Lee,"1 ELM ST # 4B, SALEM OR 97301","1 ELM ST # 4-B, SALEM OR 97301","Ann Lee (row 2), Bob Lee (row 3)",
+,"2 ELM ST, SALEM OR 97301",,"Di Fox (row 4), Ed Kim (row 5), Flo Orr (row 6)",
+```
+
+**Doubts are a guess.** They miss couples with different last names, and a typo in the house number or the
+postcode. They come from records with no fault of their own, even those that another row or the letter holds.
+- A **pair** is one last name at two addresses with the same postcode, and the same first run of digits before the
+  city. If both have an apartment, those have to match in their letters and digits, ignoring one leading APT, UNIT,
+  STE or NO.
+- A **crowd** is a household with three or more last names. Two are enough if they give no apartment, and another
+  address only differs from theirs by adding one.
+
+| Answer, in any case | For a pair | For a crowd |
+|-|-|-|
+| `first`, `second` | Picks `address` or `other_address`. Every record with that last name at the other one, even a faulty one, takes the address cells of the pair's first record at the picked one | |
+| `apart` | Leaves it alone | Everyone there gets their own letter, even if they're no longer a crowd |
+| `together` | | Leaves it alone |
+| Empty | Changes nothing | Changes nothing |
+
+Duplicates, wishes for separate mail and crowds are found after the moves, but a wish that applied to someone
+before still does. A doubt is open until it's answered, or either side of its pair has moved.
+
+Answers are matched by last name and address, and never by row, so they survive a new export of the list. The new
+`doubts.csv` repeats them after the open doubts, so pass the latest one each time. If an answer's pair, or its
+crowd's address, has left the list, it's dropped, and a warning on standard error gives its line.
+
+These are mistakes, so the run names the line, writes nothing and exits with 1:
+- a missing column, or an answer that's unknown or of the wrong kind;
+- conflicting answers to one doubt;
+- a move from an apartment to an address with none, or one that brings together apartments that don't match;
+- moving the same people to two addresses, or both picking and rejecting an address for one last name;
+- moves that unite a pair answered `apart`.
+
 ## Limits
 - Columns headed `Lot`, `Space` or `Ste` aren't noticed, so neighbors who only differ there share a letter.
 - `County Road #4` with a unit of `4` is one apartment given twice, so it shares a letter with the same line and
@@ -112,17 +156,19 @@ and the value. The mailing is still written, and it still exits with 0.
 - Mrs. John Lee is held as Mr. John Lee's duplicate.
 - If someone is listed twice, and only a faulty record asks for separate mail, the sound record is held too,
   even if they live alone.
-- These spellings stay apart, so each gets a letter: `4B` and `4-B`; `Suite 200` with and without a unit of `200`;
-  `2nd Floor` in the street line and in the unit column; and North and N in a city or in `street_2`.
+- Unless an answer joins them, these spellings stay apart, so each gets a letter: `4B` and `4-B`; `Suite 200` with
+  and without a unit of `200`; `2nd Floor` in the street line and in the unit column; and North and N in a city or
+  in `street_2`.
 - A wish for separate mail is matched by name, so it's lost if its own row's name is spoiled, by `#REF!` or by a
   stray or lost comma. That row is held, but if the person is listed twice, their other one isn't.
 - A spreadsheet error is only noticed as a whole cell, so `Apt #N/A` is mailed.
 - A ZIP+4 code that lost its leading 0, such as `21341234`, doesn't get it back.
 
 ## What's proved, and what's tested
-The proofs begin with the list's cells and the letter's paragraphs once they've been read, and end with
-each letter's pages and label. They're about runs that finish, and don't rule out a crash. Reading the
-input files and writing the output files are only tested.
+The proofs begin with the list's cells, the letter's paragraphs and the answers once they've been read, and end
+with each letter's pages and label. They're about runs that finish, and don't rule out a crash. Reading the
+input files and writing the output files are only tested. If answers move people, this first table is about the
+list as the moves leave it, and a wish that applied to someone before them still counts as theirs.
 
 | Proved | Only tested |
 |-|-|
@@ -130,7 +176,7 @@ input files and writing the output files are only tested.
 | A held record's reason is true of it. It has that fault, or repeats the row that's named, or that row may be theirs and doesn't agree to share, or its household's letter has that blank that can't be filled, or needs that spreadsheet error, or has no words, or a label that won't fit. A record with a fault is never mailed. | Which reason is given if several are true, its wording, and which names count as one person's, so that duplicates are found and the first is kept |
 | Each person's name, address, wishes and values come from their own record, under the right headings. | Recognizing the headings, noticing unknown ones, and emptying an address cell such as `N/A` |
 | Everyone who shares a letter has a digit in `street` or `street_2`. Nobody is mailed with a ditto mark or the like in an address column. No cell that's a spreadsheet error is in a mailed name or address, fills a blank or is tested by a letter's condition. | Recognizing a digit, those marks and those errors |
-| Everyone in a letter has a tidied address and apartment that count as the same. All who are mailed at one such address share a letter, unless they asked not to. | Tidying itself, including where a postcode's 0 is printed. Tests draw spellings, and apartments that differ in a letter or a word, over all three columns |
+| Everyone in a letter has a tidied address and apartment that count as the same. All who are mailed at one such address share a letter, unless they asked not to. At an address that's answered `apart`, nobody does. | Tidying itself, including where a postcode's 0 is printed. Tests draw spellings, and apartments that differ in a letter or a word, over all three columns |
 | Comparing tidied addresses keeps each word whole and in order, with its digits and marks, unless the table shortens it. It only joins single letters, and never in the apartment. There `#` counts as `APT`, and an `APT` may come or go where the apartment begins. A postcode only loses its spaces and the end of a ZIP+4 code, and only four digits gain a 0. | That spellings of one address do count as the same, which words are shortened, and when that `APT` is kept |
 | Only someone whose `separate` cell is empty or a plain no shares a letter. Any other record with their name has to agree too, unless it gives another address. A row with the wrong number of cells never agrees. Neither it nor one with a ditto mark or the like gives an address. | Which names and addresses count as the same, and reading the name of a row with the wrong number of cells |
 | Apart from spacing, a letter's pages have just the lines that its `{if}` and `{each}` choose, in order, and then the note of its enclosures. Each blank has the values of those whom its line addresses, or the first member's for an address column, and none is empty or has a brace. `{is\|are}` is singular for just one person. | Finding the blanks, whether a cell counts as set or equal, and the words of `{greeting}`, `{names}`, `{count}`, `{address}` and the note |
@@ -139,8 +185,19 @@ input files and writing the output files are only tested.
 | A letter has just the enclosures that were chosen for it, and its sheets are those of its pages and enclosures. It's in the batch of the smallest envelope that holds them. | The blank sides in two-sided printing |
 | Apart from spacing, a letter's label has its own household's names, or the first and "and household", and then its first member's whole tidied address, in at most six lines. A batch's labels are listed in its letters' order, one for each, with the same codes. | The words for the names, that all are given if they fit, and placing the labels on their sheets |
 
+These are about the list as it was typed, whatever the answers:
+
+| Proved | Only tested |
+|-|-|
+| Every record is still in exactly one letter, or on the held list once. | Which answers are refused, and that the others aren't |
+| Someone's letter has their own address, unless a `first` or `second` names their last name and that address, and picks the one that they get. A move changes no name and no `separate` cell. | That such an answer does move them, which last names and addresses count as named, and which addresses are answered `apart` |
+| With no answers, `--check` gives the same letters and held list as a plain run. | Which doubts are listed, in what order, and which answers are repeated or dropped |
+| People from different addresses never share a letter if both gave an apartment and those don't match. This is checked on every run that moves anyone, and a move that would break it is refused. | Which apartments match |
+| Nobody shares a letter if a wish for separate mail applied to them before the moves. Only such a wish is carried over to hold someone. | Which names and addresses count as the same |
+
 The tests run the command on drawn lists, letters and paper, with duplicates, faulty records and two-sided
 printing, and compare every word of its letters, labels, lists and warnings with [a simple model](src/model.tests).
+[Another](src/doubts_model.tests) gives the doubts, households and held rows for drawn lists and answers.
 They also check that the folder is whole or missing after a crash or a disk failure. A list of 100,000
-people takes one to four seconds, depending on the machine, and 400 MB. Nothing has been tried on a real printer, so try one sheet of
-labels on plain paper first.
+people takes one to four seconds, depending on the machine, and 400 MB. With 50,000 answers, it takes about six
+seconds and 750 MB. Nothing has been tried on a real printer, so try one sheet of labels on plain paper first.
