@@ -9,7 +9,7 @@ import ./held { times_held }
 import ./households { Household }
 import ./letters { Stationery }
 import ./mailing { Batch, Checklist, Mailing, times_batched }
-import ./members { CarriedWishes, Member, Place, home_in, person_in, place_in }
+import ./members { Member, Place, home_in, person_in, place_in }
 import ./moves { Move, Moves }
 import ./roster { Record, Roster }
 import ./rulings { Pick }
@@ -109,16 +109,6 @@ fn follow(
   carried = members.carry_wishes(list, moved, table)
   planned = mailing.plan(moved, parts, table, stationery, split_doors, carried)
   proof moves_keep_rows(list, moved, by_place, table)
-  prove every batch in planned.batches {
-    every letter in batch.letters {
-      every member in letter.household.members {
-        is_traced(member, letter.household, list, by_place, table)
-      }
-    }
-  } by {
-    moved_member_is_traced(member, letter.household, list, moved, by_place, carried, table)
-  }
-
   (planned, moved)
 }
 

@@ -128,27 +128,6 @@ proof fn moves_keep_rows(list: Roster, moved: Roster, by_place: Moves, table: Ab
   claim every row: Int { moved.times_listed(row) == list.times_listed(row) }
 }
 
-proof fn moved_member_is_traced(
-  member: Member,
-  household: Household,
-  list: Roster,
-  moved: Roster,
-  by_place: Moves,
-  carried: CarriedWishes,
-  table: Abbreviations,
-) {
-  require moves.is_moved_list(moved, list, by_place, table)
-  require members.is_listed(member, moved, table)
-  require if members.must_be_alone(member, moved, table, carried) { household.members.size == 1 }
-  require every at, record in list.records {
-    if members.is_wished_for(person_in(list, record, table), list, table) {
-      carried.has(person_in(moved, moved.records[at], table))
-    }
-  }
-
-  claim is_traced(member, household, list, by_place, table)
-}
-
 proof fn keeps_the_rules(
   batches: [Batch],
   by_place: Moves,

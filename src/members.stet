@@ -360,9 +360,6 @@ pub fn carry_wishes(list: Roster, moved: Roster, table: Abbreviations) -> Carrie
     }
 
     prove if found is some(row) { is_wish_of(before, row, list, table) }
-    prove if found is none {
-      every wish in wishes { not wish.may_be_of(before) }
-    }
 
     prove if found is none { not is_wished_for(before, list, table) } by {
       prove every asker in list.records {

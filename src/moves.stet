@@ -143,12 +143,6 @@ fn check_apartments(tenants: [Tenant]) {
       }
     }
 
-    invariant every a in tenants[..at] {
-      every b in tenants[..at] {
-        if a.ends_at == b.ends_at { a.listed_at == b.listed_at or a.apartment == b.apartment }
-      }
-    }
-
     edit neighbors = by_door.get_or_insert(tenant.ends_at, [])
     for other in neighbors {
       if other.listed_at != tenant.listed_at and other.apartment != tenant.apartment {

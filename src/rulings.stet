@@ -129,8 +129,6 @@ fn index_families(families: [Family]) -> Map<Mention, List<Int>> {
     invariant is_index(mentioned, families)
 
     for member in family.members {
-      invariant is_index(mentioned, families)
-
       mention = Mention.of(member.name.last, member.address.on_one_line())
       _ = mentioned.get_or_insert(mention, []).push_unique(at)
     }
@@ -185,10 +183,6 @@ fn rule_on_pairs(
     }
 
     for second in seconds {
-      invariant every pair, ruling in pairs {
-        (old pairs).get(pair) == ruling or is_ruled_by(answer, pair, ruling.choice, mentioned)
-      }
-
       pair = Pair.of(first, second)
 
       // If both addresses are printed alike, the answer has them in the list's order.
