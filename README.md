@@ -168,7 +168,8 @@ These are mistakes, so the run names the line, writes nothing and exits with 1:
 The proofs begin with the list's cells, the letter's paragraphs and the answers once they've been read, and end
 with each letter's pages and label. They're about runs that finish, and don't rule out a crash. Reading the
 input files and writing the output files are only tested. If answers move people, this first table is about the
-list as the moves leave it, and a wish that applied to someone before them still counts as theirs.
+list as the moves leave it, and a wish that applied to someone before them still counts as theirs. That it's given
+just that list, those wishes and the addresses that are answered `apart` is only tested.
 
 | Proved | Only tested |
 |-|-|
@@ -190,10 +191,10 @@ These are about the list as it was typed, whatever the answers:
 | Proved | Only tested |
 |-|-|
 | Every record is still in exactly one letter, or on the held list once. | Which answers are refused, and that the others aren't |
-| Someone's letter has their own address, unless a `first` or `second` names their last name and that address, and picks the one that they get. A move changes no name and no `separate` cell. | That such an answer does move them, which last names and addresses count as named, and which addresses are answered `apart` |
+| Everyone is mailed at their own address, unless a `first` or `second` names their last name and that address, and picks the one that they get. A move changes no name and no `separate` cell. | That such an answer does move them, that it needs a pair, and which last names and addresses count as named |
 | With no answers, `--check` gives the same letters and held list as a plain run. | Which doubts are listed, in what order, and which answers are repeated or dropped |
 | People from different addresses never share a letter if both gave an apartment and those don't match. This is checked on every run that moves anyone, and a move that would break it is refused. | Which apartments match |
-| Nobody shares a letter if a wish for separate mail applied to them before the moves. Only such a wish is carried over to hold someone. | Which names and addresses count as the same |
+| Nobody shares a letter if a wish for separate mail applied to them before the moves. | Which names and addresses count as the same |
 
 The tests run the command on drawn lists, letters and paper, with duplicates, faulty records and two-sided
 printing, and compare every word of its letters, labels, lists and warnings with [a simple model](src/model.tests).
