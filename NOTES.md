@@ -1,20 +1,16 @@
 # Notes
 
 ## Open questions
-- `Bldg 2 #4` and `Bldg 2 Apt 4` have always been one apartment, but their letters and digits don't match. People
-  whom the list puts at one address that way still share a letter. At two addresses they aren't a pair, and a
-  move that would bring them together is refused. Should they match?
-- `1-2`, `1.2` and `12` match in their letters and digits, so they make a pair, and an answer can join them. Should a
-  mark between two digits count?
-- A record with no city isn't at the rejected address, so it isn't moved. Its wish follows anyone of that name who
-  is moved, but doesn't reach one who was only ever listed at the picked address. Should it?
+- `--only` should give just what deleting the other rows would, but deleting a row also deletes its wish for separate
+  mail. If Ann is listed twice, and only the row that's left out has her wish, she'd share Bob's letter, against
+  rule 3. So there, and only there, `--only` differs: she gets a letter of her own. Should she be held instead?
 
 ## Rules that must always hold
 1. Everyone on the list is in exactly one letter, or on the held list with a true reason.
 2. People whom the list puts at different addresses, or in different apartments, never share a letter, unless
    an answer moves them to one. Whatever the answers, they never do if their apartments don't match.
 3. Someone who asked for separate mail never shares a letter, whatever the answers. A wish that applied to
-   someone before the moves still does.
+   someone before the moves still does, and so does one in a row that `--only` leaves out.
 4. Everyone else at one address gets one letter between them, unless its crowd is answered `apart`. A letter's
    wording agrees with how many it's for.
 5. No letter goes out with an unfilled blank.
@@ -25,6 +21,7 @@
 9. No letter or label has a spreadsheet error from the list, meaning a cell that's just that error.
 10. Nobody's address changes unless an answer names that address and their last name. A doubt without an
     answer changes no letter.
+11. With `--only`, no letter or label is for anyone who wasn't chosen.
 
 ## Other rules
 - Names play no part in grouping. People with different last names share a letter if they share an address.
@@ -81,7 +78,7 @@
 - A label has six lines of 38 characters. If all the names won't fit, it has the first and "and household".
 - A page break doesn't leave one line of a paragraph by itself. A word that's longer than a line is split.
 - A letter with enclosures ends with a line that names them.
-- A batch keeps the list's order, and the held list is in order of rows.
+- A batch keeps the list's order. The held list is in order of rows, but for those not chosen, who come last.
 - Of a list's faults, two columns that mean the same are reported first, then the leftmost unknown heading
   that could part people, and then a missing column.
 - `{enclose it|enclose them}` alone on a line, in any case, is a mistake. Beside other text, it's wording.
@@ -103,6 +100,16 @@
 - Answered rows are repeated in their file's order, with their five cells as they were, so the rows under
   `people` may be an older export's. Other columns are ignored, and aren't repeated.
 - A row with the wrong number of cells gives no address, so it's never moved.
+- A record that may be at a rejected address, as one with no city may, isn't moved. But its wish reaches its namesake
+  at the picked address, if the answer names their last name, even if they were only ever listed there.
 - These answers are mistakes too: one whose row has just one of `last_name` and `other_address`, and a move that
   would put apartments that don't match at one address. So is a file that has one of the five columns twice.
 - An unknown answer, or one of the wrong kind, is a mistake even if its doubt has left the list.
+
+### Choosing with `--only`
+- A chosen record's wish holds a namesake as it always does. The wish of a record that's left out, whether it wasn't
+  chosen or couldn't be tested, holds nobody. Those to whom it applies get a letter of their own.
+- `not several` is a wrong option too, and so is a condition that's empty, or has a brace, a `|` or a control character.
+- The list's own mistakes stop the run even if they're only in rows that aren't chosen. They're reported before a
+  wrong condition, and that's reported before a mistake in the letter.
+- Warnings about values, in the letter or in `--only`, look at the whole list.

@@ -163,6 +163,10 @@ These are mistakes, so the run names the line, writes nothing and exits with 1:
   stray or lost comma. That row is held, but if the person is listed twice, their other one isn't.
 - A spreadsheet error is only noticed as a whole cell, so `Apt #N/A` is mailed.
 - A ZIP+4 code that lost its leading 0, such as `21341234`, doesn't get it back.
+- `Bldg 2 #4` and `Bldg 2 Apt 4` are one apartment, so people whom the list puts at one address that way share a
+  letter. But their letters and digits don't match, so at two addresses they aren't a pair, and a move that would
+  bring them together is refused.
+- Apartments `1-2`, `1.2` and `12` match in their letters and digits, so they make a pair, and an answer can join them.
 
 ## What's proved, and what's tested
 The proofs begin with the list's cells, the letter's paragraphs and the answers once they've been read, and end
