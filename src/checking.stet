@@ -106,7 +106,7 @@ fn follow(
   }
 
   moved = moves.apply(list, by_place, table)
-  carried = members.carry_wishes(list, moved, table)
+  carried = members.carry_wishes(list, moved, moves.rejected_doors(list, by_place, table), table)
   planned = mailing.plan(moved, parts, table, stationery, split_doors, carried)
   proof moves_keep_rows(list, moved, by_place, table)
   (planned, moved)

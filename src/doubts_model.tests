@@ -44,8 +44,9 @@ pub data Outcome {
 
 pub type Why = own_fault | duplicate(of_row: Int) | wish
 
-// `home` is where the person is after the moves.
-data Listed { row: Int, person: Person, home: Home }
+// `home` is where the person is after the moves. Their wish reaches the door `wish_door`, where
+// they'd be if they had given a city.
+data Listed { row: Int, person: Person, home: Home, wish_door: Int }
 
 data Move { family: Int, from: Home, to: Home }
 
@@ -139,7 +140,12 @@ fn after_moves(people: [Person], answers: [Answer]) -> List<Listed> {
         people.filter(other => other.fault is none and other.is_at(move.family, move.to))[0].home
     }
 
-    Listed { row: at + 2, person, home }
+    Listed {
+      row: at + 2,
+      person,
+      home,
+      wish_door: door_after(person.last.family, person.home, moves),
+    }
   })
 }
 
@@ -151,7 +157,7 @@ fn has_same_name(a: Listed, b: Listed) -> Bool {
 fn speaks_for(asker: Listed, listed: Listed) -> Bool {
   (asker.person.is_separate or asker.person.fault == :unclear_wish)
     and has_same_name(asker, listed)
-    and (asker.person.home.door == listed.person.home.door or asker.home.door == listed.home.door)
+    and (asker.person.home.door == listed.person.home.door or asker.wish_door == listed.home.door)
 }
 
 // The person's records, once they've been moved.

@@ -720,6 +720,40 @@ test "no move gets round a wish for separate mail" with scenarios {
   })
 }
 
+test "a wish that may be at the rejected address reaches a namesake at the picked one"
+    with scenarios {
+  with_tool(() => {
+    wish = each("1 Eml St,,,OR,97301", "1 Eml St,,Salme,OR,", ",,Salme,OR,97301", "Eml St,,Salme,,")
+    write_list([
+      "Ann,Lee,{wish},pls",
+      "Ann,Lee,1 Elm St,,Salem,OR,97301,",
+      "Bob,Lee,1 Eml St,,Salme,OR,97301,",
+    ])
+    answer = `Lee,"1 ELM ST, SALEM OR 97301","1 EML ST, SALME OR 97301",,first`
+    expect merge_with_answers([answer]).exit_code == 0
+    expect held_reasons()[1..]
+      == ["3: row 2 may be the same person, and doesn't agree to share a letter"]
+    expect packed_labels() == ["Bob Lee\n1 ELM ST\nSALEM OR 97301"]
+  })
+}
+
+test "a wish stays where it is if it gives another address, or its last name isn't moved"
+    with scenarios {
+  with_tool(() => {
+    write_list([
+      "Ann,Lee,1 Eml St,,,OR,97301,yes",
+      "Ann,Lee,1 Elm St,,Salem,OR,97301,",
+      "Bob,Lee,1 Eml St,,Salem,OR,97301,",
+      "Bob,Lee,1 Eml St,,,OR,97302,yes",
+      "Cy,Ray,1 Eml St,,,OR,97301,yes",
+      "Cy,Ray,1 Elm St,,Salem,OR,97301,",
+    ])
+    expect merge_with_answers([pair_row("Lee", "1 ELM ST", "1 EML ST", "first")]).exit_code == 0
+    expect held_reasons().map(held => held.cut(':').0) == ["2", "3", "5", "6"]
+    expect packed_labels() == ["Bob Lee and Cy Ray\n1 ELM ST\nSALEM OR 97301"]
+  })
+}
+
 test "a move closes its family's other pairs, and an answer can't join two apartments"
     with scenarios {
   with_tool(() => {

@@ -322,55 +322,53 @@ fn Wish.key(self) -> WishKey {
 // For people as they are after the moves, the row of a wish that applied to them before.
 pub type CarriedWishes = Map<Identity, Int>
 
+// For a last name at a picked address, the addresses that were rejected in its favor.
+pub type Rejected = Map<Place, List<Door>>
+
 // A move can part a wish from its person, as when the wish has no city and so stays behind.
-pub fn carry_wishes(list: Roster, moved: Roster, table: Abbreviations) -> CarriedWishes {
+pub fn carry_wishes(
+  list: Roster,
+  moved: Roster,
+  rejected: Rejected,
+  table: Abbreviations,
+) -> CarriedWishes {
   require moved.records.size == list.records.size
 
-  // Each wish that applied to someone is carried, and nothing else is.
+  // Each wish that applied to someone is carried, as is each that would have at an address that was
+  // rejected for theirs. Nothing else is.
   claim every at, record in list.records {
     if is_wished_for(person_in(list, record, table), list, table) {
       result.has(person_in(moved, moved.records[at], table))
     }
   }
 
-  claim every person, row in result { is_carried(person, row, list, moved, table) }
+  claim every after in moved.records {
+    if is_wished_for_at_rejected(after, list, moved, rejected, table) {
+      result.has(person_in(moved, after, table))
+    }
+  }
+
+  claim every person, row in result { is_carried(person, row, list, moved, rejected, table) }
 
   wishes = read_wishes(list, table)
   by_key = wishes.group_by(wish => wish.key())
-  prove every key, alike in by_key {
-    every wish in alike { wishes.has(wish) and wish.key() == key }
-  }
-
-  prove every wish in wishes { is_filed(wish, by_key) }
-
   var carried = Map<Identity, Int>()
   for at, record in list.records {
-    invariant every earlier in 0..at {
-      if is_wished_for(person_in(list, list.records[earlier], table), list, table) {
-        carried.has(person_in(moved, moved.records[earlier], table))
-      }
-    }
-
-    invariant every person, row in carried { is_carried(person, row, list, moved, table) }
-
-    before = read_person(list, record, table)
-    found = find_wish(before, by_key)
-    prove if found is some(row) {
-      any wish in wishes { wish.row == row and wish.may_be_of(before) }
-    }
-
-    prove if found is some(row) { is_wish_of(before, row, list, table) }
-
-    prove if found is none { not is_wished_for(before, list, table) } by {
-      prove every asker in list.records {
-        if asks_for_separate(list, asker) {
-          every wish in wishes_in(list, asker, table) { not wish.may_be_of(before) }
-        }
-      }
-    }
-
-    if found is some(row) {
+    if find_wish(read_person(list, record, table), by_key) is some(row) {
       _ = carried.get_or_insert(read_person(moved, moved.records[at], table), row)
+    }
+  }
+
+  names = Set.of(wishes.map(wish => wish.person.name))
+  for record in moved.records {
+    // Tidying an address is slow, and most people have no wish under their name.
+    if not names.has(identity(read_name(moved, record), address.no_door).name) { continue }
+    person = read_person(moved, record, table)
+    doors = rejected.get(Place.of(moved.get(record, :last_name), person.door)) else continue
+    for door in doors {
+      if find_wish(Identity { name: person.name, door }, by_key) is some(row) {
+        _ = carried.get_or_insert(person, row)
+      }
     }
   }
 

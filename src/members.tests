@@ -172,7 +172,7 @@ test "wherever a comma is added or lost, the row holds whomever the held list na
 fn held_after_moves(before: [Text], after: [Text]) -> List<(Int, Reason)> {
   table = Abbreviations.built_in()
   moved = samples.list_of(after)
-  carried = carry_wishes(samples.list_of(before), moved, table)
+  carried = carry_wishes(samples.list_of(before), moved, Map(), table)
   screen(moved, table, carried).held.map(held => (held.row, held.reason))
 }
 

@@ -215,18 +215,36 @@ pub spec fn must_be_alone(
   carried.has(person) or is_wished_for(person, list, table)
 }
 
-// Whether this row's wish applied to a record that has become the person's.
+// Whether a wish would have applied to this record's person, at an address rejected for theirs.
+pub spec fn is_wished_for_at_rejected(
+  after: Record,
+  list: Roster,
+  moved: Roster,
+  rejected: Rejected,
+  table: Abbreviations,
+) -> Bool {
+  name = person_in(moved, after, table).name
+  rejected.get(place_in(moved, after, table)) is some(doors)
+    and any door in doors { is_wished_for(Identity { name, door }, list, table) }
+}
+
+// Whether this row's wish applied to a record that has become the person's, or would have applied
+// to them at an address that was rejected for theirs.
 spec fn is_carried(
   person: Identity,
   row: Int,
   list: Roster,
   moved: Roster,
+  rejected: Rejected,
   table: Abbreviations,
 ) -> Bool {
   any at, record in list.records {
     moved.records.get(at) is some(after)
       and person == person_in(moved, after, table)
-      and is_wish_of(person_in(list, record, table), row, list, table)
+      and (is_wish_of(person_in(list, record, table), row, list, table)
+        or (rejected.get(place_in(moved, after, table)) is some(doors) and any door in doors {
+          is_wish_of(Identity { name: person.name, door }, row, list, table)
+        }))
   }
 }
 

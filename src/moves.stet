@@ -1,7 +1,7 @@
 // Gives records another record's address, unless that would mix up apartments.
 import ./abbreviations { Abbreviations }
 import ./address { Address, Door }
-import ./members { Place, home_in, place_in, typed_address, typed_name }
+import ./members { Place, Rejected, home_in, place_in, typed_address, typed_name }
 import ./roster { Mistake, Record, Roster }
 
 // `line` is that of the answer, and `to` is the record whose address cells are taken.
@@ -123,6 +123,16 @@ pub fn apply(list: Roster, moves: Moves, table: Abbreviations) -> Roster {
 
   check_apartments(tenants)
   list.with_records(records)
+}
+
+pub fn rejected_doors(list: Roster, moves: Moves, table: Abbreviations) -> Rejected {
+  var rejected = Map<Place, List<Door>>()
+  for place, move in moves {
+    door = members.read_address(list, move.to, table).door(table)
+    rejected.get_or_insert(Place { last_name: place.last_name, door }, []).push(place.door)
+  }
+
+  rejected
 }
 
 // A pair's apartments match, but others at the picked address may have spelled theirs another way.
