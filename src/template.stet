@@ -24,6 +24,10 @@ pub type Test =
 
 pub data Condition { test: Test, is_negated: Bool, line: Int }
 
+// A condition that each record meets or doesn't by its own cell. With no `value`, that has to be
+// set.
+pub data Criterion { column: Column, value: Text?, is_negated: Bool }
+
 pub data Enclosure { name: Text, sheets: u16, is_flat: Bool }
 
 pub type Part =
@@ -58,6 +62,27 @@ pub fn read(text: Str, columns: [Text]) -> List<Part> {
   parts
 }
 
+// Reads a condition that's given by itself, just as if it were in a letter's {if}.
+pub fn read_criterion(text: Str, columns: [Text]) -> Criterion {
+  line = "\{if {text.replace("\t", " ")}}"
+  if has_control(line) {
+    fail Mistake { line: 1, message: "there is a control character in it" }
+  }
+
+  some(:start_if(words)) = instruction_on(line)
+    else fail Mistake { line: 1, message: "expected a condition such as dues, with no braces or |" }
+
+  condition = read_condition(words, columns, 1)
+  is_negated = condition.is_negated
+  match condition.test {
+    :is_set(column) => Criterion { column, value: none, is_negated }
+    :equals(column, value) => Criterion { column, value, is_negated }
+    :several => fail Mistake { line: 1, message: "several is about a household, and not a record" }
+  }
+}
+
+fn has_control(line: Str) -> Bool { line.char_list().any(c => c.is_unsafe_to_print()) }
+
 fn Reader.mistake(self, message: Str) -> Mistake { Mistake { line: @line, message } }
 
 fn Reader.read_parts(edit self) -> (List<Part>, Stop) {
@@ -67,9 +92,7 @@ fn Reader.read_parts(edit self) -> (List<Part>, Stop) {
   while @line < @lines.size {
     text = @lines[@line].replace("\t", "    ")
     @line += 1
-    if text.char_list().any(c => c.is_unsafe_to_print()) {
-      fail @mistake("there is a control character in this line")
-    }
+    if has_control(text) { fail @mistake("there is a control character in this line") }
 
     if is_enclosure_with_forms(text) {
       fail @mistake("an enclosure has just one name, so leave out the |")

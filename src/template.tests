@@ -89,3 +89,20 @@ test "wording that only looks like an instruction is still printed" {
   )
   expect read(text, columns) is [:line(_)]
 }
+
+test "a criterion is read as a letter's condition is" {
+  expect read_criterion("Dues owed", columns)
+    == Criterion { column: dues, value: none, is_negated: false }
+  expect read_criterion(" NOT\tdues_owed =  a  = b ", columns)
+    == Criterion { column: dues, value: "a = b", is_negated: true }
+  expect read_criterion("dues owed =", columns)
+    == Criterion { column: dues, value: "", is_negated: false }
+}
+
+test "a criterion is refused if a letter would refuse it" {
+  text = each("", " ", "not", "gift", "= 1", `{count}`, `count = }`, "count = a|b", "count = \u{c}")
+  expect mistake_in("\{if {text}}/\{end}") != ""
+  expect read_criterion(text, columns) fails Mistake { .. }
+}
+
+expect read_criterion(each("several", "Not Several", "count\n"), columns) fails Mistake { .. }
