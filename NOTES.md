@@ -110,6 +110,7 @@
 - A chosen record's wish holds a namesake as it always does. The wish of a record that's left out, whether it wasn't
   chosen or couldn't be tested, holds nobody. Those to whom it applies get a letter of their own.
 - `not several` is a wrong option too, and so is a condition that's empty, or has a brace, a `|` or a control character.
+- In a run with `--only`, no option may be given twice, so that a second condition can't replace the first.
 - The list's own mistakes stop the run even if they're only in rows that aren't chosen. They're reported before a
   wrong condition, and that's reported before a mistake in the letter.
 - Warnings about values, in the letter or in `--only`, look at the whole list.

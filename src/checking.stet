@@ -4,6 +4,7 @@ part checking_rules
 import ./abbreviations { Abbreviations }
 import ./address { Address, Door }
 import ./answers { Answer }
+import ./choosing
 import ./doubts { Doubt, Family, Pair }
 import ./held { times_held }
 import ./households { Household }
@@ -13,12 +14,14 @@ import ./members { Member, Place, home_in, person_in, place_in }
 import ./moves { Move, Moves }
 import ./roster { Record, Roster }
 import ./rulings { Pick }
-import ./template { Part }
+import ./template { Criterion, Part }
 
-// Fails with a mistake in the answers.
+// Fails with a mistake in the answers. Doubts and moves are those of the whole list, whoever is
+// chosen.
 pub fn plan(
   list: Roster,
   answers: [Answer],
+  only: Criterion?,
   parts: [Part],
   table: Abbreviations,
   stationery: Stationery,
@@ -50,7 +53,7 @@ pub fn plan(
 
   // Doubts without answers change nothing.
   claim if answers.is_empty() {
-    plain = mailing.plan(list, parts, table, stationery)
+    plain = choosing.plan(list, only, parts, table, stationery)
     succeeds and identical(result.batches, plain.batches) and identical(result.held, plain.held)
   }
 
@@ -60,7 +63,7 @@ pub fn plan(
   ruled = rulings.decide(answers, sound, families, pairs)
   by_place = moves_for(ruled.picks, families)
   proof picks_are_asked_for(by_place, ruled.picks, list, answers, table)
-  (planned, moved) = follow(list, by_place, ruled.split_doors(), parts, table, stationery)
+  (planned, moved) = follow(list, by_place, ruled.split_doors(), only, parts, table, stationery)
   proof keeps_the_rules(planned.batches, by_place, list, answers, table)
   crowds = if moved is some(after) {
     doubts.find_crowds(members.read_sound(after, table), table)
@@ -84,6 +87,7 @@ fn follow(
   list: Roster,
   by_place: Moves,
   split_doors: Set<Door>,
+  only: Criterion?,
   parts: [Part],
   table: Abbreviations,
   stationery: Stationery,
@@ -98,16 +102,17 @@ fn follow(
   claim if succeeds { moves.keeps_strangers_apart(list, by_place, table) }
   claim if succeeds { are_traced(result.0.batches, list, by_place, table) }
   claim if by_place.is_empty() {
-    succeeds and identical(result.0, mailing.plan(list, parts, table, stationery, split_doors))
+    succeeds
+      and identical(result.0, choosing.plan(list, only, parts, table, stationery, split_doors))
   }
 
   if by_place.is_empty() {
-    return (mailing.plan(list, parts, table, stationery, split_doors), none)
+    return (choosing.plan(list, only, parts, table, stationery, split_doors), none)
   }
 
   moved = moves.apply(list, by_place, table)
   carried = members.carry_wishes(list, moved, moves.rejected_doors(list, by_place, table), table)
-  planned = mailing.plan(moved, parts, table, stationery, split_doors, carried)
+  planned = choosing.plan(moved, only, parts, table, stationery, split_doors, carried)
   proof moves_keep_rows(list, moved, by_place, table)
   (planned, moved)
 }

@@ -34,7 +34,14 @@ fn checked(people: [model.Person], given: [model.Answer]) -> Mailing? {
   list = roster.read(model.list_text(people))
   parts = template.read("Hello.", list.columns)
   table = Abbreviations.built_in()
-  plan(list, answers.read(model.answers_text(given)), parts, table, samples.stationery()) catch _ {
+  plan(
+    list,
+    answers.read(model.answers_text(given)),
+    none,
+    parts,
+    table,
+    samples.stationery(),
+  ) catch _ {
     return none
   }
 }

@@ -16,6 +16,8 @@ pub type Reason =
   | values_differ(column: Text)
   | empty_letter
   | label_too_long
+  | untestable(column: Text)
+  | not_chosen
 
 pub data Held { row: Int, name: Text, reason: Reason }
 
@@ -41,5 +43,7 @@ pub fn Reason.explanation(self) -> Text {
       "the letter has one blank for {column}, but its people's values differ"
     :empty_letter => "none of the letter's paragraphs applies"
     :label_too_long => "the name and address don't fit on a label"
+    :untestable(column) => "{column} has a spreadsheet error, so --only can't test it"
+    :not_chosen => "not chosen"
   }
 }

@@ -13,7 +13,13 @@ import ./template { Part }
 
 pub data Batch { envelope: Envelope, letters: List<Letter> }
 
-pub data Mailing { batches: List<Batch>, held: List<Held>, checklist: Checklist? = none }
+// It `is_selective` if its records were chosen by a condition, even one that they all meet.
+pub data Mailing {
+  batches: List<Batch>,
+  held: List<Held>,
+  is_selective: Bool = false,
+  checklist: Checklist? = none,
+}
 
 pub data Checklist { open: List<Doubt>, answered: List<Doubt>, dropped: List<Answer> }
 

@@ -6,13 +6,13 @@ import system
 import ./abbreviations { Abbreviations }
 import ./answers
 import ./checking
+import ./choosing
 import ./envelopes { Capacity }
 import ./layout { Paper }
 import ./letters { Stationery }
-import ./mailing
 import ./printing
 import ./roster { Mistake }
-import ./template
+import ./template { Criterion }
 import ./warnings { Warning }
 
 // Writes one letter to each household on a membership list, in batches by envelope size.
@@ -28,16 +28,18 @@ data Options {
   medium: Size = 10,          // the most sheets in a medium envelope
   check: Bool,                // also list the doubtful households, in doubts.csv
   answers: cli.File?,         // a doubts.csv with your answers, which implies --check
+  only: Text?,                // write to just the records that meet this condition
 }
 
 Options is cli.Cli {
-  members as "MEMBERS", letter as "LETTER", out as "-o --out FOLDER"
+  members as "MEMBERS", letter as "LETTER", out as "-o --out FOLDER", only as "--only CONDITION"
 }
 
-table Problem | exit_code: u8 {
-  mistake     | 1
-  unreadable  | 2
-  unwritable  | 3
+table Problem  | exit_code: u8 {
+  mistake      | 1
+  wrong_option | 2
+  unreadable   | 2
+  unwritable   | 3
 }
 
 data Failure { problem: Problem, message: Text }
@@ -54,6 +56,12 @@ fn load<T: Owned>(file: cli.File, parse: fn(Str) -> T fails Mistake) -> T {
       problem: :mistake,
       message: "{file.text()}, line {mistake.line}: {mistake.message}",
     }
+  }
+}
+
+fn read_only_option(condition: Str, columns: [Text]) -> Criterion {
+  template.read_criterion(condition, columns) catch mistake {
+    fail Failure { problem: :wrong_option, message: "--only \"{condition}\": {mistake.message}" }
   }
 }
 
@@ -87,6 +95,7 @@ fn warn(file: cli.File, found: [Warning]) {
 
 fn run(options: Options) {
   list = load(options.members, text => roster.read(text))
+  only = options.only.map(condition => read_only_option(condition, list.columns))
   parts = load(options.letter, text => template.read(text, list.columns))
   var table = Abbreviations.built_in()
   if options.abbreviations is some(file) { load(file, text => table.add_table(text)) }
@@ -95,11 +104,13 @@ fn run(options: Options) {
   capacity = Capacity { small: options.small, medium: options.medium }
   stationery = Stationery { paper, capacity }
   planned = if options.answers is some(file) {
-    load(file, text => checking.plan(list, answers.read(text), parts, table, stationery))
+    load(file, text => checking.plan(list, answers.read(text), only, parts, table, stationery))
   } else if options.check {
-    checking.plan(list, [], parts, table, stationery) catch _ { panic("only answers are refused") }
+    checking.plan(list, [], only, parts, table, stationery) catch _ {
+      panic("only answers are refused")
+    }
   } else {
-    mailing.plan(list, parts, table, stationery)
+    choosing.plan(list, only, parts, table, stationery)
   }
 
   save(options.out, printing.files(planned, paper))
@@ -111,8 +122,16 @@ fn run(options: Options) {
   for line in printing.summary(planned).lines() { Console.print(line) }
 }
 
+fn read_options() -> Options {
+  options = cli.read<Options>("mailmerge")
+  if options.only is none { return options }
+
+  // A second condition would otherwise replace the first without a word.
+  cli.read<Options>("mailmerge", reject_repeats: true)
+}
+
 fn main() -> u8 {
-  options = cli.read<Options>("mailmerge") catch e { return cli.report(e) }
+  options = read_options() catch e { return cli.report(e) }
   run(options) catch failure {
     return io.report(
       failure.problem.exit_code,

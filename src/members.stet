@@ -43,6 +43,10 @@ pub fn Member.held(self, take reason: Reason) -> Held {
   Held { row: @row, name: @name.full(), reason }
 }
 
+pub fn hold_record(list: Roster, record: Record, take reason: Reason) -> Held {
+  Held { row: record.row, name: read_name(list, record).full(), reason }
+}
+
 pub spec fn times_in(members: [Member], row: Int) -> Int {
   members.count(member => member.row == row)
 }
@@ -99,7 +103,7 @@ pub fn screen(list: Roster, table: Abbreviations, carried: CarriedWishes = Map()
     }
 
     member = read_member(list, record, table) catch reason {
-      held.push(Held { row: record.row, name: read_name(list, record).full(), reason })
+      held.push(hold_record(list, record, reason))
       continue
     }
 

@@ -165,7 +165,12 @@ pub fn summary(mailing: Mailing) -> Text {
     )
   }
 
-  text.add("held back: {mailing.held.size.with_noun("record", "records")}\n")
+  not_chosen = mailing.held.count(record => record.reason is :not_chosen)
+  text.add("held back: {(mailing.held.size - not_chosen).with_noun("record", "records")}\n")
+  if mailing.is_selective {
+    text.add("not chosen: {not_chosen.with_noun("record", "records")}\n")
+  }
+
   if mailing.checklist is some(checklist) {
     text.add("to check: {checklist.open.size.with_noun("doubt", "doubts")}\n")
   }

@@ -212,7 +212,7 @@ fn fits(condition: Condition, person: Member, count: Int) -> Bool {
 }
 
 // An amount of nothing, such as 0, $0.00 or $ -, counts as a no.
-fn is_set(cell: Str) -> Bool {
+pub fn is_set(cell: Str) -> Bool {
   not is_zero(cell)
     and not placeholders.says_none(cell)
     and cell.lower_ascii() is not "" | "no" | "n" | "false"
