@@ -111,7 +111,8 @@ fn follow(
   }
 
   moved = moves.apply(list, by_place, table)
-  carried = members.carry_wishes(list, moved, moves.rejected_doors(list, by_place, table), table)
+  rejected = moves.rejected_doors(list, by_place, table)
+  carried = choosing.carry_wishes(list, moved, rejected, only, table)
   planned = choosing.plan(moved, only, parts, table, stationery, split_doors, carried)
   proof moves_keep_rows(list, moved, by_place, table)
   (planned, moved)

@@ -4,13 +4,16 @@ import ./address { Door }
 import ./held { Held, Reason }
 import ./letters { Stationery }
 import ./mailing { Mailing }
-import ./members { CarriedWishes }
+import ./members { CarriedWishes, Rejected }
 import ./placeholders
 import ./roster { Record, Roster }
 import ./template { Criterion, Part }
 import ./wording
 
 data Selection { chosen: List<Record>, left_out: List<Held> }
+
+// The wishes that applied to people before the moves: those of any record, and of just the chosen.
+pub data Carried { by_anyone: CarriedWishes = Map(), by_chosen: CarriedWishes = Map() }
 
 // With no criterion, everyone is chosen.
 pub fn plan(
@@ -20,13 +23,40 @@ pub fn plan(
   table: Abbreviations,
   stationery: Stationery,
   split_doors: Set<Door> = Set(),
-  carried: CarriedWishes = Map(),
+  carried: Carried = Carried {},
 ) -> Mailing {
-  criterion = only else return mailing.plan(list, parts, table, stationery, split_doors, carried)
+  criterion =
+    only else return mailing.plan(list, parts, table, stationery, split_doors, carried.by_anyone)
+
+  // A record that's left out holds nobody, but its wish still keeps them out of a shared letter.
+  lone_rows = members.rows_wished_for(list, table, carried.by_anyone)
   Selection { chosen, left_out } = select(list, criterion)
-  planned = mailing.plan(list.with_records(chosen), parts, table, stationery, split_doors, carried)
+  shorter = list.with_records(chosen)
+  planned =
+    mailing.plan(shorter, parts, table, stationery, split_doors, carried.by_chosen, lone_rows)
   held = (planned.held + left_out).sorted_by(record => (record.reason is :not_chosen, record.row))
   Mailing { batches: planned.batches, held, is_selective: true }
+}
+
+pub fn carry_wishes(
+  list: Roster,
+  moved: Roster,
+  rejected: Rejected,
+  only: Criterion?,
+  table: Abbreviations,
+) -> Carried {
+  by_anyone = members.carry_wishes(list, moved, rejected, table)
+  criterion = only else return Carried { by_anyone, by_chosen: by_anyone }
+  var before = List<Record>(), after = List<Record>()
+  for at, record in moved.records {
+    if why_left_out(moved, record, criterion) is not none { continue }
+    before.push(list.records[at])
+    after.push(record)
+  }
+
+  by_chosen =
+    members.carry_wishes(list.with_records(before), moved.with_records(after), rejected, table)
+  Carried { by_anyone, by_chosen }
 }
 
 fn select(list: Roster, criterion: Criterion) -> Selection {

@@ -20,13 +20,18 @@ pub spec fn times_housed(households: [Household], row: Int) -> Int {
   households.sum(household => times_in(household.members, row))
 }
 
-spec fn is_shared_at(household: Household, door: Door) -> Bool {
-  household.members[0].door == door and not household.members[0].wants_separate
+spec fn is_shared_at(household: Household, door: Door, lone_rows: Set<Int>) -> Bool {
+  first = household.members[0]
+  first.door == door and not first.wants_separate and not lone_rows.has(first.row)
 }
 
 // Households come in the order in which the list first names them. Everyone at one of the
-// `split_doors` is a household of their own.
-pub fn group(members: [Member], split_doors: Set<Door> = Set()) -> List<Household> {
+// `split_doors`, or in one of the `lone_rows`, is a household of their own.
+pub fn group(
+  members: [Member],
+  split_doors: Set<Door> = Set(),
+  lone_rows: Set<Int> = Set(),
+) -> List<Household> {
   // Every member is in one household.
   claim every row: Int { times_housed(result, row) == times_in(members, row) }
 
@@ -38,11 +43,20 @@ pub fn group(members: [Member], split_doors: Set<Door> = Set()) -> List<Househol
     if split_doors.has(household.members[0].door) { household.members.size == 1 }
   }
 
-  // Two letters only go to any other door if someone there asked for separate mail.
+  claim every household in result {
+    every member in household.members {
+      if lone_rows.has(member.row) { household.members.size == 1 }
+    }
+  }
+
+  // Two letters only go to any other door if someone there asked for separate mail, or is in one of
+  // those rows.
   claim every i, a in result {
     every j, b in result {
       door = a.members[0].door
-      if is_shared_at(a, door) and is_shared_at(b, door) { i == j or split_doors.has(door) }
+      if is_shared_at(a, door, lone_rows) and is_shared_at(b, door, lone_rows) {
+        i == j or split_doors.has(door)
+      }
     }
   }
 
@@ -53,16 +67,17 @@ pub fn group(members: [Member], split_doors: Set<Door> = Set()) -> List<Househol
     }
 
     invariant every door, position in position_by_door {
-      0 <= position < households.size and is_shared_at(households[position], door)
+      0 <= position < households.size and is_shared_at(households[position], door, lone_rows)
     }
 
     invariant every position, household in households {
       household.members[0].wants_separate
         or split_doors.has(household.members[0].door)
+        or lone_rows.has(household.members[0].row)
         or position_by_door.get(household.members[0].door) == position
     }
 
-    if member.wants_separate or split_doors.has(member.door) {
+    if member.wants_separate or split_doors.has(member.door) or lone_rows.has(member.row) {
       households.push(Household { members: [member] })
     } else if position_by_door.get(member.door) is some(position) {
       households[position].members.push(member)

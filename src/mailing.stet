@@ -47,6 +47,7 @@ pub fn plan(
   stationery: Stationery,
   split_doors: Set<Door> = Set(),
   carried: CarriedWishes = Map(),
+  lone_rows: Set<Int> = Set(),
 ) -> Mailing {
   // Every record is in exactly one letter, or is on the held list once.
   claim every row: Int {
@@ -68,7 +69,7 @@ pub fn plan(
   claim every batch in result.batches {
     every letter in batch.letters {
       every member in letter.household.members {
-        if members.must_be_alone(member, list, table, carried) {
+        if members.must_be_alone(member, list, table, carried) or lone_rows.has(member.row) {
           letter.household.members.size == 1
         }
       }
@@ -85,17 +86,20 @@ pub fn plan(
   // Each letter goes to the whole of a household.
   spec kept = members.screen(list, table, carried).members
   claim every batch in result.batches {
-    every letter in batch.letters { households.group(kept, split_doors).has(letter.household) }
+    every letter in batch.letters {
+      households.group(kept, split_doors, lone_rows).has(letter.household)
+    }
   }
 
   // Nobody is held but for a reason that's true of their record, or of their household's letter.
   claim every held in result.held {
     members.is_screened_out(held, list, table, carried, kept)
-      or is_held_with_household(held, households.group(kept, split_doors), parts)
+      or is_held_with_household(held, households.group(kept, split_doors, lone_rows), parts)
   }
 
   screened = members.screen(list, table, carried)
-  composed = compose_all(households.group(screened.members, split_doors), parts, stationery)
+  composed =
+    compose_all(households.group(screened.members, split_doors, lone_rows), parts, stationery)
   Mailing {
     batches: into_batches(composed.letters),
     held: (screened.held + composed.held).sorted_by(record => record.row),

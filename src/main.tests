@@ -949,3 +949,43 @@ test "doubts and answers are about the whole list, and records are chosen after 
       .ends_with("not chosen: 4 records\nto check: 4 doubts\n")
   })
 }
+
+test "a wish in a row that's left out holds nobody, but its person gets their own letter"
+    with scenarios {
+  with_tool(() => {
+    rest = each("yes,,", "pls,,", "yes,#N/A,", "yes,$20,,extra")
+    write_dues([
+      "Ann,Lee,1 Elm St,,Salem,OR,97301,{rest}",
+      "Ann,Lee,1 Elm St,,Salem,OR,97301,,$20,",
+      "Bob,Lee,1 Elm St,,Salem,OR,97301,,$20,",
+      "Cy,Lee,1 Elm St,,Salem,OR,97301,,$20,",
+    ])
+    expect merge("-o out --only dues").exit_code == 0
+    expect held_reasons().size == 1
+    expect packed_labels().map(label => label.lines()[0]) == ["Ann Lee", "Bob and Cy Lee"]
+  })
+}
+
+test "a wish from before the moves only holds someone if its own row is chosen" with scenarios {
+  with_tool(() => {
+    write_dues([
+      "Ann,Lee,1 Eml St,,,OR,97301,yes,,basic",
+      "Ann,Lee,1 Eml St,,,OR,97301,yes,,patron",
+      "Ann,Lee,1 Elm St,,Salem,OR,97301,,$20,patron",
+      "Bob,Lee,1 Eml St,,Salem,OR,97301,,$20,patron",
+    ])
+    write_file(
+      "answers.csv",
+      "{doubt_headings}\n{pair_row("Lee", "1 ELM ST", "1 EML ST", "first")}",
+    )
+    expect merge("-o owing --answers answers.csv --only dues").stdout
+      == "small (No. 10, folded in three): 2 letters to 2 people, 2 sheets\n"
+        + "held back: 0 records\nnot chosen: 2 records\nto check: 0 doubts\n"
+    expect merge(`-o out --answers answers.csv --only "level = patron"`).exit_code == 0
+    expect held_reasons() == [
+      "3: the address has no city",
+      "4: row 3 may be the same person, and doesn't agree to share a letter",
+      "2: not chosen",
+    ]
+  })
+}

@@ -379,6 +379,18 @@ pub fn carry_wishes(
   carried
 }
 
+// Returns the rows to which a wish applies, now or from before the moves.
+pub fn rows_wished_for(list: Roster, table: Abbreviations, carried: CarriedWishes) -> Set<Int> {
+  by_key = read_wishes(list, table).group_by(wish => wish.key())
+  var rows = Set<Int>()
+  for record in list.records {
+    person = read_person(list, record, table)
+    if carried.has(person) or find_wish(person, by_key) is not none { _ = rows.add(record.row) }
+  }
+
+  rows
+}
+
 fn read_person(list: Roster, record: Record, table: Abbreviations) -> Identity {
   claim result == person_in(list, record, table)
 
