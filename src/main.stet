@@ -114,6 +114,10 @@ fn run(options: Options) {
   }
 
   save(options.out, printing.files(planned, paper))
+  if only is some(criterion) and warnings.of_criterion(criterion, list.records) is some(message) {
+    io.print_error("mailmerge: --only: warning: {message}")
+  }
+
   warn(options.letter, warnings.find(parts, list.records))
   if options.answers is some(file) and planned.checklist is some(checklist) {
     warn(file, checklist.dropped.map(warnings.of_dropped))

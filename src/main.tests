@@ -903,6 +903,17 @@ test "those not chosen come last whatever their faults, unless they can't be tes
   })
 }
 
+test "a mistyped value in --only gets a warning, and the mailing is written" with scenarios {
+  with_tool(() => {
+    write_dues(owing_rows)
+    expect merge(`-o out --only "not level = patorn"`) == CommandResult {
+      stdout: "small (No. 10, folded in three): 4 letters to 6 people, 4 sheets\n"
+        + "held back: 0 records\nnot chosen: 0 records\n",
+      stderr: "mailmerge: --only: warning: no record has \"patorn\" under level\n",
+    }
+  })
+}
+
 test "a wrong condition is a wrong option" with scenarios {
   with_tool(() => {
     write_dues(owing_rows)

@@ -1,7 +1,7 @@
 // Finds what's probably a mistake in an input, but may be meant, so doesn't stop the run.
 import ./answers { Answer }
 import ./roster { Record }
-import ./template { Condition, Part }
+import ./template { Column, Condition, Criterion, Part }
 import ./wording
 
 pub data Warning { line: Int, message: Text }
@@ -25,12 +25,20 @@ pub fn find(parts: [Part], records: [Record]) -> List<Warning> {
 
 fn unused_value(condition: Condition, records: [Record]) -> Warning? {
   :equals(column, value) = condition.test else return none
+  Warning { line: condition.line, message: try message_if_unused(column, value, records) }
+}
+
+pub fn of_criterion(criterion: Criterion, records: [Record]) -> Text? {
+  message_if_unused(criterion.column, try criterion.value, records)
+}
+
+fn message_if_unused(column: Column, value: Str, records: [Record]) -> Text? {
   is_used = records.any(record => {
     record.cells.get(column.position) is some(cell) and wording.is_equal(cell, value)
   })
 
   if is_used { return none }
-  Warning { line: condition.line, message: "no record has \"{value}\" under {column.name}" }
+  "no record has \"{value}\" under {column.name}"
 }
 
 pub fn of_dropped(answer: Answer) -> Warning {
