@@ -30,20 +30,13 @@ fn answer_for(reply: Reply, people: [model.Person]) -> model.Answer? {
   :pair(b.last, a.home, b.home, reply.choice)
 }
 
-fn checked(people: [model.Person], given: [model.Answer]) -> Mailing? {
+fn checked(people: [model.Person], given: [model.Answer], skips_paid: Bool) -> Mailing? {
   list = roster.read(model.list_text(people))
+  only = if skips_paid { some(template.read_criterion("not paid", list.columns)) } else { none }
   parts = template.read("Hello.", list.columns)
   table = Abbreviations.built_in()
-  plan(
-    list,
-    answers.read(model.answers_text(given)),
-    none,
-    parts,
-    table,
-    samples.stationery(),
-  ) catch _ {
-    return none
-  }
+  answered = answers.read(model.answers_text(given)) catch _ { return none }
+  plan(list, answered, only, parts, table, samples.stationery()) catch _ { return none }
 }
 
 fn outcome_of(planned: Mailing) -> model.Outcome {
@@ -58,6 +51,7 @@ fn outcome_of(planned: Mailing) -> model.Outcome {
         match record.reason {
           :duplicate(row) => model.Why.duplicate(row)
           :may_want_separate(_) => model.Why.wish
+          :not_chosen => model.Why.not_chosen
           else => model.Why.own_fault
         },
       )
@@ -74,10 +68,12 @@ test "doubts and answers match the model" (drawn: Crowd, replies: Replies, stray
   var given = replies.filter_map(reply => answer_for(reply, people))
   if stray is some(answer) { given.push(answer) }
 
+  skips_paid = each(false, true)
+
   // The answers have to survive a new export, in another order.
   for export in [people, people.reversed()] {
-    planned = checked(export, given)
-    expect planned.map(outcome_of) == model.check(export, given)
+    planned = checked(export, given, skips_paid)
+    expect planned.map(outcome_of) == model.check(export, given, skips_paid)
     for record in (planned else continue).held {
       if record.reason is :may_want_separate(row) {
         expect model.askers(record.row, export, given).has(row)
@@ -92,7 +88,7 @@ test "no answer joins two apartments, overrides a wish, or moves someone whom it
 ) {
   people = people_of(drawn)
   given = replies.filter_map(reply => answer_for(reply, people))
-  planned = checked(people, given) else return
+  planned = checked(people, given, each(false, true)) else return
   for (rows, line) in outcome_of(planned).letters {
     sharing = rows.map(row => people[row - 2])
     expect Set.of(sharing.map(person => person.home.flat)).count(flat => flat != 0) <= 1

@@ -25,7 +25,14 @@ pub table Home | cells: Str                 | line: Str                     | do
 
 pub type Fault = unclear_wish | unclear_greeting | no_city
 
-pub data Person { is_ann: Bool, last: Last, home: Home, is_separate: Bool, fault: Fault? }
+pub data Person {
+  is_ann: Bool,
+  last: Last,
+  home: Home,
+  is_separate: Bool,
+  fault: Fault?,
+  is_paid: Bool,
+}
 
 pub type PairChoice = first | second | apart
 
@@ -42,7 +49,7 @@ pub data Outcome {
   dropped: List<Int> = [],
 }
 
-pub type Why = own_fault | duplicate(of_row: Int) | wish
+pub type Why = own_fault | duplicate(of_row: Int) | wish | not_chosen
 
 // `home` is where the person is after the moves. Their wish reaches the door `wish_door`, where
 // they'd be if they had given a city.
@@ -55,12 +62,13 @@ fn Person.first(self) -> Text {
 }
 
 pub fn list_text(people: [Person]) -> Text {
-  var text = "first,last,street,unit,zip,city,separate,greeting\n"
+  var text = "first,last,street,unit,zip,city,separate,greeting,paid\n"
   for person in people {
     city = if person.fault == :no_city { "" } else { "Troy" }
     wish = if person.fault == :unclear_wish { "pls" } else if person.is_separate { "Y" } else { "" }
     style = if person.fault == :unclear_greeting { "hi" } else { "" }
-    text.add("{person.first()},{person.last.text},{person.home.cells},{city},{wish},{style}\n")
+    text.add("{person.first()},{person.last.text},{person.home.cells},{city},{wish},{style},")
+    text.add(if person.is_paid { "yes\n" } else { "no\n" })
   }
 
   text
@@ -219,8 +227,8 @@ fn open_crowd(first: Listed, sound: [Listed], answers: [Answer]) -> Text? {
   "|{home.line}||{named(sharing)}"
 }
 
-// Returns none if the answers are refused.
-pub fn check(people: [Person], given: [Answer]) -> Outcome? {
+// Returns none if the answers are refused. With `skips_paid`, it's run with --only "not paid".
+pub fn check(people: [Person], given: [Answer], skips_paid: Bool) -> Outcome? {
   answers = given.filter(answer => is_current(answer, people))
   if given.any(answer => answer is :pair(:blank, _, _, _)) { return none }
   if not can_be_followed(answers) { return none }
@@ -228,31 +236,38 @@ pub fn check(people: [Person], given: [Answer]) -> Outcome? {
   var outcome = Outcome {}, mailed = List<Listed>()
   everyone = after_moves(people, answers)
   sound = everyone.filter(listed => listed.person.fault is none)
-  for listed in everyone {
+  chosen = everyone.filter(listed => not (skips_paid and listed.person.is_paid))
+  for listed in chosen {
     if listed.person.fault is not none {
       outcome.held.push((listed.row, :own_fault))
       continue
     }
 
-    own = records_of(listed, sound)
+    own = records_of(listed, chosen).filter(other => other.person.fault is none)
+    is_wished_for = askers(listed.row, people, given).any(row => chosen.has(everyone[row - 2]))
     kept = own.first_where(other => other.person.is_separate)?.row else own[0].row
     if kept != listed.row {
       outcome.held.push((listed.row, :duplicate(kept)))
-    } else if not listed.person.is_separate and not askers(listed.row, people, given).is_empty() {
+    } else if not listed.person.is_separate and is_wished_for {
       outcome.held.push((listed.row, :wish))
     } else {
       mailed.push(listed)
     }
   }
 
+  for listed in everyone {
+    if not chosen.has(listed) { outcome.held.push((listed.row, :not_chosen)) }
+  }
+
+  alone = mailed.filter(listed => not askers(listed.row, people, given).is_empty())
   for listed in mailed {
     door = listed.home.door
     is_split = answers.any(answer => answer is :crowd(home, true) and home.door == door)
     rows = mailed
-      .filter(other => if listed.person.is_separate or is_split {
+      .filter(other => if alone.has(listed) or is_split {
         other == listed
       } else {
-        other.home.door == door and not other.person.is_separate
+        other.home.door == door and not alone.has(other)
       })
       .map(other => other.row)
     if rows[0] == listed.row { outcome.letters.push((rows, listed.home.line)) }

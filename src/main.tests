@@ -274,20 +274,31 @@ fn Tray.take_pages(edit self, code: Str, setup: Setup) -> List<List<Text>> {
 }
 
 // Stuffs the envelopes as the secretary would: the next letter in a tray, with the next label.
-fn check_printed(people: [model.Person], blocks: [model.Block], setup: Setup) {
+fn check_printed(
+  people: [model.Person],
+  blocks: [model.Block],
+  setup: Setup,
+  only: model.Only? = none,
+) {
   write_file("members.csv", model.list_text(people))
   write_file("letter.txt", model.letter_text(blocks))
   options =
     "--width {setup.width} --lines {setup.lines} --small {setup.small} --medium {setup.medium}"
-  ran = merge("-o out {options}{if setup.is_two_sided { " --two-sided" } else { "" }}")
+  choice = if only is some(condition) { " --only '{condition.text}'" } else { "" }
+  ran = merge("-o out {options}{if setup.is_two_sided { " --two-sided" } else { "" }}{choice}")
   expect ran.exit_code == 0
-  warnings = model.warnings(people, blocks).map(((line, value)) => {
+  var warnings = model.warnings(people, blocks).map(((line, value)) => {
     "mailmerge: letter.txt, line {line}: warning: no record has \"{value}\" under dues\n"
   })
 
+  if only is some(condition)
+      and model.warnings(people, [:optional(condition, [], [])]) is [(_, value)] {
+    warnings.insert(0, "mailmerge: --only: warning: no record has \"{value}\" under dues\n")
+  }
+
   expect ran.stderr == warnings.join("")
 
-  expected = model.merge(people, blocks)
+  expected = model.merge(people, blocks, only)
   var trays = ["small", "medium", "large"].map(size => tray_for(size))
   for due in expected.letters {
     rows = model.in_a_phrase(due.rows.map(row => "{row}"))
@@ -341,6 +352,15 @@ test "whatever the list, the letter and the paper, the files agree with a simple
   with_tool(() => check_printed(people, blocks, setup))
 }
 
+test "they agree whoever is chosen" (
+  people: List<model.Person>,
+  blocks: List<model.Block>,
+  setup: Setup,
+  only: model.Only,
+) with scenarios {
+  with_tool(() => check_printed(people, blocks, setup, only))
+}
+
 test "they agree for a long letter to a list with every kind of record" with scenarios {
   people = List.filled_by(90, at => model.Person {
     first: model.First.all[at % 5],
@@ -372,7 +392,8 @@ test "they agree for a long letter to a list with every kind of record" with sce
   expect letters.any(due => due.rows.size == 1) and letters.any(due => due.rows.size > 2)
 
   setup = Setup { width: 30, lines: 10, is_two_sided: each(false, true), small: 2, medium: 3 }
-  with_tool(() => check_printed(people, blocks, setup))
+  only = each(none, some(model.Condition.owes), some(model.Condition.owes_nothing))
+  with_tool(() => check_printed(people, blocks, setup, only))
 }
 
 // Returns each held record's row and reason.

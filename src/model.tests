@@ -72,6 +72,8 @@ pub table Condition | text: Str {
   alone             | "not several"
 }
 
+pub type Only = Condition where it is not :several | :alone
+
 pub table Insert | text: Str                | title: Str | sheets: Int {
   ballot         | "Ballot, 1 sheet"        | "Ballot"   | 1
   report         | "Report, 3 sheets"       | "Report"   | 3
@@ -96,7 +98,8 @@ pub data Letter {
 // Each held record is its row, its name and its reason.
 pub data Mailing { letters: List<Letter> = [], held: List<(Int, Text, Text)> = [] }
 
-data Listed { row: Int, person: Person }
+// Someone `is_spoken_for` if a row that --only leaves out has a wish that may be theirs.
+data Listed { row: Int, person: Person, is_spoken_for: Bool = false }
 data HeldBack { reason: Text }
 
 fn Person.street(self) -> Text {
@@ -204,28 +207,73 @@ fn Person.why_faulty(self) -> Text? {
 
 fn why_screened_out(listed: Listed, everyone: [Listed]) -> Text? {
   if listed.person.why_faulty() is some(reason) { return reason }
-  namesakes = everyone.filter(other => other.person.first.person == listed.person.first.person)
-  here = namesakes.filter(other => {
-    other.person.door() == listed.person.door() and not other.person.may_live_anywhere()
-  })
-
-  sound = here.filter(other => other.person.why_faulty() is none)
+  sound = namesakes_here(listed, everyone).filter(other => other.person.why_faulty() is none)
   kept = (sound.filter(other => other.person.is_separate) + sound)[0].row
   if kept != listed.row { return "row {kept} has the same name and address" }
   if listed.person.is_separate { return none }
+  "row {try wish_row(listed, everyone)} may be the same person, and doesn't agree to share a letter"
+}
+
+fn namesakes_here(listed: Listed, everyone: [Listed]) -> List<Listed> {
+  everyone.filter(other => {
+    other.person.first.person == listed.person.first.person
+      and other.person.door() == listed.person.door()
+      and not other.person.may_live_anywhere()
+  })
+}
+
+fn wish_row(listed: Listed, everyone: [Listed]) -> Int? {
+  namesakes = everyone.filter(other => other.person.first.person == listed.person.first.person)
 
   // A wish with no house number gives no street.
   anywhere =
     namesakes.filter(other => other.person.may_live_anywhere() or other.person.fault == :no_number)
-  wish = try (here + anywhere).first_where(other => {
+  (namesakes_here(listed, everyone) + anywhere).first_where(other => {
     other.person.is_separate or other.person.fault is some(:unclear_wish | :extra_cell)
-  })
-
-  "row {wish.row} may be the same person, and doesn't agree to share a letter"
+  })?.row
 }
 
-pub fn merge(people: [Person], blocks: [Block]) -> Mailing {
+pub fn merge(people: [Person], blocks: [Block], only: Only? = none) -> Mailing {
   everyone = numbered(people)
+  condition = only else return merge_rows(everyone, blocks)
+  chosen = everyone.filter(listed => listed.person.is_chosen(condition))
+  others = everyone.filter(listed => not listed.person.is_chosen(condition))
+  var mailing = merge_rows(
+    chosen.map(listed => Listed { ..listed, is_spoken_for: wish_row(listed, others) is not none }),
+    blocks,
+  )
+
+  var last = List<(Int, Text, Text)>()
+  for listed in others {
+    name = "{listed.person.first.text} Lee"
+    if listed.person.fault == :extra_cell {
+      mailing.held.push((listed.row, name, "the row has 12 cells, but there are 11 columns"))
+    } else if listed.person.dues is :broken {
+      mailing.held.push((listed.row, name, "dues has a spreadsheet error, so --only can't test it"))
+    } else {
+      last.push((listed.row, name, "not chosen"))
+    }
+  }
+
+  Mailing { letters: mailing.letters, held: mailing.held.sorted() + last }
+}
+
+pub fn Person.is_chosen(self, only: Only) -> Bool {
+  @fault != :extra_cell and @dues is not :broken and @fits(only, 1)
+}
+
+fn Person.fits(self, condition: Condition, count: Int) -> Bool {
+  match condition {
+    :owes => @dues.is_owed
+    :owes_nothing => not @dues.is_owed
+    :owes_most => @dues is :high
+    :owes_not_zero => @dues is not :paid | :zero
+    :several => count > 1
+    :alone => count == 1
+  }
+}
+
+fn merge_rows(everyone: [Listed], blocks: [Block]) -> Mailing {
   members = everyone.filter(listed => why_screened_out(listed, everyone) is none)
   var mailing = Mailing {}
   for listed in everyone {
@@ -235,8 +283,7 @@ pub fn merge(people: [Person], blocks: [Block]) -> Mailing {
       continue
     }
 
-    household =
-      members.filter(other => other.row == listed.row or live_together(listed.person, other.person))
+    household = members.filter(other => other.row == listed.row or live_together(listed, other))
     letter = letter_to(household, blocks) catch HeldBack(why) {
       mailing.held.push((listed.row, name, why.reason))
       continue
@@ -248,8 +295,9 @@ pub fn merge(people: [Person], blocks: [Block]) -> Mailing {
   mailing
 }
 
-fn live_together(a: Person, b: Person) -> Bool {
-  a.door() == b.door() and not a.is_separate and not b.is_separate
+fn live_together(a: Listed, b: Listed) -> Bool {
+  a.person.door() == b.person.door()
+    and [a, b].all(listed => not listed.person.is_separate and not listed.is_spoken_for)
 }
 
 fn letter_to(household: [Listed], blocks: [Block]) -> Letter {
@@ -308,15 +356,7 @@ fn Letter.write(edit self, blocks: [Block], people: [Listed], household: [Listed
           }
         }
 
-        fitting = people.filter(listed => match condition {
-          :owes => listed.person.dues.is_owed
-          :owes_nothing => not listed.person.dues.is_owed
-          :owes_most => listed.person.dues is :high
-          :owes_not_zero => listed.person.dues is not :paid | :zero
-          :several => people.size > 1
-          :alone => people.size == 1
-        })
-
+        fitting = people.filter(listed => listed.person.fits(condition, people.size))
         if fitting.size > 0 { @write(chosen, fitting, household) }
         if fitting.size == 0 { @write(otherwise, people, household) }
       }
