@@ -51,6 +51,9 @@ pub fn plan(
     }
   }
 
+  // No letter or label is for anyone whose cells, after the moves, don't meet the condition.
+  claim if succeeds { choosing.are_all_chosen(result.batches, list, only) }
+
   // Doubts without answers change nothing.
   claim if answers.is_empty() {
     plain = choosing.plan(list, only, parts, table, stationery)
@@ -101,6 +104,7 @@ fn follow(
 
   claim if succeeds { moves.keeps_strangers_apart(list, by_place, table) }
   claim if succeeds { are_traced(result.0.batches, list, by_place, table) }
+  claim if succeeds { choosing.are_all_chosen(result.0.batches, list, only) }
   claim if by_place.is_empty() {
     succeeds
       and identical(result.0, choosing.plan(list, only, parts, table, stationery, split_doors))

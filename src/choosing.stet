@@ -1,10 +1,12 @@
 // Plans a mailing to just the records that meet a condition.
+part choosing_rules
+
 import ./abbreviations { Abbreviations }
 import ./address { Door }
-import ./held { Held, Reason }
+import ./held { Held, Reason, times_held }
 import ./letters { Stationery }
-import ./mailing { Mailing }
-import ./members { CarriedWishes, Rejected }
+import ./mailing { Batch, Mailing, times_batched }
+import ./members { CarriedWishes, Member, Rejected }
 import ./placeholders
 import ./roster { Record, Roster }
 import ./template { Criterion, Part }
@@ -25,6 +27,44 @@ pub fn plan(
   split_doors: Set<Door> = Set(),
   carried: Carried = Carried {},
 ) -> Mailing {
+  // Every record is in exactly one letter, or is on the held list once.
+  claim every row: Int {
+    times_batched(result.batches, row) + times_held(result.held, row) == list.times_listed(row)
+  }
+
+  // No letter or label is for anyone who wasn't chosen.
+  claim every batch in result.batches {
+    every letter in batch.letters {
+      every member in letter.household.members { is_chosen_member(member, list, only, table) }
+    }
+  }
+
+  // Nobody shares a letter if a wish applies to them, even one in a row that's left out.
+  claim every batch in result.batches {
+    every letter in batch.letters {
+      every member in letter.household.members {
+        if members.must_be_alone(member, list, table, carried.by_anyone) {
+          letter.household.members.size == 1
+        }
+      }
+    }
+  }
+
+  // But for that, it's the mailing to a list of just the chosen records. The others are each held
+  // for a true reason.
+  claim if only is some(criterion) {
+    shorter = list.with_records(list.records.filter(record => is_chosen(list, record, criterion)))
+    lone_rows = members.rows_wished_for(list, table, carried.by_anyone)
+    plain =
+      mailing.plan(shorter, parts, table, stationery, split_doors, carried.by_chosen, lone_rows)
+    identical(result.batches, plain.batches)
+      and every held in result.held { plain.held.has(held) or is_left_out(held, list, criterion) }
+  }
+
+  claim if only is none {
+    identical(result, mailing.plan(list, parts, table, stationery, split_doors, carried.by_anyone))
+  }
+
   criterion =
     only else return mailing.plan(list, parts, table, stationery, split_doors, carried.by_anyone)
 
@@ -45,6 +85,8 @@ pub fn carry_wishes(
   only: Criterion?,
   table: Abbreviations,
 ) -> Carried {
+  claim identical(result.by_anyone, members.carry_wishes(list, moved, rejected, table))
+
   by_anyone = members.carry_wishes(list, moved, rejected, table)
   criterion = only else return Carried { by_anyone, by_chosen: by_anyone }
   var before = List<Record>(), after = List<Record>()
@@ -60,8 +102,22 @@ pub fn carry_wishes(
 }
 
 fn select(list: Roster, criterion: Criterion) -> Selection {
+  claim result.chosen == list.records.filter(record => is_chosen(list, record, criterion))
+  claim every held in result.left_out { is_left_out(held, list, criterion) }
+  claim every row: Int {
+    result.chosen.count(record => record.row == row) + times_held(result.left_out, row)
+      == list.times_listed(row)
+  }
+
   var chosen = List<Record>(), left_out = List<Held>()
-  for record in list.records {
+  for at, record in list.records {
+    invariant chosen == list.records[..at].filter(earlier => is_chosen(list, earlier, criterion))
+    invariant every held in left_out { is_left_out(held, list, criterion) }
+    invariant every row: Int {
+      chosen.count(each => each.row == row) + times_held(left_out, row)
+        == list.records[..at].count(each => each.row == row)
+    }
+
     if why_left_out(list, record, criterion) is some(reason) {
       left_out.push(members.hold_record(list, record, reason))
     } else {
@@ -73,6 +129,9 @@ fn select(list: Roster, criterion: Criterion) -> Selection {
 }
 
 fn why_left_out(list: Roster, record: Record, criterion: Criterion) -> Reason? {
+  claim (result is none) == is_chosen(list, record, criterion)
+  claim if result is some(reason) { is_left_out_for(reason, list, record, criterion) }
+
   // After a stray or a missing comma, there's no telling which cell to test.
   if record.cells.size != list.columns.size {
     return :wrong_cell_count(record.cells.size, list.columns.size)

@@ -354,25 +354,41 @@ pub fn carry_wishes(
 
   claim every person, row in result { is_carried(person, row, list, moved, rejected, table) }
 
-  wishes = read_wishes(list, table)
-  by_key = wishes.group_by(wish => wish.key())
+  by_key = file_wishes(list, table)
   var carried = Map<Identity, Int>()
   for at, record in list.records {
-    if find_wish(read_person(list, record, table), by_key) is some(row) {
+    invariant every earlier in 0..at {
+      if is_wished_for(person_in(list, list.records[earlier], table), list, table) {
+        carried.has(person_in(moved, moved.records[earlier], table))
+      }
+    }
+
+    invariant every person, row in carried { is_carried(person, row, list, moved, rejected, table) }
+
+    before = read_person(list, record, table)
+    proof finds_wishes(before, by_key, list, table)
+    if find_wish(before, by_key) is some(row) {
       _ = carried.get_or_insert(read_person(moved, moved.records[at], table), row)
     }
   }
 
-  names = Set.of(wishes.map(wish => wish.person.name))
-  for record in moved.records {
-    // Tidying an address is slow, and most people have no wish under their name.
-    if not names.has(identity(read_name(moved, record), address.no_door).name) { continue }
-    person = read_person(moved, record, table)
-    doors = rejected.get(Place.of(moved.get(record, :last_name), person.door)) else continue
-    for door in doors {
-      if find_wish(Identity { name: person.name, door }, by_key) is some(row) {
-        _ = carried.get_or_insert(person, row)
+  spec followed = carried
+  names = Set.of(by_key.keys().map(key => key.name))
+  prove every key, _ in by_key { names.has(key.name) }
+  for at, record in moved.records {
+    invariant every person, _ in followed { carried.has(person) }
+    invariant every earlier in moved.records[..at] {
+      if is_wished_for_at_rejected(earlier, list, moved, rejected, table) {
+        carried.has(person_in(moved, earlier, table))
       }
+    }
+
+    invariant every person, row in carried { is_carried(person, row, list, moved, rejected, table) }
+
+    found = find_wish_at_rejected(moved, record, rejected, names, by_key, table)
+    proof finds_wishes_at_rejected(found, record, list, moved, rejected, by_key, table)
+    if found is some(row) {
+      _ = carried.get_or_insert(read_person(moved, record, table), row)
     }
   }
 
@@ -381,14 +397,32 @@ pub fn carry_wishes(
 
 // Returns the rows to which a wish applies, now or from before the moves.
 pub fn rows_wished_for(list: Roster, table: Abbreviations, carried: CarriedWishes) -> Set<Int> {
-  by_key = read_wishes(list, table).group_by(wish => wish.key())
+  claim are_rows_wished_for(result, list.records, list, table, carried)
+
+  by_key = file_wishes(list, table)
   var rows = Set<Int>()
-  for record in list.records {
+  for at, record in list.records {
+    invariant are_rows_wished_for(rows, list.records[..at], list, table, carried)
+
     person = read_person(list, record, table)
+    proof finds_wishes(person, by_key, list, table)
     if carried.has(person) or find_wish(person, by_key) is not none { _ = rows.add(record.row) }
   }
 
   rows
+}
+
+fn file_wishes(list: Roster, table: Abbreviations) -> Map<WishKey, List<Wish>> {
+  claim has_wishes_of(result, list, table)
+
+  wishes = read_wishes(list, table)
+  by_key = wishes.group_by(wish => wish.key())
+  prove every key, alike in by_key {
+    every wish in alike { wishes.has(wish) and wish.key() == key }
+  }
+
+  prove every wish in wishes { is_filed(wish, by_key) }
+  by_key
 }
 
 fn read_person(list: Roster, record: Record, table: Abbreviations) -> Identity {
@@ -450,6 +484,29 @@ fn find_wish(person: Identity, by_key: Map<WishKey, List<Wish>>) -> Int? {
 
   find_in_town(by_key, WishKey { name: person.name, line: person.door.line }, person.door)
     else find_in_town(by_key, WishKey { name: person.name, line: none }, person.door)
+}
+
+// Returns the row of a wish that may be this person's, at an address that was rejected for theirs.
+fn find_wish_at_rejected(
+  moved: Roster,
+  record: Record,
+  rejected: Rejected,
+  names: Set<Text>,
+  by_key: Map<WishKey, List<Wish>>,
+  table: Abbreviations,
+) -> Int? {
+  proved require every key, _ in by_key { names.has(key.name) }
+  claim is_found_at_rejected(result, record, moved, rejected, by_key, table)
+
+  // Tidying an address is slow, and most people have no wish under their name.
+  name = identity(read_name(moved, record), address.no_door).name
+  if not names.has(name) { return none }
+  place = Place.of(moved.get(record, :last_name), read_address(moved, record, table).door(table))
+  for door in try rejected.get(place) {
+    if find_wish(Identity { name, door }, by_key) is some(row) { return row }
+  }
+
+  none
 }
 
 fn find_in_town(by_key: Map<WishKey, List<Wish>>, key: WishKey, door: Door) -> Int? {

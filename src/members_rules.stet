@@ -168,6 +168,118 @@ spec fn is_filed(wish: Wish, by_key: Map<WishKey, List<Wish>>) -> Bool {
   by_key.get(wish.key()) is some(alike) and alike.has(wish)
 }
 
+// Whether `by_key` has all of the list's wishes, each under its own key, and no others.
+spec fn has_wishes_of(
+  by_key: Map<WishKey, List<Wish>>,
+  list: Roster,
+  table: Abbreviations,
+) -> Bool {
+  opaque
+
+  (every record in list.records {
+    if asks_for_separate(list, record) {
+      every wish in wishes_in(list, record, table) { is_filed(wish, by_key) }
+    }
+  })
+    and every key, alike in by_key {
+      every wish in alike {
+        wish.key() == key and any record in list.records {
+          record.row == wish.row
+            and asks_for_separate(list, record)
+            and wishes_in(list, record, table).has(wish)
+        }
+      }
+    }
+}
+
+spec fn is_found_rightly(
+  person: Identity,
+  by_key: Map<WishKey, List<Wish>>,
+  list: Roster,
+  table: Abbreviations,
+) -> Bool {
+  row = find_wish(person, by_key) else return not is_wished_for(person, list, table)
+  is_wish_of(person, row, list, table)
+}
+
+proof fn finds_wishes(
+  person: Identity,
+  by_key: Map<WishKey, List<Wish>>,
+  list: Roster,
+  table: Abbreviations,
+) {
+  require has_wishes_of(by_key, list, table)
+  claim is_found_rightly(person, by_key, list, table)
+
+  prove if find_wish(person, by_key) is none {
+    every asker in list.records {
+      if asks_for_separate(list, asker) {
+        every wish in wishes_in(list, asker, table) { not wish.may_be_of(person) }
+      }
+    }
+  }
+}
+
+spec fn is_found_at_rejected(
+  found: Int?,
+  after: Record,
+  moved: Roster,
+  rejected: Rejected,
+  by_key: Map<WishKey, List<Wish>>,
+  table: Abbreviations,
+) -> Bool {
+  opaque
+
+  name = person_in(moved, after, table).name
+  doors = rejected.get(place_in(moved, after, table)) else return found is none
+  if found is none {
+    every door in doors { find_wish(Identity { name, door }, by_key) is none }
+  } else {
+    any door in doors { find_wish(Identity { name, door }, by_key) == found }
+  }
+}
+
+proof fn finds_wishes_at_rejected(
+  found: Int?,
+  after: Record,
+  list: Roster,
+  moved: Roster,
+  rejected: Rejected,
+  by_key: Map<WishKey, List<Wish>>,
+  table: Abbreviations,
+) {
+  require has_wishes_of(by_key, list, table)
+  require is_found_at_rejected(found, after, moved, rejected, by_key, table)
+  claim if found is some(row) {
+    is_wish_at_rejected(row, after, list, moved, rejected, table)
+  } else {
+    not is_wished_for_at_rejected(after, list, moved, rejected, table)
+  }
+
+  name = person_in(moved, after, table).name
+  prove every door: Door {
+    is_found_rightly(Identity { name, door }, by_key, list, table)
+  } by {
+    finds_wishes(Identity { name, door }, by_key, list, table)
+  }
+}
+
+// Whether these are the rows of just those `records` to which a wish applies.
+pub spec fn are_rows_wished_for(
+  rows: Set<Int>,
+  records: [Record],
+  list: Roster,
+  table: Abbreviations,
+  carried: CarriedWishes,
+) -> Bool {
+  every row: Int {
+    rows.has(row) == any record in records {
+      person = person_in(list, record, table)
+      record.row == row and (carried.has(person) or is_wished_for(person, list, table))
+    }
+  }
+}
+
 spec fn conflict(a: Str, b: Str) -> Bool { a != "" and b != "" and a != b }
 
 spec fn is_kept(person: Identity, row: Int, kept: [Member]) -> Bool {
@@ -242,10 +354,23 @@ spec fn is_carried(
     moved.records.get(at) is some(after)
       and person == person_in(moved, after, table)
       and (is_wish_of(person_in(list, record, table), row, list, table)
-        or (rejected.get(place_in(moved, after, table)) is some(doors) and any door in doors {
-          is_wish_of(Identity { name: person.name, door }, row, list, table)
-        }))
+        or is_wish_at_rejected(row, after, list, moved, rejected, table))
   }
+}
+
+spec fn is_wish_at_rejected(
+  row: Int,
+  after: Record,
+  list: Roster,
+  moved: Roster,
+  rejected: Rejected,
+  table: Abbreviations,
+) -> Bool {
+  opaque
+
+  name = person_in(moved, after, table).name
+  rejected.get(place_in(moved, after, table)) is some(doors)
+    and any door in doors { is_wish_of(Identity { name, door }, row, list, table) }
 }
 
 // Whether a held record has the fault that's given, or the row that's given is as its reason says.
