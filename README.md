@@ -22,7 +22,7 @@ that's needed. Print the `.txt` files in a fixed-width font, at 10 characters an
 | `small-letters.txt` | The letters, with a form feed after each page. Each page has its letter's code, such as S3 |
 | `small-labels.txt` | Their labels, in the same order and with the same codes, 2 across and 7 down (4 x 1 1/3 in) |
 | `small-packing.csv` | Each letter's label, rows in the list, pages, enclosures and sheets |
-| `held.csv` | The row, name and reason of each record that was held back |
+| `held.csv` | The row, name and reason of each record that was held back or wasn't chosen |
 | `doubts.csv` | With `--check` or `--answers`, [the households that may be wrong](#doubts-and-answers) |
 
 | Option | Default | |
@@ -33,6 +33,7 @@ that's needed. Print the `.txt` files in a fixed-width font, at 10 characters an
 | `--abbreviations FILE` | | Rows that add to or override [the built-in table](src/abbreviations.csv), in its format |
 | `--check` | | Also write `doubts.csv`, and count the open doubts in the summary |
 | `--answers FILE` | | Follow the answers in a `doubts.csv` that you've filled in. It implies `--check` |
+| `--only CONDITION` | | Write to [just the records that meet it](#writing-to-some-of-the-list) |
 
 It exits with 0 if the mailing was written, even if records were held, 1 for a mistake in an input file,
 2 for a wrong option or a file that can't be read, and 3 if the folder can't be written.
@@ -107,6 +108,23 @@ A blank still prints such a cell, or `N/A` or `none`, outside the address column
 If no record has a condition's value, as with `{if level = patorn}`, a warning on standard error gives the line
 and the value. The mailing is still written, and it still exits with 0.
 
+## Writing to some of the list
+    tmp/main members.csv letter.txt --out reminders --only dues
+
+The condition is written and tested like a letter's: `dues`, `"not dues"` or `"level = patron"`. The letters and
+labels are those that you'd get by deleting the other rows, so someone whose spouse isn't chosen gets singular wording.
+
+**A wish for separate mail still counts, even if its row is left out.** If that person has another row that's chosen,
+they get a letter of their own, where deleting the wish would have let them share one.
+
+- A record that isn't chosen is on the held list as `not chosen`, whatever its faults. These come last, with their own
+  row numbers. The summary counts them on a line after `held back`, such as `not chosen: 2 records`.
+- A row with the wrong number of cells, or a spreadsheet error in that column, can't be tested. It alone is held for
+  that, and counts as held back.
+- `--check` and `--answers` work on the whole list, so `doubts.csv` is the same. Records are chosen after the moves.
+- A value that no record has gets a warning. Choosing nobody still exits with 0.
+- `several`, a condition that a letter would refuse, and a second `--only` are wrong options.
+
 ## Doubts and answers
     tmp/main members.csv letter.txt --out first --check
     tmp/main members.csv letter.txt --out second --answers first/doubts.csv
@@ -135,7 +153,8 @@ postcode. They come from records with no fault of their own, even those that ano
 | Empty | Changes nothing | Changes nothing |
 
 Duplicates, wishes for separate mail and crowds are found after the moves, but a wish that applied to someone
-before still does. A doubt is open until it's answered, or either side of its pair has moved.
+before still does. A wish that may be at the rejected address, as one with no city may, reaches its namesake at the
+picked one too. A doubt is open until it's answered, or either side of its pair has moved.
 
 Answers are matched by last name and address, and never by row, so they survive a new export of the list. The new
 `doubts.csv` repeats them after the open doubts, so pass the latest one each time. If an answer's pair, or its
@@ -173,7 +192,8 @@ The proofs begin with the list's cells, the letter's paragraphs and the answers 
 with each letter's pages and label. They're about runs that finish, and don't rule out a crash. Reading the
 input files and writing the output files are only tested. If answers move people, this first table is about the
 list as the moves leave it, and a wish that applied to someone before them still counts as theirs. That it's given
-just that list, those wishes and the addresses that are answered `apart` is only tested.
+just that list, those wishes and the addresses that are answered `apart` is only tested. With `--only`, it's about
+the chosen records, and the last table has the rest.
 
 | Proved | Only tested |
 |-|-|
@@ -198,11 +218,21 @@ These are about the list as it was typed, whatever the answers:
 | Everyone is mailed at their own address, unless a `first` or `second` names their last name and that address, and picks the one that they get. A move changes no name and no `separate` cell. | That such an answer does move them, that it needs a pair, and which last names and addresses count as named |
 | With no answers, `--check` gives the same letters and held list as a plain run. | Which doubts are listed, in what order, and which answers are repeated or dropped |
 | People from different addresses never share a letter if both gave an apartment and those don't match. This is checked on every run that moves anyone, and a move that would break it is refused. | Which apartments match |
-| Nobody shares a letter if a wish for separate mail applied to them before the moves. | Which names and addresses count as the same |
+| Nobody shares a letter if a wish for separate mail applied to them before the moves. | Which names and addresses count as the same, and that a wish reaches the picked address from one that was rejected |
+
+These are about `--only`. All but the first two rows are about the list as any moves leave it.
+
+| Proved | Only tested |
+|-|-|
+| Every record is still in exactly one letter, or on the held list once. | The held list's order, and the summary's counts |
+| No letter or label is for anyone whose cells don't meet the condition, or can't be tested. | Reading the condition, whether a cell counts as set or equal, and that it's tested after the moves |
+| The letters and labels are those of a list with just the chosen records, in which anyone to whom a wish applies is kept out of a shared letter, even if the wish's row is left out. | That this changes nothing else, which wishes from before the moves hold someone, and that `doubts.csv` is the same |
+| Each held record is held as it would be in that shorter list, or else it really can't be tested or doesn't meet the condition, as its reason says. | The warning, and which conditions are refused |
 
 The tests run the command on drawn lists, letters and paper, with duplicates, faulty records and two-sided
 printing, and compare every word of its letters, labels, lists and warnings with [a simple model](src/model.tests).
 [Another](src/doubts_model.tests) gives the doubts, households and held rows for drawn lists and answers.
+Both are run with and without `--only`, which is also compared with really deleting the other rows.
 They also check that the folder is whole or missing after a crash or a disk failure. A list of 100,000
 people takes one to four seconds, depending on the machine, and 400 MB. With 50,000 answers, it takes about six
 seconds and 750 MB. Nothing has been tried on a real printer, so try one sheet of labels on plain paper first.
