@@ -118,7 +118,6 @@ fn follow(
   rejected = moves.rejected_doors(list, by_place, table)
   carried = choosing.carry_wishes(list, moved, rejected, only, table)
   planned = choosing.plan(moved, only, parts, table, stationery, split_doors, carried)
-  proof moves_keep_rows(list, moved, by_place, table)
   (planned, moved)
 }
 

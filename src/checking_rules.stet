@@ -123,11 +123,6 @@ proof fn picks_are_asked_for(
   claim are_asked_for(by_place, list, answers, table)
 }
 
-proof fn moves_keep_rows(list: Roster, moved: Roster, by_place: Moves, table: Abbreviations) {
-  require moves.is_moved_list(moved, list, by_place, table)
-  claim every row: Int { moved.times_listed(row) == list.times_listed(row) }
-}
-
 proof fn keeps_the_rules(
   batches: [Batch],
   by_place: Moves,

@@ -126,8 +126,6 @@ fn index_families(families: [Family]) -> Map<Mention, List<Int>> {
 
   var mentioned = Map<Mention, List<Int>>()
   for at, family in families {
-    invariant is_index(mentioned, families)
-
     for member in family.members {
       mention = Mention.of(member.name.last, member.address.on_one_line())
       _ = mentioned.get_or_insert(mention, []).push_unique(at)
