@@ -189,46 +189,54 @@ These are mistakes, so the run names the line, writes nothing and exits with 1:
 
 ## What's proved, and what's tested
 The proofs begin with the list's cells, the letter's paragraphs and the answers once they've been read, and end
-with each letter's pages and label. They're about runs that finish, and don't rule out a crash. Reading the
-input files and writing the output files are only tested. If answers move people, this first table is about the
-list as the moves leave it, and a wish that applied to someone before them still counts as theirs. That it's given
-just that list, those wishes and the addresses that are answered `apart` is only tested. With `--only`, it's about
-the chosen records, and the last table has the rest.
+with each letter's pages and label. They're about runs that finish, and don't rule out a crash. These gaps apply to
+all of the rules below, and are only tested:
+- Reading the input files and the options, and writing the output files.
+- Which names count as one person's, and whether a cell counts as set or equal.
+- Handing the answers on to the mailing. Most rules are proved of the list as the moves leave it. It's only tested
+  that the mailing gets just that list, with your `--only` condition, the wishes from before the moves, and the
+  addresses that you answered `apart`.
+
+### Every mailing
+With answers, these are about the list after the moves. With `--only`, they're about the chosen records.
 
 | Proved | Only tested |
 |-|-|
 | Every record that was read is in exactly one letter of one batch, or on the held list once with a reason. | That each row of the file becomes one record, with its own number |
-| A held record's reason is true of it. It has that fault, or repeats the row that's named, or that row may be theirs and doesn't agree to share, or its household's letter has that blank that can't be filled, or needs that spreadsheet error, or has no words, or a label that won't fit. A record with a fault is never mailed. | Which reason is given if several are true, its wording, and which names count as one person's, so that duplicates are found and the first is kept |
+| A held record's reason is true, whether it's about the record, another row, or its household's letter or label. A record with a fault is never mailed. | Which reason is given if several are true, and its wording. That duplicates are found, and the first is kept |
 | Each person's name, address, wishes and values come from their own record, under the right headings. | Recognizing the headings, noticing unknown ones, and emptying an address cell such as `N/A` |
-| Everyone who shares a letter has a digit in `street` or `street_2`. Nobody is mailed with a ditto mark or the like in an address column. No cell that's a spreadsheet error is in a mailed name or address, fills a blank or is tested by a letter's condition. | Recognizing a digit, those marks and those errors |
-| Everyone in a letter has a tidied address and apartment that count as the same. All who are mailed at one such address share a letter, unless they asked not to. At an address that's answered `apart`, nobody does. | Tidying itself, including where a postcode's 0 is printed. Tests draw spellings, and apartments that differ in a letter or a word, over all three columns |
-| Comparing tidied addresses keeps each word whole and in order, with its digits and marks, unless the table shortens it. It only joins single letters, and never in the apartment. There `#` counts as `APT`, and an `APT` may come or go where the apartment begins. A postcode only loses its spaces and the end of a ZIP+4 code, and only four digits gain a 0. | That spellings of one address do count as the same, which words are shortened, and when that `APT` is kept |
-| Only someone whose `separate` cell is empty or a plain no shares a letter. Any other record with their name has to agree too, unless it gives another address. A row with the wrong number of cells never agrees. Neither it nor one with a ditto mark or the like gives an address. | Which names and addresses count as the same, and reading the name of a row with the wrong number of cells |
-| Apart from spacing, a letter's pages have just the lines that its `{if}` and `{each}` choose, in order, and then the note of its enclosures. Each blank has the values of those whom its line addresses, or the first member's for an address column, and none is empty or has a brace. `{is\|are}` is singular for just one person. | Finding the blanks, whether a cell counts as set or equal, and the words of `{greeting}`, `{names}`, `{count}`, `{address}` and the note |
+| Everyone who shares a letter has a digit in `street` or `street_2`. Nobody is mailed with a ditto mark or the like in an address column. No cell that's one of the seven spreadsheet errors is in a mailed name or address, fills a blank or is tested by a letter's condition. | Recognizing a digit, those marks and those errors |
+| Everyone in a letter has a tidied address and apartment that count as the same. All who are mailed at one such address share a letter, unless they asked not to. At an address that's answered `apart`, nobody does. | Tidying itself, including that different apartments stay different, and where a postcode's 0 is printed. Finding the address that an answer is about |
+| Two tidied addresses only count as the same if they have the same words in the same order. The exceptions are the table's abbreviations, spaces between single letters outside the apartment, `#` for `APT`, and an `APT` where the apartment begins. Postcodes may only differ in spaces, the end of a ZIP+4 code, or a 0 before four digits. | That spellings of one address do count as the same, which words are shortened, and when that `APT` is kept |
+| Only someone whose `separate` cell is empty or a plain no shares a letter. Any other record with their name has to agree too, unless it gives another address. A row with the wrong number of cells never agrees. Such a row, or one with a ditto mark or the like, counts as giving no address. | Which addresses count as the same, and reading the name of a row with the wrong number of cells |
+| Apart from spacing, a letter's pages have just the lines that its `{if}` and `{each}` choose, in order, and then the note of its enclosures. Each blank has the values of those whom its line addresses, or the first member's for an address column, and none is empty or has a brace. `{is\|are}` is singular for just one person. | Finding the blanks, and the words of `{greeting}`, `{names}`, `{count}`, `{address}` and the note |
 | The informal style is only chosen if everyone in the letter asked for it. | How people are named in each style |
 | Wrapping and paging together lose, add and reorder nothing but spacing, and no page has too many lines. | That rows fit the width, and words aren't joined or needlessly split. Where pages break, so how many there are, `{new page}` and footers |
 | A letter has just the enclosures that were chosen for it, and its sheets are those of its pages and enclosures. It's in the batch of the smallest envelope that holds them. | The blank sides in two-sided printing |
 | Apart from spacing, a letter's label has its own household's names, or the first and "and household", and then its first member's whole tidied address, in at most six lines. A batch's labels are listed in its letters' order, one for each, with the same codes. | The words for the names, that all are given if they fit, and placing the labels on their sheets |
 
-These are about the list as it was typed, whatever the answers:
+### With answers
+These are about the list as it was typed, whatever the answers.
 
 | Proved | Only tested |
 |-|-|
 | Every record is still in exactly one letter, or on the held list once. | Which answers are refused, and that the others aren't |
-| Everyone is mailed at their own address, unless a `first` or `second` names their last name and that address, and picks the one that they get. A move changes no name and no `separate` cell. | That such an answer does move them, that it needs a pair, and which last names and addresses count as named |
-| With no answers, `--check` gives the same letters and held list as a plain run. | Which doubts are listed, in what order, and which answers are repeated or dropped |
-| People from different addresses never share a letter if both gave an apartment and those don't match. This is checked on every run that moves anyone, and a move that would break it is refused. | Which apartments match |
-| Nobody shares a letter if a wish for separate mail applied to them before the moves. | Which names and addresses count as the same, and that a wish reaches the picked address from one that was rejected |
+| Everyone is mailed at their own address, unless a `first` or `second` names their last name and that address, and picks the one that they get. A move changes no name and no `separate` cell. | That such an answer does move them, that it needs a pair, and which last names and addresses count as named. That those who move keep their other values, such as dues |
+| With no answers, `--check` gives the same letters and held list as a plain run. | Which doubts are listed, and in what order. Which answers are kept or dropped, so that they survive a new export |
+| People from different addresses never share a letter if an apartment was found for each, and those don't match. This is checked on every run that moves anyone, and a move that would break it is refused. | Finding the apartment, and which ones match. None is found in a street line such as `1 Elm St 4B` or `1 Elm St Apt4`, so an answer can join it to another |
+| Nobody shares a letter if a wish for separate mail applied to them before the moves. | Which addresses count as the same, and that a wish reaches the picked address from one that was rejected |
 
-These are about `--only`. All but the first two rows are about the list as any moves leave it.
+### With `--only`
+With answers, the last two rules are about the list after the moves.
 
 | Proved | Only tested |
 |-|-|
 | Every record is still in exactly one letter, or on the held list once. | The held list's order, and the summary's counts |
-| No letter or label is for anyone whose cells don't meet the condition, or can't be tested. | Reading the condition, whether a cell counts as set or equal, and that it's tested after the moves |
-| The letters and labels are those of a list with just the chosen records, in which anyone to whom a wish applies is kept out of a shared letter, even if the wish's row is left out. | That this changes nothing else, which wishes from before the moves hold someone, and that `doubts.csv` is the same |
-| Each held record is held as it would be in that shorter list, or else it really can't be tested or doesn't meet the condition, as its reason says. | The warning, and which conditions are refused |
+| No letter or label is for anyone whose cells don't meet the condition, or can't be tested. | Reading the condition, and that it's tested after the moves |
+| The letters and labels are made from just the chosen records, by the rules for every mailing. Someone who asked for separate mail never shares a letter, even if they asked in a row that's left out. | That the files are otherwise just what deleting the other rows would give, and that `doubts.csv` is the same. Whether a wish from before the moves holds someone, or gives them their own letter |
+| A held record's reason is true. One that's `not chosen` doesn't meet the condition, and one that's held as untestable really can't be tested. | The warning, and which conditions are refused |
 
+### The tests
 The tests run the command on drawn lists, letters and paper, with duplicates, faulty records and two-sided
 printing, and compare every word of its letters, labels, lists and warnings with [a simple model](src/model.tests).
 [Another](src/doubts_model.tests) gives the doubts, households and held rows for drawn lists and answers.
