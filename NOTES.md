@@ -1,10 +1,5 @@
 # Notes
 
-## Open questions
-- `--only` should give just what deleting the other rows would, but deleting a row also deletes its wish for separate
-  mail. If Ann is listed twice, and only the row that's left out has her wish, she'd share Bob's letter, against
-  rule 3. So there, and only there, `--only` differs: she gets a letter of her own. Should she be held instead?
-
 ## Rules that must always hold
 1. Everyone on the list is in exactly one letter, or on the held list with a true reason.
 2. People whom the list puts at different addresses, or in different apartments, never share a letter, unless
@@ -108,7 +103,8 @@
 
 ### Choosing with `--only`
 - A chosen record's wish holds a namesake as it always does. The wish of a record that's left out, whether it wasn't
-  chosen or couldn't be tested, holds nobody. Those to whom it applies get a letter of their own.
+  chosen or couldn't be tested, holds nobody. Those to whom it applies get a letter of their own. That's the only
+  way in which `--only` differs from deleting the other rows.
 - `not several` is a wrong option too, and so is a condition that's empty, or has a brace, a `|` or a control character.
 - In a run with `--only`, no option may be given twice, so that a second condition can't replace the first.
 - The list's own mistakes stop the run even if they're only in rows that aren't chosen. They're reported before a
