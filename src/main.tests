@@ -1021,3 +1021,48 @@ test "a wish from before the moves only holds someone if its own row is chosen" 
     ]
   })
 }
+
+test "answers hold, and are repeated, after the spellings that they give have left the list"
+    with scenarios {
+  with_tool(() => {
+    write_list([
+      "Ed,Kim,2 Elm St,,Salem,OR,97301,",
+      "Flo,Orr,2 Elm St,,Salem,OR,97301,",
+      "Gil,Poe,3 Oak St,Apt 4,Salem,OR,97301,",
+      "Hal,Roe,3 Oak St Apt 4,,Salem,OR,97301,",
+      "Ann,Lee,1 Mian St,,Salem,OR,97301-1111,",
+      "Bob,Lee,1 Main St,,Salem,OR,97301-1111,",
+    ])
+    given: List<Text> = [
+      `,"2 ELM ST, SALEM OR 97301-1234",,,apart`,
+      `,"3 OAK ST # 4, SALEM OR 97301",,,apart`,
+      pair_row("Lee", "1 MIAN ST", "1 MAIN ST", "second"),
+    ]
+    expect merge_with_answers(given) == CommandResult {
+      stdout: "small (No. 10, folded in three): 5 letters to 6 people, 5 sheets\n"
+        + "held back: 0 records\nto check: 0 doubts\n",
+    }
+
+    expect packed_labels()[4] == "Ann and Bob Lee\n1 MAIN ST\nSALEM OR 97301-1111"
+    expect listed_doubts() == given
+  })
+}
+
+test "an answer isn't for another apartment, or another postcode" with scenarios {
+  with_tool(() => {
+    write_list([
+      "Gil,Poe,3 Oak St,Unit 4,Salem,OR,97301,",
+      "Hal,Roe,3 Oak St,Unit 4,Salem,OR,97301,",
+      "Ivy,Day,3 Oak St,5,Salem,OR,97301,",
+      "Jo,Ash,3 Oak St,5,Salem,OR,97301,",
+      "Kit,Fox,3 Oak St,4,Salem,OR,97302,",
+      "Lou,Ray,3 Oak St,4,Salem,OR,97302,",
+    ])
+    expect merge_with_answers([`,"3 OAK ST # 4, SALEM OR 97301",,,apart`]) == CommandResult {
+      stdout: "small (No. 10, folded in three): 3 letters to 6 people, 3 sheets\n"
+        + "held back: 0 records\nto check: 0 doubts\n",
+      stderr: "mailmerge: answers.csv, line 2: warning: "
+        + "the list no longer has this address, so its answer is dropped\n",
+    }
+  })
+}
