@@ -63,6 +63,11 @@ fn outcome_of(planned: Mailing) -> model.Outcome {
   }
 }
 
+fn respelled(person: model.Person) -> model.Person {
+  other = model.Home.all.first_where(home => home.door == person.home.door and home != person.home)
+  model.Person { ..person, home: other else person.home }
+}
+
 test "doubts and answers match the model" (drawn: Crowd, replies: Replies, stray: model.Answer?) {
   people = people_of(drawn)
   var given = replies.filter_map(reply => answer_for(reply, people))
@@ -70,8 +75,8 @@ test "doubts and answers match the model" (drawn: Crowd, replies: Replies, stray
 
   skips_paid = each(false, true)
 
-  // The answers have to survive a new export, in another order.
-  for export in [people, people.reversed()] {
+  // The answers have to survive a new export, in another order or with other spellings.
+  for export in [people, people.reversed(), people.map(respelled)] {
     planned = checked(export, given, skips_paid)
     expect planned.map(outcome_of) == model.check(export, given, skips_paid)
     for record in (planned else continue).held {
@@ -100,6 +105,49 @@ test "no answer joins two apartments, overrides a wish, or moves someone whom it
           and last.family == person.last.family
           and [a.door, b.door].has(person.home.door)
       })
+    }
+  }
+}
+
+// Two strangers live at each of the addresses.
+fn couples_at(addresses: [Text], postcode: Str) -> Roster {
+  rows = addresses.map(typed => "Al,Lee,{postcode},,{typed}\nBo,Ray,{postcode},,{typed}\n")
+  roster.read("first,last,zip,separate,street,street_2,unit,city,state,country\n{rows.join("")}")
+}
+
+fn printed_lines(spellings: [Text], postcode: Str) -> List<Text> {
+  sound = members.read_sound(couples_at(spellings, postcode), Abbreviations.built_in())
+  Set.of(sound.map(member => member.address.on_one_line())).keys()
+}
+
+// Answers `apart` for each line. Returns the positions of the couples that are parted, and the
+// lines that are dropped.
+fn parted_by(lines: [Text], list: Roster) -> (List<Int>, List<Text>) {
+  rows = lines.map(line => ",\"{line}\",,,apart\n")
+  given = answers.read("{doubts.headings.join(",")}\n{rows.join("")}")
+  parts = template.read("Hello.", list.columns)
+  planned = plan(list, given, none, parts, Abbreviations.built_in(), samples.stationery())
+  outcome = outcome_of(planned)
+  alone = outcome.letters.filter(((rows_in, _)) => rows_in.size == 1 and rows_in[0] % 2 == 0)
+  (alone.map(((rows_in, _)) => rows_in[0] / 2 - 1), outcome.dropped.map(line => lines[line - 2]))
+}
+
+test "an answer is for every spelling of its address, and no address that's printed otherwise" {
+  addresses = samples.spelled_addresses()
+  printed = addresses.map(spellings => printed_lines(spellings, "2134"))
+  everywhere = List.filled_by(addresses.size, at => at)
+  for own, lines in printed {
+    for typed in addresses[own] {
+      expect parted_by(lines, couples_at([typed], "02134 1234")) == ([0], [])
+    }
+
+    // The others are tried beside it, and once it has left the list.
+    for listed in [everywhere, everywhere.filter(at => at != own)] {
+      list = couples_at(listed.map(at => addresses[at][own % addresses[at].size]), "02134-1234")
+      meant = listed.filter(at => printed[at].any(line => lines.has(line)))
+      (parted, dropped) = parted_by(lines, list)
+      expect parted.map(position => listed[position]) == meant
+      expect dropped == lines.filter(line => not meant.any(at => printed[at].has(line)))
     }
   }
 }

@@ -100,9 +100,10 @@ pub fn is_pair(a: Person, b: Person) -> Bool {
 fn is_current(answer: Answer, people: [Person]) -> Bool {
   match answer {
     :pair(last, address, other, _) => people.any(a => people.any(b => {
-      is_pair(a, b) and a.last.family == last.family and a.home == address and b.home == other
+      is_pair(a, b) and a.is_at(last.family, address) and b.is_at(last.family, other)
     }))
-    :crowd(address, _) => people.any(person => person.fault is none and person.home == address)
+    :crowd(address, _) =>
+      people.any(person => person.fault is none and person.home.door == address.door)
   }
 }
 

@@ -70,50 +70,12 @@ test "a couple shares a letter though one of them spells the street line out" {
   expect share_a_letter("{first},Troy,12180", "{second},Troy,12180")
 }
 
-// In an address, a bar parts the ways to write a word, and _ is a space.
-fn spellings(address: Str) -> List<Text> {
-  var typed: List<Text> = [""]
-  for word in address.words() {
-    typed = typed.flat_map(start => word.split('|').map(way => "{start} {way.replace("_", " ")}"))
-  }
-
-  typed
-}
-
 test "every spelling of an address is one household, and no two addresses are" {
-  kind = "Street|St|St.|Str"
-  addresses: List<Text> = [
-    "100 North|N. County Road|Rd 12,,,Troy,NY,",
-    "100 North|N. County Road|Rd , 12|#12 ,,Troy,NY,",
-    "5 Avenue|Ave|Av B,,,Troy,NY,",
-    "5 Avenue|Ave E,,,Troy,NY,",
-    "5 Avenue|Ave East,,,Troy,NY,",
-    "1 Elm {kind} ,,,Troy,NY,",
-    "1 Elm {kind} Rear,,|,Rear,|,,Rear|,,Apt_Rear|Apt_Rear,, ,Troy,NY,",
-    "1 Elm {kind} Space_4,,|,Space_4,|,,Space_4 ,Troy,NY,",
-    "1 Elm {kind} Tower_#2,,|,Tower_#2,|,,Tower_#2 ,Troy,NY,",
-    "1 Elm {kind} Extension #4,,|,,4|,Apt_4, ,Troy,NY,",
-    "1 Elm {kind} 2nd Floor|Fl ,,,Troy,NY,",
-    "1 Elm {kind} East|E ,,,Troy,NY,",
-    "1 Elm {kind} ,, E|Apt_E ,Troy,NY,",
-    "1 Elm {kind} ,, NW|Apt_NW ,Troy,NY,",
-    "1 Elm {kind} ,,Apt AV,Troy,NY,",
-    "1 Elm {kind} ,,Apt AVE,Troy,NY,",
-    "1 Elm {kind} ,,Apt A B,Troy,NY,",
-    "1 Elm {kind} ,,Apt AB,Troy,NY,",
-    "1 Elm {kind} Northwest|NW|N.W.|N._W. ,,,Troy,NY,",
-    "1 North Avenue|Ave Northwest|NW|N.W.|N._W. ,,,Troy,NY,",
-    "1 1/2 North|N Elm {kind} ,,,Troy,NY,",
-    "Apartment|Apt 4 1 Elm {kind} ,,,Troy,NY,",
-    "Oak Court|Ct , 1 Elm {kind} ,,Troy,NY,",
-    "PO|P.O.|P._O. Box 7|#7 ,,, LA|L.A.|L._A. , New_York|N.Y.|N._Y. , USA|U.S.|U._S.|U._S._A.",
-  ]
-
   var text = "first,last,zip,separate,street,street_2,unit,city,state,country\n", row = 1
   var expected = List<List<Int>>()
-  for address in addresses {
+  for spellings in samples.spelled_addresses() {
     var rows = List<Int>()
-    for typed in spellings(address) {
+    for typed in spellings {
       row += 1
       text.add("P{row},Lee,12180,,{typed}\n")
       rows.push(row)

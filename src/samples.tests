@@ -30,3 +30,47 @@ pub fn mailing_of(letter: Str, rows: [Text], is_two_sided: Bool = false) -> mail
   parts = template.read(letter.replace("/", "\n"), list.columns)
   mailing.plan(list, parts, Abbreviations.built_in(), stationery(is_two_sided))
 }
+
+// In an address, a bar parts the ways to write a word, and _ is a space.
+fn spellings(address: Str) -> List<Text> {
+  var typed: List<Text> = [""]
+  for word in address.words() {
+    typed = typed.flat_map(start => word.split('|').map(way => "{start} {way.replace("_", " ")}"))
+  }
+
+  typed
+}
+
+// Returns the ways to type each of many addresses, as a street, street_2, unit, city, state and
+// country.
+pub fn spelled_addresses() -> List<List<Text>> {
+  kind = "Street|St|St.|Str"
+  addresses: List<Text> = [
+    "100 North|N. County Road|Rd 12,,,Troy,NY,",
+    "100 North|N. County Road|Rd , 12|#12 ,,Troy,NY,",
+    "5 Avenue|Ave|Av B,,,Troy,NY,",
+    "5 Avenue|Ave E,,,Troy,NY,",
+    "5 Avenue|Ave East,,,Troy,NY,",
+    "1 Elm {kind} ,,,Troy,NY,",
+    "1 Elm {kind} Rear,,|,Rear,|,,Rear|,,Apt_Rear|Apt_Rear,, ,Troy,NY,",
+    "1 Elm {kind} Space_4,,|,Space_4,|,,Space_4 ,Troy,NY,",
+    "1 Elm {kind} Tower_#2,,|,Tower_#2,|,,Tower_#2 ,Troy,NY,",
+    "1 Elm {kind} Extension #4,,|,,4|,Apt_4, ,Troy,NY,",
+    "1 Elm {kind} 2nd Floor|Fl ,,,Troy,NY,",
+    "1 Elm {kind} East|E ,,,Troy,NY,",
+    "1 Elm {kind} ,, E|Apt_E ,Troy,NY,",
+    "1 Elm {kind} ,, NW|Apt_NW ,Troy,NY,",
+    "1 Elm {kind} ,,Apt AV,Troy,NY,",
+    "1 Elm {kind} ,,Apt AVE,Troy,NY,",
+    "1 Elm {kind} ,,Apt A B,Troy,NY,",
+    "1 Elm {kind} ,,Apt AB,Troy,NY,",
+    "1 Elm {kind} Northwest|NW|N.W.|N._W. ,,,Troy,NY,",
+    "1 North Avenue|Ave Northwest|NW|N.W.|N._W. ,,,Troy,NY,",
+    "1 1/2 North|N Elm {kind} ,,,Troy,NY,",
+    "Apartment|Apt 4 1 Elm {kind} ,,,Troy,NY,",
+    "Oak Court|Ct , 1 Elm {kind} ,,Troy,NY,",
+    "PO|P.O.|P._O. Box 7|#7 ,,, LA|L.A.|L._A. , New_York|N.Y.|N._Y. , USA|U.S.|U._S.|U._S._A.",
+  ]
+
+  addresses.map(spellings)
+}
