@@ -17,6 +17,7 @@
 10. Nobody's address changes unless an answer names that address and their last name. A doubt without an
     answer changes no letter.
 11. With `--only`, no letter or label is for anyone who wasn't chosen.
+12. An answer applies to every spelling that counts as its address, and to no other.
 
 ## Other rules
 - Names play no part in grouping. People with different last names share a letter if they share an address.
@@ -88,9 +89,12 @@
 - A crowd leaves out records that themselves ask for separate mail, but not those that another row holds. The
   other address that makes two last names enough may be any sound record's, after the moves.
 - Doubts are in order of their first rows. Of those that begin at one row, pairs come before the crowd.
-- An answer's addresses are matched in any case, and in either order. If two addresses are printed alike, it's
-  for both, and between those two, `first` is the one that the list has first.
-- A crowd's answer is kept while any sound record has its address in the list as it was typed. `apart` covers
+- An answer's addresses are matched in any case, and in either order. They need their commas as `doubts.csv` has them.
+- One printed line may stand for two addresses, as `1 ELM ST NW` does for a street and for apartment NW. An answer is
+  for those that the list prints just as it gives them. If there are none, it's for those that could be printed so,
+  or else for what its line would be if it were typed in the list.
+- If two addresses are printed alike, an answer is for both. Between those two, `first` is the one that the list has first.
+- A crowd's answer is kept while any sound record is at its address in the list as it was typed. `apart` covers
   those who are moved there too.
 - Answered rows are repeated in their file's order, with their five cells as they were, so the rows under
   `people` may be an older export's. Other columns are ignored, and aren't repeated.

@@ -156,8 +156,9 @@ Duplicates, wishes for separate mail and crowds are found after the moves, but a
 before still does. A wish that may be at the rejected address, as one with no city may, reaches its namesake at the
 picked one too. A doubt is open until it's answered, or either side of its pair has moved.
 
-Answers are matched by last name and address, and never by row, so they survive a new export of the list. The new
-`doubts.csv` repeats them after the open doubts, so pass the latest one each time. If an answer's pair, or its
+Answers are matched by last name and address, and never by row, so they survive a new export of the list. Any
+spelling that counts as the same address will do, such as `Apt 4` for `# 4`, or a ZIP code without its last four digits.
+The new `doubts.csv` repeats them after the open doubts, so pass the latest one each time. If an answer's pair, or its
 crowd's address, has left the list, it's dropped, and a warning on standard error gives its line.
 
 These are mistakes, so the run names the line, writes nothing and exits with 1:
@@ -186,6 +187,8 @@ These are mistakes, so the run names the line, writes nothing and exits with 1:
   letter. But their letters and digits don't match, so at two addresses they aren't a pair, and a move that would
   bring them together is refused.
 - Apartments `1-2`, `1.2` and `12` match in their letters and digits, so they make a pair, and an answer can join them.
+- `doubts.csv` doesn't show which column a word was in, so `1 ELM ST NW` may be a street or apartment NW, and `SALEM OR`
+  may be all in the city's cell. An answer is for whichever the list prints just that way, or else for both.
 
 ## What's proved, and what's tested
 The proofs begin with the list's cells, the letter's paragraphs and the answers once they've been read, and end

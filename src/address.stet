@@ -1,5 +1,5 @@
 // Tidies addresses, and says which of them are the same door.
-part address_rules
+part address_reading, address_rules
 
 import unicode
 import ./abbreviations { Abbreviations, postal_words }

@@ -63,7 +63,7 @@ pub fn plan(
   sound = members.read_sound(list, table)
   families = doubts.find_families(sound)
   pairs = doubts.find_pairs(families)
-  ruled = rulings.decide(answers, sound, families, pairs)
+  ruled = rulings.decide(answers, sound, families, pairs, table)
   by_place = moves_for(ruled.picks, families)
   proof picks_are_asked_for(by_place, ruled.picks, list, answers, table)
   (planned, moved) = follow(list, by_place, ruled.split_doors(), only, parts, table, stationery)

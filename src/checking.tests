@@ -151,3 +151,16 @@ test "an answer is for every spelling of its address, and no address that's prin
     }
   }
 }
+
+test "a record that's printed as the answer is settles which of two addresses it's for" {
+  list = couples_at(["1 Elm St,,Apt NW,Troy,NY,", "1 Elm St NW,,,Troy,NY,"], "12180")
+  expect parted_by(["1 ELM ST NW, TROY NY 12180"], list) == ([1], [])
+}
+
+test "an answer's address needn't be tidy, but it needs its commas" {
+  list = couples_at(["12 N Main St,,4,St Paul,MN,USA"], "55101")
+  line = "12 North Main Street Apt. #4, Saint Paul Minnesota 55101, U.S."
+  expect parted_by([line], list) == ([0], [])
+  other = each(line.replace(",", ""), line.replace("Apt. #", ""), "{line}, Earth", ",", "55101,,")
+  expect parted_by([other], list) == ([], [other])
+}

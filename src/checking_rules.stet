@@ -12,16 +12,22 @@ spec fn is_rightly_addressed(
   any record in list.records {
     record.row == member.row
       and (member.address == home_in(list, record, table)
-        or is_sent(place_in(list, record, table), member.address, answers, families))
+        or is_sent(place_in(list, record, table), member.address, answers, families, table))
   }
 }
 
-spec fn is_sent(from: Place, to: Address, answers: [Answer], families: [Family]) -> Bool {
+spec fn is_sent(
+  from: Place,
+  to: Address,
+  answers: [Answer],
+  families: [Family],
+  table: Abbreviations,
+) -> Bool {
   any rejected in families {
     any picked in families {
       rejected.place == from
         and picked.members[0].address == to
-        and any answer in answers { rulings.prefers(answer, picked, rejected) }
+        and any answer in answers { rulings.prefers(answer, picked, rejected, table) }
     }
   }
 }
@@ -102,7 +108,7 @@ spec fn are_asked_for(
 ) -> Bool {
   families = doubts.find_families(members.read_sound(list, table))
   every place, move in by_place {
-    is_sent(place, home_in(list, move.to, table), answers, families)
+    is_sent(place, home_in(list, move.to, table), answers, families, table)
   }
 }
 
@@ -117,7 +123,7 @@ proof fn picks_are_asked_for(
 
   require are_moves_for(by_place, picks, families)
   require every rejected, pick in picks {
-    rulings.is_picked(pick.family, rejected, answers, families)
+    rulings.is_picked(pick.family, rejected, answers, families, table)
   }
 
   claim are_asked_for(by_place, list, answers, table)

@@ -1066,3 +1066,11 @@ test "an answer isn't for another apartment, or another postcode" with scenarios
     }
   })
 }
+
+test "a pair that was printed alike keeps its answer when one side is respelled" with scenarios {
+  with_tool(() => {
+    write_list(["Ann,Lee,1 Elm St,,Salem,OR,97301,", "Bob,Lee,1 Elm St,,Salem OR,,97301-1234,"])
+    expect merge_with_answers([pair_row("Lee", "1 ELM ST", "1 ELM ST", "second")]).stderr == ""
+    expect packed_labels() == ["Ann and Bob Lee\n1 ELM ST\nSALEM OR 97301-1234"]
+  })
+}

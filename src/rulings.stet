@@ -1,10 +1,10 @@
 // Matches answers with the doubts of today's list, and refuses those that contradict each other.
-import unicode
+import ./abbreviations { Abbreviations }
 import ./address { Door }
 import ./answers { Answer, Choice }
+import ./directory { Directory, Sides, is_named }
 import ./doubts { Family, Pair }
 import ./members { Member }
-import ./prose
 import ./roster { Mistake }
 
 // A pair's `first` and `second` are in the list's order, whichever order the answer had.
@@ -23,65 +23,64 @@ pub data Rulings {
   dropped: List<Answer> = [],
 }
 
-// A last name and an address, as an answer may give them.
-data Mention { last_name: Text, address: Text }
-
-fn Mention.of(last_name: Str, address: Str) -> Mention {
-  Mention { last_name: prose.name_key(last_name), address: address_key(address) }
-}
-
-fn address_key(address: Str) -> Text { unicode.name_key(prose.straighten(address)) }
-
-spec fn is_mentioned(family: Family, last_name: Str, address: Str) -> Bool {
-  any member in family.members {
-    Mention.of(member.name.last, member.address.on_one_line()) == Mention.of(last_name, address)
-  }
-}
-
 // Whether an answer names both families, and picks the address of `picked`.
-pub spec fn prefers(answer: Answer, picked: Family, rejected: Family) -> Bool {
+pub spec fn prefers(
+  answer: Answer,
+  picked: Family,
+  rejected: Family,
+  table: Abbreviations,
+) -> Bool {
   opaque
 
   doubt = answer.doubt
   match answer.choice {
-    :first => is_mentioned(picked, doubt.last_name, doubt.address)
-      and is_mentioned(rejected, doubt.last_name, doubt.other_address)
-    :second => is_mentioned(rejected, doubt.last_name, doubt.address)
-      and is_mentioned(picked, doubt.last_name, doubt.other_address)
+    :first => is_named(picked, doubt.last_name, doubt.address, table)
+      and is_named(rejected, doubt.last_name, doubt.other_address, table)
+    :second => is_named(rejected, doubt.last_name, doubt.address, table)
+      and is_named(picked, doubt.last_name, doubt.other_address, table)
     :apart | :together => false
   }
 }
 
-pub spec fn is_picked(picked: Int, rejected: Int, answers: [Answer], families: [Family]) -> Bool {
+pub spec fn is_picked(
+  picked: Int,
+  rejected: Int,
+  answers: [Answer],
+  families: [Family],
+  table: Abbreviations,
+) -> Bool {
   0 <= picked < families.size
     and 0 <= rejected < families.size
-    and any answer in answers { prefers(answer, families[picked], families[rejected]) }
+    and any answer in answers { prefers(answer, families[picked], families[rejected], table) }
 }
 
-spec fn are_answered(pairs: Map<Pair, Ruling>, answers: [Answer], families: [Family]) -> Bool {
+spec fn are_answered(
+  pairs: Map<Pair, Ruling>,
+  answers: [Answer],
+  families: [Family],
+  table: Abbreviations,
+) -> Bool {
   every pair, ruling in pairs {
     match ruling.choice {
-      :first => is_picked(pair.first, pair.second, answers, families)
-      :second => is_picked(pair.second, pair.first, answers, families)
+      :first => is_picked(pair.first, pair.second, answers, families, table)
+      :second => is_picked(pair.second, pair.first, answers, families, table)
       :apart | :together => true
     }
   }
 }
 
-spec fn is_index(mentioned: Map<Mention, List<Int>>, families: [Family]) -> Bool {
-  every mention, positions in mentioned {
-    every at in positions {
-      0 <= at < families.size and any member in families[at].members {
-        Mention.of(member.name.last, member.address.on_one_line()) == mention
-      }
-    }
-  }
-}
-
 // `sound`, `families` and `pairs` are those of the list as it was typed.
-pub fn decide(answers: [Answer], sound: [Member], families: [Family], pairs: [Pair]) -> Rulings {
+pub fn decide(
+  answers: [Answer],
+  sound: [Member],
+  families: [Family],
+  pairs: [Pair],
+  table: Abbreviations,
+) -> Rulings {
   claim if succeeds {
-    every rejected, pick in result.picks { is_picked(pick.family, rejected, answers, families) }
+    every rejected, pick in result.picks {
+      is_picked(pick.family, rejected, answers, families, table)
+    }
   }
 
   claim if answers.is_empty() {
@@ -91,16 +90,14 @@ pub fn decide(answers: [Answer], sound: [Member], families: [Family], pairs: [Pa
   var rulings = Rulings {}
   if answers.is_empty() { return rulings }
 
-  doors = index_doors(sound)
-  mentioned = index_families(families)
-  known_pairs = Set.of(pairs)
+  listed = Directory(sound, families, pairs)
   for answer in answers {
-    invariant are_answered(rulings.pairs, answers, families)
+    invariant are_answered(rulings.pairs, answers, families, table)
 
     is_found = if answer.doubt.is_crowd() {
-      rule_on_crowds(edit rulings.crowds, answer, doors)
+      rule_on_crowds(edit rulings.crowds, answer, listed.find_doors(answer.doubt.address, table))
     } else {
-      rule_on_pairs(edit rulings.pairs, answer, mentioned, known_pairs)
+      rule_on_pairs(edit rulings.pairs, answer, listed.find_pairs(answer.doubt, table))
     }
 
     if is_found { rulings.kept.push(answer) } else { rulings.dropped.push(answer) }
@@ -111,89 +108,36 @@ pub fn decide(answers: [Answer], sound: [Member], families: [Family], pairs: [Pa
   rulings
 }
 
-// A door has several spellings, and two doors can have one, as when a city's cell has the state.
-fn index_doors(sound: [Member]) -> Map<Text, List<Door>> {
-  var doors = Map<Text, List<Door>>()
-  for member in sound {
-    _ = doors.get_or_insert(address_key(member.address.on_one_line()), []).push_unique(member.door)
-  }
-
-  doors
-}
-
-fn index_families(families: [Family]) -> Map<Mention, List<Int>> {
-  claim is_index(result, families)
-
-  var mentioned = Map<Mention, List<Int>>()
-  for at, family in families {
-    for member in family.members {
-      mention = Mention.of(member.name.last, member.address.on_one_line())
-      _ = mentioned.get_or_insert(mention, []).push_unique(at)
-    }
-  }
-
-  mentioned
-}
-
 // Returns whether the list still has the answer's address. It needn't still have a crowd.
-fn rule_on_crowds(
-  edit crowds: Map<Door, Ruling>,
-  answer: Answer,
-  doors: Map<Text, List<Door>>,
-) -> Bool {
-  named = doors.get(address_key(answer.doubt.address)) else return false
+fn rule_on_crowds(edit crowds: Map<Door, Ruling>, answer: Answer, doors: [Door]) -> Bool {
   ruling = Ruling { line: answer.line, choice: answer.choice }
-  for door in named { check_agreement(crowds.get_or_insert(door, ruling), ruling) }
-  true
+  for door in doors { check_agreement(crowds.get_or_insert(door, ruling), ruling) }
+  not doors.is_empty()
 }
 
-spec fn is_ruled_by(
-  answer: Answer,
-  pair: Pair,
-  choice: Choice,
-  mentioned: Map<Mention, List<Int>>,
-) -> Bool {
-  doubt = answer.doubt
-  firsts = mentioned.get(Mention.of(doubt.last_name, doubt.address)) else return false
-  seconds = mentioned.get(Mention.of(doubt.last_name, doubt.other_address)) else return false
-  (firsts.has(pair.first) and seconds.has(pair.second) and choice == answer.choice)
-    or (firsts.has(pair.second) and seconds.has(pair.first) and choice == swapped(answer.choice))
+spec fn is_ruled_by(answer: Answer, pair: Pair, choice: Choice, named: [Sides]) -> Bool {
+  (named.has(Sides { address: pair.first, other: pair.second }) and choice == answer.choice)
+    or (named.has(Sides { address: pair.second, other: pair.first })
+      and choice == swapped(answer.choice))
 }
 
 // Returns whether the list still has the answer's pair.
-fn rule_on_pairs(
-  edit pairs: Map<Pair, Ruling>,
-  answer: Answer,
-  mentioned: Map<Mention, List<Int>>,
-  known_pairs: Set<Pair>,
-) -> Bool {
+fn rule_on_pairs(edit pairs: Map<Pair, Ruling>, answer: Answer, named: [Sides]) -> Bool {
   claim every pair, ruling in pairs {
-    (old pairs).get(pair) == ruling or is_ruled_by(answer, pair, ruling.choice, mentioned)
+    (old pairs).get(pair) == ruling or is_ruled_by(answer, pair, ruling.choice, named)
   }
 
-  doubt = answer.doubt
-  firsts = mentioned.get(Mention.of(doubt.last_name, doubt.address)) else return false
-  seconds = mentioned.get(Mention.of(doubt.last_name, doubt.other_address)) else return false
-  var is_found = false
-  for first in firsts {
+  for sides in named {
     invariant every pair, ruling in pairs {
-      (old pairs).get(pair) == ruling or is_ruled_by(answer, pair, ruling.choice, mentioned)
+      (old pairs).get(pair) == ruling or is_ruled_by(answer, pair, ruling.choice, named)
     }
 
-    for second in seconds {
-      pair = Pair.of(first, second)
-
-      // If both addresses are printed alike, the answer has them in the list's order.
-      is_repeat = first > second and firsts.has(second) and seconds.has(first)
-      if is_repeat or not known_pairs.has(pair) { continue }
-      choice = if first < second { answer.choice } else { swapped(answer.choice) }
-      ruling = Ruling { line: answer.line, choice }
-      check_agreement(pairs.get_or_insert(pair, ruling), ruling)
-      is_found = true
-    }
+    choice = if sides.address < sides.other { answer.choice } else { swapped(answer.choice) }
+    ruling = Ruling { line: answer.line, choice }
+    check_agreement(pairs.get_or_insert(Pair.of(sides.address, sides.other), ruling), ruling)
   }
 
-  is_found
+  not named.is_empty()
 }
 
 table swapped(choice: Choice) -> Choice {

@@ -31,3 +31,8 @@ tr -d '\f' < out/small-letters.txt | sed -n 's/^Member P//p' | sort -n > everyon
 seq 0 99999 | cmp - everyone
 test "$(grep -c '4-B' out/small-labels.txt)" = 0
 tr -d '\r' < out/doubts.csv | cmp - answers.csv
+
+# They still hold when a new export spells every address another way.
+sed -e 's/,12180,/,12180-1234,/' -e 's/,4B,/,Apt 4B,/' members.csv > respelled.csv
+"$PROGRAM" respelled.csv letter.txt --out again --answers answers.csv | cmp - summary
+cmp again/doubts.csv out/doubts.csv

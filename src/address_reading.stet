@@ -1,0 +1,43 @@
+// Reads an address back from the one line that doubts.csv has for it.
+part of address
+
+// The line doesn't say where its street, its city or its state ends, so it may stand for several
+// doors. The first list has those whose addresses could be printed as it is. The second has those
+// that it would be if it were typed in the list. Only doors with one of `postcodes` are returned.
+pub fn read_doors(line: Str, postcodes: Set<Text>, table: Abbreviations) -> List<List<Door>> {
+  parts = line.split(',').map(part => postal_words(part))
+  if parts.size is not 2 | 3 { return [] }
+  words = parts[0]
+  town = parts[1]
+  country = parts.get(2)?.join(" ") else ""
+  lines = door_lines(words, table)
+  var as_printed = List<Door>(), as_typed = List<Door>()
+  for postcode_start in 1..town.size {
+    postcode = town[postcode_start..].join(" ")
+    if not postcodes.has(postal_area(postcode)) { continue }
+    for state_start in 1..=postcode_start {
+      city = town[..state_start].join(" ")
+      state = town[state_start..postcode_start].join(" ")
+      in_town = Address { street: "", unit: "", city, state, postcode, country }.door(table)
+      as_printed.append(lines.map(door_line => Door { ..in_town, line: door_line }))
+      typed = Typed { street: words.join(" "), city, state, postcode, country }
+      as_typed.push(tidy(typed, table).door(table))
+    }
+  }
+
+  [as_printed, as_typed]
+}
+
+// Tries each place where a printed street could end. It never has an apartment in it, and a bare
+// number is never printed as one.
+fn door_lines(words: [Text], table: Abbreviations) -> List<Text> {
+  var lines = List<Text>()
+  for end in 1..=words.size {
+    street = words[..end]
+    unit = words[end..]
+    if find_unit(street, table) < end or (unit is [only] and is_number(only)) { continue }
+    _ = lines.push_unique(door_line(street.join(" "), unit.join(" "), table))
+  }
+
+  lines
+}
