@@ -1074,3 +1074,50 @@ test "a pair that was printed alike keeps its answer when one side is respelled"
     expect packed_labels() == ["Ann and Bob Lee\n1 ELM ST\nSALEM OR 97301-1234"]
   })
 }
+
+const twice_listed_rows: List<Text> = [
+  "Ann,Lee,1 Elm St,,Salem,OR,97301,,,basic",
+  "Ann,Lee,1 Elm Street,,Salem,OR,97301,,$20,basic",
+  "Bob,Lee,1 Elm St,,Salem,OR,97301,,,basic",
+  "Cy,Ray,2 Main St,,Salem,OR,97301,,$20,basic",
+  "Cy,Ray,2 Main Street,,Salem,OR,97301,,$20,patron",
+  "Ed,Fox,3 Oak St,,Salem,OR,97301,,none,basic",
+  "Ed,Fox,3 Oak St,,Salem,OR,97301,,None,basic",
+]
+
+test "someone whose rows disagree about their dues isn't told that they're paid up" with scenarios {
+  with_tool(() => {
+    write_dues(twice_listed_rows, "We have you at \{street}.\n{dues_letter}")
+    expect merge("-o out") == CommandResult {
+      stdout: "small (No. 10, folded in three): 2 letters to 2 people, 2 sheets\n"
+        + "medium (6 x 9 in, folded in half): 1 letter to 1 person, 6 sheets\n"
+        + "held back: 4 records\n",
+    }
+
+    expect held_reasons() == [
+      "2: row 3 has the same name and address, but differs in dues",
+      "3: row 2 has the same name and address, but differs in dues",
+      "6: row 5 has the same name and address",
+      "8: row 7 has the same name and address",
+    ]
+
+    expect merge("-o owing --only dues") == CommandResult {
+      stdout: "medium (6 x 9 in, folded in half): 2 letters to 2 people, 12 sheets\n"
+        + "held back: 1 record\nnot chosen: 4 records\n",
+    }
+  })
+}
+
+test "rows that a move makes one person's are compared too" with scenarios {
+  with_tool(() => {
+    rows: List<Text> = [
+      "Ann,Lee,1 Main St,,Salem,OR,97301,,,basic",
+      "Ann,Lee,1 Mian St,,Salem,OR,97301,,$20,basic",
+      "Bob,Lee,1 Mian St,,Salem,OR,97301,,,basic",
+    ]
+    write_dues(rows, dues_letter)
+    expect merge_with_answers([pair_row("Lee", "1 MAIN ST", "1 MIAN ST", "first")]).exit_code == 0
+    expect held_reasons().map(held => held.cut(':').0) == ["2", "3"]
+    expect packed_labels() == ["Bob Lee\n1 MAIN ST\nSALEM OR 97301"]
+  })
+}
