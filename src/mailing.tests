@@ -198,3 +198,40 @@ test "each spreadsheet error holds a household just if its letter would print or
 
 expect why_couple_is_held(`{if dues}/{all dues}/{end}`, each("#4", "#REF", "REF!", "#NUM! 4"))
   .is_empty()
+
+// Ann is listed once with each of the cells under dues, beside Bob. Returns the rows that are
+// mailed.
+fn mailed_rows(letter: Str, cells: [Str]) -> List<Int> {
+  rows = cells.map(cell => ",Ann,Lee,1 Elm St,,Troy,12180,,,{cell}")
+  mailing = samples.mailing_of("Hi/{letter}", [",Bob,Lee,1 Elm St,,Troy,12180,,,Due"] + rows)
+  mailing.batches.flat_map(rows_in).flat_map(household => household)
+}
+
+test "nobody is mailed whose rows differ in a column that the letter names, wherever it does" {
+  use = each(
+    `{dues}`,
+    `{all dues}`,
+    `{if dues}/{end}`,
+    `{if not dues}/{end}`,
+    `{if dues = 0}/{end}`,
+  )
+  place = each("_", `{each}/_/{end}`, `{if first = Cy}/_/{end}`, `{if first}/{else}/_/{end}`)
+  letter = place.replace("_", use)
+  expect mailed_rows(letter, ["Due", "DUE", "due"]) == [2, 3]
+  for odd in ["", "Dué", "Due.", "#N/A"] {
+    for at in 0..3 {
+      cells = List.filled_by(3, other => if other == at { odd } else { "Due" })
+      expect mailed_rows(letter, cells) == [2]
+      expect mailed_rows("dues", cells) == [2, 3]
+    }
+  }
+}
+
+test "the program's own columns aren't compared, and nor are faulty rows" {
+  mailing = samples.mailing_of(`{title} {street} {dues}/{if separate}/{end}`, [
+    "Ms.,Ann,Lee,1 Elm St,,Troy,12180,,,$1",
+    "Dr.,Ann,Lee,1 Elm Street,,Troy,12180,yes,,$1",
+    "Ms.,Ann,Lee,1 Elm St,,Troy,12180,,hi,$9",
+  ])
+  expect mailing.batches.flat_map(rows_in) == [[3]]
+}

@@ -365,7 +365,14 @@ test "they agree for a long letter to a list with every kind of record" with sce
   people = List.filled_by(90, at => model.Person {
     first: model.First.all[at % 5],
     home: model.Home.all[at / 5 % model.Home.all.size],
-    dues: if at % 23 == 22 { :unknown } else { model.Dues.all[at % 4] },
+    // Most people's rows agree about their dues, or they'd all be held.
+    dues: if at % 23 == 22 {
+      :unknown
+    } else {
+      model.Dues.all[
+        (model.First.all[at % 5].person + model.Home.all[at / 5 % model.Home.all.size].door) % 4
+      ]
+    },
     is_separate: at % 19 == 3,
     is_informal: at % 3 > 0,
     // A faulty record can hold all who have its name, so one name has nearly all of the faults.
@@ -384,7 +391,7 @@ test "they agree for a long letter to a list with every kind of record" with sce
     :say(:address),
     :say(:greeting),
     :each_person([:say(:gap), :say(:agreeing), :say(:dues)]),
-    :optional(:several, [:new_page, :say(:rows), :enclose(:ballot)], [:say(:street)]),
+    :optional(:several, [:new_page, :say(:all_dues), :enclose(:ballot)], [:say(:street)]),
     :optional(:owes_most, [:say(:agreeing), :optional(:several, [:enclose(:poster)], [])], []),
   ]
 

@@ -205,9 +205,21 @@ fn Person.why_faulty(self) -> Text? {
   }
 }
 
-fn why_screened_out(listed: Listed, everyone: [Listed]) -> Text? {
+// Returns the leftmost column that the letter names, and in which two rows differ.
+fn difference(a: Listed, b: Listed, letter: Str) -> Text? {
+  if letter.contains(`{all id}`) and a.row != b.row { return "id" }
+  if letter.contains("dues") and a.person.dues.cell != b.person.dues.cell { return "dues" }
+  none
+}
+
+fn why_screened_out(listed: Listed, everyone: [Listed], letter: Str) -> Text? {
   if listed.person.why_faulty() is some(reason) { return reason }
   sound = namesakes_here(listed, everyone).filter(other => other.person.why_faulty() is none)
+  for other in sound {
+    column = difference(listed, other, letter) else continue
+    return "row {other.row} has the same name and address, but differs in {column}"
+  }
+
   kept = (sound.filter(other => other.person.is_separate) + sound)[0].row
   if kept != listed.row { return "row {kept} has the same name and address" }
   if listed.person.is_separate { return none }
@@ -274,11 +286,12 @@ fn Person.fits(self, condition: Condition, count: Int) -> Bool {
 }
 
 fn merge_rows(everyone: [Listed], blocks: [Block]) -> Mailing {
-  members = everyone.filter(listed => why_screened_out(listed, everyone) is none)
+  text = letter_text(blocks)
+  members = everyone.filter(listed => why_screened_out(listed, everyone, text) is none)
   var mailing = Mailing {}
   for listed in everyone {
     name = "{listed.person.first.text} Lee"
-    if why_screened_out(listed, everyone) is some(reason) {
+    if why_screened_out(listed, everyone, text) is some(reason) {
       mailing.held.push((listed.row, name, reason))
       continue
     }
