@@ -18,6 +18,7 @@
     answer changes no letter.
 11. With `--only`, no letter or label is for anyone who wasn't chosen.
 12. An answer applies to every spelling that counts as its address, and to no other.
+13. Nobody is mailed if their chosen, sound rows differ in a column that's only for the letter, and that it names.
 
 ## Other rules
 - Names play no part in grouping. People with different last names share a letter if they share an address.
@@ -56,6 +57,9 @@
   With no first name, the title counts too. A period counts as a space, and in a suffix neither counts.
   Of their sound records, the first that asks for separate mail is kept, or else the first. The rest are
   held as duplicates.
+- If those records differ in a column that the letter uses, they're all held for that instead, even one that asks for
+  separate mail. Each reason names the first row that differs from its own, and the leftmost column where it does.
+  Texts are compared, so `0` differs from an empty cell.
 - Someone who agrees to share a letter is held if another record with their name asks for separate mail, or
   has a `separate` cell that isn't understood, unless it gives another address. Leaving out the street,
   city, state, postcode or country doesn't make it another. A wish with no house number gives no street.

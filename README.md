@@ -77,6 +77,10 @@ of a name holds the record. One that a blank would print, or a condition would t
 A four-digit postcode is compared as if it began with 0, since spreadsheets drop that. Labels and `{address}` print
 the 0 only in CT, MA, ME, NH, NJ, RI and VT.
 
+**Someone who's listed twice is held if their rows disagree** by more than case, in a column that's only for the letter
+and that any of its blanks or conditions names. That's all of their rows with no fault of their own, after any moves.
+The reason gives the column and a row that differs. Others at their address still get their letter.
+
 **Two people who both give no apartment share a letter,** even where others in their building give one.
 Fill in the missing apartments before you print, mark those people for separate mail, or answer their doubt.
 
@@ -121,6 +125,8 @@ they get a letter of their own, where deleting the wish would have let them shar
   row numbers. The summary counts them on a line after `held back`, such as `not chosen: 2 records`.
 - A row with the wrong number of cells, or a spreadsheet error in that column, can't be tested. It alone is held for
   that, and counts as held back.
+- Only a person's chosen rows are compared. If Ann has dues in one row and none in another, `--only dues` tells her that
+  she owes, and `--only "not dues"` that she's paid up. Run it once without `--only` to find such rows.
 - `--check` and `--answers` work on the whole list, so `doubts.csv` is the same. Records are chosen after the moves.
 - A value that no record has gets a warning. Choosing nobody still exits with 0.
 - `several`, a condition that a letter would refuse, and a second `--only` are wrong options.
@@ -207,6 +213,7 @@ With answers, these are about the list after the moves. With `--only`, they're a
 |-|-|
 | Every record that was read is in exactly one letter of one batch, or on the held list once with a reason. | That each row of the file becomes one record, with its own number |
 | A held record's reason is true, whether it's about the record, another row, or its household's letter or label. A record with a fault is never mailed. | Which reason is given if several are true, and its wording. That duplicates are found, and the first is kept |
+| Nobody is mailed if their sound rows differ in a column that's compared. | Finding the columns that the letter names, and which texts count as the same |
 | Each person's name, address, wishes and values come from their own record, under the right headings. | Recognizing the headings, noticing unknown ones, and emptying an address cell such as `N/A` |
 | Everyone who shares a letter has a digit in `street` or `street_2`. Nobody is mailed with a ditto mark or the like in an address column. No cell that's one of the seven spreadsheet errors is in a mailed name or address, fills a blank or is tested by a letter's condition. | Recognizing a digit, those marks and those errors |
 | Everyone in a letter has a tidied address and apartment that count as the same. All who are mailed at one such address share a letter, unless they asked not to. At an address that's answered `apart`, nobody does. | Tidying itself, including that different apartments stay different, and where a postcode's 0 is printed. Finding the address that an answer is about |

@@ -9,6 +9,7 @@ pub type Reason =
   | no_house_number
   | not_understood(column: Text, value: Text, expected: Text)
   | duplicate(of_row: Int)
+  | rows_differ(column: Text, other_row: Int)
   | may_want_separate(in_row: Int)
   | empty_blank(column: Text, row: Int)
   | spreadsheet_error(column: Text, row: Int)
@@ -33,6 +34,7 @@ pub fn Reason.explanation(self) -> Text {
     :no_house_number => "the address has no house number"
     :not_understood(column, value, expected) => "{column} is \"{value}\", but has to be {expected}"
     :duplicate(row) => "row {row} has the same name and address"
+    :rows_differ(column, row) => "row {row} has the same name and address, but differs in {column}"
     :may_want_separate(row) =>
       "row {row} may be the same person, and doesn't agree to share a letter"
     :empty_blank(column, row) => "the letter needs {column}, which is empty in row {row}"

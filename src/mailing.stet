@@ -76,6 +76,17 @@ pub fn plan(
     }
   }
 
+  // Nobody is mailed if their sound records differ in a column that's only for the letter, and that
+  // it names.
+  spec compared = template.letter_columns(parts)
+  claim every batch in result.batches {
+    every letter in batch.letters {
+      every member in letter.household.members {
+        members.do_records_agree(member, list, table, compared)
+      }
+    }
+  }
+
   // Each letter has its own household's words, enclosures and label, in the right envelope.
   claim every batch in result.batches {
     every letter in batch.letters {
@@ -84,7 +95,7 @@ pub fn plan(
   }
 
   // Each letter goes to the whole of a household.
-  spec kept = members.screen(list, table, carried).members
+  spec kept = members.screen(list, table, carried, compared).members
   claim every batch in result.batches {
     every letter in batch.letters {
       households.group(kept, split_doors, lone_rows).has(letter.household)
@@ -93,11 +104,11 @@ pub fn plan(
 
   // Nobody is held but for a reason that's true of their record, or of their household's letter.
   claim every held in result.held {
-    members.is_screened_out(held, list, table, carried, kept)
+    members.is_screened_out(held, list, table, carried, compared, kept)
       or is_held_with_household(held, households.group(kept, split_doors, lone_rows), parts)
   }
 
-  screened = members.screen(list, table, carried)
+  screened = members.screen(list, table, carried, template.letter_columns(parts))
   composed =
     compose_all(households.group(screened.members, split_doors, lone_rows), parts, stationery)
   Mailing {

@@ -7,6 +7,7 @@ import ./held { Held, Reason, times_held }
 import ./placeholders
 import ./prose
 import ./roster { Field, Record, Roster }
+import ./template { Column }
 
 pub data Name {
   title: Text = "",
@@ -51,14 +52,24 @@ pub spec fn times_in(members: [Member], row: Int) -> Int {
   members.count(member => member.row == row)
 }
 
-pub fn screen(list: Roster, table: Abbreviations, carried: CarriedWishes = Map()) -> Screened {
+// A person's records have to agree in the `compared` columns.
+pub fn screen(
+  list: Roster,
+  table: Abbreviations,
+  carried: CarriedWishes = Map(),
+  compared: [Column] = [],
+) -> Screened {
   // Every record becomes one member, or is held back once.
   claim every row: Int {
     times_in(result.members, row) + times_held(result.held, row) == list.times_listed(row)
   }
 
   claim every member in result.members { is_listed(member, list, table) }
-  claim every held in result.held { is_screened_out(held, list, table, carried, result.members) }
+  claim every held in result.held {
+    is_screened_out(held, list, table, carried, compared, result.members)
+  }
+
+  claim every member in result.members { do_records_agree(member, list, table, compared) }
 
   // No name or address that's mailed has a spreadsheet error for one of its parts.
   claim every member in result.members {
@@ -91,6 +102,12 @@ pub fn screen(list: Roster, table: Abbreviations, carried: CarriedWishes = Map()
   var members = List<Member>(), held = List<Held>()
   for at, record in list.records {
     invariant every member in members { is_listed(member, list, table) }
+    invariant every earlier in list.records[..at] {
+      if is_faultless(list, earlier, table) {
+        any member in members { is_read_from(member, list, earlier, table) }
+      }
+    }
+
     invariant every faulty in held {
       any source in list.records {
         source.row == faulty.row and has_fault(list, source, table, faulty.reason)
@@ -110,7 +127,8 @@ pub fn screen(list: Roster, table: Abbreviations, carried: CarriedWishes = Map()
     members.push(member)
   }
 
-  distinct = hold_duplicates(members)
+  agreed = hold_disagreements(members, compared)
+  distinct = hold_duplicates(agreed.members)
   wishes = read_wishes(list, table)
   sure = hold_for_wishes(distinct.members, wishes, carried)
   prove every member in distinct.members {
@@ -118,12 +136,22 @@ pub fn screen(list: Roster, table: Abbreviations, carried: CarriedWishes = Map()
     sure.members.has(member) or is_kept_back(person, member.row, list, table, carried)
   }
 
-  prove every record in held { is_screened_out(record, list, table, carried, sure.members) }
-  prove every record in distinct.held {
-    is_screened_out(record, list, table, carried, sure.members)
+  prove every record in held {
+    is_screened_out(record, list, table, carried, compared, sure.members)
   }
 
-  prove every record in sure.held { is_screened_out(record, list, table, carried, sure.members) }
+  prove every record in agreed.held {
+    is_screened_out(record, list, table, carried, compared, sure.members)
+  }
+
+  prove every record in distinct.held {
+    is_screened_out(record, list, table, carried, compared, sure.members)
+  }
+
+  prove every record in sure.held {
+    is_screened_out(record, list, table, carried, compared, sure.members)
+  }
+
   prove every record in list.records {
     if is_faultless(list, record, table) {
       has_no_errors(list, record)
@@ -133,7 +161,7 @@ pub fn screen(list: Roster, table: Abbreviations, carried: CarriedWishes = Map()
     faultless_is_sound(list, record, table)
   }
 
-  Screened { members: sure.members, held: held + distinct.held + sure.held }
+  Screened { members: sure.members, held: held + agreed.held + distinct.held + sure.held }
 }
 
 // Reads each record that has no fault of its own, even one that `screen` holds for another row.
@@ -517,6 +545,105 @@ fn find_in_town(by_key: Map<WishKey, List<Wish>>, key: WishKey, door: Door) -> I
 
   wishes = try by_key.get(key)
   wishes.first_where(wish => wish.person.door.may_share_town(door))?.row
+}
+
+// Holds all of a person's records if any two differ, since there's no telling which is right.
+fn hold_disagreements(members: [Member], compared: [Column]) -> Screened {
+  claim every row: Int {
+    times_in(result.members, row) + times_held(result.held, row) == times_in(members, row)
+  }
+
+  claim every member in result.members {
+    members.has(member) and is_agreed(member, members, compared)
+  }
+
+  claim every member in members {
+    result.members.has(member) or not is_agreed(member, members, compared)
+  }
+
+  claim every held in result.held { is_disagreement(held, members, compared) }
+
+  if compared.is_empty() { return Screened { members, held: [] } }
+  disputes = find_disputes(members, compared)
+  var kept = List<Member>(), held = List<Held>()
+  for at, member in members {
+    invariant every row: Int {
+      times_in(kept, row) + times_held(held, row) == times_in(members[..at], row)
+    }
+
+    invariant every earlier in kept {
+      members.has(earlier) and is_agreed(earlier, members, compared)
+    }
+
+    invariant every earlier in members[..at] {
+      kept.has(earlier) or not is_agreed(earlier, members, compared)
+    }
+
+    invariant every earlier in held { is_disagreement(earlier, members, compared) }
+
+    if disputes.get(identity(member.name, member.door)) is some((first, odd_one)) {
+      reason = disagreement(member, members[first], compared)
+        else disagreement(member, members[odd_one], compared)
+        else panic("no record agrees with two that differ")
+      held.push(member.held(reason))
+    } else {
+      kept.push(member)
+    }
+  }
+
+  Screened { members: kept, held }
+}
+
+// For each person whose records differ, returns the positions of their first, and of the first that
+// differs from it.
+fn find_disputes(members: [Member], compared: [Column]) -> Map<Identity, (Int, Int)> {
+  claim every person, dispute in result {
+    is_record_of(person, dispute.0, members) and is_record_of(person, dispute.1, members)
+  }
+
+  claim every member in members {
+    result.has(identity(member.name, member.door)) or is_agreed(member, members, compared)
+  }
+
+  var firsts = Map<Identity, Int>(), disputes = Map<Identity, (Int, Int)>()
+  for at, member in members {
+    invariant every person, first in firsts { is_record_of(person, first, members) }
+    invariant every person, dispute in disputes {
+      is_record_of(person, dispute.0, members) and is_record_of(person, dispute.1, members)
+    }
+
+    invariant every earlier in members[..at] {
+      person = identity(earlier.name, earlier.door)
+      firsts.get(person) is some(first)
+        and (disputes.has(person) or agree(earlier.cells, members[first].cells, compared))
+    }
+
+    person = identity(member.name, member.door)
+    first = firsts.get_or_insert(person, at)
+    if first != at and disagreement(member, members[first], compared) is not none {
+      _ = disputes.get_or_insert(person, (first, at))
+    }
+  }
+
+  disputes
+}
+
+fn disagreement(member: Member, other: Member, compared: [Column]) -> Reason? {
+  claim if result is some(reason) {
+    reason is :rows_differ(name, row)
+      and row == other.row
+      and differ_in(name, member.cells, other.cells, compared)
+  } else {
+    agree(member.cells, other.cells, compared)
+  }
+
+  for column in compared {
+    if not prose.is_same_text(member.cells[column.position], other.cells[column.position]) {
+      return :rows_differ(column.name, other.row)
+    }
+  }
+
+  none
 }
 
 // Keeps one record of each person. It's the first that asks for separate mail, if any does, so that

@@ -380,6 +380,7 @@ pub spec fn is_screened_out(
   list: Roster,
   table: Abbreviations,
   carried: CarriedWishes,
+  compared: [Column],
   kept: [Member],
 ) -> Bool {
   any record in list.records {
@@ -387,9 +388,65 @@ pub spec fn is_screened_out(
     record.row == held.row and match held.reason {
       :duplicate(row) => row != held.row
         and (is_kept(person, row, kept) or is_kept_back(person, row, list, table, carried))
+      :rows_differ(name, row) => any other in list.records {
+        other.row == row
+          and is_faultless(list, other, table)
+          and person_in(list, other, table) == person
+          and differ_in(name, record.cells, other.cells, compared)
+      }
       :may_want_separate(row) => agrees_to_share(list, record)
         and (is_wish_of(person, row, list, table) or carried.get(person) == row)
       else => has_fault(list, record, table, held.reason)
+    }
+  }
+}
+
+spec fn agree_in(column: Column, a: [Text], b: [Text]) -> Bool {
+  prose.is_same_text(a.get(column.position) else "", b.get(column.position) else "")
+}
+
+spec fn agree(a: [Text], b: [Text], compared: [Column]) -> Bool {
+  every column in compared { agree_in(column, a, b) }
+}
+
+spec fn differ_in(name: Str, a: [Text], b: [Text], compared: [Column]) -> Bool {
+  any column in compared { column.name == name and not agree_in(column, a, b) }
+}
+
+// Whether each sound record of this person has the text that they're mailed with, in these columns.
+pub spec fn do_records_agree(
+  member: Member,
+  list: Roster,
+  table: Abbreviations,
+  compared: [Column],
+) -> Bool {
+  every record in list.records {
+    if is_faultless(list, record, table)
+        and person_in(list, record, table) == identity(member.name, member.door) {
+      agree(member.cells, record.cells, compared)
+    }
+  }
+}
+
+spec fn is_record_of(person: Identity, at: Int, members: [Member]) -> Bool {
+  members.get(at) is some(member) and identity(member.name, member.door) == person
+}
+
+spec fn is_agreed(member: Member, members: [Member], compared: [Column]) -> Bool {
+  every other in members {
+    if identity(other.name, other.door) == identity(member.name, member.door) {
+      agree(member.cells, other.cells, compared)
+    }
+  }
+}
+
+spec fn is_disagreement(held: Held, members: [Member], compared: [Column]) -> Bool {
+  held.reason is :rows_differ(name, row) and any member in members {
+    any other in members {
+      member.row == held.row
+        and other.row == row
+        and identity(other.name, other.door) == identity(member.name, member.door)
+        and differ_in(name, member.cells, other.cells, compared)
     }
   }
 }

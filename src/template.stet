@@ -81,6 +81,35 @@ pub fn read_criterion(text: Str, columns: [Text]) -> Criterion {
   }
 }
 
+// Returns the columns that are only for the letter, and that any blank or condition names, even in
+// a paragraph that nobody will get. They're in the list's order.
+pub fn letter_columns(parts: [Part]) -> List<Column> {
+  named = Set.of(named_columns(parts)).keys()
+  named
+    .filter(column => roster.Field.from_name(column.name) is none)
+    .sorted_by(column => column.position)
+}
+
+fn named_columns(parts: [Part]) -> List<Column> {
+  var named = List<Column>()
+  for part in parts {
+    match part {
+      :line(pieces) => named.append(pieces.filter_map(piece => match piece {
+        :shared_value(column) | :address_value(column) | :all_values(column) => some(column)
+        :literal(_) | :built_in(_) | :agreeing(_, _) => none
+      }))
+      :optional(condition, chosen, otherwise) => {
+        if condition.test is :is_set(column) | :equals(column, _) { named.push(column) }
+        named.append(named_columns(chosen) + named_columns(otherwise))
+      }
+      :each_person(inner) => named.append(named_columns(inner))
+      :enclosure(_) | :new_page => {}
+    }
+  }
+
+  named
+}
+
 fn has_control(line: Str) -> Bool { line.char_list().any(c => c.is_unsafe_to_print()) }
 
 fn Reader.mistake(self, message: Str) -> Mistake { Mistake { line: @line, message } }
