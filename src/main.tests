@@ -1128,3 +1128,37 @@ test "rows that a move makes one person's are compared too" with scenarios {
     expect packed_labels() == ["Bob Lee\n1 MAIN ST\nSALEM OR 97301"]
   })
 }
+
+test "apartments such as Apt4 and Apt5 at the end of a street line are no pair" with scenarios {
+  with_tool(() => {
+    write_list([
+      "Ann,Lee,1 Elm St Apt4,,Salem,OR,97301,",
+      "Bob,Lee,1 Elm St Apt5,,Salem,OR,97301,",
+      "Cy,Ray,2 Elm St Unit-4,,Salem,OR,97301,",
+      "Di,Ray,2 Elm St Apt: 5,,Salem,OR,97301,",
+      "Ed,Fox,3 Elm St No. 4,,Salem,OR,97301,",
+      "Flo,Fox,3 Elm St No. 5,,Salem,OR,97301,",
+      "Gil,Orr,4 Elm St Apt4,,Salem,OR,97301,",
+      "Hal,Orr,4 Elm St,4,Salem,OR,97301,",
+    ])
+    expect merge_with_answers([pair_row("Lee", "1 ELM ST APT4", "1 ELM ST APT5", "first")])
+      == CommandResult {
+        stdout: "small (No. 10, folded in three): 8 letters to 8 people, 8 sheets\n"
+          + "held back: 0 records\nto check: 1 doubt\n",
+        stderr: "mailmerge: answers.csv, line 2: warning: "
+          + "the list no longer has this pair, so its answer is dropped\n",
+      }
+
+    expect packed_labels()[3] == "Di Ray\n2 ELM ST APT: 5\nSALEM OR 97301"
+  })
+}
+
+test "a move from Apt4 at the end of a street line to no apartment is refused" with scenarios {
+  with_tool(() => {
+    write_list(["Ann,Lee,1 Elm St Apt4,,Salem,OR,97301,", "Bob,Lee,1 Elm St,,Salem,OR,97301,"])
+    expect merge_with_answers([pair_row("Lee", "1 ELM ST APT4", "1 ELM ST", "second")]) == refusal(
+      1,
+      "answers.csv, line 2: this would move row 2 from an apartment to an address with none",
+    )
+  })
+}
