@@ -95,3 +95,41 @@ test has_crowd {
   "Lee,1 Elm St,3/Ray,1 Elm St,3/Orr,1 Elm St,4"               => false
   "Lee,1 Elm St Rear,/Ray,1 Elm St,Rear/Orr,1 Elm St Rear,4"   => false
 }
+
+// Lee's apartment is typed after the street and then `gap`. Returns the doubts that it makes with
+// each of some neighbors.
+fn doubts_about(street: Str, gap: Str, apartment: Str) -> List<Bool> {
+  lee = "Lee,{street}{gap}{apartment}{if gap == "," { "" } else { "," }}"
+  others = ["", "4", "5", "4-B", "B", "Suite4", "Suite-B"]
+  others.map(unit => is_pair("{lee},Troy,12180,", "Lee,1 Oak St,{unit},Troy,12180,")) + [
+    has_crowd("{lee}/Ray,{street},/Orr,{street},"),
+    has_crowd("{lee}/{lee.replace("Lee", "Ray")}/Orr,{street},5"),
+  ]
+}
+
+test "an apartment at the end of a street line makes the doubts that it does in the unit column" {
+  street = each("1 Elm Street", "1 Elm Street West", "1 North Avenue", "1 Broadway", "RR1")
+  for word in ["Apt", "unit", "Ste", "SUITE", "No"] {
+    for number in "4|-4|: 4|:4|. 4|4B|-4-B|: B|–B".split('|') {
+      apartment = word + number
+      expect doubts_about(street, " ", apartment) == doubts_about(street, ",", apartment)
+    }
+  }
+}
+
+// Each address is a street line and a unit.
+fn are_paired(a: Str, b: Str) -> Bool { is_pair("Lee,{a},Troy,12180,", "Lee,{b},Troy,12180,") }
+
+test are_paired {
+  "1 Elm St Apt4,4", "1 Elm St,4"                  => true
+  "1 Elm St Apt4,Rear", "1 Elm St Apt5,Rear"       => false
+  "1 Elm St Apt4,Rear", "1 Elm St,4 Rear"          => true
+  "1 Elm St Apt4 Rear,", "1 Elm St Apt5 Rear,"     => false
+  "1 Elm St Apt4 Bldg 2,", "1 Elm St Apt5 Bldg 2," => false
+  "1 Elm St 4B,", "1 Elm St,5"                     => true
+  "1 No. 4 Road,", "1 Elm St,5"                    => true
+  "1 No. 4th West,", "1 Elm St,5"                  => true
+  "1 Old Unit-4 Road,", "1 Elm St,5"               => true
+  "1 Rue Ste-Marie,", "1 Elm St,5"                 => true
+  "1 Long Stem,", "1 Elm St,5"                     => true
+}

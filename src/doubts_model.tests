@@ -20,6 +20,8 @@ pub table Home | cells: Str                 | line: Str                     | do
   four_again   | "1 Elm St Apt 4B,,12180"   | "1 ELM ST APT 4B, TROY 12180" | 3         | 1         | 1             | 4
   four_hyphen  | "1 Elm St,4-B,12180"       | "1 ELM ST # 4-B, TROY 12180"  | 4         | 1         | 1             | 4
   five         | "1 Elm St,5,12180"         | "1 ELM ST # 5, TROY 12180"    | 5         | 1         | 1             | 5
+  four_joined  | "1 Elm St Apt4B,,12180"    | "1 ELM ST APT4B, TROY 12180"  | 7         | 1         | 1             | 4
+  five_no      | "1 Elm St No. 5,,12180"    | "1 ELM ST NO 5, TROY 12180"   | 8         | 1         | 1             | 5
   next_door    | "2 Elm St,,12180"          | "2 ELM ST, TROY 12180"        | 6         | 2         | 3             | 0
 }
 
