@@ -87,6 +87,8 @@
 ### Doubts and answers
 - An apartment is all that's tidied as one: from the street line, `street_2` and the unit column. A leading APT,
   UNIT, STE or NO is only ignored if no letter follows it directly, so `Apt4` is `4`, and `North` stays whole.
+- A street line's `Apt4` or the like may have more after it, as in `Apt4 Rear`, unless that has a street's type. `No. 4`
+  has to end the street. If a later column has a matching apartment, it's a repeat, and otherwise it's added on.
 - One address may be spelled with an apartment and without, as `1 Elm St Rear` can. A side of a pair, or a crowd,
   has an apartment if any of its records does, and two sides match if any of their apartments do.
 - Addresses with no digit before the city are never a pair.

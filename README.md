@@ -151,6 +151,10 @@ postcode. They come from records with no fault of their own, even those that ano
 - A **crowd** is a household with three or more last names. Two are enough if they give no apartment, and another
   address only differs from theirs by adding one.
 
+For doubts and answers, `Apt4`, `Apt-4`, `Apt: 4` and `No. 4` at the end of a street line count as they do under `unit`,
+also with Unit, Ste or Suite. The number has to have a digit, or be one letter. It's still printed and grouped as
+part of the street, so `1 Elm St Apt4` and a unit of `4` get two letters until you answer their pair.
+
 | Answer, in any case | For a pair | For a crowd |
 |-|-|-|
 | `first`, `second` | Picks `address` or `other_address`. Every record with that last name at the other one, even a faulty one, takes the address cells of the pair's first record at the picked one | |
@@ -193,6 +197,8 @@ These are mistakes, so the run names the line, writes nothing and exits with 1:
   letter. But their letters and digits don't match, so at two addresses they aren't a pair, and a move that would
   bring them together is refused.
 - Apartments `1-2`, `1.2` and `12` match in their letters and digits, so they make a pair, and an answer can join them.
+- No apartment is found in a street line such as `1 Elm St 4B`, `1 Elm St Lot4` or `1 Elm St Apt-PH`, so an answer can
+  join it to another. `County Road No. 4` is taken for apartment 4, so a move from it to `County Road 4` is refused.
 - `doubts.csv` doesn't show which column a word was in, so `1 ELM ST NW` may be a street or apartment NW, and `SALEM OR`
   may be all in the city's cell. An answer is for whichever the list prints just that way, or else for both.
 
@@ -233,7 +239,7 @@ These are about the list as it was typed, whatever the answers.
 | Every record is still in exactly one letter, or on the held list once. | Which answers are refused, and that the others aren't |
 | Everyone is mailed at their own address, unless a `first` or `second` names their last name and that address, and picks the one that they get. A move changes no name and no `separate` cell. | That such an answer does move them, that it needs a pair, and which last names and addresses count as named. That those who move keep their other values, such as dues |
 | With no answers, `--check` gives the same letters and held list as a plain run. | Which doubts are listed, and in what order. Which answers are kept or dropped, so that they survive a new export |
-| People from different addresses never share a letter if an apartment was found for each, and those don't match. This is checked on every run that moves anyone, and a move that would break it is refused. | Finding the apartment, and which ones match. None is found in a street line such as `1 Elm St 4B` or `1 Elm St Apt4`, so an answer can join it to another |
+| People from different addresses never share a letter if an apartment was found for each, and those don't match. This is checked on every run that moves anyone, and a move that would break it is refused. | Finding the apartment, and which ones match. None is found in a street line such as `1 Elm St 4B`, so an answer can join it to another |
 | Nobody shares a letter if a wish for separate mail applied to them before the moves. | Which addresses count as the same, and that a wish reaches the picked address from one that was rejected |
 
 ### With `--only`

@@ -82,7 +82,7 @@ pub fn Pair.of(a: Int, b: Int) -> Pair { Pair { first: min(a, b), second: max(a,
 pub fn find_crowds(people: [Member], table: Abbreviations) -> List<Household> {
   var buildings = Set<Address>()
   for member in people {
-    if member.address.unit != "" { _ = buildings.add(Address { ..member.address, unit: "" }) }
+    if member.address.has_apartment() { _ = buildings.add(member.address.without_apartment()) }
   }
 
   with_apartments = Set.of(buildings.map(building => building.door(table)))
@@ -92,7 +92,7 @@ pub fn find_crowds(people: [Member], table: Abbreviations) -> List<Household> {
 fn is_crowd(people: [Member], with_apartments: Set<Door>) -> Bool {
   last_names = Set.of(people.map(member => member.place().last_name)).count(name => name != "")
   lacks_apartment =
-    people.all(member => member.address.unit == "" and with_apartments.has(member.door))
+    people.all(member => not member.address.has_apartment() and with_apartments.has(member.door))
   last_names >= 3 or (last_names == 2 and lacks_apartment)
 }
 

@@ -104,7 +104,7 @@ pub fn apply(list: Roster, moves: Moves, table: Abbreviations) -> Roster {
     var ends_at = place.door, line: Int? = none
     if moves.get(place) is some(move) {
       new_home = members.read_address(list, move.to, table)
-      if home.unit != "" and new_home.unit == "" {
+      if home.has_apartment() and not new_home.has_apartment() {
         message = "this would move row {record.row} from an apartment to an address with none"
         fail Mistake { line: move.line, message }
       }
