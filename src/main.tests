@@ -1162,3 +1162,30 @@ test "a move from Apt4 at the end of a street line to no apartment is refused" w
     )
   })
 }
+
+test "a space between initials doesn't split a household, or lose a wish" with scenarios {
+  with_tool(() => {
+    expect merge_list([
+      "First,Last,Street,Address 2,Unit,City,State,ZIP,Separate",
+      "Ann,Lee,12 N. W. A St,,,Salem,OR,97301,yes",
+      "Ann,Lee,12 N.W. A St,,,Salem,OR,97301,",
+      "Bob,Ray,12 N.W. A St,,,Salem,OR,97301,",
+      "Jo,Ray,12 NW A St,,,Salem,OR,97301,",
+      "Cy,Fox,1 Elm St,P. O. Box 7,,Salem,OR,97301,",
+      "Di,Fox,1 Elm St,P.O. Box 7,,Salem,OR,97301,",
+      "Ed,Orr,12 N. M. L. King Blvd,,,Salem,OR,97301,",
+      "Flo,Orr,12 N. M.L. King Blvd,,,Salem,OR,97301,",
+      "Gil,Poe,5 S Park St,,,Salem,OR,97301,",
+      "Hal,Roe,5 Spark St,,,Salem,OR,97301,",
+    ]).stdout
+      == "small (No. 10, folded in three): 6 letters to 9 people, 6 sheets\nheld back: 1 record\n"
+    expect packed_labels().map(label => label.lines()[..2].join(": ")) == [
+      "Ann Lee: 12 N W A ST",
+      "Bob and Jo Ray: 12 NW A ST",
+      "Cy and Di Fox: 1 ELM ST P O BOX 7",
+      "Ed and Flo Orr: 12 N M L KING BLVD",
+      "Gil Poe: 5 S PARK ST",
+      "Hal Roe: 5 SPARK ST",
+    ]
+  })
+}
