@@ -463,3 +463,46 @@ test "wherever a number is, each mark or space within it makes another door" {
     }
   }
 }
+
+// Returns each way to type the letters with periods, with and without a space after each.
+fn spacings(letters: Str) -> List<Text> {
+  var typed: List<Text> = [""]
+  for letter in letters.chars {
+    typed = typed.flat_map(start => ["{start}{letter}.", "{start}{letter}. "])
+  }
+
+  typed
+}
+
+test "however initials are spaced, in whichever column, they make one door of their own" {
+  places = [
+    ("12 _ St", "", ""),
+    ("12 _ King Blvd", "", "4"),
+    ("12 _ Jr Blvd", "", ""),
+    ("12 Rev _ King Blvd", "", ""),
+    ("Oak Court", "12 _ King Blvd", ""),
+    ("1 Elm St", "_ Box 7", ""),
+    ("1 Elm St NW", "_ Box 8", ""),
+    ("1 Elm St Apt B", "_ Box 7", ""),
+    ("1 Elm St", "", "_ Wing"),
+  ]
+
+  var seen = Set<Door>()
+  for (street, street_2, unit) in places {
+    for letters in ["PO", "NW", "ML", "NML", "NWB", "NWML", "SMLK"] {
+      doors = spacings(letters).map(initials => {
+        typed = Typed {
+          street: street.replace("_", initials),
+          street_2: street_2.replace("_", initials),
+          unit: unit.replace("_", initials),
+          city: "Troy",
+          postcode: "12180",
+        }
+
+        tidy(typed, built_in).door(built_in)
+      })
+
+      expect Set.of(doors).size == 1 and seen.add(doors[0])
+    }
+  }
+}

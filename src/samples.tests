@@ -69,6 +69,19 @@ pub fn spelled_addresses() -> List<List<Text>> {
     "1 1/2 North|N Elm {kind} ,,,Troy,NY,",
     "Apartment|Apt 4 1 Elm {kind} ,,,Troy,NY,",
     "Oak Court|Ct , 1 Elm {kind} ,,Troy,NY,",
+    "12 Northwest|NW|N.W.|N._W. A {kind} ,,,Troy,NY,",
+    "12 South|S. E.D.|E._D. Nixon Ave,,,Troy,NY,",
+    "12 WEB|W.E.B.|W._E._B. Du Bois Ave,,,Troy,NY,",
+    "12 South|S Ash St,,,Troy,NY,",
+    "12 Sash St,,,Troy,NY,",
+    "12 E St Clair Ave,,,Troy,NY,",
+    "12 Est Clair Ave,,,Troy,NY,",
+    "1 Elm St PO_Box_7,|P._O._Box_7,|,PO_Box_7|,P._O._Box_7 ,,Troy,NY,",
+    "1 Elm St N PO_Box_7,|P._O._Box_7,|,PO_Box_7|,P._O._Box_7 ,,Troy,NY,",
+    "1 Elm St Apt N, PO|P._O. Box 7,,Troy,NY,",
+    "1 Elm St NW PH,,|,,Apt_PH ,Troy,NY,",
+    "1 Elm St,,Apt A B Rear,Troy,NY,",
+    "1 Elm St,,Apt AB Rear,Troy,NY,",
     "PO|P.O.|P._O. Box 7|#7 ,,, LA|L.A.|L._A. , New_York|N.Y.|N._Y. , USA|U.S.|U._S.|U._S._A.",
   ]
 
