@@ -12,7 +12,7 @@
 6. The labels follow the letters' order exactly.
 7. A letter loses no words on its way to the page, and goes in an envelope that holds all its sheets.
 8. Leaving out a space like those in `N. Main` and `Apt. 4`, or the hyphen of a ZIP+4 code, never
-   splits a household.
+   splits a household. Nor does one between initials, within the limit that README.md gives.
 9. No letter or label has a spreadsheet error from the list, meaning a cell that's just that error.
 10. Nobody's address changes unless an answer names that address and their last name. A doubt without an
     answer changes no letter.
@@ -34,6 +34,8 @@
 - Addresses are compared more loosely than they're printed. `County Road 12` is `County Rd 12`, `Box #7` is
   `Box 7`, and a word such as `Rear` may end the street line or be in a later column. Outside the
   apartment, spaces between single letters don't count, so `P. O. Box` is `PO Box`, and `N. E St` is `NE St`.
+  README.md has the rule for initials, which covers the apartment's columns too. The word after Apt or the like is
+  never an initial, so `Apt A B Rear` isn't `Apt AB Rear`, though a bare `A B Rear` is.
 - In the street line, an apartment begins at `#` or a word such as Apt or Suite, as in `Apt 4` or `Apt East`.
   If no number or single letter follows that word, it's part of the street's name when it begins the name
   (`9 N Flat Rock`) or comes before the street's type (`9 Old Flat Rock Road`).

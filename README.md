@@ -74,6 +74,10 @@ share a letter.
 The spreadsheet errors are `#N/A`, `#REF!`, `#VALUE!`, `#NAME?`, `#NUM!`, `#NULL!` and `#DIV/0!`. One in any part
 of a name holds the record. One that a blank would print, or a condition would test, holds the household.
 
+Spaces between initials don't count, so `N. M. L. King Blvd` is `N. M.L. King Blvd`, and `P. O. Box 7` is `PO Box 7`.
+Any word of one or two letters, or of consonants alone, is taken for initials, unless it's an abbreviation such as St or
+Fl. Labels keep the spaces.
+
 A four-digit postcode is compared as if it began with 0, since spreadsheets drop that. Labels and `{address}` print
 the 0 only in CT, MA, ME, NH, NJ, RI and VT.
 
@@ -181,7 +185,10 @@ These are mistakes, so the run names the line, writes nothing and exits with 1:
 ## Limits
 - Columns headed `Lot`, `Space` or `Ste` aren't noticed, so neighbors who only differ there share a letter.
 - `County Road #4` with a unit of `4` is one apartment given twice, so it shares a letter with the same line and
-  no unit. `N. E St` is `NE St`.
+  no unit.
+- The rule for initials also joins `N. E St` with `NE St`, `S Ox Rd` with `Sox Rd`, and `SE A St` with `Sea St`. It misses
+  initials that are run together into a longer word with a vowel, or an abbreviation, beside another initial: `N. W.E.B.`
+  isn't `N. W. E. B.`, and `N. D.R.` isn't `N. D. R.` It also leaves those that end the line, so `Apt A B` isn't `Apt AB`.
 - `0.00 USD` counts as set.
 - Mrs. John Lee is held as Mr. John Lee's duplicate.
 - If someone is listed twice, and only a faulty record asks for separate mail, the sound record is held too,
@@ -223,7 +230,7 @@ With answers, these are about the list after the moves. With `--only`, they're a
 | Each person's name, address, wishes and values come from their own record, under the right headings. | Recognizing the headings, noticing unknown ones, and emptying an address cell such as `N/A` |
 | Everyone who shares a letter has a digit in `street` or `street_2`. Nobody is mailed with a ditto mark or the like in an address column. No cell that's one of the seven spreadsheet errors is in a mailed name or address, fills a blank or is tested by a letter's condition. | Recognizing a digit, those marks and those errors |
 | Everyone in a letter has a tidied address and apartment that count as the same. All who are mailed at one such address share a letter, unless they asked not to. At an address that's answered `apart`, nobody does. | Tidying itself, including that different apartments stay different, and where a postcode's 0 is printed. Finding the address that an answer is about |
-| Two tidied addresses only count as the same if they have the same words in the same order. The exceptions are the table's abbreviations, spaces between single letters outside the apartment, `#` for `APT`, and an `APT` where the apartment begins. Postcodes may only differ in spaces, the end of a ZIP+4 code, or a 0 before four digits. | That spellings of one address do count as the same, which words are shortened, and when that `APT` is kept |
+| Two tidied addresses only count as the same if they have the same words in the same order. The exceptions are the table's abbreviations, spaces between single letters outside the apartment, spaces between words that may be initials, except before the last word, `#` for `APT`, and an `APT` where the apartment begins. Postcodes may only differ in spaces, the end of a ZIP+4 code, or a 0 before four digits. | That spellings of one address do count as the same, which words are shortened, and when that `APT` is kept |
 | Only someone whose `separate` cell is empty or a plain no shares a letter. Any other record with their name has to agree too, unless it gives another address. A row with the wrong number of cells never agrees. Such a row, or one with a ditto mark or the like, counts as giving no address. | Which addresses count as the same, and reading the name of a row with the wrong number of cells |
 | Apart from spacing, a letter's pages have just the lines that its `{if}` and `{each}` choose, in order, and then the note of its enclosures. Each blank has the values of those whom its line addresses, or the first member's for an address column, and none is empty or has a brace. `{is\|are}` is singular for just one person. | Finding the blanks, and the words of `{greeting}`, `{names}`, `{count}`, `{address}` and the note |
 | The informal style is only chosen if everyone in the letter asked for it. | How people are named in each style |

@@ -36,6 +36,8 @@ pub data Loose { street: Text, unit: Text }
 // further than a label should be. `line` is the street and then the apartment.
 pub data Door { line: Text, city: Text, state: Text, postcode: Text, country: Text }
 
+const consonants = "BCDFGHJKLMNPQRSTVWXZ"
+
 // The door of a record that gives no address.
 pub const no_door = Door { line: "", city: "", state: "", postcode: "", country: "" }
 
@@ -251,9 +253,14 @@ fn door_line(street: Str, unit: Str, table: Abbreviations) -> Text {
   claim keeps_line(result, street, unit, table)
 
   var words = join_initials(street).words().map(word => "{word}")
-  inside = apartment(unit).words().map(word => "{word}")
+
+  // The P of P O BOX mustn't be taken for an apartment's letter.
+  typed = unit.words().map(word => "{word}")
+  closed_unit = join_words(typed, table)
+  inside = apartment(closed_unit).words().map(word => "{word}")
+  prove typed.map(word => word.bytes) == unit.word_list()
   prove words.map(word => word.bytes) == street_words(street)
-  prove inside.map(word => word.bytes) == unit_words(unit)
+  prove inside.map(word => word.bytes) == unit_words(closed_unit)
 
   // Apartment 12 isn't COUNTY RD 12, and apartment E isn't ELM ST E. A box only has its number.
   if inside.first() is some(first) and could_end_street(first, table) and words.last() != "BOX" {
@@ -272,16 +279,44 @@ fn shortened_line(words: [Text], table: Abbreviations) -> Text {
     if is_unit_name { words[at] } else { table.shorten(:unit, table.shorten(:street, words[at])) }
   })
 
-  shortened.join(" ")
+  join_words(shortened, table)
 }
 
 fn could_end_street(word: Str, table: Abbreviations) -> Bool {
   is_number(word) or table.has(:direction, word) or table.has(:street, word)
 }
 
+// Leaves out the spaces between initials, so NW A ST and N ML KING are as if each letter stood
+// alone. Those that end the line stay apart, since they may be an apartment's.
+fn join_words(words: [Text], table: Abbreviations) -> Text {
+  claim is_joined(result, words.map(word => word.bytes))
+
+  are_initials = List.filled_by(words.size, at => are_initials_at(words, at, table))
+  end = are_initials.find_last_where(is_one => not is_one) else 0
+  pieces = List.filled_by(words.size, at => {
+    is_joined_on = at == 0 or (at < end and are_initials[at - 1] and are_initials[at])
+    if is_joined_on { words[at] } else { " " + words[at] }
+  })
+
+  pieces.join("")
+}
+
+// ST and FL aren't initials, and nor is the A of APT A.
+fn are_initials_at(words: [Text], at: Int, table: Abbreviations) -> Bool {
+  require 0 <= at < words.size
+  claim if result { may_be_initials(words[at]) }
+
+  word = words[at]
+  is_short = word.char_count() <= 2 and word.char_list().all(c => unicode.is_letter(c))
+  (is_short or word.bytes.all(byte => consonants.has(byte)))
+    and not table.has(:street, word)
+    and not table.has(:unit, word)
+    and not (at > 0 and is_unit_word(words[at - 1], table))
+}
+
 pub fn Address.door(self, table: Abbreviations) -> Door {
   // A comparison keeps each word whole and in order, with its digits and marks, unless the table
-  // shortens it. The only words that it joins are single letters outside the apartment.
+  // shortens it. The only words that it joins are those that may be initials.
   claim keeps_line(result.line, @street, @unit, table)
   claim result.city == closed_up(@city.word_list())
   claim table.allows(:state, closed_up(@state.word_list()), result.state)

@@ -20,8 +20,11 @@ spec fn is_single_letter(word: [u8]) -> Bool {
 // Whether a line has the street's words and then the apartment's, in which # is APT. Only an APT
 // between the two may come or go.
 spec fn keeps_line(line: [u8], street: [u8], unit: [u8], table: Abbreviations) -> Bool {
-  keeps_words(line, street_words(street) + unit_words(unit), table)
-    or keeps_words(line, street_words(street) + ["APT".bytes] + unit_words(unit), table)
+  any inside: Text {
+    is_joined(inside, unit.word_list())
+      and (keeps_words(line, street_words(street) + unit_words(inside), table)
+        or keeps_words(line, street_words(street) + ["APT".bytes] + unit_words(inside), table))
+  }
 }
 
 spec fn street_words(street: [u8]) -> [[u8]] { closed_up(street.word_list()).word_list() }
@@ -31,15 +34,40 @@ spec fn unit_words(unit: [u8]) -> [[u8]] {
   (named.strip_prefix("APT ") else named).word_list()
 }
 
-// Whether a line has just these words, in order and apart, each whole or as the table shortens it.
+// Whether a line has just these words, in order, each whole or as the table shortens it.
 spec fn keeps_words(line: [u8], words: [[u8]], table: Abbreviations) -> Bool {
   opaque
 
   any kept: List<Text> {
-    line == kept.join(" ")
+    is_joined(line, kept.map(word => word.bytes))
       and kept.size == words.size
       and every at, word in words { keeps_word(kept[at], word, table) }
   }
+}
+
+// Whether a line has a space between any two of these words, unless both may be initials and more
+// words follow them.
+spec fn is_joined(line: [u8], words: [[u8]]) -> Bool {
+  opaque
+
+  any pieces: List<Text> {
+    line == pieces.join("") and pieces.size == words.size and every at, word in words {
+      may_touch = at == 0
+        or (at + 1 < words.size and may_be_initials(words[at - 1]) and may_be_initials(word))
+      pieces[at].bytes == " " + word or (may_touch and pieces[at] == word)
+    }
+  }
+}
+
+// One or two letters, or only consonants.
+spec fn may_be_initials(word: [u8]) -> Bool {
+  chars = utf8_chars(word)
+  are_letters = every n in chars {
+    any c: Char { n == Int(u32(c)) and unicode.is_letter(c) }
+  }
+
+  (chars.size <= 2 and are_letters)
+    or every byte in word { 'A' <= byte <= 'Z' and not "AEIOUY".has(byte) }
 }
 
 spec fn keeps_word(kept: [u8], word: [u8], table: Abbreviations) -> Bool {
