@@ -548,7 +548,7 @@ fn find_in_town(by_key: Map<WishKey, List<Wish>>, key: WishKey, door: Door) -> I
 }
 
 // Holds all of a person's records if any two differ, since there's no telling which is right.
-fn hold_disagreements(members: [Member], compared: [Column]) -> Screened {
+fn hold_disagreements(take members: List<Member>, compared: [Column]) -> Screened {
   claim every row: Int {
     times_in(result.members, row) + times_held(result.held, row) == times_in(members, row)
   }
@@ -563,8 +563,9 @@ fn hold_disagreements(members: [Member], compared: [Column]) -> Screened {
 
   claim every held in result.held { is_disagreement(held, members, compared) }
 
-  if compared.is_empty() { return Screened { members, held: [] } }
   disputes = find_disputes(members, compared)
+  if disputes.is_empty() { return Screened { members, held: [] } }
+
   var kept = List<Member>(), held = List<Held>()
   for at, member in members {
     invariant every row: Int {
@@ -606,6 +607,7 @@ fn find_disputes(members: [Member], compared: [Column]) -> Map<Identity, (Int, I
   }
 
   var firsts = Map<Identity, Int>(), disputes = Map<Identity, (Int, Int)>()
+  if compared.is_empty() { return disputes }
   for at, member in members {
     invariant every person, first in firsts { is_record_of(person, first, members) }
     invariant every person, dispute in disputes {
