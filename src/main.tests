@@ -1189,3 +1189,14 @@ test "a space between initials doesn't split a household, or lose a wish" with s
     ]
   })
 }
+
+test "an amount in an enclosure's name is printed as it was typed" with scenarios {
+  with_tool(() => {
+    write_list(["Ann,Lee,1 Elm St,,Salem,OR,97301,"])
+    write_file("letter.txt", "Hello\n\{enclose Ticket for the $1,000 raffle, 1 sheet}\n")
+    expect merge("-o out").exit_code == 0
+    expect read_file("out/small-letters.txt")?.lines()[2]
+      == "Enclosure: Ticket for the $1,000 raffle"
+    expect tray_for("small").packing[0][4] == "Ticket for the $1,000 raffle"
+  })
+}
