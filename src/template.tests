@@ -106,3 +106,24 @@ test "a criterion is refused if a letter would refuse it" {
 }
 
 expect read_criterion(each("several", "Not Several", "count\n"), columns) fails Mistake { .. }
+
+table Scrap       | text: Str {
+  word            | "Map"
+  amount          | "$1"
+  digits          | "000"
+  comma           | ","
+  spaced_comma    | " , "
+  comma_and_space | ", "
+  flat            | "flat"
+  sheets          | "2 sheets"
+}
+
+test "an enclosure's name is read as it's typed, whatever its commas" (
+  scraps: List<Scrap>,
+  is_flat: Bool,
+) {
+  name = "A{scraps.map(scrap => scrap.text).join("")}".words().list().join(" ")
+  comma = each(",", ", ", " , ")
+  line = "\{enclose {name}{comma}3 sheets{if is_flat { "{comma}Flat" } else { "" }}}"
+  expect read(line, columns) == [:enclosure(Enclosure { name, sheets: 3, is_flat })]
+}
