@@ -215,12 +215,11 @@ fn read_condition(text: Str, columns: [Text], line: Int) -> Condition {
 
 // Reads "Ballot, 1 sheet" or "Calendar, 6 sheets, flat".
 fn read_enclosure(text: Str, line: Int) -> Enclosure {
-  var fields = text.split(',').map(field => field.trim())
-  is_flat = fields.last()?.lower_ascii() == "flat"
-  if is_flat { _ = fields.pop() }
-
-  sheets = read_sheets(fields.pop() else "")
-  name = fields.join(", ")
+  (before_last, last) = text.cut_last(',')
+  is_flat = last?.trim().lower_ascii() == "flat"
+  (typed_name, typed_sheets) = (if is_flat { before_last } else { text }).cut_last(',')
+  name = typed_name.trim()
+  sheets = read_sheets(typed_sheets?.trim() else "")
   if sheets is some(count) and name != "" { return Enclosure { name, sheets: count, is_flat } }
   fail Mistake { line, message: "expected a name and its sheets, as in \{enclose Ballot, 1 sheet}" }
 }
