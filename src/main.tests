@@ -1200,3 +1200,17 @@ test "an amount in an enclosure's name is printed as it was typed" with scenario
     expect tray_for("small").packing[0][4] == "Ticket for the $1,000 raffle"
   })
 }
+
+test "empty lines don't get a page of their own" with scenarios {
+  with_tool(() => {
+    write_list(["Ann,Lee,1 Elm St,,Salem,OR,97301,"])
+    write_file(
+      "letter.txt",
+      "{"\n".repeat(8)}Hello\n\{new page}\n{"\n".repeat(9)}Goodbye\n"
+        + "\{enclose Ticket for the $1,000 raffle, 1 sheet}\n",
+    )
+    expect merge("-o out --lines 10").stdout
+      == "small (No. 10, folded in three): 1 letter to 1 person, 3 sheets\nheld back: 0 records\n"
+    expect tray_for("small").sides.map(side => side.lines()[0]) == ["Hello", "Goodbye"]
+  })
+}
