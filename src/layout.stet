@@ -21,6 +21,9 @@ pub fn lay_out(lines: [Line], paper: Paper) -> List<Page> {
   claim ink_on(result) == ink_of(lines)
   claim every page in result { 1 <= page.lines.size <= paper.height - footer_lines }
 
+  // No page is blank.
+  claim every page in result { not ink_in(page.lines).is_empty() }
+
   var pages = List<Page>()
   sections = lines.split_where(line => line is :page_break)
   proof breaks_have_no_ink(lines)
@@ -133,6 +136,7 @@ fn paginate(lines: [Text], room: Int) -> List<Page> {
   claim result.flat_map(page => printed(page.lines)) == printed(lines)
   claim ink_on(result) == ink_in(lines)
   claim every page in result { 1 <= page.lines.size <= room }
+  claim every page in result { not ink_in(page.lines).is_empty() }
 
   var pages = List<Page>(), start = 0
   if lines.all(line => line == "") { return pages }

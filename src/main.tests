@@ -266,7 +266,9 @@ fn Tray.take_pages(edit self, code: Str, setup: Setup) -> List<List<Text>> {
     expect lines.size == setup.lines and lines.all(line => line.char_count() <= setup.width)
     expect lines[setup.lines - 2] == ""
     expect lines[setup.lines - 1].trim() == "{code}, page {number} of {count}"
-    pages.push(lines[..setup.lines - 2].join(" ").words().map(word => "{word}"))
+    words = lines[..setup.lines - 2].join(" ").words().map(word => "{word}")
+    expect not words.is_empty()
+    pages.push(words)
   }
 
   if setup.is_two_sided and count % 2 == 1 { expect @sides.remove(0) == "\n" }
