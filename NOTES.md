@@ -79,6 +79,8 @@
   had it before a move.
 - A label has six lines of 38 characters. If all the names won't fit, it has the first and "and household".
 - A page break doesn't leave one line of a paragraph by itself. A word that's longer than a line is split.
+- Empty lines at the top of a letter, or after `{new page}`, are kept unless no words would fit below them. Then they're
+  all dropped.
 - A letter with enclosures ends with a line that names them. Each name is as it was typed, but with single spaces.
 - A batch keeps the list's order. The held list is in order of rows, but for those not chosen, who come last.
 - Of a list's faults, two columns that mean the same are reported first, then the leftmost unknown heading

@@ -234,7 +234,7 @@ With answers, these are about the list after the moves. With `--only`, they're a
 | Only someone whose `separate` cell is empty or a plain no shares a letter. Any other record with their name has to agree too, unless it gives another address. A row with the wrong number of cells never agrees. Such a row, or one with a ditto mark or the like, counts as giving no address. | Which addresses count as the same, and reading the name of a row with the wrong number of cells |
 | Apart from spacing, a letter's pages have just the lines that its `{if}` and `{each}` choose, in order, and then the note of its enclosures. Each blank has the values of those whom its line addresses, or the first member's for an address column, and none is empty or has a brace. `{is\|are}` is singular for just one person. | Finding the blanks, and the words of `{greeting}`, `{names}`, `{count}`, `{address}` and the note |
 | The informal style is only chosen if everyone in the letter asked for it. | How people are named in each style |
-| Wrapping and paging together lose, add and reorder nothing but spacing, and no page has too many lines. | That rows fit the width, and words aren't joined or needlessly split. Where pages break, so how many there are, `{new page}` and footers |
+| Wrapping and paging together lose, add and reorder nothing but spacing, and no page is blank or has too many lines. | That rows fit the width, and words aren't joined or needlessly split. Where pages break, so how many there are, `{new page}` and footers |
 | A letter has just the enclosures that were chosen for it, and its sheets are those of its pages and enclosures. It's in the batch of the smallest envelope that holds them. | The blank sides in two-sided printing |
 | Apart from spacing, a letter's label has its own household's names, or the first and "and household", and then its first member's whole tidied address, in at most six lines. A batch's labels are listed in its letters' order, one for each, with the same codes. | The words for the names, that all are given if they fit, and placing the labels on their sheets |
 

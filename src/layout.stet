@@ -125,10 +125,10 @@ fn split_word(word: Str, room: Int) -> List<Text> {
   pieces
 }
 
-spec fn printed(lines: [Text]) -> [Text] { lines.filter(line => line != "") }
+spec fn printed(lines: [Text]) -> [Text] { lines.filter(line => not line.is_blank()) }
 
 // Empty lines are dropped at the top of a page, except for the first, where they leave room for a
-// letterhead.
+// letterhead. They're dropped there too if no words would fit below them.
 fn paginate(lines: [Text], room: Int) -> List<Page> {
   require room >= 3
 
@@ -139,7 +139,6 @@ fn paginate(lines: [Text], room: Int) -> List<Page> {
   claim every page in result { not ink_in(page.lines).is_empty() }
 
   var pages = List<Page>(), start = 0
-  if lines.all(line => line == "") { return pages }
   while start < lines.size {
     invariant 0 <= start <= lines.size
     invariant pages.flat_map(page => printed(page.lines)) == printed(lines[..start])
@@ -151,7 +150,10 @@ fn paginate(lines: [Text], room: Int) -> List<Page> {
     }
 
     end = start + page_length(lines[start..], room)
-    pages.push(Page { lines: lines[start..end] })
+    page = lines[start..end]
+    prove (any line in page { not line.is_blank() }) == not ink_in(page).is_empty()
+    prove ink_in(lines[..end]) == ink_in(lines[..start]) + ink_in(page)
+    if page.any(line => not line.is_blank()) { pages.push(Page { lines: page }) }
     start = end
   }
 

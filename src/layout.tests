@@ -60,15 +60,21 @@ fn pages_of(sketch: Str) -> Text {
 }
 
 test pages_of {
-  ""             => ""
-  "__!_"         => ""
-  "abcdefgh"     => "abcdefgh"
-  "abcdefgh___"  => "abcdefgh"
-  "abcdefghij"   => "abcdefgh ij"
-  "abcdefghi"    => "abcdefg hi"
-  "abcdef_ghi"   => "abcdef_ ghi"
-  "abcde_fgh"    => "abcde_ fgh"
-  "abcdef_g_h"   => "abcdef_g h"
-  "__abcdef__gh" => "__abcdef gh"
-  "ab!!_cd!"     => "ab _cd"
+  ""                     => ""
+  "__!_"                 => ""
+  "abcdefgh"             => "abcdefgh"
+  "abcdefgh___"          => "abcdefgh"
+  "abcdefghij"           => "abcdefgh ij"
+  "abcdefghi"            => "abcdefg hi"
+  "abcdef_ghi"           => "abcdef_ ghi"
+  "abcde_fgh"            => "abcde_ fgh"
+  "abcdef_g_h"           => "abcdef_g h"
+  "__abcdef__gh"         => "__abcdef gh"
+  "_______a"             => "_______a"
+  "________a"            => "a"
+  "_______ab"            => "ab"
+  "______abc"            => "abc"
+  "a!_________________b" => "a b"
+  "a!\u{a0}!b"           => "a b"
+  "ab!!_cd!"             => "ab _cd"
 }
