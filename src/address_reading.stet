@@ -28,16 +28,22 @@ pub fn read_doors(line: Str, postcodes: Set<Text>, table: Abbreviations) -> List
   [as_printed, as_typed]
 }
 
-// Tries each place where a printed street could end. It never has an apartment in it, and a bare
+// Tries each place where a printed street could end. It never ends in an apartment, and a bare
 // number is never printed as one.
 fn door_lines(words: [Text], table: Abbreviations) -> List<Text> {
   var lines = List<Text>()
   for end in 1..=words.size {
     street = words[..end]
     unit = words[end..]
-    if find_unit(street, table) < end or (unit is [only] and is_number(only)) { continue }
+    if ends_in_unit(street, table) or (unit is [only] and is_number(only)) { continue }
     _ = lines.push_unique(door_line(street.join(" "), unit.join(" "), table))
   }
 
   lines
+}
+
+// Once it's shortened, a name such as N ST ANNE FLAT RD seems to have one before its type.
+fn ends_in_unit(street: [Text], table: Abbreviations) -> Bool {
+  unit = street[find_unit(street, table)..]
+  not unit.is_empty() and not unit.any(word => table.has(:street, word))
 }

@@ -73,6 +73,7 @@ pub fn spelled_addresses() -> List<List<Text>> {
     "12 South|S. E.D.|E._D. Nixon Ave,,,Troy,NY,",
     "12 WEB|W.E.B.|W._E._B. Du Bois Ave,,,Troy,NY,",
     "12 South|S Ash St,,,Troy,NY,",
+    "12 N Saint Anne Flat Road|Rd ,, East|Apt_East ,Troy,NY,",
     "12 Sash St,,,Troy,NY,",
     "12 E St Clair Ave,,,Troy,NY,",
     "12 Est Clair Ave,,,Troy,NY,",
