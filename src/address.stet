@@ -253,14 +253,8 @@ fn door_line(street: Str, unit: Str, table: Abbreviations) -> Text {
   claim keeps_line(result, street, unit, table)
 
   var words = join_initials(street).words().map(word => "{word}")
-
-  // The P of P O BOX mustn't be taken for an apartment's letter.
-  typed = unit.words().map(word => "{word}")
-  closed_unit = join_words(typed, table)
-  inside = apartment(closed_unit).words().map(word => "{word}")
-  prove typed.map(word => word.bytes) == unit.word_list()
+  inside = apartment_words(join_bare_initials(unit, table))
   prove words.map(word => word.bytes) == street_words(street)
-  prove inside.map(word => word.bytes) == unit_words(closed_unit)
 
   // Apartment 12 isn't COUNTY RD 12, and apartment E isn't ELM ST E. A box only has its number.
   if inside.first() is some(first) and could_end_street(first, table) and words.last() != "BOX" {
@@ -269,6 +263,22 @@ fn door_line(street: Str, unit: Str, table: Abbreviations) -> Text {
 
   words.append(inside)
   shortened_line(words, table)
+}
+
+// The P of P O BOX mustn't be taken for an apartment's letter.
+fn join_bare_initials(unit: Str, table: Abbreviations) -> Text {
+  claim result == unit or is_joined(result, unit.word_list())
+
+  words = unit.words().map(word => "{word}")
+  prove words.map(word => word.bytes) == unit.word_list()
+  is_bare = words.first() is some(first) and could_end_street(first, table)
+  if is_bare { join_words(words, table) } else { unit }
+}
+
+fn apartment_words(unit: Str) -> List<Text> {
+  claim result.map(word => word.bytes) == unit_words(unit)
+
+  apartment(unit).words().map(word => "{word}")
 }
 
 fn shortened_line(words: [Text], table: Abbreviations) -> Text {

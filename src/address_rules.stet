@@ -21,7 +21,7 @@ spec fn is_single_letter(word: [u8]) -> Bool {
 // between the two may come or go.
 spec fn keeps_line(line: [u8], street: [u8], unit: [u8], table: Abbreviations) -> Bool {
   any inside: Text {
-    is_joined(inside, unit.word_list())
+    (inside == unit or is_joined(inside, unit.word_list()))
       and (keeps_words(line, street_words(street) + unit_words(inside), table)
         or keeps_words(line, street_words(street) + ["APT".bytes] + unit_words(inside), table))
   }

@@ -81,6 +81,7 @@ pub fn spelled_addresses() -> List<List<Text>> {
     "1 Elm St N PO_Box_7,|P._O._Box_7,|,PO_Box_7|,P._O._Box_7 ,,Troy,NY,",
     "1 Elm St Apt N, PO|P._O. Box 7,,Troy,NY,",
     "1 Elm St NW PH,,|,,Apt_PH ,Troy,NY,",
+    "1 Elm St NW, PH|Apt_PH , PO|P._O. Box 7,Troy,NY,",
     "1 Elm St,,Apt A B Rear,Troy,NY,",
     "1 Elm St,,Apt AB Rear,Troy,NY,",
     "PO|P.O.|P._O. Box 7|#7 ,,, LA|L.A.|L._A. , New_York|N.Y.|N._Y. , USA|U.S.|U._S.|U._S._A.",
