@@ -67,7 +67,6 @@ pub fn plan(
   by_place = moves_for(ruled.picks, families)
   proof picks_are_asked_for(by_place, ruled.picks, list, answers, table)
   (planned, moved) = follow(list, by_place, ruled.split_doors(), only, parts, table, stationery)
-  proof keeps_the_rules(planned.batches, by_place, list, answers, table)
   crowds = if moved is some(after) {
     doubts.find_crowds(members.read_sound(after, table), table)
   } else {

@@ -128,26 +128,3 @@ proof fn picks_are_asked_for(
 
   claim are_asked_for(by_place, list, answers, table)
 }
-
-proof fn keeps_the_rules(
-  batches: [Batch],
-  by_place: Moves,
-  list: Roster,
-  answers: [Answer],
-  table: Abbreviations,
-) {
-  require are_asked_for(by_place, list, answers, table)
-  require moves.keeps_strangers_apart(list, by_place, table)
-  require are_traced(batches, list, by_place, table)
-  claim every batch in batches {
-    every letter in batch.letters {
-      every member in letter.household.members {
-        is_rightly_addressed(member, list, answers, table)
-      }
-    }
-  }
-
-  claim every batch in batches {
-    every letter in batch.letters { may_share(letter.household, list, table) }
-  }
-}

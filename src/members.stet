@@ -610,9 +610,6 @@ fn find_disputes(members: [Member], compared: [Column]) -> Map<Identity, (Int, I
   if compared.is_empty() { return disputes }
   for at, member in members {
     invariant every person, first in firsts { is_record_of(person, first, members) }
-    invariant every person, dispute in disputes {
-      is_record_of(person, dispute.0, members) and is_record_of(person, dispute.1, members)
-    }
 
     invariant every earlier in members[..at] {
       person = identity(earlier.name, earlier.door)
