@@ -117,25 +117,38 @@ pub fn Directory.find_doors(self, line: Str, table: Abbreviations) -> List<Door>
   []
 }
 
-// As for a crowd, other spellings are only tried if the list has no pair that's printed as given.
 pub fn Directory.find_pairs(self, doubt: Doubt, table: Abbreviations) -> List<Sides> {
   claim every sides in result {
     @names(sides.address, doubt.last_name, doubt.address, table)
       and @names(sides.other, doubt.last_name, doubt.other_address, table)
   }
 
-  as_printed = @pairs_between(
-    @families_by_mention.get(Mention.of(doubt.last_name, doubt.address)) else [],
-    @families_by_mention.get(Mention.of(doubt.last_name, doubt.other_address)) else [],
+  closest = @pairs_between(
+    @closest_families(doubt.last_name, doubt.address, table),
+    @closest_families(doubt.last_name, doubt.other_address, table),
   )
-  if not as_printed.is_empty() { return as_printed }
+  if not closest.is_empty() { return closest }
+
+  // If both sides were printed alike, only one of them may still be.
   @pairs_between(
-    @find_families(doubt.last_name, doubt.address, table),
-    @find_families(doubt.last_name, doubt.other_address, table),
+    @families_in_any_spelling(doubt.last_name, doubt.address, table),
+    @families_in_any_spelling(doubt.last_name, doubt.other_address, table),
   )
 }
 
-fn Directory.find_families(self, last_name: Str, line: Str, table: Abbreviations) -> List<Int> {
+fn Directory.closest_families(self, last_name: Str, line: Str, table: Abbreviations) -> List<Int> {
+  claim every at in result { @names(at, last_name, line, table) }
+
+  @families_by_mention.get(Mention.of(last_name, line))
+    else @families_in_any_spelling(last_name, line, table)
+}
+
+fn Directory.families_in_any_spelling(
+  self,
+  last_name: Str,
+  line: Str,
+  table: Abbreviations,
+) -> List<Int> {
   claim every at in result { @names(at, last_name, line, table) }
 
   for doors in address.read_doors(line, @postcodes, table) {

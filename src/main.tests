@@ -1216,3 +1216,15 @@ test "empty lines don't get a page of their own" with scenarios {
     expect tray_for("small").sides.map(side => side.lines()[0]) == ["Hello", "Goodbye"]
   })
 }
+
+test "respelling one side of a pair doesn't move a look-alike of the other" with scenarios {
+  with_tool(() => {
+    write_list([
+      "Ann,Lee,1 Elm Ave,,Salem,OR,97301-1234,",
+      "Bob,Lee,1 Elm St NW,,Salem,OR,97301,",
+      "Cy,Lee,1 Elm St,Apt NW,Salem,OR,97301,",
+    ])
+    expect merge_with_answers([pair_row("Lee", "1 ELM AVE", "1 ELM ST NW", "first")]).exit_code == 0
+    expect packed_labels().map(label => label.lines()[0]) == ["Ann and Bob Lee", "Cy Lee"]
+  })
+}
