@@ -103,7 +103,10 @@
 - One printed line may stand for two addresses, as `1 ELM ST NW` does for a street and for apartment NW. An answer is
   for those that the list prints just as it gives them. If there are none, it's for those that could be printed so,
   or else for what its line would be if it were typed in the list.
-- If two addresses are printed alike, an answer is for both. Between those two, `first` is the one that the list has first.
+- If two addresses are printed alike, an answer is for both. Between those two, `first` is the one that the list has
+  first.
+- A pair's answer is dropped, with its warning, if its addresses are no longer a pair: because their apartments don't
+  match, or because they count as one address.
 - A crowd's answer is kept while any sound record is at its address in the list as it was typed. `apart` covers
   those who are moved there too.
 - Answered rows are repeated in their file's order, with their five cells as they were, so the rows under
