@@ -3,6 +3,10 @@ import csv
 import server/scenarios {
   CommandResult, check_all_or_nothing, check_concurrent, read_file, run_command, write_file,
 }
+import ./command/helpers {
+  doubt_headings, dues_headings, dues_letter, held_reasons, listed_doubts, merge,
+  merge_with_answers, packed_labels, pair_row, plain_letter, refusal, usual_headings, write_inputs,
+}
 import ./model
 
 const members = """
@@ -21,12 +25,6 @@ fn with_tool(scene: fn()) {
     files: [("members.csv", members), ("letter.txt", letter)],
     scene,
   )
-}
-
-fn merge(options: Str) -> CommandResult { run_command("members.csv letter.txt {options}") }
-
-fn refusal(exit_code: u8, message: Str) -> CommandResult {
-  CommandResult { exit_code, stderr: "mailmerge: {message}\n" }
 }
 
 test "writes the batches and the held list, and says what it wrote" with scenarios {
@@ -89,19 +87,6 @@ test "whatever fails, the folder is whole or missing" with scenarios {
   with_tool(() => check_all_or_nothing("members.csv letter.txt -o out"))
 }
 
-const plain_letter = "\{address}\n\n\{greeting},\n\nYou are \{a member|members}.\n"
-
-fn merge_list(rows: [Text], letter_text: Str = plain_letter) -> CommandResult {
-  write_file("members.csv", "{rows.join("\n")}\n")
-  write_file("letter.txt", letter_text)
-  merge("--out out")
-}
-
-fn packed_labels() -> List<Text> {
-  packing = read_file("out/small-packing.csv") else panic("there are no small letters")
-  csv.rows(packing, ',')[1..].map(row => row[1])
-}
-
 fn unknown_heading(heading: Str) -> CommandResult {
   refusal(
     1,
@@ -115,58 +100,56 @@ fn unknown_heading(heading: Str) -> CommandResult {
 
 test "apartments or wishes under an unknown heading stop the run" with scenarios {
   with_tool(() => {
-    expect merge_list([
-      "First,Last,Street,Apt #,City,ZIP,Separate,Unit",
+    write_inputs("First,Last,Street,Apt #,City,ZIP,Separate,Unit", [
       "Ann,Lee,1 Elm St,4,Salem,97301,,",
       "Bob,Ray,1 Elm St,5,Salem,97301,,",
-    ]) == unknown_heading("Apt #")
-    expect merge_list([
-      "First,Last,Street,Unit,City,ZIP,Separate mail?",
+    ])
+    expect merge("--out out") == unknown_heading("Apt #")
+    write_inputs("First,Last,Street,Unit,City,ZIP,Separate mail?", [
       "Ann,Lee,1 Elm St,,Salem,97301,yes",
       "Bob,Ray,1 Elm St,,Salem,97301,",
-    ]) == unknown_heading("Separate mail?")
-    expect merge_list([
-      "First,Last,Address 1,Address 2,Address3,Unit,City,ZIP,Separate",
+    ])
+    expect merge("--out out") == unknown_heading("Separate mail?")
+    write_inputs("First,Last,Address 1,Address 2,Address3,Unit,City,ZIP,Separate", [
       "Ann,Lee,Oak Court,1 Elm St,Apt 1,,Salem,97301,",
       "Bob,Ray,Oak Court,1 Elm St,Apt 2,,Salem,97301,",
-    ]) == unknown_heading("Address3")
+    ])
+    expect merge("--out out") == unknown_heading("Address3")
     expect read_file("out/held.csv") is none
   })
 }
 
 test "an unknown heading is fine if it's empty, or only looks like one of those" with scenarios {
   with_tool(() => {
-    expect merge_list([
+    write_inputs(
       "First,Last,Street,Address 3,Building,Apt,City,ZIP,Separate,Email address,Community",
-      "Ann,Lee,1 Elm St,,,4,Salem,97301,,ann@example.org,North",
-      "Bob,Lee,1 Elm St,,,4,Salem,97301,,bob@example.org,North",
-      "Cy,Ray,1 Elm St,,,5,Salem,97301,,,South",
-    ])
-      == CommandResult {
-        stdout: "small (No. 10, folded in three): 2 letters to 3 people, 2 sheets\nheld back: 0 records\n",
-      }
+      [
+        "Ann,Lee,1 Elm St,,,4,Salem,97301,,ann@example.org,North",
+        "Bob,Lee,1 Elm St,,,4,Salem,97301,,bob@example.org,North",
+        "Cy,Ray,1 Elm St,,,5,Salem,97301,,,South",
+      ],
+    )
+    expect merge("--out out") == CommandResult {
+      stdout: "small (No. 10, folded in three): 2 letters to 3 people, 2 sheets\nheld back: 0 records\n",
+    }
   })
 }
 
 test "the advice for a missing column is to rename the one that has its information"
     with scenarios {
   with_tool(() => {
-    expect merge_list([
-      "First,Last,Street,Door,City,ZIP,Separate",
-      "Ann,Lee,1 Elm St,4,Salem,97301,",
-    ])
-      == refusal(
-        1,
-        "members.csv, line 1: there is no unit column. If another column has that information, "
-          + "rename it to unit. Add an empty one only if none has",
-      )
+    write_inputs("First,Last,Street,Door,City,ZIP,Separate", ["Ann,Lee,1 Elm St,4,Salem,97301,"])
+    expect merge("--out out") == refusal(
+      1,
+      "members.csv, line 1: there is no unit column. If another column has that information, "
+        + "rename it to unit. Add an empty one only if none has",
+    )
   })
 }
 
 test "a period with no space after it doesn't spoil an address" with scenarios {
   with_tool(() => {
-    expect merge_list([
-      "First,Last,Street,Unit,City,State,ZIP,Separate",
+    write_inputs(usual_headings, [
       "Ann,Lee,12 N.Main St.,Apt.4,St.Paul,MN,55101,",
       "Bob,Lee,12 N. Main St.,Apt. 4,St. Paul,MN,55101,",
       "Cy,Ray,P.O.Box 12,,Salem,OR,97301,",
@@ -174,7 +157,8 @@ test "a period with no space after it doesn't spoil an address" with scenarios {
       "Ed,Fox,5 Oak St.N.W.,Apt.1.2,Salem,OR,97301,",
       "Flo,Fox,5 Oak Street Northwest,1.2,Salem,OR,97301,",
       "Gil,Orr,5 Oak St NW,12,Salem,OR,97301,",
-    ]).stdout
+    ])
+    expect merge("--out out").stdout
       == "small (No. 10, folded in three): 4 letters to 7 people, 4 sheets\nheld back: 0 records\n"
     expect packed_labels() == [
       "Ann and Bob Lee\n12 N MAIN ST APT 4\nST PAUL MN 55101",
@@ -187,15 +171,15 @@ test "a period with no space after it doesn't spoil an address" with scenarios {
 
 test "a ZIP+4 code doesn't split a household" with scenarios {
   with_tool(() => {
-    expect merge_list([
-      "First,Last,Street,Unit,City,State,ZIP,Separate",
+    write_inputs(usual_headings, [
       "Ann,Lee,1 Elm St,,Salem,OR,97301,",
       "Bob,Lee,1 Elm St,,Salem,OR,973011234,",
       "Cy,Lee,1 Elm St,,Salem,OR,97301 1234,",
       "Di,Lee,1 Elm St,,Salem,OR,97301 - 1234,",
       "Ed,Ray,1 Elm St,,Salem,OR,973021234,",
       "Flo,Orr,1 Elm St,4,Salem,OR,973011234,",
-    ]).stdout
+    ])
+    expect merge("--out out").stdout
       == "small (No. 10, folded in three): 3 letters to 6 people, 3 sheets\nheld back: 0 records\n"
     expect packed_labels() == [
       "Ann, Bob, Cy and Di Lee\n1 ELM ST\nSALEM OR 97301",
@@ -205,14 +189,10 @@ test "a ZIP+4 code doesn't split a household" with scenarios {
   })
 }
 
-const dues_letter =
-  "\{greeting},\n\{if dues}\nYou owe \{dues}.\n\{enclose Renewal form, 5 sheets}\n"
-    + "\{else}\nYou are paid up.\n\{end}\n"
-
 test "a member whose dues are saved as a hyphen isn't asked for them" with scenarios {
   with_tool(() => {
+    headings = "First,Last,Street,Unit,City,ZIP,Separate,Dues"
     rows: List<Text> = [
-      "First,Last,Street,Unit,City,ZIP,Separate,Dues",
       "Ann,Lee,1 Elm St,,Salem,97301,, $ -   ",
       "Bob,Lee,2 Elm St,,Salem,97301,,-",
       "Cy,Lee,3 Elm St,,Salem,97301,,$-",
@@ -221,7 +201,8 @@ test "a member whose dues are saved as a hyphen isn't asked for them" with scena
       "Flo,Lee,6 Elm St,,Salem,97301,,*",
       "Gil,Lee,7 Elm St,,Salem,97301,,-5",
     ]
-    expect merge_list(rows, dues_letter).stdout
+    write_inputs(headings, rows, dues_letter)
+    expect merge("--out out").stdout
       == "small (No. 10, folded in three): 4 letters to 4 people, 4 sheets\n"
         + "medium (6 x 9 in, folded in half): 3 letters to 3 people, 18 sheets\n"
         + "held back: 0 records\n"
@@ -405,23 +386,17 @@ test "they agree for a long letter to a list with every kind of record" with sce
   with_tool(() => check_printed(people, blocks, setup, only))
 }
 
-// Returns each held record's row and reason.
-fn held_reasons() -> List<Text> {
-  held = read_file("out/held.csv") else panic("the mailing wasn't written")
-  csv.rows(held, ',')[1..].map(row => "{row[0]}: {row[2]}")
-}
-
 test "a street whose house numbers are in another column doesn't get one letter" with scenarios {
   with_tool(() => {
-    expect merge_list([
-      "First,Last,Street number,Street,Street 2,Unit,City,ZIP,Separate",
+    write_inputs("First,Last,Street number,Street,Street 2,Unit,City,ZIP,Separate", [
       "Ann,Lee,1,Elm St,,,Salem,97301,",
       "Bob,Ray,2,Elm St,,,Salem,97301,",
       "Cy,Orr,,General Delivery,,,Salem,97301,yes",
       "Di,Fox,,Oak Court,1 Ash St,,Salem,97301,",
       "Ed,Fox,,Oak Court,1 Ash St,,Salem,97301,",
       "Flo,Kim,3,Elm St,,4,Salem,97301,",
-    ]).stdout
+    ])
+    expect merge("--out out").stdout
       == "small (No. 10, folded in three): 2 letters to 3 people, 2 sheets\nheld back: 3 records\n"
     expect held_reasons() == [2, 3, 7].map(row => "{row}: the address has no house number")
   })
@@ -429,14 +404,14 @@ test "a street whose house numbers are in another column doesn't get one letter"
 
 test "a stray comma doesn't lose a wish for separate mail" with scenarios {
   with_tool(() => {
-    expect merge_list([
-      "First,Last,Street,Unit,City,ZIP,Separate",
+    write_inputs("First,Last,Street,Unit,City,ZIP,Separate", [
       "Ann,Lee,1 Elm St, Apt 4,,Salem,97301,yes",
       "Ann,Lee,1 Elm St,4,Salem,97301,",
       "Bob,Lee,1 Elm St,4,Salem,97301,",
       "Cy,Lee,1 Elm St",
       "Cy,Lee,1 Elm St,4,Salem,97301,yes",
-    ]).stdout
+    ])
+    expect merge("--out out").stdout
       == "small (No. 10, folded in three): 2 letters to 2 people, 2 sheets\nheld back: 3 records\n"
     expect held_reasons() == [
       "2: the row has 8 cells, but there are 7 columns",
@@ -448,8 +423,7 @@ test "a stray comma doesn't lose a wish for separate mail" with scenarios {
 
 test "ditto marks don't join strangers, and a unit of N/A doesn't split a couple" with scenarios {
   with_tool(() => {
-    expect merge_list([
-      "First,Last,Street,Unit,City,ZIP,Separate",
+    write_inputs("First,Last,Street,Unit,City,ZIP,Separate", [
       "Ann,Lee,1 Elm St,N/A,Salem,97301,",
       "Bob,Lee,1 Elm St,-,Salem,97301,",
       "Cy,Lee,1 Elm St,,Salem,97301,",
@@ -460,7 +434,8 @@ test "ditto marks don't join strangers, and a unit of N/A doesn't split a couple
       `Ivy,Fox,"""",,"""","""",yes`,
       "Ivy,Fox,5 Elm St,,Salem,97301,",
       "Jo,Fox,5 Elm St,,Salem,97301,",
-    ]).stdout
+    ])
+    expect merge("--out out").stdout
       == "small (No. 10, folded in three): 2 letters to 4 people, 2 sheets\nheld back: 6 records\n"
     expect packed_labels()
       == ["Ann, Bob and Cy Lee\n1 ELM ST\nSALEM 97301", "Jo Fox\n5 ELM ST\nSALEM 97301"]
@@ -477,8 +452,8 @@ test "ditto marks don't join strangers, and a unit of N/A doesn't split a couple
 
 test "no letter says that someone owes #N/A, or None" with scenarios {
   with_tool(() => {
+    headings = "First,Last,Street,Unit,City,ZIP,Separate,Dues,Notes"
     rows: List<Text> = [
-      "First,Last,Street,Unit,City,ZIP,Separate,Dues,Notes",
       "Ann,Lee,1 Elm St,,Salem,97301,,#N/A,",
       "Bob,Lee,1 Elm St,,Salem,97301,,,",
       "Cy,Ray,2 Elm St,,Salem,97301,,None,#REF!",
@@ -486,7 +461,8 @@ test "no letter says that someone owes #N/A, or None" with scenarios {
       "Ed,Fox,4 Elm St,,Salem,97301,,$20,",
       "#REF!,Fox,4 Elm St,,Salem,97301,,$20,",
     ]
-    expect merge_list(rows, dues_letter).stdout
+    write_inputs(headings, rows, dues_letter)
+    expect merge("--out out").stdout
       == "small (No. 10, folded in three): 2 letters to 2 people, 2 sheets\n"
         + "medium (6 x 9 in, folded in half): 1 letter to 1 person, 6 sheets\n"
         + "held back: 3 records\n"
@@ -500,8 +476,8 @@ test "no letter says that someone owes #N/A, or None" with scenarios {
 
 test "a mistyped value in a condition gets a warning, and the mailing is written" with scenarios {
   with_tool(() => {
+    headings = "First,Last,Street,Unit,City,ZIP,Separate,Dues,Level"
     rows: List<Text> = [
-      "First,Last,Street,Unit,City,ZIP,Separate,Dues,Level",
       "Ann,Lee,1 Elm St,,Salem,97301,,$0.00,patron",
       "Bob,Ray,2 Elm St,,Salem,97301,,0,basic",
       "Cy,Orr,3 Elm St,,Salem,97301,,$ -,basic",
@@ -510,7 +486,8 @@ test "a mistyped value in a condition gets a warning, and the mailing is written
     ]
     text = "\{greeting},\n\{if level = patorn}\nThank you for your gift.\n\{end}\n"
       + "\{if dues = 0}\n\{enclose Handbook, 5 sheets}\n\{end}\n"
-    expect merge_list(rows, text) == CommandResult {
+    write_inputs(headings, rows, text)
+    expect merge("--out out") == CommandResult {
       stdout: "small (No. 10, folded in three): 2 letters to 2 people, 2 sheets\n"
         + "medium (6 x 9 in, folded in half): 3 letters to 3 people, 18 sheets\n"
         + "held back: 0 records\n",
@@ -522,21 +499,23 @@ test "a mistyped value in a condition gets a warning, and the mailing is written
 test "a value that only a held record has gets no warning, and a short row has none"
     with scenarios {
   with_tool(() => {
+    headings = "First,Last,Street,Unit,City,ZIP,Separate,Level"
     rows: List<Text> = [
-      "First,Last,Street,Unit,City,ZIP,Separate,Level", "Cy", "Ann,Lee,,,,,,PATRON",
+      "Cy",
+      "Ann,Lee,,,,,,PATRON",
     ]
-    expect merge_list(rows, "\{if level = patron}\n\{end}\n\{if level = }\n\{end}").stderr
+    write_inputs(headings, rows, "\{if level = patron}\n\{end}\n\{if level = }\n\{end}")
+    expect merge("--out out").stderr
       == "mailmerge: letter.txt, line 3: warning: no record has \"\" under level\n"
   })
 }
 
 test "an enclosure with a singular and a plural stops the run" with scenarios {
   with_tool(() => {
-    rows: List<Text> = [
-      "First,Last,Street,Unit,City,ZIP,Separate",
-      "Ann,Lee,1 Elm St,,Salem,97301,",
-    ]
-    expect merge_list(rows, "\{greeting},\n\{enclose Ballot|Ballots, 1 sheet}\n")
+    headings = "First,Last,Street,Unit,City,ZIP,Separate"
+    rows: List<Text> = ["Ann,Lee,1 Elm St,,Salem,97301,"]
+    write_inputs(headings, rows, "\{greeting},\n\{enclose Ballot|Ballots, 1 sheet}\n")
+    expect merge("--out out")
       == refusal(1, `letter.txt, line 2: an enclosure has just one name, so leave out the |`)
     expect read_file("out/held.csv") is none
   })
@@ -544,13 +523,13 @@ test "an enclosure with a singular and a plural stops the run" with scenarios {
 
 test "a ZIP code that lost its leading zero doesn't split a household" with scenarios {
   with_tool(() => {
-    expect merge_list([
-      "First,Last,Street,Unit,City,State,ZIP,Separate",
+    write_inputs(usual_headings, [
       "Ann,Lee,1 Elm St,,Boston,MA,2134,",
       "Bob,Lee,1 Elm St,,Boston,MA,02134,",
       "Cy,Lee,1 Elm St,,Boston,Massachusetts,02134-1234,",
       "Di,Ray,1 Elm St,,Boston,MA,21340,",
-    ]).stdout
+    ])
+    expect merge("--out out").stdout
       == "small (No. 10, folded in three): 2 letters to 4 people, 2 sheets\nheld back: 0 records\n"
     label = "Ann, Bob and Cy Lee\n1 ELM ST\nBOSTON MA 02134"
     expect packed_labels() == [label, "Di Ray\n1 ELM ST\nBOSTON MA 21340"]
@@ -560,34 +539,20 @@ test "a ZIP code that lost its leading zero doesn't split a household" with scen
 
 test "a hyphen or a space between digits parts two addresses" with scenarios {
   with_tool(() => {
-    expect merge_list([
-      "First,Last,Street,Unit,City,ZIP,Separate",
+    write_inputs("First,Last,Street,Unit,City,ZIP,Separate", [
       "Ann,Lee,1-23 Elm St,,Salem,97301,",
       "Bob,Ray,12-3 Elm St,,Salem,97301,",
       "Cy,Orr,1 Elm St 1 2,,Salem,97301,",
       "Di,Fox,1 Elm St 12,,Salem,97301,",
-    ]).stdout
+    ])
+    expect merge("--out out").stdout
       == "small (No. 10, folded in three): 4 letters to 4 people, 4 sheets\nheld back: 0 records\n"
   })
 }
 
-const doubt_headings = "last_name,address,other_address,people,answer"
-
-fn write_list(rows: [Text]) {
-  write_file("members.csv", "First,Last,Street,Unit,City,State,ZIP,Separate\n{rows.join("\n")}\n")
-  write_file("letter.txt", plain_letter)
-}
-
-// Returns the lines of doubts.csv that follow its headings.
-fn listed_doubts() -> List<Text> {
-  text = read_file("out/doubts.csv") else panic("there's no list of doubts")
-  expect text.starts_with("\u{feff}{doubt_headings}\r\n")
-  text.lines()[1..].map(line => "{line}")
-}
-
 test "--check lists each last name that's at two similar addresses" with scenarios {
   with_tool(() => {
-    write_list([
+    write_inputs(usual_headings, [
       "Ann,Lee,1 Elm St,4B,Salem,OR,97301,",
       "Bob,Lee,1 Elm St,4-B,Salem,OR,97301,",
       "Cy,Lee,1 Elm St,4A,Salem,OR,97301,",
@@ -620,7 +585,7 @@ test "--check lists each last name that's at two similar addresses" with scenari
 
 test "--check lists each household that may be strangers" with scenarios {
   with_tool(() => {
-    write_list([
+    write_inputs(usual_headings, [
       "Ann,Lee,1 Elm St,,Salem,OR,97301,",
       "Bob,Ray,1 Elm St,,Salem,OR,97301,",
       "Cy,Orr,1 Elm Street,,Salem,OR,97301,",
@@ -643,14 +608,9 @@ test "--check lists each household that may be strangers" with scenarios {
   })
 }
 
-fn merge_with_answers(rows: [Text]) -> CommandResult {
-  write_file("answers.csv", "{doubt_headings}\r\n{rows.join("\r\n")}\r\n")
-  merge("-o out --answers answers.csv")
-}
-
 test "answers close doubts and split crowds, and are repeated unless they're stale" with scenarios {
   with_tool(() => {
-    write_list([
+    write_inputs(usual_headings, [
       "Di,Fox,2 Elm St,,Salem,OR,97301,",
       "Ed,Fox,2 Elm St,,Salem,OR,97301-1234,",
       "Flo,Orr,3 Elm St,,Salem,OR,97301,",
@@ -679,13 +639,9 @@ test "answers close doubts and split crowds, and are repeated unless they're sta
   })
 }
 
-fn pair_row(last_name: Str, first: Str, second: Str, answer: Str) -> Text {
-  "{last_name},\"{first}, SALEM OR 97301\",\"{second}, SALEM OR 97301\",,{answer}"
-}
-
 test "answers move people, and the new doubts.csv gives the same mailing again" with scenarios {
   with_tool(() => {
-    write_list([
+    write_inputs(usual_headings, [
       "Ann,Lee,1 Elm St,,Salem,OR,97301,",
       "Cy,Ray,1 Elm St,,Salem,OR,97301,",
       "Bob,Lee,1 Elm St,4,Salem,OR,97301,",
@@ -724,7 +680,7 @@ test "answers move people, and the new doubts.csv gives the same mailing again" 
 
 test "no move gets round a wish for separate mail" with scenarios {
   with_tool(() => {
-    write_list([
+    write_inputs(usual_headings, [
       "Ann,Lee,1 Elm St,4-B,Salem,OR,97301,yes",
       "Ann,Lee,1 Elm St,4B,Salem,OR,97301,",
       "Bob,Lee,1 Elm St,4B,Salem,OR,97301,",
@@ -754,7 +710,7 @@ test "a wish that may be at the rejected address reaches a namesake at the picke
     with scenarios {
   with_tool(() => {
     wish = each("1 Eml St,,,OR,97301", "1 Eml St,,Salme,OR,", ",,Salme,OR,97301", "Eml St,,Salme,,")
-    write_list([
+    write_inputs(usual_headings, [
       "Ann,Lee,{wish},pls",
       "Ann,Lee,1 Elm St,,Salem,OR,97301,",
       "Bob,Lee,1 Eml St,,Salme,OR,97301,",
@@ -770,7 +726,7 @@ test "a wish that may be at the rejected address reaches a namesake at the picke
 test "a wish stays where it is if it gives another address, or its last name isn't moved"
     with scenarios {
   with_tool(() => {
-    write_list([
+    write_inputs(usual_headings, [
       "Ann,Lee,1 Eml St,,,OR,97301,yes",
       "Ann,Lee,1 Elm St,,Salem,OR,97301,",
       "Bob,Lee,1 Eml St,,Salem,OR,97301,",
@@ -787,7 +743,7 @@ test "a wish stays where it is if it gives another address, or its last name isn
 test "a move closes its family's other pairs, and an answer can't join two apartments"
     with scenarios {
   with_tool(() => {
-    write_list([
+    write_inputs(usual_headings, [
       "Ann,Lee,1 First Ave,,Salem,OR,97301,",
       "Bob,Lee,1 1st Ave,,Salem,OR,97301,",
       "Cy,Lee,1 Frist Ave,,Salem,OR,97301,",
@@ -820,7 +776,7 @@ test "a move closes its family's other pairs, and an answer can't join two apart
 
 test "answers that can't all be followed stop the run before anything is written" with scenarios {
   with_tool(() => {
-    write_list([
+    write_inputs(usual_headings, [
       "Ann,Lee,1 Elm St,,Salem,OR,97301,",
       "Bob,Lee,1 Elm St,4,Salem,OR,97301,",
       "Cy,Lee,1 Elm St,5,Salem,OR,97301,",
@@ -851,7 +807,10 @@ test "answers that can't all be followed stop the run before anything is written
 
 test "a pair whose addresses are printed alike can be answered" with scenarios {
   with_tool(() => {
-    write_list(["Ann,Lee,1 Elm St,,Salem,OR,97301,", "Bob,Lee,1 Elm St,,Salem OR,,97301,"])
+    write_inputs(usual_headings, [
+      "Ann,Lee,1 Elm St,,Salem,OR,97301,",
+      "Bob,Lee,1 Elm St,,Salem OR,,97301,",
+    ])
     ran = merge_with_answers([pair_row("Lee", "1 ELM ST", "1 ELM ST", each("first", "second"))])
     expect ran.stdout.ends_with("to check: 0 doubts\n")
     expect packed_labels() == ["Ann and Bob Lee\n1 ELM ST\nSALEM OR 97301"]
@@ -870,15 +829,9 @@ const owing_rows: List<Text> = [
   "Flo,Orr,4 Ash St,,Salem,OR,97301,,$35,patron",
 ]
 
-fn write_dues(rows: [Text], letter_text: Str = plain_letter) {
-  headings = "First,Last,Street,Unit,City,State,ZIP,Separate,Dues,Level"
-  write_file("members.csv", "{headings}\n{rows.join("\n")}\n")
-  write_file("letter.txt", letter_text)
-}
-
 test "--only writes to those who owe, and doesn't greet a spouse who has paid" with scenarios {
   with_tool(() => {
-    write_dues(owing_rows, owing_letter)
+    write_inputs(dues_headings, owing_rows, owing_letter)
     expect merge("-o out --only dues") == CommandResult {
       stdout: "small (No. 10, folded in three): 2 letters to 2 people, 2 sheets\n"
         + "medium (6 x 9 in, folded in half): 1 letter to 2 people, 6 sheets\n"
@@ -893,7 +846,7 @@ test "--only writes to those who owe, and doesn't greet a spouse who has paid" w
 
 test "--only can compare a value, and can choose everybody or nobody" with scenarios {
   with_tool(() => {
-    write_dues(owing_rows)
+    write_inputs(dues_headings, owing_rows)
     expect merge(`-o a --only "level = patron"`) == CommandResult {
       stdout: "small (No. 10, folded in three): 4 letters to 5 people, 4 sheets\n"
         + "held back: 0 records\nnot chosen: 1 record\n",
@@ -918,7 +871,7 @@ test "those not chosen come last whatever their faults, unless they can't be tes
       "Flo,Kim,4 Ash St,,Salem,OR,97301,,$35,basic",
       "Gil,Orr,5 Fir St,,Salem,OR,97301,,,basic,extra",
     ]
-    write_dues(rows, owing_letter)
+    write_inputs(dues_headings, rows, owing_letter)
     expect merge("-o out --only dues").stdout
       == "small (No. 10, folded in three): 2 letters to 2 people, 2 sheets\n"
         + "held back: 4 records\nnot chosen: 2 records\n"
@@ -935,7 +888,7 @@ test "those not chosen come last whatever their faults, unless they can't be tes
 
 test "a mistyped value in --only gets a warning, and the mailing is written" with scenarios {
   with_tool(() => {
-    write_dues(owing_rows)
+    write_inputs(dues_headings, owing_rows)
     expect merge(`-o out --only "not level = patorn"`) == CommandResult {
       stdout: "small (No. 10, folded in three): 4 letters to 6 people, 4 sheets\n"
         + "held back: 0 records\nnot chosen: 0 records\n",
@@ -946,7 +899,7 @@ test "a mistyped value in --only gets a warning, and the mailing is written" wit
 
 test "a wrong condition is a wrong option" with scenarios {
   with_tool(() => {
-    write_dues(owing_rows)
+    write_inputs(dues_headings, owing_rows)
     expect merge("-o out --only dews")
       == refusal(2, `--only "dews": the list has no column called "dews"`)
     expect merge("-o out --only several")
@@ -962,7 +915,7 @@ test "a wrong condition is a wrong option" with scenarios {
 test "doubts and answers are about the whole list, and records are chosen after the moves"
     with scenarios {
   with_tool(() => {
-    write_dues([
+    write_inputs(dues_headings, [
       "Ann,Lee,1 Elm St,4B,Salem,OR,97301,,$20,",
       "Bob,Lee,1 Elm St,4-B,Salem,OR,97301,,$20,",
       "Cy,Ray,2 Main St,,Salem,OR,97301,,,",
@@ -995,7 +948,7 @@ test "a wish in a row that's left out holds nobody, but its person gets their ow
     with scenarios {
   with_tool(() => {
     rest = each("yes,,", "pls,,", "yes,#N/A,", "yes,$20,,extra")
-    write_dues([
+    write_inputs(dues_headings, [
       "Ann,Lee,1 Elm St,,Salem,OR,97301,{rest}",
       "Ann,Lee,1 Elm St,,Salem,OR,97301,,$20,",
       "Bob,Lee,1 Elm St,,Salem,OR,97301,,$20,",
@@ -1009,7 +962,7 @@ test "a wish in a row that's left out holds nobody, but its person gets their ow
 
 test "a wish from before the moves only holds someone if its own row is chosen" with scenarios {
   with_tool(() => {
-    write_dues([
+    write_inputs(dues_headings, [
       "Ann,Lee,1 Eml St,,,OR,97301,yes,,basic",
       "Ann,Lee,1 Eml St,,,OR,97301,yes,,patron",
       "Ann,Lee,1 Elm St,,Salem,OR,97301,,$20,patron",
@@ -1034,7 +987,7 @@ test "a wish from before the moves only holds someone if its own row is chosen" 
 test "answers hold, and are repeated, after the spellings that they give have left the list"
     with scenarios {
   with_tool(() => {
-    write_list([
+    write_inputs(usual_headings, [
       "Ed,Kim,2 Elm St,,Salem,OR,97301,",
       "Flo,Orr,2 Elm St,,Salem,OR,97301,",
       "Gil,Poe,3 Oak St,Apt 4,Salem,OR,97301,",
@@ -1059,7 +1012,7 @@ test "answers hold, and are repeated, after the spellings that they give have le
 
 test "an answer isn't for another apartment, or another postcode" with scenarios {
   with_tool(() => {
-    write_list([
+    write_inputs(usual_headings, [
       "Gil,Poe,3 Oak St,Unit 4,Salem,OR,97301,",
       "Hal,Roe,3 Oak St,Unit 4,Salem,OR,97301,",
       "Ivy,Day,3 Oak St,5,Salem,OR,97301,",
@@ -1078,7 +1031,10 @@ test "an answer isn't for another apartment, or another postcode" with scenarios
 
 test "a pair that was printed alike keeps its answer when one side is respelled" with scenarios {
   with_tool(() => {
-    write_list(["Ann,Lee,1 Elm St,,Salem,OR,97301,", "Bob,Lee,1 Elm St,,Salem OR,,97301-1234,"])
+    write_inputs(usual_headings, [
+      "Ann,Lee,1 Elm St,,Salem,OR,97301,",
+      "Bob,Lee,1 Elm St,,Salem OR,,97301-1234,",
+    ])
     expect merge_with_answers([pair_row("Lee", "1 ELM ST", "1 ELM ST", "second")]).stderr == ""
     expect packed_labels() == ["Ann and Bob Lee\n1 ELM ST\nSALEM OR 97301-1234"]
   })
@@ -1096,7 +1052,7 @@ const twice_listed_rows: List<Text> = [
 
 test "someone whose rows disagree about their dues isn't told that they're paid up" with scenarios {
   with_tool(() => {
-    write_dues(twice_listed_rows, "We have you at \{street}.\n{dues_letter}")
+    write_inputs(dues_headings, twice_listed_rows, "We have you at \{street}.\n{dues_letter}")
     expect merge("-o out") == CommandResult {
       stdout: "small (No. 10, folded in three): 2 letters to 2 people, 2 sheets\n"
         + "medium (6 x 9 in, folded in half): 1 letter to 1 person, 6 sheets\n"
@@ -1124,7 +1080,7 @@ test "rows that a move makes one person's are compared too" with scenarios {
       "Ann,Lee,1 Mian St,,Salem,OR,97301,,$20,basic",
       "Bob,Lee,1 Mian St,,Salem,OR,97301,,,basic",
     ]
-    write_dues(rows, dues_letter)
+    write_inputs(dues_headings, rows, dues_letter)
     expect merge_with_answers([pair_row("Lee", "1 MAIN ST", "1 MIAN ST", "first")]).exit_code == 0
     expect held_reasons().map(held => held.cut(':').0) == ["2", "3"]
     expect packed_labels() == ["Bob Lee\n1 MAIN ST\nSALEM OR 97301"]
@@ -1133,7 +1089,7 @@ test "rows that a move makes one person's are compared too" with scenarios {
 
 test "apartments such as Apt4 and Apt5 at the end of a street line are no pair" with scenarios {
   with_tool(() => {
-    write_list([
+    write_inputs(usual_headings, [
       "Ann,Lee,1 Elm St Apt4,,Salem,OR,97301,",
       "Bob,Lee,1 Elm St Apt5,,Salem,OR,97301,",
       "Cy,Ray,2 Elm St Unit-4,,Salem,OR,97301,",
@@ -1157,7 +1113,10 @@ test "apartments such as Apt4 and Apt5 at the end of a street line are no pair" 
 
 test "a move from Apt4 at the end of a street line to no apartment is refused" with scenarios {
   with_tool(() => {
-    write_list(["Ann,Lee,1 Elm St Apt4,,Salem,OR,97301,", "Bob,Lee,1 Elm St,,Salem,OR,97301,"])
+    write_inputs(usual_headings, [
+      "Ann,Lee,1 Elm St Apt4,,Salem,OR,97301,",
+      "Bob,Lee,1 Elm St,,Salem,OR,97301,",
+    ])
     expect merge_with_answers([pair_row("Lee", "1 ELM ST APT4", "1 ELM ST", "second")]) == refusal(
       1,
       "answers.csv, line 2: this would move row 2 from an apartment to an address with none",
@@ -1167,8 +1126,7 @@ test "a move from Apt4 at the end of a street line to no apartment is refused" w
 
 test "a space between initials doesn't split a household, or lose a wish" with scenarios {
   with_tool(() => {
-    expect merge_list([
-      "First,Last,Street,Address 2,Unit,City,State,ZIP,Separate",
+    write_inputs("First,Last,Street,Address 2,Unit,City,State,ZIP,Separate", [
       "Ann,Lee,12 N. W. A St,,,Salem,OR,97301,yes",
       "Ann,Lee,12 N.W. A St,,,Salem,OR,97301,",
       "Bob,Ray,12 N.W. A St,,,Salem,OR,97301,",
@@ -1179,7 +1137,8 @@ test "a space between initials doesn't split a household, or lose a wish" with s
       "Flo,Orr,12 N. M.L. King Blvd,,,Salem,OR,97301,",
       "Gil,Poe,5 S Park St,,,Salem,OR,97301,",
       "Hal,Roe,5 Spark St,,,Salem,OR,97301,",
-    ]).stdout
+    ])
+    expect merge("--out out").stdout
       == "small (No. 10, folded in three): 6 letters to 9 people, 6 sheets\nheld back: 1 record\n"
     expect packed_labels().map(label => label.lines()[..2].join(": ")) == [
       "Ann Lee: 12 N W A ST",
@@ -1194,7 +1153,7 @@ test "a space between initials doesn't split a household, or lose a wish" with s
 
 test "an amount in an enclosure's name is printed as it was typed" with scenarios {
   with_tool(() => {
-    write_list(["Ann,Lee,1 Elm St,,Salem,OR,97301,"])
+    write_inputs(usual_headings, ["Ann,Lee,1 Elm St,,Salem,OR,97301,"])
     write_file("letter.txt", "Hello\n\{enclose Ticket for the $1,000 raffle, 1 sheet}\n")
     expect merge("-o out").exit_code == 0
     expect read_file("out/small-letters.txt")?.lines()[2]
@@ -1205,7 +1164,7 @@ test "an amount in an enclosure's name is printed as it was typed" with scenario
 
 test "empty lines don't get a page of their own" with scenarios {
   with_tool(() => {
-    write_list(["Ann,Lee,1 Elm St,,Salem,OR,97301,"])
+    write_inputs(usual_headings, ["Ann,Lee,1 Elm St,,Salem,OR,97301,"])
     write_file(
       "letter.txt",
       "{"\n".repeat(8)}Hello\n\{new page}\n{"\n".repeat(9)}Goodbye\n"
@@ -1219,7 +1178,7 @@ test "empty lines don't get a page of their own" with scenarios {
 
 test "respelling one side of a pair doesn't move a look-alike of the other" with scenarios {
   with_tool(() => {
-    write_list([
+    write_inputs(usual_headings, [
       "Ann,Lee,1 Elm Ave,,Salem,OR,97301-1234,",
       "Bob,Lee,1 Elm St NW,,Salem,OR,97301,",
       "Cy,Lee,1 Elm St,Apt NW,Salem,OR,97301,",
