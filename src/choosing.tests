@@ -1,5 +1,6 @@
 import ./model
 import ./printing
+import ./readback { rows_by_letter }
 import ./samples
 
 // Most people are sound and agree to share, or a drawn list would seldom have a shared letter.
@@ -22,13 +23,6 @@ fn planned(list_text: Str, only: model.Only?) -> Mailing {
   plan(list, criterion, parts, Abbreviations.built_in(), samples.stationery())
 }
 
-fn rows_in(sent: Mailing) -> List<List<Int>> {
-  sent.batches
-    .flat_map(batch => batch.letters)
-    .map(letter => letter.household.members.map(member => member.row))
-    .sorted()
-}
-
 fn letters_and_labels(sent: Mailing) -> List<printing.File> {
   printing.files(sent, samples.stationery().paper).filter(file => file.name.ends_with(".txt"))
 }
@@ -40,7 +34,8 @@ test "who is chosen, and who shares a letter, match the model" (
   people = people_of(drawn)
   sent = planned(model.list_text(people), only)
   expected = model.merge(people, [:say(:greeting)], only)
-  expect rows_in(sent) == expected.letters.map(letter => letter.rows)
+  expect sent.batches.flat_map(rows_by_letter).sorted()
+    == expected.letters.map(letter => letter.rows)
   expect sent.held.map(held => (held.row, held.name, held.reason.explanation())) == expected.held
 }
 
@@ -54,14 +49,14 @@ test "it's just like deleting the other rows, unless that would share a letter a
   sent = planned(model.list_text(people), only)
   wishing =
     people.filter(person => person.is_separate or person.fault is some(:unclear_wish | :extra_cell))
-  may_clash = rows_in(shorter).any(
+  may_clash = shorter.batches.flat_map(rows_by_letter).any(
     rows => rows.size > 1 and rows.any(row => {
       wishing.any(person => person.first.person == chosen[row - 2].first.person)
     })
   )
 
   expect may_clash or letters_and_labels(sent) == letters_and_labels(shorter)
-  for rows in rows_in(sent) {
+  for rows in sent.batches.flat_map(rows_by_letter) {
     for person in rows.map(row => people[row - 2]) {
       expect person.is_chosen(only)
       expect rows.size == 1 or not wishing.any(other => {

@@ -1,5 +1,5 @@
-// A slow and obvious --check and --answers, written from the ticket's words. It uses none of the
-// real code. checking.tests runs both on drawn lists and answers.
+// A slow and obvious --check and --answers, written from README.md and NOTES.md. It uses none of
+// the real code. checking.tests runs both on drawn lists and answers.
 
 // Those with the same `family` are one last name.
 pub table Last | text: Str | family: Int {

@@ -1,10 +1,7 @@
 import ./model
+import ./readback { rows_by_letter }
 import ./samples
 import ./template
-
-fn rows_in(batch: Batch) -> List<List<Int>> {
-  batch.letters.map(letter => letter.household.members.map(member => member.row))
-}
 
 test "letters are sorted by envelope, and a household is held as a whole" {
   mailing = samples.mailing_of(`{all dues}/{each}/{enclose Ballot, 1 sheet}/{end}`, [
@@ -16,7 +13,7 @@ test "letters are sorted by envelope, and a household is held as a whole" {
     ",Flo,Lee,3 Elm St,,Troy,12180,,,",
     ",Gil,Lee,3 Elm St,,Troy,12180,yes,,$1",
   ])
-  expect mailing.batches.map(rows_in) == [[[3], [8]], [[2, 6]], []]
+  expect mailing.batches.map(rows_by_letter) == [[[3], [8]], [[2, 6]], []]
   expect mailing.held == [
     Held { row: 4, name: "Cy Lee", reason: :empty_blank("dues", 7) },
     Held { row: 5, name: "Di Lee", reason: :missing("street") },
@@ -204,7 +201,7 @@ expect why_couple_is_held(`{if dues}/{all dues}/{end}`, each("#4", "#REF", "REF!
 fn mailed_rows(letter: Str, cells: [Str]) -> List<Int> {
   rows = cells.map(cell => ",Ann,Lee,1 Elm St,,Troy,12180,,,{cell}")
   mailing = samples.mailing_of("Hi/{letter}", [",Bob,Lee,1 Elm St,,Troy,12180,,,Due"] + rows)
-  mailing.batches.flat_map(rows_in).flat_map(household => household)
+  mailing.batches.flat_map(rows_by_letter).flat_map(household => household)
 }
 
 test "nobody is mailed whose rows differ in a column that the letter names, wherever it does" {
@@ -233,5 +230,5 @@ test "the program's own columns aren't compared, and nor are faulty rows" {
     "Dr.,Ann,Lee,1 Elm Street,,Troy,12180,yes,,$1",
     "Ms.,Ann,Lee,1 Elm St,,Troy,12180,,hi,$9",
   ])
-  expect mailing.batches.flat_map(rows_in) == [[3]]
+  expect mailing.batches.flat_map(rows_by_letter) == [[3]]
 }

@@ -8,6 +8,7 @@ import ./command/helpers {
   merge_with_answers, packed_labels, pair_row, plain_letter, refusal, usual_headings, write_inputs,
 }
 import ./model
+import ./readback
 
 const members = """
   first_name,last_name,street,unit,city,postcode,separate
@@ -221,16 +222,7 @@ type Few = Int where 0 <= it <= 6
 data Tray { sides: List<Text>, labels: List<Text>, packing: List<List<Text>>, taken: Int = 0 }
 
 fn tray_for(size: Str) -> Tray {
-  var labels = List<Text>()
-  for row in (read_file("out/{size}-labels.txt") else "").replace("\u{c}", "").lines().chunks(8) {
-    for left in [0, 42] {
-      cells =
-        row.map(line => line.pad_end(84).char_list()[left..left + 42].map(c => "{c}").join(""))
-      label = cells.join(" ").words().list().join(" ")
-      if label != "" { labels.push(label) }
-    }
-  }
-
+  labels = readback.labels(read_file("out/{size}-labels.txt") else "").map(lines => lines.join(" "))
   var sides = (read_file("out/{size}-letters.txt") else "").split('\u{c}').map(side => "{side}")
   expect sides.pop() == ""
   packing = csv.rows(read_file("out/{size}-packing.csv") else "headings", ',')

@@ -1,3 +1,4 @@
+import ./readback
 import ./samples
 
 fn printed(letter: Str, rows: [Text], is_two_sided: Bool = false) -> Map<Text, Text> {
@@ -97,20 +98,6 @@ fn live_together(a: Person, b: Person) -> Bool {
   a.home.door == b.home.door and not a.is_separate and not b.is_separate
 }
 
-// Reads the labels back from their sheets, in the order in which they'd be peeled off.
-fn peeled(sheets: Str) -> List<List<Text>> {
-  var labels = List<List<Text>>()
-  for row in sheets.replace("\u{c}", "").lines().chunks(8) {
-    for left in [0, 42] {
-      label =
-        row.map(line => "{line.pad_end(84)[left..left + 42].trim()}").filter(line => line != "")
-      if not label.is_empty() { labels.push(label) }
-    }
-  }
-
-  labels
-}
-
 // Works out each household in the slow and obvious way, and finds it in the printed files.
 fn check_against_model(people: [Person]) {
   rows = List.filled_by(people.size, at => {
@@ -154,7 +141,7 @@ fn check_against_model(people: [Person]) {
     expect size
       == if is_flat or sheets > 4 { "large" } else if sheets > 2 { "medium" } else { "small" }
 
-    label = peeled(output["{size}-labels.txt"])[position]
+    label = readback.labels(output["{size}-labels.txt"])[position]
     expect label[0] == letter_code and label[1].words().first()?.trim_suffix(",") == "P{at}"
     expect label.last_items(2).join(";") == "{person.home.label};TROY {person.home.zip}"
   }
@@ -163,7 +150,7 @@ fn check_against_model(people: [Person]) {
   for size in ["small", "medium", "large"] {
     count = counts.get(size) else 0
     expect (output.get("{size}-letters.txt") else "").count("page 1 of") == count
-    expect peeled(output.get("{size}-labels.txt") else "").size == count
+    expect readback.labels(output.get("{size}-labels.txt") else "").size == count
   }
 
   expect csv.rows(output["held.csv"], ',')[1..].map(row => row[0]) == held_rows
