@@ -1,5 +1,4 @@
 // These tests run the real main on a simulated machine.
-import csv
 import server/scenarios {
   CommandResult, check_all_or_nothing, check_concurrent, read_file, run_command, write_file,
 }
@@ -7,8 +6,6 @@ import ./command/helpers {
   doubt_headings, dues_headings, dues_letter, held_reasons, listed_doubts, merge,
   merge_with_answers, packed_labels, pair_row, plain_letter, refusal, usual_headings, write_inputs,
 }
-import ./model
-import ./readback
 
 const members = """
   first_name,last_name,street,unit,city,postcode,separate
@@ -19,7 +16,8 @@ const members = """
 
 const letter = "\{greeting},\n\{new page}\nYour \{card is|cards are} here.\n"
 
-fn with_tool(scene: fn()) {
+// Runs a scene on a machine that has the command, a short list and a letter.
+pub fn with_tool(scene: fn()) {
   scenarios.run(
     main,
     autostart: false,
@@ -190,194 +188,6 @@ test "a ZIP+4 code doesn't split a household" with scenarios {
   })
 }
 
-test "a member whose dues are saved as a hyphen isn't asked for them" with scenarios {
-  with_tool(() => {
-    headings = "First,Last,Street,Unit,City,ZIP,Separate,Dues"
-    rows: List<Text> = [
-      "Ann,Lee,1 Elm St,,Salem,97301,, $ -   ",
-      "Bob,Lee,2 Elm St,,Salem,97301,,-",
-      "Cy,Lee,3 Elm St,,Salem,97301,,$-",
-      "Di,Lee,4 Elm St,,Salem,97301,,- €",
-      "Ed,Lee,5 Elm St,,Salem,97301,,$20",
-      "Flo,Lee,6 Elm St,,Salem,97301,,*",
-      "Gil,Lee,7 Elm St,,Salem,97301,,-5",
-    ]
-    write_inputs(headings, rows, dues_letter)
-    expect merge("--out out").stdout
-      == "small (No. 10, folded in three): 4 letters to 4 people, 4 sheets\n"
-        + "medium (6 x 9 in, folded in half): 3 letters to 3 people, 18 sheets\n"
-        + "held back: 0 records\n"
-    expect read_file("out/small-letters.txt")?.count("You are paid up.") == 4
-  })
-}
-
-// Pages and envelopes are small, so that short letters fill them.
-data Setup { width: Narrow, lines: Short, is_two_sided: Bool, small: Few, medium: Few }
-type Narrow = Int where 30 <= it <= 70
-type Short = Int where 10 <= it <= 13
-type Few = Int where 0 <= it <= 6
-
-// The sides of paper that are still to come out of the printer, and the labels still on their
-// sheets.
-data Tray { sides: List<Text>, labels: List<Text>, packing: List<List<Text>>, taken: Int = 0 }
-
-fn tray_for(size: Str) -> Tray {
-  labels = readback.labels(read_file("out/{size}-labels.txt") else "").map(lines => lines.join(" "))
-  var sides = (read_file("out/{size}-letters.txt") else "").split('\u{c}').map(side => "{side}")
-  expect sides.pop() == ""
-  packing = csv.rows(read_file("out/{size}-packing.csv") else "headings", ',')
-  Tray { sides, labels, packing: packing[1..] }
-}
-
-// Takes the next letter's pages, and returns the words on each.
-fn Tray.take_pages(edit self, code: Str, setup: Setup) -> List<List<Text>> {
-  count = @sides.count(side => side.contains(" {code}, page "))
-  var pages = List<List<Text>>()
-  for number in 1..=count {
-    side = @sides.remove(0)
-    lines = side.lines()
-    expect lines.size == setup.lines and lines.all(line => line.char_count() <= setup.width)
-    expect lines[setup.lines - 2] == ""
-    expect lines[setup.lines - 1].trim() == "{code}, page {number} of {count}"
-    words = lines[..setup.lines - 2].join(" ").words().map(word => "{word}")
-    expect not words.is_empty()
-    pages.push(words)
-  }
-
-  if setup.is_two_sided and count % 2 == 1 { expect @sides.remove(0) == "\n" }
-  pages
-}
-
-// Stuffs the envelopes as the secretary would: the next letter in a tray, with the next label.
-fn check_printed(
-  people: [model.Person],
-  blocks: [model.Block],
-  setup: Setup,
-  only: model.Only? = none,
-) {
-  write_file("members.csv", model.list_text(people))
-  write_file("letter.txt", model.letter_text(blocks))
-  options =
-    "--width {setup.width} --lines {setup.lines} --small {setup.small} --medium {setup.medium}"
-  choice = if only is some(condition) { " --only '{condition.text}'" } else { "" }
-  ran = merge("-o out {options}{if setup.is_two_sided { " --two-sided" } else { "" }}{choice}")
-  expect ran.exit_code == 0
-  var warnings = model.warnings(people, blocks).map(((line, value)) => {
-    "mailmerge: letter.txt, line {line}: warning: no record has \"{value}\" under dues\n"
-  })
-
-  if only is some(condition)
-      and model.warnings(people, [:optional(condition, [], [])]) is [(_, value)] {
-    warnings.insert(0, "mailmerge: --only: warning: no record has \"{value}\" under dues\n")
-  }
-
-  expect ran.stderr == warnings.join("")
-
-  expected = model.merge(people, blocks, only)
-  var trays = ["small", "medium", "large"].map(size => tray_for(size))
-  for due in expected.letters {
-    rows = model.in_a_phrase(due.rows.map(row => "{row}"))
-    size = trays.find_where(tray => tray.packing.first() is some(entry) and entry[2] == rows)
-      else panic("the letter to {rows} isn't the next in any batch")
-    edit tray = trays[size]
-    tray.taken += 1
-    code = "{["S", "M", "L"][size]}{tray.taken}"
-    expect tray.labels.remove(0) == "{code} {due.label}"
-
-    // Each section starts on a new page.
-    var pages = tray.take_pages(code, setup)
-    page_count = pages.size
-    for section in due.sections {
-      var words = List<Text>()
-      while words.size < section.size { words.append(pages.remove(0)) }
-      expect words == section
-    }
-
-    expect pages.is_empty()
-    printed_sheets = if setup.is_two_sided { (page_count + 1) / 2 } else { page_count }
-    sheets = printed_sheets + due.inserts.sum(insert => insert.sheets)
-    is_flat = due.inserts.has(:poster)
-    expect size
-      == if is_flat {
-        2
-      } else if sheets <= setup.small {
-        0
-      } else if sheets <= setup.medium {
-        1
-      } else {
-        2
-      }
-
-    expect tray.packing.remove(0).map(cell => cell.replace("\n", " "))
-      == [code, due.label, rows, "{page_count}", due.insert_names(), "{sheets}"]
-  }
-
-  expect trays.all(
-    tray => tray.sides.is_empty() and tray.labels.is_empty() and tray.packing.is_empty()
-  )
-  expect csv.rows(read_file("out/held.csv") else "", ',')[1..]
-    == expected.held.map(((row, name, reason)) => copy ["{row}", name, reason][..])
-}
-
-test "whatever the list, the letter and the paper, the files agree with a simple model" (
-  people: List<model.Person>,
-  blocks: List<model.Block>,
-  setup: Setup,
-) with scenarios {
-  with_tool(() => check_printed(people, blocks, setup))
-}
-
-test "they agree whoever is chosen" (
-  people: List<model.Person>,
-  blocks: List<model.Block>,
-  setup: Setup,
-  only: model.Only,
-) with scenarios {
-  with_tool(() => check_printed(people, blocks, setup, only))
-}
-
-test "they agree for a long letter to a list with every kind of record" with scenarios {
-  people = List.filled_by(90, at => model.Person {
-    first: model.First.all[at % 5],
-    home: model.Home.all[at / 5 % model.Home.all.size],
-    // Most people's rows agree about their dues, or they'd all be held.
-    dues: if at % 23 == 22 {
-      :unknown
-    } else {
-      model.Dues.all[
-        (model.First.all[at % 5].person + model.Home.all[at / 5 % model.Home.all.size].door) % 4
-      ]
-    },
-    is_separate: at % 19 == 3,
-    is_informal: at % 3 > 0,
-    // A faulty record can hold all who have its name, so one name has nearly all of the faults.
-    fault: if at % 5 == 1 {
-      model.Fault.all[at / 5 % model.Fault.all.size]
-    } else if at % 17 == 16 {
-      :long_street
-    } else {
-      none
-    },
-    is_after_empty_row: at % 10 == 3,
-  })
-
-  blocks: List<model.Block> = [
-    :say(:gap),
-    :say(:address),
-    :say(:greeting),
-    :each_person([:say(:gap), :say(:agreeing), :say(:dues)]),
-    :optional(:several, [:new_page, :say(:all_dues), :enclose(:ballot)], [:say(:street)]),
-    :optional(:owes_most, [:say(:agreeing), :optional(:several, [:enclose(:poster)], [])], []),
-  ]
-
-  letters = model.merge(people, blocks).letters
-  expect letters.any(due => due.rows.size == 1) and letters.any(due => due.rows.size > 2)
-
-  setup = Setup { width: 30, lines: 10, is_two_sided: each(false, true), small: 2, medium: 3 }
-  only = each(none, some(model.Condition.owes), some(model.Condition.owes_nothing))
-  with_tool(() => check_printed(people, blocks, setup, only))
-}
-
 test "a street whose house numbers are in another column doesn't get one letter" with scenarios {
   with_tool(() => {
     write_inputs("First,Last,Street number,Street,Street 2,Unit,City,ZIP,Separate", [
@@ -439,77 +249,6 @@ test "ditto marks don't join strangers, and a unit of N/A doesn't split a couple
       `9: street has " in place of its value`,
       "10: row 9 may be the same person, and doesn't agree to share a letter",
     ]
-  })
-}
-
-test "no letter says that someone owes #N/A, or None" with scenarios {
-  with_tool(() => {
-    headings = "First,Last,Street,Unit,City,ZIP,Separate,Dues,Notes"
-    rows: List<Text> = [
-      "Ann,Lee,1 Elm St,,Salem,97301,,#N/A,",
-      "Bob,Lee,1 Elm St,,Salem,97301,,,",
-      "Cy,Ray,2 Elm St,,Salem,97301,,None,#REF!",
-      "Di,Orr,3 Elm St,,Salem,97301,,n/a,",
-      "Ed,Fox,4 Elm St,,Salem,97301,,$20,",
-      "#REF!,Fox,4 Elm St,,Salem,97301,,$20,",
-    ]
-    write_inputs(headings, rows, dues_letter)
-    expect merge("--out out").stdout
-      == "small (No. 10, folded in three): 2 letters to 2 people, 2 sheets\n"
-        + "medium (6 x 9 in, folded in half): 1 letter to 1 person, 6 sheets\n"
-        + "held back: 3 records\n"
-    expect held_reasons() == [
-      "2: the letter needs dues, which has a spreadsheet error in row 2",
-      "3: the letter needs dues, which has a spreadsheet error in row 2",
-      "7: first_name has #REF! in place of its value",
-    ]
-  })
-}
-
-test "a mistyped value in a condition gets a warning, and the mailing is written" with scenarios {
-  with_tool(() => {
-    headings = "First,Last,Street,Unit,City,ZIP,Separate,Dues,Level"
-    rows: List<Text> = [
-      "Ann,Lee,1 Elm St,,Salem,97301,,$0.00,patron",
-      "Bob,Ray,2 Elm St,,Salem,97301,,0,basic",
-      "Cy,Orr,3 Elm St,,Salem,97301,,$ -,basic",
-      "Di,Fox,4 Elm St,,Salem,97301,,$20,basic",
-      "Ed,Kim,5 Elm St,,Salem,97301,,,basic",
-    ]
-    text = "\{greeting},\n\{if level = patorn}\nThank you for your gift.\n\{end}\n"
-      + "\{if dues = 0}\n\{enclose Handbook, 5 sheets}\n\{end}\n"
-    write_inputs(headings, rows, text)
-    expect merge("--out out") == CommandResult {
-      stdout: "small (No. 10, folded in three): 2 letters to 2 people, 2 sheets\n"
-        + "medium (6 x 9 in, folded in half): 3 letters to 3 people, 18 sheets\n"
-        + "held back: 0 records\n",
-      stderr: "mailmerge: letter.txt, line 2: warning: no record has \"patorn\" under level\n",
-    }
-  })
-}
-
-test "a value that only a held record has gets no warning, and a short row has none"
-    with scenarios {
-  with_tool(() => {
-    headings = "First,Last,Street,Unit,City,ZIP,Separate,Level"
-    rows: List<Text> = [
-      "Cy",
-      "Ann,Lee,,,,,,PATRON",
-    ]
-    write_inputs(headings, rows, "\{if level = patron}\n\{end}\n\{if level = }\n\{end}")
-    expect merge("--out out").stderr
-      == "mailmerge: letter.txt, line 3: warning: no record has \"\" under level\n"
-  })
-}
-
-test "an enclosure with a singular and a plural stops the run" with scenarios {
-  with_tool(() => {
-    headings = "First,Last,Street,Unit,City,ZIP,Separate"
-    rows: List<Text> = ["Ann,Lee,1 Elm St,,Salem,97301,"]
-    write_inputs(headings, rows, "\{greeting},\n\{enclose Ballot|Ballots, 1 sheet}\n")
-    expect merge("--out out")
-      == refusal(1, `letter.txt, line 2: an enclosure has just one name, so leave out the |`)
-    expect read_file("out/held.csv") is none
   })
 }
 
@@ -1140,31 +879,6 @@ test "a space between initials doesn't split a household, or lose a wish" with s
       "Gil Poe: 5 S PARK ST",
       "Hal Roe: 5 SPARK ST",
     ]
-  })
-}
-
-test "an amount in an enclosure's name is printed as it was typed" with scenarios {
-  with_tool(() => {
-    write_inputs(usual_headings, ["Ann,Lee,1 Elm St,,Salem,OR,97301,"])
-    write_file("letter.txt", "Hello\n\{enclose Ticket for the $1,000 raffle, 1 sheet}\n")
-    expect merge("-o out").exit_code == 0
-    expect read_file("out/small-letters.txt")?.lines()[2]
-      == "Enclosure: Ticket for the $1,000 raffle"
-    expect tray_for("small").packing[0][4] == "Ticket for the $1,000 raffle"
-  })
-}
-
-test "empty lines don't get a page of their own" with scenarios {
-  with_tool(() => {
-    write_inputs(usual_headings, ["Ann,Lee,1 Elm St,,Salem,OR,97301,"])
-    write_file(
-      "letter.txt",
-      "{"\n".repeat(8)}Hello\n\{new page}\n{"\n".repeat(9)}Goodbye\n"
-        + "\{enclose Ticket for the $1,000 raffle, 1 sheet}\n",
-    )
-    expect merge("-o out --lines 10").stdout
-      == "small (No. 10, folded in three): 1 letter to 1 person, 3 sheets\nheld back: 0 records\n"
-    expect tray_for("small").sides.map(side => side.lines()[0]) == ["Hello", "Goodbye"]
   })
 }
 

@@ -1,5 +1,5 @@
 // A slow and obvious mail merge, written from README.md and NOTES.md. It uses none of the real
-// code. mailing.tests and main.tests run both on drawn lists and letters.
+// code. mailing.tests, choosing.tests and command/drawn.tests run both on drawn lists and letters.
 
 // Those with the same `person` are taken for one person if they live at one door.
 pub table First | text: Str | person: Int {
