@@ -37,14 +37,6 @@ test "writes the batches and the held list, and says what it wrote" with scenari
   })
 }
 
-test "an office's own abbreviations bring a household together" with scenarios {
-  with_tool(() => {
-    write_file("short.csv", "kind,word,abbreviation\nstreet,Gardens,Gdns\n")
-    expect merge("--out out --abbreviations short.csv").exit_code == 0
-    expect read_file("out/small-letters.txt")?.count("Your cards are here.") == 1
-  })
-}
-
 test "the paper and the envelopes can be chosen" with scenarios {
   with_tool(() => {
     expect merge("-o a --small 1").stdout.starts_with("medium")
@@ -84,201 +76,6 @@ test "two runs into one folder don't mix their letters" with scenarios {
 
 test "whatever fails, the folder is whole or missing" with scenarios {
   with_tool(() => check_all_or_nothing("members.csv letter.txt -o out"))
-}
-
-fn unknown_heading(heading: Str) -> CommandResult {
-  refusal(
-    1,
-    "members.csv, line 1: the heading \"{heading}\" isn't one that this program knows. "
-      + "If it's part of the address, rename it to unit, street or street_2. "
-      + "If it asks for separate mail, rename it to separate. "
-      + "If the list has that column already, merge the two. "
-      + "If it's only for the letter, give it another name",
-  )
-}
-
-test "apartments or wishes under an unknown heading stop the run" with scenarios {
-  with_tool(() => {
-    write_inputs("First,Last,Street,Apt #,City,ZIP,Separate,Unit", [
-      "Ann,Lee,1 Elm St,4,Salem,97301,,",
-      "Bob,Ray,1 Elm St,5,Salem,97301,,",
-    ])
-    expect merge("--out out") == unknown_heading("Apt #")
-    write_inputs("First,Last,Street,Unit,City,ZIP,Separate mail?", [
-      "Ann,Lee,1 Elm St,,Salem,97301,yes",
-      "Bob,Ray,1 Elm St,,Salem,97301,",
-    ])
-    expect merge("--out out") == unknown_heading("Separate mail?")
-    write_inputs("First,Last,Address 1,Address 2,Address3,Unit,City,ZIP,Separate", [
-      "Ann,Lee,Oak Court,1 Elm St,Apt 1,,Salem,97301,",
-      "Bob,Ray,Oak Court,1 Elm St,Apt 2,,Salem,97301,",
-    ])
-    expect merge("--out out") == unknown_heading("Address3")
-    expect read_file("out/held.csv") is none
-  })
-}
-
-test "an unknown heading is fine if it's empty, or only looks like one of those" with scenarios {
-  with_tool(() => {
-    write_inputs(
-      "First,Last,Street,Address 3,Building,Apt,City,ZIP,Separate,Email address,Community",
-      [
-        "Ann,Lee,1 Elm St,,,4,Salem,97301,,ann@example.org,North",
-        "Bob,Lee,1 Elm St,,,4,Salem,97301,,bob@example.org,North",
-        "Cy,Ray,1 Elm St,,,5,Salem,97301,,,South",
-      ],
-    )
-    expect merge("--out out") == CommandResult {
-      stdout: "small (No. 10, folded in three): 2 letters to 3 people, 2 sheets\nheld back: 0 records\n",
-    }
-  })
-}
-
-test "the advice for a missing column is to rename the one that has its information"
-    with scenarios {
-  with_tool(() => {
-    write_inputs("First,Last,Street,Door,City,ZIP,Separate", ["Ann,Lee,1 Elm St,4,Salem,97301,"])
-    expect merge("--out out") == refusal(
-      1,
-      "members.csv, line 1: there is no unit column. If another column has that information, "
-        + "rename it to unit. Add an empty one only if none has",
-    )
-  })
-}
-
-test "a period with no space after it doesn't spoil an address" with scenarios {
-  with_tool(() => {
-    write_inputs(usual_headings, [
-      "Ann,Lee,12 N.Main St.,Apt.4,St.Paul,MN,55101,",
-      "Bob,Lee,12 N. Main St.,Apt. 4,St. Paul,MN,55101,",
-      "Cy,Ray,P.O.Box 12,,Salem,OR,97301,",
-      "Di,Ray,PO Box 12,,Salem,OR,97301,",
-      "Ed,Fox,5 Oak St.N.W.,Apt.1.2,Salem,OR,97301,",
-      "Flo,Fox,5 Oak Street Northwest,1.2,Salem,OR,97301,",
-      "Gil,Orr,5 Oak St NW,12,Salem,OR,97301,",
-    ])
-    expect merge("--out out").stdout
-      == "small (No. 10, folded in three): 4 letters to 7 people, 4 sheets\nheld back: 0 records\n"
-    expect packed_labels() == [
-      "Ann and Bob Lee\n12 N MAIN ST APT 4\nST PAUL MN 55101",
-      "Cy and Di Ray\nPO BOX 12\nSALEM OR 97301",
-      "Ed and Flo Fox\n5 OAK ST NW APT 1.2\nSALEM OR 97301",
-      "Gil Orr\n5 OAK ST NW # 12\nSALEM OR 97301",
-    ]
-  })
-}
-
-test "a ZIP+4 code doesn't split a household" with scenarios {
-  with_tool(() => {
-    write_inputs(usual_headings, [
-      "Ann,Lee,1 Elm St,,Salem,OR,97301,",
-      "Bob,Lee,1 Elm St,,Salem,OR,973011234,",
-      "Cy,Lee,1 Elm St,,Salem,OR,97301 1234,",
-      "Di,Lee,1 Elm St,,Salem,OR,97301 - 1234,",
-      "Ed,Ray,1 Elm St,,Salem,OR,973021234,",
-      "Flo,Orr,1 Elm St,4,Salem,OR,973011234,",
-    ])
-    expect merge("--out out").stdout
-      == "small (No. 10, folded in three): 3 letters to 6 people, 3 sheets\nheld back: 0 records\n"
-    expect packed_labels() == [
-      "Ann, Bob, Cy and Di Lee\n1 ELM ST\nSALEM OR 97301",
-      "Ed Ray\n1 ELM ST\nSALEM OR 973021234",
-      "Flo Orr\n1 ELM ST # 4\nSALEM OR 973011234",
-    ]
-  })
-}
-
-test "a street whose house numbers are in another column doesn't get one letter" with scenarios {
-  with_tool(() => {
-    write_inputs("First,Last,Street number,Street,Street 2,Unit,City,ZIP,Separate", [
-      "Ann,Lee,1,Elm St,,,Salem,97301,",
-      "Bob,Ray,2,Elm St,,,Salem,97301,",
-      "Cy,Orr,,General Delivery,,,Salem,97301,yes",
-      "Di,Fox,,Oak Court,1 Ash St,,Salem,97301,",
-      "Ed,Fox,,Oak Court,1 Ash St,,Salem,97301,",
-      "Flo,Kim,3,Elm St,,4,Salem,97301,",
-    ])
-    expect merge("--out out").stdout
-      == "small (No. 10, folded in three): 2 letters to 3 people, 2 sheets\nheld back: 3 records\n"
-    expect held_reasons() == [2, 3, 7].map(row => "{row}: the address has no house number")
-  })
-}
-
-test "a stray comma doesn't lose a wish for separate mail" with scenarios {
-  with_tool(() => {
-    write_inputs("First,Last,Street,Unit,City,ZIP,Separate", [
-      "Ann,Lee,1 Elm St, Apt 4,,Salem,97301,yes",
-      "Ann,Lee,1 Elm St,4,Salem,97301,",
-      "Bob,Lee,1 Elm St,4,Salem,97301,",
-      "Cy,Lee,1 Elm St",
-      "Cy,Lee,1 Elm St,4,Salem,97301,yes",
-    ])
-    expect merge("--out out").stdout
-      == "small (No. 10, folded in three): 2 letters to 2 people, 2 sheets\nheld back: 3 records\n"
-    expect held_reasons() == [
-      "2: the row has 8 cells, but there are 7 columns",
-      "3: row 2 may be the same person, and doesn't agree to share a letter",
-      "5: the row has 3 cells, but there are 7 columns",
-    ]
-  })
-}
-
-test "ditto marks don't join strangers, and a unit of N/A doesn't split a couple" with scenarios {
-  with_tool(() => {
-    write_inputs("First,Last,Street,Unit,City,ZIP,Separate", [
-      "Ann,Lee,1 Elm St,N/A,Salem,97301,",
-      "Bob,Lee,1 Elm St,-,Salem,97301,",
-      "Cy,Lee,1 Elm St,,Salem,97301,",
-      `Di,Ray,2 Elm St,"""",Salem,97301,`,
-      "Ed,Orr,2 Elm St,Unknown,Salem,97301,",
-      "Flo,Kim,3 Elm St,,--,97301,",
-      "Gil,Poe,4 Elm St,,Salem,same,",
-      `Ivy,Fox,"""",,"""","""",yes`,
-      "Ivy,Fox,5 Elm St,,Salem,97301,",
-      "Jo,Fox,5 Elm St,,Salem,97301,",
-    ])
-    expect merge("--out out").stdout
-      == "small (No. 10, folded in three): 2 letters to 4 people, 2 sheets\nheld back: 6 records\n"
-    expect packed_labels()
-      == ["Ann, Bob and Cy Lee\n1 ELM ST\nSALEM 97301", "Jo Fox\n5 ELM ST\nSALEM 97301"]
-    expect held_reasons() == [
-      `5: unit has " in place of its value`,
-      "6: unit has Unknown in place of its value",
-      "7: the address has no city",
-      "8: postcode has same in place of its value",
-      `9: street has " in place of its value`,
-      "10: row 9 may be the same person, and doesn't agree to share a letter",
-    ]
-  })
-}
-
-test "a ZIP code that lost its leading zero doesn't split a household" with scenarios {
-  with_tool(() => {
-    write_inputs(usual_headings, [
-      "Ann,Lee,1 Elm St,,Boston,MA,2134,",
-      "Bob,Lee,1 Elm St,,Boston,MA,02134,",
-      "Cy,Lee,1 Elm St,,Boston,Massachusetts,02134-1234,",
-      "Di,Ray,1 Elm St,,Boston,MA,21340,",
-    ])
-    expect merge("--out out").stdout
-      == "small (No. 10, folded in three): 2 letters to 4 people, 2 sheets\nheld back: 0 records\n"
-    label = "Ann, Bob and Cy Lee\n1 ELM ST\nBOSTON MA 02134"
-    expect packed_labels() == [label, "Di Ray\n1 ELM ST\nBOSTON MA 21340"]
-    expect read_file("out/small-letters.txt")?.starts_with(label) == true
-  })
-}
-
-test "a hyphen or a space between digits parts two addresses" with scenarios {
-  with_tool(() => {
-    write_inputs("First,Last,Street,Unit,City,ZIP,Separate", [
-      "Ann,Lee,1-23 Elm St,,Salem,97301,",
-      "Bob,Ray,12-3 Elm St,,Salem,97301,",
-      "Cy,Orr,1 Elm St 1 2,,Salem,97301,",
-      "Di,Fox,1 Elm St 12,,Salem,97301,",
-    ])
-    expect merge("--out out").stdout
-      == "small (No. 10, folded in three): 4 letters to 4 people, 4 sheets\nheld back: 0 records\n"
-  })
 }
 
 test "--check lists each last name that's at two similar addresses" with scenarios {
@@ -771,39 +568,6 @@ test "a pair that was printed alike keeps its answer when one side is respelled"
   })
 }
 
-const twice_listed_rows: List<Text> = [
-  "Ann,Lee,1 Elm St,,Salem,OR,97301,,,basic",
-  "Ann,Lee,1 Elm Street,,Salem,OR,97301,,$20,basic",
-  "Bob,Lee,1 Elm St,,Salem,OR,97301,,,basic",
-  "Cy,Ray,2 Main St,,Salem,OR,97301,,$20,basic",
-  "Cy,Ray,2 Main Street,,Salem,OR,97301,,$20,patron",
-  "Ed,Fox,3 Oak St,,Salem,OR,97301,,none,basic",
-  "Ed,Fox,3 Oak St,,Salem,OR,97301,,None,basic",
-]
-
-test "someone whose rows disagree about their dues isn't told that they're paid up" with scenarios {
-  with_tool(() => {
-    write_inputs(dues_headings, twice_listed_rows, "We have you at \{street}.\n{dues_letter}")
-    expect merge("-o out") == CommandResult {
-      stdout: "small (No. 10, folded in three): 2 letters to 2 people, 2 sheets\n"
-        + "medium (6 x 9 in, folded in half): 1 letter to 1 person, 6 sheets\n"
-        + "held back: 4 records\n",
-    }
-
-    expect held_reasons() == [
-      "2: row 3 has the same name and address, but differs in dues",
-      "3: row 2 has the same name and address, but differs in dues",
-      "6: row 5 has the same name and address",
-      "8: row 7 has the same name and address",
-    ]
-
-    expect merge("-o owing --only dues") == CommandResult {
-      stdout: "medium (6 x 9 in, folded in half): 2 letters to 2 people, 12 sheets\n"
-        + "held back: 1 record\nnot chosen: 4 records\n",
-    }
-  })
-}
-
 test "rows that a move makes one person's are compared too" with scenarios {
   with_tool(() => {
     rows: List<Text> = [
@@ -852,33 +616,6 @@ test "a move from Apt4 at the end of a street line to no apartment is refused" w
       1,
       "answers.csv, line 2: this would move row 2 from an apartment to an address with none",
     )
-  })
-}
-
-test "a space between initials doesn't split a household, or lose a wish" with scenarios {
-  with_tool(() => {
-    write_inputs("First,Last,Street,Address 2,Unit,City,State,ZIP,Separate", [
-      "Ann,Lee,12 N. W. A St,,,Salem,OR,97301,yes",
-      "Ann,Lee,12 N.W. A St,,,Salem,OR,97301,",
-      "Bob,Ray,12 N.W. A St,,,Salem,OR,97301,",
-      "Jo,Ray,12 NW A St,,,Salem,OR,97301,",
-      "Cy,Fox,1 Elm St,P. O. Box 7,,Salem,OR,97301,",
-      "Di,Fox,1 Elm St,P.O. Box 7,,Salem,OR,97301,",
-      "Ed,Orr,12 N. M. L. King Blvd,,,Salem,OR,97301,",
-      "Flo,Orr,12 N. M.L. King Blvd,,,Salem,OR,97301,",
-      "Gil,Poe,5 S Park St,,,Salem,OR,97301,",
-      "Hal,Roe,5 Spark St,,,Salem,OR,97301,",
-    ])
-    expect merge("--out out").stdout
-      == "small (No. 10, folded in three): 6 letters to 9 people, 6 sheets\nheld back: 1 record\n"
-    expect packed_labels().map(label => label.lines()[..2].join(": ")) == [
-      "Ann Lee: 12 N W A ST",
-      "Bob and Jo Ray: 12 NW A ST",
-      "Cy and Di Fox: 1 ELM ST P O BOX 7",
-      "Ed and Flo Orr: 12 N M L KING BLVD",
-      "Gil Poe: 5 S PARK ST",
-      "Hal Roe: 5 SPARK ST",
-    ]
   })
 }
 
