@@ -126,6 +126,8 @@ test are_paired {
   "1 Elm St Apt4,Rear", "1 Elm St,4 Rear"          => true
   "1 Elm St Apt4 Rear,", "1 Elm St Apt5 Rear,"     => false
   "1 Elm St Apt4 Bldg 2,", "1 Elm St Apt5 Bldg 2," => false
+  "1 Elm St Ste4,", "1 Elm St,4"                   => true
+  "1 Elm St Suite4,", "1 Elm St,4"                 => false
   "1 Elm St 4B,", "1 Elm St,5"                     => true
   "1 No. 4 Road,", "1 Elm St,5"                    => true
   "1 No. 4th West,", "1 Elm St,5"                  => true

@@ -1,13 +1,30 @@
 // Which spellings of an address share a letter, and how the command prints them.
-import server/scenarios { read_file, write_file }
+import server/scenarios { CommandResult, read_file, write_file }
 import ../main { with_tool }
-import ./helpers { merge, packed_labels, usual_headings, write_inputs }
+import ./helpers { dues_headings, merge, packed_labels, refusal, usual_headings, write_inputs }
 
 test "an office's own abbreviations bring a household together" with scenarios {
   with_tool(() => {
     write_file("short.csv", "kind,word,abbreviation\nstreet,Gardens,Gdns\n")
     expect merge("--out out --abbreviations short.csv").exit_code == 0
     expect read_file("out/small-letters.txt")?.count("Your cards are here.") == 1
+  })
+}
+
+test "an office's abbreviation may have a period, and joins no neighbors" with scenarios {
+  with_tool(() => {
+    write_inputs(dues_headings, [
+      "Ann,Lee,1 Elm Gardens,,Salem,OR,97301,,,basic",
+      "Bob,Lee,1 Elm Gdns.,,Salem,OR,97301,,,basic",
+      "Cy,Ray,2 Elm Gardens,,Salem,OR,97301,,,basic",
+    ])
+    write_file("ours.csv", "kind,word,abbreviation\nstreet,Gardens,Gdns\n")
+    expect merge("--out mailing --abbreviations ours.csv") == CommandResult {
+      stdout: "small (No. 10, folded in three): 2 letters to 3 people, 2 sheets\nheld back: 0 records\n",
+    }
+
+    expect merge("--out mailing")
+      == refusal(3, "can't write mailing: it already exists, so choose a new folder")
   })
 }
 

@@ -2,8 +2,8 @@
 import server/scenarios { CommandResult, read_file }
 import ../main { with_tool }
 import ./helpers {
-  listed_doubts, merge, merge_with_answers, packed_labels, pair_row, refusal, usual_headings,
-  write_inputs,
+  dues_headings, listed_doubts, merge, merge_with_answers, packed_labels, pair_row, refusal,
+  usual_headings, write_inputs,
 }
 
 test "--check lists each last name that's at two similar addresses" with scenarios {
@@ -160,6 +160,22 @@ test "an answer isn't for another apartment, or another postcode" with scenarios
         + "held back: 0 records\nto check: 0 doubts\n",
       stderr: "mailmerge: answers.csv, line 2: warning: "
         + "the list no longer has this address, so its answer is dropped\n",
+    }
+  })
+}
+
+test "an answer for a street that ends in NW isn't for apartment NW" with scenarios {
+  with_tool(() => {
+    write_inputs(dues_headings, [
+      "Di,Fox,1 Elm Street Northwest,,Salem,OR,97301,,,basic",
+      "Ed,Kim,1 Elm St N.W.,,Salem,OR,97301,,,basic",
+      "Flo,Orr,1 Elm St,Apt NW,Salem,OR,97301,,,basic",
+      "Gil,Orr,1 Elm St,Apt NW,Salem,OR,97301,,,basic",
+      "Hal,Poe,1 Elm St,Apt NW,Salem,OR,97301,,,basic",
+    ])
+    expect merge_with_answers([`,"1 ELM ST NW, SALEM OR 97301",,,apart`]) == CommandResult {
+      stdout: "small (No. 10, folded in three): 3 letters to 5 people, 3 sheets\n"
+        + "held back: 0 records\nto check: 0 doubts\n",
     }
   })
 }

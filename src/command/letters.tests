@@ -2,7 +2,9 @@
 import csv
 import server/scenarios { CommandResult, read_file, write_file }
 import ../main { with_tool }
-import ./helpers { dues_letter, held_reasons, merge, refusal, usual_headings, write_inputs }
+import ./helpers {
+  dues_headings, dues_letter, held_reasons, merge, refusal, usual_headings, write_inputs,
+}
 
 test "a member whose dues are saved as a hyphen isn't asked for them" with scenarios {
   with_tool(() => {
@@ -46,6 +48,39 @@ test "no letter says that someone owes #N/A, or None" with scenarios {
       "3: the letter needs dues, which has a spreadsheet error in row 2",
       "7: first_name has #REF! in place of its value",
     ]
+  })
+}
+
+test "a household is held if its blank has two values, or no paragraph is for it" with scenarios {
+  with_tool(() => {
+    rows: List<Text> = [
+      "Ann,Lee,1 Elm St,,Salem,OR,97301,,$20,basic",
+      "Bob,Lee,1 Elm St,,Salem,OR,97301,,$35,basic",
+      "Cy,Ray,2 Elm St,,Salem,OR,97301,,,basic",
+      "Di,Fox,3 Elm St,,Salem,OR,97301,,$20,patron",
+      "Ed,Orr,4 Elm St,,Salem,OR,97301,,$20,basic",
+      "Flo,Orr,4 Elm St,,Salem,OR,97301,,$20,basic",
+    ]
+    text = "\{if level = basic}\n\{greeting},\nYou \{owe|each owe} \{dues}.\n\{end}\n"
+    write_inputs(dues_headings, rows, text)
+    expect merge("-o out") == CommandResult {
+      stdout: "small (No. 10, folded in three): 1 letter to 2 people, 1 sheet\nheld back: 4 records\n",
+    }
+
+    expect held_reasons() == [
+      "2: the letter has one blank for dues, but its people's values differ",
+      "3: the letter has one blank for dues, but its people's values differ",
+      "4: the letter needs dues, which is empty in row 4",
+      "5: none of the letter's paragraphs applies",
+    ]
+  })
+}
+
+test "a mistyped blank stops the run, even in a paragraph that nobody would get" with scenarios {
+  with_tool(() => {
+    text = "\{greeting},\n\{if several}\nYou owe \{dews}.\n\{end}\n"
+    write_inputs(dues_headings, ["Ann,Lee,1 Elm St,,Salem,OR,97301,,,basic"], text)
+    expect merge("-o out") == refusal(1, `letter.txt, line 3: the list has no column called "dews"`)
   })
 }
 
@@ -120,5 +155,29 @@ test "empty lines don't get a page of their own" with scenarios {
       == "small (No. 10, folded in three): 1 letter to 1 person, 3 sheets\nheld back: 0 records\n"
     sides = (read_file("out/small-letters.txt") else "").split('\u{c}')
     expect sides.map(side => side.cut('\n').0) == ["Hello", "Goodbye", ""]
+  })
+}
+
+test "two-sided pages and a flat enclosure decide the envelopes" with scenarios {
+  with_tool(() => {
+    rows: List<Text> = [
+      "Ann,Lee,1 Elm St,,Salem,OR,97301,,,basic",
+      "Bob,Ray,2 Elm St,,Salem,OR,97301,,,basic",
+      "Cy,Ray,2 Elm St,,Salem,OR,97301,,,basic",
+      "Di,Ray,2 Elm St,,Salem,OR,97301,,,basic",
+      "Ed,Fox,3 Elm St,,Salem,OR,97301,,,basic",
+      "Flo,Fox,3 Elm St,,Salem,OR,97301,,,basic",
+      "Gil,Fox,3 Elm St,,Salem,OR,97301,,,basic",
+      "Hal,Fox,3 Elm St,,Salem,OR,97301,,,basic",
+      "Ivy,Orr,4 Elm St,,Salem,OR,97301,,,patron",
+    ]
+    text = "\{greeting},\n\{each}\n\{new page}\nThe card of \{names}\n\{end}\n"
+      + "\{if level = patron}\n\{enclose Calendar, 1 sheet, flat}\n\{end}\n"
+    write_inputs(dues_headings, rows, text)
+    expect merge("-o out --two-sided --small 2 --medium 3") == CommandResult {
+      stdout: "small (No. 10, folded in three): 2 letters to 4 people, 3 sheets\n"
+        + "medium (6 x 9 in, folded in half): 1 letter to 4 people, 3 sheets\n"
+        + "large (9 x 12 in, flat): 1 letter to 1 person, 2 sheets\nheld back: 0 records\n",
+    }
   })
 }

@@ -182,6 +182,21 @@ test "a wish that may be at the rejected address reaches a namesake at the picke
   })
 }
 
+test "a wish with no city holds its namesake, and the rest of the family shares" with scenarios {
+  with_tool(() => {
+    write_inputs(dues_headings, [
+      "Ann,Lee,1 Eml St,,,OR,97301,yes,,basic",
+      "Ann,Lee,1 Elm St,,Salem,OR,97301,,,basic",
+      "Bob,Lee,1 Eml St,,Salem,OR,97301,,,basic",
+      "Cy,Lee,1 Elm St,,Salem,OR,97301,,,basic",
+    ])
+    expect merge_with_answers([pair_row("Lee", "1 ELM ST", "1 EML ST", "first")]) == CommandResult {
+      stdout: "small (No. 10, folded in three): 1 letter to 2 people, 1 sheet\n"
+        + "held back: 2 records\nto check: 0 doubts\n",
+    }
+  })
+}
+
 test "a wish stays where it is if it gives another address, or its last name isn't moved"
     with scenarios {
   with_tool(() => {

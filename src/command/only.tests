@@ -149,6 +149,21 @@ test "a wish in a row that's left out holds nobody, but its person gets their ow
   })
 }
 
+test "a wish that's left out counts for another spelling of its address" with scenarios {
+  with_tool(() => {
+    write_inputs(dues_headings, [
+      "Ann,Lee,1 Elm St,,Salem,OR,97301,yes,,basic",
+      "Ann,Lee,1 Elm Street,,Salem,OR,97301,,$20,basic",
+      "Bob,Lee,1 Elm St,,Salem,OR,97301,,$20,basic",
+      "Cy,Lee,1 Elm St,,Salem,OR,97301,,$20,basic",
+    ])
+    expect merge("-o out --only dues") == CommandResult {
+      stdout: "small (No. 10, folded in three): 2 letters to 3 people, 2 sheets\n"
+        + "held back: 0 records\nnot chosen: 1 record\n",
+    }
+  })
+}
+
 test "a wish from before the moves only holds someone if its own row is chosen" with scenarios {
   with_tool(() => {
     write_inputs(dues_headings, [
