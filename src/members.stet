@@ -38,6 +38,19 @@ pub fn Place.of(last_name: Str, take door: Door) -> Place {
 
 pub fn Member.place(self) -> Place { Place.of(@name.last, @door) }
 
+// Records with the same identity are taken for one person. A title doesn't tell people apart, but
+// a suffix such as Jr. does.
+pub data Identity { name: Text, door: Door }
+
+pub fn Identity.of(name: Name, take door: Door) -> Identity {
+  // With no first name, the title is all that's left to tell Mr. Lee from Mrs. Lee.
+  called = if name.first == "" { name.title } else { name.first }
+  suffix = name.suffix.replace(".", "").replace(" ", "")
+  Identity { name: prose.name_key("{called} {name.last} {suffix}"), door }
+}
+
+pub fn Member.identity(self) -> Identity { Identity.of(@name, @door) }
+
 pub fn Name.full(self) -> Text { prose.spaced([@title, @first, @last, @suffix]) }
 
 pub fn Member.held(self, take reason: Reason) -> Held {
@@ -87,8 +100,7 @@ pub fn screen(
   // A wish for separate mail counts in any record that may be a person's, even one that's held.
   claim every member in result.members {
     every record in list.records {
-      if asks_for_separate(list, record)
-          and may_be_about(list, record, table, identity(member.name, member.door)) {
+      if asks_for_separate(list, record) and may_be_about(list, record, table, member.identity()) {
         member.wants_separate
       }
     }
@@ -96,7 +108,7 @@ pub fn screen(
 
   // So does one that applied to them before the moves.
   claim every member in result.members {
-    if carried.has(identity(member.name, member.door)) { member.wants_separate }
+    if carried.has(member.identity()) { member.wants_separate }
   }
 
   var members = List<Member>(), held = List<Held>()
@@ -132,7 +144,7 @@ pub fn screen(
   wishes = read_wishes(list, table)
   sure = hold_for_wishes(distinct.members, wishes, carried)
   prove every member in distinct.members {
-    person = identity(member.name, member.door)
+    person = member.identity()
     sure.members.has(member) or is_kept_back(person, member.row, list, table, carried)
   }
 
@@ -268,22 +280,11 @@ fn read_is_informal(cell: Str) -> Bool {
   }
 }
 
-// Records with the same identity are taken for one person. A title doesn't tell people apart, but
-// a suffix such as Jr. does.
-pub data Identity { name: Text, door: Door }
-
-fn identity(name: Name, door: Door) -> Identity {
-  // With no first name, the title is all that's left to tell Mr. Lee from Mrs. Lee.
-  called = if name.first == "" { name.title } else { name.first }
-  suffix = name.suffix.replace(".", "").replace(" ", "")
-  Identity { name: prose.name_key("{called} {name.last} {suffix}"), door }
-}
-
 // A record that doesn't agree to share a letter, whether or not it's fit to be mailed.
 data Wish { row: Int, person: Identity, has_street: Bool }
 
 fn Wish.anywhere(row: Int, name: Name) -> Wish {
-  Wish { row, person: identity(name, address.no_door), has_street: false }
+  Wish { row, person: Identity.of(name, address.no_door), has_street: false }
 }
 
 fn Name.untitled(self) -> Name { Name { ..self, title: "" } }
@@ -334,7 +335,7 @@ fn read_wish(list: Roster, record: Record, table: Abbreviations) -> List<Wish> {
   if not may_want_separate { return [] }
   if is_address_unknown(list, record) { return [Wish.anywhere(record.row, name)] }
   home = read_address(list, record, table)
-  person = identity(name, home.door(table))
+  person = Identity.of(name, home.door(table))
   [Wish { row: record.row, person, has_street: home.street != "" and is_numbered(list, record) }]
 }
 
@@ -456,7 +457,7 @@ fn file_wishes(list: Roster, table: Abbreviations) -> Map<WishKey, List<Wish>> {
 fn read_person(list: Roster, record: Record, table: Abbreviations) -> Identity {
   claim result == person_in(list, record, table)
 
-  identity(read_name(list, record), read_address(list, record, table).door(table))
+  Identity.of(read_name(list, record), read_address(list, record, table).door(table))
 }
 
 // Holds whoever would share a letter, though a record that may be theirs doesn't agree to that.
@@ -486,12 +487,10 @@ fn hold_for_wishes(members: [Member], wishes: [Wish], carried: CarriedWishes) ->
       members.has(earlier) and not is_overruled(earlier, wishes, carried)
     }
 
-    person = identity(member.name, member.door)
+    person = member.identity()
     found = find_wish(person, by_key)
     prove if found is some(row) {
-      any wish in wishes {
-        wish.row == row and wish.may_be_of(identity(member.name, member.door))
-      }
+      any wish in wishes { wish.row == row and wish.may_be_of(member.identity()) }
     }
 
     if not member.wants_separate and (found else carried.get(person)) is some(row) {
@@ -527,7 +526,7 @@ fn find_wish_at_rejected(
   claim is_found_at_rejected(result, record, moved, rejected, by_key, table)
 
   // Tidying an address is slow, and most people have no wish under their name.
-  name = identity(read_name(moved, record), address.no_door).name
+  name = Identity.of(read_name(moved, record), address.no_door).name
   if not names.has(name) { return none }
   place = Place.of(moved.get(record, :last_name), read_address(moved, record, table).door(table))
   for door in try rejected.get(place) {
@@ -547,6 +546,9 @@ fn find_in_town(by_key: Map<WishKey, List<Wish>>, key: WishKey, door: Door) -> I
   wishes.first_where(wish => wish.person.door.may_share_town(door))?.row
 }
 
+// The positions of a person's first record, and of the first that differs from it.
+data Disagreement { first: Int, odd_one: Int }
+
 // Holds all of a person's records if any two differ, since there's no telling which is right.
 fn hold_disagreements(take members: List<Member>, compared: [Column]) -> Screened {
   claim every row: Int {
@@ -561,10 +563,10 @@ fn hold_disagreements(take members: List<Member>, compared: [Column]) -> Screene
     result.members.has(member) or not is_agreed(member, members, compared)
   }
 
-  claim every held in result.held { is_disagreement(held, members, compared) }
+  claim every held in result.held { is_held_for_disagreement(held, members, compared) }
 
-  disputes = find_disputes(members, compared)
-  if disputes.is_empty() { return Screened { members, held: [] } }
+  disagreements = find_disagreements(members, compared)
+  if disagreements.is_empty() { return Screened { members, held: [] } }
 
   var kept = List<Member>(), held = List<Held>()
   for at, member in members {
@@ -580,11 +582,11 @@ fn hold_disagreements(take members: List<Member>, compared: [Column]) -> Screene
       kept.has(earlier) or not is_agreed(earlier, members, compared)
     }
 
-    invariant every earlier in held { is_disagreement(earlier, members, compared) }
+    invariant every earlier in held { is_held_for_disagreement(earlier, members, compared) }
 
-    if disputes.get(identity(member.name, member.door)) is some((first, odd_one)) {
-      reason = disagreement(member, members[first], compared)
-        else disagreement(member, members[odd_one], compared)
+    if disagreements.get(member.identity()) is some(Disagreement { first, odd_one }) {
+      reason = how_rows_differ(member, members[first], compared)
+        else how_rows_differ(member, members[odd_one], compared)
         else panic("no record agrees with two that differ")
       held.push(member.held(reason))
     } else {
@@ -595,39 +597,39 @@ fn hold_disagreements(take members: List<Member>, compared: [Column]) -> Screene
   Screened { members: kept, held }
 }
 
-// For each person whose records differ, returns the positions of their first, and of the first that
-// differs from it.
-fn find_disputes(members: [Member], compared: [Column]) -> Map<Identity, (Int, Int)> {
-  claim every person, dispute in result {
-    is_record_of(person, dispute.0, members) and is_record_of(person, dispute.1, members)
+// Returns one for each person whose records differ.
+fn find_disagreements(members: [Member], compared: [Column]) -> Map<Identity, Disagreement> {
+  claim every person, disagreement in result {
+    is_record_of(person, disagreement.first, members)
+      and is_record_of(person, disagreement.odd_one, members)
   }
 
   claim every member in members {
-    result.has(identity(member.name, member.door)) or is_agreed(member, members, compared)
+    result.has(member.identity()) or is_agreed(member, members, compared)
   }
 
-  var firsts = Map<Identity, Int>(), disputes = Map<Identity, (Int, Int)>()
-  if compared.is_empty() { return disputes }
+  var firsts = Map<Identity, Int>(), disagreements = Map<Identity, Disagreement>()
+  if compared.is_empty() { return disagreements }
   for at, member in members {
     invariant every person, first in firsts { is_record_of(person, first, members) }
 
     invariant every earlier in members[..at] {
-      person = identity(earlier.name, earlier.door)
+      person = earlier.identity()
       firsts.get(person) is some(first)
-        and (disputes.has(person) or agree(earlier.cells, members[first].cells, compared))
+        and (disagreements.has(person) or agree(earlier.cells, members[first].cells, compared))
     }
 
-    person = identity(member.name, member.door)
+    person = member.identity()
     first = firsts.get_or_insert(person, at)
-    if first != at and disagreement(member, members[first], compared) is not none {
-      _ = disputes.get_or_insert(person, (first, at))
+    if first != at and how_rows_differ(member, members[first], compared) is not none {
+      _ = disagreements.get_or_insert(person, Disagreement { first, odd_one: at })
     }
   }
 
-  disputes
+  disagreements
 }
 
-fn disagreement(member: Member, other: Member, compared: [Column]) -> Reason? {
+fn how_rows_differ(member: Member, other: Member, compared: [Column]) -> Reason? {
   claim if result is some(reason) {
     reason is :rows_differ(name, row)
       and row == other.row
@@ -656,7 +658,7 @@ fn hold_duplicates(members: [Member]) -> Screened {
   claim every held in result.held { is_duplicate(held, members, result.members) }
   claim if are_rows_apart(members) {
     every member in result.members {
-      if has_wish(identity(member.name, member.door), members) { member.wants_separate }
+      if has_wish(member.identity(), members) { member.wants_separate }
     }
   }
 
@@ -664,17 +666,15 @@ fn hold_duplicates(members: [Member]) -> Screened {
   for at, member in members {
     invariant every person, row in kept_rows {
       any asker in members {
-        asker.row == row and asker.wants_separate and identity(asker.name, asker.door) == person
+        asker.row == row and asker.wants_separate and asker.identity() == person
       }
     }
 
     invariant every earlier in members[..at] {
-      if earlier.wants_separate { kept_rows.has(identity(earlier.name, earlier.door)) }
+      if earlier.wants_separate { kept_rows.has(earlier.identity()) }
     }
 
-    if member.wants_separate {
-      _ = kept_rows.get_or_insert(identity(member.name, member.door), member.row)
-    }
+    if member.wants_separate { _ = kept_rows.get_or_insert(member.identity(), member.row) }
   }
 
   spec wish_rows = kept_rows
@@ -682,7 +682,7 @@ fn hold_duplicates(members: [Member]) -> Screened {
   for at, member in members {
     invariant every person, row in wish_rows { kept_rows.get(person) == row }
     invariant every earlier in kept {
-      members.has(earlier) and kept_rows.get(identity(earlier.name, earlier.door)) == earlier.row
+      members.has(earlier) and kept_rows.get(earlier.identity()) == earlier.row
     }
 
     invariant every row: Int {
@@ -692,17 +692,16 @@ fn hold_duplicates(members: [Member]) -> Screened {
     invariant every person, row in kept_rows { is_kept(person, row, members) }
 
     invariant every earlier in members[..at] {
-      kept_rows.get(identity(earlier.name, earlier.door)) is some(row)
-        and if row == earlier.row { kept.has(earlier) }
+      kept_rows.get(earlier.identity()) is some(row) and if row == earlier.row { kept.has(earlier) }
     }
 
     invariant every duplicate in held {
       duplicate.reason is :duplicate(row) and row != duplicate.row and any earlier in members {
-        earlier.row == duplicate.row and kept_rows.get(identity(earlier.name, earlier.door)) == row
+        earlier.row == duplicate.row and kept_rows.get(earlier.identity()) == row
       }
     }
 
-    kept_row = kept_rows.get_or_insert(identity(member.name, member.door), member.row)
+    kept_row = kept_rows.get_or_insert(member.identity(), member.row)
     if kept_row == member.row {
       kept.push(member)
     } else {

@@ -127,7 +127,10 @@ proof fn faultless_is_sound(list: Roster, record: Record, table: Abbreviations) 
 }
 
 pub spec fn person_in(list: Roster, record: Record, table: Abbreviations) -> Identity {
-  identity(typed_name(list, record), address.tidy(typed_address(list, record), table).door(table))
+  Identity.of(
+    typed_name(list, record),
+    address.tidy(typed_address(list, record), table).door(table),
+  )
 }
 
 // Whom a record may be speaking for. With the wrong number of cells, it has no address, and its
@@ -283,9 +286,7 @@ pub spec fn are_rows_wished_for(
 spec fn conflict(a: Str, b: Str) -> Bool { a != "" and b != "" and a != b }
 
 spec fn is_kept(person: Identity, row: Int, kept: [Member]) -> Bool {
-  any member in kept {
-    member.row == row and identity(member.name, member.door) == person
-  }
+  any member in kept { member.row == row and member.identity() == person }
 }
 
 // Whether this row has a record that may be the person's, and doesn't agree to share a letter.
@@ -323,7 +324,7 @@ pub spec fn must_be_alone(
   table: Abbreviations,
   carried: CarriedWishes,
 ) -> Bool {
-  person = identity(member.name, member.door)
+  person = member.identity()
   carried.has(person) or is_wished_for(person, list, table)
 }
 
@@ -421,31 +422,28 @@ pub spec fn do_records_agree(
   compared: [Column],
 ) -> Bool {
   every record in list.records {
-    if is_faultless(list, record, table)
-        and person_in(list, record, table) == identity(member.name, member.door) {
+    if is_faultless(list, record, table) and person_in(list, record, table) == member.identity() {
       agree(member.cells, record.cells, compared)
     }
   }
 }
 
 spec fn is_record_of(person: Identity, at: Int, members: [Member]) -> Bool {
-  members.get(at) is some(member) and identity(member.name, member.door) == person
+  members.get(at) is some(member) and member.identity() == person
 }
 
 spec fn is_agreed(member: Member, members: [Member], compared: [Column]) -> Bool {
   every other in members {
-    if identity(other.name, other.door) == identity(member.name, member.door) {
-      agree(member.cells, other.cells, compared)
-    }
+    if other.identity() == member.identity() { agree(member.cells, other.cells, compared) }
   }
 }
 
-spec fn is_disagreement(held: Held, members: [Member], compared: [Column]) -> Bool {
+spec fn is_held_for_disagreement(held: Held, members: [Member], compared: [Column]) -> Bool {
   held.reason is :rows_differ(name, row) and any member in members {
     any other in members {
       member.row == held.row
         and other.row == row
-        and identity(other.name, other.door) == identity(member.name, member.door)
+        and other.identity() == member.identity()
         and differ_in(name, member.cells, other.cells, compared)
     }
   }
@@ -453,12 +451,12 @@ spec fn is_disagreement(held: Held, members: [Member], compared: [Column]) -> Bo
 
 spec fn is_duplicate(held: Held, members: [Member], kept: [Member]) -> Bool {
   held.reason is :duplicate(row) and row != held.row and any member in members {
-    member.row == held.row and is_kept(identity(member.name, member.door), row, kept)
+    member.row == held.row and is_kept(member.identity(), row, kept)
   }
 }
 
 spec fn is_overruled(member: Member, wishes: [Wish], carried: CarriedWishes) -> Bool {
-  person = identity(member.name, member.door)
+  person = member.identity()
   not member.wants_separate
     and (carried.has(person) or any wish in wishes { wish.may_be_of(person) })
 }
@@ -470,7 +468,7 @@ spec fn is_held_for_wish(
   carried: CarriedWishes,
 ) -> Bool {
   held.reason is :may_want_separate(row) and any member in members {
-    person = identity(member.name, member.door)
+    person = member.identity()
     member.row == held.row
       and not member.wants_separate
       and (carried.get(person) == row
@@ -479,9 +477,7 @@ spec fn is_held_for_wish(
 }
 
 spec fn has_wish(person: Identity, members: [Member]) -> Bool {
-  any member in members {
-    member.wants_separate and identity(member.name, member.door) == person
-  }
+  any member in members { member.wants_separate and member.identity() == person }
 }
 
 spec fn are_rows_apart(members: [Member]) -> Bool {
