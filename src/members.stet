@@ -141,8 +141,7 @@ pub fn screen(
 
   agreed = hold_disagreements(members, compared)
   distinct = hold_duplicates(agreed.members)
-  wishes = read_wishes(list, table)
-  sure = hold_for_wishes(distinct.members, wishes, carried)
+  sure = hold_for_wishes(distinct.members, list, table, carried)
   prove every member in distinct.members {
     person = member.identity()
     sure.members.has(member) or is_kept_back(person, member.row, list, table, carried)
@@ -347,6 +346,7 @@ fn is_address_unknown(list: Roster, record: Record) -> Bool {
 
 // Wishes are looked up by street as well as name, since a list may have many a Current Resident.
 data WishKey { name: Text, line: Text? }
+type WishesByKey = Map<WishKey, List<Wish>>
 
 fn Wish.key(self) -> WishKey {
   WishKey { name: @person.name, line: if @has_street { some(@person.door.line) } else { none } }
@@ -441,7 +441,7 @@ pub fn rows_wished_for(list: Roster, table: Abbreviations, carried: CarriedWishe
   rows
 }
 
-fn file_wishes(list: Roster, table: Abbreviations) -> Map<WishKey, List<Wish>> {
+fn file_wishes(list: Roster, table: Abbreviations) -> WishesByKey {
   claim has_wishes_of(result, list, table)
 
   wishes = read_wishes(list, table)
@@ -461,38 +461,36 @@ fn read_person(list: Roster, record: Record, table: Abbreviations) -> Identity {
 }
 
 // Holds whoever would share a letter, though a record that may be theirs doesn't agree to that.
-fn hold_for_wishes(members: [Member], wishes: [Wish], carried: CarriedWishes) -> Screened {
+fn hold_for_wishes(
+  members: [Member],
+  list: Roster,
+  table: Abbreviations,
+  carried: CarriedWishes,
+) -> Screened {
   claim every row: Int {
     times_in(result.members, row) + times_held(result.held, row) == times_in(members, row)
   }
 
   claim every member in result.members {
-    members.has(member) and not is_overruled(member, wishes, carried)
+    members.has(member) and not is_overruled(member, list, table, carried)
   }
 
   claim every member in members {
-    result.members.has(member) or is_overruled(member, wishes, carried)
+    result.members.has(member) or is_overruled(member, list, table, carried)
   }
 
-  claim every held in result.held { is_held_for_wish(held, members, wishes, carried) }
+  claim every held in result.held { is_held_for_wish(held, members, list, table, carried) }
 
-  by_key = wishes.group_by(wish => wish.key())
-  prove every key, alike in by_key {
-    every wish in alike { wishes.has(wish) and wish.key() == key }
-  }
-
+  by_key = file_wishes(list, table)
   var kept = List<Member>(), held = List<Held>()
   for member in members {
     invariant every earlier in kept {
-      members.has(earlier) and not is_overruled(earlier, wishes, carried)
+      members.has(earlier) and not is_overruled(earlier, list, table, carried)
     }
 
     person = member.identity()
+    proof finds_wishes(person, by_key, list, table)
     found = find_wish(person, by_key)
-    prove if found is some(row) {
-      any wish in wishes { wish.row == row and wish.may_be_of(member.identity()) }
-    }
-
     if not member.wants_separate and (found else carried.get(person)) is some(row) {
       held.push(member.held(:may_want_separate(row)))
     } else {
@@ -504,7 +502,7 @@ fn hold_for_wishes(members: [Member], wishes: [Wish], carried: CarriedWishes) ->
 }
 
 // Returns the row of a wish that may be this person's.
-fn find_wish(person: Identity, by_key: Map<WishKey, List<Wish>>) -> Int? {
+fn find_wish(person: Identity, by_key: WishesByKey) -> Int? {
   claim every wish: Wish {
     if is_filed(wish, by_key) and wish.may_be_of(person) { result is not none }
   }
@@ -519,7 +517,7 @@ fn find_wish_at_rejected(
   record: Record,
   rejected: Rejected,
   names: Set<Text>,
-  by_key: Map<WishKey, List<Wish>>,
+  by_key: WishesByKey,
   table: Abbreviations,
 ) -> Int? {
   proved require every key, _ in by_key { names.has(key.name) }
@@ -536,7 +534,7 @@ fn find_wish_at_rejected(
   none
 }
 
-fn find_in_town(by_key: Map<WishKey, List<Wish>>, key: WishKey, door: Door) -> Int? {
+fn find_in_town(by_key: WishesByKey, key: WishKey, door: Door) -> Int? {
   claim if result is some(row) {
     by_key.get(key) is some(alike)
       and any wish in alike { wish.row == row and wish.person.door.may_share_town(door) }

@@ -167,16 +167,12 @@ spec fn Wish.may_be_of(self, person: Identity) -> Bool {
     and not conflict(@person.door.country, person.door.country)
 }
 
-spec fn is_filed(wish: Wish, by_key: Map<WishKey, List<Wish>>) -> Bool {
+spec fn is_filed(wish: Wish, by_key: WishesByKey) -> Bool {
   by_key.get(wish.key()) is some(alike) and alike.has(wish)
 }
 
 // Whether `by_key` has all of the list's wishes, each under its own key, and no others.
-spec fn has_wishes_of(
-  by_key: Map<WishKey, List<Wish>>,
-  list: Roster,
-  table: Abbreviations,
-) -> Bool {
+spec fn has_wishes_of(by_key: WishesByKey, list: Roster, table: Abbreviations) -> Bool {
   opaque
 
   (every record in list.records {
@@ -197,7 +193,7 @@ spec fn has_wishes_of(
 
 spec fn is_found_rightly(
   person: Identity,
-  by_key: Map<WishKey, List<Wish>>,
+  by_key: WishesByKey,
   list: Roster,
   table: Abbreviations,
 ) -> Bool {
@@ -205,12 +201,7 @@ spec fn is_found_rightly(
   is_wish_of(person, row, list, table)
 }
 
-proof fn finds_wishes(
-  person: Identity,
-  by_key: Map<WishKey, List<Wish>>,
-  list: Roster,
-  table: Abbreviations,
-) {
+proof fn finds_wishes(person: Identity, by_key: WishesByKey, list: Roster, table: Abbreviations) {
   require has_wishes_of(by_key, list, table)
   claim is_found_rightly(person, by_key, list, table)
 
@@ -228,7 +219,7 @@ spec fn is_found_at_rejected(
   after: Record,
   moved: Roster,
   rejected: Rejected,
-  by_key: Map<WishKey, List<Wish>>,
+  by_key: WishesByKey,
   table: Abbreviations,
 ) -> Bool {
   opaque
@@ -248,7 +239,7 @@ proof fn finds_wishes_at_rejected(
   list: Roster,
   moved: Roster,
   rejected: Rejected,
-  by_key: Map<WishKey, List<Wish>>,
+  by_key: WishesByKey,
   table: Abbreviations,
 ) {
   require has_wishes_of(by_key, list, table)
@@ -455,25 +446,28 @@ spec fn is_duplicate(held: Held, members: [Member], kept: [Member]) -> Bool {
   }
 }
 
-spec fn is_overruled(member: Member, wishes: [Wish], carried: CarriedWishes) -> Bool {
-  person = member.identity()
-  not member.wants_separate
-    and (carried.has(person) or any wish in wishes { wish.may_be_of(person) })
-}
-
 spec fn is_held_for_wish(
   held: Held,
   members: [Member],
-  wishes: [Wish],
+  list: Roster,
+  table: Abbreviations,
   carried: CarriedWishes,
 ) -> Bool {
   held.reason is :may_want_separate(row) and any member in members {
-    person = member.identity()
     member.row == held.row
       and not member.wants_separate
-      and (carried.get(person) == row
-        or any wish in wishes { wish.row == row and wish.may_be_of(person) })
+      and (carried.get(member.identity()) == row or is_wish_of(member.identity(), row, list, table))
   }
+}
+
+// Whether a member agrees to share a letter, though a wish applies to them.
+spec fn is_overruled(
+  member: Member,
+  list: Roster,
+  table: Abbreviations,
+  carried: CarriedWishes,
+) -> Bool {
+  not member.wants_separate and must_be_alone(member, list, table, carried)
 }
 
 spec fn has_wish(person: Identity, members: [Member]) -> Bool {
