@@ -15,6 +15,7 @@ import ./moves { Move, Moves }
 import ./roster { Record, Roster }
 import ./rulings { Pick }
 import ./template { Criterion, Part }
+import ./wishes
 
 // Fails with a mistake in the answers. Doubts and moves are those of the whole list, whoever is
 // chosen.

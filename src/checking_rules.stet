@@ -46,7 +46,7 @@ spec fn may_be_together(row: Int, other_row: Int, list: Roster, table: Abbreviat
       record.row == row
         and other.row == other_row
         and not moves.are_strangers(list, record, other, table)
-        and not members.is_wished_for(person_in(list, record, table), list, table)
+        and not wishes.is_wished_for(person_in(list, record, table), list, table)
     }
   }
 }
@@ -75,7 +75,7 @@ spec fn is_traced(
   any record in list.records {
     comes_from(member, record, list, by_place, table)
       and (household.members.size == 1
-        or not members.is_wished_for(person_in(list, record, table), list, table))
+        or not wishes.is_wished_for(person_in(list, record, table), list, table))
   }
 }
 

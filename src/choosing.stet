@@ -6,10 +6,11 @@ import ./address { Door }
 import ./held { Held, Reason, times_held }
 import ./letters { Stationery }
 import ./mailing { Batch, Mailing, times_batched }
-import ./members { CarriedWishes, Member, Rejected }
+import ./members { Member }
 import ./placeholders
 import ./roster { Record, Roster }
 import ./template { Criterion, Part }
+import ./wishes { CarriedWishes, Rejected }
 import ./wording
 
 data Selection { chosen: List<Record>, left_out: List<Held> }
@@ -43,7 +44,7 @@ pub fn plan(
   claim every batch in result.batches {
     every letter in batch.letters {
       every member in letter.household.members {
-        if members.must_be_alone(member, list, table, carried.by_anyone) {
+        if wishes.must_be_alone(member, list, table, carried.by_anyone) {
           letter.household.members.size == 1
         }
       }
@@ -54,7 +55,7 @@ pub fn plan(
   // for a true reason.
   claim if only is some(criterion) {
     shorter = list.with_records(list.records.filter(record => is_chosen(list, record, criterion)))
-    lone_rows = members.rows_wished_for(list, table, carried.by_anyone)
+    lone_rows = wishes.rows_wished_for(list, table, carried.by_anyone)
     plain =
       mailing.plan(shorter, parts, table, stationery, split_doors, carried.by_chosen, lone_rows)
     identical(result.batches, plain.batches)
@@ -69,7 +70,7 @@ pub fn plan(
     only else return mailing.plan(list, parts, table, stationery, split_doors, carried.by_anyone)
 
   // A record that's left out holds nobody, but its wish still keeps them out of a shared letter.
-  lone_rows = members.rows_wished_for(list, table, carried.by_anyone)
+  lone_rows = wishes.rows_wished_for(list, table, carried.by_anyone)
   Selection { chosen, left_out } = select(list, criterion)
   shorter = list.with_records(chosen)
   planned =
@@ -85,9 +86,9 @@ pub fn carry_wishes(
   only: Criterion?,
   table: Abbreviations,
 ) -> Carried {
-  claim identical(result.by_anyone, members.carry_wishes(list, moved, rejected, table))
+  claim identical(result.by_anyone, wishes.carry_over_moves(list, moved, rejected, table))
 
-  by_anyone = members.carry_wishes(list, moved, rejected, table)
+  by_anyone = wishes.carry_over_moves(list, moved, rejected, table)
   criterion = only else return Carried { by_anyone, by_chosen: by_anyone }
   var before = List<Record>(), after = List<Record>()
   for at, record in moved.records {
@@ -97,7 +98,7 @@ pub fn carry_wishes(
   }
 
   by_chosen =
-    members.carry_wishes(list.with_records(before), moved.with_records(after), rejected, table)
+    wishes.carry_over_moves(list.with_records(before), moved.with_records(after), rejected, table)
   Carried { by_anyone, by_chosen }
 }
 

@@ -7,9 +7,10 @@ import ./envelopes { Envelope }
 import ./held { Held, times_held }
 import ./households { Household, times_housed }
 import ./letters { Letter, Stationery }
-import ./members { CarriedWishes, times_in }
+import ./members { times_in }
 import ./roster { Roster }
 import ./template { Part }
+import ./wishes { CarriedWishes }
 
 pub data Batch { envelope: Envelope, letters: List<Letter> }
 
@@ -69,7 +70,7 @@ pub fn plan(
   claim every batch in result.batches {
     every letter in batch.letters {
       every member in letter.household.members {
-        if members.must_be_alone(member, list, table, carried) or lone_rows.has(member.row) {
+        if wishes.must_be_alone(member, list, table, carried) or lone_rows.has(member.row) {
           letter.household.members.size == 1
         }
       }

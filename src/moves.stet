@@ -1,8 +1,9 @@
 // Gives records another record's address, unless that would mix up apartments.
 import ./abbreviations { Abbreviations }
 import ./address { Address, Door }
-import ./members { Place, Rejected, home_in, place_in, typed_address, typed_name }
+import ./members { Place, home_in, place_in, typed_address, typed_name }
 import ./roster { Mistake, Record, Roster }
+import ./wishes { Rejected }
 
 // `line` is that of the answer, and `to` is the record whose address cells are taken.
 pub data Move { line: Int, to: Record }
