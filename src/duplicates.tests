@@ -1,7 +1,7 @@
 import ./abbreviations { Abbreviations }
-import ./members { screen }
 import ./roster
 import ./samples
+import ./screening { screen }
 
 test "someone who's listed twice is written to once" {
   screened = samples.screened([

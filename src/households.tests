@@ -1,6 +1,7 @@
 import ./abbreviations { Abbreviations }
 import ./roster
 import ./samples
+import ./screening
 
 fn rows_by_household(rows: [Text]) -> List<List<Int>> {
   group(samples.screened(rows).members)
@@ -84,7 +85,7 @@ test "every spelling of an address is one household, and no two addresses are" {
     expected.push(rows)
   }
 
-  homes = group(members.screen(roster.read(text), Abbreviations.built_in()).members)
+  homes = group(screening.screen(roster.read(text), Abbreviations.built_in()).members)
   for at, rows in expected { expect homes[at].members.map(member => member.row) == rows }
 }
 

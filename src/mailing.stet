@@ -9,6 +9,7 @@ import ./households { Household, times_housed }
 import ./letters { Letter, Stationery }
 import ./members { times_in }
 import ./roster { Roster }
+import ./screening
 import ./template { Part }
 import ./wishes { CarriedWishes }
 
@@ -83,7 +84,7 @@ pub fn plan(
   claim every batch in result.batches {
     every letter in batch.letters {
       every member in letter.household.members {
-        members.do_records_agree(member, list, table, compared)
+        screening.do_records_agree(member, list, table, compared)
       }
     }
   }
@@ -96,7 +97,7 @@ pub fn plan(
   }
 
   // Each letter goes to the whole of a household.
-  spec kept = members.screen(list, table, carried, compared).members
+  spec kept = screening.screen(list, table, carried, compared).members
   claim every batch in result.batches {
     every letter in batch.letters {
       households.group(kept, split_doors, lone_rows).has(letter.household)
@@ -105,11 +106,11 @@ pub fn plan(
 
   // Nobody is held but for a reason that's true of their record, or of their household's letter.
   claim every held in result.held {
-    members.is_screened_out(held, list, table, carried, compared, kept)
+    screening.is_screened_out(held, list, table, carried, compared, kept)
       or is_held_with_household(held, households.group(kept, split_doors, lone_rows), parts)
   }
 
-  screened = members.screen(list, table, carried, template.letter_columns(parts))
+  screened = screening.screen(list, table, carried, template.letter_columns(parts))
   composed =
     compose_all(households.group(screened.members, split_doors, lone_rows), parts, stationery)
   Mailing {

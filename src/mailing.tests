@@ -153,7 +153,7 @@ test "each spreadsheet error in each part of a name holds just its record" {
         + "{with_cell("Dr.,Ann,Lee,Jr.,Annie", at, error)},1 Elm St,,Troy,12180,\n"
         + ",None,Same,,,1 Elm St,,Troy,12180,"
     )
-    held = members.screen(list, Abbreviations.built_in()).held
+    held = screening.screen(list, Abbreviations.built_in()).held
     expect held.map(record => record.reason.explanation())
       == ["{columns[at]} has {error} in place of its value"]
   }

@@ -35,7 +35,7 @@ pub spec fn has_house_number(list: Roster, record: Record) -> Bool {
   prose.has_digit(list.cell(record, :street)) or prose.has_digit(list.cell(record, :street_2))
 }
 
-spec fn has_no_errors(list: Roster, record: Record) -> Bool {
+pub spec fn has_no_errors(list: Roster, record: Record) -> Bool {
   every field: Field {
     field is :separate | :greeting_style
       or not placeholders.is_spreadsheet_error(list.cell(record, field))
@@ -74,14 +74,14 @@ pub spec fn is_listed(member: Member, list: Roster, table: Abbreviations) -> Boo
   }
 }
 
-spec fn is_faultless(list: Roster, record: Record, table: Abbreviations) -> Bool {
+pub spec fn is_faultless(list: Roster, record: Record, table: Abbreviations) -> Bool {
   opaque
 
   every reason: Reason { not has_fault(list, record, table, reason) }
 }
 
 // Whether a record has this fault, whatever else is on the list.
-spec fn has_fault(list: Roster, record: Record, table: Abbreviations, reason: Reason) -> Bool {
+pub spec fn has_fault(list: Roster, record: Record, table: Abbreviations, reason: Reason) -> Bool {
   name = typed_name(list, record)
   home = address.tidy(typed_address(list, record), table)
   match reason {
@@ -106,7 +106,7 @@ spec fn has_fault(list: Roster, record: Record, table: Abbreviations, reason: Re
   }
 }
 
-proof fn faultless_is_sound(list: Roster, record: Record, table: Abbreviations) {
+pub proof fn faultless_is_sound(list: Roster, record: Record, table: Abbreviations) {
   require is_faultless(list, record, table)
   claim has_no_errors(list, record)
   claim has_house_number(list, record) or not agrees_to_share(list, record)
@@ -122,59 +122,4 @@ pub spec fn person_in(list: Roster, record: Record, table: Abbreviations) -> Ide
     typed_name(list, record),
     address.tidy(typed_address(list, record), table).door(table),
   )
-}
-
-// Whether this row has the person too, and a wish keeps them out of a shared letter.
-spec fn is_kept_back(
-  person: Identity,
-  row: Int,
-  list: Roster,
-  table: Abbreviations,
-  carried: CarriedWishes,
-) -> Bool {
-  is_in_row =
-    list.records.any(record => record.row == row and person_in(list, record, table) == person)
-  is_in_row and (carried.has(person) or is_wished_for(person, list, table))
-}
-
-// Whether a held record has the fault that's given, or the row that's given is as its reason says.
-// Unless a wish holds them both, two records can't be held as duplicates of each other.
-pub spec fn is_screened_out(
-  held: Held,
-  list: Roster,
-  table: Abbreviations,
-  carried: CarriedWishes,
-  compared: [Column],
-  kept: [Member],
-) -> Bool {
-  any record in list.records {
-    person = person_in(list, record, table)
-    record.row == held.row and match held.reason {
-      :duplicate(row) => row != held.row
-        and (is_kept(person, row, kept) or is_kept_back(person, row, list, table, carried))
-      :rows_differ(name, row) => any other in list.records {
-        other.row == row
-          and is_faultless(list, other, table)
-          and person_in(list, other, table) == person
-          and differ_in(name, record.cells, other.cells, compared)
-      }
-      :may_want_separate(row) => agrees_to_share(list, record)
-        and (is_wish_of(person, row, list, table) or carried.get(person) == row)
-      else => has_fault(list, record, table, held.reason)
-    }
-  }
-}
-
-// Whether each sound record of this person has the text that they're mailed with, in these columns.
-pub spec fn do_records_agree(
-  member: Member,
-  list: Roster,
-  table: Abbreviations,
-  compared: [Column],
-) -> Bool {
-  every record in list.records {
-    if is_faultless(list, record, table) and person_in(list, record, table) == member.identity() {
-      agree(member.cells, record.cells, compared)
-    }
-  }
 }

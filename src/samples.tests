@@ -6,6 +6,7 @@ import ./layout
 import ./letters
 import ./mailing
 import ./roster
+import ./screening
 import ./template
 
 pub const headings = "title,first_name,last_name,street,unit,city,postcode,separate,greeting,dues"
@@ -13,7 +14,7 @@ pub const headings = "title,first_name,last_name,street,unit,city,postcode,separ
 pub fn list_of(rows: [Text]) -> roster.Roster { roster.read("{headings}\n{rows.join("\n")}") }
 
 pub fn screened(rows: [Text]) -> Screened {
-  members.screen(list_of(rows), Abbreviations.built_in())
+  screening.screen(list_of(rows), Abbreviations.built_in())
 }
 
 // A page has room for 8 lines of text.

@@ -1,6 +1,6 @@
 import ./held { Reason }
-import ./members { screen }
 import ./samples
+import ./screening { screen }
 
 fn held_after_moves(before: [Text], after: [Text]) -> List<(Int, Reason)> {
   table = Abbreviations.built_in()

@@ -1,6 +1,7 @@
 import ./abbreviations { Abbreviations }
 import ./roster
 import ./samples
+import ./screening
 
 // The last cell is the person's dues.
 table Person | row: Str {
@@ -114,7 +115,7 @@ test "no address column holds a household whose members spell it differently" {
       + "Bob,Lee,1 Elm St,Fl 2,#4,St Paul,MN,55101-1234,US,"
   )
   parts = template.read(`{street}|{street_2}|{unit}|{city}|{state}|{zip}|{country}`, list.columns)
-  [household] = households.group(members.screen(list, Abbreviations.built_in()).members)
+  [household] = households.group(screening.screen(list, Abbreviations.built_in()).members)
     else panic("they share a door")
   expect draft_text(fill(parts, household))
     == "1 Elm Street|Floor 2|4|Saint Paul|Minnesota|55101|USA"
