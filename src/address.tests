@@ -253,7 +253,7 @@ test "a part that only ends in the same way isn't a repeat" {
   expect first_line("1 Elm St Apt 14", "4") == "1 ELM ST APT 14 # 4"
   expect first_line("1 Elm St Apt 4 Rear", "4") == "1 ELM ST APT 4 REAR # 4"
   tower = Typed { street: "1 Elm St", street_2: "Tower #4", unit: "4", city: "Troy", postcode: "1" }
-  expect tidy(tower, built_in).unit == "TOWER # 4 # 4"
+  expect tidy(tower, built_in).apartment == "TOWER # 4 # 4"
 }
 
 test "a street named for a direction isn't the one named for its letter" {

@@ -13,7 +13,7 @@ const consonants = "BCDFGHJKLMNPQRSTVWXZ"
 pub fn Address.door(self, table: Abbreviations) -> Door {
   // A comparison keeps each word whole and in order, with its digits and marks, unless the table
   // shortens it. The only words that it joins are those that may be initials.
-  claim keeps_line(result.line, @street, @unit, table)
+  claim keeps_line(result.line, @street, @apartment, table)
   claim result.city == closed_up(@city.word_list())
   claim table.allows(:state, closed_up(@state.word_list()), result.state)
   claim table.allows(:country, closed_up(@country.word_list()), result.country)
@@ -22,7 +22,7 @@ pub fn Address.door(self, table: Abbreviations) -> Door {
   claim keeps_postcode(result.postcode, @postcode)
 
   Door {
-    line: door_line(@street, @unit, table),
+    line: door_line(@street, @apartment, table),
     city: join_initials(@city),
     state: table.shorten(:state, join_initials(@state)),
     postcode: postal_area(@postcode),
@@ -53,11 +53,11 @@ fn postal_area(postcode: Str) -> Text {
 }
 
 // It's one line, since 1 ELM ST REAR is the same place whichever column has the REAR.
-fn door_line(street: Str, unit: Str, table: Abbreviations) -> Text {
-  claim keeps_line(result, street, unit, table)
+fn door_line(street: Str, apartment: Str, table: Abbreviations) -> Text {
+  claim keeps_line(result, street, apartment, table)
 
   var words = join_initials(street).words().map(word => "{word}")
-  inside = apartment_words(join_bare_initials(unit, table))
+  inside = split_apartment(join_bare_initials(apartment, table))
   prove words.map(word => word.bytes) == street_words(street)
 
   // Apartment 12 isn't COUNTY RD 12, and apartment E isn't ELM ST E. A box only has its number.
@@ -69,18 +69,22 @@ fn door_line(street: Str, unit: Str, table: Abbreviations) -> Text {
   shortened_line(words, table)
 }
 
-fn apartment_words(unit: Str) -> List<Text> {
-  claim result.map(word => word.bytes) == unit_words(unit)
+fn split_apartment(apartment: Str) -> List<Text> {
+  claim result.map(word => word.bytes) == apartment_words(apartment)
 
-  apartment(unit).words().map(word => "{word}")
+  plain_apartment(apartment).words().map(word => "{word}")
 }
 
 fn shortened_line(words: [Text], table: Abbreviations) -> Text {
   claim keeps_words(result, words.map(word => word.bytes), table)
 
   shortened = List.filled_by(words.size, at => {
-    is_unit_name = at > 0 and table.has(:unit, words[at - 1])
-    if is_unit_name { words[at] } else { table.shorten(:unit, table.shorten(:street, words[at])) }
+    is_apartment_name = at > 0 and table.has(:unit, words[at - 1])
+    if is_apartment_name {
+      words[at]
+    } else {
+      table.shorten(:unit, table.shorten(:street, words[at]))
+    }
   })
 
   join_words(shortened, table)
@@ -111,13 +115,13 @@ fn is_initial(word: Str) -> Bool {
 }
 
 // The P of P O BOX mustn't be taken for an apartment's letter.
-fn join_bare_initials(unit: Str, table: Abbreviations) -> Text {
-  claim result == unit or is_joined(result, unit.word_list())
+fn join_bare_initials(apartment: Str, table: Abbreviations) -> Text {
+  claim result == apartment or is_joined(result, apartment.word_list())
 
-  words = unit.words().map(word => "{word}")
-  prove words.map(word => word.bytes) == unit.word_list()
+  words = apartment.words().map(word => "{word}")
+  prove words.map(word => word.bytes) == apartment.word_list()
   is_bare = words.first() is some(first) and could_end_street(first, table)
-  if is_bare { join_words(words, table) } else { unit }
+  if is_bare { join_words(words, table) } else { apartment }
 }
 
 // Leaves out the spaces between initials, so NW A ST and N ML KING are as if each letter stood
@@ -145,5 +149,5 @@ fn are_initials_at(words: [Text], at: Int, table: Abbreviations) -> Bool {
   (is_short or word.bytes.all(byte => consonants.has(byte)))
     and not table.has(:street, word)
     and not table.has(:unit, word)
-    and not (at > 0 and is_unit_word(words[at - 1], table))
+    and not (at > 0 and is_apartment_word(words[at - 1], table))
 }

@@ -18,7 +18,7 @@ pub fn read_doors(line: Str, postcodes: Set<Text>, table: Abbreviations) -> List
     for state_start in 1..=postcode_start {
       city = town[..state_start].join(" ")
       state = town[state_start..postcode_start].join(" ")
-      in_town = Address { street: "", unit: "", city, state, postcode, country }.door(table)
+      in_town = Address { street: "", apartment: "", city, state, postcode, country }.door(table)
       as_printed.append(lines.map(door_line => Door { ..in_town, line: door_line }))
       typed = Typed { street: words.join(" "), city, state, postcode, country }
       as_typed.push(tidy(typed, table).door(table))
@@ -34,16 +34,16 @@ fn door_lines(words: [Text], table: Abbreviations) -> List<Text> {
   var lines = List<Text>()
   for end in 1..=words.size {
     street = words[..end]
-    unit = words[end..]
-    if ends_in_unit(street, table) or (unit is [only] and is_number(only)) { continue }
-    _ = lines.push_unique(door_line(street.join(" "), unit.join(" "), table))
+    apartment = words[end..]
+    if has_apartment_at_end(street, table) or (apartment is [only] and is_number(only)) { continue }
+    _ = lines.push_unique(door_line(street.join(" "), apartment.join(" "), table))
   }
 
   lines
 }
 
 // Once it's shortened, a name such as N ST ANNE FLAT RD seems to have one before its type.
-fn ends_in_unit(street: [Text], table: Abbreviations) -> Bool {
-  unit = street[find_unit(street, table)..]
-  not unit.is_empty() and not unit.any(word => table.has(:street, word))
+fn has_apartment_at_end(street: [Text], table: Abbreviations) -> Bool {
+  apartment = street[find_apartment(street, table)..]
+  not apartment.is_empty() and not apartment.any(word => table.has(:street, word))
 }

@@ -19,18 +19,18 @@ spec fn is_single_letter(word: [u8]) -> Bool {
 
 // Whether a line has the street's words and then the apartment's, in which # is APT. Only an APT
 // between the two may come or go.
-spec fn keeps_line(line: [u8], street: [u8], unit: [u8], table: Abbreviations) -> Bool {
+spec fn keeps_line(line: [u8], street: [u8], apartment: [u8], table: Abbreviations) -> Bool {
   any inside: Text {
-    (inside == unit or is_joined(inside, unit.word_list()))
-      and (keeps_words(line, street_words(street) + unit_words(inside), table)
-        or keeps_words(line, street_words(street) + ["APT".bytes] + unit_words(inside), table))
+    (inside == apartment or is_joined(inside, apartment.word_list()))
+      and (keeps_words(line, street_words(street) + apartment_words(inside), table)
+        or keeps_words(line, street_words(street) + ["APT".bytes] + apartment_words(inside), table))
   }
 }
 
 spec fn street_words(street: [u8]) -> [[u8]] { closed_up(street.word_list()).word_list() }
 
-spec fn unit_words(unit: [u8]) -> [[u8]] {
-  named = unit.replace("# ", "APT ")
+spec fn apartment_words(apartment: [u8]) -> [[u8]] {
+  named = apartment.replace("# ", "APT ")
   (named.strip_prefix("APT ") else named).word_list()
 }
 

@@ -3,34 +3,39 @@ part of address
 
 pub fn tidy(typed: Typed, table: Abbreviations) -> Address {
   words = postal_words(typed.street)
-  unit_start = find_unit(words, table)
-  street = words[..unit_start]
+  apartment_start = find_apartment(words, table)
+  street = words[..apartment_start]
 
   // In 1 ELM ST TOWER # 2, the number may be the tower's.
-  is_numbered = words.get(unit_start) == "#" and ends_past_type(street, table)
-  numbered: Str = if is_numbered { words[unit_start - 1] } else { "" }
-  in_lines = joined_unit(
+  is_numbered = words.get(apartment_start) == "#" and ends_past_type(street, table)
+  numbered: Str = if is_numbered { words[apartment_start - 1] } else { "" }
+  in_lines = add_unless_repeated(
     numbered,
-    tidy_unit(words[unit_start..], table),
-    tidy_unit(postal_words(typed.street_2), table),
+    tidy_apartment(words[apartment_start..], table),
+    tidy_apartment(postal_words(typed.street_2), table),
   )
 
   state = table.shorten(:state, postal_words(typed.state).join(" "))
   Address {
     street: tidy_street(street, table),
-    unit: joined_unit(numbered, in_lines, tidy_unit(postal_words(typed.unit), table)),
+    apartment: add_unless_repeated(
+      numbered,
+      in_lines,
+      tidy_apartment(postal_words(typed.unit), table),
+    ),
     city: postal_words(typed.city).map(word => table.shorten(:name, word)).join(" "),
     state,
     postcode: tidy_postcode(postal_words(typed.postcode).join(" "), state),
     country: table.shorten(:country, postal_words(typed.country).join(" ")),
-    loose: find_loose(street, table),
+    embedded: find_embedded(street, table),
   }
 }
 
-// Returns where the unit begins in a street line such as 1 ELM ST APT 4, or else the line's end.
-fn find_unit(words: [Text], table: Abbreviations) -> Int {
+// Returns where the apartment begins in a street line such as 1 ELM ST APT 4, or else the line's
+// end.
+fn find_apartment(words: [Text], table: Abbreviations) -> Int {
   for at in 1..words.size - 1 {
-    if not is_unit_word(words[at], table) { continue }
+    if not is_apartment_word(words[at], table) { continue }
     next = words[at + 1]
     if next == "#" or is_number(next) or is_past_street_name(words, at, table) { return at }
   }
@@ -38,7 +43,7 @@ fn find_unit(words: [Text], table: Abbreviations) -> Int {
   words.size
 }
 
-// A unit's word can also be in a street's name, as in 9 N FLAT ROCK or 9 OLD FLAT ROCK ROAD.
+// An apartment's word can also be in a street's name, as in 9 N FLAT ROCK or 9 OLD FLAT ROCK ROAD.
 fn is_past_street_name(words: [Text], at: Int, table: Abbreviations) -> Bool {
   if words[1..at].all(word => table.has(:direction, word)) { return false }
 
@@ -102,11 +107,11 @@ fn tidy_street(typed: [Text], table: Abbreviations) -> Text {
   words.join(" ")
 }
 
-fn tidy_unit(typed: [Text], table: Abbreviations) -> Text {
+fn tidy_apartment(typed: [Text], table: Abbreviations) -> Text {
   if typed is [only] and is_number(only) { return "# {only}" }
   var words = List<Text>()
   for word in typed {
-    is_redundant = word == "#" and words.last() is some(last) and is_unit_word(last, table)
+    is_redundant = word == "#" and words.last() is some(last) and is_apartment_word(last, table)
     if not is_redundant { words.push(table.shorten(:unit, word)) }
   }
 
@@ -115,8 +120,8 @@ fn tidy_unit(typed: [Text], table: Abbreviations) -> Text {
 
 // Lists often give the same apartment both in a street line and in its own column. `numbered` is
 // the word before `earlier`, if that may be what its number belongs to.
-fn joined_unit(numbered: Str, earlier: Str, later: Str) -> Text {
-  if later == "" or ends_with_apartment(prose.spaced([numbered, earlier]), apartment(later)) {
+fn add_unless_repeated(numbered: Str, earlier: Str, later: Str) -> Text {
+  if later == "" or ends_with_apartment(prose.spaced([numbered, earlier]), plain_apartment(later)) {
     return earlier
   }
 
@@ -124,9 +129,9 @@ fn joined_unit(numbered: Str, earlier: Str, later: Str) -> Text {
 }
 
 // BLDG 2 # 4 ends with apartment 4, but TOWER # 4 may just be a tower.
-fn ends_with_apartment(unit: Str, number: Str) -> Bool {
-  if apartment(unit) == number or unit.ends_with(" APT {number}") { return true }
-  before = unit.strip_suffix(" # {number}") else return false
+fn ends_with_apartment(apartment: Str, number: Str) -> Bool {
+  if plain_apartment(apartment) == number or apartment.ends_with(" APT {number}") { return true }
+  before = apartment.strip_suffix(" # {number}") else return false
   before.words().last() is some(word) and is_number(word)
 }
 

@@ -6,7 +6,7 @@ import ./address { Address }
 fn greet(written: Str) -> Text {
   home = Address {
     street: "1 ELM ST",
-    unit: "",
+    apartment: "",
     city: "TROY",
     state: "",
     postcode: "1",
