@@ -23,10 +23,10 @@ pub fn Address.door(self, table: Abbreviations) -> Door {
 
   Door {
     line: door_line(@street, @apartment, table),
-    city: join_initials(@city),
-    state: table.shorten(:state, join_initials(@state)),
+    city: join_single_letters(@city),
+    state: table.shorten(:state, join_single_letters(@state)),
     postcode: postal_area(@postcode),
-    country: table.shorten(:country, join_initials(@country)),
+    country: table.shorten(:country, join_single_letters(@country)),
   }
 }
 
@@ -53,11 +53,19 @@ fn postal_area(postcode: Str) -> Text {
 }
 
 // It's one line, since 1 ELM ST REAR is the same place whichever column has the REAR.
+//
+// Spaces between initials are left out in three passes, and no one pass could do for all:
+// 1. The street's single letters are joined while it's known where the street ends. At the end of
+//    the whole line, the N W of ELM ST N W would look like the A B of APT A B, which stays apart.
+// 2. A bare apartment's initials are joined before its first word decides whether it needs an APT.
+//    Otherwise P O BOX would get one, and PO BOX wouldn't.
+// 3. The whole line's are joined last, since they may be in any column, and may be groups of
+//    letters that the first pass leaves apart, as in NW A ST.
 fn door_line(street: Str, apartment: Str, table: Abbreviations) -> Text {
   claim keeps_line(result, street, apartment, table)
 
-  var words = join_initials(street).words().map(word => "{word}")
-  inside = split_apartment(join_bare_initials(apartment, table))
+  var words = join_single_letters(street).words().map(word => "{word}")
+  inside = split_apartment(join_initials_if_bare(apartment, table))
   prove words.map(word => word.bytes) == street_words(street)
 
   // Apartment 12 isn't COUNTY RD 12, and apartment E isn't ELM ST E. A box only has its number.
@@ -87,49 +95,49 @@ fn shortened_line(words: [Text], table: Abbreviations) -> Text {
     }
   })
 
-  join_words(shortened, table)
+  join_initials(shortened, table)
 }
 
 fn could_end_street(word: Str, table: Abbreviations) -> Bool {
   is_number(word) or table.has(:direction, word) or table.has(:street, word)
 }
 
-// P O BOX is PO BOX, and N Y is NY.
-fn join_initials(text: Str) -> Text {
+// P O BOX is PO BOX, and N Y is NY. Unlike `join_initials`, it joins them at the end of a text too.
+fn join_single_letters(text: Str) -> Text {
   claim result == closed_up(text.word_list())
 
   words = text.words().list()
   var joined = ""
   for at, word in words {
-    if at > 0 and not (is_initial(word) and is_initial(words[at - 1])) { joined.add(" ") }
+    if at > 0 and not (is_one_letter(word) and is_one_letter(words[at - 1])) { joined.add(" ") }
     joined.add(word)
   }
 
   joined
 }
 
-fn is_initial(word: Str) -> Bool {
+fn is_one_letter(word: Str) -> Bool {
   claim result == is_single_letter(word)
 
   word.char_list() is [only] and unicode.is_letter(only)
 }
 
-// The P of P O BOX mustn't be taken for an apartment's letter.
-fn join_bare_initials(apartment: Str, table: Abbreviations) -> Text {
+// An apartment is bare if it has no word such as APT, and begins with what could end a street.
+fn join_initials_if_bare(apartment: Str, table: Abbreviations) -> Text {
   claim result == apartment or is_joined(result, apartment.word_list())
 
   words = apartment.words().map(word => "{word}")
   prove words.map(word => word.bytes) == apartment.word_list()
   is_bare = words.first() is some(first) and could_end_street(first, table)
-  if is_bare { join_words(words, table) } else { apartment }
+  if is_bare { join_initials(words, table) } else { apartment }
 }
 
-// Leaves out the spaces between initials, so NW A ST and N ML KING are as if each letter stood
-// alone. Those that end the line stay apart, since they may be an apartment's.
-fn join_words(words: [Text], table: Abbreviations) -> Text {
+// Puts words on one line, with no spaces between initials, so NW A ST and N ML KING are as if each
+// letter stood alone. Those that end the line stay apart, since they may be an apartment's.
+fn join_initials(words: [Text], table: Abbreviations) -> Text {
   claim is_joined(result, words.map(word => word.bytes))
 
-  are_initials = List.filled_by(words.size, at => are_initials_at(words, at, table))
+  are_initials = List.filled_by(words.size, at => looks_like_initials(words, at, table))
   end = are_initials.find_last_where(is_one => not is_one) else 0
   pieces = List.filled_by(words.size, at => {
     is_joined_on = at == 0 or (at < end and are_initials[at - 1] and are_initials[at])
@@ -140,7 +148,7 @@ fn join_words(words: [Text], table: Abbreviations) -> Text {
 }
 
 // ST and FL aren't initials, and nor is the A of APT A.
-fn are_initials_at(words: [Text], at: Int, table: Abbreviations) -> Bool {
+fn looks_like_initials(words: [Text], at: Int, table: Abbreviations) -> Bool {
   require 0 <= at < words.size
   claim if result { may_be_initials(words[at]) }
 

@@ -139,6 +139,6 @@ fn ends_with_apartment(apartment: Str, number: Str) -> Bool {
 // countries have postcodes of four digits.
 fn tidy_postcode(postcode: Str, state: Str) -> Text {
   has_lost_zero = is_digits(postcode.replace(" ", ""), 4)
-    and join_initials(state) is "CT" | "MA" | "ME" | "NH" | "NJ" | "RI" | "VT"
+    and join_single_letters(state) is "CT" | "MA" | "ME" | "NH" | "NJ" | "RI" | "VT"
   if has_lost_zero { "0{postcode}" } else { postcode }
 }
