@@ -5,6 +5,7 @@ import ./abbreviations { Abbreviations }
 import ./address { Address, Door }
 import ./answers { Answer }
 import ./choosing
+import ./conditions { CellCondition }
 import ./doubts { Doubt, Family, Pair }
 import ./held { times_held }
 import ./households { Household }
@@ -14,7 +15,7 @@ import ./members { Member, Place, home_in, person_in, place_in }
 import ./moves { Move, Moves }
 import ./roster { Record, Roster }
 import ./rulings { Pick }
-import ./template { Criterion, Part }
+import ./template { Part }
 import ./wishes
 
 // Fails with a mistake in the answers. Doubts and moves are those of the whole list, whoever is
@@ -22,7 +23,7 @@ import ./wishes
 pub fn plan(
   list: Roster,
   answers: [Answer],
-  only: Criterion?,
+  only: CellCondition?,
   parts: [Part],
   table: Abbreviations,
   stationery: Stationery,
@@ -90,7 +91,7 @@ fn follow(
   list: Roster,
   by_place: Moves,
   split_doors: Set<Door>,
-  only: Criterion?,
+  only: CellCondition?,
   parts: [Part],
   table: Abbreviations,
   stationery: Stationery,

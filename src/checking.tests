@@ -32,7 +32,12 @@ fn answer_for(reply: Reply, people: [model.Person]) -> model.Answer? {
 
 fn checked(people: [model.Person], given: [model.Answer], skips_paid: Bool) -> Mailing? {
   list = roster.read(model.list_text(people))
-  only = if skips_paid { some(template.read_criterion("not paid", list.columns)) } else { none }
+  only = if skips_paid {
+    some(template.read_cell_condition("not paid", list.columns))
+  } else {
+    none
+  }
+
   parts = template.read("Hello.", list.columns)
   table = Abbreviations.built_in()
   answered = answers.read(model.answers_text(given)) catch _ { return none }

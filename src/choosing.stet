@@ -3,25 +3,25 @@ part choosing_rules
 
 import ./abbreviations { Abbreviations }
 import ./address { Door }
+import ./conditions { CellCondition }
 import ./held { Held, Reason, times_held }
 import ./letters { Stationery }
 import ./mailing { Batch, Mailing, times_batched }
 import ./members { Member }
 import ./placeholders
 import ./roster { Record, Roster }
-import ./template { Criterion, Part }
+import ./template { Part }
 import ./wishes { CarriedWishes, Rejected }
-import ./wording
 
 data Selection { chosen: List<Record>, left_out: List<Held> }
 
 // The wishes that applied to people before the moves: those of any record, and of just the chosen.
 pub data Carried { by_anyone: CarriedWishes = Map(), by_chosen: CarriedWishes = Map() }
 
-// With no criterion, everyone is chosen.
+// With no condition, everyone is chosen.
 pub fn plan(
   list: Roster,
-  only: Criterion?,
+  only: CellCondition?,
   parts: [Part],
   table: Abbreviations,
   stationery: Stationery,
@@ -53,25 +53,25 @@ pub fn plan(
 
   // But for that, it's the mailing to a list of just the chosen records. The others are each held
   // for a true reason.
-  claim if only is some(criterion) {
-    shorter = list.with_records(list.records.filter(record => is_chosen(list, record, criterion)))
+  claim if only is some(condition) {
+    shorter = list.with_records(list.records.filter(record => is_chosen(list, record, condition)))
     lone_rows = wishes.rows_wished_for(list, table, carried.by_anyone)
     plain =
       mailing.plan(shorter, parts, table, stationery, split_doors, carried.by_chosen, lone_rows)
     identical(result.batches, plain.batches)
-      and every held in result.held { plain.held.has(held) or is_left_out(held, list, criterion) }
+      and every held in result.held { plain.held.has(held) or is_left_out(held, list, condition) }
   }
 
   claim if only is none {
     identical(result, mailing.plan(list, parts, table, stationery, split_doors, carried.by_anyone))
   }
 
-  criterion =
+  condition =
     only else return mailing.plan(list, parts, table, stationery, split_doors, carried.by_anyone)
 
   // A record that's left out holds nobody, but its wish still keeps them out of a shared letter.
   lone_rows = wishes.rows_wished_for(list, table, carried.by_anyone)
-  Selection { chosen, left_out } = select(list, criterion)
+  Selection { chosen, left_out } = select(list, condition)
   shorter = list.with_records(chosen)
   planned =
     mailing.plan(shorter, parts, table, stationery, split_doors, carried.by_chosen, lone_rows)
@@ -83,16 +83,16 @@ pub fn carry_wishes(
   list: Roster,
   moved: Roster,
   rejected: Rejected,
-  only: Criterion?,
+  only: CellCondition?,
   table: Abbreviations,
 ) -> Carried {
   claim identical(result.by_anyone, wishes.carry_over_moves(list, moved, rejected, table))
 
   by_anyone = wishes.carry_over_moves(list, moved, rejected, table)
-  criterion = only else return Carried { by_anyone, by_chosen: by_anyone }
+  condition = only else return Carried { by_anyone, by_chosen: by_anyone }
   var before = List<Record>(), after = List<Record>()
   for at, record in moved.records {
-    if why_left_out(moved, record, criterion) is not none { continue }
+    if why_left_out(moved, record, condition) is not none { continue }
     before.push(list.records[at])
     after.push(record)
   }
@@ -102,9 +102,9 @@ pub fn carry_wishes(
   Carried { by_anyone, by_chosen }
 }
 
-fn select(list: Roster, criterion: Criterion) -> Selection {
-  claim result.chosen == list.records.filter(record => is_chosen(list, record, criterion))
-  claim every held in result.left_out { is_left_out(held, list, criterion) }
+fn select(list: Roster, condition: CellCondition) -> Selection {
+  claim result.chosen == list.records.filter(record => is_chosen(list, record, condition))
+  claim every held in result.left_out { is_left_out(held, list, condition) }
   claim every row: Int {
     result.chosen.count(record => record.row == row) + times_held(result.left_out, row)
       == list.times_listed(row)
@@ -112,14 +112,14 @@ fn select(list: Roster, criterion: Criterion) -> Selection {
 
   var chosen = List<Record>(), left_out = List<Held>()
   for at, record in list.records {
-    invariant chosen == list.records[..at].filter(earlier => is_chosen(list, earlier, criterion))
-    invariant every held in left_out { is_left_out(held, list, criterion) }
+    invariant chosen == list.records[..at].filter(earlier => is_chosen(list, earlier, condition))
+    invariant every held in left_out { is_left_out(held, list, condition) }
     invariant every row: Int {
       chosen.count(each => each.row == row) + times_held(left_out, row)
         == list.records[..at].count(each => each.row == row)
     }
 
-    if why_left_out(list, record, criterion) is some(reason) {
+    if why_left_out(list, record, condition) is some(reason) {
       left_out.push(members.hold_record(list, record, reason))
     } else {
       chosen.push(record)
@@ -129,22 +129,16 @@ fn select(list: Roster, criterion: Criterion) -> Selection {
   Selection { chosen, left_out }
 }
 
-fn why_left_out(list: Roster, record: Record, criterion: Criterion) -> Reason? {
-  claim (result is none) == is_chosen(list, record, criterion)
-  claim if result is some(reason) { is_left_out_for(reason, list, record, criterion) }
+fn why_left_out(list: Roster, record: Record, condition: CellCondition) -> Reason? {
+  claim (result is none) == is_chosen(list, record, condition)
+  claim if result is some(reason) { is_left_out_for(reason, list, record, condition) }
 
   // After a stray or a missing comma, there's no telling which cell to test.
   if record.cells.size != list.columns.size {
     return :wrong_cell_count(record.cells.size, list.columns.size)
   }
 
-  cell = record.cells[criterion.column.position]
-  if placeholders.is_spreadsheet_error(cell) { return :untestable(criterion.column.name) }
-  passes = if criterion.value is some(value) {
-    wording.is_equal(cell, value)
-  } else {
-    wording.is_set(cell)
-  }
-
-  if passes == criterion.is_negated { :not_chosen } else { none }
+  cell = record.cells[condition.column.position]
+  if placeholders.is_spreadsheet_error(cell) { return :untestable(condition.column.name) }
+  if condition.is_met_by(record.cells) { none } else { :not_chosen }
 }

@@ -19,8 +19,8 @@ fn people_of(drawn: [Drawn]) -> List<model.Person> {
 fn planned(list_text: Str, only: model.Only?) -> Mailing {
   list = roster.read(list_text)
   parts = template.read(`{address} {greeting}, you {owe|each owe}.`, list.columns)
-  criterion = only.map(condition => template.read_criterion(condition.text, list.columns))
-  plan(list, criterion, parts, Abbreviations.built_in(), samples.stationery())
+  condition = only.map(drawn => template.read_cell_condition(drawn.text, list.columns))
+  plan(list, condition, parts, Abbreviations.built_in(), samples.stationery())
 }
 
 fn letters_and_labels(sent: Mailing) -> List<printing.File> {

@@ -4,7 +4,7 @@ part duplicates_rules
 import ./held { Held, Reason, times_held }
 import ./members { Identity, Member, Screened, times_in }
 import ./prose
-import ./template { Column }
+import ./roster { Column }
 
 // The positions of a person's first record, and of the first that differs from it.
 data Disagreement { first: Int, odd_one: Int }

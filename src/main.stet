@@ -7,12 +7,13 @@ import ./abbreviations { Abbreviations }
 import ./answers
 import ./checking
 import ./choosing
+import ./conditions { CellCondition }
 import ./envelopes { Capacity }
 import ./layout { Paper }
 import ./letters { Stationery }
 import ./printing
 import ./roster { Mistake }
-import ./template { Criterion }
+import ./template
 import ./warnings { Warning }
 
 // Writes one letter to each household on a membership list, in batches by envelope size.
@@ -59,8 +60,8 @@ fn load<T: Owned>(file: cli.File, parse: fn(Str) -> T fails Mistake) -> T {
   }
 }
 
-fn read_only_option(condition: Str, columns: [Text]) -> Criterion {
-  template.read_criterion(condition, columns) catch mistake {
+fn read_only_option(condition: Str, columns: [Text]) -> CellCondition {
+  template.read_cell_condition(condition, columns) catch mistake {
     fail Failure { problem: :wrong_option, message: "--only \"{condition}\": {mistake.message}" }
   }
 }
@@ -114,7 +115,7 @@ fn run(options: Options) {
   }
 
   save(options.out, printing.files(planned, paper))
-  if only is some(criterion) and warnings.of_criterion(criterion, list.records) is some(message) {
+  if only is some(condition) and warnings.unused_value(condition, list.records) is some(message) {
     io.print_error("mailmerge: --only: warning: {message}")
   }
 

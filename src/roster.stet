@@ -40,6 +40,8 @@ const address_words = "address addr street"
 // `row` is the number that a spreadsheet shows beside the record.
 pub data Record { row: Int, cells: List<Text> }
 
+pub data Column { name: Text, position: Int }
+
 pub type Roster {
   pub readonly columns: List<Text>,
   pub readonly records: List<Record>,

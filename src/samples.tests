@@ -90,3 +90,22 @@ pub fn spelled_addresses() -> List<List<Text>> {
 
   addresses.map(spellings)
 }
+
+// What a spreadsheet may save in a column of amounts.
+pub table Amount | text: Str | is_nothing: Bool {
+  hyphen         | "-"       | true
+  zero           | "0"       | true
+  zero_cents     | "0.00"    | true
+  owed           | "20"      | false
+  cents          | "0.50"    | false
+  credit         | "-5"      | false
+  cross          | "x"       | false
+  star           | "*"       | false
+}
+
+pub table Currency | sign: Str {
+  plain            | ""
+  dollar           | "$"
+  pound            | "£"
+  euro             | "€"
+}

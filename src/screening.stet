@@ -9,8 +9,7 @@ import ./members {
   has_no_errors, hold_record, is_faultless, is_listed, is_read_from, person_in, read_member,
   times_in,
 }
-import ./roster { Roster }
-import ./template { Column }
+import ./roster { Column, Roster }
 import ./wishes { CarriedWishes, is_wish_of, is_wished_for }
 
 // A person's records have to agree in the `compared` columns.

@@ -1,13 +1,12 @@
 // Reads the letter. Everything special is in braces, and a brace can't be printed, so a mistyped
 // blank is always noticed.
 import unicode
+import ./conditions { CellCondition, Condition }
 import ./prose
-import ./roster { Mistake }
+import ./roster { Column, Mistake }
 
 // The blanks that the program works out itself.
 pub type BuiltIn = greeting | names | address | count
-
-pub data Column { name: Text, position: Int }
 
 pub type Piece =
   | literal(Text)
@@ -16,17 +15,6 @@ pub type Piece =
   | address_value(Column)                   // {city}
   | all_values(Column)                      // {all dues}
   | agreeing(singular: Text, plural: Text)  // {is|are}
-
-pub type Test =
-  | several                      // {if several}
-  | is_set(Column)               // {if dues}
-  | equals(Column, value: Text)  // {if level = gold}
-
-pub data Condition { test: Test, is_negated: Bool, line: Int }
-
-// A condition that each record meets or doesn't by its own cell. With no `value`, that has to be
-// set.
-pub data Criterion { column: Column, value: Text?, is_negated: Bool }
 
 pub data Enclosure { name: Text, sheets: u16, is_flat: Bool }
 
@@ -63,7 +51,7 @@ pub fn read(text: Str, columns: [Text]) -> List<Part> {
 }
 
 // Reads a condition that's given by itself, just as if it were in a letter's {if}.
-pub fn read_criterion(text: Str, columns: [Text]) -> Criterion {
+pub fn read_cell_condition(text: Str, columns: [Text]) -> CellCondition {
   line = "\{if {text.replace("\t", " ")}}"
   if has_control(line) {
     fail Mistake { line: 1, message: "there is a control character in it" }
@@ -72,12 +60,12 @@ pub fn read_criterion(text: Str, columns: [Text]) -> Criterion {
   some(:start_if(words)) = instruction_on(line)
     else fail Mistake { line: 1, message: "expected a condition such as dues, with no braces or |" }
 
-  condition = read_condition(words, columns, 1)
-  is_negated = condition.is_negated
-  match condition.test {
-    :is_set(column) => Criterion { column, value: none, is_negated }
-    :equals(column, value) => Criterion { column, value, is_negated }
-    :several => fail Mistake { line: 1, message: "several is about a household, and not a record" }
+  match read_condition(words, columns, 1) {
+    :on_cell(condition, _) => condition
+    :several | :not_several => fail Mistake {
+      line: 1,
+      message: "several is about a household, and not a record",
+    }
   }
 }
 
@@ -99,7 +87,7 @@ fn named_columns(parts: [Part]) -> List<Column> {
         :literal(_) | :built_in(_) | :agreeing(_, _) => none
       }))
       :optional(condition, chosen, otherwise) => {
-        if condition.test is :is_set(column) | :equals(column, _) { named.push(column) }
+        if condition is :on_cell(tested, _) { named.push(tested.column) }
         named.append(named_columns(chosen) + named_columns(otherwise))
       }
       :each_person(inner) => named.append(named_columns(inner))
@@ -196,21 +184,15 @@ fn read_instruction(inside: Str) -> Instruction? {
 
 fn read_condition(text: Str, columns: [Text], line: Int) -> Condition {
   is_negated = text.lower_ascii().starts_with("not ")
-  (subject, value) = text[if is_negated { 4 } else { 0 }..].cut('=')
-  if value is some(wanted) {
-    return Condition {
-      test: :equals(find_column(subject, columns, line), wanted.trim()),
-      is_negated,
-      line,
-    }
-  }
-
-  if subject.lower_ascii() == "several" {
+  (subject, wanted) = text[if is_negated { 4 } else { 0 }..].cut('=')
+  if wanted is none and subject.lower_ascii() == "several" {
     check_no_column("several", columns, line)
-    return Condition { test: :several, is_negated, line }
+    return if is_negated { :not_several } else { :several }
   }
 
-  Condition { test: :is_set(find_column(subject, columns, line)), is_negated, line }
+  column = find_column(subject, columns, line)
+  value = wanted.map(typed => "{typed.trim()}")
+  :on_cell(CellCondition { column, value, is_negated }, line)
 }
 
 // Reads "Ballot, 1 sheet" or "Calendar, 6 sheets, flat".

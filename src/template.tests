@@ -53,7 +53,7 @@ test "reads optional paragraphs and enclosures, one inside another" {
   map = Enclosure { name: "Map, large", sheets: 2, is_flat: true }
   expect read("\u{feff}" + text.replace("/", "\r\n"), columns) == [
     :optional(
-      Condition { test: :equals(dues, "0"), is_negated: true, line: 1 },
+      :on_cell(CellCondition { column: dues, value: "0", is_negated: true }, 1),
       [:each_person([:enclosure(map)])],
       [:new_page],
     ),
@@ -90,22 +90,22 @@ test "wording that only looks like an instruction is still printed" {
   expect read(text, columns) is [:line(_)]
 }
 
-test "a criterion is read as a letter's condition is" {
-  expect read_criterion("Dues owed", columns)
-    == Criterion { column: dues, value: none, is_negated: false }
-  expect read_criterion(" NOT\tdues_owed =  a  = b ", columns)
-    == Criterion { column: dues, value: "a = b", is_negated: true }
-  expect read_criterion("dues owed =", columns)
-    == Criterion { column: dues, value: "", is_negated: false }
+test "a condition by itself is read as a letter's is" {
+  expect read_cell_condition("Dues owed", columns)
+    == CellCondition { column: dues, value: none, is_negated: false }
+  expect read_cell_condition(" NOT\tdues_owed =  a  = b ", columns)
+    == CellCondition { column: dues, value: "a = b", is_negated: true }
+  expect read_cell_condition("dues owed =", columns)
+    == CellCondition { column: dues, value: "", is_negated: false }
 }
 
-test "a criterion is refused if a letter would refuse it" {
+test "a condition by itself is refused if a letter would refuse it" {
   text = each("", " ", "not", "gift", "= 1", `{count}`, `count = }`, "count = a|b", "count = \u{c}")
   expect mistake_in("\{if {text}}/\{end}") != ""
-  expect read_criterion(text, columns) fails Mistake { .. }
+  expect read_cell_condition(text, columns) fails Mistake { .. }
 }
 
-expect read_criterion(each("several", "Not Several", "count\n"), columns) fails Mistake { .. }
+expect read_cell_condition(each("several", "Not Several", "count\n"), columns) fails Mistake { .. }
 
 table Scrap       | text: Str {
   word            | "Map"

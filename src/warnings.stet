@@ -1,8 +1,8 @@
 // Finds what's probably a mistake in an input, but may be meant, so doesn't stop the run.
 import ./answers { Answer }
+import ./conditions { CellCondition }
 import ./roster { Record }
-import ./template { Column, Condition, Criterion, Part }
-import ./wording
+import ./template { Part }
 
 pub data Warning { line: Int, message: Text }
 
@@ -12,7 +12,10 @@ pub fn find(parts: [Part], records: [Record]) -> List<Warning> {
   for part in parts {
     match part {
       :optional(condition, chosen, otherwise) => {
-        if unused_value(condition, records) is some(warning) { found.push(warning) }
+        if condition is :on_cell(tested, line) and unused_value(tested, records) is some(message) {
+          found.push(Warning { line, message })
+        }
+
         found.append(find(chosen, records) + find(otherwise, records))
       }
       :each_person(inner) => found.append(find(inner, records))
@@ -23,18 +26,12 @@ pub fn find(parts: [Part], records: [Record]) -> List<Warning> {
   found
 }
 
-fn unused_value(condition: Condition, records: [Record]) -> Warning? {
-  :equals(column, value) = condition.test else return none
-  Warning { line: condition.line, message: try message_if_unused(column, value, records) }
-}
-
-pub fn of_criterion(criterion: Criterion, records: [Record]) -> Text? {
-  message_if_unused(criterion.column, try criterion.value, records)
-}
-
-fn message_if_unused(column: Column, value: Str, records: [Record]) -> Text? {
+// Returns a message if the condition has a value that no record has.
+pub fn unused_value(condition: CellCondition, records: [Record]) -> Text? {
+  value = try condition.value
+  column = condition.column
   is_used = records.any(record => {
-    record.cells.get(column.position) is some(cell) and wording.is_equal(cell, value)
+    record.cells.get(column.position) is some(cell) and conditions.is_equal(cell, value)
   })
 
   if is_used { return none }

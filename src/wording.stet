@@ -1,7 +1,7 @@
 // Fills in the letter for one household.
 part wording_rules
 
-import unicode
+import ./conditions { Condition }
 import ./greetings
 import ./held { Reason }
 import ./households { Household }
@@ -9,7 +9,8 @@ import ./ink { ink, ink_is_within, ink_joins, lines_keep_ink, spaces_have_no_ink
 import ./members { Member }
 import ./placeholders
 import ./prose
-import ./template { Column, Condition, Enclosure, Part, Piece }
+import ./roster { Column }
+import ./template { Enclosure, Part, Piece }
 
 const number_words = ["one", "two", "three", "four", "five", "six", "seven", "eight", "nine"]
 
@@ -187,10 +188,8 @@ fn check_testable(condition: Condition, people: [Member]) {
   claim if succeeds { can_test(condition, people) }
   claim if fails reason { is_test_at_fault(condition, people, reason) }
 
-  match condition.test {
-    :several => {}
-    :is_set(column) | :equals(column, _) => for person in people { check_no_error(person, column) }
-  }
+  :on_cell(tested, _) = condition else return
+  for person in people { check_no_error(person, tested.column) }
 }
 
 fn check_no_error(person: Member, column: Column) {
@@ -202,36 +201,11 @@ fn check_no_error(person: Member, column: Column) {
 fn fits(condition: Condition, person: Member, count: Int) -> Bool {
   claim result == applies(condition, person, count)
 
-  passes = match condition.test {
+  match condition {
     :several => count > 1
-    :is_set(column) => is_set(person.cells[column.position])
-    :equals(column, value) => is_equal(person.cells[column.position], value)
+    :not_several => count <= 1
+    :on_cell(tested, _) => tested.is_met_by(person.cells)
   }
-
-  passes != condition.is_negated
-}
-
-// An amount of nothing, such as 0, $0.00 or $ -, counts as a no.
-pub fn is_set(cell: Str) -> Bool {
-  not is_zero(cell)
-    and not placeholders.says_none(cell)
-    and cell.lower_ascii() is not "" | "no" | "n" | "false"
-}
-
-pub fn is_equal(cell: Str, value: Str) -> Bool {
-  prose.is_same_text(cell, value) or (is_zero_in_digits(value) and is_zero(cell))
-}
-
-fn is_zero(cell: Str) -> Bool { is_zero_in_digits(cell) or is_zero_as_hyphen(cell) }
-
-fn is_zero_in_digits(text: Str) -> Bool {
-  text.has('0')
-    and text.char_list().all(c => c == '0' or not (unicode.is_digit(c) or unicode.is_letter(c)))
-}
-
-// This is how a spreadsheet's accounting format saves zero.
-fn is_zero_as_hyphen(cell: Str) -> Bool {
-  prose.straighten(cell).replace(" ", "") is "-" | "$-" | "-$" | "£-" | "-£" | "€-" | "-€"
 }
 
 fn fill_line(pieces: [Piece], people: [Member], heading: Heading) -> Text {

@@ -1,6 +1,6 @@
 import ./abbreviations { Abbreviations }
 import ./roster
-import ./samples
+import ./samples { Amount, Currency }
 import ./screening
 
 // The last cell is the person's dues.
@@ -87,22 +87,6 @@ test "an enclosure goes in once, or once for each person" {
     == ["Map", "Ballot", "Ballot"]
 }
 
-test is_set {
-  "yes"      => true
-  "$10.00"   => true
-  "A0"       => true
-  ""         => false
-  "No"       => false
-  "n"        => false
-  "FALSE"    => false
-  "N/A"      => false
-  "NONE"     => false
-  "NA"       => true
-  "none yet" => true
-  "unknown"  => true
-  "$0.00"    => false
-}
-
 expect count_in_words(9) == "nine" and count_in_words(10) == "10"
 
 expect List.filled_by(8, at => count_in_words(at + 1)).join(" ")
@@ -119,25 +103,6 @@ test "no address column holds a household whose members spell it differently" {
     else panic("they share a door")
   expect draft_text(fill(parts, household))
     == "1 Elm Street|Floor 2|4|Saint Paul|Minnesota|55101|USA"
-}
-
-// What a spreadsheet may save in a column of amounts.
-table Amount | text: Str | is_nothing: Bool {
-  hyphen     | "-"       | true
-  zero       | "0"       | true
-  zero_cents | "0.00"    | true
-  owed       | "20"      | false
-  cents      | "0.50"    | false
-  credit     | "-5"      | false
-  cross      | "x"       | false
-  star       | "*"       | false
-}
-
-table Currency | sign: Str {
-  plain        | ""
-  dollar       | "$"
-  pound        | "£"
-  euro         | "€"
 }
 
 fn filled_with_dues(text: Str, cell: Str) -> Text {
@@ -157,10 +122,6 @@ test "only someone who owes something is asked for it, however the amount is wri
       }
     }
   }
-}
-
-test "a hyphen with anything else is still set" {
-  expect is_set(each("--", "$-$", "$$-", "¥-", "$", "A-", "-*"))
 }
 
 test "a hyphen is equal to zero, and to itself" {
@@ -185,16 +146,4 @@ test "a blank prints N/A and none, and a condition can ask for them" {
 
 test "dues of $0.00 are equal to 0" {
   expect filled_with_dues(`{if dues = 0}/yes/{end}`, "$0.00") == "yes"
-}
-
-test "a zero in digits is equal to each way to owe nothing, and any other amount only to itself" {
-  written = Amount.all.flat_map(
-    amount => Currency.all.map(currency => (amount, "{currency.sign}{amount.text}"))
-  )
-  for (wanted, value) in written {
-    for (amount, cell) in written {
-      expect is_equal(cell, value)
-        == if wanted is :zero | :zero_cents { amount.is_nothing } else { cell == value }
-    }
-  }
 }

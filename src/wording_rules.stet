@@ -44,10 +44,10 @@ spec fn part_count(parts: [Part]) -> Int {
 }
 
 spec fn applies(condition: Condition, person: Member, count: Int) -> Bool {
-  condition.is_negated != match condition.test {
+  match condition {
     :several => count > 1
-    :is_set(column) => is_set(cell_of(person, column))
-    :equals(column, value) => is_equal(cell_of(person, column), value)
+    :not_several => not (count > 1)
+    :on_cell(tested, _) => conditions.meets(person.cells, tested)
   }
 }
 
@@ -56,19 +56,13 @@ spec fn Addressed.pieces(self) -> [Piece] {
 }
 
 spec fn can_test(condition: Condition, people: [Member]) -> Bool {
-  match condition.test {
-    :several => true
-    :is_set(column) | :equals(column, _) => every person in people { not has_error(person, column) }
-  }
+  :on_cell(tested, _) = condition else return true
+  every person in people { not has_error(person, tested.column) }
 }
 
 spec fn is_test_at_fault(condition: Condition, people: [Member], reason: Reason) -> Bool {
-  match condition.test {
-    :several => false
-    :is_set(column) | :equals(column, _) => any person in people {
-      is_error_in(person, column, reason)
-    }
-  }
+  condition is :on_cell(tested, _)
+    and any person in people { is_error_in(person, tested.column, reason) }
 }
 
 spec fn Addressed.can_be_tested(self) -> Bool {
