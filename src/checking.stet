@@ -9,24 +9,23 @@ import ./conditions { CellCondition }
 import ./doubts { Doubt, Family, Pair }
 import ./held { times_held }
 import ./households { Household }
-import ./letters { Stationery }
-import ./mailing { Batch, Checklist, Mailing, times_batched }
+import ./mailing { Batch, Checklist, Job, Mailing, times_batched }
 import ./members { Member, Place, home_in, person_in, place_in }
 import ./moves { Move, Moves }
 import ./roster { Record, Roster }
 import ./rulings { Pick }
-import ./template { Part }
 import ./wishes
+
+// A mailing, and the list as the moves leave it, if there were any.
+data AfterMoves { mailing: Mailing, moved: Roster? }
 
 // Fails with a mistake in the answers. Doubts and moves are those of the whole list, whoever is
 // chosen.
-pub fn plan(
+pub fn plan_with_answers(
   list: Roster,
   answers: [Answer],
   only: CellCondition?,
-  parts: [Part],
-  table: Abbreviations,
-  stationery: Stationery,
+  job: Job,
 ) -> Mailing {
   // Every record is in exactly one letter, or is on the held list once.
   claim if succeeds {
@@ -40,7 +39,7 @@ pub fn plan(
     every batch in result.batches {
       every letter in batch.letters {
         every member in letter.household.members {
-          is_rightly_addressed(member, list, answers, table)
+          is_rightly_addressed(member, list, answers, job.table)
         }
       }
     }
@@ -49,7 +48,7 @@ pub fn plan(
   // Whatever the answers, no letter joins apartments that don't match, or goes against a wish.
   claim if succeeds {
     every batch in result.batches {
-      every letter in batch.letters { may_share(letter.household, list, table) }
+      every letter in batch.letters { may_share(letter.household, list, job.table) }
     }
   }
 
@@ -58,21 +57,22 @@ pub fn plan(
 
   // Doubts without answers change nothing.
   claim if answers.is_empty() {
-    plain = choosing.plan(list, only, parts, table, stationery)
+    plain = choosing.plan_for_chosen(list, only, job)
     succeeds and identical(result.batches, plain.batches) and identical(result.held, plain.held)
   }
 
-  sound = members.read_sound(list, table)
+  sound = members.read_sound(list, job.table)
   families = doubts.find_families(sound)
   pairs = doubts.find_pairs(families)
-  ruled = rulings.decide(answers, sound, families, pairs, table)
+  ruled = rulings.decide(answers, sound, families, pairs, job.table)
   by_place = moves_for(ruled.picks, families)
-  proof picks_are_asked_for(by_place, ruled.picks, list, answers, table)
-  (planned, moved) = follow(list, by_place, ruled.split_doors(), only, parts, table, stationery)
+  proof picks_are_asked_for(by_place, ruled.picks, list, answers, job.table)
+  AfterMoves { mailing: planned, moved } =
+    plan_after_moves(list, by_place, ruled.split_doors(), only, job)
   crowds = if moved is some(after) {
-    doubts.find_crowds(members.read_sound(after, table), table)
+    doubts.find_crowds(members.read_sound(after, job.table), job.table)
   } else {
-    doubts.find_crowds(sound, table)
+    doubts.find_crowds(sound, job.table)
   }
 
   open_pairs = pairs.filter(pair => ruled.is_open(pair))
@@ -86,40 +86,42 @@ pub fn plan(
   Mailing { ..planned, checklist }
 }
 
-// Also returns the list as the moves leave it, if there are any.
-fn follow(
+fn plan_after_moves(
   list: Roster,
   by_place: Moves,
   split_doors: Set<Door>,
   only: CellCondition?,
-  parts: [Part],
-  table: Abbreviations,
-  stationery: Stationery,
-) -> (Mailing, Roster?) {
+  job: Job,
+) -> AfterMoves {
   claim if succeeds {
     every row: Int {
-      times_batched(result.0.batches, row) + times_held(result.0.held, row)
+      times_batched(result.mailing.batches, row) + times_held(result.mailing.held, row)
         == list.times_listed(row)
     }
   }
 
-  claim if succeeds { moves.keeps_strangers_apart(list, by_place, table) }
-  claim if succeeds { are_traced(result.0.batches, list, by_place, table) }
-  claim if succeeds { choosing.are_all_chosen(result.0.batches, list, only) }
+  claim if succeeds { moves.keeps_strangers_apart(list, by_place, job.table) }
+  claim if succeeds {
+    are_traced(result.mailing.batches, list, by_place, job.table)
+  }
+
+  claim if succeeds { choosing.are_all_chosen(result.mailing.batches, list, only) }
   claim if by_place.is_empty() {
-    succeeds
-      and identical(result.0, choosing.plan(list, only, parts, table, stationery, split_doors))
+    succeeds and identical(result.mailing, choosing.plan_for_chosen(list, only, job, split_doors))
   }
 
   if by_place.is_empty() {
-    return (choosing.plan(list, only, parts, table, stationery, split_doors), none)
+    return AfterMoves {
+      mailing: choosing.plan_for_chosen(list, only, job, split_doors),
+      moved: none,
+    }
   }
 
-  moved = moves.apply(list, by_place, table)
-  rejected = moves.rejected_doors(list, by_place, table)
-  carried = choosing.carry_wishes(list, moved, rejected, only, table)
-  planned = choosing.plan(moved, only, parts, table, stationery, split_doors, carried)
-  (planned, moved)
+  moved = moves.apply(list, by_place, job.table)
+  rejected = moves.rejected_doors(list, by_place, job.table)
+  carried = choosing.carry_wishes(list, moved, rejected, only, job.table)
+  planned = choosing.plan_for_chosen(moved, only, job, split_doors, carried)
+  AfterMoves { mailing: planned, moved }
 }
 
 fn moves_for(picks: Map<Int, Pick>, families: [Family]) -> Moves {

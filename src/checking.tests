@@ -1,5 +1,6 @@
 import ./doubts_model as model
 import ./samples
+import ./template
 
 // Most people are sound and agree to share, or a drawn list would seldom have a doubt.
 data Drawn { person: model.Person, is_odd: Bool, is_lee: Bool }
@@ -38,10 +39,9 @@ fn checked(people: [model.Person], given: [model.Answer], skips_paid: Bool) -> M
     none
   }
 
-  parts = template.read("Hello.", list.columns)
-  table = Abbreviations.built_in()
+  job = samples.job("Hello.", list)
   answered = answers.read(model.answers_text(given)) catch _ { return none }
-  plan(list, answered, only, parts, table, samples.stationery()) catch _ { return none }
+  plan_with_answers(list, answered, only, job) catch _ { return none }
 }
 
 fn outcome_of(planned: Mailing) -> model.Outcome {
@@ -130,8 +130,8 @@ fn printed_lines(spellings: [Text], postcode: Str) -> List<Text> {
 fn parted_by(lines: [Text], list: Roster) -> (List<Int>, List<Text>) {
   rows = lines.map(line => ",\"{line}\",,,apart\n")
   given = answers.read("{doubts.headings.join(",")}\n{rows.join("")}")
-  parts = template.read("Hello.", list.columns)
-  planned = plan(list, given, none, parts, Abbreviations.built_in(), samples.stationery())
+  job = samples.job("Hello.", list)
+  planned = plan_with_answers(list, given, none, job)
   outcome = outcome_of(planned)
   alone = outcome.letters.filter(((rows_in, _)) => rows_in.size == 1 and rows_in[0] % 2 == 0)
   (alone.map(((rows_in, _)) => rows_in[0] / 2 - 1), outcome.dropped.map(line => lines[line - 2]))

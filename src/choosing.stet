@@ -5,12 +5,10 @@ import ./abbreviations { Abbreviations }
 import ./address { Door }
 import ./conditions { CellCondition }
 import ./held { Held, Reason, times_held }
-import ./letters { Stationery }
-import ./mailing { Batch, Mailing, times_batched }
+import ./mailing { Batch, Job, Mailing, times_batched }
 import ./members { Member }
 import ./placeholders
 import ./roster { Record, Roster }
-import ./template { Part }
 import ./wishes { CarriedWishes, Rejected }
 
 data Selection { chosen: List<Record>, left_out: List<Held> }
@@ -19,12 +17,10 @@ data Selection { chosen: List<Record>, left_out: List<Held> }
 pub data Carried { by_anyone: CarriedWishes = Map(), by_chosen: CarriedWishes = Map() }
 
 // With no condition, everyone is chosen.
-pub fn plan(
+pub fn plan_for_chosen(
   list: Roster,
   only: CellCondition?,
-  parts: [Part],
-  table: Abbreviations,
-  stationery: Stationery,
+  job: Job,
   split_doors: Set<Door> = Set(),
   carried: Carried = Carried {},
 ) -> Mailing {
@@ -36,7 +32,7 @@ pub fn plan(
   // No letter or label is for anyone who wasn't chosen.
   claim every batch in result.batches {
     every letter in batch.letters {
-      every member in letter.household.members { is_chosen_member(member, list, only, table) }
+      every member in letter.household.members { is_chosen_member(member, list, only, job.table) }
     }
   }
 
@@ -44,7 +40,7 @@ pub fn plan(
   claim every batch in result.batches {
     every letter in batch.letters {
       every member in letter.household.members {
-        if wishes.must_be_alone(member, list, table, carried.by_anyone) {
+        if wishes.must_be_alone(member, list, job.table, carried.by_anyone) {
           letter.household.members.size == 1
         }
       }
@@ -55,26 +51,23 @@ pub fn plan(
   // for a true reason.
   claim if only is some(condition) {
     shorter = list.with_records(list.records.filter(record => is_chosen(list, record, condition)))
-    lone_rows = wishes.rows_wished_for(list, table, carried.by_anyone)
-    plain =
-      mailing.plan(shorter, parts, table, stationery, split_doors, carried.by_chosen, lone_rows)
+    lone_rows = wishes.rows_wished_for(list, job.table, carried.by_anyone)
+    plain = mailing.plan(shorter, job, split_doors, carried.by_chosen, lone_rows)
     identical(result.batches, plain.batches)
       and every held in result.held { plain.held.has(held) or is_left_out(held, list, condition) }
   }
 
   claim if only is none {
-    identical(result, mailing.plan(list, parts, table, stationery, split_doors, carried.by_anyone))
+    identical(result, mailing.plan(list, job, split_doors, carried.by_anyone))
   }
 
-  condition =
-    only else return mailing.plan(list, parts, table, stationery, split_doors, carried.by_anyone)
+  condition = only else return mailing.plan(list, job, split_doors, carried.by_anyone)
 
   // A record that's left out holds nobody, but its wish still keeps them out of a shared letter.
-  lone_rows = wishes.rows_wished_for(list, table, carried.by_anyone)
+  lone_rows = wishes.rows_wished_for(list, job.table, carried.by_anyone)
   Selection { chosen, left_out } = select(list, condition)
   shorter = list.with_records(chosen)
-  planned =
-    mailing.plan(shorter, parts, table, stationery, split_doors, carried.by_chosen, lone_rows)
+  planned = mailing.plan(shorter, job, split_doors, carried.by_chosen, lone_rows)
   held = (planned.held + left_out).sorted_by(record => (record.reason is :not_chosen, record.row))
   Mailing { batches: planned.batches, held, is_selective: true }
 }

@@ -2,6 +2,7 @@ import ./model
 import ./printing
 import ./readback { rows_by_letter }
 import ./samples
+import ./template
 
 // Most people are sound and agree to share, or a drawn list would seldom have a shared letter.
 data Drawn { person: model.Person, is_odd: Bool, is_at_house: Bool }
@@ -18,9 +19,9 @@ fn people_of(drawn: [Drawn]) -> List<model.Person> {
 
 fn planned(list_text: Str, only: model.Only?) -> Mailing {
   list = roster.read(list_text)
-  parts = template.read(`{address} {greeting}, you {owe|each owe}.`, list.columns)
+  job = samples.job(`{address} {greeting}, you {owe|each owe}.`, list)
   condition = only.map(drawn => template.read_cell_condition(drawn.text, list.columns))
-  plan(list, condition, parts, Abbreviations.built_in(), samples.stationery())
+  plan_for_chosen(list, condition, job)
 }
 
 fn letters_and_labels(sent: Mailing) -> List<printing.File> {

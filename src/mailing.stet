@@ -13,6 +13,9 @@ import ./screening
 import ./template { Part }
 import ./wishes { CarriedWishes }
 
+// What a run does to any list: the letter to fill in, how addresses are tidied, and the paper.
+pub data Job { parts: List<Part>, table: Abbreviations, stationery: Stationery }
+
 pub data Batch { envelope: Envelope, letters: List<Letter> }
 
 // It `is_selective` if its records were chosen by a condition, even one that they all meet.
@@ -44,9 +47,7 @@ spec fn is_held_with_household(held: Held, homes: [Household], parts: [Part]) ->
 
 pub fn plan(
   list: Roster,
-  parts: [Part],
-  table: Abbreviations,
-  stationery: Stationery,
+  job: Job,
   split_doors: Set<Door> = Set(),
   carried: CarriedWishes = Map(),
   lone_rows: Set<Int> = Set(),
@@ -63,7 +64,7 @@ pub fn plan(
   // Each person's name, door, wishes and values are those of their own record.
   claim every batch in result.batches {
     every letter in batch.letters {
-      every member in letter.household.members { members.is_listed(member, list, table) }
+      every member in letter.household.members { members.is_listed(member, list, job.table) }
     }
   }
 
@@ -71,7 +72,7 @@ pub fn plan(
   claim every batch in result.batches {
     every letter in batch.letters {
       every member in letter.household.members {
-        if wishes.must_be_alone(member, list, table, carried) or lone_rows.has(member.row) {
+        if wishes.must_be_alone(member, list, job.table, carried) or lone_rows.has(member.row) {
           letter.household.members.size == 1
         }
       }
@@ -80,11 +81,11 @@ pub fn plan(
 
   // Nobody is mailed if their sound records differ in a column that's only for the letter, and that
   // it names.
-  spec compared = template.letter_columns(parts)
+  spec compared = template.letter_columns(job.parts)
   claim every batch in result.batches {
     every letter in batch.letters {
       every member in letter.household.members {
-        screening.do_records_agree(member, list, table, compared)
+        screening.do_records_agree(member, list, job.table, compared)
       }
     }
   }
@@ -92,12 +93,12 @@ pub fn plan(
   // Each letter has its own household's words, enclosures and label, in the right envelope.
   claim every batch in result.batches {
     every letter in batch.letters {
-      letters.is_complete(letter, parts) and letters.is_packed(letter, stationery)
+      letters.is_complete(letter, job.parts) and letters.is_packed(letter, job.stationery)
     }
   }
 
   // Each letter goes to the whole of a household.
-  spec kept = screening.screen(list, table, carried, compared).members
+  spec kept = screening.screen(list, job.table, carried, compared).members
   claim every batch in result.batches {
     every letter in batch.letters {
       households.group(kept, split_doors, lone_rows).has(letter.household)
@@ -106,13 +107,16 @@ pub fn plan(
 
   // Nobody is held but for a reason that's true of their record, or of their household's letter.
   claim every held in result.held {
-    screening.is_screened_out(held, list, table, carried, compared, kept)
-      or is_held_with_household(held, households.group(kept, split_doors, lone_rows), parts)
+    screening.is_screened_out(held, list, job.table, carried, compared, kept)
+      or is_held_with_household(held, households.group(kept, split_doors, lone_rows), job.parts)
   }
 
-  screened = screening.screen(list, table, carried, template.letter_columns(parts))
-  composed =
-    compose_all(households.group(screened.members, split_doors, lone_rows), parts, stationery)
+  screened = screening.screen(list, job.table, carried, template.letter_columns(job.parts))
+  composed = compose_all(
+    households.group(screened.members, split_doors, lone_rows),
+    job.parts,
+    job.stationery,
+  )
   Mailing {
     batches: into_batches(composed.letters),
     held: (screened.held + composed.held).sorted_by(record => record.row),

@@ -1,7 +1,6 @@
 import ./model
 import ./readback { rows_by_letter }
 import ./samples
-import ./template
 
 test "letters are sorted by envelope, and a household is held as a whole" {
   mailing = samples.mailing_of(`{all dues}/{each}/{enclose Ballot, 1 sheet}/{end}`, [
@@ -25,8 +24,7 @@ fn words_in(lines: [Text]) -> List<Text> { lines.join(" ").words().map(word => "
 
 fn check_plan(people: [model.Person], blocks: [model.Block]) {
   list = roster.read(model.list_text(people))
-  parts = template.read(model.letter_text(blocks), list.columns)
-  planned = plan(list, parts, Abbreviations.built_in(), samples.stationery())
+  planned = plan(list, samples.job(model.letter_text(blocks), list))
   expected = model.merge(people, blocks)
   expect planned.held.map(held => (held.row, held.name, held.reason.explanation())) == expected.held
 
@@ -108,7 +106,7 @@ fn with_cell(cells: Str, at: Int, cell: Str) -> Text {
 // Each row is a name, a wish and all the address columns.
 fn plan_for(letter: Str, rows: [Text]) -> Mailing {
   list = roster.read("first,last,separate,{address_columns.join(",")}\n{rows.join("\n")}")
-  plan(list, template.read(letter, list.columns), Abbreviations.built_in(), samples.stationery())
+  plan(list, samples.job(letter, list))
 }
 
 test "in each address column, each way to write nothing does just what an empty cell does" {

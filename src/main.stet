@@ -11,6 +11,7 @@ import ./conditions { CellCondition }
 import ./envelopes { Capacity }
 import ./layout { Paper }
 import ./letters { Stationery }
+import ./mailing { Job }
 import ./printing
 import ./roster { Mistake }
 import ./template
@@ -103,15 +104,16 @@ fn run(options: Options) {
 
   paper = Paper { width: options.width, height: options.lines, is_two_sided: options.two_sided }
   capacity = Capacity { small: options.small, medium: options.medium }
-  stationery = Stationery { paper, capacity }
+  job = Job { parts, table, stationery: Stationery { paper, capacity } }
+
+  // `plan_with_answers` moves people, and passes their list to `plan_for_chosen`. That leaves out
+  // those who aren't chosen, and passes the rest to `mailing.plan`, which makes the letters.
   planned = if options.answers is some(file) {
-    load(file, text => checking.plan(list, answers.read(text), only, parts, table, stationery))
+    load(file, text => checking.plan_with_answers(list, answers.read(text), only, job))
   } else if options.check {
-    checking.plan(list, [], only, parts, table, stationery) catch _ {
-      panic("only answers are refused")
-    }
+    checking.plan_with_answers(list, [], only, job) catch _ { panic("only answers are refused") }
   } else {
-    choosing.plan(list, only, parts, table, stationery)
+    choosing.plan_for_chosen(list, only, job)
   }
 
   save(options.out, printing.files(planned, paper))
@@ -119,7 +121,7 @@ fn run(options: Options) {
     io.print_error("mailmerge: --only: warning: {message}")
   }
 
-  warn(options.letter, warnings.find(parts, list.records))
+  warn(options.letter, warnings.find(job.parts, list.records))
   if options.answers is some(file) and planned.checklist is some(checklist) {
     warn(file, checklist.dropped.map(warnings.of_dropped))
   }

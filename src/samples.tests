@@ -25,11 +25,18 @@ pub fn stationery(is_two_sided: Bool = false) -> letters.Stationery {
   }
 }
 
+pub fn job(letter: Str, list: roster.Roster, is_two_sided: Bool = false) -> mailing.Job {
+  mailing.Job {
+    parts: template.read(letter, list.columns),
+    table: Abbreviations.built_in(),
+    stationery: stationery(is_two_sided),
+  }
+}
+
 // In `letter`, a slash stands for the end of a line.
 pub fn mailing_of(letter: Str, rows: [Text], is_two_sided: Bool = false) -> mailing.Mailing {
   list = list_of(rows)
-  parts = template.read(letter.replace("/", "\n"), list.columns)
-  mailing.plan(list, parts, Abbreviations.built_in(), stationery(is_two_sided))
+  mailing.plan(list, job(letter.replace("/", "\n"), list, is_two_sided))
 }
 
 // In an address, a bar parts the ways to write a word, and _ is a space.
