@@ -4,7 +4,7 @@ part checking_rules
 import ./abbreviations { Abbreviations }
 import ./address { Address, Door }
 import ./answers { Answer }
-import ./choosing
+import ./choosing { FromAnswers }
 import ./conditions { CellCondition }
 import ./doubts { Doubt, Family, Pair }
 import ./held { times_held }
@@ -107,21 +107,27 @@ fn plan_after_moves(
 
   claim if succeeds { choosing.are_all_chosen(result.mailing.batches, list, only) }
   claim if by_place.is_empty() {
-    succeeds and identical(result.mailing, choosing.plan_for_chosen(list, only, job, split_doors))
+    succeeds and identical(result.mailing, choosing.plan_for_chosen(list, only, job, FromAnswers {
+      split_doors,
+    }))
   }
 
   if by_place.is_empty() {
     return AfterMoves {
-      mailing: choosing.plan_for_chosen(list, only, job, split_doors),
+      mailing: choosing.plan_for_chosen(list, only, job, FromAnswers { split_doors }),
       moved: none,
     }
   }
 
   moved = moves.apply(list, by_place, job.table)
   rejected = moves.rejected_doors(list, by_place, job.table)
-  carried = choosing.carry_wishes(list, moved, rejected, only, job.table)
-  planned = choosing.plan_for_chosen(moved, only, job, split_doors, carried)
-  AfterMoves { mailing: planned, moved }
+  answered = FromAnswers {
+    split_doors,
+    carried: wishes.carry_over_moves(list, moved, rejected, job.table),
+    carried_among_chosen: choosing.wishes_among_chosen(list, moved, rejected, only, job.table),
+  }
+
+  AfterMoves { mailing: choosing.plan_for_chosen(moved, only, job, answered), moved }
 }
 
 fn moves_for(picks: Map<Int, Pick>, families: [Family]) -> Moves {

@@ -5,7 +5,7 @@ import ./abbreviations { Abbreviations }
 import ./address { Door }
 import ./conditions { CellCondition }
 import ./held { Held, Reason, times_held }
-import ./mailing { Batch, Job, Mailing, times_batched }
+import ./mailing { Batch, Job, Mailing, Separations, times_batched }
 import ./members { Member }
 import ./placeholders
 import ./roster { Record, Roster }
@@ -13,16 +13,35 @@ import ./wishes { CarriedWishes, Rejected }
 
 data Selection { chosen: List<Record>, left_out: List<Held> }
 
-// The wishes that applied to people before the moves: those of any record, and of just the chosen.
-pub data Carried { by_anyone: CarriedWishes = Map(), by_chosen: CarriedWishes = Map() }
+// What the answers leave for the mailing to do, once people have been moved.
+pub data FromAnswers {
+  split_doors: Set<Door> = Set(),
+  // The wishes that applied to people before the moves.
+  carried: CarriedWishes = Map(),
+  // With --only, those that would be carried if the list had just the chosen records.
+  carried_among_chosen: CarriedWishes = Map(),
+}
+
+// The separations of a mailing to the whole list.
+fn FromAnswers.for_everyone(self) -> Separations {
+  Separations { split_doors: @split_doors, carried: @carried }
+}
+
+// A record that's left out holds nobody, but its wish still keeps them out of a shared letter.
+fn FromAnswers.for_chosen(self, list: Roster, table: Abbreviations) -> Separations {
+  Separations {
+    split_doors: @split_doors,
+    carried: @carried_among_chosen,
+    lone_rows: wishes.rows_wished_for(list, table, @carried),
+  }
+}
 
 // With no condition, everyone is chosen.
 pub fn plan_for_chosen(
   list: Roster,
   only: CellCondition?,
   job: Job,
-  split_doors: Set<Door> = Set(),
-  carried: Carried = Carried {},
+  answered: FromAnswers = FromAnswers {},
 ) -> Mailing {
   // Every record is in exactly one letter, or is on the held list once.
   claim every row: Int {
@@ -40,7 +59,7 @@ pub fn plan_for_chosen(
   claim every batch in result.batches {
     every letter in batch.letters {
       every member in letter.household.members {
-        if wishes.must_be_alone(member, list, job.table, carried.by_anyone) {
+        if wishes.must_be_alone(member, list, job.table, answered.carried) {
           letter.household.members.size == 1
         }
       }
@@ -51,38 +70,39 @@ pub fn plan_for_chosen(
   // for a true reason.
   claim if only is some(condition) {
     shorter = list.with_records(list.records.filter(record => is_chosen(list, record, condition)))
-    lone_rows = wishes.rows_wished_for(list, job.table, carried.by_anyone)
-    plain = mailing.plan(shorter, job, split_doors, carried.by_chosen, lone_rows)
+    apart = Separations {
+      split_doors: answered.split_doors,
+      carried: answered.carried_among_chosen,
+      lone_rows: wishes.rows_wished_for(list, job.table, answered.carried),
+    }
+
+    plain = mailing.plan(shorter, job, apart)
     identical(result.batches, plain.batches)
       and every held in result.held { plain.held.has(held) or is_left_out(held, list, condition) }
   }
 
   claim if only is none {
-    identical(result, mailing.plan(list, job, split_doors, carried.by_anyone))
+    apart = Separations { split_doors: answered.split_doors, carried: answered.carried }
+    identical(result, mailing.plan(list, job, apart))
   }
 
-  condition = only else return mailing.plan(list, job, split_doors, carried.by_anyone)
-
-  // A record that's left out holds nobody, but its wish still keeps them out of a shared letter.
-  lone_rows = wishes.rows_wished_for(list, job.table, carried.by_anyone)
+  condition = only else return mailing.plan(list, job, answered.for_everyone())
+  apart = answered.for_chosen(list, job.table)
   Selection { chosen, left_out } = select(list, condition)
-  shorter = list.with_records(chosen)
-  planned = mailing.plan(shorter, job, split_doors, carried.by_chosen, lone_rows)
+  planned = mailing.plan(list.with_records(chosen), job, apart)
   held = (planned.held + left_out).sorted_by(record => (record.reason is :not_chosen, record.row))
   Mailing { batches: planned.batches, held, is_selective: true }
 }
 
-pub fn carry_wishes(
+// Returns the wishes that the moves would carry if the list had just the chosen records.
+pub fn wishes_among_chosen(
   list: Roster,
   moved: Roster,
   rejected: Rejected,
   only: CellCondition?,
   table: Abbreviations,
-) -> Carried {
-  claim identical(result.by_anyone, wishes.carry_over_moves(list, moved, rejected, table))
-
-  by_anyone = wishes.carry_over_moves(list, moved, rejected, table)
-  condition = only else return Carried { by_anyone, by_chosen: by_anyone }
+) -> CarriedWishes {
+  condition = only else return Map()
   var before = List<Record>(), after = List<Record>()
   for at, record in moved.records {
     if why_left_out(moved, record, condition) is not none { continue }
@@ -90,9 +110,7 @@ pub fn carry_wishes(
     after.push(record)
   }
 
-  by_chosen =
-    wishes.carry_over_moves(list.with_records(before), moved.with_records(after), rejected, table)
-  Carried { by_anyone, by_chosen }
+  wishes.carry_over_moves(list.with_records(before), moved.with_records(after), rejected, table)
 }
 
 fn select(list: Roster, condition: CellCondition) -> Selection {

@@ -16,6 +16,19 @@ import ./wishes { CarriedWishes }
 // What a run does to any list: the letter to fill in, how addresses are tidied, and the paper.
 pub data Job { parts: List<Part>, table: Abbreviations, stationery: Stationery }
 
+// Who doesn't share a letter, though nothing on the list that's being mailed says so. It's what the
+// answers and --only know about the list as it was before they changed it.
+pub data Separations {
+  // Addresses that were answered `apart`. Everyone there gets their own letter.
+  split_doors: Set<Door> = Set(),
+  // People to whom a wish applied before the moves. Like any wish in another row, it holds them,
+  // unless they ask for their own letter too.
+  carried: CarriedWishes = Map(),
+  // With --only, the rows to which any wish applies, even one in a row that's left out. Such a wish
+  // holds nobody, so those who aren't held for another get their own letter.
+  lone_rows: Set<Int> = Set(),
+}
+
 pub data Batch { envelope: Envelope, letters: List<Letter> }
 
 // It `is_selective` if its records were chosen by a condition, even one that they all meet.
@@ -45,13 +58,7 @@ spec fn is_held_with_household(held: Held, homes: [Household], parts: [Part]) ->
   }
 }
 
-pub fn plan(
-  list: Roster,
-  job: Job,
-  split_doors: Set<Door> = Set(),
-  carried: CarriedWishes = Map(),
-  lone_rows: Set<Int> = Set(),
-) -> Mailing {
+pub fn plan(list: Roster, job: Job, apart: Separations = Separations {}) -> Mailing {
   // Every record is in exactly one letter, or is on the held list once.
   claim every row: Int {
     times_batched(result.batches, row) + times_held(result.held, row) == list.times_listed(row)
@@ -72,7 +79,8 @@ pub fn plan(
   claim every batch in result.batches {
     every letter in batch.letters {
       every member in letter.household.members {
-        if wishes.must_be_alone(member, list, job.table, carried) or lone_rows.has(member.row) {
+        if wishes.must_be_alone(member, list, job.table, apart.carried)
+            or apart.lone_rows.has(member.row) {
           letter.household.members.size == 1
         }
       }
@@ -98,25 +106,21 @@ pub fn plan(
   }
 
   // Each letter goes to the whole of a household.
-  spec kept = screening.screen(list, job.table, carried, compared).members
+  spec kept = screening.screen(list, job.table, apart.carried, compared).members
+  spec homes = households.group(kept, apart.split_doors, apart.lone_rows)
   claim every batch in result.batches {
-    every letter in batch.letters {
-      households.group(kept, split_doors, lone_rows).has(letter.household)
-    }
+    every letter in batch.letters { homes.has(letter.household) }
   }
 
   // Nobody is held but for a reason that's true of their record, or of their household's letter.
   claim every held in result.held {
-    screening.is_screened_out(held, list, job.table, carried, compared, kept)
-      or is_held_with_household(held, households.group(kept, split_doors, lone_rows), job.parts)
+    screening.is_screened_out(held, list, job.table, apart.carried, compared, kept)
+      or is_held_with_household(held, homes, job.parts)
   }
 
-  screened = screening.screen(list, job.table, carried, template.letter_columns(job.parts))
-  composed = compose_all(
-    households.group(screened.members, split_doors, lone_rows),
-    job.parts,
-    job.stationery,
-  )
+  screened = screening.screen(list, job.table, apart.carried, template.letter_columns(job.parts))
+  grouped = households.group(screened.members, apart.split_doors, apart.lone_rows)
+  composed = compose_all(grouped, job.parts, job.stationery)
   Mailing {
     batches: into_batches(composed.letters),
     held: (screened.held + composed.held).sorted_by(record => record.row),
