@@ -1,12 +1,25 @@
 // Reads an address back from the one line that doubts.csv has for it.
 part of address
 
-// The line doesn't say where its street, its city or its state ends, so it may stand for several
-// doors. The first list has those whose addresses could be printed as it is. The second has those
-// that it would be if it were typed in the list. Only doors with one of `postcodes` are returned.
-pub fn read_doors(line: Str, postcodes: Set<Text>, table: Abbreviations) -> List<List<Door>> {
+// A line doesn't say where its street, its city or its state ends, so it may stand for several
+// doors.
+pub data Readings {
+  // Those whose addresses could be printed as the line is.
+  as_printed: List<Door> = [],
+  // Those that the line would be if it were typed in the list.
+  as_typed: List<Door> = [],
+}
+
+// Looks each door up. The typed ones only count if none of the printed ones is found.
+pub fn Readings.look_up<T: Owned>(self, find: fn(Door) -> T?) -> List<T> {
+  found = @as_printed.filter_map(find)
+  if found.is_empty() { @as_typed.filter_map(find) } else { found }
+}
+
+// Only returns doors with one of `postcodes`.
+pub fn read_doors(line: Str, postcodes: Set<Text>, table: Abbreviations) -> Readings {
   parts = line.split(',').map(part => postal_words(part))
-  if parts.size is not 2 | 3 { return [] }
+  if parts.size is not 2 | 3 { return Readings {} }
   words = parts[0]
   town = parts[1]
   country = parts.get(2)?.join(" ") else ""
@@ -25,7 +38,7 @@ pub fn read_doors(line: Str, postcodes: Set<Text>, table: Abbreviations) -> List
     }
   }
 
-  [as_printed, as_typed]
+  Readings { as_printed, as_typed }
 }
 
 // Tries each place where a printed street could end. It never ends in an apartment, and a bare

@@ -36,8 +36,9 @@ pub spec fn is_named(family: Family, last_name: Str, line: Str, table: Abbreviat
   opaque
 
   is_mentioned(family, Mention.of(last_name, line)) or any postcodes: Set<Text> {
-    any doors in address.read_doors(line, postcodes, table) {
-      any door in doors { family.place == Place.of(last_name, door) }
+    readings = address.read_doors(line, postcodes, table)
+    any door in readings.as_printed + readings.as_typed {
+      family.place == Place.of(last_name, door)
     }
   }
 }
@@ -56,7 +57,8 @@ spec fn is_index(mentioned: Map<Mention, List<Int>>, families: [Family]) -> Bool
   }
 }
 
-pub spec fn Directory.names(
+// Whether there's a family at this position, and the last name and the line may stand for it.
+pub spec fn Directory.is_named_at(
   self,
   at: Int,
   last_name: Str,
@@ -107,20 +109,16 @@ fn index_families(families: [Family]) -> Map<Mention, List<Int>> {
 }
 
 // A line can be read in several ways, so a record that's printed just as it is settles which.
-pub fn Directory.find_doors(self, line: Str, table: Abbreviations) -> List<Door> {
+pub fn Directory.doors_named_by(self, line: Str, table: Abbreviations) -> List<Door> {
   if @doors_by_line.get(line_key(line)) is some(doors) { return doors }
-  for doors in address.read_doors(line, @postcodes, table) {
-    listed = doors.filter(door => @doors.has(door))
-    if not listed.is_empty() { return listed }
-  }
-
-  []
+  readings = address.read_doors(line, @postcodes, table)
+  readings.look_up(door => if @doors.has(door) { some(door) } else { none })
 }
 
-pub fn Directory.find_pairs(self, doubt: Doubt, table: Abbreviations) -> List<Sides> {
+pub fn Directory.pairs_named_by(self, doubt: Doubt, table: Abbreviations) -> List<Sides> {
   claim every sides in result {
-    @names(sides.address, doubt.last_name, doubt.address, table)
-      and @names(sides.other, doubt.last_name, doubt.other_address, table)
+    @is_named_at(sides.address, doubt.last_name, doubt.address, table)
+      and @is_named_at(sides.other, doubt.last_name, doubt.other_address, table)
   }
 
   closest = @pairs_between(
@@ -137,7 +135,7 @@ pub fn Directory.find_pairs(self, doubt: Doubt, table: Abbreviations) -> List<Si
 }
 
 fn Directory.closest_families(self, last_name: Str, line: Str, table: Abbreviations) -> List<Int> {
-  claim every at in result { @names(at, last_name, line, table) }
+  claim every at in result { @is_named_at(at, last_name, line, table) }
 
   @families_by_mention.get(Mention.of(last_name, line))
     else @families_in_any_spelling(last_name, line, table)
@@ -149,14 +147,10 @@ fn Directory.families_in_any_spelling(
   line: Str,
   table: Abbreviations,
 ) -> List<Int> {
-  claim every at in result { @names(at, last_name, line, table) }
+  claim every at in result { @is_named_at(at, last_name, line, table) }
 
-  for doors in address.read_doors(line, @postcodes, table) {
-    listed = doors.filter_map(door => @families_by_place.get(Place.of(last_name, door)))
-    if not listed.is_empty() { return listed }
-  }
-
-  []
+  readings = address.read_doors(line, @postcodes, table)
+  readings.look_up(door => @families_by_place.get(Place.of(last_name, door)))
 }
 
 fn Directory.pairs_between(self, firsts: [Int], seconds: [Int]) -> List<Sides> {

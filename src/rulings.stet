@@ -95,9 +95,13 @@ pub fn decide(
     invariant are_answered(rulings.pairs, answers, families, table)
 
     is_found = if answer.doubt.is_crowd() {
-      rule_on_crowds(edit rulings.crowds, answer, listed.find_doors(answer.doubt.address, table))
+      rule_on_crowds(
+        edit rulings.crowds,
+        answer,
+        listed.doors_named_by(answer.doubt.address, table),
+      )
     } else {
-      rule_on_pairs(edit rulings.pairs, answer, listed.find_pairs(answer.doubt, table))
+      rule_on_pairs(edit rulings.pairs, answer, listed.pairs_named_by(answer.doubt, table))
     }
 
     if is_found { rulings.kept.push(answer) } else { rulings.dropped.push(answer) }
