@@ -2,7 +2,7 @@
 part duplicates_rules
 
 import ./held { Held, Reason, times_held }
-import ./members { Identity, Member, Screened, times_in }
+import ./members { Identity, Member, Screened, person_of, times_in }
 import ./prose
 import ./roster { Column }
 
@@ -65,7 +65,7 @@ fn find_disagreements(members: [Member], compared: [Column]) -> Map<Identity, Di
   }
 
   claim every member in members {
-    result.has(member.identity()) or is_agreed(member, members, compared)
+    result.has(person_of(member)) or is_agreed(member, members, compared)
   }
 
   var firsts = Map<Identity, Int>(), disagreements = Map<Identity, Disagreement>()
@@ -74,7 +74,7 @@ fn find_disagreements(members: [Member], compared: [Column]) -> Map<Identity, Di
     invariant every person, first in firsts { is_record_of(person, first, members) }
 
     invariant every earlier in members[..at] {
-      person = earlier.identity()
+      person = person_of(earlier)
       firsts.get(person) is some(first)
         and (disagreements.has(person) or agree(earlier.cells, members[first].cells, compared))
     }
@@ -118,7 +118,7 @@ pub fn hold_duplicates(members: [Member]) -> Screened {
   claim every held in result.held { is_duplicate(held, members, result.members) }
   claim if are_rows_apart(members) {
     every member in result.members {
-      if has_wish(member.identity(), members) { member.wants_separate }
+      if has_wish(person_of(member), members) { member.wants_separate }
     }
   }
 
@@ -126,12 +126,12 @@ pub fn hold_duplicates(members: [Member]) -> Screened {
   for at, member in members {
     invariant every person, row in kept_rows {
       any asker in members {
-        asker.row == row and asker.wants_separate and asker.identity() == person
+        asker.row == row and asker.wants_separate and person_of(asker) == person
       }
     }
 
     invariant every earlier in members[..at] {
-      if earlier.wants_separate { kept_rows.has(earlier.identity()) }
+      if earlier.wants_separate { kept_rows.has(person_of(earlier)) }
     }
 
     if member.wants_separate { _ = kept_rows.get_or_insert(member.identity(), member.row) }
@@ -142,7 +142,7 @@ pub fn hold_duplicates(members: [Member]) -> Screened {
   for at, member in members {
     invariant every person, row in wish_rows { kept_rows.get(person) == row }
     invariant every earlier in kept {
-      members.has(earlier) and kept_rows.get(earlier.identity()) == earlier.row
+      members.has(earlier) and kept_rows.get(person_of(earlier)) == earlier.row
     }
 
     invariant every row: Int {
@@ -152,12 +152,12 @@ pub fn hold_duplicates(members: [Member]) -> Screened {
     invariant every person, row in kept_rows { is_kept(person, row, members) }
 
     invariant every earlier in members[..at] {
-      kept_rows.get(earlier.identity()) is some(row) and if row == earlier.row { kept.has(earlier) }
+      kept_rows.get(person_of(earlier)) is some(row) and if row == earlier.row { kept.has(earlier) }
     }
 
     invariant every duplicate in held {
       duplicate.reason is :duplicate(row) and row != duplicate.row and any earlier in members {
-        earlier.row == duplicate.row and kept_rows.get(earlier.identity()) == row
+        earlier.row == duplicate.row and kept_rows.get(person_of(earlier)) == row
       }
     }
 

@@ -15,12 +15,12 @@ pub spec fn differ_in(name: Str, a: [Text], b: [Text], compared: [Column]) -> Bo
 }
 
 spec fn is_record_of(person: Identity, at: Int, members: [Member]) -> Bool {
-  members.get(at) is some(member) and member.identity() == person
+  members.get(at) is some(member) and person_of(member) == person
 }
 
 spec fn is_agreed(member: Member, members: [Member], compared: [Column]) -> Bool {
   every other in members {
-    if other.identity() == member.identity() { agree(member.cells, other.cells, compared) }
+    if person_of(other) == person_of(member) { agree(member.cells, other.cells, compared) }
   }
 }
 
@@ -29,24 +29,24 @@ spec fn is_held_for_disagreement(held: Held, members: [Member], compared: [Colum
     any other in members {
       member.row == held.row
         and other.row == row
-        and other.identity() == member.identity()
+        and person_of(other) == person_of(member)
         and differ_in(name, member.cells, other.cells, compared)
     }
   }
 }
 
 pub spec fn is_kept(person: Identity, row: Int, kept: [Member]) -> Bool {
-  any member in kept { member.row == row and member.identity() == person }
+  any member in kept { member.row == row and person_of(member) == person }
 }
 
 spec fn is_duplicate(held: Held, members: [Member], kept: [Member]) -> Bool {
   held.reason is :duplicate(row) and row != held.row and any member in members {
-    member.row == held.row and is_kept(member.identity(), row, kept)
+    member.row == held.row and is_kept(person_of(member), row, kept)
   }
 }
 
 spec fn has_wish(person: Identity, members: [Member]) -> Bool {
-  any member in members { member.wants_separate and member.identity() == person }
+  any member in members { member.wants_separate and person_of(member) == person }
 }
 
 spec fn are_rows_apart(members: [Member]) -> Bool {

@@ -49,7 +49,11 @@ pub fn Identity.of(name: Name, take door: Door) -> Identity {
   Identity { name: prose.name_key("{called} {name.last} {suffix}"), door }
 }
 
-pub fn Member.identity(self) -> Identity { Identity.of(@name, @door) }
+pub fn Member.identity(self) -> Identity {
+  claim result == person_of(self)
+
+  Identity.of(@name, @door)
+}
 
 pub fn Name.full(self) -> Text { prose.spaced([@title, @first, @last, @suffix]) }
 

@@ -117,6 +117,9 @@ pub proof fn faultless_is_sound(list: Roster, record: Record, table: Abbreviatio
   }
 }
 
+// Claims use this for `Member.identity`, so that proofs can match a member with their record.
+pub spec fn person_of(member: Member) -> Identity { Identity.of(member.name, member.door) }
+
 pub spec fn person_in(list: Roster, record: Record, table: Abbreviations) -> Identity {
   Identity.of(
     typed_name(list, record),

@@ -6,8 +6,8 @@ import ./duplicates { agree, differ_in, is_kept }
 import ./held { Held, times_held }
 import ./members {
   Identity, Member, Screened, agrees_to_share, faultless_is_sound, has_fault, has_house_number,
-  has_no_errors, hold_record, is_faultless, is_listed, is_read_from, person_in, read_member,
-  times_in,
+  has_no_errors, hold_record, is_faultless, is_listed, is_read_from, person_in, person_of,
+  read_member, times_in,
 }
 import ./roster { Column, Roster }
 import ./wishes { CarriedWishes, is_wish_of, is_wished_for }
@@ -46,12 +46,12 @@ pub fn screen(
 
   // A wish for separate mail counts in any record that may be a person's, even one that's held.
   claim every member in result.members {
-    if is_wished_for(member.identity(), list, table) { member.wants_separate }
+    if is_wished_for(person_of(member), list, table) { member.wants_separate }
   }
 
   // So does one that applied to them before the moves.
   claim every member in result.members {
-    if carried.has(member.identity()) { member.wants_separate }
+    if carried.has(person_of(member)) { member.wants_separate }
   }
 
   var members = List<Member>(), held = List<Held>()
@@ -86,7 +86,7 @@ pub fn screen(
   distinct = duplicates.hold_duplicates(agreed.members)
   sure = wishes.hold_for_wishes(distinct.members, list, table, carried)
   prove every member in distinct.members {
-    person = member.identity()
+    person = person_of(member)
     sure.members.has(member) or is_kept_back(person, member.row, list, table, carried)
   }
 

@@ -51,7 +51,7 @@ pub spec fn do_records_agree(
   compared: [Column],
 ) -> Bool {
   every record in list.records {
-    if is_faultless(list, record, table) and person_in(list, record, table) == member.identity() {
+    if is_faultless(list, record, table) and person_in(list, record, table) == person_of(member) {
       agree(member.cells, record.cells, compared)
     }
   }

@@ -6,8 +6,8 @@ import ./address { Door }
 import ./held { Held, times_held }
 import ./members {
   Identity, Member, Name, Place, Screened, agrees_to_share, has_house_number, is_numbered,
-  is_unknown_part, person_in, place_in, read_address, read_name, read_person, read_wants_separate,
-  times_in, typed_address, typed_name,
+  is_unknown_part, person_in, person_of, place_in, read_address, read_name, read_person,
+  read_wants_separate, times_in, typed_address, typed_name,
 }
 import ./placeholders
 import ./roster { Field, Record, Roster }

@@ -68,7 +68,7 @@ pub spec fn must_be_alone(
   table: Abbreviations,
   carried: CarriedWishes,
 ) -> Bool {
-  person = member.identity()
+  person = person_of(member)
   carried.has(person) or is_wished_for(person, list, table)
 }
 
@@ -92,7 +92,7 @@ spec fn is_held_for_wish(
   held.reason is :may_want_separate(row) and any member in members {
     member.row == held.row
       and not member.wants_separate
-      and (carried.get(member.identity()) == row or is_wish_of(member.identity(), row, list, table))
+      and (carried.get(person_of(member)) == row or is_wish_of(person_of(member), row, list, table))
   }
 }
 
