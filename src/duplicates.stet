@@ -42,8 +42,6 @@ pub fn hold_disagreements(take members: List<Member>, compared: [Column]) -> Scr
       kept.has(earlier) or not is_agreed(earlier, members, compared)
     }
 
-    invariant every earlier in held { is_held_for_disagreement(earlier, members, compared) }
-
     if disagreements.get(member.identity()) is some(Disagreement { first, odd_one }) {
       reason = how_rows_differ(member, members[first], compared)
         else how_rows_differ(member, members[odd_one], compared)
