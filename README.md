@@ -1,96 +1,67 @@
 # mailmerge: one letter per household
 
-Give it a membership list and a letter. It tidies the addresses, writes one letter to each household
-with wording that fits one person or several, and sorts the letters by envelope size. Anyone it can't
-write to goes on a held list, with the reason. Its abbreviations, envelopes and labels are those of the US.
+This command is for an office secretary who has a membership list and a letter to send. It writes one letter to each
+household, with wording that fits one person or several. It sorts the letters by envelope size, and makes labels in the
+same order. Anyone it can't write to goes on a held list, with the reason. Its abbreviations, envelopes and labels are
+those of the US.
 
-    stet build
-    tmp/main example/members.csv example/letter.txt --out tmp/mailing
+Run `stet build` in this folder to make `tmp/main`. Then give it a list and a letter:
 
-```text
-small (No. 10, folded in three): 3 letters to 4 people, 11 sheets
-medium (6 x 9 in, folded in half): 1 letter to 3 people, 6 sheets
-large (9 x 12 in, flat): 1 letter to 2 people, 10 sheets
-held back: 3 records
+```console
+$ cat example/first/members.csv
+First,Last,Street,Unit,City,State,ZIP,Separate,Dues
+Ann,Lee,12 North Main Street,,Salem,OR,97301,,$20
+Bob,Lee,12 N. Main St.,,Salem,OR,97301,,
+Cy,Ray,4 Oak Avenue,2,Salem,OR,97301,,$35
+Di,Fox,7 Mill Road,,Salem,OR,,,
+$ cat example/first/letter.txt
+{greeting},
+Thank you for another year as {a member|members}.
+{if dues}
+Our books show that {names} still {owes|owe} {all dues}.
+{end}
+$ tmp/main example/first/members.csv example/first/letter.txt --out tmp/first
+small (No. 10, folded in three): 2 letters to 3 people, 2 sheets
+held back: 1 record
 ```
 
-The `--out` folder has to be new or empty. It gets `held.csv`, and three files for each size of envelope
-that's needed. Print the `.txt` files in a fixed-width font, at 10 characters and 6 lines to the inch.
+Ann and Bob spell their address differently, but they share a letter and a label. Di has no ZIP code, so she's held.
 
-| File | What's in it |
-|-|-|
-| `small-letters.txt` | The letters, with a form feed after each page. Each page has its letter's code, such as S3 |
-| `small-labels.txt` | Their labels, in the same order and with the same codes, 2 across and 7 down (4 x 1 1/3 in) |
-| `small-packing.csv` | Each letter's label, rows in the list, pages, enclosures and sheets |
-| `held.csv` | The row, name and reason of each record that was held back or wasn't chosen |
-| `doubts.csv` | With `--check` or `--answers`, [the households that may be wrong](#doubts-and-answers) |
+```console
+$ head -n 3 tmp/first/small-letters.txt
+Dear Ann and Bob Lee,
+Thank you for another year as members.
+Our books show that Ann Lee still owes $20.
+$ head -n 4 tmp/first/small-labels.txt
+                                    S1                                        S2
+Ann and Bob Lee                           Cy Ray
+12 N MAIN ST                              4 OAK AVE # 2
+SALEM OR 97301                            SALEM OR 97301
+$ cat tmp/first/held.csv
+row,name,reason
+5,Di Fox,the address has no postcode
+```
 
-| Option | Default | |
-|-|-|-|
-| `--width N`, `--lines N` | 65, 56 | The size of a page |
-| `--two-sided` | | Two pages to a sheet, with each letter starting on a new one |
-| `--small N`, `--medium N` | 5, 10 | The most sheets in each envelope, counting enclosures |
-| `--abbreviations FILE` | | Rows that add to or override [the built-in table](src/abbreviations.csv), in its format |
-| `--check` | | Also write `doubts.csv`, and count the open doubts in the summary |
-| `--answers FILE` | | Follow the answers in a `doubts.csv` that you've filled in. It implies `--check` |
-| `--only CONDITION` | | Write to [just the records that meet it](#writing-to-some-of-the-list) |
+[example/members.csv](example/members.csv) and [example/letter.txt](example/letter.txt) make a fuller mailing, with
+titles, nicknames, enclosures and all three envelopes.
 
-It exits with 0 if the mailing was written, even if records were held, 1 for a mistake in an input file,
-2 for a wrong option or a file that can't be read, and 3 if the folder can't be written.
+## Your first mailing
 
-## The list
-A CSV file in UTF-8, with headings, like [example/members.csv](example/members.csv).
-- It needs `first_name`, `last_name`, `street`, `unit`, `city`, `postcode` and `separate` (yes, no or
-  empty). `unit` and `separate` have to be there even if they're empty. If another column has that
-  information, rename it, and only add an empty one if none has.
-- It may have `title`, `suffix`, `nickname`, `greeting` (formal, informal or empty), `street_2`, `state`
-  and `country`. Common headings such as Surname, Apt and ZIP work too.
+### 1. Save the list
+Save it from your spreadsheet as CSV in UTF-8, with headings in the first row.
+- It needs the columns `first_name`, `last_name`, `street`, `unit`, `city`, `postcode` and `separate`. Common headings
+  such as Surname, Apt and ZIP work too.
+- `unit` is the apartment, and `separate` says whether someone wants a letter of their own (yes, no or empty). Both have
+  to be there even if they're empty. **If another column has that information, rename it,** or neighbors may share a
+  letter. Only add an empty one if none has.
+- It may have `title`, `suffix`, `nickname`, `greeting` (formal, informal or empty), `street_2`, `state` and `country`.
 - Any other column is only for the letter. It's never part of the address.
 
-A heading that isn't one of the program's own stops the run if any record has something under it, and it
-has either:
-- the word apt, apartment, unit, suite, flat, building, bldg, floor, room, separate or separately; or
-- the word address, addr or street, and also a digit.
+People share a letter if they share an address, whatever their last names. **That includes two people who both give no
+apartment,** so fill in any that are missing. Someone who's listed twice is written to once.
 
-A word is a whole run of letters, in any case, so `Apt #` and `Address3` stop the run, while `Community`
-and `Email address` are fine. Rename the column to `unit`, `street`, `street_2` or `separate`, or merge it
-into that column if you have one. If it's only for the letter, give it another name. In `street_2`, write
-`Bldg 2` or `Floor 2`, since a bare `2` there is read as apartment 2.
-
-**Other headings aren't noticed.** If the apartments are under `Door` or `AptNo`, and `unit` is empty,
-neighbors will share a letter. The same goes for a wish for separate mail under `Own copy`.
-
-**A record with no digit in `street` or `street_2` is held,** as having no house number, unless it asks for
-separate mail. That's how to mail `General Delivery`. Any digit will do, so `5th Ave` and `Elm St Apt 4` slip
-through. If house numbers have a column of their own, such as `Street number`, merge it into `street`.
-A wish with no house number counts as giving no street, so it holds anyone of that name in that town who would
-share a letter.
-
-**In every address column,** these aren't taken for part of an address. Each means the whole cell, in any case.
-- `N/A`, `none`, or only hyphens or dashes, counts as empty.
-- `unknown`, `same`, `ditto`, `?`, a double quote (straight or curly) or a spreadsheet error holds the record. Its
-  wish for separate mail counts as if it gave no address, so it holds anyone of that name who would share a letter.
-
-The spreadsheet errors are `#N/A`, `#REF!`, `#VALUE!`, `#NAME?`, `#NUM!`, `#NULL!` and `#DIV/0!`. One in any part
-of a name holds the record. One that a blank would print, or a condition would test, holds the household.
-
-Spaces between initials don't count, so `N. M. L. King Blvd` is `N. M.L. King Blvd`, and `P. O. Box 7` is `PO Box 7`.
-Any word of one or two letters, or of consonants alone, is taken for initials, unless it's an abbreviation such as St or
-Fl. Labels keep the spaces.
-
-A four-digit postcode is compared as if it began with 0, since spreadsheets drop that. Labels and `{address}` print
-the 0 only in CT, MA, ME, NH, NJ, RI and VT.
-
-**Someone who's listed twice is held if their rows disagree** by more than case, in a column that's only for the letter
-and that any of its blanks or conditions names. That's all of their rows with no fault of their own, after any moves.
-The reason gives the column and a row that differs. Others at their address still get their letter.
-
-**Two people who both give no apartment share a letter,** even where others in their building give one.
-Fill in the missing apartments before you print, mark those people for separate mail, or answer their doubt.
-
-## The letter
-Plain text, like [example/letter.txt](example/letter.txt). Type a paragraph on one line, and it will be
-wrapped. Braces are only for these:
+### 2. Write the letter
+It's plain text. Type each paragraph on one line, and it will be wrapped. Braces are only for these:
 
 | Within a line | Becomes |
 |-|-|
@@ -109,24 +80,57 @@ wrapped. Braces are only for these:
 | `{enclose Ballot, 1 sheet}` | Adds an enclosure. End it with `, flat` if it needs the large envelope. A `\|` in it is a mistake |
 | `{new page}` | Starts a page |
 
-In a condition, a cell that's just a hyphen or a dash, alone or with one of $, £ or € on either side, counts as zero,
-since spreadsheets save zero as `$ -`. Marks such as `x` and `*`, and amounts such as `-5`, count as set.
-A blank still prints such a cell, or `N/A` or `none`, outside the address columns.
+### 3. Run the command
+Name the list, the letter and an `--out` folder, as above. The folder has to be new or empty. If an input file has a
+mistake, the command says where, and writes nothing.
 
-If no record has a condition's value, as with `{if level = patorn}`, a warning on standard error gives the line
-and the value. The mailing is still written, and it still exits with 0.
+| Option | Default | |
+|-|-|-|
+| `--width N`, `--lines N` | 65, 56 | The size of a page |
+| `--two-sided` | | Two pages to a sheet, with each letter starting on a new one |
+| `--small N`, `--medium N` | 5, 10 | The most sheets in each envelope, counting enclosures |
+| `--abbreviations FILE` | | Rows that add to or override [the built-in table](src/abbreviations.csv), in its format |
+| `--check` | | Also write `doubts.csv`, and count the open doubts in the summary |
+| `--answers FILE` | | Follow the answers in a `doubts.csv` that you've filled in. It implies `--check` |
+| `--only CONDITION` | | Write to [just the records that meet it](#writing-to-some-of-the-list) |
+
+It exits with 0 if the mailing was written, even if records were held, 1 for a mistake in an input file,
+2 for a wrong option or a file that can't be read, and 3 if the folder can't be written.
+
+### 4. Check and print
+Read `held.csv` first, to see which rows got no letter, and look over [the limits](#limits). The folder also has
+three files for each size of envelope that's needed.
+
+| File | What's in it |
+|-|-|
+| `small-letters.txt` | The letters, with a form feed after each page. Each page has its letter's code, such as S3 |
+| `small-labels.txt` | Their labels, in the same order and with the same codes, 2 across and 7 down (4 x 1 1/3 in) |
+| `small-packing.csv` | Each letter's label, rows in the list, pages, enclosures and sheets |
+| `held.csv` | The row, name and reason of each record that was held back or wasn't chosen |
+| `doubts.csv` | With `--check` or `--answers`, [the households that may be wrong](#doubts-and-answers) |
+
+Print the `.txt` files in a fixed-width font, at 10 characters and 6 lines to the inch. Nothing has been tried on a real
+printer, so try one sheet of labels on plain paper first.
 
 ## Writing to some of the list
-    tmp/main members.csv letter.txt --out reminders --only dues
+`--only` takes a condition that's written and tested like a letter's: `dues`, `"not dues"` or `"level = patron"`.
 
-The condition is written and tested like a letter's: `dues`, `"not dues"` or `"level = patron"`. The letters and
-labels are those that you'd get by deleting the other rows, so someone whose spouse isn't chosen gets singular wording.
+```console
+$ tmp/main example/first/members.csv example/first/letter.txt --out tmp/reminders --only dues
+small (No. 10, folded in three): 2 letters to 2 people, 2 sheets
+held back: 0 records
+not chosen: 2 records
+$ head -n 2 tmp/reminders/small-letters.txt
+Dear Ann Lee,
+Thank you for another year as a member.
+```
 
-**A wish for separate mail still counts, even if its row is left out.** If that person has another row that's chosen,
-they get a letter of their own, where deleting the wish would have let them share one.
+The letters and labels are those that you'd get by deleting the other rows, so Ann now gets singular wording. There's
+one exception: **a wish for separate mail still counts, even if its row is left out.** If that person has another row
+that's chosen, they get a letter of their own.
 
 - A record that isn't chosen is on the held list as `not chosen`, whatever its faults. These come last, with their own
-  row numbers. The summary counts them on a line after `held back`, such as `not chosen: 2 records`.
+  row numbers.
 - A row with the wrong number of cells, or a spreadsheet error in that column, can't be tested. It alone is held for
   that, and counts as held back.
 - Only a person's chosen rows are compared. If Ann has dues in one row and none in another, `--only dues` tells her that
@@ -136,15 +140,28 @@ they get a letter of their own, where deleting the wish would have let them shar
 - `several`, a condition that a letter would refuse, and a second `--only` are wrong options.
 
 ## Doubts and answers
-    tmp/main members.csv letter.txt --out first --check
-    tmp/main members.csv letter.txt --out second --answers first/doubts.csv
+`--check` lists the households that may be wrong. Here a couple is split between apartments `4B` and `4-B`, and three
+people who may be strangers share a letter.
 
-Between the two, open `doubts.csv` in a spreadsheet, fill in its `answer` column and save it as CSV in UTF-8.
-
-```text
+```console
+$ tmp/main example/doubtful/members.csv example/first/letter.txt --out tmp/checked --check
+small (No. 10, folded in three): 3 letters to 5 people, 3 sheets
+held back: 0 records
+to check: 2 doubts
+$ cat tmp/checked/doubts.csv
 last_name,address,other_address,people,answer
 Lee,"1 ELM ST # 4B, SALEM OR 97301","1 ELM ST # 4-B, SALEM OR 97301","Ann Lee (row 2), Bob Lee (row 3)",
 ,"2 ELM ST, SALEM OR 97301",,"Di Fox (row 4), Ed Kim (row 5), Flo Orr (row 6)",
+```
+
+Open `doubts.csv` in a spreadsheet, fill in its `answer` column, save it as CSV in UTF-8, and pass it to `--answers`.
+[This copy](example/doubtful/answers.csv) answers `first` and `apart`, so the Lees share a letter and the others don't.
+
+```console
+$ tmp/main example/doubtful/members.csv example/first/letter.txt --out tmp/answered --answers example/doubtful/answers.csv
+small (No. 10, folded in three): 4 letters to 5 people, 4 sheets
+held back: 0 records
+to check: 0 doubts
 ```
 
 **Doubts are a guess.** They miss couples with different last names, and a typo in the house number or the
@@ -155,10 +172,6 @@ postcode. They come from records with no fault of their own, even those that ano
 - A **crowd** is a household with three or more last names. Two are enough if they give no apartment, and another
   address only differs from theirs by adding one.
 
-For doubts and answers, `Apt4`, `Apt-4`, `Apt: 4` and `No. 4` at the end of a street line count as they do under `unit`,
-also with Unit, Ste or Suite. The number has to have a digit, or be one letter. It's still printed and grouped as
-part of the street, so `1 Elm St Apt4` and a unit of `4` get two letters until you answer their pair.
-
 | Answer, in any case | For a pair | For a crowd |
 |-|-|-|
 | `first`, `second` | Picks `address` or `other_address`. Every record with that last name at the other one, even a faulty one, takes the address cells of the pair's first record at the picked one | |
@@ -166,9 +179,9 @@ part of the street, so `1 Elm St Apt4` and a unit of `4` get two letters until y
 | `together` | | Leaves it alone |
 | Empty | Changes nothing | Changes nothing |
 
-Duplicates, wishes for separate mail and crowds are found after the moves, but a wish that applied to someone
-before still does. A wish that may be at the rejected address, as one with no city may, reaches its namesake at the
-picked one too. A doubt is open until it's answered, or either side of its pair has moved.
+Giving someone the picked address is called a move. Duplicates, wishes for separate mail and crowds are found after the
+moves, but a wish that applied to someone before still does. A doubt is open until it's answered, or either side of its
+pair has moved.
 
 Answers are matched by last name and address, and never by row, so they survive a new export of the list. Any
 spelling that counts as the same address will do, such as `Apt 4` for `# 4`, or a ZIP code without its last four digits.
@@ -182,8 +195,58 @@ These are mistakes, so the run names the line, writes nothing and exits with 1:
 - moving the same people to two addresses, or both picking and rejecting an address for one last name;
 - moves that unite a pair answered `apart`.
 
+## Fine points
+[NOTES.md](NOTES.md) has the remaining rules, such as just how addresses are tidied and whom a wish applies to.
+
+### Headings
+A heading that isn't one of the program's own stops the run if any record has something under it, and it
+has either:
+- the word apt, apartment, unit, suite, flat, building, bldg, floor, room, separate or separately; or
+- the word address, addr or street, and also a digit.
+
+A word is a whole run of letters, in any case, so `Apt #` and `Address3` stop the run, while `Community`
+and `Email address` are fine. Rename the column to `unit`, `street`, `street_2` or `separate`, or merge it
+into that column if you have one. If it's only for the letter, give it another name. In `street_2`, write
+`Bldg 2` or `Floor 2`, since a bare `2` there is read as apartment 2.
+
+### Addresses
+**A record with no digit in `street` or `street_2` is held,** as having no house number, unless it asks for
+separate mail. That's how to mail `General Delivery`. Any digit will do, so `5th Ave` and `Elm St Apt 4` slip
+through. If house numbers have a column of their own, such as `Street number`, merge it into `street`.
+
+**In every address column,** these aren't taken for part of an address. Each means the whole cell, in any case.
+- `N/A`, `none`, or only hyphens or dashes, counts as empty.
+- `unknown`, `same`, `ditto`, `?`, a double quote (straight or curly) or a spreadsheet error holds the record.
+
+The spreadsheet errors are `#N/A`, `#REF!`, `#VALUE!`, `#NAME?`, `#NUM!`, `#NULL!` and `#DIV/0!`. One in any part
+of a name holds the record. One that a blank would print, or a condition would test, holds the household.
+
+Spaces between initials don't count, so `N. M. L. King Blvd` is `N. M.L. King Blvd`, and `P. O. Box 7` is `PO Box 7`.
+Any word of one or two letters, or of consonants alone, is taken for initials, unless it's an abbreviation such as St or
+Fl. Labels keep the spaces.
+
+A four-digit postcode is compared as if it began with 0, since spreadsheets drop that. Labels and `{address}` print
+the 0 only in CT, MA, ME, NH, NJ, RI and VT.
+
+For doubts and answers, `Apt4`, `Apt-4`, `Apt: 4` and `No. 4` at the end of a street line count as they do under `unit`,
+also with Unit, Ste or Suite. The number has to have a digit, or be one letter. It's still printed and grouped as
+part of the street, so `1 Elm St Apt4` and a unit of `4` get two letters until you answer their pair.
+
+### People who are listed twice
+Someone who's listed twice is held if their rows disagree by more than case, in a column that's only for the letter
+and that any of its blanks or conditions names. That's all of their sound rows, meaning those with no fault of their own,
+after any moves. The reason gives the column and a row that differs. Others at their address still get their letter.
+
+### Conditions
+In a condition, a cell that's just a hyphen or a dash, alone or with one of $, £ or € on either side, counts as zero,
+since spreadsheets save zero as `$ -`. Marks such as `x` and `*`, and amounts such as `-5`, count as set.
+A blank still prints such a cell, or `N/A` or `none`, outside the address columns.
+
+If no record has a condition's value, as with `{if level = patorn}`, a warning on standard error gives the line
+and the value. The mailing is still written, and it still exits with 0.
+
 ## Limits
-- Columns headed `Lot`, `Space` or `Ste` aren't noticed, so neighbors who only differ there share a letter.
+- Apartments under `Lot`, `Space`, `Ste`, `Door` or `AptNo` aren't noticed, and nor is a wish under `Own copy`.
 - `County Road #4` with a unit of `4` is one apartment given twice, so it shares a letter with the same line and
   no unit.
 - The rule for initials also joins `N. E St` with `NE St`, `S Ox Rd` with `Sox Rd`, and `SE A St` with `Sea St`. It misses
