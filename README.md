@@ -246,31 +246,79 @@ If no record has a condition's value, as with `{if level = patorn}`, a warning o
 and the value. The mailing is still written, and it still exits with 0.
 
 ## Limits
-- Apartments under `Lot`, `Space`, `Ste`, `Door` or `AptNo` aren't noticed, and nor is a wish under `Own copy`.
-- `County Road #4` with a unit of `4` is one apartment given twice, so it shares a letter with the same line and
-  no unit.
-- The rule for initials also joins `N. E St` with `NE St`, `S Ox Rd` with `Sox Rd`, and `SE A St` with `Sea St`. It misses
-  initials that are run together into a longer word with a vowel, or an abbreviation, beside another initial: `N. W.E.B.`
-  isn't `N. W. E. B.`, and `N. D.R.` isn't `N. D. R.` It also leaves those that end the line, so `Apt A B` isn't `Apt AB`.
-- `0.00 USD` counts as set.
-- Mrs. John Lee is held as Mr. John Lee's duplicate.
-- If someone is listed twice, and only a faulty record asks for separate mail, the sound record is held too,
-  even if they live alone.
-- Unless an answer joins them, these spellings stay apart, so each gets a letter: `4B` and `4-B`; `Suite 200` with
-  and without a unit of `200`; `2nd Floor` in the street line and in the unit column; and North and N in a city or
-  in `street_2`.
-- A wish for separate mail is matched by name, so it's lost if its own row's name is spoiled, by `#REF!` or by a
-  stray or lost comma. That row is held, but if the person is listed twice, their other one isn't.
-- A spreadsheet error is only noticed as a whole cell, so `Apt #N/A` is mailed.
-- A ZIP+4 code that lost its leading 0, such as `21341234`, doesn't get it back.
-- `Bldg 2 #4` and `Bldg 2 Apt 4` are one apartment, so people whom the list puts at one address that way share a
-  letter. But their letters and digits don't match, so at two addresses they aren't a pair, and a move that would
-  bring them together is refused.
-- Apartments `1-2`, `1.2` and `12` match in their letters and digits, so they make a pair, and an answer can join them.
-- No apartment is found in a street line such as `1 Elm St 4B`, `1 Elm St Lot4` or `1 Elm St Apt-PH`, so an answer can
-  join it to another. `County Road No. 4` is taken for apartment 4, so a move from it to `County Road 4` is refused.
+Most of these give no warning, so look through your list for them before you print.
+
+### People share a letter who shouldn't
+- Some headings aren't noticed. If the apartments are under `Lot`, `Space`, `Ste`, `Door` or `AptNo`, and `unit` is empty,
+  neighbors share a letter. A wish for separate mail under `Own copy` is ignored.
+- Two people who both give no apartment share a letter, even where others in their building give one. So do two at
+  `5th Ave` with no house number. Fill in what's missing, mark them for separate mail, or answer their doubt.
+- If someone is listed twice, their wish is lost when the two rows aren't taken for one person's. That happens if its
+  row's name is spoiled, by `#REF!` or by a stray or lost comma, if it leaves out their apartment, or if the addresses
+  are among the spellings that [stay apart](#a-household-gets-two-letters).
+- `County Road #4` with a unit of `4` is taken for one apartment given twice, so it shares a letter with the same line
+  and no unit. The same goes for `1 Broadway Tower #2` with a unit of `2`.
+- The rule for initials also joins `N. E St` with `NE St`, `S Ox Rd` with `Sox Rd`, and `SE A St` with `Sea St`.
+- A mistaken answer can join apartments `1-2`, `1.2` and `12`, since they match in their letters and digits. It can also
+  join one that isn't found in its street line, as in `1 Elm St 4B`, `1 Elm St Space 4`, `1 Elm St Lot4` or
+  `1 Elm St Apt-PH`, to any other.
+- An answer outlives its people. After Bob Lee is moved to Ann Lee's address, a later export's Zed Lee at Bob's old one
+  is moved too. A crowd's `together` also covers new strangers at that address. No new doubt is listed.
+
+### A household gets two letters
+- These spellings stay apart, unless `--check` lists them as a pair and you answer it:
+  - `4B` and `4-B`, or `Suite 200` with and without a unit of `200`;
+  - `2nd Floor` in the street line and in the unit column;
+  - `1 Elm St West Rear`, and `1 Elm St West` with a unit of `Rear`;
+  - `1 Elm St - Apt 4` or `1 Elm St (Apt 4)`, and `1 Elm St` with a unit of `4`;
+  - North and N in a city, in `street_2`, or after a letter, as in `12 A North Main St`;
+  - a street with and without a zero-width joiner, though their labels look alike.
+- `1 Elm St Apt 4` with `Bldg 2` in `street_2` is two addresses if only one row repeats the `4` under `unit`. That row's
+  label has the `4` twice, and `--check` finds no doubt.
+- A ZIP+4 code that lost its leading 0, such as `21341234`, doesn't get it back, so it doesn't join `02134-1234`.
+- The rule for initials misses those that are run together into a longer word with a vowel, or an abbreviation, beside
+  another initial: `N. W.E.B.` isn't `N. W. E. B.`, and `N. D.R.` isn't `N. D. R.` It also leaves those that end the
+  line, so `Apt A B` isn't `Apt AB`.
+- A row in your own abbreviations doesn't reach the abbreviation that it replaces. With `street,Boulevard,BL`,
+  `Elm Boulevard` no longer joins `Elm Blvd`, and with `street,St,Street` the two spellings swap.
+- Some addresses can't be joined by an answer. `Suite4` doesn't match `4`. `Bldg 2 #4` and `Bldg 2 Apt 4` share a letter
+  at one address, but don't match at two. `County Road No. 4` is taken for apartment 4, so a move from it to
+  `County Road 4` is refused.
 - `doubts.csv` doesn't show which column a word was in, so `1 ELM ST NW` may be a street or apartment NW, and `SALEM OR`
-  may be all in the city's cell. An answer is for whichever the list prints just that way, or else for both.
+  may be all in the city's cell. An answer is for whichever the list prints just that way, or else for both, so an
+  `apart` can part a household that it wasn't meant for.
+
+### Someone gets no letter
+- **A bare `"` in two rows can lose a person.** In a list that's typed by hand, the rules of CSV make one cell of all
+  that's between the two marks. The first person's label is spoiled, and the second is in no letter and isn't on the held
+  list. A list that a spreadsheet saved is safe.
+- Mrs. John Lee is held as Mr. John Lee's duplicate.
+- If someone is listed twice, and only a faulty record asks for separate mail, the sound record is held too, even if they
+  live alone.
+- `--only "dues = 20"` leaves out `20.00`, and doesn't warn if another row has `20`.
+- If every row has a semicolon in a cell, two rows with a stray comma can stop the whole run, where they should just be
+  held. The message wrongly blames the headings in line 1.
+
+### A letter or a label is wrong
+- Columns with headings such as `Country/Region`, `State/Province` or `PO Box` are left off the label. Rename them.
+- `N/A` and `none` aren't taken for empty in a name, so they give "Dear N/A Lee" or "Dear none". A `Title` column of
+  offices gives "Dear Treasurer Ray", and a couple in one row, such as `John & Mary`, gets singular wording.
+- Only the seven spreadsheet errors above are noticed, and only as a whole cell. `#SPILL!`, `#ERROR!`, `Err:502` and
+  `Apt #N/A` are mailed.
+- Spoiled ZIP codes, such as `0`, `901`, `2134.0`, `9.73E+08`, `#####` and `21341234`, are mailed without being mended.
+- `0.00 USD`, and credits such as `-5` and `($5.00)`, count as set. So `{if dues}` and `--only dues` tell those people
+  that they owe.
+- Another program's blanks, such as `[Name]` and `«First»`, are mailed as they are. `{nickname|first_name}` isn't a
+  fallback, and prints one of those two words.
+- `{enclose Calendar, flat, 1 sheet}` takes `flat` for part of the name, so the calendar may go in a small envelope.
+- A page break can leave one line of a paragraph by itself, if no empty line parts it from the paragraph beside it.
+
+### Running the command
+- Without `--only`, a second `--answers` or `--abbreviations` replaces the first. `--out .` fails, even in an empty folder.
+- A list of 100,000 people takes one to four seconds, depending on the machine, and 400 MB. With 50,000 answers, it takes
+  up to about six seconds and 750 MB. Longer letters take more.
+- Empty columns take memory too, so 2,000 people with 16,000 of them take 4.5 GB with `--check`.
+- `--check` pairs every two namesakes on one rural route, as in `RR 1 Box 7`, so 1,500 of them give over a million doubts.
 
 ## What's proved, and what's tested
 The proofs begin with the list's cells, the letter's paragraphs and the answers once they've been read, and end
