@@ -321,60 +321,94 @@ Most of these give no warning, so look through your list for them before you pri
 - `--check` pairs every two namesakes on one rural route, as in `RR 1 Box 7`, so 1,500 of them give over a million doubts.
 
 ## What's proved, and what's tested
-The proofs begin with the list's cells, the letter's paragraphs and the answers once they've been read, and end
-with each letter's pages and label. They're about runs that finish, and don't rule out a crash. These gaps apply to
-all of the rules below, and are only tested:
-- Reading the input files and the options, and writing the output files.
-- Which names count as one person's, and whether a cell counts as set or equal.
-- Handing the answers on to the mailing. Most rules are proved of the list as the moves leave it. It's only tested
-  that the mailing gets just that list, with your `--only` condition, the wishes from before the moves, and the
-  addresses that you answered `apart`.
+What's proved holds for every input, while what's tested has only been tried on some. This is how far each promise of
+[SPEC.md](SPEC.md) goes:
 
-### Every mailing
-With answers, these are about the list after the moves. With `--only`, they're about the chosen records.
+- **Everyone is in exactly one letter, or on the held list with a reason.** This is proved of every record that was read.
+  Reading the file is only tested, and [a bare `"`](#someone-gets-no-letter) can lose a person there.
+- **People in different apartments are never combined.** It's proved that everyone in a letter has the same tidied
+  address and apartment, after any moves. It's only tested that tidying keeps different apartments different.
+- **People who asked for separate mail are never combined.** This is proved of the record that asks, and of any other
+  that's taken for the same person's. Which names and addresses count as the same is only tested.
+- **No letter goes out with an unfilled blank.** This is proved of each blank that was found in the letter. Finding the
+  blanks is only tested.
+- **Labels follow the letters' order exactly.** It's proved that each batch's labels are listed in its letters' order,
+  with the same codes. Placing them on their sheets is only tested.
 
-| Proved | Only tested |
-|-|-|
-| Every record that was read is in exactly one letter of one batch, or on the held list once with a reason. | That each row of the file becomes one record, with its own number |
-| A held record's reason is true, whether it's about the record, another row, or its household's letter or label. A record with a fault is never mailed. | Which reason is given if several are true, and its wording. That duplicates are found, and the first is kept |
-| Nobody is mailed if their sound rows differ in a column that's compared. | Finding the columns that the letter names, and which texts count as the same |
-| Each person's name, address, wishes and values come from their own record, under the right headings. | Recognizing the headings, noticing unknown ones, and emptying an address cell such as `N/A` |
-| Everyone who shares a letter has a digit in `street` or `street_2`. Nobody is mailed with a ditto mark or the like in an address column. No cell that's one of the seven spreadsheet errors is in a mailed name or address, fills a blank or is tested by a letter's condition. | Recognizing a digit, those marks and those errors |
-| Everyone in a letter has a tidied address and apartment that count as the same. All who are mailed at one such address share a letter, unless they asked not to. At an address that's answered `apart`, nobody does. | Tidying itself, including that different apartments stay different, and where a postcode's 0 is printed. Finding the address that an answer is about |
-| Two tidied addresses only count as the same if they have the same words in the same order. The exceptions are the table's abbreviations, spaces between single letters outside the apartment, spaces between words that may be initials, except before the last word, `#` for `APT`, and an `APT` where the apartment begins. Postcodes may only differ in spaces, the end of a ZIP+4 code, or a 0 before four digits. | That spellings of one address do count as the same, which words are shortened, and when that `APT` is kept |
-| Only someone whose `separate` cell is empty or a plain no shares a letter. Any other record with their name has to agree too, unless it gives another address. A row with the wrong number of cells never agrees. Such a row, or one with a ditto mark or the like, counts as giving no address. | Which addresses count as the same, and reading the name of a row with the wrong number of cells |
-| Apart from spacing, a letter's pages have just the lines that its `{if}` and `{each}` choose, in order, and then the note of its enclosures. Each blank has the values of those whom its line addresses, or the first member's for an address column, and none is empty or has a brace. `{is\|are}` is singular for just one person. | Finding the blanks, and the words of `{greeting}`, `{names}`, `{count}`, `{address}` and the note |
-| The informal style is only chosen if everyone in the letter asked for it. | How people are named in each style |
-| Wrapping and paging together lose, add and reorder nothing but spacing, and no page is blank or has too many lines. | That rows fit the width, and words aren't joined or needlessly split. Where pages break, so how many there are, `{new page}` and footers |
-| A letter has just the enclosures that were chosen for it, and its sheets are those of its pages and enclosures. It's in the batch of the smallest envelope that holds them. | The blank sides in two-sided printing |
-| Apart from spacing, a letter's label has its own household's names, or the first and "and household", and then its first member's whole tidied address, in at most six lines. A batch's labels are listed in its letters' order, one for each, with the same codes. | The words for the names, that all are given if they fit, and placing the labels on their sheets |
+The proofs begin with the list's cells, the letter's paragraphs and the answers once they've been read, and end with each
+letter's pages and label. They're about runs that finish, and don't rule out a crash. Three gaps apply to all that
+follows:
+- Reading the input files and the options, and writing the output files, are only tested.
+- Which names count as one person's, and whether a cell counts as set or equal, are only tested.
+- Most rules are proved of the list as the moves leave it, and of the records that `--only` chooses. It's only tested that
+  the mailing gets just that list, with your condition, the wishes from before the moves, and the addresses that you
+  answered `apart`.
+
+### Who is held
+It's proved that a held record's reason is true, and that a record with a fault is never mailed. Nobody is mailed if their
+sound rows differ in a column that's compared, or with a ditto mark or the like in their address. No cell that's one of
+the seven spreadsheet errors is in a mailed name or address, fills a blank or is tested by a letter's condition.
+
+It's only tested that those marks and errors are recognized, that the right columns are compared, and that duplicates are
+found and the first is kept. Which texts count as the same, which reason is given if several are true, and its wording,
+are only tested too.
+
+### Who shares a letter
+It's proved that each person's name, address, wishes and values come from their own record, under the right headings. All
+who are mailed at one address share a letter, unless a wish keeps them out of it, or the address is answered `apart`, when
+nobody does. Everyone who shares one has a digit in `street` or `street_2`, and a `separate` cell that's empty or a plain
+no. Any other record with their name has to agree too, unless it gives another address. A row with the wrong number of
+cells never agrees. Such a row, or one with a ditto mark or the like, counts as giving no address.
+
+It's also proved that two tidied addresses only count as the same if they have the same words in the same order, apart
+from:
+- the table's abbreviations, `#` for `APT`, and an `APT` where the apartment begins;
+- spaces between single letters outside the apartment, and between words that may be initials, except before the last;
+- a postcode's spaces, the end of a ZIP+4 code, or a 0 before four digits.
+
+Tidying itself is only tested, including which words are shortened, when that `APT` is kept, where a postcode's 0 is
+printed, and that spellings of one address do count as the same. So are recognizing the headings and a digit, emptying a
+cell such as `N/A`, and reading the name of a row with the wrong number of cells.
+
+### What's in the envelope
+It's proved that, apart from spacing, a letter has just the lines that its `{if}` and `{each}` choose, in order, and then
+the note of its enclosures. Each blank has the values of those whom its line addresses, or the first member's for an
+address column, and none is empty or has a brace. `{is|are}` is singular for just one person, and the informal style is
+only chosen if everyone asked for it. No page is blank or has too many lines. A letter has just the enclosures that were
+chosen for it, and is in the batch of the smallest envelope that holds its pages and enclosures. Its label has its own
+household's names, or the first and "and household", and then the whole tidied address, in at most six lines.
+
+The words of `{greeting}`, `{names}`, `{count}`, `{address}`, the note and a label's names are only tested, as is that a
+label has all the names if they fit. It's only tested that rows fit the width, and that words aren't joined or needlessly
+split. Where pages break, and so how many there are, is only tested, along with footers and blank sides.
 
 ### With answers
-These are about the list as it was typed, whatever the answers.
+It's proved that everyone is mailed at their own address, unless a `first` or `second` names their last name and that
+address, and picks the one that they get. A move changes no name and no `separate` cell. Nobody shares a letter if a wish
+applied to them before the moves. With no answers, `--check` gives the same letters and held list as a plain run.
 
-| Proved | Only tested |
-|-|-|
-| Every record is still in exactly one letter, or on the held list once. | Which answers are refused, and that the others aren't |
-| Everyone is mailed at their own address, unless a `first` or `second` names their last name and that address, and picks the one that they get. A move changes no name and no `separate` cell. | That such an answer does move them, that it needs a pair, and which last names and addresses count as named. That those who move keep their other values, such as dues |
-| With no answers, `--check` gives the same letters and held list as a plain run. | Which doubts are listed, and in what order. Which answers are kept or dropped, so that they survive a new export |
-| People from different addresses never share a letter if an apartment was found for each, and those don't match. This is checked on every run that moves anyone, and a move that would break it is refused. | Finding the apartment, and which ones match. None is found in a street line such as `1 Elm St 4B`, so an answer can join it to another |
-| Nobody shares a letter if a wish for separate mail applied to them before the moves. | Which addresses count as the same, and that a wish reaches the picked address from one that was rejected |
+People from different addresses never share a letter if an apartment was found for each, and those don't match. That's
+checked on every run that moves anyone, and a move that would break it is refused. Finding the apartments, and which ones
+match, are only tested.
+
+It's only tested which doubts are listed, which names and addresses an answer is about, and which answers are refused, kept
+or dropped. It's also only tested that an answer needs a pair and does move its people, that they keep their other values,
+such as dues, and that a wish reaches the picked address from one that was rejected.
 
 ### With `--only`
-With answers, the last two rules are about the list after the moves.
+It's proved that no letter or label is for anyone whose cells don't meet the condition, or can't be tested. The letters are
+made from just the chosen records, and someone who asked for separate mail never shares one, even if they asked in a row
+that's left out. A record that's `not chosen` doesn't meet the condition, and one that's held as untestable really is.
 
-| Proved | Only tested |
-|-|-|
-| Every record is still in exactly one letter, or on the held list once. | The held list's order, and the summary's counts |
-| No letter or label is for anyone whose cells don't meet the condition, or can't be tested. | Reading the condition, and that it's tested after the moves |
-| The letters and labels are made from just the chosen records, by the rules for every mailing. Someone who asked for separate mail never shares a letter, even if they asked in a row that's left out. | That the files are otherwise just what deleting the other rows would give, and that `doubts.csv` is the same. Whether a wish from before the moves holds someone, or gives them their own letter |
-| A held record's reason is true. One that's `not chosen` doesn't meet the condition, and one that's held as untestable really can't be tested. | The warning, and which conditions are refused |
+It's only tested that the condition is read rightly and applied after the moves, that the files are otherwise just what
+deleting the other rows would give, and that `doubts.csv` is the same. The held list's order, the summary, the warning, and
+whether a wish from before the moves holds someone or gives them their own letter, are only tested too.
 
 ### The tests
-The tests run the command on drawn lists, letters and paper, with duplicates, faulty records and two-sided
-printing, and compare every word of its letters, labels, lists and warnings with [a simple model](src/model.tests).
-[Another](src/doubts_model.tests) gives the doubts, households and held rows for drawn lists and answers.
-Both are run with and without `--only`, which is also compared with really deleting the other rows.
-They also check that the folder is whole or missing after a crash or a disk failure. A list of 100,000
-people takes one to four seconds, depending on the machine, and 400 MB. With 50,000 answers, it takes about six
-seconds and 750 MB. Nothing has been tried on a real printer, so try one sheet of labels on plain paper first.
+The tests run the command on drawn lists, letters and paper, with duplicates, faulty records and two-sided printing, and
+compare every word of its letters, labels, lists and warnings with [a simple model](src/model.tests).
+[Another](src/doubts_model.tests) gives the doubts, households and held rows for drawn lists and answers. Both are run with
+and without `--only`, which is also compared with really deleting the other rows. Other tests check that the folder is
+whole or missing after a crash or a disk failure, and scripts run lists of 100,000 people and this page's examples.
+
+To check it all, run `stet prove --thorough` and then `stet test --thorough --scripts`.
