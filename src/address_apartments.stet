@@ -23,8 +23,8 @@ fn find_embedded(street: [Text], table: Abbreviations) -> EmbeddedApartment? {
 fn is_embedded_apartment(words: [Text], table: Abbreviations) -> Bool {
   (name, after) = unicode.split_prefix_where(words[0], c => unicode.is_letter(c))
 
-  // Tidying only shortens SUITE where it stands alone, so SUITE4 is an apartment whose key keeps
-  // it.
+  // SUITE isn't one of the prefixes, since tidying makes it STE wherever it stands alone. So SUITE4
+  // is an apartment, but doesn't match 4.
   if not is_apartment_prefix(name) and name != "SUITE" { return false }
   text = "{after} {words[1..].join(" ")}"
   rest = unicode.words(unicode.trim_where(text, c => c is '-' | ':' | ' '))
