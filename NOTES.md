@@ -102,9 +102,8 @@ where it's mistaken.
   isn't chosen, or that had it before a move.
 - `{enclose it|enclose them}` alone on a line, in any case, is a mistake. Beside other text, it's wording.
 - A letter with enclosures ends with a line that names them. Each name is as it was typed, but with single spaces.
-- A page break doesn't leave one row of text by itself, where an empty line or the end of the text sets it off. Paragraphs
-  with no empty line between them count as one, so a break can leave one row of those. A word that's longer than a line
-  is split.
+- A page break doesn't leave one line of a paragraph by itself, but only an empty line counts as parting two paragraphs.
+  Where there's none between them, it can. A word that's longer than a line is split.
 - Empty lines at the top of a letter, or after `{new page}`, are kept unless no words would fit below them. Then they're
   all dropped.
 - A label has six lines of 38 characters. If all the names won't fit, it has the first and "and household".
